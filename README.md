@@ -1,0 +1,2 @@
+# variance
+Infers the variance of the parameters of mutually recursive types.
