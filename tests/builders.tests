@@ -1,0 +1,28 @@
+// Short ways to write types in tests.
+import variance { Definition, Field, Parameter, Type, Variance }
+
+pub fn unit() -> Type { :base("Unit") }
+
+pub fn t() -> Type { :parameter("T") }
+
+// A function that takes one argument and returns nothing.
+pub fn sink(argument: Type) -> Type { :function([argument], unit()) }
+
+// A record with one writable field.
+pub fn cell(holds: Type) -> Type { :record([Field { name: "value", holds, is_writable: true }]) }
+
+pub fn pair(first: Type, second: Type) -> Type {
+  :record([Field { name: "first", holds: first }, Field { name: "second", holds: second }])
+}
+
+pub fn of(name: Str, argument: Type) -> Type { :instance(name, [argument]) }
+
+// A definition with the one parameter T.
+pub fn generic(name: Str, body: Type?, declared: Variance? = none) -> Definition {
+  Definition { name, parameters: [Parameter { name: "T", declared }], body }
+}
+
+// A definition with the parameters A and B.
+pub fn binary(name: Str, body: Type?) -> Definition {
+  Definition { name, parameters: [Parameter { name: "A" }, Parameter { name: "B" }], body }
+}
