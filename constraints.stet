@@ -11,13 +11,18 @@ import ./solver { Rule }
 pub type Constraints {
   pub readonly given: List<Variance>,
   pub readonly rules: List<Rule> = [],
+  // The step that each rule stands for, at the same index.
+  pub readonly links: List<Link> = [],
   // From here there's a variable for each of `Variance.all`, which no rule changes.
   first_constant: Size,
 }
 
+// A step from a type into one of its parts, without the direction that it's taken in.
+pub type Link = body | field(Text) | payload(Text, Size) | argument(Size) | result | type_argument
+
 // A type that's still to be walked. `outer` is the variable of what holds it, and `inner` that of
 // the step into it.
-data Part { content: read Type, outer: Size, inner: Size }
+data Part { content: read Type, outer: Size, inner: Size, link: Link }
 
 pub fn Constraints.new(definitions: [Definition], scope: Scope) -> Constraints
     fails InvalidDefinition {
@@ -45,7 +50,7 @@ fn Constraints.add_body(edit self, body: Type, signature: Signature, scope: Scop
   keep = @constant(:produced)
   flip = @constant(:consumed)
   var parts = Deque<Part>()
-  parts.push_back(Part { content: body, outer: keep, inner: keep })
+  parts.push_back(Part { content: body, outer: keep, inner: keep, link: :body })
   while parts.pop_front() is some(part) {
     match part.content {
       :base(_) => {}
@@ -54,7 +59,7 @@ fn Constraints.add_body(edit self, body: Type, signature: Signature, scope: Scop
         first = scope.first_parameter(name, arguments.size)
         outer = @add_variable(part)
         for index, content in arguments {
-          parts.push_back(Part { content, outer, inner: first + index })
+          parts.push_back(Part { content, outer, inner: first + index, link: :type_argument })
         }
       }
       :record(fields) => {
@@ -62,22 +67,26 @@ fn Constraints.add_body(edit self, body: Type, signature: Signature, scope: Scop
         outer = @add_variable(part)
         for field in fields {
           inner = if field.is_writable { @constant(:both) } else { keep }
-          parts.push_back(Part { content: field.holds, outer, inner })
+          parts.push_back(Part { content: field.holds, outer, inner, link: :field(field.name) })
         }
       }
       :variant(alternatives) => {
         check_case_names(alternatives)
         outer = @add_variable(part)
         for alternative in alternatives {
-          for content in alternative.payload {
-            parts.push_back(Part { content, outer, inner: keep })
+          for index, content in alternative.payload {
+            link = Link.payload(alternative.name, index)
+            parts.push_back(Part { content, outer, inner: keep, link })
           }
         }
       }
       :function(arguments, returned) => {
         outer = @add_variable(part)
-        for content in arguments { parts.push_back(Part { content, outer, inner: flip }) }
-        parts.push_back(Part { content: returned, outer, inner: keep })
+        for index, content in arguments {
+          parts.push_back(Part { content, outer, inner: flip, link: :argument(index) })
+        }
+
+        parts.push_back(Part { content: returned, outer, inner: keep, link: :result })
       }
     }
   }
@@ -94,6 +103,7 @@ fn Constraints.add_variable(edit self, part: Part) -> Size {
 
 fn Constraints.add_rule(edit self, target: Size, part: Part) {
   @rules.push(Rule { target, outer: part.outer, inner: part.inner })
+  @links.push(part.link)
 }
 
 fn check_field_names(fields: [Field]) {

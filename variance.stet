@@ -3,9 +3,10 @@
 
 pub module
 
-import ./constraints { Constraints }
+import ./constraints { Constraints, Link }
 import ./definitions
 import ./directions
+import ./evidence
 import ./scope { Scope }
 import ./solver { Solution }
 
@@ -22,15 +23,20 @@ pub type InvalidDefinition = definitions.InvalidDefinition
 pub type Problem = definitions.Problem
 pub type ArgumentCount = definitions.ArgumentCount
 
-// The variances of a set of definitions.
-pub type Analysis { scope: Scope, solution: Solution }
+pub type Role = evidence.Role
+pub type Use = evidence.Use
+pub type Step = evidence.Step
+
+// The variances of a set of definitions, and the uses that led to them.
+pub type Analysis { scope: Scope, links: List<Link>, solution: Solution }
 
 // Gives each parameter the most permissive variance that its uses allow. The definitions may refer
 // to each other, in any order. It takes time and memory in proportion to their size.
 pub fn infer(types: [Definition]) -> Analysis fails InvalidDefinition {
   names = Scope(types)
   system = Constraints(types, names)
-  Analysis { scope: names, solution: solver.solve(system.given, system.rules) }
+  solution = solver.solve(system.given, system.rules)
+  Analysis { scope: names, links: system.links, solution }
 }
 
 // Returns the variance of each of a type's parameters, in the order that they were written.
@@ -41,4 +47,17 @@ pub fn Analysis.variances(self, definition: Str) -> List<Variance> fails Problem
 
 pub fn Analysis.variance(self, definition: Str, parameter: Str) -> Variance fails Problem {
   @solution.variance(@scope.signature(definition).number(parameter))
+}
+
+// Shows why a parameter is produced or consumed, or returns an empty list if it isn't. The first
+// use has the role that was asked about. Wherever a path goes through another parameter, a later
+// use in the list shows that one's role, so the reasons never go round in a circle.
+pub fn Analysis.explain(self, role: Role) -> List<Use> fails Problem {
+  parameter = @scope.signature(role.definition).number(role.parameter)
+  first = @solution.find(parameter, role.direction) else return []
+  @trail().explain(first)
+}
+
+fn Analysis.trail(self) -> evidence.Trail {
+  evidence.Trail { parameters: @scope.parameters, links: @links, findings: @solution.findings }
 }

@@ -1,0 +1,114 @@
+// Reads the solver's findings back as paths through the user's definitions.
+import ./constraints { Link }
+import ./directions { Direction }
+import ./scope { Member }
+import ./solver { Cause, Finding }
+
+// Says that a definition produces one of its parameters, or that it consumes it.
+pub data Role { definition: Text, parameter: Text, direction: Direction }
+
+// A place where a parameter has a role. The path leads there from the top of the definition's body,
+// and flips an odd number of times exactly if the parameter is consumed.
+pub data Use { role: Role, path: List<Step> }
+
+// Positions count from 0.
+pub type Step =
+  | read_field(Text)
+  | write_field(Text)    // This flips.
+  | payload(Text, Size)  // The name of a variant's case, and a position in its payload.
+  | argument(Size)       // A function's argument. This flips.
+  | result
+  | through(Role)  // An instance's argument for that parameter. This flips if it's consumed.
+  | hidden         // The whole path in a definition that has no body.
+
+Role is Shown {
+  fn text(self) -> Text {
+    verb = match @direction {
+      :produced => "produces"
+      :consumed => "consumes"
+    }
+
+    "{@definition} {verb} {@parameter}"
+  }
+}
+
+Use is Shown {
+  fn text(self) -> Text {
+    if @path.is_empty() { return "{@role}: its whole body" }
+    "{@role}: {@path.map(step => "{step}").join(" > ")}"
+  }
+}
+
+// People count from 1.
+Step is Shown {
+  fn text(self) -> Text {
+    match self {
+      :read_field(name) => "field {name}"
+      :write_field(name) => "write to field {name}"
+      :payload(name, index) => "value {index + 1} of case {name}"
+      :argument(index) => "argument {index + 1}"
+      :result => "result"
+      :through(role) => "{role.definition}'s {role.parameter} ({role.direction.name})"
+      :hidden => "its hidden body"
+    }
+  }
+}
+
+// What an inference left behind. Its methods take the index of a finding about a parameter.
+pub data Trail { parameters: [Member], links: [Link], findings: [Finding] }
+
+// Returns a finding's use, and then once each the uses that it rests on. Writing those out inside
+// one path could take exponential room, as when each type applies the one before it twice.
+pub fn Trail.explain(self, first: Size) -> List<Use> {
+  var needed: List<Size> = [first], seen = Set.of([first])
+  var next = 0
+  while next < needed.size {
+    for cause in @causes(needed[next]) {
+      if @links[cause.rule] is :type_argument and seen.add(cause.inner) { needed.push(cause.inner) }
+    }
+
+    next += 1
+  }
+
+  // A finding rests only on earlier ones, so this puts each use before all those that it needs.
+  needed.sort_by_int(index => -index)
+  needed.map(index => @use_at(index))
+}
+
+pub fn Trail.use_at(self, index: Size) -> Use {
+  role = @role_at(index)
+  if @findings[index].cause is none { return Use { role, path: [:hidden] } }
+  Use { role, path: @causes(index).filter_map(cause => @step(cause)) }
+}
+
+// Returns the causes that lead from the top of a body down to a finding.
+fn Trail.causes(self, index: Size) -> List<Cause> {
+  var found = List<Cause>(), at = index
+  while @findings[at].cause is some(cause) {
+    found.push(cause)
+    at = cause.outer
+  }
+
+  found.reverse()
+  found
+}
+
+fn Trail.step(self, cause: Cause) -> Step? {
+  match @links[cause.rule] {
+    :body => none
+    :field(name) => match @findings[cause.inner].direction {
+      :produced => :read_field(name)
+      :consumed => :write_field(name)
+    }
+    :payload(name, index) => :payload(name, index)
+    :argument(index) => :argument(index)
+    :result => :result
+    :type_argument => :through(@role_at(cause.inner))
+  }
+}
+
+fn Trail.role_at(self, index: Size) -> Role {
+  finding = @findings[index]
+  member = @parameters[finding.variable]
+  Role { definition: member.definition, parameter: member.name, direction: finding.direction }
+}

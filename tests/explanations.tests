@@ -1,0 +1,130 @@
+import random
+import variance { Case, Definition, Direction, Role, Step, Type, Use, Variance, infer }
+import ./builders { cell, generic, of, pair, sink, t, unit }
+import ./worlds { random_world, worlds_per_seed }
+
+fn explained(world: [Definition], direction: Direction) -> List<Text> {
+  role = Role { definition: world[0].name, parameter: "T", direction }
+  infer(world).explain(role).map(use => "{use}")
+}
+
+test "a path names each step, from the top of the body" {
+  body: Type =
+    :variant([Case { name: "some", payload: [unit(), cell(:function([unit(), t()], unit()))] }])
+  expect explained([generic("A", body)], :produced)
+    == ["A produces T: value 2 of case some > write to field value > argument 2"]
+  expect explained([generic("A", pair(unit(), :function([], t())))], :produced)
+    == ["A produces T: field second > result"]
+  expect explained([generic("A", t())], :produced) == ["A produces T: its whole body"]
+}
+
+test "a path through another type is followed by that type's reason" {
+  world = [
+    generic("A", of("B", t())),
+    generic("B", sink(of("Array", t()))),
+    generic("Array", none, :produced),
+  ]
+  expect explained(world, :consumed) == [
+    "A consumes T: B's T (consumed)",
+    "B consumes T: argument 1 > Array's T (produced)",
+    "Array produces T: its hidden body",
+  ]
+  expect explained(world, :produced).is_empty()
+}
+
+test "a use that needs a trip round a loop is explained by the use that started it" {
+  expect explained([generic("A", pair(sink(of("A", t())), t()))], :consumed)
+    == ["A consumes T: field first > argument 1 > A's T (produced)", "A produces T: field second"]
+}
+
+test "a reason that's needed many times is given once" {
+  var world: List<Definition> = [generic("D0", t())]
+  for n in 1..100 {
+    world.push(generic("D{n}", of("D{n - 1}", of("D{n - 1}", t()))))
+  }
+
+  world.reverse()
+  expect explained(world, :produced).size == 100
+}
+
+// Follows a path through the definitions as they were written, without the package's help. It has
+// to end at the parameter, going the way that it says.
+pub fn is_real(world: [Definition], use: Use) -> Bool {
+  owner = world.first_where(other => other.name == use.role.definition) else return false
+  parameter = owner.parameters.first_where(p => p.name == use.role.parameter) else return false
+  is_consumed = use.role.direction == :consumed
+  var here = owner.body else {
+    declared = parameter.declared else :both
+    opposite = if is_consumed { Variance.produced } else { Variance.consumed }
+    return use.path == [:hidden] and declared != :unused and declared != opposite
+  }
+
+  for step in use.path { here = follow(world, here, step) else return false }
+  flips = use.path.count(step => {
+    step is :write_field(_) | :argument(_) | :through(Role { direction: :consumed, .. })
+  })
+
+  here == :parameter(parameter.name) and (flips % 2 == 1) == is_consumed
+}
+
+fn follow(world: [Definition], here: Type, step: Step) -> Type? {
+  match (here, step) {
+    (:record(fields), :read_field(name)) => (try fields.first_where(f => f.name == name)).holds
+    (:record(fields), :write_field(name)) =>
+      (try fields.first_where(f => f.name == name and f.is_writable)).holds
+    (:variant(alternatives), :payload(name, index)) =>
+      try (try alternatives.first_where(other => other.name == name)).payload.get(index)
+    (:function(arguments, _), :argument(index)) => try arguments.get(index)
+    (:function(_, returned), :result) => returned
+    (:instance(name, arguments), :through(role)) if role.definition == name => {
+      target = try world.first_where(other => other.name == name)
+      arguments[try target.parameters.find_where(p => p.name == role.parameter)]
+    }
+    else => none
+  }
+}
+
+// Each use is real, is given once, and goes only through roles that later uses show.
+pub fn is_convincing(world: [Definition], uses_found: [Use]) -> Bool {
+  for index, use in uses_found {
+    later = uses_found[index + 1..].map(other => other.role)
+    if not is_real(world, use) or later.has(use.role) { return false }
+    if use.path.any(step => step is :through(role) and not later.has(role)) { return false }
+  }
+
+  true
+}
+
+test "the judge of explanations refuses false and circular ones" {
+  role = Role { definition: "A", parameter: "T", direction: :consumed }
+  world = [generic("A", pair(t(), of("A", t())))]
+  expect not is_real(world, Use {
+    role,
+    path: [each(Step.read_field("first"), Step.write_field("first"))],
+  })
+
+  circular = Use { role, path: [:read_field("second"), :through(role)] }
+  expect is_real(world, circular) and not is_convincing(world, [circular])
+}
+
+test "every direction that's inferred has a real explanation, and no other has one" (seed: u64) {
+  var rng = random.new(seed)
+  for _ in 0..worlds_per_seed {
+    world = random_world(edit rng)
+    analysis = infer(world)
+    for definition in world {
+      for parameter in definition.parameters {
+        for direction in Direction.all {
+          role = Role { definition: definition.name, parameter: parameter.name, direction }
+          reasons = analysis.explain(role)
+          expect is_convincing(world, reasons)
+          if analysis.variance(definition.name, parameter.name).has(direction) {
+            expect reasons[0].role == role
+          } else {
+            expect reasons.is_empty()
+          }
+        }
+      }
+    }
+  }
+}
