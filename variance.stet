@@ -30,6 +30,16 @@ pub type Step = evidence.Step
 // The variances of a set of definitions, and the uses that led to them.
 pub type Analysis { scope: Scope, links: List<Link>, solution: Solution }
 
+// A declaration that's more permissive than its parameter's uses allow, and one use that it
+// forbids.
+pub data Violation { declared: Variance, inferred: Variance, use: Use }
+
+Violation is Shown {
+  fn text(self) -> Text {
+    "{@use.role.parameter} is declared {@declared.name}, but {@use}"
+  }
+}
+
 // Gives each parameter the most permissive variance that its uses allow. The definitions may refer
 // to each other, in any order. It takes time and memory in proportion to their size.
 pub fn infer(types: [Definition]) -> Analysis fails InvalidDefinition {
@@ -47,6 +57,20 @@ pub fn Analysis.variances(self, definition: Str) -> List<Variance> fails Problem
 
 pub fn Analysis.variance(self, definition: Str, parameter: Str) -> Variance fails Problem {
   @solution.variance(@scope.signature(definition).number(parameter))
+}
+
+// Returns a violation for each declaration that's rejected, in the order that they were written.
+pub fn Analysis.violations(self) -> List<Violation> {
+  var found = List<Violation>()
+  for parameter, member in @scope.parameters {
+    declared = member.declared else continue
+    inferred = @solution.variance(parameter)
+    direction = inferred.beyond(declared) else continue
+    finding = @solution.find(parameter, direction) else panic("a variance comes from findings")
+    found.push(Violation { declared, inferred, use: @trail().use_at(finding) })
+  }
+
+  found
 }
 
 // Shows why a parameter is produced or consumed, or returns an empty list if it isn't. The first
