@@ -40,6 +40,10 @@ Violation is Shown {
   }
 }
 
+// Why one instance can't replace another: the arguments at `index` failed the test that `role`
+// calls for.
+pub data Mismatch { index: Size, role: Role }
+
 // Gives each parameter the most permissive variance that its uses allow. The definitions may refer
 // to each other, in any order. It takes time and memory in proportion to their size.
 pub fn infer(types: [Definition]) -> Analysis fails InvalidDefinition {
@@ -80,6 +84,53 @@ pub fn Analysis.explain(self, role: Role) -> List<Use> fails Problem {
   parameter = @scope.signature(role.definition).number(role.parameter)
   first = @solution.find(parameter, role.direction) else return []
   @trail().explain(first)
+}
+
+// Says whether the instance of a type with the arguments `actual` can be used where the one with
+// `expected` is wanted. The arguments are the caller's own types, and `is_subtype(a, b)` says
+// whether an a can be used as a b.
+pub fn Analysis.can_replace<T, E>(
+  self,
+  definition: Str,
+  actual: [T],
+  expected: [T],
+  is_subtype: fn(T, T) -> Bool fails E,
+) -> Bool fails Problem | E {
+  @find_mismatch(definition, actual, expected, is_subtype) is none
+}
+
+// Like `can_replace`, but returns the first argument that's in the way, or none if there isn't one.
+// It calls `is_subtype` at most once for each direction that each parameter is used in.
+pub fn Analysis.find_mismatch<T, E>(
+  self,
+  definition: Str,
+  actual: [T],
+  expected: [T],
+  is_subtype: fn(T, T) -> Bool fails E,
+) -> Mismatch? fails Problem | E {
+  first = @scope.first_parameter(definition, actual.size)
+  _ = @scope.first_parameter(definition, expected.size)
+  for index in 0..actual.size {
+    used = @solution.variance(first + index)
+    direction = failed_direction(used, actual[index], expected[index], is_subtype) else continue
+    parameter = @scope.parameters[first + index].name
+    return Mismatch { index, role: Role { definition, parameter, direction } }
+  }
+
+  none
+}
+
+// What comes out of the actual instance has to be fit for a user of the expected one, and what that
+// user puts in has to be fit for the actual one.
+fn failed_direction<T, E>(
+  used: Variance,
+  actual: T,
+  expected: T,
+  is_subtype: fn(T, T) -> Bool fails E,
+) -> Direction? fails E {
+  if used.has(:produced) and not is_subtype(actual, expected) { return :produced }
+  if used.has(:consumed) and not is_subtype(expected, actual) { return :consumed }
+  none
 }
 
 fn Analysis.trail(self) -> evidence.Trail {

@@ -1,0 +1,94 @@
+import variance { Analysis, Mismatch, Role, Type, infer }
+import ./builders { binary, cell, generic, of, sink, t, unit }
+
+type Pet = animal | cat | dog
+
+fn is_a(a: Pet, b: Pet) -> Bool { a == b or b == :animal }
+
+fn library() -> Analysis {
+  infer([
+    generic("Source", t()),
+    generic("Sink", sink(t())),
+    generic("Cell", cell(t())),
+    generic("Phantom", unit()),
+    binary("Function", :function([:parameter("A")], :parameter("B"))),
+  ])
+}
+
+// The types whose instance for `actual` can replace their instance for `expected`.
+fn replaceable(actual: Pet, expected: Pet) -> List<Text> {
+  names: List<Text> = ["Source", "Sink", "Cell", "Phantom"]
+  analysis = library()
+  names.filter(name => analysis.can_replace(name, [actual], [expected], is_a))
+}
+
+test "a box of cats is a box of animals only if it takes none in" {
+  expect replaceable(:cat, :animal) == ["Source", "Phantom"]
+  expect replaceable(:animal, :cat) == ["Sink", "Phantom"]
+  expect replaceable(:cat, :cat) == ["Source", "Sink", "Cell", "Phantom"]
+  expect replaceable(:cat, :dog) == ["Phantom"]
+}
+
+test "a mismatch names the first argument that's in the way, and its role" {
+  analysis = library()
+  expect analysis.find_mismatch("Function", [Pet.animal, Pet.cat], [Pet.cat, Pet.animal], is_a)
+    is none
+  expect analysis.find_mismatch("Function", [Pet.cat, Pet.dog], [Pet.animal, Pet.cat], is_a)
+    == Mismatch {
+      index: 0,
+      role: Role { definition: "Function", parameter: "A", direction: :consumed },
+    }
+
+  expect analysis.find_mismatch("Function", [Pet.cat, Pet.dog], [Pet.cat, Pet.cat], is_a)
+    == Mismatch {
+      index: 1,
+      role: Role { definition: "Function", parameter: "B", direction: :produced },
+    }
+}
+
+fn questions_for(name: Str) -> List<(Int, Int)> {
+  var asked = List<(Int, Int)>()
+  _ = library().can_replace(name, [1], [2], (a, b) => {
+    asked.push((a, b))
+    true
+  })
+
+  asked
+}
+
+test "the subtype test is asked only what the variance calls for" {
+  expect questions_for("Phantom").is_empty()
+  expect questions_for("Source") == [(1, 2)]
+  expect questions_for("Sink") == [(2, 1)]
+  expect questions_for("Cell") == [(1, 2), (2, 1)]
+}
+
+data GaveUp {}
+
+test "a failure of the subtype test reaches the caller" {
+  expect library().can_replace("Sink", [1], [2], (_, _) => fail GaveUp {}) fails GaveUp {}
+}
+
+test "an unknown type, or the wrong number of arguments on either side, fails" {
+  one: List<Pet> = [:cat]
+  two: List<Pet> = [:cat, :cat]
+  expect library().can_replace("Box", one, one, is_a) fails :unknown_type("Box")
+  expect library().can_replace("Phantom", one, two, is_a) fails :wrong_argument_count(_)
+  expect library().can_replace("Phantom", two, one, is_a) fails :wrong_argument_count(_)
+  expect library().can_replace("Phantom", two, two, is_a) fails :wrong_argument_count(_)
+}
+
+fn is_nested_subtype(analysis: Analysis, a: Type, b: Type) -> Bool {
+  match (a, b) {
+    (:instance(name, actual), :instance(other, expected)) if name == other =>
+      analysis.can_replace(name, actual, expected, (x, y) => is_nested_subtype(analysis, x, y))
+    else => a == b or b == :base("Animal")
+  }
+}
+
+test "the subtype test may compare instances itself" {
+  cats = of("Sink", of("Sink", :base("Cat")))
+  animals = of("Sink", of("Sink", :base("Animal")))
+  expect is_nested_subtype(library(), cats, animals)
+  expect not is_nested_subtype(library(), animals, cats)
+}
