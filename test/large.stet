@@ -1,0 +1,64 @@
+// Times the package on large inputs of awkward shapes, and checks its answers.
+import variance { Definition, Field, Parameter, Role, Type }
+
+fn generic(name: Str, take body: Type) -> Definition {
+  Definition { name, parameters: [Parameter { name: "T", declared: :produced }], body }
+}
+
+fn sink(take argument: Type) -> Type { :function([argument], :base("Unit")) }
+
+// Each type passes T to the next, and only the last one uses it. Walking all of the definitions
+// until nothing changes would take a round for each.
+fn chain(size: Size) -> List<Definition> {
+  List.filled_by(size, n => {
+    generic(
+      "D{n}",
+      if n == size - 1 { sink(:parameter("T")) } else { :instance("D{n + 1}", [:parameter("T")]) },
+    )
+  })
+}
+
+// One type passes its parameters to itself, rotated by one place, and consumes only the first.
+fn rotation(size: Size) -> List<Definition> {
+  parameters = List.filled_by(size, n => Parameter { name: if n == 1 { "T" } else { "P{n}" } })
+  rotated = List.filled_by(size, n => Type.parameter(parameters[(n + size - 1) % size].name))
+  body: Type = :function([:parameter("P0")], :instance("D0", rotated))
+  [Definition { name: "D0", parameters, body }]
+}
+
+// One record with many fields, each of which consumes T.
+fn wide(size: Size) -> List<Definition> {
+  fields = List.filled_by(size, n => Field { name: "f{n}", holds: sink(:parameter("T")) })
+  [generic("D0", :record(fields))]
+}
+
+// A function whose result is a function, and so on down to one that consumes T.
+fn deep(size: Size) -> List<Definition> {
+  var body = sink(:parameter("T"))
+  for _ in 1..size { body = :function([], body) }
+  [generic("D0", body)]
+}
+
+// In each shape, D0 consumes T and doesn't produce it.
+fn measure(shape: Str, types: [Definition], violation_count: Size, step_count: Size) {
+  started = Clock.monotonic()
+  analysis = variance.infer(types)
+  violations = analysis.violations()
+  reasons = analysis.explain(Role { definition: "D0", parameter: "T", direction: :consumed })
+  Console.print("{shape}: {(Clock.monotonic() - started).ms()} ms")
+
+  is_right = analysis.variance("D0", "T") == :consumed
+    and violations.size == violation_count
+    and reasons.sum(use => use.path.size) == step_count
+  if not is_right { fail WrongAnswer { shape } }
+}
+
+data WrongAnswer { shape: Text }
+
+fn main() {
+  size = 200_000  // Large enough that quadratic work, or recursion on a type, would be noticed.
+  measure("chain", chain(size), violation_count: size, step_count: size)
+  measure("rotation", rotation(size), violation_count: 0, step_count: 2 * size - 1)
+  measure("wide", wide(size), violation_count: 1, step_count: 2)
+  measure("deep", deep(size), violation_count: 1, step_count: size)
+}

@@ -1,0 +1,123 @@
+// Judges replacements without inferring any variance. Both instances are unfolded side by side, in
+// search of a place where some animal would be handed to code that needs a cat.
+import random { Rng }
+import variance { Case, Definition, Field, Type, infer }
+import ./worlds { random_world, worlds_per_seed }
+
+// A type that applies itself to ever larger arguments unfolds forever, so the search may give up.
+type Verdict = safe | goes_wrong | gave_up
+
+// A value of the first type is used as one of the second.
+type Flow = (Type, Type)
+
+fn is_a(a: Type, b: Type) -> Bool { a == b or b == :base("Animal") }
+
+fn judge(world: [Definition], actual: Type, expected: Type) -> Verdict {
+  var flows = Deque<Flow>(), seen = Set<Flow>()
+  flows.push_back((actual, expected))
+  while flows.pop_front() is some((a, b)) {
+    if a == b or not seen.add((a, b)) { continue }
+    if a is :base(_) and not is_a(a, b) { return :goes_wrong }
+    if seen.size > 200 or size_of(a) > 200 { return :gave_up }
+    for flow in inner_flows(world, a, b) { flows.push_back(flow) }
+  }
+
+  :safe
+}
+
+// The two types always have the same shape, and differ only in their base types.
+fn inner_flows(world: [Definition], a: Type, b: Type) -> List<Flow> {
+  var flows = List<Flow>()
+  others = parts_of(b)
+  for index, part in parts_of(a) {
+    forward = (part, others[index])
+    backward = (others[index], part)
+    match a {
+      :record(fields) if fields[index].is_writable => flows.extend([forward, backward])
+      :function(arguments, _) if index < arguments.size => flows.push(backward)
+      :instance(name, arguments) => {
+        definition = world.first_where(other => other.name == name) else panic("a valid world")
+        if definition.body is some(body) {
+          return [(substitute(body, definition, arguments), substitute(body, definition, others))]
+        }
+
+        declared = definition.parameters[index].declared else :both
+        if declared is :produced | :both { flows.push(forward) }
+        if declared is :consumed | :both { flows.push(backward) }
+      }
+      else => flows.push(forward)
+    }
+  }
+
+  flows
+}
+
+fn parts_of(whole: Type) -> List<Type> {
+  match whole {
+    :base(_) | :parameter(_) => []
+    :instance(_, arguments) => arguments
+    :record(fields) => fields.map(field => field.holds)
+    :variant(alternatives) => alternatives.flat_map(alternative => alternative.payload)
+    :function(arguments, returned) => arguments + [returned]
+  }
+}
+
+fn size_of(whole: Type) -> Int { 1 + parts_of(whole).sum(part => size_of(part)) }
+
+fn substitute(body: Type, owner: Definition, values: [Type]) -> Type {
+  match body {
+    :base(_) => body
+    :parameter(name) =>
+      values[owner.parameters.find_where(p => p.name == name) else panic("a valid world")]
+    :instance(name, arguments) => :instance(name, substitute_all(arguments, owner, values))
+    :record(fields) =>
+      :record(fields.map(f => Field { ..f, holds: substitute(f.holds, owner, values) }))
+    :variant(alternatives) => :variant(alternatives.map(c => Case {
+      ..c,
+      payload: substitute_all(c.payload, owner, values),
+    }))
+    :function(arguments, returned) =>
+      :function(substitute_all(arguments, owner, values), substitute(returned, owner, values))
+  }
+}
+
+fn substitute_all(bodies: [Type], owner: Definition, values: [Type]) -> List<Type> {
+  bodies.map(body => substitute(body, owner, values))
+}
+
+fn random_pets(edit rng: Rng, count: Size) -> List<Type> {
+  List.filled_by(count, _ => Type.base(["Animal", "Cat", "Dog"][rng.below(3)]))
+}
+
+// Tries a replacement for each definition of some random worlds, and returns the verdicts.
+fn try_replacements(seed: u64, world_count: Int) -> List<Verdict> {
+  var rng = random.new(seed), verdicts = List<Verdict>()
+  for _ in 0..world_count {
+    world = random_world(edit rng)
+    analysis = infer(world)
+    for definition in world {
+      name = definition.name
+      actual = random_pets(edit rng, definition.parameters.size)
+      expected = random_pets(edit rng, definition.parameters.size)
+      verdict = judge(world, :instance(name, actual), :instance(name, expected))
+      if verdict != :gave_up {
+        expect analysis.can_replace(name, actual, expected, is_a) == (verdict == :safe)
+      }
+
+      verdicts.push(verdict)
+    }
+  }
+
+  verdicts
+}
+
+test "a replacement is allowed exactly when nothing can go wrong" (seed: u64) {
+  _ = try_replacements(seed, worlds_per_seed)
+}
+
+test "the search seldom gives up, and often reaches each verdict" {
+  verdicts = try_replacements(1, 300)
+  expect verdicts.count(verdict => verdict == :gave_up) < verdicts.size / 10
+  expect verdicts.count(verdict => verdict == :safe) > verdicts.size / 5
+  expect verdicts.count(verdict => verdict == :goes_wrong) > verdicts.size / 5
+}
