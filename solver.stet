@@ -17,14 +17,20 @@ pub data Cause { rule: Size, outer: Size, inner: Size }
 // Where a variable's findings are in the list of all findings.
 data Entry { produced: Size? = none, consumed: Size? = none }
 
+fn Entry.get(self, direction: Direction) -> Size? {
+  match direction {
+    :produced => @produced
+    :consumed => @consumed
+  }
+}
+
 pub type Solution { pub readonly findings: List<Finding>, entries: List<Entry> }
+  claim is_index_of(@entries, @findings)
+  claim @findings.size == @entries.sum(entry => entry.size())
 
 // Returns the index of the finding that a variable has a direction, or none if it doesn't have it.
 pub fn Solution.find(self, variable: Size, direction: Direction) -> Size? {
-  match direction {
-    :produced => @entries[variable].produced
-    :consumed => @entries[variable].consumed
-  }
+  @entries[variable].get(direction)
 }
 
 pub fn Solution.variance(self, variable: Size) -> Variance {
@@ -32,23 +38,68 @@ pub fn Solution.variance(self, variable: Size) -> Variance {
 }
 
 pub fn solve(given: [Variance], rules: [Rule]) -> Solution {
+  require rules.all(rule => rule.fits(given.size))
+
+  claim terminates
+  claim result.is_justified(given, rules)
+  claim result.includes(given)
+  claim every rule in rules { result.obeys(rule, result.findings.size) }
+
   readers = readers_by_variable(given.size, rules)
   var solution = starting_from(given)
 
   // The findings from `next` on are the queue of those whose consequences are still to be drawn.
   var next = 0
   while next < solution.findings.size {
-    for index in readers[solution.findings[next].variable] { solution.apply(rules, index) }
+    invariant solution.is_justified(given, rules) and solution.includes(given)
+    invariant next <= solution.findings.size
+    invariant every rule in rules { solution.obeys(rule, next) }
+    decreases 2 * given.size - next
+
+    affected = readers[solution.findings[next].variable]
+    spec before = solution
+    for at, index in affected {
+      invariant solution.is_justified(given, rules) and solution.extends(before)
+      invariant every done in affected[..at] { solution.obeys(rules[done], next + 1) }
+
+      solution.apply(rules, index)
+    }
+
     next += 1
   }
 
   solution
 }
 
+pub fn Rule.fits(self, count: Size) -> Bool {
+  @target < count and @outer < count and @inner < count
+}
+
 // Lists, for each variable, the indexes of the rules that read it.
 fn readers_by_variable(count: Size, rules: [Rule]) -> List<List<Size>> {
+  claim result.size == count
+  claim every list in result {
+    every index in list { index < rules.size }
+  }
+
+  claim every index, rule in rules {
+    result[rule.outer].has(index) and result[rule.inner].has(index)
+  }
+
   var readers = List.filled(count, List<Size>())
   for index, rule in rules {
+    invariant readers.size == count
+    invariant every list in readers {
+      every done in list { done < index }
+    }
+
+    invariant every done in 0..index {
+      rules[done].outer < count
+        and rules[done].inner < count
+        and readers[rules[done].outer].has(done)
+        and readers[rules[done].inner].has(done)
+    }
+
     readers[rule.outer].push(index)
     readers[rule.inner].push(index)
   }
@@ -57,8 +108,19 @@ fn readers_by_variable(count: Size, rules: [Rule]) -> List<List<Size>> {
 }
 
 fn starting_from(given: [Variance]) -> Solution {
+  claim result.includes(given)
+  claim every finding in result.findings {
+    finding.cause is none and given[finding.variable].has(finding.direction)
+  }
+
   var solution = Solution { findings: [], entries: List.filled(given.size, Entry {}) }
   for variable, variance in given {
+    invariant solution.entries.size == given.size
+    invariant every done in 0..variable { covers(solution.variance(done), given[done]) }
+    invariant every finding in solution.findings {
+      finding.cause is none and given[finding.variable].has(finding.direction)
+    }
+
     if variance.has(:produced) { solution.add(variable, :produced, none) }
     if variance.has(:consumed) { solution.add(variable, :consumed, none) }
   }
@@ -67,6 +129,12 @@ fn starting_from(given: [Variance]) -> Solution {
 }
 
 fn Solution.apply(edit self, rules: [Rule], index: Size) {
+  require index < rules.size and rules[index].fits(@entries.size)
+
+  claim @extends(old self)
+  claim @obeys(rules[index], old @findings.size)
+  claim every at in (old @findings.size)..@findings.size { follows(@findings, at, rules) }
+
   @derive(rules, index, :produced, :produced)
   @derive(rules, index, :produced, :consumed)
   @derive(rules, index, :consumed, :produced)
@@ -90,4 +158,95 @@ fn Solution.add(edit self, variable: Size, direction: Direction, cause: Cause?) 
   }
 
   @findings.push(Finding { variable, direction, cause })
+}
+
+// The claims above are written in terms of these definitions.
+
+// Whether `wide` has every direction that `narrow` has.
+pub spec fn covers(wide: Variance, narrow: Variance) -> Bool {
+  wide == :both or wide == narrow or narrow == :unused
+}
+
+// Every variable has the directions that it was given.
+pub spec fn Solution.includes(self, given: [Variance]) -> Bool {
+  @entries.size == given.size
+    and every variable, variance in given { covers(@variance(variable), variance) }
+}
+
+// All that a rule concludes from the first `count` findings has been found.
+pub spec fn Solution.obeys(self, rule: Rule, count: Int) -> Bool {
+  @obeys_for(rule, count, :produced, :produced)
+    and @obeys_for(rule, count, :produced, :consumed)
+    and @obeys_for(rule, count, :consumed, :produced)
+    and @obeys_for(rule, count, :consumed, :consumed)
+}
+
+spec fn Solution.obeys_for(
+  self,
+  rule: Rule,
+  count: Int,
+  outer: Direction,
+  inner: Direction,
+) -> Bool {
+  if not rule.fits(@entries.size) { return false }
+  outer_at = @find(rule.outer, outer) else return true
+  inner_at = @find(rule.inner, inner) else return true
+  outer_at >= count or inner_at >= count or @find(rule.target, outer.compose(inner)) is not none
+}
+
+// Every finding was given, or follows from earlier ones.
+pub spec fn Solution.is_justified(self, given: [Variance], rules: [Rule]) -> Bool {
+  @entries.size == given.size and every at, finding in @findings {
+    if finding.cause is none {
+      finding.variable < given.size and given[finding.variable].has(finding.direction)
+    } else {
+      follows(@findings, at, rules)
+    }
+  }
+}
+
+spec fn follows(findings: [Finding], at: Int, rules: [Rule]) -> Bool {
+  0 <= at < findings.size
+    and findings[at].cause is some(cause)
+    and cause.rule < rules.size
+    and cause.outer < at
+    and cause.inner < at
+    and rules[cause.rule].target == findings[at].variable
+    and rules[cause.rule].outer == findings[cause.outer].variable
+    and rules[cause.rule].inner == findings[cause.inner].variable
+    and findings[at].direction
+      == findings[cause.outer].direction.compose(findings[cause.inner].direction)
+}
+
+// Nothing has changed since `before`, except that findings were added.
+spec fn Solution.extends(self, before: Solution) -> Bool {
+  @entries.size == before.entries.size
+    and before.findings.is_prefix_of(@findings)
+    and every variable, entry in before.entries {
+      grew(entry.produced, @entries[variable].produced, before.findings.size)
+        and grew(entry.consumed, @entries[variable].consumed, before.findings.size)
+    }
+}
+
+spec fn grew(before: Size?, after: Size?, count: Int) -> Bool {
+  after == before or (before is none and after is some(at) and at >= count)
+}
+
+spec fn is_index_of(entries: [Entry], findings: [Finding]) -> Bool {
+  (every at, finding in findings {
+    finding.variable < entries.size and entries[finding.variable].get(finding.direction) == at
+  })
+    and every variable, entry in entries {
+      points_to(entry.produced, findings, variable, :produced)
+        and points_to(entry.consumed, findings, variable, :consumed)
+    }
+}
+
+spec fn points_to(index: Size?, findings: [Finding], variable: Int, direction: Direction) -> Bool {
+  at = index else return true
+  at < findings.size and findings[at].variable == variable and findings[at].direction == direction
+}
+
+spec fn Entry.size(self) -> Int {
+  (if @produced is none { 0 } else { 1 }) + (if @consumed is none { 0 } else { 1 })
 }

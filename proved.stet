@@ -1,0 +1,76 @@
+// What the solver guarantees, in terms of variances alone. This file is only here for its proofs.
+import ./directions { Variance }
+import ./solver { Rule, Solution, covers, solve }
+
+// The variance of something that's used as `inner`, within something that's used as `outer`. It's
+// written as the usual table, and shares nothing with the solver's way of composing directions.
+spec fn product(outer: Variance, inner: Variance) -> Variance {
+  if outer == :unused or inner == :unused { return :unused }
+  if outer == :both or inner == :both { return :both }
+  if outer == inner { :produced } else { :consumed }
+}
+
+// Whether these variances leave out nothing that's given, and nothing that a rule calls for.
+pub spec fn is_safe(variances: [Variance], given: [Variance], rules: [Rule]) -> Bool {
+  variances.size == given.size
+    and (every variable, start in given { covers(variances[variable], start) })
+    and every rule in rules {
+      rule.fits(given.size)
+        and covers(variances[rule.target], product(variances[rule.outer], variances[rule.inner]))
+    }
+}
+
+pub fn solved(given: [Variance], rules: [Rule]) -> List<Variance> {
+  require rules.all(rule => rule.fits(given.size))
+
+  // No use is missed.
+  claim is_safe(result, given, rules)
+
+  // No safe answer is more permissive, for any variable.
+  claim every other: List<Variance> {
+    if is_safe(other, given, rules) {
+      every variable, variance in result { covers(other[variable], variance) }
+    }
+  }
+
+  solution = solve(given, rules)
+  prove every other: List<Variance> {
+    if is_safe(other, given, rules) { has_findings(other, solution, solution.findings.size) }
+  } by {
+    findings_are_needed(other, solution, given, rules, solution.findings.size)
+  }
+
+  List.filled_by(given.size, variable => solution.variance(variable))
+}
+
+pub proof fn order_is_ignored(given: [Variance], rules: [Rule], reordered: [Rule]) {
+  require rules.all(rule => rule.fits(given.size))
+  require is_permutation(rules, reordered)
+
+  claim solved(given, rules) == solved(given, reordered)
+}
+
+spec fn has_findings(variances: [Variance], solution: Solution, count: Int) -> Bool {
+  every at, finding in solution.findings {
+    at >= count
+      or (finding.variable < variances.size and variances[finding.variable].has(finding.direction))
+  }
+}
+
+// Each finding rests on earlier ones, so by induction every safe answer has it too.
+proof fn findings_are_needed(
+  other: [Variance],
+  solution: Solution,
+  given: [Variance],
+  rules: [Rule],
+  count: Int,
+) {
+  require is_safe(other, given, rules), solution.is_justified(given, rules)
+  require 0 <= count <= solution.findings.size
+
+  claim has_findings(other, solution, count)
+
+  if count > 0 {
+    findings_are_needed(other, solution, given, rules, count - 1)
+  }
+}
