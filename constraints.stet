@@ -5,7 +5,7 @@
 // whole, composed with those of the step.
 import ./definitions { Case, Definition, Field, InvalidDefinition, Problem, Type }
 import ./directions { Variance }
-import ./scope { Scope, Signature }
+import ./scope { Member, Scope, Signature }
 import ./solver { Rule }
 
 pub type Constraints {
@@ -26,13 +26,9 @@ data Part { content: read Type, outer: Size, inner: Size, link: Link }
 
 pub fn Constraints.new(definitions: [Definition], scope: Scope) -> Constraints
     fails InvalidDefinition {
-  var given = List<Variance>()
-  for definition in definitions {
-    for parameter in definition.parameters {
-      given.push(if definition.body is none { parameter.declared else :both } else { :unused })
-    }
-  }
+  claim if succeeds { result.given.size >= scope.parameters.size }
 
+  var given = scope.parameters.map(member => starting_variance(member))
   given.extend(Variance.all)
   var constraints = Constraints { given, first_constant: scope.parameters.size }
   for definition in definitions {
@@ -45,8 +41,15 @@ pub fn Constraints.new(definitions: [Definition], scope: Scope) -> Constraints
   constraints
 }
 
+// A declaration counts only where there's no body to say better.
+fn starting_variance(member: Member) -> Variance {
+  if member.has_body { :unused } else { member.declared else :both }
+}
+
 // This keeps a queue in place of recursion, so that no type is too deep for the stack.
 fn Constraints.add_body(edit self, body: Type, signature: Signature, scope: Scope) {
+  claim @given.size >= old @given.size
+
   keep = @constant(:produced)
   flip = @constant(:consumed)
   var parts = Deque<Part>()

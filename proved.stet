@@ -1,6 +1,7 @@
 // What the solver guarantees, in terms of variances alone. This file is only here for its proofs.
 import ./directions { Variance }
 import ./solver { Rule, Solution, covers, solve }
+import ./variance { Analysis }
 
 // The variance of something that's used as `inner`, within something that's used as `outer`. It's
 // written as the usual table, and shares nothing with the solver's way of composing directions.
@@ -72,5 +73,41 @@ proof fn findings_are_needed(
 
   if count > 0 {
     findings_are_needed(other, solution, given, rules, count - 1)
+  }
+}
+
+// The subtype test here is any relation at all between some numbered types.
+pub fn compare(
+  analysis: Analysis,
+  name: Str,
+  actual: [Int],
+  expected: [Int],
+  subtypes: Set<(Int, Int)>,
+) -> Bool {
+  claim if analysis.variances(name) returns variances {
+    if actual.size == variances.size and expected.size == variances.size {
+      succeeds
+        and result == every index, used in variances {
+          is_replaceable(used, actual[index], expected[index], subtypes)
+        }
+    } else {
+      fails
+    }
+  }
+
+  analysis.can_replace(name, actual, expected, (a, b) => subtypes.has((a, b)))
+}
+
+spec fn is_replaceable(
+  used: Variance,
+  actual: Int,
+  expected: Int,
+  subtypes: Set<(Int, Int)>,
+) -> Bool {
+  match used {
+    :unused => true
+    :produced => subtypes.has((actual, expected))
+    :consumed => subtypes.has((expected, actual))
+    :both => subtypes.has((actual, expected)) and subtypes.has((expected, actual))
   }
 }

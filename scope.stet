@@ -5,7 +5,7 @@ import ./directions { Variance }
 pub type Scope { pub readonly parameters: List<Member>, signatures: Map<Text, Signature> }
 
 // A parameter, together with the definition that it belongs to.
-pub data Member { definition: Text, name: Text, declared: Variance? }
+pub data Member { definition: Text, name: Text, declared: Variance?, has_body: Bool }
 
 // A definition's parameters have consecutive numbers, starting from `first`.
 pub type Signature { pub readonly first: Size, numbers: Map<Text, Size> }
@@ -29,7 +29,12 @@ fn Scope.add(edit self, definition: Definition) {
     name = parameter.name
     if signature.numbers.has(name) { fail Problem.duplicate_parameter(name) }
     signature.numbers[name] = @parameters.size
-    @parameters.push(Member { definition: definition.name, name, declared: parameter.declared })
+    @parameters.push(Member {
+      definition: definition.name,
+      name,
+      declared: parameter.declared,
+      has_body: definition.body is not none,
+    })
   }
 
   @signatures[definition.name] = signature

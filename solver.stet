@@ -167,6 +167,9 @@ pub spec fn covers(wide: Variance, narrow: Variance) -> Bool {
   wide == :both or wide == narrow or narrow == :unused
 }
 
+// The number of variables.
+pub spec fn Solution.size(self) -> Int { @entries.size }
+
 // Every variable has the directions that it was given.
 pub spec fn Solution.includes(self, given: [Variance]) -> Bool {
   @entries.size == given.size

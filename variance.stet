@@ -29,6 +29,7 @@ pub type Step = evidence.Step
 
 // The variances of a set of definitions, and the uses that led to them.
 pub type Analysis { scope: Scope, links: List<Link>, solution: Solution }
+  claim @scope.parameters.size <= @solution.size()
 
 // A declaration that's more permissive than its parameter's uses allow, and one use that it
 // forbids.
@@ -65,8 +66,14 @@ pub fn Analysis.variance(self, definition: Str, parameter: Str) -> Variance fail
 
 // Returns a violation for each declaration that's rejected, in the order that they were written.
 pub fn Analysis.violations(self) -> List<Violation> {
+  claim result.size == @rejected_count(@scope.parameters.size)
+  claim every violation in result { violation.offends() }
+
   var found = List<Violation>()
   for parameter, member in @scope.parameters {
+    invariant found.size == @rejected_count(parameter)
+    invariant every violation in found { violation.offends() }
+
     declared = member.declared else continue
     inferred = @solution.variance(parameter)
     direction = inferred.beyond(declared) else continue
@@ -135,4 +142,16 @@ fn failed_direction<T, E>(
 
 fn Analysis.trail(self) -> evidence.Trail {
   evidence.Trail { parameters: @scope.parameters, links: @links, findings: @solution.findings }
+}
+
+// How many of the first `count` parameters are declared more permissive than they were inferred.
+spec fn Analysis.rejected_count(self, count: Int) -> Int {
+  if count <= 0 or count > @scope.parameters.size { return 0 }
+  declared = @scope.parameters[count - 1].declared else :both
+  is_accepted = solver.covers(declared, @solution.variance(count - 1))
+  @rejected_count(count - 1) + if is_accepted { 0 } else { 1 }
+}
+
+spec fn Violation.offends(self) -> Bool {
+  @inferred.has(@use.role.direction) and not @declared.has(@use.role.direction)
 }
