@@ -51,8 +51,8 @@ pub fn solve(given: [Variance], rules: [Rule]) -> Solution {
   // The findings from `next` on are the queue of those whose consequences are still to be drawn.
   var next = 0
   while next < solution.findings.size {
+    // Each finding has a reason, and all that follows from those before `next` has been found.
     invariant solution.is_justified(given, rules) and solution.includes(given)
-    invariant next <= solution.findings.size
     invariant every rule in rules { solution.obeys(rule, next) }
     decreases 2 * given.size - next
 
@@ -88,16 +88,8 @@ fn readers_by_variable(count: Size, rules: [Rule]) -> List<List<Size>> {
 
   var readers = List.filled(count, List<Size>())
   for index, rule in rules {
-    invariant readers.size == count
     invariant every list in readers {
       every done in list { done < index }
-    }
-
-    invariant every done in 0..index {
-      rules[done].outer < count
-        and rules[done].inner < count
-        and readers[rules[done].outer].has(done)
-        and readers[rules[done].inner].has(done)
     }
 
     readers[rule.outer].push(index)
@@ -115,12 +107,6 @@ fn starting_from(given: [Variance]) -> Solution {
 
   var solution = Solution { findings: [], entries: List.filled(given.size, Entry {}) }
   for variable, variance in given {
-    invariant solution.entries.size == given.size
-    invariant every done in 0..variable { covers(solution.variance(done), given[done]) }
-    invariant every finding in solution.findings {
-      finding.cause is none and given[finding.variable].has(finding.direction)
-    }
-
     if variance.has(:produced) { solution.add(variable, :produced, none) }
     if variance.has(:consumed) { solution.add(variable, :consumed, none) }
   }

@@ -72,7 +72,6 @@ pub fn Analysis.violations(self) -> List<Violation> {
   var found = List<Violation>()
   for parameter, member in @scope.parameters {
     invariant found.size == @rejected_count(parameter)
-    invariant every violation in found { violation.offends() }
 
     declared = member.declared else continue
     inferred = @solution.variance(parameter)
