@@ -23,3 +23,10 @@
 ## Other rules
 - An argument for an unused parameter isn't a use, wherever it stands. `Phantom<T>` leaves T unused
   even in a writable field, and `Phantom<Cell<T>>` does too.
+- A rejected declaration gets one violation, however many uses go against it. If it forbids both
+  directions and both occur, the use that's shown is a produced one.
+- Where several paths would do, which one is shown may depend on the order of the definitions.
+- `infer` reports one mistake in the definitions, the first that it meets. Two fields or cases with
+  the same name in one record or variant are a mistake, since a path goes by names.
+- A definition that's only a loop, such as `A<T> = A<T>`, is accepted, and its parameter is unused.
+- Positions in a `Step` or a `Mismatch` count from 0, and those in messages count from 1.
