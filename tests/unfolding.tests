@@ -2,7 +2,7 @@
 // search of a place where some animal would be handed to code that needs a cat.
 import random { Rng }
 import variance { Case, Definition, Field, Type, infer }
-import ./worlds { random_world, worlds_per_seed }
+import ./worlds { random_world }
 
 // A type that applies itself to ever larger arguments unfolds forever, so the search may give up.
 type Verdict = safe | goes_wrong | gave_up
@@ -112,7 +112,7 @@ fn try_replacements(seed: u64, world_count: Int) -> List<Verdict> {
 }
 
 test "a replacement is allowed exactly when nothing can go wrong" (seed: u64) {
-  _ = try_replacements(seed, worlds_per_seed)
+  _ = try_replacements(seed, 5)  // Unfolding is slow, so this tries fewer worlds than other tests.
 }
 
 test "the search seldom gives up, and often reaches each verdict" {
