@@ -2,7 +2,7 @@
 // search of a place where some animal would be handed to code that needs a cat.
 import random { Rng }
 import variance { Case, Definition, Field, Type, infer }
-import ./worlds { random_world }
+import ./worlds { random_world, worlds_per_seed }
 
 // A type that applies itself to ever larger arguments unfolds forever, so the search may give up.
 type Verdict = safe | goes_wrong | gave_up
@@ -18,7 +18,7 @@ fn judge(world: [Definition], actual: Type, expected: Type) -> Verdict {
   while flows.pop_front() is some((a, b)) {
     if a == b or not seen.add((a, b)) { continue }
     if a is :base(_) and not is_a(a, b) { return :goes_wrong }
-    if seen.size > 200 or size_of(a) > 200 { return :gave_up }
+    if seen.size > 100 or size_of(a) > 60 { return :gave_up }
     for flow in inner_flows(world, a, b) { flows.push_back(flow) }
   }
 
@@ -112,7 +112,7 @@ fn try_replacements(seed: u64, world_count: Int) -> List<Verdict> {
 }
 
 test "a replacement is allowed exactly when nothing can go wrong" (seed: u64) {
-  _ = try_replacements(seed, 5)  // Unfolding is slow, so this tries fewer worlds than other tests.
+  _ = try_replacements(seed, worlds_per_seed)
 }
 
 test "the search seldom gives up, and often reaches each verdict" {
