@@ -3,9 +3,14 @@ import random { Rng }
 import variance { Case, Definition, Field, Parameter, Type, Variance }
 
 // Generated tests try this many worlds for each seed.
-pub const worlds_per_seed = 20
+pub const worlds_per_seed = 30
 
 pub fn random_world(edit rng: Rng) -> List<Definition> {
+  if rng.below(3) == 0 { wide_world(edit rng) } else { narrow_world(edit rng) }
+}
+
+// Few parameters and short lists, so that uses often meet.
+fn narrow_world(edit rng: Rng) -> List<Definition> {
   var world = List<Definition>()
   for index in 0..1 + rng.below(5) {
     var parameters = List<Parameter>()
@@ -55,4 +60,84 @@ fn random_type(edit rng: Rng, world: [Definition], owner: Definition, depth: Int
     3 => :function(parts, :base("Int"))
     else => :instance(target.name, parts)
   }
+}
+
+// Lists of every kind are from 0 to 6 long, and names are in no order. Most parts hold no
+// parameter, so that a use which is missed is seldom made up for by another.
+fn wide_world(edit rng: Rng) -> List<Definition> {
+  var world = List<Definition>()
+  for name in random_names(edit rng).first_items(3) {
+    var parameters = List<Parameter>()
+    for parameter in random_names(edit rng) {
+      parameters.push(Parameter { name: parameter, declared: Variance.all.get(rng.below(6)) })
+    }
+
+    world.push(Definition { name, parameters, body: none })
+  }
+
+  for index in 0..world.size {
+    if rng.below(4) == 0 { continue }
+    body = wide_type(edit rng, world, world[index], 2)
+    world[index].body = body
+  }
+
+  world
+}
+
+// Types, parameters, fields and cases all draw on the same names.
+fn random_names(edit rng: Rng) -> List<Text> {
+  var names: List<Text> = ["a", "A", "b", "ab", "Int", ""]
+  rng.shuffle(edit names)
+  names.truncate(rng.below(7))
+  names
+}
+
+fn wide_type(edit rng: Rng, world: [Definition], owner: Definition, depth: Int) -> Type {
+  match rng.below(4) {
+    0 => {
+      var fields = List<Field>()
+      for name in random_names(edit rng) {
+        holds = wide_part(edit rng, world, owner, depth)
+        fields.push(Field { name, holds, is_writable: rng.below(4) == 0 })
+      }
+
+      :record(fields)
+    }
+    1 => {
+      var alternatives = List<Case>()
+      for name in random_names(edit rng) {
+        count = rng.below(7)
+        alternatives.push(Case { name, payload: wide_parts(edit rng, world, owner, depth, count) })
+      }
+
+      :variant(alternatives)
+    }
+    2 => {
+      count = rng.below(7)
+      arguments = wide_parts(edit rng, world, owner, depth, count)
+      :function(arguments, wide_part(edit rng, world, owner, depth))
+    }
+    else => {
+      target = world[rng.below(world.size)]
+      :instance(target.name, wide_parts(edit rng, world, owner, depth, target.parameters.size))
+    }
+  }
+}
+
+fn wide_parts(
+  edit rng: Rng,
+  world: [Definition],
+  owner: Definition,
+  depth: Int,
+  count: Size,
+) -> List<Type> {
+  List.filled_by(count, _ => wide_part(edit rng, world, owner, depth))
+}
+
+fn wide_part(edit rng: Rng, world: [Definition], owner: Definition, depth: Int) -> Type {
+  if depth > 1 and rng.below(6) == 0 { return wide_type(edit rng, world, owner, depth - 1) }
+  parameter =
+    owner.parameters.get(rng.below(3 * owner.parameters.size + 1)) else return :base("Int")
+
+  :parameter(parameter.name)
 }
