@@ -22,10 +22,12 @@ pub fn Variance.has(self, direction: Direction) -> Bool {
   }
 }
 
-// Returns a direction that this variance has and `declared` doesn't allow, if there is one.
+// Returns a direction that this variance has and `declared` doesn't allow, if there is one. If
+// there are two, it's `:produced`.
 pub fn Variance.beyond(self, declared: Variance) -> Direction? {
   claim if result is some(direction) { @has(direction) and not declared.has(direction) }
   claim (result is none) == (declared == :both or declared == self or self == :unused)
+  claim if self == :both and declared == :unused { result == :produced }
 
   Direction.all.first_where(direction => @has(direction) and not declared.has(direction))
 }

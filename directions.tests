@@ -11,4 +11,5 @@ test "a declaration may be stricter than the uses, but not looser" {
   expect Variance.produced.beyond(:unused) == :produced
   expect Variance.both.beyond(:produced) == :consumed
   expect Variance.both.beyond(:consumed) == :produced
+  expect Variance.both.beyond(:unused) == :produced
 }

@@ -152,5 +152,10 @@ spec fn Analysis.rejected_count(self, count: Int) -> Int {
 }
 
 spec fn Violation.offends(self) -> Bool {
-  @inferred.has(@use.role.direction) and not @declared.has(@use.role.direction)
+  match @use.role.direction {
+    :produced => @inferred is :produced | :both and @declared is :consumed | :unused
+    // Where both directions offend, it's a produced use that's shown.
+    :consumed => (@inferred == :consumed and @declared is :produced | :unused)
+      or (@inferred == :both and @declared == :produced)
+  }
 }

@@ -29,6 +29,13 @@ test "the path leads to the use that offends, past those that don't" {
   ]
 }
 
+test "where both directions offend, the use that's shown is a produced one" {
+  expect complaints([generic("Box", pair(sink(t()), t()), :unused)])
+    == ["T is declared unused, but Box produces T: field second"]
+  expect complaints([generic("Box", pair(t(), sink(t())), :unused)])
+    == ["T is declared unused, but Box produces T: field first"]
+}
+
 test "a wrong declaration doesn't vouch for the types that use it" {
   world = [generic("Outer", of("Inner", t()), :produced), generic("Inner", sink(t()), :produced)]
   expect complaints(world) == [
