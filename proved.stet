@@ -1,7 +1,7 @@
 // What the solver guarantees, in terms of variances alone. This file is only here for its proofs.
 import ./directions { Variance }
 import ./solver { Rule, Solution, covers, solve }
-import ./variance { Analysis }
+import ./variance { Analysis, Mismatch }
 
 // The variance of something that's used as `inner`, within something that's used as `outer`. It's
 // written as the usual table, and shares nothing with the solver's way of composing directions.
@@ -96,6 +96,38 @@ pub fn compare(
   }
 
   analysis.can_replace(name, actual, expected, (a, b) => subtypes.has((a, b)))
+}
+
+pub fn first_mismatch(
+  analysis: Analysis,
+  name: Str,
+  actual: [Int],
+  expected: [Int],
+  subtypes: Set<(Int, Int)>,
+) -> Mismatch? {
+  // There's a mismatch exactly if the replacement is refused.
+  claim if compare(analysis, name, actual, expected, subtypes) returns is_allowed {
+    succeeds and (result is none) == is_allowed
+  }
+
+  // It's about the first argument that's in the way, and a test that was called for and failed.
+  claim if succeeds
+      and result is some(Mismatch { index, role })
+      and analysis.variances(name) returns variances {
+    index < variances.size
+      and (every i in 0..index {
+        is_replaceable(variances[i], actual[i], expected[i], subtypes)
+      })
+      and role.definition == name
+      and match role.direction {
+        :produced => variances[index] is :produced | :both
+          and not subtypes.has((actual[index], expected[index]))
+        :consumed => variances[index] is :consumed | :both
+          and not subtypes.has((expected[index], actual[index]))
+      }
+  }
+
+  analysis.find_mismatch(name, actual, expected, (a, b) => subtypes.has((a, b)))
 }
 
 spec fn is_replaceable(

@@ -1,5 +1,8 @@
-import variance { Analysis, Mismatch, Role, Type, infer }
+import random
+import variance { Analysis, Direction, Mismatch, Role, Type, infer }
 import ./builders { binary, cell, generic, of, sink, t, unit }
+import ./model { model_variances }
+import ./worlds { random_world, worlds_per_seed }
 
 type Pet = animal | cat | dog
 
@@ -44,6 +47,47 @@ test "a mismatch names the first argument that's in the way, and its role" {
       index: 1,
       role: Role { definition: "Function", parameter: "B", direction: :produced },
     }
+}
+
+fn cell_mismatch(actual: Pet, expected: Pet) -> Direction? {
+  library().find_mismatch("Cell", [actual], [expected], is_a)?.role.direction
+}
+
+test "a mismatch on a parameter that goes both ways names the test that failed" {
+  expect cell_mismatch(:animal, :cat) == :produced
+  expect cell_mismatch(:cat, :animal) == :consumed
+  expect cell_mismatch(:cat, :dog) == :produced
+}
+
+test "a mismatch is the first test that fails, and has an explanation" (seed: u64) {
+  var rng = random.new(seed)
+  for _ in 0..worlds_per_seed {
+    world = random_world(edit rng)
+    analysis = infer(world)
+    for definition in world {
+      // Most arguments are the same on both sides, so that later ones get to be the first mismatch.
+      actual = definition.parameters.map(_ => Pet.all[rng.below(3)])
+      expected = actual.map(pet => if rng.below(2) == 0 { pet } else { Pet.all[rng.below(3)] })
+      var failed = List<Mismatch>()
+      for index, used in model_variances(world, definition.name) {
+        parameter = definition.parameters[index].name
+        role = Role { definition: definition.name, parameter, direction: :produced }
+        if used is :produced | :both and not is_a(actual[index], expected[index]) {
+          failed.push(Mismatch { index, role })
+        }
+
+        if used is :consumed | :both and not is_a(expected[index], actual[index]) {
+          failed.push(Mismatch { index, role: Role { ..role, direction: :consumed } })
+        }
+      }
+
+      found = analysis.find_mismatch(definition.name, actual, expected, is_a)
+      expect found == failed.first()
+      if found is some(mismatch) {
+        expect analysis.explain(mismatch.role)[0].role == mismatch.role
+      }
+    }
+  }
 }
 
 fn questions_for(name: Str) -> List<(Int, Int)> {
