@@ -1,6 +1,7 @@
 // Numbers the parameters of all the definitions from 0, and finds them by name.
 import ./definitions { ArgumentCount, Definition, InvalidDefinition, Problem }
 import ./directions { Variance }
+import ./meaning { has_distinct_names, has_distinct_parameters }
 
 pub type Scope { pub readonly parameters: List<Member>, signatures: Map<Text, Signature> }
 
@@ -11,8 +12,13 @@ pub data Member { definition: Text, name: Text, declared: Variance?, has_body: B
 pub type Signature { pub readonly first: Size, numbers: Map<Text, Size> }
 
 pub fn Scope.new(definitions: [Definition]) -> Scope fails InvalidDefinition {
+  claim succeeds == has_distinct_names(definitions)
+  claim if succeeds { result.describes(definitions) }
+
   var scope = Scope { parameters: [], signatures: Map() }
-  for definition in definitions {
+  for at, definition in definitions {
+    invariant scope.describes(definitions[..at]) and has_distinct_names(definitions[..at])
+
     scope.add(definition) catch problem {
       fail InvalidDefinition { definition: definition.name, problem }
     }
@@ -22,10 +28,34 @@ pub fn Scope.new(definitions: [Definition]) -> Scope fails InvalidDefinition {
 }
 
 fn Scope.add(edit self, definition: Definition) {
+  claim succeeds
+    == (not (old @signatures).has(definition.name) and has_distinct_parameters(definition))
+  claim if succeeds {
+    (old @parameters).is_prefix_of(@parameters)
+      and @parameters.size == old @parameters.size + definition.parameters.size
+      and @lists(definition)
+      and @signatures[definition.name].first == old @parameters.size
+  }
+
+  claim if succeeds {
+    every other: Text {
+      other == definition.name or identical(@signatures.get(other), (old @signatures).get(other))
+    }
+  }
+
   if @signatures.has(definition.name) { fail Problem.duplicate_type(definition.name) }
 
   var signature = Signature { first: @parameters.size, numbers: Map() }
-  for parameter in definition.parameters {
+  for at, parameter in definition.parameters {
+    invariant signature.first == old @parameters.size and @parameters.size == signature.first + at
+    invariant (old @parameters).is_prefix_of(@parameters)
+    invariant signature.lists(definition, at, @parameters)
+    invariant every j in 0..at {
+      every i in 0..j {
+        definition.parameters[i].name != definition.parameters[j].name
+      }
+    }
+
     name = parameter.name
     if signature.numbers.has(name) { fail Problem.duplicate_parameter(name) }
     signature.numbers[name] = @parameters.size
@@ -59,4 +89,41 @@ pub fn Signature.size(self) -> Size { @numbers.size }
 
 pub fn Signature.number(self, parameter: Str) -> Size fails Problem {
   @numbers.get(parameter) else fail Problem.unknown_parameter(parameter)
+}
+
+// The scope has just these definitions and their parameters.
+pub spec fn Scope.describes(self, definitions: [Definition]) -> Bool {
+  (every definition in definitions { @lists(definition) })
+    and (every name, _ in @signatures {
+      any definition in definitions { definition.name == name }
+    })
+    and every number, member in @parameters { @number(member.definition, member.name) == number }
+}
+
+pub spec fn Scope.number(self, definition: Str, parameter: Str) -> Size? {
+  (try @signatures.get(definition)).numbers.get(parameter)
+}
+
+spec fn Scope.lists(self, definition: Definition) -> Bool {
+  @signatures.get(definition.name) is some(signature)
+    and signature.lists(definition, definition.parameters.size, @parameters)
+}
+
+// The signature has just the first `count` of a definition's parameters.
+spec fn Signature.lists(self, definition: Definition, count: Int, members: [Member]) -> Bool {
+  count <= definition.parameters.size
+    and @numbers.size == count
+    and @first + count <= members.size
+    and (every i in 0..count {
+      parameter = definition.parameters[i]
+      member = members[@first + i]
+      @numbers.get(parameter.name) == @first + i
+        and member.definition == definition.name
+        and member.name == parameter.name
+        and member.declared == parameter.declared
+        and member.has_body == (definition.body is not none)
+    })
+    and every name, number in @numbers {
+      @first <= number < @first + count and definition.parameters[number - @first].name == name
+    }
 }
