@@ -5,8 +5,14 @@
 // whole, composed with those of the step.
 import ./definitions { Case, Definition, Field, InvalidDefinition, Problem, Type }
 import ./directions { Variance }
+import ./meaning {
+  has_distinct_cases, has_distinct_fields, has_valid_body, is_valid, is_valid_at_top,
+  is_valid_throughout,
+}
 import ./scope { Member, Scope, Signature }
 import ./solver { Rule }
+
+part proofs/walk
 
 pub type Constraints {
   pub readonly given: List<Variance>,
@@ -26,14 +32,19 @@ data Part { content: read Type, outer: Size, inner: Size, link: Link }
 
 pub fn Constraints.new(definitions: [Definition], scope: Scope) -> Constraints
     fails InvalidDefinition {
+  proved require scope.types == definitions and scope.is_faithful()
+
+  claim succeeds == is_valid(definitions)
   claim if succeeds { result.given.size >= scope.parameters.size }
 
   var given = scope.parameters.map(member => starting_variance(member))
   given.extend(Variance.all)
   var constraints = Constraints { given, first_constant: scope.parameters.size }
-  for definition in definitions {
-    body = definition.body else continue
-    constraints.add_body(body, scope.signature(definition.name), scope) catch problem {
+  for at, definition in definitions {
+    invariant every done in definitions[..at] { has_valid_body(definitions, done) }
+    invariant constraints.first_constant == scope.parameters.size
+
+    constraints.add_body(definition, scope) catch problem {
       fail InvalidDefinition { definition: definition.name, problem }
     }
   }
@@ -47,50 +58,101 @@ fn starting_variance(member: Member) -> Variance {
 }
 
 // This keeps a queue in place of recursion, so that no type is too deep for the stack.
-fn Constraints.add_body(edit self, body: Type, signature: Signature, scope: Scope) {
+fn Constraints.add_body(edit self, owner: Definition, scope: Scope) {
+  proved require scope.is_faithful()
+    and scope.types.has(owner)
+    and @first_constant == scope.parameters.size
+
+  claim succeeds == has_valid_body(scope.types, owner)
+  claim @given.size >= old @given.size
+
+  body = owner.body else return
+  signature = scope.signature(owner.name)
+  keep = @constant(:produced)
+  var parts = Deque<Part>()
+  parts.push_back(Part { content: body, outer: keep, inner: keep, link: :body })
+  while parts.pop_front() is some(part) {
+    invariant has_valid_body(scope.types, owner) == are_valid(sites(parts), owner, scope)
+
+    proof validity_of_parts(part.content, @given.size, owner, scope)
+    @add_part(part, edit parts, signature, scope, proof_only(owner))
+  }
+}
+
+// Adds the rule for one part, and queues the parts that are directly inside it.
+fn Constraints.add_part(
+  edit self,
+  take part: Part,
+  edit parts: Deque<Part>,
+  signature: Signature,
+  scope: Scope,
+  owner: ProofOnly<Definition>,
+) {
+  from part
+
+  proved require scope.is_faithful()
+    and scope.types.has(owner)
+    and @first_constant == scope.parameters.size
+  proved require scope.signature(owner.name) returns found and identical(found, signature)
+  spec queued = sites(old parts)
+
+  claim succeeds == is_valid_at_top(scope.types, owner, part.content)
+  claim if succeeds {
+    sites(parts) == queued + parts_of(part.content, old @given.size, scope)
+  }
+
   claim @given.size >= old @given.size
 
   keep = @constant(:produced)
   flip = @constant(:consumed)
-  var parts = Deque<Part>()
-  parts.push_back(Part { content: body, outer: keep, inner: keep, link: :body })
-  while parts.pop_front() is some(part) {
-    match part.content {
-      :base(_) => {}
-      :parameter(name) => @add_rule(signature.number(name), part)
-      :instance(name, arguments) => {
-        first = scope.first_parameter(name, arguments.size)
-        outer = @add_variable(part)
-        for index, content in arguments {
-          parts.push_back(Part { content, outer, inner: first + index, link: :type_argument })
-        }
-      }
-      :record(fields) => {
-        check_field_names(fields)
-        outer = @add_variable(part)
-        for field in fields {
-          inner = if field.is_writable { @constant(:both) } else { keep }
-          parts.push_back(Part { content: field.holds, outer, inner, link: :field(field.name) })
-        }
-      }
-      :variant(alternatives) => {
-        check_case_names(alternatives)
-        outer = @add_variable(part)
-        for alternative in alternatives {
-          for index, content in alternative.payload {
-            link = Link.payload(alternative.name, index)
-            parts.push_back(Part { content, outer, inner: keep, link })
-          }
-        }
-      }
-      :function(arguments, returned) => {
-        outer = @add_variable(part)
-        for index, content in arguments {
-          parts.push_back(Part { content, outer, inner: flip, link: :argument(index) })
-        }
+  spec inside = parts_of(part.content, @given.size, scope)
+  match part.content {
+    :base(_) => {}
+    :parameter(name) => @add_rule(signature.number(name), part)
+    :instance(name, arguments) => {
+      first = scope.first_parameter(name, arguments.size)
+      outer = @add_variable(part)
+      for index, content in arguments {
+        invariant sites(parts) == queued + inside[..index]
 
-        parts.push_back(Part { content: returned, outer, inner: keep, link: :result })
+        parts.push_back(Part { content, outer, inner: first + index, link: :type_argument })
       }
+    }
+    :record(fields) => {
+      check_field_names(fields)
+      outer = @add_variable(part)
+      for index, field in fields {
+        invariant sites(parts) == queued + inside[..index]
+
+        inner = if field.is_writable { @constant(:both) } else { keep }
+        parts.push_back(Part { content: field.holds, outer, inner, link: :field(field.name) })
+      }
+    }
+    :variant(alternatives) => {
+      check_case_names(alternatives)
+      outer = @add_variable(part)
+      for at, alternative in alternatives {
+        invariant sites(parts)
+          == queued + alternatives[..at].flat_map(done => payload_of(done, outer, scope))
+
+        spec before = sites(parts)
+        for index, content in alternative.payload {
+          invariant sites(parts) == before + payload_of(alternative, outer, scope)[..index]
+
+          link = Link.payload(alternative.name, index)
+          parts.push_back(Part { content, outer, inner: keep, link })
+        }
+      }
+    }
+    :function(arguments, returned) => {
+      outer = @add_variable(part)
+      for index, content in arguments {
+        invariant sites(parts) == queued + inside[..index]
+
+        parts.push_back(Part { content, outer, inner: flip, link: :argument(index) })
+      }
+
+      parts.push_back(Part { content: returned, outer, inner: keep, link: :result })
     }
   }
 }
@@ -110,6 +172,8 @@ fn Constraints.add_rule(edit self, target: Size, part: Part) {
 }
 
 fn check_field_names(fields: [Field]) {
+  claim succeeds == has_distinct_fields(fields)
+
   var names = Set<Str>()
   for field in fields {
     if not names.add(field.name) { fail Problem.duplicate_field(field.name) }
@@ -117,6 +181,8 @@ fn check_field_names(fields: [Field]) {
 }
 
 fn check_case_names(alternatives: [Case]) {
+  claim succeeds == has_distinct_cases(alternatives)
+
   var names = Set<Str>()
   for alternative in alternatives {
     if not names.add(alternative.name) { fail Problem.duplicate_case(alternative.name) }

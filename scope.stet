@@ -3,7 +3,12 @@ import ./definitions { ArgumentCount, Definition, InvalidDefinition, Problem }
 import ./directions { Variance }
 import ./meaning { has_distinct_names, has_distinct_parameters }
 
-pub type Scope { pub readonly parameters: List<Member>, signatures: Map<Text, Signature> }
+pub type Scope {
+  pub readonly parameters: List<Member>,
+  signatures: Map<Text, Signature>,
+  // What it was made from, for claims to refer to.
+  pub readonly types: ProofOnly<List<Definition>>,
+}
 
 // A parameter, together with the definition that it belongs to.
 pub data Member { definition: Text, name: Text, declared: Variance?, has_body: Bool }
@@ -13,9 +18,9 @@ pub type Signature { pub readonly first: Size, numbers: Map<Text, Size> }
 
 pub fn Scope.new(definitions: [Definition]) -> Scope fails InvalidDefinition {
   claim succeeds == has_distinct_names(definitions)
-  claim if succeeds { result.describes(definitions) }
+  claim if succeeds { result.types == definitions and result.is_faithful() }
 
-  var scope = Scope { parameters: [], signatures: Map() }
+  var scope = Scope { parameters: [], signatures: Map(), types: proof_only(definitions) }
   for at, definition in definitions {
     invariant scope.describes(definitions[..at]) and has_distinct_names(definitions[..at])
 
@@ -76,6 +81,12 @@ pub fn Scope.signature(self, name: Str) -> read Signature fails Problem {
 
 // Returns the number of a type's first parameter, if it takes that many arguments.
 pub fn Scope.first_parameter(self, name: Str, argument_count: Size) -> Size fails Problem {
+  claim if @is_faithful() {
+    succeeds == any target in @types {
+      target.name == name and target.parameters.size == argument_count
+    }
+  }
+
   signature = @signature(name)
   if argument_count != signature.size() {
     count = ArgumentCount { name, expected: signature.size(), found: argument_count }
@@ -91,14 +102,19 @@ pub fn Signature.number(self, parameter: Str) -> Size fails Problem {
   @numbers.get(parameter) else fail Problem.unknown_parameter(parameter)
 }
 
+pub spec fn Scope.is_faithful(self) -> Bool { has_distinct_names(@types) and @describes(@types) }
+
 // The scope has just these definitions and their parameters.
-pub spec fn Scope.describes(self, definitions: [Definition]) -> Bool {
+spec fn Scope.describes(self, definitions: [Definition]) -> Bool {
   (every definition in definitions { @lists(definition) })
     and (every name, _ in @signatures {
       any definition in definitions { definition.name == name }
     })
     and every number, member in @parameters { @number(member.definition, member.name) == number }
 }
+
+// The number of a type's first parameter.
+pub spec fn Scope.first(self, definition: Str) -> Int { @signatures.get(definition)?.first else 0 }
 
 pub spec fn Scope.number(self, definition: Str, parameter: Str) -> Size? {
   (try @signatures.get(definition)).numbers.get(parameter)

@@ -7,6 +7,7 @@ import ./constraints { Constraints, Link }
 import ./definitions
 import ./directions
 import ./evidence
+import ./meaning { is_valid }
 import ./scope { Scope }
 import ./solver { Solution }
 
@@ -48,6 +49,8 @@ pub data Mismatch { index: Size, role: Role }
 // Gives each parameter the most permissive variance that its uses allow. The definitions may refer
 // to each other, in any order. It takes time and memory in proportion to their size.
 pub fn infer(types: [Definition]) -> Analysis fails InvalidDefinition {
+  claim succeeds == is_valid(types)
+
   names = Scope(types)
   system = Constraints(types, names)
   solution = solver.solve(system.given, system.rules)

@@ -1,0 +1,63 @@
+// What the walk through a body puts in its queue, and why it meets every mistake.
+part of constraints
+
+// A `Part`, as a proof sees it.
+pub spec data Site { content: Type, outer: Int, inner: Int, link: Link }
+
+spec fn sites(parts: Deque<Part>) -> [Site] { parts.items().map(part => part.site()) }
+
+spec fn Part.site(self) -> Site {
+  Site { content: @content, outer: @outer, inner: @inner, link: @link }
+}
+
+// The variable that always has this variance.
+pub spec fn constant_for(variance: Variance, scope: Scope) -> Int {
+  scope.parameters.size + Int(variance)
+}
+
+// The parts that are directly inside a type whose variable is `outer`.
+pub spec fn parts_of(whole: Type, outer: Int, scope: Scope) -> [Site] {
+  keep = constant_for(:produced, scope)
+  match whole {
+    :base(_) | :parameter(_) => []
+    :instance(name, arguments) => range_list(0, arguments.size).map(index => Site {
+      content: arguments[index],
+      outer,
+      inner: scope.first(name) + index,
+      link: :type_argument,
+    })
+    :record(fields) => fields.map(field => Site {
+      content: field.holds,
+      outer,
+      inner: if field.is_writable { constant_for(:both, scope) } else { keep },
+      link: :field(field.name),
+    })
+    :variant(alternatives) =>
+      alternatives.flat_map(alternative => payload_of(alternative, outer, scope))
+    :function(arguments, returned) => range_list(0, arguments.size).map(index => Site {
+      content: arguments[index],
+      outer,
+      inner: constant_for(:consumed, scope),
+      link: :argument(index),
+    }) + [Site { content: returned, outer, inner: keep, link: :result }]
+  }
+}
+
+spec fn payload_of(alternative: Case, outer: Int, scope: Scope) -> [Site] {
+  range_list(0, alternative.payload.size).map(index => Site {
+    content: alternative.payload[index],
+    outer,
+    inner: constant_for(:produced, scope),
+    link: :payload(alternative.name, index),
+  })
+}
+
+spec fn are_valid(parts: [Site], owner: Definition, scope: Scope) -> Bool {
+  every part in parts { is_valid_throughout(scope.types, owner, part.content) }
+}
+
+proof fn validity_of_parts(whole: Type, outer: Int, owner: Definition, scope: Scope) {
+  claim is_valid_throughout(scope.types, owner, whole)
+    == (is_valid_at_top(scope.types, owner, whole)
+      and are_valid(parts_of(whole, outer, scope), owner, scope))
+}
