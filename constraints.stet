@@ -6,13 +6,13 @@
 import ./definitions { Case, Definition, Field, InvalidDefinition, Problem, Type }
 import ./directions { Variance }
 import ./meaning {
-  has_distinct_cases, has_distinct_fields, has_valid_body, is_valid, is_valid_at_top,
+  body_of, has_distinct_cases, has_distinct_fields, has_valid_body, is_valid, is_valid_at_top,
   is_valid_throughout,
 }
 import ./scope { Member, Scope, Signature }
 import ./solver { Rule }
 
-part proofs/walk
+part proofs/encoding, proofs/walk
 
 pub type Constraints {
   pub readonly given: List<Variance>,
@@ -21,7 +21,12 @@ pub type Constraints {
   pub readonly links: List<Link> = [],
   // From here there's a variable for each of `Variance.all`, which no rule changes.
   first_constant: Size,
+  // The type that each variable stands for, at the same index.
+  pub readonly nodes: ProofOnly<List<Node>>,
 }
+
+// A type, and the name of the definition that it's written in.
+pub spec data Node { owner: Text, content: Type }
 
 // A step from a type into one of its parts, without the direction that it's taken in.
 pub type Link = body | field(Text) | payload(Text, Size) | argument(Size) | result | type_argument
@@ -35,15 +40,24 @@ pub fn Constraints.new(definitions: [Definition], scope: Scope) -> Constraints
   proved require scope.types == definitions and scope.is_faithful()
 
   claim succeeds == is_valid(definitions)
-  claim if succeeds { result.given.size >= scope.parameters.size }
+  claim if succeeds {
+    result.given.size >= scope.parameters.size and result.encodes(scope)
+  }
 
   var given = scope.parameters.map(member => starting_variance(member))
   given.extend(Variance.all)
-  var constraints = Constraints { given, first_constant: scope.parameters.size }
+  var constraints = Constraints {
+    given,
+    first_constant: scope.parameters.size,
+    nodes: proof_only(first_nodes(scope)),
+  }
+
   for at, definition in definitions {
     invariant every done in definitions[..at] { has_valid_body(definitions, done) }
-    invariant constraints.first_constant == scope.parameters.size
+    invariant constraints.is_underway([], "", scope)
+    invariant every done in definitions[..at] { constraints.has_root(done, scope) }
 
+    spec before = constraints
     constraints.add_body(definition, scope) catch problem {
       fail InvalidDefinition { definition: definition.name, problem }
     }
@@ -59,12 +73,11 @@ fn starting_variance(member: Member) -> Variance {
 
 // This keeps a queue in place of recursion, so that no type is too deep for the stack.
 fn Constraints.add_body(edit self, owner: Definition, scope: Scope) {
-  proved require scope.is_faithful()
-    and scope.types.has(owner)
-    and @first_constant == scope.parameters.size
+  proved require scope.is_faithful() and scope.types.has(owner) and @is_underway([], "", scope)
 
   claim succeeds == has_valid_body(scope.types, owner)
-  claim @given.size >= old @given.size
+  claim @extends(old self)
+  claim if succeeds { @is_underway([], "", scope) and @has_root(owner, scope) }
 
   body = owner.body else return
   signature = scope.signature(owner.name)
@@ -73,9 +86,13 @@ fn Constraints.add_body(edit self, owner: Definition, scope: Scope) {
   parts.push_back(Part { content: body, outer: keep, inner: keep, link: :body })
   while parts.pop_front() is some(part) {
     invariant has_valid_body(scope.types, owner) == are_valid(sites(parts), owner, scope)
+    invariant @extends(old self) and @is_underway(sites(parts), owner.name, scope)
+    invariant @has_root(owner, scope) or sites(parts) == [root_of(body, scope)]
 
     proof validity_of_parts(part.content, @given.size, owner, scope)
+    spec (before, site, rest) = (self, part.site(), sites(parts))
     @add_part(part, edit parts, signature, scope, proof_only(owner))
+    proof one_more_part(before, self, site, rest, owner.name, scope)
   }
 }
 
@@ -101,7 +118,8 @@ fn Constraints.add_part(
     sites(parts) == queued + parts_of(part.content, old @given.size, scope)
   }
 
-  claim @given.size >= old @given.size
+  claim @extends(old self)
+  claim if succeeds { @adds(old self, part.site(), owner.name, scope) }
 
   keep = @constant(:produced)
   flip = @constant(:consumed)
@@ -111,7 +129,7 @@ fn Constraints.add_part(
     :parameter(name) => @add_rule(signature.number(name), part)
     :instance(name, arguments) => {
       first = scope.first_parameter(name, arguments.size)
-      outer = @add_variable(part)
+      outer = @add_variable(part, owner)
       for index, content in arguments {
         invariant sites(parts) == queued + inside[..index]
 
@@ -120,7 +138,7 @@ fn Constraints.add_part(
     }
     :record(fields) => {
       check_field_names(fields)
-      outer = @add_variable(part)
+      outer = @add_variable(part, owner)
       for index, field in fields {
         invariant sites(parts) == queued + inside[..index]
 
@@ -130,7 +148,7 @@ fn Constraints.add_part(
     }
     :variant(alternatives) => {
       check_case_names(alternatives)
-      outer = @add_variable(part)
+      outer = @add_variable(part, owner)
       for at, alternative in alternatives {
         invariant sites(parts)
           == queued + alternatives[..at].flat_map(done => payload_of(done, outer, scope))
@@ -145,7 +163,7 @@ fn Constraints.add_part(
       }
     }
     :function(arguments, returned) => {
-      outer = @add_variable(part)
+      outer = @add_variable(part, owner)
       for index, content in arguments {
         invariant sites(parts) == queued + inside[..index]
 
@@ -159,9 +177,10 @@ fn Constraints.add_part(
 
 fn Constraints.constant(self, variance: Variance) -> Size { @first_constant + Int(variance) }
 
-fn Constraints.add_variable(edit self, part: Part) -> Size {
+fn Constraints.add_variable(edit self, part: Part, owner: ProofOnly<Definition>) -> Size {
   variable = @given.size
   @given.push(:unused)
+  @nodes = proof_only(@nodes + [Node { owner: owner.name, content: part.content }])
   @add_rule(variable, part)
   variable
 }

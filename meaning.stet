@@ -6,6 +6,10 @@ pub spec fn definition_named(types: [Definition], name: Str) -> Definition? {
   types.first_where(definition => definition.name == name)
 }
 
+pub spec fn body_of(types: [Definition], name: Str) -> Type? {
+  (try definition_named(types, name)).body
+}
+
 // Whether there's no mistake anywhere in the definitions.
 pub spec fn is_valid(types: [Definition]) -> Bool {
   has_distinct_names(types) and every definition in types { has_valid_body(types, definition) }

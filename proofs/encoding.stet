@@ -1,0 +1,135 @@
+// What it means for the rules to stand for the definitions, and why the walk makes them do so.
+part of constraints
+
+// Every rule is a step that's in the definitions, and every such step has a rule.
+pub spec fn Constraints.encodes(self, scope: Scope) -> Bool {
+  @is_underway([], "", scope) and every definition in scope.types { @has_root(definition, scope) }
+}
+
+// The same, for the bodies that have been begun, except that the parts in `queue` have no rules
+// yet. Those are all in the definition named `owner`.
+pub spec fn Constraints.is_underway(self, queue: [Site], owner: Str, scope: Scope) -> Bool {
+  @has_variables(scope)
+    and (every index in 0..@rules.size { @is_real_rule(index, scope) })
+    and (every site in queue { @is_real_site(site, owner, scope) })
+    and every variable in first_compound(scope)..@nodes.size {
+      node = @nodes[variable]
+      every site in parts_of(node.content, variable, scope) {
+        @has_rule(site, node.owner) or (node.owner == owner and queue.has(site))
+      }
+    }
+}
+
+// The parameters' variables come first, then the constants, and then the compound types'.
+pub spec fn Constraints.has_variables(self, scope: Scope) -> Bool {
+  @first_constant == scope.parameters.size
+    and @links.size == @rules.size
+    and @nodes.size == @given.size
+    and first_compound(scope) <= @given.size
+    and (every variable, member in scope.parameters {
+      @given[variable] == starting_variance(member) and @nodes[variable] == node_of(member)
+    })
+    and (every variance: Variance { @given[constant_for(variance, scope)] == variance })
+    and every variable in first_compound(scope)..@given.size {
+      @given[variable] == :unused and @nodes[variable].content is not :parameter(_)
+    }
+}
+
+pub spec fn first_compound(scope: Scope) -> Int { scope.parameters.size + 4 }
+
+spec fn node_of(member: Member) -> Node {
+  Node { owner: member.definition, content: :parameter(member.name) }
+}
+
+// The constants stand for no type, so their nodes are only there to fill the places.
+spec fn first_nodes(scope: Scope) -> [Node] {
+  filler = Node { owner: "", content: :base("") }
+  scope.parameters.map(member => node_of(member)) + [filler, filler, filler, filler]
+}
+
+pub spec fn Constraints.is_real_rule(self, index: Int, scope: Scope) -> Bool {
+  site = @site_of(index) else return false
+  target = @rules[index].target
+  (target < scope.parameters.size or target >= first_compound(scope))
+    and @is_real_site(site, @nodes[target].owner, scope)
+}
+
+// The part that a rule was made for.
+pub spec fn Constraints.site_of(self, index: Int) -> Site? {
+  rule = try @rules.get(index)
+  Site {
+    content: (try @nodes.get(rule.target)).content,
+    outer: rule.outer,
+    inner: rule.inner,
+    link: try @links.get(index),
+  }
+}
+
+// Whether this is the whole of the owner's body, or a part of one of its compound types.
+pub spec fn Constraints.is_real_site(self, site: Site, owner: Str, scope: Scope) -> Bool {
+  (body_of(scope.types, owner) is some(body) and site == root_of(body, scope))
+    or (first_compound(scope) <= site.outer < @nodes.size
+      and @nodes[site.outer].owner == owner
+      and parts_of(@nodes[site.outer].content, site.outer, scope).has(site))
+}
+
+// A base type needs no rule.
+pub spec fn Constraints.has_rule(self, site: Site, owner: Str) -> Bool {
+  site.content is :base(_) or any index, rule in @rules {
+    @site_of(index) == site and @nodes[rule.target].owner == owner
+  }
+}
+
+pub spec fn Constraints.has_root(self, definition: Definition, scope: Scope) -> Bool {
+  body = definition.body else return true
+  @has_rule(root_of(body, scope), definition.name)
+}
+
+pub spec fn root_of(body: Type, scope: Scope) -> Site {
+  keep = constant_for(:produced, scope)
+  Site { content: body, outer: keep, inner: keep, link: :body }
+}
+
+// Nothing has changed since `before`, except that variables and rules were added.
+spec fn Constraints.extends(self, before: Constraints) -> Bool {
+  @first_constant == before.first_constant
+    and before.given.is_prefix_of(@given)
+    and before.nodes.is_prefix_of(@nodes)
+    and before.rules.is_prefix_of(@rules)
+    and before.links.is_prefix_of(@links)
+}
+
+// What's been added since `before` is just the variable and the rule that one part calls for.
+spec fn Constraints.adds(self, before: Constraints, site: Site, owner: Str, scope: Scope) -> Bool {
+  if site.content is :base(_) { return self == before }
+  rule = @rules.get(before.rules.size) else return false
+  @rules.size == before.rules.size + 1
+    and @links == before.links + [site.link]
+    and rule.outer == site.outer
+    and rule.inner == site.inner
+    and if site.content is :parameter(_) {
+      @given == before.given
+        and @nodes == before.nodes
+        and scope.parameters.get(rule.target) is some(member)
+        and node_of(member) == Node { owner, content: site.content }
+    } else {
+      @given == before.given + [:unused]
+        and @nodes == before.nodes + [Node { owner, content: site.content }]
+        and rule.target == before.given.size
+    }
+}
+
+proof fn one_more_part(
+  before: Constraints,
+  after: Constraints,
+  site: Site,
+  rest: [Site],
+  owner: Str,
+  scope: Scope,
+) {
+  require before.is_underway([site] + rest, owner, scope)
+  require after.extends(before), after.adds(before, site, owner, scope)
+
+  claim after.has_rule(site, owner)
+  claim after.is_underway(rest + parts_of(site.content, before.given.size, scope), owner, scope)
+}
