@@ -60,6 +60,8 @@ pub data Trail { parameters: [Member], links: [Link], findings: [Finding] }
 // Returns a finding's use, and then once each the uses that it rests on. Writing those out inside
 // one path could take exponential room, as when each type applies the one before it twice.
 pub fn Trail.explain(self, first: Size) -> List<Use> {
+  proved require @is_ordered()
+
   var needed: List<Size> = [first], seen = Set.of([first])
   var next = 0
   while next < needed.size {
@@ -76,6 +78,10 @@ pub fn Trail.explain(self, first: Size) -> List<Use> {
 }
 
 pub fn Trail.use_at(self, index: Size) -> Use {
+  proved require @is_ordered()
+
+  claim result == @use_of(index)
+
   role = @role_at(index)
   if @findings[index].cause is none { return Use { role, path: [:hidden] } }
   Use { role, path: @causes(index).filter_map(cause => @step(cause)) }
@@ -83,8 +89,16 @@ pub fn Trail.use_at(self, index: Size) -> Use {
 
 // Returns the causes that lead from the top of a body down to a finding.
 fn Trail.causes(self, index: Size) -> List<Cause> {
+  proved require @is_ordered()
+
+  claim terminates
+  claim result == @causes_of(index)
+
   var found = List<Cause>(), at = index
   while @findings[at].cause is some(cause) {
+    invariant @causes_of(index) == @causes_of(at) + found.reversed()
+    decreases at
+
     found.push(cause)
     at = cause.outer
   }
@@ -94,6 +108,8 @@ fn Trail.causes(self, index: Size) -> List<Cause> {
 }
 
 fn Trail.step(self, cause: Cause) -> Step? {
+  claim result == @step_of(cause)
+
   match @links[cause.rule] {
     :body => none
     :field(name) => match @findings[cause.inner].direction {
@@ -108,7 +124,56 @@ fn Trail.step(self, cause: Cause) -> Step? {
 }
 
 fn Trail.role_at(self, index: Size) -> Role {
+  claim result == @role_of(index)
+
   finding = @findings[index]
   member = @parameters[finding.variable]
   Role { definition: member.definition, parameter: member.name, direction: finding.direction }
+}
+
+// The claims above are written in terms of these, which have a value even for a bad index.
+
+pub spec fn Trail.is_ordered(self) -> Bool {
+  every at, finding in @findings {
+    if finding.cause is some(cause) { cause.outer < at and cause.inner < at }
+  }
+}
+
+pub spec fn Trail.role_of(self, index: Int) -> Role? {
+  finding = try @findings.get(index)
+  member = try @parameters.get(finding.variable)
+  Role { definition: member.definition, parameter: member.name, direction: finding.direction }
+}
+
+pub spec fn Trail.use_of(self, index: Int) -> Use? {
+  role = try @role_of(index)
+  Use { role, path: if @findings[index].cause is none { [:hidden] } else { @path_of(index) } }
+}
+
+pub spec fn Trail.path_of(self, index: Int) -> [Step] {
+  claim result.size <= @causes_of(index).size
+
+  @causes_of(index).filter_map(cause => @step_of(cause))
+}
+
+pub spec fn Trail.causes_of(self, index: Int) -> [Cause] {
+  decreases max(index, 0)
+  claim result.size <= max(index, 0)
+
+  cause = @findings.get(index)?.cause else return []
+  if cause.outer < index { @causes_of(cause.outer) + [cause] } else { [] }
+}
+
+pub spec fn Trail.step_of(self, cause: Cause) -> Step? {
+  match try @links.get(cause.rule) {
+    :body => none
+    :field(name) => match (try @findings.get(cause.inner)).direction {
+      :produced => :read_field(name)
+      :consumed => :write_field(name)
+    }
+    :payload(name, index) => :payload(name, index)
+    :argument(index) => :argument(index)
+    :result => :result
+    :type_argument => :through(try @role_of(cause.inner))
+  }
 }

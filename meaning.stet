@@ -1,6 +1,63 @@
 // Says what the package's answers mean, in terms of the definitions as they were written. Nothing
 // here runs, and nothing here calls the code that it judges.
 import ./definitions { Case, Definition, Field, Type }
+import ./directions { Direction }
+import ./evidence { Role, Step, Use }
+
+// Whether a path leads from the top of a definition's body to the parameter, going the way that its
+// role says. Where there's no body, the declaration has to allow the role.
+pub spec fn is_real(types: [Definition], use: Use) -> Bool {
+  role = use.role
+  owner = definition_named(types, role.definition) else return false
+  parameter = owner.parameters.first_where(p => p.name == role.parameter) else return false
+  body = owner.body else {
+    return use.path == [:hidden] and match role.direction {
+      :produced => parameter.declared is none | some(:produced | :both)
+      :consumed => parameter.declared is none | some(:consumed | :both)
+    }
+  }
+
+  follow(types, body, use.path) == :parameter(role.parameter)
+    and direction_of(use.path) == role.direction
+}
+
+// Whether a path goes through other parameters only in these roles.
+pub spec fn rests_on(path: [Step], roles: [Role]) -> Bool {
+  every step in path {
+    if step is :through(role) { roles.has(role) }
+  }
+}
+
+// The type at the end of a path, or none if there's no such path.
+pub spec fn follow(types: [Definition], body: Type, path: [Step]) -> Type? {
+  last = path.last() else return body
+  step_into(types, try follow(types, body, path[..path.size - 1]), last)
+}
+
+pub spec fn step_into(types: [Definition], here: Type, step: Step) -> Type? {
+  match (here, step) {
+    (:record(fields), :read_field(name)) => (try fields.first_where(f => f.name == name)).holds
+    (:record(fields), :write_field(name)) =>
+      (try fields.first_where(f => f.name == name and f.is_writable)).holds
+    (:variant(alternatives), :payload(name, index)) =>
+      (try alternatives.first_where(other => other.name == name)).payload.get(index)
+    (:function(arguments, _), :argument(index)) => arguments.get(index)
+    (:function(_, returned), :result) => returned
+    (:instance(name, arguments), :through(role)) if role.definition == name => {
+      target = try definition_named(types, name)
+      arguments.get(try target.parameters.find_where(p => p.name == role.parameter))
+    }
+    else => none
+  }
+}
+
+pub spec fn direction_of(path: [Step]) -> Direction {
+  if path.count(step => flips(step)) % 2 == 0 { :produced } else { :consumed }
+}
+
+pub spec fn flips(step: Step) -> Bool {
+  step is :write_field(_) | :argument(_) | :through(Role { direction: :consumed, .. })
+}
 
 pub spec fn definition_named(types: [Definition], name: Str) -> Definition? {
   types.first_where(definition => definition.name == name)

@@ -30,10 +30,18 @@ pub type Solution { pub readonly findings: List<Finding>, entries: List<Entry> }
 
 // Returns the index of the finding that a variable has a direction, or none if it doesn't have it.
 pub fn Solution.find(self, variable: Size, direction: Direction) -> Size? {
+  require variable < @entries.size
+
+  claim never panics
+
   @entries[variable].get(direction)
 }
 
 pub fn Solution.variance(self, variable: Size) -> Variance {
+  require variable < @entries.size
+
+  claim never panics
+
   variance_of(@find(variable, :produced) is not none, @find(variable, :consumed) is not none)
 }
 

@@ -3,13 +3,17 @@
 
 pub module
 
-import ./constraints { Constraints, Link }
+import ./constraints { Constraints, Link, Site, first_compound, parts_of }
 import ./definitions
 import ./directions
 import ./evidence
-import ./meaning { is_valid }
+import ./meaning {
+  body_of, direction_of, flips, follow, is_real, is_valid, is_valid_throughout, rests_on, step_into,
+}
 import ./scope { Scope }
 import ./solver { Solution }
+
+part proofs/paths
 
 pub type Direction = directions.Direction
 pub type Variance = directions.Variance
@@ -29,8 +33,17 @@ pub type Use = evidence.Use
 pub type Step = evidence.Step
 
 // The variances of a set of definitions, and the uses that led to them.
-pub type Analysis { scope: Scope, links: List<Link>, solution: Solution }
+pub type Analysis {
+  scope: Scope,
+  links: List<Link>,
+  solution: Solution,
+  system: ProofOnly<Constraints>,
+}
   claim @scope.parameters.size <= @solution.size()
+  claim @scope.is_faithful() and is_valid(@scope.types)
+  claim @system.encodes(@scope) and @links == @system.links
+  claim @solution.is_justified(@system.given, @system.rules) and @solution.includes(@system.given)
+  claim every rule in @system.rules { @solution.obeys(rule, @solution.findings.size) }
 
 // A declaration that's more permissive than its parameter's uses allow, and one use that it
 // forbids.
@@ -50,11 +63,12 @@ pub data Mismatch { index: Size, role: Role }
 // to each other, in any order. It takes time and memory in proportion to their size.
 pub fn infer(types: [Definition]) -> Analysis fails InvalidDefinition {
   claim succeeds == is_valid(types)
+  claim if succeeds { result.types() == types }
 
   names = Scope(types)
   system = Constraints(types, names)
   solution = solver.solve(system.given, system.rules)
-  Analysis { scope: names, links: system.links, solution }
+  Analysis { scope: names, links: system.links, solution, system: proof_only(system) }
 }
 
 // Returns the variance of each of a type's parameters, in the order that they were written.
@@ -71,6 +85,7 @@ pub fn Analysis.variance(self, definition: Str, parameter: Str) -> Variance fail
 pub fn Analysis.violations(self) -> List<Violation> {
   claim result.size == @rejected_count(@scope.parameters.size)
   claim every violation in result { violation.offends() }
+  claim every violation in result { is_real(@types(), violation.use) }
 
   var found = List<Violation>()
   for parameter, member in @scope.parameters {
@@ -80,6 +95,7 @@ pub fn Analysis.violations(self) -> List<Violation> {
     inferred = @solution.variance(parameter)
     direction = inferred.beyond(declared) else continue
     finding = @solution.find(parameter, direction) else panic("a variance comes from findings")
+    proof use_is_real(self, finding)
     found.push(Violation { declared, inferred, use: @trail().use_at(finding) })
   }
 
@@ -145,6 +161,9 @@ fn failed_direction<T, E>(
 fn Analysis.trail(self) -> evidence.Trail {
   evidence.Trail { parameters: @scope.parameters, links: @links, findings: @solution.findings }
 }
+
+// The definitions that this was inferred from.
+pub spec fn Analysis.types(self) -> [Definition] { @scope.types }
 
 // How many of the first `count` parameters are declared more permissive than they were inferred.
 spec fn Analysis.rejected_count(self, count: Int) -> Int {

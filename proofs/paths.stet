@@ -1,0 +1,93 @@
+// Why the path that's read back from a finding is really in the definitions.
+part of variance
+
+// The step that a part stands for, if its inner variable has this direction.
+spec fn Analysis.step_to(self, site: Site, direction: Direction) -> Step? {
+  if site.link is :type_argument {
+    member = try @scope.parameters.get(site.inner)
+    return :through(Role { definition: member.definition, parameter: member.name, direction })
+  }
+
+  if not (@scope.parameters.size <= site.inner < first_compound(@scope)) { return none }
+  if not @system.given[site.inner].has(direction) { return none }
+  match site.link {
+    :body | :type_argument => none
+    :field(name) => if direction == :produced { :read_field(name) } else { :write_field(name) }
+    :payload(name, index) => :payload(name, index)
+    :argument(index) => :argument(index)
+    :result => :result
+  }
+}
+
+proof fn part_is_a_step(
+  analysis: Analysis,
+  owner: Definition,
+  whole: Type,
+  outer: Int,
+  site: Site,
+  direction: Direction,
+) {
+  spec types = analysis.types()
+
+  require is_valid_throughout(types, owner, whole), parts_of(whole, outer, analysis.scope).has(site)
+
+  claim site.link != :body and is_valid_throughout(types, owner, site.content)
+  claim 0 <= site.inner < first_compound(analysis.scope)
+  claim (site.link == :type_argument) == (site.inner < analysis.scope.parameters.size)
+  claim if analysis.step_to(site, direction) is some(step) {
+    step_into(types, whole, step) == site.content and flips(step) == (direction == :consumed)
+  }
+}
+
+// A finding about a constant was given, as was one about a parameter of a type with no body.
+// Any other's path leads to the type that its variable stands for.
+proof fn path_leads_there(analysis: Analysis, index: Int) {
+  spec types = analysis.types()
+
+  require 0 <= index < analysis.solution.findings.size,
+    analysis.solution.findings[index].cause is not none
+  decreases index
+
+  spec finding = analysis.solution.findings[index]
+  spec node = analysis.system.nodes[finding.variable]
+  spec path = analysis.trail().path_of(index)
+
+  claim meaning.definition_named(types, node.owner) is some(owner)
+    and owner.body is some(body)
+    and follow(types, body, path) == node.content
+    and is_valid_throughout(types, owner, node.content)
+  claim direction_of(path) == finding.direction
+
+  if finding.cause is some(cause) and analysis.system.site_of(cause.rule) is some(site) {
+    prove analysis.system.is_real_rule(cause.rule, analysis.scope)
+    if site.outer >= first_compound(analysis.scope) {
+      path_leads_there(analysis, cause.outer)
+      if meaning.definition_named(types, node.owner) is some(owner) {
+        direction = analysis.solution.findings[cause.inner].direction
+        part_is_a_step(
+          analysis,
+          owner,
+          analysis.system.nodes[site.outer].content,
+          site.outer,
+          site,
+          direction,
+        )
+        prove analysis.step_to(site, direction) is some(step)
+          and analysis.trail().step_of(cause) == step
+          and path == analysis.trail().path_of(cause.outer) + [step]
+      }
+    } else {
+      prove analysis.solution.findings[cause.outer].cause is none
+      prove analysis.solution.findings[cause.inner].cause is none
+      prove path == []
+    }
+  }
+}
+
+proof fn use_is_real(analysis: Analysis, index: Int) {
+  require analysis.trail().role_of(index) is not none
+
+  claim analysis.trail().use_of(index) is some(use) and is_real(analysis.types(), use)
+
+  if analysis.solution.findings[index].cause is not none { path_leads_there(analysis, index) }
+}
