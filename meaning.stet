@@ -1,16 +1,40 @@
 // Says what the package's answers mean, in terms of the definitions as they were written. Nothing
 // here runs, and nothing here calls the code that it judges.
-import ./definitions { Case, Definition, Field, Type }
-import ./directions { Direction }
+import ./definitions { Case, Definition, Field, Parameter, Type }
+import ./directions { Direction, Variance }
 import ./evidence { Role, Step, Use }
+
+// Whether these roles miss no use. A path through another type counts only if that type's parameter
+// has the role that the path needs, so a loop alone calls for nothing.
+pub spec fn is_complete(types: [Definition], roles: [Role]) -> Bool {
+  every use: Use {
+    if is_real(types, use) and rests_on(use.path, roles) { roles.has(use.role) }
+  }
+}
+
+// Whether each of these roles is in every list that misses no use.
+pub spec fn is_needed(types: [Definition], roles: [Role]) -> Bool {
+  every other: List<Role> {
+    if is_complete(types, other) {
+      every role in roles { other.has(role) }
+    }
+  }
+}
+
+// The variance that some roles give a parameter.
+pub spec fn variance_in(roles: [Role], definition: Str, parameter: Str) -> Variance {
+  is_produced = roles.has(Role { definition, parameter, direction: :produced })
+  is_consumed = roles.has(Role { definition, parameter, direction: :consumed })
+  if is_produced and is_consumed { return :both }
+  if is_produced { :produced } else if is_consumed { :consumed } else { :unused }
+}
 
 // Whether a path leads from the top of a definition's body to the parameter, going the way that its
 // role says. Where there's no body, the declaration has to allow the role.
 pub spec fn is_real(types: [Definition], use: Use) -> Bool {
   role = use.role
-  owner = definition_named(types, role.definition) else return false
-  parameter = owner.parameters.first_where(p => p.name == role.parameter) else return false
-  body = owner.body else {
+  parameter = parameter_named(types, role.definition, role.parameter) else return false
+  body = body_of(types, role.definition) else {
     return use.path == [:hidden] and match role.direction {
       :produced => parameter.declared is none | some(:produced | :both)
       :consumed => parameter.declared is none | some(:consumed | :both)
@@ -61,6 +85,12 @@ pub spec fn flips(step: Step) -> Bool {
 
 pub spec fn definition_named(types: [Definition], name: Str) -> Definition? {
   types.first_where(definition => definition.name == name)
+}
+
+pub spec fn parameter_named(types: [Definition], definition: Str, name: Str) -> Parameter? {
+  (try definition_named(types, definition)).parameters.first_where(
+    parameter => parameter.name == name
+  )
 }
 
 pub spec fn body_of(types: [Definition], name: Str) -> Type? {

@@ -3,17 +3,18 @@
 
 pub module
 
-import ./constraints { Constraints, Link, Site, first_compound, parts_of }
+import ./constraints { Constraints, Link, Site, first_compound, parts_of, payload_of, root_of }
 import ./definitions
 import ./directions
 import ./evidence
 import ./meaning {
-  body_of, direction_of, flips, follow, is_real, is_valid, is_valid_throughout, rests_on, step_into,
+  definition_named, is_complete, is_needed, parameter_named, variance_in, body_of, direction_of,
+  flips, follow, is_real, is_valid, is_valid_throughout, rests_on, step_into,
 }
 import ./scope { Scope }
 import ./solver { Solution }
 
-part proofs/paths
+part proofs/answers, proofs/paths
 
 pub type Direction = directions.Direction
 pub type Variance = directions.Variance
@@ -65,19 +66,37 @@ pub fn infer(types: [Definition]) -> Analysis fails InvalidDefinition {
   claim succeeds == is_valid(types)
   claim if succeeds { result.types() == types }
 
+  // No use is missed, and no answer that misses none is more permissive, for any parameter.
+  claim if succeeds {
+    is_complete(types, result.roles()) and is_needed(types, result.roles())
+  }
+
   names = Scope(types)
   system = Constraints(types, names)
   solution = solver.solve(system.given, system.rules)
-  Analysis { scope: names, links: system.links, solution, system: proof_only(system) }
+  analysis = Analysis { scope: names, links: system.links, solution, system: proof_only(system) }
+  proof roles_are_complete(analysis)
+  proof roles_are_needed(analysis)
+  analysis
 }
 
 // Returns the variance of each of a type's parameters, in the order that they were written.
 pub fn Analysis.variances(self, definition: Str) -> List<Variance> fails Problem {
+  claim succeeds == (definition_named(@types(), definition) is not none)
+  claim if succeeds and definition_named(@types(), definition) is some(owner) {
+    result == owner.parameters.map(parameter => variance_in(@roles(), definition, parameter.name))
+  }
+
+  proof variances_are_roles(self, definition)
   signature = @scope.signature(definition)
   List.filled_by(signature.size(), index => @solution.variance(signature.first + index))
 }
 
 pub fn Analysis.variance(self, definition: Str, parameter: Str) -> Variance fails Problem {
+  claim succeeds == (parameter_named(@types(), definition, parameter) is not none)
+  claim if succeeds { result == variance_in(@roles(), definition, parameter) }
+
+  proof variance_is_roles(self, definition, parameter)
   @solution.variance(@scope.signature(definition).number(parameter))
 }
 
@@ -164,6 +183,11 @@ fn Analysis.trail(self) -> evidence.Trail {
 
 // The definitions that this was inferred from.
 pub spec fn Analysis.types(self) -> [Definition] { @scope.types }
+
+// Every direction that was inferred for a parameter.
+pub spec fn Analysis.roles(self) -> [Role] {
+  range_list(0, @solution.findings.size).filter_map(index => @trail().role_of(index))
+}
 
 // How many of the first `count` parameters are declared more permissive than they were inferred.
 spec fn Analysis.rejected_count(self, count: Int) -> Int {

@@ -52,7 +52,7 @@ proof fn path_leads_there(analysis: Analysis, index: Int) {
   spec node = analysis.system.nodes[finding.variable]
   spec path = analysis.trail().path_of(index)
 
-  claim meaning.definition_named(types, node.owner) is some(owner)
+  claim definition_named(types, node.owner) is some(owner)
     and owner.body is some(body)
     and follow(types, body, path) == node.content
     and is_valid_throughout(types, owner, node.content)
@@ -62,7 +62,7 @@ proof fn path_leads_there(analysis: Analysis, index: Int) {
     prove analysis.system.is_real_rule(cause.rule, analysis.scope)
     if site.outer >= first_compound(analysis.scope) {
       path_leads_there(analysis, cause.outer)
-      if meaning.definition_named(types, node.owner) is some(owner) {
+      if definition_named(types, node.owner) is some(owner) {
         direction = analysis.solution.findings[cause.inner].direction
         part_is_a_step(
           analysis,

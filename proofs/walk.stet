@@ -43,7 +43,7 @@ pub spec fn parts_of(whole: Type, outer: Int, scope: Scope) -> [Site] {
   }
 }
 
-spec fn payload_of(alternative: Case, outer: Int, scope: Scope) -> [Site] {
+pub spec fn payload_of(alternative: Case, outer: Int, scope: Scope) -> [Site] {
   range_list(0, alternative.payload.size).map(index => Site {
     content: alternative.payload[index],
     outer,
