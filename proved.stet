@@ -1,7 +1,15 @@
-// What the solver guarantees, in terms of variances alone. This file is only here for its proofs.
+// What the solver guarantees in terms of variances alone, and the rules that take more than one
+// call or a subtype test to state. This file is only here for its proofs.
+import ./definitions { Definition, Type }
 import ./directions { Variance }
+import ./evidence { Role, Step, Use }
+import ./meaning {
+  definition_named, follow, has_distinct_names, is_complete, is_real, is_valid, is_valid_throughout,
+}
 import ./solver { Rule, Solution, covers, solve }
-import ./variance { Analysis, Mismatch }
+import ./variance { Analysis, Mismatch, infer }
+
+part proofs/order
 
 // The variance of something that's used as `inner`, within something that's used as `outer`. It's
 // written as the usual table, and shares nothing with the solver's way of composing directions.
@@ -73,6 +81,31 @@ proof fn findings_are_needed(
 
   if count > 0 {
     findings_are_needed(other, solution, given, rules, count - 1)
+  }
+}
+
+// The order of the definitions changes neither whether they're accepted, nor any variance.
+pub proof fn definition_order_is_ignored(
+  types: [Definition],
+  shuffled: [Definition],
+  definition: Str,
+  parameter: Str,
+) {
+  require is_permutation(types, shuffled)
+
+  claim is_valid(types) == is_valid(shuffled)
+  claim if infer(types) returns first
+      and infer(shuffled) returns second
+      and first.variance(definition, parameter) returns variance {
+    second.variance(definition, parameter) == variance
+  }
+
+  same_validity(types, shuffled)
+  same_validity(shuffled, types)
+  if infer(types) returns first and infer(shuffled) returns second {
+    same_definitions(types, shuffled)
+    same_completeness(types, shuffled, first.roles())
+    same_completeness(shuffled, types, second.roles())
   }
 }
 

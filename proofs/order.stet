@@ -1,0 +1,92 @@
+// Why nothing in meaning.stet depends on the order of the definitions.
+part of proved
+
+spec fn are_alike(types: [Definition], shuffled: [Definition]) -> Bool {
+  every name: Text {
+    definition_named(types, name) == definition_named(shuffled, name)
+  }
+}
+
+proof fn same_distinctness(types: [Definition], shuffled: [Definition]) {
+  require is_permutation(types, shuffled), has_distinct_names(types)
+
+  claim has_distinct_names(shuffled)
+}
+
+proof fn same_definitions(types: [Definition], shuffled: [Definition]) {
+  require is_permutation(types, shuffled), has_distinct_names(types)
+
+  claim are_alike(types, shuffled)
+}
+
+proof fn same_validity(types: [Definition], shuffled: [Definition]) {
+  require is_permutation(types, shuffled)
+
+  claim if is_valid(types) { is_valid(shuffled) }
+
+  if is_valid(types) {
+    same_distinctness(types, shuffled)
+    prove every owner in shuffled {
+      if owner.body is some(body) { is_valid_throughout(shuffled, owner, body) }
+    } by {
+      if owner.body is some(body) { same_validity_of(types, shuffled, owner, body) }
+    }
+  }
+}
+
+proof fn same_validity_of(
+  types: [Definition],
+  shuffled: [Definition],
+  owner: Definition,
+  here: Type,
+) {
+  require every definition in types { shuffled.has(definition) }
+  require is_valid_throughout(types, owner, here)
+
+  claim is_valid_throughout(shuffled, owner, here)
+
+  match here {
+    :base(_) | :parameter(_) => {}
+    :instance(_, arguments) => {
+      prove every part in arguments { is_valid_throughout(shuffled, owner, part) } by {
+        same_validity_of(types, shuffled, owner, part)
+      }
+    }
+    :record(fields) => {
+      prove every field in fields { is_valid_throughout(shuffled, owner, field.holds) } by {
+        same_validity_of(types, shuffled, owner, field.holds)
+      }
+    }
+    :variant(alternatives) => {
+      prove every alternative in alternatives {
+        every part in alternative.payload { is_valid_throughout(shuffled, owner, part) }
+      } by {
+        same_validity_of(types, shuffled, owner, part)
+      }
+    }
+    :function(arguments, returned) => {
+      same_validity_of(types, shuffled, owner, returned)
+      prove every part in arguments { is_valid_throughout(shuffled, owner, part) } by {
+        same_validity_of(types, shuffled, owner, part)
+      }
+    }
+  }
+}
+
+proof fn same_end(types: [Definition], shuffled: [Definition], body: Type, path: [Step]) {
+  require are_alike(types, shuffled)
+
+  claim follow(types, body, path) == follow(shuffled, body, path)
+}
+
+proof fn same_completeness(types: [Definition], shuffled: [Definition], roles: [Role]) {
+  require are_alike(types, shuffled), is_complete(types, roles)
+
+  claim is_complete(shuffled, roles)
+
+  prove every use: Use { is_real(types, use) == is_real(shuffled, use) } by {
+    if meaning.body_of(types, use.role.definition) is some(body) {
+      same_end(types, shuffled, body, use.path)
+    }
+  }
+}
