@@ -29,6 +29,28 @@ pub spec fn variance_in(roles: [Role], definition: Str, parameter: Str) -> Varia
   if is_produced { :produced } else if is_consumed { :consumed } else { :unused }
 }
 
+pub data Declaration { definition: Text, parameter: Text, declared: Variance? }
+
+// One for each parameter, in the order that they're written.
+pub spec fn declarations(types: [Definition]) -> [Declaration] {
+  types.flat_map(owner => declarations_in(owner))
+}
+
+pub spec fn declarations_in(owner: Definition) -> [Declaration] {
+  owner.parameters.map(p => Declaration {
+    definition: owner.name,
+    parameter: p.name,
+    declared: p.declared,
+  })
+}
+
+// Whether one of the roles goes against this declaration.
+pub spec fn Declaration.is_broken_by(self, roles: [Role]) -> Bool {
+  declared = @declared else return false
+  used = variance_in(roles, @definition, @parameter)
+  declared != :both and used != :unused and used != declared
+}
+
 // Whether a path leads from the top of a definition's body to the parameter, going the way that its
 // role says. Where there's no body, the declaration has to allow the role.
 pub spec fn is_real(types: [Definition], use: Use) -> Bool {

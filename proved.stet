@@ -152,6 +152,8 @@ pub fn first_mismatch(
         is_replaceable(variances[i], actual[i], expected[i], subtypes)
       })
       and role.definition == name
+      and (definition_named(analysis.types(), name) is some(owner)
+        and owner.parameters[index].name == role.parameter)
       and match role.direction {
         :produced => variances[index] is :produced | :both
           and not subtypes.has((actual[index], expected[index]))

@@ -1,7 +1,9 @@
 // Numbers the parameters of all the definitions from 0, and finds them by name.
 import ./definitions { ArgumentCount, Definition, InvalidDefinition, Problem }
 import ./directions { Variance }
-import ./meaning { has_distinct_names, has_distinct_parameters }
+import ./meaning {
+  Declaration, declarations, declarations_in, has_distinct_names, has_distinct_parameters,
+}
 
 pub type Scope {
   pub readonly parameters: List<Member>,
@@ -40,6 +42,10 @@ fn Scope.add(edit self, definition: Definition) {
       and @parameters.size == old @parameters.size + definition.parameters.size
       and @lists(definition)
       and @signatures[definition.name].first == old @parameters.size
+  }
+
+  claim if succeeds {
+    @declarations() == (old self).declarations() + declarations_in(definition)
   }
 
   claim if succeeds {
@@ -106,11 +112,20 @@ pub spec fn Scope.is_faithful(self) -> Bool { has_distinct_names(@types) and @de
 
 // The scope has just these definitions and their parameters.
 spec fn Scope.describes(self, definitions: [Definition]) -> Bool {
-  (every definition in definitions { @lists(definition) })
+  @declarations() == declarations(definitions)
+    and (every definition in definitions { @lists(definition) })
     and (every name, _ in @signatures {
       any definition in definitions { definition.name == name }
     })
     and every number, member in @parameters { @number(member.definition, member.name) == number }
+}
+
+pub spec fn Scope.declarations(self) -> [Declaration] {
+  @parameters.map(m => Declaration {
+    definition: m.definition,
+    parameter: m.name,
+    declared: m.declared,
+  })
 }
 
 // The number of a type's first parameter.

@@ -8,8 +8,8 @@ import ./definitions
 import ./directions
 import ./evidence
 import ./meaning {
-  definition_named, is_complete, is_needed, parameter_named, variance_in, body_of, direction_of,
-  flips, follow, is_real, is_valid, is_valid_throughout, rests_on, step_into,
+  Declaration, declarations, definition_named, is_complete, is_needed, parameter_named, variance_in,
+  body_of, direction_of, flips, follow, is_real, is_valid, is_valid_throughout, rests_on, step_into,
 }
 import ./scope { Scope }
 import ./solver { Solution }
@@ -102,19 +102,24 @@ pub fn Analysis.variance(self, definition: Str, parameter: Str) -> Variance fail
 
 // Returns a violation for each declaration that's rejected, in the order that they were written.
 pub fn Analysis.violations(self) -> List<Violation> {
-  claim result.size == @rejected_count(@scope.parameters.size)
-  claim every violation in result { violation.offends() }
-  claim every violation in result { is_real(@types(), violation.use) }
+  claim result.map(violation => violation.declaration())
+    == declarations(@types()).filter(declaration => declaration.is_broken_by(@roles()))
+  claim every violation in result { violation.offends() and @supports(violation) }
 
   var found = List<Violation>()
   for parameter, member in @scope.parameters {
-    invariant found.size == @rejected_count(parameter)
+    invariant found.map(violation => violation.declaration())
+      == @scope.declarations()[..parameter]
+        .filter(declaration => declaration.is_broken_by(@roles()))
+    invariant every violation in found { violation.offends() and @supports(violation) }
 
+    proof variance_is_roles(self, member.definition, member.name)
     declared = member.declared else continue
     inferred = @solution.variance(parameter)
     direction = inferred.beyond(declared) else continue
     finding = @solution.find(parameter, direction) else panic("a variance comes from findings")
     proof use_is_real(self, finding)
+    proof use_rests_on_roles(self, finding)
     found.push(Violation { declared, inferred, use: @trail().use_at(finding) })
   }
 
@@ -189,12 +194,20 @@ pub spec fn Analysis.roles(self) -> [Role] {
   range_list(0, @solution.findings.size).filter_map(index => @trail().role_of(index))
 }
 
-// How many of the first `count` parameters are declared more permissive than they were inferred.
-spec fn Analysis.rejected_count(self, count: Int) -> Int {
-  if count <= 0 or count > @scope.parameters.size { return 0 }
-  declared = @scope.parameters[count - 1].declared else :both
-  is_accepted = solver.covers(declared, @solution.variance(count - 1))
-  @rejected_count(count - 1) + if is_accepted { 0 } else { 1 }
+// Whether a violation has its parameter's variance, and a use that counts.
+spec fn Analysis.supports(self, violation: Violation) -> Bool {
+  use = violation.use
+  violation.inferred == variance_in(@roles(), use.role.definition, use.role.parameter)
+    and is_real(@types(), use)
+    and rests_on(use.path, @roles())
+}
+
+spec fn Violation.declaration(self) -> Declaration {
+  Declaration {
+    definition: @use.role.definition,
+    parameter: @use.role.parameter,
+    declared: @declared,
+  }
 }
 
 spec fn Violation.offends(self) -> Bool {

@@ -238,6 +238,21 @@ proof fn path_rests_on_earlier(analysis: Analysis, index: Int) {
   }
 }
 
+proof fn use_rests_on_roles(analysis: Analysis, index: Int) {
+  spec trail = analysis.trail()
+
+  require trail.role_of(index) is not none
+
+  claim trail.use_of(index) is some(use) and rests_on(use.path, analysis.roles())
+
+  path_rests_on_earlier(analysis, index)
+  prove every earlier in 0..index {
+    if trail.role_of(earlier) is some(role) { analysis.roles().has(role) }
+  } by {
+    prove range_list(0, analysis.solution.findings.size)[earlier] == earlier
+  }
+}
+
 // Each finding has a real path, so by induction every complete list has its role.
 proof fn findings_are_needed(analysis: Analysis, other: [Role], count: Int) {
   require is_complete(analysis.types(), other), 0 <= count <= analysis.solution.findings.size
