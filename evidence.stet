@@ -1,8 +1,11 @@
 // Reads the solver's findings back as paths through the user's definitions.
 import ./constraints { Link }
 import ./directions { Direction }
+import ./meaning { rests_on }
 import ./scope { Member }
 import ./solver { Cause, Finding }
+
+part proofs/reasons
 
 // Says that a definition produces one of its parameters, or that it consumes it.
 pub data Role { definition: Text, parameter: Text, direction: Direction }
@@ -62,10 +65,50 @@ pub data Trail { parameters: [Member], links: [Link], findings: [Finding] }
 pub fn Trail.explain(self, first: Size) -> List<Use> {
   proved require @is_ordered()
 
+  claim terminates
+  claim result.size > 0 and result[0] == @use_of(first)
+  claim every use in result {
+    any index in 0..=first { @use_of(index) == use }
+  }
+
+  claim every at, use in result {
+    rests_on(use.path, result[at + 1..].map(later => later.role))
+  }
+
+  needed = @needed_by(first)
+  reasons = needed.map(index => @use_at(index))
+  prove every at, use in reasons {
+    rests_on(use.path, reasons[at + 1..].map(later => later.role))
+  } by {
+    rests_on_later(self, needed, reasons, at)
+  }
+
+  reasons
+}
+
+// Returns a finding's index, and once each those of the findings that its path rests on.
+fn Trail.needed_by(self, first: Size) -> List<Size> {
+  proved require @is_ordered()
+
+  claim terminates
+  claim result.size > 0 and result[0] == first and is_falling(result)
+  claim every index in result { @is_covered(@causes_of(index), result) }
+
   var needed: List<Size> = [first], seen = Set.of([first])
   var next = 0
   while next < needed.size {
-    for cause in @causes(needed[next]) {
+    invariant is_list_of(needed, seen, first)
+    invariant every index in needed[..next] { @is_covered(@causes_of(index), needed) }
+    decreases first + 1 - next
+
+    proof pigeonhole_in_range(needed, index => index, 0, first + 1)
+    proof causes_are_earlier(self, needed[next])
+    spec before = needed
+    causes = @causes(needed[next])
+    for at, cause in causes {
+      invariant is_list_of(needed, seen, first) and before.is_prefix_of(needed)
+      invariant @is_covered(causes[..at], needed)
+
       if @links[cause.rule] is :type_argument and seen.add(cause.inner) { needed.push(cause.inner) }
     }
 
@@ -74,7 +117,7 @@ pub fn Trail.explain(self, first: Size) -> List<Use> {
 
   // A finding rests only on earlier ones, so this puts each use before all those that it needs.
   needed.sort_by_int(index => -index)
-  needed.map(index => @use_at(index))
+  needed
 }
 
 pub fn Trail.use_at(self, index: Size) -> Use {

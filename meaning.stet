@@ -67,6 +67,14 @@ pub spec fn is_real(types: [Definition], use: Use) -> Bool {
     and direction_of(use.path) == role.direction
 }
 
+// Each use is real, and goes only through roles that later ones show, so the reasons can't go round
+// in a circle.
+pub spec fn is_explanation(types: [Definition], reasons: [Use]) -> Bool {
+  every at, use in reasons {
+    is_real(types, use) and rests_on(use.path, reasons[at + 1..].map(later => later.role))
+  }
+}
+
 // Whether a path goes through other parameters only in these roles.
 pub spec fn rests_on(path: [Step], roles: [Role]) -> Bool {
   every step in path {

@@ -8,8 +8,9 @@ import ./definitions
 import ./directions
 import ./evidence
 import ./meaning {
-  Declaration, declarations, definition_named, is_complete, is_needed, parameter_named, variance_in,
-  body_of, direction_of, flips, follow, is_real, is_valid, is_valid_throughout, rests_on, step_into,
+  Declaration, declarations, definition_named, is_complete, is_explanation, is_needed,
+  parameter_named, variance_in, body_of, direction_of, flips, follow, is_real, is_valid,
+  is_valid_throughout, rests_on, step_into,
 }
 import ./scope { Scope }
 import ./solver { Solution }
@@ -130,8 +131,22 @@ pub fn Analysis.violations(self) -> List<Violation> {
 // use has the role that was asked about. Wherever a path goes through another parameter, a later
 // use in the list shows that one's role, so the reasons never go round in a circle.
 pub fn Analysis.explain(self, role: Role) -> List<Use> fails Problem {
+  claim succeeds == (parameter_named(@types(), role.definition, role.parameter) is not none)
+  claim if succeeds {
+    if @roles().has(role) { result.first()?.role == role } else { result.is_empty() }
+  }
+
+  claim if succeeds { is_explanation(@types(), result) }
+
   parameter = @scope.signature(role.definition).number(role.parameter)
+  proof role_is_a_finding(self, parameter, role)
   first = @solution.find(parameter, role.direction) else return []
+  prove every index in 0..=first {
+    if @trail().use_of(index) is some(use) { is_real(@types(), use) }
+  } by {
+    use_is_real(self, index)
+  }
+
   @trail().explain(first)
 }
 

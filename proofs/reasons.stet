@@ -1,0 +1,49 @@
+// Why each use in an explanation is followed by all those that it needs.
+part of evidence
+
+// The list has each member of the set once, and `first` is the greatest.
+spec fn is_list_of(needed: [Size], seen: Set<Size>, first: Size) -> Bool {
+  needed.has(first)
+    and (every index: Size { seen.has(index) == needed.has(index) })
+    and every j, index in needed {
+      index <= first and every i in 0..j { needed[i] != index }
+    }
+}
+
+spec fn is_falling(indexes: [Size]) -> Bool {
+  every j in 0..indexes.size {
+    every i in 0..j { indexes[i] > indexes[j] }
+  }
+}
+
+// Wherever these causes go through a parameter, the finding about it is listed.
+spec fn Trail.is_covered(self, causes: [Cause], needed: [Size]) -> Bool {
+  every cause in causes {
+    if @links.get(cause.rule) == :type_argument { needed.has(cause.inner) }
+  }
+}
+
+proof fn causes_are_earlier(trail: Trail, index: Int) {
+  require trail.is_ordered()
+
+  claim every cause in trail.causes_of(index) { cause.inner < index }
+}
+
+proof fn rests_on_later(trail: Trail, needed: [Size], reasons: [Use], at: Int) {
+  require trail.is_ordered(), is_falling(needed), 0 <= at < needed.size, reasons.size == needed.size
+  require every i, index in needed { trail.use_of(index) == reasons[i] }
+  require trail.is_covered(trail.causes_of(needed[at]), needed)
+
+  spec later = reasons[at + 1..].map(use => use.role)
+
+  claim rests_on(reasons[at].path, later)
+
+  causes_are_earlier(trail, needed[at])
+  prove every i, index in needed {
+    if index < needed[at] { i > at and trail.role_of(index) == later[i - at - 1] }
+  }
+
+  prove every cause in trail.causes_of(needed[at]) {
+    if trail.step_of(cause) is some(:through(role)) { later.has(role) }
+  }
+}
