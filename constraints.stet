@@ -75,6 +75,7 @@ fn starting_variance(member: Member) -> Variance {
 fn Constraints.add_body(edit self, owner: Definition, scope: Scope) {
   proved require scope.is_faithful() and scope.types.has(owner) and @is_underway([], "", scope)
 
+  claim terminates
   claim succeeds == has_valid_body(scope.types, owner)
   claim @extends(old self)
   claim if succeeds { @is_underway([], "", scope) and @has_root(owner, scope) }
@@ -88,7 +89,9 @@ fn Constraints.add_body(edit self, owner: Definition, scope: Scope) {
     invariant has_valid_body(scope.types, owner) == are_valid(sites(parts), owner, scope)
     invariant @extends(old self) and @is_underway(sites(parts), owner.name, scope)
     invariant @has_root(owner, scope) or sites(parts) == [root_of(body, scope)]
+    decreases total_weight(sites(parts))
 
+    proof weight_of_parts(part.content, @given.size, scope)
     proof validity_of_parts(part.content, @given.size, owner, scope)
     spec (before, site, rest) = (self, part.site(), sites(parts))
     @add_part(part, edit parts, signature, scope, proof_only(owner))

@@ -63,9 +63,10 @@ pub data Trail { parameters: [Member], links: [Link], findings: [Finding] }
 // Returns a finding's use, and then once each the uses that it rests on. Writing those out inside
 // one path could take exponential room, as when each type applies the one before it twice.
 pub fn Trail.explain(self, first: Size) -> List<Use> {
-  proved require @is_ordered()
+  proved require @is_well_linked() and @role_of(first) is not none
 
   claim terminates
+  claim never panics
   claim result.size > 0 and result[0] == @use_of(first)
   claim every use in result {
     any index in 0..=first { @use_of(index) == use }
@@ -88,16 +89,19 @@ pub fn Trail.explain(self, first: Size) -> List<Use> {
 
 // Returns a finding's index, and once each those of the findings that its path rests on.
 fn Trail.needed_by(self, first: Size) -> List<Size> {
-  proved require @is_ordered()
+  proved require @is_well_linked() and @role_of(first) is not none
 
   claim terminates
+  claim never panics
   claim result.size > 0 and result[0] == first and is_falling(result)
-  claim every index in result { @is_covered(@causes_of(index), result) }
+  claim every index in result {
+    @role_of(index) is not none and @is_covered(@causes_of(index), result)
+  }
 
   var needed: List<Size> = [first], seen = Set.of([first])
   var next = 0
   while next < needed.size {
-    invariant is_list_of(needed, seen, first)
+    invariant @is_list_of(needed, seen, first)
     invariant every index in needed[..next] { @is_covered(@causes_of(index), needed) }
     decreases first + 1 - next
 
@@ -106,7 +110,7 @@ fn Trail.needed_by(self, first: Size) -> List<Size> {
     spec before = needed
     causes = @causes(needed[next])
     for at, cause in causes {
-      invariant is_list_of(needed, seen, first) and before.is_prefix_of(needed)
+      invariant @is_list_of(needed, seen, first) and before.is_prefix_of(needed)
       invariant @is_covered(causes[..at], needed)
 
       if @links[cause.rule] is :type_argument and seen.add(cause.inner) { needed.push(cause.inner) }
@@ -121,20 +125,23 @@ fn Trail.needed_by(self, first: Size) -> List<Size> {
 }
 
 pub fn Trail.use_at(self, index: Size) -> Use {
-  proved require @is_ordered()
+  proved require @is_well_linked() and @role_of(index) is not none
 
+  claim never panics
   claim result == @use_of(index)
 
   role = @role_at(index)
   if @findings[index].cause is none { return Use { role, path: [:hidden] } }
+  proof causes_are_earlier(self, index)
   Use { role, path: @causes(index).filter_map(cause => @step(cause)) }
 }
 
 // Returns the causes that lead from the top of a body down to a finding.
 fn Trail.causes(self, index: Size) -> List<Cause> {
-  proved require @is_ordered()
+  proved require @is_well_linked() and index < @findings.size
 
   claim terminates
+  claim never panics
   claim result == @causes_of(index)
 
   var found = List<Cause>(), at = index
@@ -176,10 +183,18 @@ fn Trail.role_at(self, index: Size) -> Role {
 
 // The claims above are written in terms of these, which have a value even for a bad index.
 
-pub spec fn Trail.is_ordered(self) -> Bool {
+pub spec fn Trail.is_well_linked(self) -> Bool {
   every at, finding in @findings {
-    if finding.cause is some(cause) { cause.outer < at and cause.inner < at }
+    if finding.cause is some(cause) { @is_readable(cause, at) }
   }
+}
+
+// A cause names a rule and two findings before `count`, and a type argument's is about a parameter.
+spec fn Trail.is_readable(self, cause: Cause, count: Int) -> Bool {
+  cause.rule < @links.size
+    and cause.outer < count
+    and cause.inner < count
+    and (@links[cause.rule] != :type_argument or @role_of(cause.inner) is not none)
 }
 
 pub spec fn Trail.role_of(self, index: Int) -> Role? {

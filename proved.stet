@@ -138,6 +138,8 @@ pub fn first_mismatch(
   expected: [Int],
   subtypes: Set<(Int, Int)>,
 ) -> Mismatch? {
+  claim never panics
+
   // There's a mismatch exactly if the replacement is refused.
   claim if compare(analysis, name, actual, expected, subtypes) returns is_allowed {
     succeeds and (result is none) == is_allowed

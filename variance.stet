@@ -64,6 +64,8 @@ pub data Mismatch { index: Size, role: Role }
 // Gives each parameter the most permissive variance that its uses allow. The definitions may refer
 // to each other, in any order. It takes time and memory in proportion to their size.
 pub fn infer(types: [Definition]) -> Analysis fails InvalidDefinition {
+  claim terminates
+  claim never panics
   claim succeeds == is_valid(types)
   claim if succeeds { result.types() == types }
 
@@ -74,6 +76,7 @@ pub fn infer(types: [Definition]) -> Analysis fails InvalidDefinition {
 
   names = Scope(types)
   system = Constraints(types, names)
+  proof constraints.rules_fit(system, names)
   solution = solver.solve(system.given, system.rules)
   analysis = Analysis { scope: names, links: system.links, solution, system: proof_only(system) }
   proof roles_are_complete(analysis)
@@ -83,6 +86,7 @@ pub fn infer(types: [Definition]) -> Analysis fails InvalidDefinition {
 
 // Returns the variance of each of a type's parameters, in the order that they were written.
 pub fn Analysis.variances(self, definition: Str) -> List<Variance> fails Problem {
+  claim never panics
   claim succeeds == (definition_named(@types(), definition) is not none)
   claim if succeeds and definition_named(@types(), definition) is some(owner) {
     result == owner.parameters.map(parameter => variance_in(@roles(), definition, parameter.name))
@@ -94,6 +98,7 @@ pub fn Analysis.variances(self, definition: Str) -> List<Variance> fails Problem
 }
 
 pub fn Analysis.variance(self, definition: Str, parameter: Str) -> Variance fails Problem {
+  claim never panics
   claim succeeds == (parameter_named(@types(), definition, parameter) is not none)
   claim if succeeds { result == variance_in(@roles(), definition, parameter) }
 
@@ -103,10 +108,13 @@ pub fn Analysis.variance(self, definition: Str, parameter: Str) -> Variance fail
 
 // Returns a violation for each declaration that's rejected, in the order that they were written.
 pub fn Analysis.violations(self) -> List<Violation> {
+  claim terminates
+  claim never panics
   claim result.map(violation => violation.declaration())
     == declarations(@types()).filter(declaration => declaration.is_broken_by(@roles()))
   claim every violation in result { violation.offends() and @supports(violation) }
 
+  proof trail_is_well_linked(self)
   var found = List<Violation>()
   for parameter, member in @scope.parameters {
     invariant found.map(violation => violation.declaration())
@@ -131,6 +139,8 @@ pub fn Analysis.violations(self) -> List<Violation> {
 // use has the role that was asked about. Wherever a path goes through another parameter, a later
 // use in the list shows that one's role, so the reasons never go round in a circle.
 pub fn Analysis.explain(self, role: Role) -> List<Use> fails Problem {
+  claim terminates
+  claim never panics
   claim succeeds == (parameter_named(@types(), role.definition, role.parameter) is not none)
   claim if succeeds {
     if @roles().has(role) { result.first()?.role == role } else { result.is_empty() }
@@ -147,6 +157,7 @@ pub fn Analysis.explain(self, role: Role) -> List<Use> fails Problem {
     use_is_real(self, index)
   }
 
+  proof trail_is_well_linked(self)
   @trail().explain(first)
 }
 

@@ -31,8 +31,17 @@ pub spec fn Constraints.has_variables(self, scope: Scope) -> Bool {
     })
     and (every variance: Variance { @given[constant_for(variance, scope)] == variance })
     and every variable in first_compound(scope)..@given.size {
-      @given[variable] == :unused and @nodes[variable].content is not :parameter(_)
+      @given[variable] == :unused and is_compound(@nodes[variable].content, scope)
     }
+}
+
+// An instance also has to have a parameter for each argument.
+spec fn is_compound(content: Type, scope: Scope) -> Bool {
+  match content {
+    :base(_) | :parameter(_) => false
+    :instance(name, arguments) => scope.first(name) + arguments.size <= scope.parameters.size
+    :record(_) | :variant(_) | :function(_, _) => true
+  }
 }
 
 pub spec fn first_compound(scope: Scope) -> Int { scope.parameters.size + 4 }
@@ -116,6 +125,7 @@ spec fn Constraints.adds(self, before: Constraints, site: Site, owner: Str, scop
       @given == before.given + [:unused]
         and @nodes == before.nodes + [Node { owner, content: site.content }]
         and rule.target == before.given.size
+        and is_compound(site.content, scope)
     }
 }
 
@@ -132,4 +142,10 @@ proof fn one_more_part(
 
   claim after.has_rule(site, owner)
   claim after.is_underway(rest + parts_of(site.content, before.given.size, scope), owner, scope)
+}
+
+pub proof fn rules_fit(system: Constraints, scope: Scope) {
+  require scope.is_faithful(), system.encodes(scope)
+
+  claim every rule in system.rules { rule.fits(system.given.size) }
 }

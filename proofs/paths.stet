@@ -91,3 +91,5 @@ proof fn use_is_real(analysis: Analysis, index: Int) {
 
   if analysis.solution.findings[index].cause is not none { path_leads_there(analysis, index) }
 }
+
+proof fn trail_is_well_linked(analysis: Analysis) { claim analysis.trail().is_well_linked() }

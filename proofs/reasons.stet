@@ -1,12 +1,13 @@
 // Why each use in an explanation is followed by all those that it needs.
 part of evidence
 
-// The list has each member of the set once, and `first` is the greatest.
-spec fn is_list_of(needed: [Size], seen: Set<Size>, first: Size) -> Bool {
+// The list has each member of the set once. They're findings about parameters, and `first` is the
+// latest.
+spec fn Trail.is_list_of(self, needed: [Size], seen: Set<Size>, first: Size) -> Bool {
   needed.has(first)
     and (every index: Size { seen.has(index) == needed.has(index) })
     and every j, index in needed {
-      index <= first and every i in 0..j { needed[i] != index }
+      index <= first and @role_of(index) is not none and every i in 0..j { needed[i] != index }
     }
 }
 
@@ -24,13 +25,16 @@ spec fn Trail.is_covered(self, causes: [Cause], needed: [Size]) -> Bool {
 }
 
 proof fn causes_are_earlier(trail: Trail, index: Int) {
-  require trail.is_ordered()
+  require trail.is_well_linked()
 
-  claim every cause in trail.causes_of(index) { cause.inner < index }
+  claim every cause in trail.causes_of(index) { trail.is_readable(cause, index) }
 }
 
 proof fn rests_on_later(trail: Trail, needed: [Size], reasons: [Use], at: Int) {
-  require trail.is_ordered(), is_falling(needed), 0 <= at < needed.size, reasons.size == needed.size
+  require trail.is_well_linked(),
+    is_falling(needed),
+    0 <= at < needed.size,
+    reasons.size == needed.size
   require every i, index in needed { trail.use_of(index) == reasons[i] }
   require trail.is_covered(trail.causes_of(needed[at]), needed)
 

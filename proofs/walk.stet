@@ -1,4 +1,4 @@
-// What the walk through a body puts in its queue, and why it meets every mistake.
+// What the walk through a body puts in its queue, why it meets every mistake, and why it ends.
 part of constraints
 
 // A `Part`, as a proof sees it.
@@ -60,4 +60,50 @@ proof fn validity_of_parts(whole: Type, outer: Int, owner: Definition, scope: Sc
   claim is_valid_throughout(scope.types, owner, whole)
     == (is_valid_at_top(scope.types, owner, whole)
       and are_valid(parts_of(whole, outer, scope), owner, scope))
+}
+
+// The number of types in a type, with itself.
+spec fn weight(whole: Type) -> Int {
+  claim result >= 1
+
+  1 + match whole {
+    :base(_) | :parameter(_) => 0
+    :instance(_, arguments) => arguments.sum(part => weight(part))
+    :record(fields) => fields.sum(field => weight(field.holds))
+    :variant(alternatives) =>
+      alternatives.sum(alternative => alternative.payload.sum(part => weight(part)))
+    :function(arguments, returned) => arguments.sum(part => weight(part)) + weight(returned)
+  }
+}
+
+spec fn total_weight(parts: [Site]) -> Int {
+  claim result >= 0
+
+  parts.sum(part => weight(part.content))
+}
+
+proof fn weight_of_parts(whole: Type, outer: Int, scope: Scope) {
+  claim weight(whole) == 1 + total_weight(parts_of(whole, outer, scope))
+
+  weights = parts_of(whole, outer, scope).map(part => weight(part.content))
+  match whole {
+    :base(_) | :parameter(_) => {}
+    :instance(_, arguments) => { prove weights == arguments.map(part => weight(part)) }
+    :record(fields) => { prove weights == fields.map(field => weight(field.holds)) }
+    :variant(alternatives) => weight_of_cases(alternatives, outer, scope)
+    :function(arguments, returned) => {
+      prove weights == arguments.map(part => weight(part)) + [weight(returned)]
+    }
+  }
+}
+
+proof fn weight_of_cases(alternatives: [Case], outer: Int, scope: Scope) {
+  claim total_weight(alternatives.flat_map(alternative => payload_of(alternative, outer, scope)))
+    == alternatives.sum(alternative => alternative.payload.sum(part => weight(part)))
+
+  if alternatives.last() is some(last) {
+    weight_of_cases(alternatives[..alternatives.size - 1], outer, scope)
+    prove payload_of(last, outer, scope).map(part => weight(part.content))
+      == last.payload.map(part => weight(part))
+  }
 }
