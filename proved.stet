@@ -128,6 +128,8 @@ pub fn compare(
     }
   }
 
+  claim if definition_named(analysis.types(), name) is none { fails }
+
   analysis.can_replace(name, actual, expected, (a, b) => subtypes.has((a, b)))
 }
 

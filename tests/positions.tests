@@ -3,7 +3,7 @@ import variance {
   Case, Definition, Direction, Field, InvalidDefinition, Parameter, Problem, Role, Step, Type, Use,
   infer,
 }
-import ./builders { generic, t, unit }
+import ./builders { generic, pair, t, unit }
 
 const width = 9
 
@@ -54,9 +54,41 @@ fn problem_in(body: Type) -> Problem? {
   none
 }
 
+fn refusal(world: [Definition]) -> Text? {
+  _ = infer(world) catch e { return "{e}" }
+  none
+}
+
 test "a mistake is found at any position" {
   (body, _) = holding(:parameter("U"), each(Slot.all), each(0..width))
   expect problem_in(body) == :unknown_parameter("U")
+}
+
+test "a refusal names the definition that has the mistake, and says what it is" {
+  field = Field { name: "x", holds: t() }
+  (mistake, message) = each(
+    (Type.parameter("U"), "there's no parameter named U"),
+    (Type.instance("Sorce", [t()]), "there's no type named Sorce"),
+    (Type.instance("D0", []), "D0 takes 1 argument, not 0"),
+    (Type.record([field, field]), "a record has two fields named x"),
+    (Type.variant([Case { name: "x" }, Case { name: "x" }]), "a variant has two cases named x"),
+  )
+  at = each(0..width)
+  world =
+    List.filled_by(width, n => generic("D{n}", if n == at { pair(t(), mistake) } else { t() }))
+  expect refusal(world) == "in D{at}: {message}"
+}
+
+test "a refusal of a name that's defined twice says which" {
+  twice = Definition {
+    name: "Map",
+    parameters: [Parameter { name: "K" }, Parameter { name: "K" }],
+    body: none,
+  }
+
+  expect refusal([generic("Set", t()), twice]) == "in Map: there are two parameters named K"
+  expect refusal([generic("Box", t()), generic("Set", t()), generic("Set", none)])
+    == "in Set: there are two types named Set"
 }
 
 test "a name that's given twice is refused, wherever the two stand" {
