@@ -1,5 +1,5 @@
 // Times the package on large inputs of awkward shapes, and checks its answers.
-import variance { Definition, Field, Parameter, Role, Type }
+import variance { Case, Definition, Field, Parameter, Role, Type }
 
 fn generic(name: Str, take body: Type) -> Definition {
   Definition { name, parameters: [Parameter { name: "T", declared: :produced }], body }
@@ -32,6 +32,13 @@ fn wide(size: Size) -> List<Definition> {
   [generic("D0", :record(fields))]
 }
 
+// One variant with many cases, of which only the last holds anything.
+fn many_cases(size: Size) -> List<Definition> {
+  var alternatives = List.filled_by(size - 1, n => Case { name: "c{n}" })
+  alternatives.push(Case { name: "last", payload: [sink(:parameter("T"))] })
+  [generic("D0", :variant(alternatives))]
+}
+
 // A function whose result is a function, and so on down to one that consumes T.
 fn deep(size: Size) -> List<Definition> {
   var body = sink(:parameter("T"))
@@ -60,5 +67,6 @@ fn main() {
   measure("chain", chain(size), violation_count: size, step_count: size)
   measure("rotation", rotation(size), violation_count: 0, step_count: 2 * size - 1)
   measure("wide", wide(size), violation_count: 1, step_count: 2)
+  measure("cases", many_cases(size), violation_count: 1, step_count: 2)
   measure("deep", deep(size), violation_count: 1, step_count: size)
 }
