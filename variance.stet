@@ -146,7 +146,9 @@ pub fn Analysis.explain(self, role: Role) -> List<Use> fails Problem {
     if @roles().has(role) { result.first()?.role == role } else { result.is_empty() }
   }
 
-  claim if succeeds { is_explanation(@types(), result) }
+  claim if succeeds {
+    is_explanation(@types(), result) and result.first() == @reason_for(role)
+  }
 
   parameter = @scope.signature(role.definition).number(role.parameter)
   proof role_is_a_finding(self, parameter, role)
@@ -220,12 +222,20 @@ pub spec fn Analysis.roles(self) -> [Role] {
   range_list(0, @solution.findings.size).filter_map(index => @trail().role_of(index))
 }
 
-// Whether a violation has its parameter's variance, and a use that counts.
+// The use that's shown for a role.
+pub spec fn Analysis.reason_for(self, role: Role) -> Use? {
+  number = try @scope.number(role.definition, role.parameter)
+  if number >= @solution.size() { return none }
+  @trail().use_of(try @solution.find(number, role.direction))
+}
+
+// Whether a violation has its parameter's variance, and the use that `explain` begins with.
 spec fn Analysis.supports(self, violation: Violation) -> Bool {
   use = violation.use
   violation.inferred == variance_in(@roles(), use.role.definition, use.role.parameter)
     and is_real(@types(), use)
     and rests_on(use.path, @roles())
+    and @reason_for(use.role) == use
 }
 
 spec fn Violation.declaration(self) -> Declaration {
