@@ -54,10 +54,11 @@ pub fn Constraints.new(definitions: [Definition], scope: Scope) -> Constraints
 
   for at, definition in definitions {
     invariant every done in definitions[..at] { has_valid_body(definitions, done) }
+
+    // Each body so far has been walked to its end.
     invariant constraints.is_underway([], "", scope)
     invariant every done in definitions[..at] { constraints.has_root(done, scope) }
 
-    spec before = constraints
     constraints.add_body(definition, scope) catch problem {
       fail InvalidDefinition { definition: definition.name, problem }
     }

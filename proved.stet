@@ -2,10 +2,8 @@
 // call or a subtype test to state. This file is only here for its proofs.
 import ./definitions { Definition, Type }
 import ./directions { Variance }
-import ./evidence { Role, Step, Use }
-import ./meaning {
-  definition_named, follow, has_distinct_names, is_complete, is_real, is_valid, is_valid_throughout,
-}
+import ./evidence { Role }
+import ./meaning { definition_named, is_complete, is_valid, is_valid_throughout }
 import ./solver { Rule, Solution, covers, solve }
 import ./variance { Analysis, Mismatch, infer }
 
@@ -100,10 +98,10 @@ pub proof fn definition_order_is_ignored(
     second.variance(definition, parameter) == variance
   }
 
+  // Validity carries over in each direction, and each answer is complete for the other order too.
   same_validity(types, shuffled)
   same_validity(shuffled, types)
   if infer(types) returns first and infer(shuffled) returns second {
-    same_definitions(types, shuffled)
     same_completeness(types, shuffled, first.roles())
     same_completeness(shuffled, types, second.roles())
   }

@@ -59,13 +59,7 @@ fn Scope.add(edit self, definition: Definition) {
   var signature = Signature { first: @parameters.size, numbers: Map() }
   for at, parameter in definition.parameters {
     invariant signature.first == old @parameters.size and @parameters.size == signature.first + at
-    invariant (old @parameters).is_prefix_of(@parameters)
     invariant signature.lists(definition, at, @parameters)
-    invariant every j in 0..at {
-      every i in 0..j {
-        definition.parameters[i].name != definition.parameters[j].name
-      }
-    }
 
     name = parameter.name
     if signature.numbers.has(name) { fail Problem.duplicate_parameter(name) }

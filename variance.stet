@@ -8,9 +8,9 @@ import ./definitions
 import ./directions
 import ./evidence
 import ./meaning {
-  Declaration, declarations, definition_named, is_complete, is_explanation, is_needed,
-  parameter_named, variance_in, body_of, direction_of, flips, follow, is_real, is_valid,
-  is_valid_throughout, rests_on, step_into,
+  Declaration, declarations, definition_named, direction_of, flips, follow, is_complete,
+  is_explanation, is_needed, is_real, is_valid, is_valid_throughout, parameter_named, rests_on,
+  step_into, variance_in,
 }
 import ./scope { Scope }
 import ./solver { Solution }
@@ -39,6 +39,8 @@ pub type Analysis {
   scope: Scope,
   links: List<Link>,
   solution: Solution,
+  // What the solver was given. The claims below say that it stands for the definitions, and that
+  // the solution is its least one.
   system: ProofOnly<Constraints>,
 }
   claim @scope.parameters.size <= @solution.size()

@@ -118,13 +118,6 @@ proof fn rule_was_applied(
     analysis.has(site.inner, inner)
 
   claim analysis.has_reached(owner, site.content, outer.compose(inner))
-
-  prove every index, rule in analysis.system.rules {
-    if analysis.system.site_of(index) == site {
-      analysis.system.is_real_rule(index, analysis.scope)
-        and analysis.has(rule.target, outer.compose(inner))
-    }
-  }
 }
 
 proof fn step_was_followed(
@@ -176,7 +169,6 @@ proof fn path_was_followed(analysis: Analysis, owner: Definition, body: Type, pa
     path_was_followed(analysis, owner, body, before)
     if follow(types, body, before) is some(whole)
         and step_into(types, whole, step) is some(content) {
-      prove direction_of(path) == direction_of(before).compose(direction_at(step))
       prove every variable, node in analysis.system.nodes {
         if variable >= first_compound(analysis.scope)
             and node.owner == owner.name
@@ -248,8 +240,6 @@ proof fn use_rests_on_roles(analysis: Analysis, index: Int) {
   path_rests_on_earlier(analysis, index)
   prove every earlier in 0..index {
     if trail.role_of(earlier) is some(role) { analysis.roles().has(role) }
-  } by {
-    prove range_list(0, analysis.solution.findings.size)[earlier] == earlier
   }
 }
 

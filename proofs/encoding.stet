@@ -129,6 +129,8 @@ spec fn Constraints.adds(self, before: Constraints, site: Site, owner: Str, scop
     }
 }
 
+// One pass of the walk: the first part in the queue gets its rule, and its own parts join the
+// queue.
 proof fn one_more_part(
   before: Constraints,
   after: Constraints,

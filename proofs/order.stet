@@ -7,25 +7,12 @@ spec fn are_alike(types: [Definition], shuffled: [Definition]) -> Bool {
   }
 }
 
-proof fn same_distinctness(types: [Definition], shuffled: [Definition]) {
-  require is_permutation(types, shuffled), has_distinct_names(types)
-
-  claim has_distinct_names(shuffled)
-}
-
-proof fn same_definitions(types: [Definition], shuffled: [Definition]) {
-  require is_permutation(types, shuffled), has_distinct_names(types)
-
-  claim are_alike(types, shuffled)
-}
-
 proof fn same_validity(types: [Definition], shuffled: [Definition]) {
   require is_permutation(types, shuffled)
 
   claim if is_valid(types) { is_valid(shuffled) }
 
   if is_valid(types) {
-    same_distinctness(types, shuffled)
     prove every owner in shuffled {
       if owner.body is some(body) { is_valid_throughout(shuffled, owner, body) }
     } by {
@@ -73,20 +60,8 @@ proof fn same_validity_of(
   }
 }
 
-proof fn same_end(types: [Definition], shuffled: [Definition], body: Type, path: [Step]) {
-  require are_alike(types, shuffled)
-
-  claim follow(types, body, path) == follow(shuffled, body, path)
-}
-
 proof fn same_completeness(types: [Definition], shuffled: [Definition], roles: [Role]) {
   require are_alike(types, shuffled), is_complete(types, roles)
 
   claim is_complete(shuffled, roles)
-
-  prove every use: Use { is_real(types, use) == is_real(shuffled, use) } by {
-    if meaning.body_of(types, use.role.definition) is some(body) {
-      same_end(types, shuffled, body, use.path)
-    }
-  }
 }

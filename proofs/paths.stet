@@ -19,6 +19,7 @@ spec fn Analysis.step_to(self, site: Site, direction: Direction) -> Step? {
   }
 }
 
+// Each part that the walk queues is one step from its whole.
 proof fn part_is_a_step(
   analysis: Analysis,
   owner: Definition,
@@ -39,8 +40,7 @@ proof fn part_is_a_step(
   }
 }
 
-// A finding about a constant was given, as was one about a parameter of a type with no body.
-// Any other's path leads to the type that its variable stands for.
+// If a finding has a cause, its path leads to the type that its variable stands for.
 proof fn path_leads_there(analysis: Analysis, index: Int) {
   spec types = analysis.types()
 

@@ -43,9 +43,6 @@ proof fn rests_on_later(trail: Trail, needed: [Size], reasons: [Use], at: Int) {
   claim rests_on(reasons[at].path, later)
 
   causes_are_earlier(trail, needed[at])
-  prove every i, index in needed {
-    if index < needed[at] { i > at and trail.role_of(index) == later[i - at - 1] }
-  }
 
   prove every cause in trail.causes_of(needed[at]) {
     if trail.step_of(cause) is some(:through(role)) { later.has(role) }

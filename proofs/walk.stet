@@ -85,16 +85,7 @@ spec fn total_weight(parts: [Site]) -> Int {
 proof fn weight_of_parts(whole: Type, outer: Int, scope: Scope) {
   claim weight(whole) == 1 + total_weight(parts_of(whole, outer, scope))
 
-  weights = parts_of(whole, outer, scope).map(part => weight(part.content))
-  match whole {
-    :base(_) | :parameter(_) => {}
-    :instance(_, arguments) => { prove weights == arguments.map(part => weight(part)) }
-    :record(fields) => { prove weights == fields.map(field => weight(field.holds)) }
-    :variant(alternatives) => weight_of_cases(alternatives, outer, scope)
-    :function(arguments, returned) => {
-      prove weights == arguments.map(part => weight(part)) + [weight(returned)]
-    }
-  }
+  if whole is :variant(alternatives) { weight_of_cases(alternatives, outer, scope) }
 }
 
 proof fn weight_of_cases(alternatives: [Case], outer: Int, scope: Scope) {
@@ -103,7 +94,5 @@ proof fn weight_of_cases(alternatives: [Case], outer: Int, scope: Scope) {
 
   if alternatives.last() is some(last) {
     weight_of_cases(alternatives[..alternatives.size - 1], outer, scope)
-    prove payload_of(last, outer, scope).map(part => weight(part.content))
-      == last.payload.map(part => weight(part))
   }
 }
