@@ -25,6 +25,7 @@
   even in a writable field, and `Phantom<Cell<T>>` does too.
 - A rejected declaration gets one violation, however many uses go against it. If it forbids both
   directions and both occur, the use that's shown is a produced one.
+- If an argument fails the subtype test in both directions, its mismatch names the produced one.
 - Where several paths would do, which one is shown may depend on the order of the definitions.
 - `infer` reports one mistake in the definitions, the first that it meets. Two fields or cases with
   the same name in one record or variant are a mistake, since a path goes by names.

@@ -52,16 +52,22 @@ A path is a list of `Step`s (evidence.stet), which you can print or follow throu
 `infer` takes linear time and doesn't recurse, so a type can be of any depth. A chain of a million definitions takes about a second. A comparison asks your test twice about a parameter that's `:both`, so if your test recurses through many of those, have it remember its answers.
 
 ## What's proved
-The definitions are turned into rules, one for each step from a type into a part of it, and a solver works on those.
-- The solver always ends, and misses no direction that the rules call for.
-- No more permissive answer satisfies the rules, for any parameter, and their order doesn't change the answer.
-- Each direction that it finds was given, or follows by a rule from ones that it found earlier.
-- There are as many violations as declarations that the inferred variances go against, and each names a direction that its declaration forbids.
-- `can_replace` follows the first table above for the inferred variances, and fails on the wrong number of arguments. That's proved for Int arguments, under any relation between them.
+These hold for definitions of any shape and size. A *use* is a path from the top of a body to a parameter, and it counts if each type that it goes through has the direction that the path needs. meaning.stet says that exactly, in terms of the definitions alone. The claims are in variance.stet and proved.stet, and their lemmas are in proofs/.
+- `infer` succeeds exactly if there's no unknown or duplicate name, and no wrong number of arguments.
+- `variance` and `variances` miss no use. No answer that misses none is more permissive, for any parameter, so one that's only passed around a loop is unused.
+- The order of the definitions changes no variance, nor whether they're accepted.
+- `violations` lists exactly the declarations that some use goes against, once each and in order. Each has its parameter's name, its declared and inferred variances, and a real path to a use that it forbids. That's a produced use if both directions offend, and it's the first use that `explain` gives.
+- `explain` has an answer for just the roles that were inferred, and begins with the one that you asked about. Its paths are real, and go only through roles that later ones show, so they never go round in a circle.
+- `can_replace` follows the first table above. `find_mismatch` agrees with it, and gives the position and name of the first argument that's in the way, and a direction whose test was called for and failed. Both fail on an unknown type or the wrong number of arguments.
+- None of these calls panics, and `infer`, `violations` and `explain` always end.
+
+The proofs stop in three places. Comparisons are proved for Int arguments, under any relation between them, with a subtype test that doesn't fail. The declarations of a type with no body are trusted. Running out of memory isn't covered.
 
 ## What's only tested
-- Turning definitions into rules, and so the variances from end to end. They're compared with a slow model on random definitions, in order and shuffled. Replacements are also compared with a search that unfolds both instances and knows no inferred variances.
-- That each violation names the right parameter, that paths are real, and that explanations aren't circular. A separate checker follows them through the definitions.
-- The refusal of bad definitions, the details of a mismatch, the messages, and inputs of 200,000 definitions, parameters, fields or levels (test/large.stet).
+- That meaning.stet says the right thing. On random definitions, the same answers are compared with a slow model, a separate checker of paths, and a search that unfolds both instances and knows no variances. So it's that search, and no proof, which shows that an allowed replacement can't go wrong.
+- Which mistake a refusal reports, in which definition, and the wording of every message.
+- That `explain` gives each reason only once.
+- Comparisons of other types, how often your subtype test is asked, that its failure reaches you, and which direction a mismatch names when both tests fail.
+- Speed, on inputs of 200,000 definitions, parameters, fields, cases or levels (test/large.stet).
 
-Indexes into the package's own tables are checked at run time.
+No rule depends on a check at run time.

@@ -115,6 +115,7 @@ pub fn compare(
   expected: [Int],
   subtypes: Set<(Int, Int)>,
 ) -> Bool {
+  claim never panics
   claim if analysis.variances(name) returns variances {
     if actual.size == variances.size and expected.size == variances.size {
       succeeds
