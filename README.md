@@ -70,4 +70,4 @@ The proofs stop in three places. Comparisons are proved for Int arguments, under
 - Comparisons of other types, how often your subtype test is asked, that its failure reaches you, and which direction a mismatch names when both tests fail.
 - Speed, on inputs of 200,000 definitions, parameters, fields, cases or levels (test/large.stet).
 
-No rule depends on a check at run time.
+The built code still checks its indexes at run time, but no rule depends on that.

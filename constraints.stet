@@ -35,7 +35,9 @@ pub type Link = body | field(Text) | payload(Text, Size) | argument(Size) | resu
 // the step into it.
 data Part { content: read Type, outer: Size, inner: Size, link: Link }
 
-pub fn Constraints.new(definitions: [Definition], scope: Scope) -> Constraints
+// If this were `pub`, each program that imports the package would have to prove its
+// `proved require`.
+internal fn Constraints.new(definitions: [Definition], scope: Scope) -> Constraints
     fails InvalidDefinition {
   proved require scope.types == definitions and scope.is_faithful()
 

@@ -57,12 +57,14 @@ Step is Shown {
   }
 }
 
-// What an inference left behind. Its methods take the index of a finding about a parameter.
+// What an inference left behind. Its methods take the index of a finding about a parameter. They
+// aren't `pub`, or each program that imports the package would have to prove their
+// `proved require`.
 pub data Trail { parameters: [Member], links: [Link], findings: [Finding] }
 
 // Returns a finding's use, and then once each the uses that it rests on. Writing those out inside
 // one path could take exponential room, as when each type applies the one before it twice.
-pub fn Trail.explain(self, first: Size) -> List<Use> {
+internal fn Trail.explain(self, first: Size) -> List<Use> {
   proved require @is_well_linked() and @role_of(first) is not none
 
   claim terminates
@@ -124,7 +126,7 @@ fn Trail.needed_by(self, first: Size) -> List<Size> {
   needed
 }
 
-pub fn Trail.use_at(self, index: Size) -> Use {
+internal fn Trail.use_at(self, index: Size) -> Use {
   proved require @is_well_linked() and @role_of(index) is not none
 
   claim never panics
