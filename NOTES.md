@@ -31,3 +31,5 @@
   the same name in one record or variant are a mistake, since a path goes by names.
 - A definition that's only a loop, such as `A<T> = A<T>`, is accepted, and its parameter is unused.
 - Positions in a `Step` or a `Mismatch` count from 0, and those in messages count from 1.
+- An `Analysis` can be copied and handed to other tasks and cores, but can't be a `const`, since it
+  shares its names by `Frozen`.

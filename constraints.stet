@@ -29,7 +29,13 @@ pub type Constraints {
 pub spec data Node { owner: Text, content: Type }
 
 // A step from a type into one of its parts, without the direction that it's taken in.
-pub type Link = body | field(Text) | payload(Text, Size) | argument(Size) | result | type_argument
+pub type Link =
+  | body
+  | field(Text)
+  | payload(Frozen<Text>, Size)  // A case may have any number of values, so they share its name.
+  | argument(Size)
+  | result
+  | type_argument
 
 // A type that's still to be walked. `outer` is the variable of what holds it, and `inner` that of
 // the step into it.
@@ -160,11 +166,11 @@ fn Constraints.add_part(
           == queued + alternatives[..at].flat_map(done => payload_of(done, outer, scope))
 
         spec before = sites(parts)
+        name = Frozen.of(alternative.name)
         for index, content in alternative.payload {
           invariant sites(parts) == before + payload_of(alternative, outer, scope)[..index]
 
-          link = Link.payload(alternative.name, index)
-          parts.push_back(Part { content, outer, inner: keep, link })
+          parts.push_back(Part { content, outer, inner: keep, link: :payload(name, index) })
         }
       }
     }

@@ -12,8 +12,9 @@ pub type Scope {
   pub readonly types: ProofOnly<List<Definition>>,
 }
 
-// A parameter, together with the definition that it belongs to.
-pub data Member { definition: Text, name: Text, declared: Variance?, has_body: Bool }
+// A parameter, together with the definition that it belongs to. A definition's parameters share its
+// name, since a copy for each could take far more memory than the definition does.
+pub data Member { definition: Frozen<Text>, name: Text, declared: Variance?, has_body: Bool }
 
 // A definition's parameters have consecutive numbers, starting from `first`.
 pub type Signature { pub readonly first: Size, numbers: Map<Text, Size> }
@@ -56,6 +57,7 @@ fn Scope.add(edit self, definition: Definition) {
 
   if @signatures.has(definition.name) { fail Problem.duplicate_type(definition.name) }
 
+  owner = Frozen.of(definition.name)
   var signature = Signature { first: @parameters.size, numbers: Map() }
   for at, parameter in definition.parameters {
     invariant signature.first == old @parameters.size and @parameters.size == signature.first + at
@@ -65,7 +67,7 @@ fn Scope.add(edit self, definition: Definition) {
     if signature.numbers.has(name) { fail Problem.duplicate_parameter(name) }
     signature.numbers[name] = @parameters.size
     @parameters.push(Member {
-      definition: definition.name,
+      definition: owner,
       name,
       declared: parameter.declared,
       has_body: definition.body is not none,

@@ -13,7 +13,7 @@ test "parameters are numbered in the order that they're written" {
   expect scope.signature("Map").number("V") == 1 and scope.signature("Set").number("K") == 2
   expect scope.first_parameter("Set", 1) == 2
   expect scope.parameters[2]
-    == Member { definition: "Set", name: "K", declared: none, has_body: false }
+    == Member { definition: Frozen.of("Set"), name: "K", declared: none, has_body: false }
 }
 
 test "a name that isn't there is refused, as is the wrong number of arguments" {
