@@ -141,6 +141,12 @@ pub fn first_mismatch(
 ) -> Mismatch? {
   claim never panics
 
+  // A question that makes no sense is never answered with "no mismatch".
+  claim succeeds
+    == (definition_named(analysis.types(), name) is some(owner)
+      and actual.size == owner.parameters.size
+      and expected.size == owner.parameters.size)
+
   // There's a mismatch exactly if the replacement is refused.
   claim if compare(analysis, name, actual, expected, subtypes) returns is_allowed {
     succeeds and (result is none) == is_allowed

@@ -1,5 +1,5 @@
 import random
-import variance { Analysis, Direction, Mismatch, Role, Type, infer }
+import variance { Analysis, ArgumentCount, Direction, Mismatch, Role, Type, infer }
 import ./builders { binary, cell, generic, of, sink, t, unit }
 import ./model { model_variances }
 import ./worlds { random_world, worlds_per_seed }
@@ -120,6 +120,19 @@ test "an unknown type, or the wrong number of arguments on either side, fails" {
   expect library().can_replace("Phantom", one, two, is_a) fails :wrong_argument_count(_)
   expect library().can_replace("Phantom", two, one, is_a) fails :wrong_argument_count(_)
   expect library().can_replace("Phantom", two, two, is_a) fails :wrong_argument_count(_)
+}
+
+test "a search for a mismatch fails in the same cases, and says what it was given" {
+  analysis = library()
+  expect analysis.find_mismatch("Box", [Pet.cat], [Pet.cat], is_a) fails :unknown_type("Box")
+
+  (actual, expected, found) = each((1, 2, 1), (2, 3, 3), (2, 0, 0), (3, 3, 3))
+  expect analysis.find_mismatch(
+    "Function",
+    List.filled(actual, Pet.cat),
+    List.filled(expected, Pet.cat),
+    is_a,
+  ) fails :wrong_argument_count(ArgumentCount { name: "Function", expected: 2, found })
 }
 
 fn is_nested_subtype(analysis: Analysis, a: Type, b: Type) -> Bool {
