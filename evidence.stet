@@ -1,7 +1,7 @@
 // Reads the solver's findings back as paths through the user's definitions.
 import ./constraints { Link }
 import ./directions { Direction }
-import ./meaning { rests_on }
+import ./meaning { is_concise, rests_on }
 import ./scope { Member }
 import ./solver { Cause, Finding }
 
@@ -78,6 +78,8 @@ internal fn Trail.explain(self, first: Size) -> List<Use> {
     rests_on(use.path, result[at + 1..].map(later => later.role))
   }
 
+  claim if @has_distinct_roles() { is_concise(result) }
+
   needed = @needed_by(first)
   reasons = needed.map(index => @use_at(index))
   prove every at, use in reasons {
@@ -86,6 +88,7 @@ internal fn Trail.explain(self, first: Size) -> List<Use> {
     rests_on_later(self, needed, reasons, at)
   }
 
+  proof nothing_is_spare(self, needed, reasons)
   reasons
 }
 
@@ -100,10 +103,12 @@ fn Trail.needed_by(self, first: Size) -> List<Size> {
     @role_of(index) is not none and @is_covered(@causes_of(index), result)
   }
 
+  claim @has_none_spare(result, first)
+
   var needed: List<Size> = [first], seen = Set.of([first])
   var next = 0
   while next < needed.size {
-    invariant @is_list_of(needed, seen, first)
+    invariant @is_list_of(needed, seen, first) and @has_none_spare(needed, first)
     invariant every index in needed[..next] { @is_covered(@causes_of(index), needed) }
     decreases first + 1 - next
 
@@ -113,7 +118,7 @@ fn Trail.needed_by(self, first: Size) -> List<Size> {
     causes = @causes(needed[next])
     for at, cause in causes {
       invariant @is_list_of(needed, seen, first) and before.is_prefix_of(needed)
-      invariant @is_covered(causes[..at], needed)
+      invariant @is_covered(causes[..at], needed) and @has_none_spare(needed, first)
 
       if @links[cause.rule] is :type_argument and seen.add(cause.inner) { needed.push(cause.inner) }
     }
@@ -188,6 +193,13 @@ fn Trail.role_at(self, index: Size) -> Role {
 pub spec fn Trail.is_well_linked(self) -> Bool {
   every at, finding in @findings {
     if finding.cause is some(cause) { @is_readable(cause, at) }
+  }
+}
+
+// No two findings are about the same role.
+pub spec fn Trail.has_distinct_roles(self) -> Bool {
+  every j in 0..@findings.size {
+    every i in 0..j { @role_of(i) is none or @role_of(i) != @role_of(j) }
   }
 }
 

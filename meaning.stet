@@ -75,6 +75,15 @@ pub spec fn is_explanation(types: [Definition], reasons: [Use]) -> Bool {
   }
 }
 
+// No role is shown twice, and each but the first is one that an earlier path goes through.
+pub spec fn is_concise(reasons: [Use]) -> Bool {
+  every at in 1..reasons.size {
+    role = reasons[at].role
+    (every earlier in 0..at { reasons[earlier].role != role })
+      and any earlier in 0..at { reasons[earlier].path.has(:through(role)) }
+  }
+}
+
 // Whether a path goes through other parameters only in these roles.
 pub spec fn rests_on(path: [Step], roles: [Role]) -> Bool {
   every step in path {

@@ -8,7 +8,7 @@ import ./definitions
 import ./directions
 import ./evidence
 import ./meaning {
-  Declaration, declarations, definition_named, direction_of, flips, follow, is_complete,
+  Declaration, declarations, definition_named, direction_of, flips, follow, is_complete, is_concise,
   is_explanation, is_needed, is_real, is_valid, is_valid_throughout, parameter_named, rests_on,
   step_into, variance_in,
 }
@@ -149,7 +149,7 @@ pub fn Analysis.explain(self, role: Role) -> List<Use> fails Problem {
   }
 
   claim if succeeds {
-    is_explanation(@types(), result) and result.first() == @reason_for(role)
+    is_explanation(@types(), result) and is_concise(result) and result.first() == @reason_for(role)
   }
 
   parameter = @scope.signature(role.definition).number(role.parameter)
@@ -162,6 +162,7 @@ pub fn Analysis.explain(self, role: Role) -> List<Use> fails Problem {
   }
 
   proof trail_is_well_linked(self)
+  proof roles_are_distinct(self)
   @trail().explain(first)
 }
 

@@ -93,3 +93,5 @@ proof fn use_is_real(analysis: Analysis, index: Int) {
 }
 
 proof fn trail_is_well_linked(analysis: Analysis) { claim analysis.trail().is_well_linked() }
+
+proof fn roles_are_distinct(analysis: Analysis) { claim analysis.trail().has_distinct_roles() }

@@ -1,4 +1,4 @@
-// Why each use in an explanation is followed by all those that it needs.
+// Why each use in an explanation is followed by all those that it needs, and by no others.
 part of evidence
 
 // The list has each member of the set once. They're findings about parameters, and `first` is the
@@ -24,6 +24,19 @@ spec fn Trail.is_covered(self, causes: [Cause], needed: [Size]) -> Bool {
   }
 }
 
+// Each finding but `first` is listed because the path of another in the list goes through it.
+spec fn Trail.has_none_spare(self, needed: [Size], first: Size) -> Bool {
+  every index in needed {
+    index == first or any user in needed { @goes_through(user, index) }
+  }
+}
+
+spec fn Trail.goes_through(self, user: Size, index: Size) -> Bool {
+  any cause in @causes_of(user) {
+    @links.get(cause.rule) == :type_argument and cause.inner == index
+  }
+}
+
 proof fn causes_are_earlier(trail: Trail, index: Int) {
   require trail.is_well_linked()
 
@@ -46,5 +59,36 @@ proof fn rests_on_later(trail: Trail, needed: [Size], reasons: [Use], at: Int) {
 
   prove every cause in trail.causes_of(needed[at]) {
     if trail.step_of(cause) is some(:through(role)) { later.has(role) }
+  }
+}
+
+proof fn passage_is_a_step(trail: Trail, user: Size, index: Size) {
+  require trail.is_well_linked()
+
+  claim if trail.goes_through(user, index) {
+    index < user
+      and trail.role_of(index) is some(role)
+      and trail.findings.get(user)?.cause is not none
+      and trail.path_of(user).has(:through(role))
+  }
+
+  causes_are_earlier(trail, user)
+}
+
+proof fn nothing_is_spare(trail: Trail, needed: [Size], reasons: [Use]) {
+  require trail.is_well_linked(), is_falling(needed), 0 < needed.size, reasons.size == needed.size
+  require every i, index in needed { trail.use_of(index) == reasons[i] }
+  require trail.has_none_spare(needed, needed[0])
+
+  claim if trail.has_distinct_roles() { is_concise(reasons) }
+
+  prove every at in 0..needed.size {
+    every earlier in 0..needed.size {
+      if trail.goes_through(needed[earlier], needed[at]) {
+        earlier < at and reasons[earlier].path.has(:through(reasons[at].role))
+      }
+    }
+  } by {
+    passage_is_a_step(trail, needed[earlier], needed[at])
   }
 }

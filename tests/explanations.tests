@@ -84,12 +84,15 @@ fn follow(world: [Definition], here: Type, step: Step) -> Type? {
   }
 }
 
-// Each use is real, is given once, and goes only through roles that later uses show.
+// Each use is real, is given once, and goes only through roles that later uses show. Each but the
+// first is called for by an earlier one.
 pub fn is_convincing(world: [Definition], uses_found: [Use]) -> Bool {
   for index, use in uses_found {
     later = uses_found[index + 1..].map(other => other.role)
     if not is_real(world, use) or later.has(use.role) { return false }
     if use.path.any(step => step is :through(role) and not later.has(role)) { return false }
+    is_called_for = uses_found[..index].any(earlier => earlier.path.has(:through(use.role)))
+    if index > 0 and not is_called_for { return false }
   }
 
   true
@@ -105,6 +108,16 @@ test "the judge of explanations refuses false and circular ones" {
 
   circular = Use { role, path: [:read_field("second"), :through(role)] }
   expect is_real(world, circular) and not is_convincing(world, [circular])
+}
+
+test "the judge of explanations refuses a true reason that's beside the point" {
+  world = [generic("A", t()), generic("B", t())]
+  reasons = world.map(owner => Use {
+    role: Role { definition: owner.name, parameter: "T", direction: :produced },
+    path: [],
+  })
+
+  expect is_convincing(world, reasons[..1]) and not is_convincing(world, reasons)
 }
 
 test "every direction that's inferred has a real explanation, and no other has one" (seed: u64) {
