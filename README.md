@@ -58,7 +58,7 @@ These hold for definitions of any shape and size. A *use* is a path from the top
 - The order of the definitions changes no variance, nor whether they're accepted.
 - `violations` lists exactly the declarations that some use goes against, once each and in order. Each has its parameter's name, its declared and inferred variances, and a real path to a use that it forbids. That's a produced use if both directions offend, and it's the first use that `explain` gives.
 - `explain` has an answer for just the roles that were inferred, and begins with the one that you asked about. Its paths are real, and go only through roles that later ones show, so they never go round in a circle. No role is shown twice, and each but the first is one that an earlier path goes through.
-- `can_replace` follows the first table above. `find_mismatch` agrees with it, and gives the position and name of the first argument that's in the way, and a direction whose test was called for and failed. Both fail on an unknown type or the wrong number of arguments.
+- `can_replace` follows the first table above. `find_mismatch` agrees with it, and gives the position and name of the first argument that's in the way, and a direction whose test was called for and failed. That's the produced one if both did. Both calls fail on an unknown type or the wrong number of arguments.
 - None of these calls panics, and `infer`, `violations` and `explain` always end.
 
 The proofs stop in three places. Comparisons are proved for Int arguments, under any relation between them, with a subtype test that doesn't fail. The declarations of a type with no body are trusted. Running out of memory isn't covered.
@@ -66,7 +66,7 @@ The proofs stop in three places. Comparisons are proved for Int arguments, under
 ## What's only tested
 - That meaning.stet says the right thing. On random definitions, the same answers are compared with a slow model, a separate checker of paths, and a search that unfolds both instances and knows no variances. So it's that search, and no proof, which shows that an allowed replacement can't go wrong.
 - Which mistake a refusal reports, in which definition, and the wording of every message.
-- Comparisons of other types, how often your subtype test is asked, that its failure reaches you, and which direction a mismatch names when both tests fail.
+- Comparisons of other types, how often your subtype test is asked, and that its failure reaches you.
 - Speed, on inputs of 200,000 definitions, parameters, fields, cases or levels (test/large.stet).
 
 The built code still checks its indexes at run time, but no rule depends on that.

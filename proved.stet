@@ -153,6 +153,7 @@ pub fn first_mismatch(
   }
 
   // It's about the first argument that's in the way, and a test that was called for and failed.
+  // If both were and both did, it names the produced one.
   claim if succeeds
       and result is some(Mismatch { index, role })
       and analysis.variances(name) returns variances {
@@ -168,6 +169,7 @@ pub fn first_mismatch(
           and not subtypes.has((actual[index], expected[index]))
         :consumed => variances[index] is :consumed | :both
           and not subtypes.has((expected[index], actual[index]))
+          and (variances[index] == :consumed or subtypes.has((actual[index], expected[index])))
       }
   }
 

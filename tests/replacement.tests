@@ -110,7 +110,9 @@ test "the subtype test is asked only what the variance calls for" {
 data GaveUp {}
 
 test "a failure of the subtype test reaches the caller" {
-  expect library().can_replace("Sink", [1], [2], (_, _) => fail GaveUp {}) fails GaveUp {}
+  name = each("Source", "Sink", "Cell")
+  expect library().can_replace(name, [1], [2], (_, _) => fail GaveUp {}) fails GaveUp {}
+  expect library().find_mismatch(name, [1], [2], (_, _) => fail GaveUp {}) fails GaveUp {}
 }
 
 test "an unknown type, or the wrong number of arguments on either side, fails" {
