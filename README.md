@@ -67,6 +67,6 @@ The proofs stop in three places. Comparisons are proved for Int arguments, under
 - That meaning.stet says the right thing. On random definitions, the same answers are compared with a slow model, a separate checker of paths, and a search that unfolds both instances and knows no variances. So it's that search, and no proof, which shows that an allowed replacement can't go wrong.
 - Which mistake a refusal reports, in which definition, and the wording of every message.
 - Comparisons of other types, how often your subtype test is asked, and that its failure reaches you.
-- Speed, on inputs of 200,000 definitions, parameters, fields, cases or levels (test/large.stet).
+- Speed, on inputs of 200,000 definitions, parameters, fields, cases or levels of each kind (test/large.stet), and the memory that `infer` takes for long names in large lists (tests/memory.tests).
 
 The built code still checks its indexes at run time, but no rule depends on that.

@@ -1,4 +1,5 @@
 // Times the package on large inputs of awkward shapes, and checks its answers.
+import tasks
 import variance { Case, Definition, Field, Parameter, Role, Type }
 
 fn generic(name: Str, take body: Type) -> Definition {
@@ -39,15 +40,35 @@ fn many_cases(size: Size) -> List<Definition> {
   [generic("D0", :variant(alternatives))]
 }
 
-// A function whose result is a function, and so on down to one that consumes T.
-fn deep(size: Size) -> List<Definition> {
+type Nesting = results | arguments | fields | payloads | instances
+
+// One kind of type inside itself, and so on down to a function that consumes T.
+fn deep(nesting: Nesting, levels: Size) -> List<Definition> {
   var body = sink(:parameter("T"))
-  for _ in 1..size { body = :function([], body) }
-  [generic("D0", body)]
+  for _ in 0..levels {
+    body = match nesting {
+      :results => :function([], body)
+      :arguments => sink(body)
+      :fields => :record([Field { name: "f", holds: body }])
+      :payloads => :variant([Case { name: "c", payload: [body] }])
+      :instances => :instance("Same", [body])
+    }
+  }
+
+  [generic("D0", body), generic("Same", :parameter("T"))]
+}
+
+// Each shape takes under 300 ms, and would take most of a minute if the work were quadratic.
+fn measure(shape: Str, types: [Definition], violation_count: Size, step_count: Size) {
+  tasks.isolated(limits: tasks.Limits { cpu: :total(10s) }, () => {
+    check_answers(shape, types, violation_count, step_count)
+  }) catch tasks.StopReport(report) {
+    fail Stopped { shape, report }
+  }
 }
 
 // In each shape, D0 consumes T and doesn't produce it.
-fn measure(shape: Str, types: [Definition], violation_count: Size, step_count: Size) {
+fn check_answers(shape: Str, types: [Definition], violation_count: Size, step_count: Size) {
   started = Clock.monotonic()
   analysis = variance.infer(types)
   violations = analysis.violations()
@@ -61,6 +82,7 @@ fn measure(shape: Str, types: [Definition], violation_count: Size, step_count: S
 }
 
 data WrongAnswer { shape: Text }
+data Stopped { shape: Text, report: tasks.StopReport }
 
 fn main() {
   size = 200_000  // Large enough that quadratic work, or recursion on a type, would be noticed.
@@ -68,5 +90,7 @@ fn main() {
   measure("rotation", rotation(size), violation_count: 0, step_count: 2 * size - 1)
   measure("wide", wide(size), violation_count: 1, step_count: 2)
   measure("cases", many_cases(size), violation_count: 1, step_count: 2)
-  measure("deep", deep(size), violation_count: 1, step_count: size)
+  for nesting in Nesting.all {
+    measure("deep {nesting.name}", deep(nesting, size), violation_count: 1, step_count: size + 1)
+  }
 }
