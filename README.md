@@ -68,5 +68,6 @@ The proofs stop in three places. Comparisons are proved for Int arguments, under
 - Which mistake a refusal reports, in which definition, and the wording of every message.
 - Comparisons of other types, how often your subtype test is asked, and that its failure reaches you.
 - Speed, on inputs of 200,000 definitions, parameters, fields, cases or levels of each kind (test/large.stet), and the memory that `infer` takes for long names in large lists (tests/memory.tests).
+- That another program can add the package and release the example above, without proving any of this again (test/importer.sh).
 
 The built code still checks its indexes at run time, but no rule depends on that.
