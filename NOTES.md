@@ -7,6 +7,10 @@
   `Id<User>` can replace an `Id<Order>`. To keep them apart, give `Id` no body.
 - **What about built-in types, such as arrays, that have no definition to walk?** A definition may
   have no body. Its declarations are then trusted, and a parameter without one counts as `both`.
+- **Should there be a limit on the size of the paths?** Not here. The spec gives every rejected
+  declaration a path, and each is a list of its own, so `violations` and `explain` can take memory
+  in proportion to the number of parameters times the depth of a type. For definitions from an
+  untrusted source, they could take a limit, or return one path at a time.
 
 ## Rules that must always hold
 1. No use is missed: if a value of a parameter can come out of a type or go into it, its variance

@@ -49,7 +49,7 @@ A body is built from `:base(name)`, `:parameter(name)`, `:instance(name, argumen
 
 A path is a list of `Step`s (evidence.stet), which you can print or follow through your own syntax tree.
 
-`infer` takes linear time and doesn't recurse, so a type can be of any depth. A chain of a million definitions takes about a second. A comparison asks your test twice about a parameter that's `:both`, so if your test recurses through many of those, have it remember its answers.
+`infer` takes linear time and memory, and doesn't recurse, so a type can be of any depth. A chain of a million definitions takes about a second. `violations` and `explain` write each path out in full, so their answers can be far larger than the definitions: 4,000 rejected parameters that are all used 4,000 levels down take 1 GB. A comparison asks your test twice about a parameter that's `:both`, so if your test recurses through many of those, have it remember its answers.
 
 ## What's proved
 These hold for definitions of any shape and size. A *use* is a path from the top of a body to a parameter, and it counts if each type that it goes through has the direction that the path needs. meaning.stet says that exactly, in terms of the definitions alone. The claims are in variance.stet and proved.stet, and their lemmas are in proofs/.
@@ -70,4 +70,4 @@ The proofs stop in three places. Comparisons are proved for Int arguments, under
 - Speed, on inputs of 200,000 definitions, parameters, fields, cases or levels of each kind (test/large.stet), and the memory that `infer` takes for long names in large lists (tests/memory.tests).
 - That another program can add the package and release the example above, without proving any of this again (test/importer.sh).
 
-The built code still checks its indexes at run time, but no rule depends on that.
+The built code still checks its indexes at run time, but no rule depends on that. It does mean that code under `must not panic` can't call the package, since an importer doesn't use these proofs. Code under `must only panic explicitly` can.
