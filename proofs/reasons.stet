@@ -71,8 +71,6 @@ proof fn passage_is_a_step(trail: Trail, user: Size, index: Size) {
       and trail.findings.get(user)?.cause is not none
       and trail.path_of(user).has(:through(role))
   }
-
-  causes_are_earlier(trail, user)
 }
 
 proof fn nothing_is_spare(trail: Trail, needed: [Size], reasons: [Use]) {
