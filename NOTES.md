@@ -1,39 +1,56 @@
 # Notes
 
 ## Open questions about the spec
-- **Does a declaration that's stricter than the uses hold others to it?** Not here. The spec gives
-  each parameter "the most permissive variance that its uses allow", so a declaration is checked
-  and changes nothing else. A phantom `Id<T>` that's declared `both` still counts as unused, and an
-  `Id<User>` can replace an `Id<Order>`. To keep them apart, give `Id` no body.
-- **What about built-in types, such as arrays, that have no definition to walk?** A definition may
-  have no body. Its declarations are then trusted, and a parameter without one counts as `both`.
-- **Should there be a limit on the size of the paths?** Not here. The spec gives every rejected
-  declaration a path, and each is a list of its own, so `violations` and `explain` can take memory
-  in proportion to the number of parameters times the depth of a type. For definitions from an
-  untrusted source, they could take a limit, or return one path at a time.
+- **What about a diamond whose sides pass different arguments?** If each `Di<T>` extends both
+  `D(i-1)<Left<T>>` and `D(i-1)<Right<T>>`, then `D100<Cat>` has 2^100 different supertypes. A
+  comparison tries them one at a time and stops at the first that fits, but if none does, it may try
+  them all. No method is fast on every such input, since they can spell out any SAT problem. The
+  ticket gives no limit, so there's none. Diamonds whose sides agree cost no more than their size.
 
 ## Rules that must always hold
-1. No use is missed: if a value of a parameter can come out of a type or go into it, its variance
-   says so, and a replacement that would go wrong is never allowed.
-2. Each parameter gets the most permissive variance that its uses allow. One that's only passed
-   around a recursive loop is unused.
+1. No use is missed: if a value of a parameter can come out of a type or go into it, through its
+   body or a member that it inherits, its variance says so, and a replacement that would go wrong is
+   never allowed.
+2. Each parameter gets the most permissive variance that its uses allow. A supertype is a produced
+   position. A parameter that's only passed around a recursive loop is unused.
 3. The order of the definitions never changes a variance.
 4. A declaration is rejected exactly when some use goes against it.
 5. Every rejected declaration comes with a real path to an offending use, and the reasons for it
    never go round in a circle.
 6. One instance can replace another exactly when each pair of arguments passes the user's subtype
    test in the directions that its parameter is used in.
+7. Inference refuses a type that extends itself, and a loop of flows through supertypes in which one
+   grows, and names a definition on the loop. It takes linear time and memory.
+8. If A fits B and B fits C, then A fits C, provided that the user's test has that property.
+9. A comparison always ends, and whether it fits never depends on the order of definitions,
+   supertypes, fields or cases.
+10. A type that doesn't fit comes with a real path to a clash. Every pair along it fails to fit,
+    none comes twice, and it enters only supertypes that lead to the expected definition.
+11. One comparison asks the user's test at most once for each ordered pair of bases.
 
 ## Other rules
+- A declaration that's stricter than the uses changes no answer. A phantom `Id<T>` that has a body
+  and is declared `both` still counts as unused, and an `Id<User>` can replace an `Id<Order>`. To
+  keep them apart, give `Id` no body.
+- A type may have no body. Its declarations are then trusted, a parameter without one counts as
+  `both`, and the uses in its supertypes add to that.
+- Paths have no size limit.
 - An argument for an unused parameter isn't a use, wherever it stands. `Phantom<T>` leaves T unused
-  even in a writable field, and `Phantom<Cell<T>>` does too.
+  even in a writable field, and `Phantom<Cell<T>>` does too. It's still a flow, and can still grow.
 - A rejected declaration gets one violation, however many uses go against it. If it forbids both
   directions and both occur, the use that's shown is a produced one.
 - If an argument fails the subtype test in both directions, its mismatch names the produced one.
-- Where several paths would do, which one is shown may depend on the order of the definitions.
+- Where several paths would do, which one is shown may depend on the order of the definitions, and
+  of their supertypes, fields and cases.
 - `infer` reports one mistake in the definitions, the first that it meets. Two fields or cases with
-  the same name in one record or variant are a mistake, since a path goes by names.
+  the same name in one record or variant are a mistake, since a path goes by names. So is a
+  supertype that isn't an instance, even top.
+- A definition may extend the same type twice, so a path gives a supertype's position as well as its
+  name. Nothing checks that a body agrees with the members that it inherits.
 - A definition that's only a loop, such as `A<T> = A<T>`, is accepted, and its parameter is unused.
+- A comparison stops as soon as it has an answer, and never asks the test about a base and itself.
+  So if the test fails on some pair, whether that pair is reached may depend on the orders in rule 9.
+- If both types of a comparison have a mistake, it reports one in the actual type.
 - Positions in a `Step` or a `Mismatch` count from 0, and those in messages count from 1.
 - An `Analysis` can be copied and handed to other tasks and cores, but can't be a `const`, since it
   shares its names by `Frozen`.
