@@ -137,7 +137,7 @@ fn Constraints.add_part(
   flip = @constant(:consumed)
   spec inside = parts_of(part.content, @given.size, scope)
   match part.content {
-    :base(_) => {}
+    :base(_) | :top | :bottom => {}
     :parameter(name) => @add_rule(signature.number(name), part)
     :instance(name, arguments) => {
       first = scope.first_parameter(name, arguments.size)

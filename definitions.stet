@@ -18,6 +18,8 @@ pub type Type =
   | record(List<Field>)
   | variant(List<Case>)
   | function(List<Type>, Type)  // The arguments, and the result.
+  | top                         // Every type fits this one.
+  | bottom                      // This fits every type.
 
 pub data Field { name: Text, holds: Type, is_writable: Bool = false }
 

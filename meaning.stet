@@ -162,7 +162,7 @@ pub spec fn has_valid_body(types: [Definition], owner: Definition) -> Bool {
 
 pub spec fn is_valid_throughout(types: [Definition], owner: Definition, here: Type) -> Bool {
   is_valid_at_top(types, owner, here) and match here {
-    :base(_) | :parameter(_) => true
+    :base(_) | :top | :bottom | :parameter(_) => true
     :instance(_, arguments) => every part in arguments { is_valid_throughout(types, owner, part) }
     :record(fields) => every field in fields { is_valid_throughout(types, owner, field.holds) }
     :variant(alternatives) => every alternative in alternatives {
@@ -176,7 +176,7 @@ pub spec fn is_valid_throughout(types: [Definition], owner: Definition, here: Ty
 // Whether a type has no mistake of its own, whatever its parts are.
 pub spec fn is_valid_at_top(types: [Definition], owner: Definition, here: Type) -> Bool {
   match here {
-    :base(_) | :function(_, _) => true
+    :base(_) | :top | :bottom | :function(_, _) => true
     :parameter(name) => any parameter in owner.parameters { parameter.name == name }
     :instance(name, arguments) => any target in types {
       target.name == name and target.parameters.size == arguments.size

@@ -3,7 +3,9 @@
 
 pub module
 
-import ./constraints { Constraints, Link, Site, first_compound, parts_of, payload_of, root_of }
+import ./constraints {
+  Constraints, Link, Site, first_compound, is_atom, parts_of, payload_of, root_of,
+}
 import ./definitions
 import ./directions
 import ./evidence

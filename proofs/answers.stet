@@ -96,9 +96,9 @@ spec fn Analysis.is_step_to(self, site: Site, whole: Type, step: Step) -> Bool {
   site.content == step_into(@types(), whole, step) and @step_to(site, direction_at(step)) == step
 }
 
-// Whether a type in a body has a variable with this direction. A base type needs none.
+// Whether a type in a body has a variable with this direction. An atom needs none.
 spec fn Analysis.has_reached(self, owner: Str, content: Type, direction: Direction) -> Bool {
-  content is :base(_) or any variable, node in @system.nodes {
+  is_atom(content) or any variable, node in @system.nodes {
     node.owner == owner
       and node.content == content
       and @has(variable, direction)

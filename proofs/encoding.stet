@@ -38,7 +38,7 @@ pub spec fn Constraints.has_variables(self, scope: Scope) -> Bool {
 // An instance also has to have a parameter for each argument.
 spec fn is_compound(content: Type, scope: Scope) -> Bool {
   match content {
-    :base(_) | :parameter(_) => false
+    :base(_) | :top | :bottom | :parameter(_) => false
     :instance(name, arguments) => scope.first(name) + arguments.size <= scope.parameters.size
     :record(_) | :variant(_) | :function(_, _) => true
   }
@@ -82,9 +82,12 @@ pub spec fn Constraints.is_real_site(self, site: Site, owner: Str, scope: Scope)
       and parts_of(@nodes[site.outer].content, site.outer, scope).has(site))
 }
 
-// A base type needs no rule.
+// Whether a type neither is a parameter nor has parts.
+pub spec fn is_atom(content: Type) -> Bool { content is :base(_) | :top | :bottom }
+
+// An atom needs no rule.
 pub spec fn Constraints.has_rule(self, site: Site, owner: Str) -> Bool {
-  site.content is :base(_) or any index, rule in @rules {
+  is_atom(site.content) or any index, rule in @rules {
     @site_of(index) == site and @nodes[rule.target].owner == owner
   }
 }
@@ -110,7 +113,7 @@ spec fn Constraints.extends(self, before: Constraints) -> Bool {
 
 // What's been added since `before` is just the variable and the rule that one part calls for.
 spec fn Constraints.adds(self, before: Constraints, site: Site, owner: Str, scope: Scope) -> Bool {
-  if site.content is :base(_) { return self == before }
+  if is_atom(site.content) { return self == before }
   rule = @rules.get(before.rules.size) else return false
   @rules.size == before.rules.size + 1
     and @links == before.links + [site.link]

@@ -33,7 +33,7 @@ proof fn same_validity_of(
   claim is_valid_throughout(shuffled, owner, here)
 
   match here {
-    :base(_) | :parameter(_) => {}
+    :base(_) | :top | :bottom | :parameter(_) => {}
     :instance(_, arguments) => {
       prove every part in arguments { is_valid_throughout(shuffled, owner, part) } by {
         same_validity_of(types, shuffled, owner, part)

@@ -19,7 +19,7 @@ pub spec fn constant_for(variance: Variance, scope: Scope) -> Int {
 pub spec fn parts_of(whole: Type, outer: Int, scope: Scope) -> [Site] {
   keep = constant_for(:produced, scope)
   match whole {
-    :base(_) | :parameter(_) => []
+    :base(_) | :top | :bottom | :parameter(_) => []
     :instance(name, arguments) => range_list(0, arguments.size).map(index => Site {
       content: arguments[index],
       outer,
@@ -67,7 +67,7 @@ spec fn weight(whole: Type) -> Int {
   claim result >= 1
 
   1 + match whole {
-    :base(_) | :parameter(_) => 0
+    :base(_) | :top | :bottom | :parameter(_) => 0
     :instance(_, arguments) => arguments.sum(part => weight(part))
     :record(fields) => fields.sum(field => weight(field.holds))
     :variant(alternatives) =>

@@ -22,6 +22,12 @@ test "fields, payloads and results produce" {
   expect variance_in(:function([], t())) == :produced
 }
 
+test "top and bottom may stand anywhere, and are no use" {
+  extreme = each(Type.top, Type.bottom)
+  expect variance_in(each(extreme, cell(extreme), of("Cell", extreme))) == :unused
+  expect variance_in(:function([extreme], t())) == :produced
+}
+
 test "each function argument flips the direction" {
   expect variance_in(sink(t())) == :consumed
   expect variance_in(sink(sink(t()))) == :produced

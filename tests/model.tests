@@ -43,7 +43,7 @@ fn settle(world: [Definition]) -> Set<Fact> {
 
 fn walk(edit facts: Set<Fact>, owner: Definition, here: Type, sign: Int) {
   match here {
-    :base(_) => {}
+    :base(_) | :top | :bottom => {}
     :parameter(name) => for index, parameter in owner.parameters {
       if parameter.name == name { facts.add((owner.name, index, sign)) }
     }

@@ -54,7 +54,7 @@ fn inner_flows(world: [Definition], a: Type, b: Type) -> List<Flow> {
 
 fn parts_of(whole: Type) -> List<Type> {
   match whole {
-    :base(_) | :parameter(_) => []
+    :base(_) | :top | :bottom | :parameter(_) => []
     :instance(_, arguments) => arguments
     :record(fields) => fields.map(field => field.holds)
     :variant(alternatives) => alternatives.flat_map(alternative => alternative.payload)
@@ -66,7 +66,7 @@ fn size_of(whole: Type) -> Int { 1 + parts_of(whole).sum(part => size_of(part)) 
 
 fn substitute(body: Type, owner: Definition, values: [Type]) -> Type {
   match body {
-    :base(_) => body
+    :base(_) | :top | :bottom => body
     :parameter(name) =>
       values[owner.parameters.find_where(p => p.name == name) else panic("a valid world")]
     :instance(name, arguments) => :instance(name, substitute_all(arguments, owner, values))

@@ -32,7 +32,9 @@ fn narrow_world(edit rng: Rng) -> List<Definition> {
 
 fn random_type(edit rng: Rng, world: [Definition], owner: Definition, depth: Int) -> Type {
   if depth == 0 or rng.below(6) == 0 {
-    parameter = owner.parameters.get(rng.below(owner.parameters.size + 1)) else return :base("Int")
+    parameter = owner.parameters.get(rng.below(owner.parameters.size + 1))
+      else return [Type.base("Int"), Type.base("Int"), Type.top, Type.bottom][rng.below(4)]
+
     return :parameter(parameter.name)
   }
 
