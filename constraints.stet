@@ -1,13 +1,13 @@
 // Turns type definitions into rules for the solver.
 //
 // Each parameter is a variable, under its number in the scope, and so is each compound type inside
-// a body. Each step from a type into one of its parts is a rule: the part has the directions of the
-// whole, composed with those of the step.
+// a body or a supertype. Each step from a type into one of its parts is a rule: the part has the
+// directions of the whole, composed with those of the step.
 import ./definitions { Case, Definition, Field, InvalidDefinition, Problem, Type }
 import ./directions { Variance }
 import ./meaning {
-  body_of, has_distinct_cases, has_distinct_fields, has_valid_body, is_valid, is_valid_at_top,
-  is_valid_throughout,
+  definition_named, has_distinct_cases, has_distinct_fields, has_valid_body, has_valid_supertypes,
+  is_valid_at_top, is_valid_supertype, is_valid_throughout, supertype_of,
 }
 import ./scope { Member, Scope, Signature }
 import ./solver { Rule }
@@ -31,6 +31,7 @@ pub spec data Node { owner: Text, content: Type }
 // A step from a type into one of its parts, without the direction that it's taken in.
 pub type Link =
   | body
+  | supertype(Text, Size)
   | field(Text)
   | payload(Frozen<Text>, Size)  // A case may have any number of values, so they share its name.
   | argument(Size)
@@ -41,16 +42,14 @@ pub type Link =
 // the step into it.
 data Part { content: read Type, outer: Size, inner: Size, link: Link }
 
-// If this were `pub`, each program that imports the package would have to prove its
-// `proved require`.
+// Begins with the rules for the supertypes, and leaves the bodies to `add_bodies`. If these two
+// were `pub`, each program that imports the package would have to prove their `proved require`.
 internal fn Constraints.new(definitions: [Definition], scope: Scope) -> Constraints
     fails InvalidDefinition {
   proved require scope.types == definitions and scope.is_faithful()
 
-  claim succeeds == is_valid(definitions)
-  claim if succeeds {
-    result.given.size >= scope.parameters.size and result.encodes(scope)
-  }
+  claim succeeds == every owner in definitions { has_valid_supertypes(definitions, owner) }
+  claim if succeeds { result.encodes_supertypes(scope) }
 
   var given = scope.parameters.map(member => starting_variance(member))
   given.extend(Variance.all)
@@ -61,13 +60,15 @@ internal fn Constraints.new(definitions: [Definition], scope: Scope) -> Constrai
   }
 
   for at, definition in definitions {
-    invariant every done in definitions[..at] { has_valid_body(definitions, done) }
+    invariant every done in definitions[..at] { has_valid_supertypes(definitions, done) }
 
-    // Each body so far has been walked to its end.
+    // Each supertype so far has been walked to its end.
     invariant constraints.is_underway([], "", scope)
-    invariant every done in definitions[..at] { constraints.has_root(done, scope) }
+    invariant every done in definitions[..at] {
+      constraints.has_supertypes(done, done.supertypes.size, scope)
+    }
 
-    constraints.add_body(definition, scope) catch problem {
+    constraints.add_supertypes(definition, scope) catch problem {
       fail InvalidDefinition { definition: definition.name, problem }
     }
   }
@@ -75,29 +76,74 @@ internal fn Constraints.new(definitions: [Definition], scope: Scope) -> Constrai
   constraints
 }
 
+internal fn Constraints.add_bodies(edit self, definitions: [Definition], scope: Scope)
+    fails InvalidDefinition {
+  proved require scope.types == definitions and scope.is_faithful() and @encodes_supertypes(scope)
+
+  claim succeeds == every owner in definitions { has_valid_body(definitions, owner) }
+  claim if succeeds { @encodes(scope) }
+
+  for at, definition in definitions {
+    invariant every done in definitions[..at] { has_valid_body(definitions, done) }
+
+    // Each body so far has been walked to its end.
+    invariant @extends(old self) and @is_underway([], "", scope)
+    invariant every done in definitions[..at] { @has_body(done, scope) }
+
+    body = definition.body else continue
+    @add_root(body, :body, definition, scope) catch problem {
+      fail InvalidDefinition { definition: definition.name, problem }
+    }
+  }
+}
+
 // A declaration counts only where there's no body to say better.
 fn starting_variance(member: Member) -> Variance {
   if member.has_body { :unused } else { member.declared else :both }
 }
 
-// This keeps a queue in place of recursion, so that no type is too deep for the stack.
-fn Constraints.add_body(edit self, owner: Definition, scope: Scope) {
+fn Constraints.add_supertypes(edit self, owner: Definition, scope: Scope) {
   proved require scope.is_faithful() and scope.types.has(owner) and @is_underway([], "", scope)
 
-  claim terminates
-  claim succeeds == has_valid_body(scope.types, owner)
+  claim succeeds == has_valid_supertypes(scope.types, owner)
   claim @extends(old self)
-  claim if succeeds { @is_underway([], "", scope) and @has_root(owner, scope) }
+  claim if succeeds {
+    @is_underway([], "", scope) and @has_supertypes(owner, owner.supertypes.size, scope)
+  }
 
-  body = owner.body else return
+  for index, supertype in owner.supertypes {
+    invariant every done in owner.supertypes[..index] {
+      is_valid_supertype(scope.types, owner, done)
+    }
+
+    invariant @extends(old self) and @is_underway([], "", scope)
+    invariant @has_supertypes(owner, index, scope)
+
+    :instance(name, _) = supertype else fail Problem.supertype_not_an_instance(index)
+    @add_root(supertype, :supertype(name, index), owner, scope)
+  }
+}
+
+// Adds the rules for a body or a supertype, either of which is a produced position. This keeps a
+// queue in place of recursion, so that no type is too deep for the stack.
+fn Constraints.add_root(edit self, root: Type, link: Link, owner: Definition, scope: Scope) {
+  proved require scope.is_faithful() and scope.types.has(owner) and @is_underway([], "", scope)
+  proved require start_of(owner, link) == root
+  spec first = root_of(root, link, scope)
+
+  claim terminates
+  claim succeeds == is_valid_throughout(scope.types, owner, root)
+  claim @extends(old self)
+  claim if succeeds { @is_underway([], "", scope) and @has_rule(first, owner.name) }
+
   signature = scope.signature(owner.name)
   keep = @constant(:produced)
   var parts = Deque<Part>()
-  parts.push_back(Part { content: body, outer: keep, inner: keep, link: :body })
+  parts.push_back(Part { content: root, outer: keep, inner: keep, link })
   while parts.pop_front() is some(part) {
-    invariant has_valid_body(scope.types, owner) == are_valid(sites(parts), owner, scope)
+    invariant is_valid_throughout(scope.types, owner, root) == are_valid(sites(parts), owner, scope)
     invariant @extends(old self) and @is_underway(sites(parts), owner.name, scope)
-    invariant @has_root(owner, scope) or sites(parts) == [root_of(body, scope)]
+    invariant @has_rule(first, owner.name) or sites(parts) == [first]
     decreases total_weight(sites(parts))
 
     proof weight_of_parts(part.content, @given.size, scope)

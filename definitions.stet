@@ -4,8 +4,10 @@ import ./directions { Variance }
 pub data Definition {
   name: Text,
   parameters: List<Parameter> = [],
+  // Each is an `:instance`. Their members are inherited, so the body needn't repeat them.
+  supertypes: List<Type> = [],
   // None for a type whose inside is hidden, such as a built-in array. Its declarations are trusted,
-  // and a parameter that has none counts as `both`.
+  // and a parameter that has none counts as `both`. The uses in its supertypes add to that.
   body: Type?,
 }
 
@@ -34,6 +36,7 @@ pub type Problem =
   | unknown_type(Text)
   | unknown_parameter(Text)
   | wrong_argument_count(ArgumentCount)
+  | supertype_not_an_instance(Size)  // Its position among the supertypes, counting from 0.
 
 pub data ArgumentCount { name: Text, expected: Size, found: Size }
 
@@ -48,6 +51,8 @@ Problem is Shown {
       :unknown_parameter(name) => "there's no parameter named {name}"
       :wrong_argument_count(count) =>
         "{count.name} takes {count.expected.with_noun("argument", "arguments")}, not {count.found}"
+      :supertype_not_an_instance(index) =>
+        "supertype {index + 1} isn't an instance of a defined type"
     }
   }
 }

@@ -11,7 +11,8 @@ part proofs/reasons
 pub data Role { definition: Text, parameter: Text, direction: Direction }
 
 // A place where a parameter has a role. The path leads there from the top of the definition's body,
-// and flips an odd number of times exactly if the parameter is consumed.
+// unless it begins by entering a supertype. It flips an odd number of times exactly if the
+// parameter is consumed.
 pub data Use { role: Role, path: List<Step> }
 
 // Positions count from 0.
@@ -22,7 +23,8 @@ pub type Step =
   | argument(Size)       // A function's argument. This flips.
   | result
   | through(Role)  // An instance's argument for that parameter. This flips if it's consumed.
-  | hidden         // The whole path in a definition that has no body.
+  | supertype(Text, Size)  // Its name, and its position among the definition's supertypes.
+  | hidden  // The whole path to a use that's only declared, where there's no body.
 
 Role is Shown {
   fn text(self) -> Text {
@@ -52,6 +54,7 @@ Step is Shown {
       :argument(index) => "argument {index + 1}"
       :result => "result"
       :through(role) => "{role.definition}'s {role.parameter} ({role.direction.name})"
+      :supertype(name, index) => "supertype {index + 1} ({name})"
       :hidden => "its hidden body"
     }
   }
@@ -143,7 +146,7 @@ internal fn Trail.use_at(self, index: Size) -> Use {
   Use { role, path: @causes(index).filter_map(cause => @step(cause)) }
 }
 
-// Returns the causes that lead from the top of a body down to a finding.
+// Returns the causes that lead from the top of a body or a supertype down to a finding.
 fn Trail.causes(self, index: Size) -> List<Cause> {
   proved require @is_well_linked() and index < @findings.size
 
@@ -169,6 +172,7 @@ fn Trail.step(self, cause: Cause) -> Step? {
 
   match @links[cause.rule] {
     :body => none
+    :supertype(name, index) => :supertype(name, index)
     :field(name) => match @findings[cause.inner].direction {
       :produced => :read_field(name)
       :consumed => :write_field(name)
@@ -239,6 +243,7 @@ pub spec fn Trail.causes_of(self, index: Int) -> [Cause] {
 pub spec fn Trail.step_of(self, cause: Cause) -> Step? {
   match try @links.get(cause.rule) {
     :body => none
+    :supertype(name, index) => :supertype(name, index)
     :field(name) => match (try @findings.get(cause.inner)).direction {
       :produced => :read_field(name)
       :consumed => :write_field(name)

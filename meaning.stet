@@ -51,19 +51,20 @@ pub spec fn Declaration.is_broken_by(self, roles: [Role]) -> Bool {
   declared != :both and used != :unused and used != declared
 }
 
-// Whether a path leads from the top of a definition's body to the parameter, going the way that its
-// role says. Where there's no body, the declaration has to allow the role.
+// Whether a path leads through a definition to the parameter, going the way that its role says.
+// Where there's no body, a use may also be one that the declaration allows.
 pub spec fn is_real(types: [Definition], use: Use) -> Bool {
   role = use.role
+  owner = definition_named(types, role.definition) else return false
   parameter = parameter_named(types, role.definition, role.parameter) else return false
-  body = body_of(types, role.definition) else {
-    return use.path == [:hidden] and match role.direction {
+  if use.path == [:hidden] {
+    return owner.body is none and match role.direction {
       :produced => parameter.declared is none | some(:produced | :both)
       :consumed => parameter.declared is none | some(:consumed | :both)
     }
   }
 
-  follow(types, body, use.path) == :parameter(role.parameter)
+  follow(types, owner, use.path) == :parameter(role.parameter)
     and direction_of(use.path) == role.direction
 }
 
@@ -91,10 +92,17 @@ pub spec fn rests_on(path: [Step], roles: [Role]) -> Bool {
   }
 }
 
-// The type at the end of a path, or none if there's no such path.
-pub spec fn follow(types: [Definition], body: Type, path: [Step]) -> Type? {
-  last = path.last() else return body
-  step_into(types, try follow(types, body, path[..path.size - 1]), last)
+// The type at the end of a path, or none if there's no such path. It starts at the top of the body,
+// unless its first step enters a supertype.
+pub spec fn follow(types: [Definition], owner: Definition, path: [Step]) -> Type? {
+  last = path.last() else return owner.body
+  if path.size == 1 and last is :supertype(name, index) { return supertype_of(owner, name, index) }
+  step_into(types, try follow(types, owner, path[..path.size - 1]), last)
+}
+
+pub spec fn supertype_of(owner: Definition, name: Str, index: Int) -> Type? {
+  supertype = try owner.supertypes.get(index)
+  if supertype is :instance(target, _) and target == name { supertype } else { none }
 }
 
 pub spec fn step_into(types: [Definition], here: Type, step: Step) -> Type? {
@@ -132,13 +140,11 @@ pub spec fn parameter_named(types: [Definition], definition: Str, name: Str) -> 
   )
 }
 
-pub spec fn body_of(types: [Definition], name: Str) -> Type? {
-  (try definition_named(types, name)).body
-}
-
 // Whether there's no mistake anywhere in the definitions.
 pub spec fn is_valid(types: [Definition]) -> Bool {
-  has_distinct_names(types) and every definition in types { has_valid_body(types, definition) }
+  has_distinct_names(types) and every owner in types {
+    has_valid_supertypes(types, owner) and has_valid_body(types, owner)
+  }
 }
 
 // No two types have the same name, and nor do two parameters of one type.
@@ -153,6 +159,14 @@ pub spec fn has_distinct_parameters(definition: Definition) -> Bool {
   every j in 0..parameters.size {
     every i in 0..j { parameters[i].name != parameters[j].name }
   }
+}
+
+pub spec fn has_valid_supertypes(types: [Definition], owner: Definition) -> Bool {
+  every supertype in owner.supertypes { is_valid_supertype(types, owner, supertype) }
+}
+
+pub spec fn is_valid_supertype(types: [Definition], owner: Definition, supertype: Type) -> Bool {
+  supertype is :instance(_, _) and is_valid_throughout(types, owner, supertype)
 }
 
 pub spec fn has_valid_body(types: [Definition], owner: Definition) -> Bool {

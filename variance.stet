@@ -12,7 +12,7 @@ import ./evidence
 import ./meaning {
   Declaration, declarations, definition_named, direction_of, flips, follow, is_complete, is_concise,
   is_explanation, is_needed, is_real, is_valid, is_valid_throughout, parameter_named, rests_on,
-  step_into, variance_in,
+  step_into, supertype_of, variance_in,
 }
 import ./scope { Scope }
 import ./solver { Solution }
@@ -79,7 +79,8 @@ pub fn infer(types: [Definition]) -> Analysis fails InvalidDefinition {
   }
 
   names = Scope(types)
-  system = Constraints(types, names)
+  var system = Constraints(types, names)
+  system.add_bodies(types, names)
   proof constraints.rules_fit(system, names)
   solution = solver.solve(system.given, system.rules)
   analysis = Analysis { scope: names, links: system.links, solution, system: proof_only(system) }

@@ -153,21 +153,26 @@ proof fn step_was_followed(
 }
 
 // The solver has followed every path that goes only through roles that it found.
-proof fn path_was_followed(analysis: Analysis, owner: Definition, body: Type, path: [Step]) {
+proof fn path_was_followed(analysis: Analysis, owner: Definition, path: [Step]) {
   spec types = analysis.types()
 
-  require types.has(owner), owner.body == body, rests_on(path, analysis.roles())
+  require types.has(owner), rests_on(path, analysis.roles())
   decreases path.size
 
-  claim if follow(types, body, path) is some(content) {
+  claim if follow(types, owner, path) is some(content) {
     is_valid_throughout(types, owner, content)
       and analysis.has_reached(owner.name, content, direction_of(path))
   }
 
-  if path.last() is some(step) {
+  if path is [:supertype(name, index)] {
+    if supertype_of(owner, name, index) is some(supertype) {
+      root = root_of(supertype, :supertype(name, index), analysis.scope)
+      rule_was_applied(analysis, root, owner.name, :produced, :produced)
+    }
+  } else if path.last() is some(step) {
     before = path[..path.size - 1]
-    path_was_followed(analysis, owner, body, before)
-    if follow(types, body, before) is some(whole)
+    path_was_followed(analysis, owner, before)
+    if follow(types, owner, before) is some(whole)
         and step_into(types, whole, step) is some(content) {
       prove every variable, node in analysis.system.nodes {
         if variable >= first_compound(analysis.scope)
@@ -181,8 +186,14 @@ proof fn path_was_followed(analysis: Analysis, owner: Definition, body: Type, pa
         step_was_followed(analysis, owner, variable, direction_of(before), step)
       }
     }
-  } else {
-    rule_was_applied(analysis, root_of(body, analysis.scope), owner.name, :produced, :produced)
+  } else if owner.body is some(body) {
+    rule_was_applied(
+      analysis,
+      root_of(body, :body, analysis.scope),
+      owner.name,
+      :produced,
+      :produced,
+    )
   }
 }
 
@@ -196,8 +207,8 @@ proof fn use_was_found(analysis: Analysis, use: Use) {
   prove analysis.scope.number(role.definition, role.parameter) is not none
   if analysis.scope.number(role.definition, role.parameter) is some(number) {
     role_is_a_finding(analysis, number, role)
-    if definition_named(types, role.definition) is some(owner) and owner.body is some(body) {
-      path_was_followed(analysis, owner, body, use.path)
+    if definition_named(types, role.definition) is some(owner) and use.path != [:hidden] {
+      path_was_followed(analysis, owner, use.path)
     } else {
       prove analysis.system.given[number].has(role.direction)
     }

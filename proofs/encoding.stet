@@ -3,11 +3,17 @@ part of constraints
 
 // Every rule is a step that's in the definitions, and every such step has a rule.
 pub spec fn Constraints.encodes(self, scope: Scope) -> Bool {
-  @is_underway([], "", scope) and every definition in scope.types { @has_root(definition, scope) }
+  @encodes_supertypes(scope) and every owner in scope.types { @has_body(owner, scope) }
 }
 
-// The same, for the bodies that have been begun, except that the parts in `queue` have no rules
-// yet. Those are all in the definition named `owner`.
+// The same, except that a body's steps needn't have rules yet.
+pub spec fn Constraints.encodes_supertypes(self, scope: Scope) -> Bool {
+  @is_underway([], "", scope)
+    and every owner in scope.types { @has_supertypes(owner, owner.supertypes.size, scope) }
+}
+
+// The same, for the bodies and supertypes that have been begun, except that the parts in `queue`
+// have no rules yet. Those are all in the definition named `owner`.
 pub spec fn Constraints.is_underway(self, queue: [Site], owner: Str, scope: Scope) -> Bool {
   @has_variables(scope)
     and (every index in 0..@rules.size { @is_real_rule(index, scope) })
@@ -74,9 +80,11 @@ pub spec fn Constraints.site_of(self, index: Int) -> Site? {
   }
 }
 
-// Whether this is the whole of the owner's body, or a part of one of its compound types.
+// Whether this is the owner's body, one of its supertypes, or a part of one of its compound types.
 pub spec fn Constraints.is_real_site(self, site: Site, owner: Str, scope: Scope) -> Bool {
-  (body_of(scope.types, owner) is some(body) and site == root_of(body, scope))
+  (definition_named(scope.types, owner) is some(definition)
+      and start_of(definition, site.link) == site.content
+      and site == root_of(site.content, site.link, scope))
     or (first_compound(scope) <= site.outer < @nodes.size
       and @nodes[site.outer].owner == owner
       and parts_of(@nodes[site.outer].content, site.outer, scope).has(site))
@@ -92,14 +100,32 @@ pub spec fn Constraints.has_rule(self, site: Site, owner: Str) -> Bool {
   }
 }
 
-pub spec fn Constraints.has_root(self, definition: Definition, scope: Scope) -> Bool {
-  body = definition.body else return true
-  @has_rule(root_of(body, scope), definition.name)
+pub spec fn Constraints.has_body(self, owner: Definition, scope: Scope) -> Bool {
+  body = owner.body else return true
+  @has_rule(root_of(body, :body, scope), owner.name)
 }
 
-pub spec fn root_of(body: Type, scope: Scope) -> Site {
+// Whether the first `count` of a definition's supertypes have their rules.
+pub spec fn Constraints.has_supertypes(self, owner: Definition, count: Int, scope: Scope) -> Bool {
+  every index, supertype in owner.supertypes {
+    if index < count and supertype is :instance(name, _) {
+      @has_rule(root_of(supertype, :supertype(name, index), scope), owner.name)
+    }
+  }
+}
+
+// The body or the supertype that a link enters, if it enters either.
+pub spec fn start_of(owner: Definition, link: Link) -> Type? {
+  match link {
+    :body => owner.body
+    :supertype(name, index) => supertype_of(owner, name, index)
+    else => none
+  }
+}
+
+pub spec fn root_of(content: Type, link: Link, scope: Scope) -> Site {
   keep = constant_for(:produced, scope)
-  Site { content: body, outer: keep, inner: keep, link: :body }
+  Site { content, outer: keep, inner: keep, link }
 }
 
 // Nothing has changed since `before`, except that variables and rules were added.

@@ -18,6 +18,12 @@ proof fn same_validity(types: [Definition], shuffled: [Definition]) {
     } by {
       if owner.body is some(body) { same_validity_of(types, shuffled, owner, body) }
     }
+
+    prove every owner in shuffled {
+      every supertype in owner.supertypes { is_valid_throughout(shuffled, owner, supertype) }
+    } by {
+      same_validity_of(types, shuffled, owner, supertype)
+    }
   }
 }
 

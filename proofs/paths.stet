@@ -11,7 +11,7 @@ spec fn Analysis.step_to(self, site: Site, direction: Direction) -> Step? {
   if not (@scope.parameters.size <= site.inner < first_compound(@scope)) { return none }
   if not @system.given[site.inner].has(direction) { return none }
   match site.link {
-    :body | :type_argument => none
+    :body | :supertype(_, _) | :type_argument => none
     :field(name) => if direction == :produced { :read_field(name) } else { :write_field(name) }
     :payload(name, index) => :payload(name, index)
     :argument(index) => :argument(index)
@@ -32,7 +32,8 @@ proof fn part_is_a_step(
 
   require is_valid_throughout(types, owner, whole), parts_of(whole, outer, analysis.scope).has(site)
 
-  claim site.link != :body and is_valid_throughout(types, owner, site.content)
+  claim site.link is not :body | :supertype(_, _)
+    and is_valid_throughout(types, owner, site.content)
   claim 0 <= site.inner < first_compound(analysis.scope)
   claim (site.link == :type_argument) == (site.inner < analysis.scope.parameters.size)
   claim if analysis.step_to(site, direction) is some(step) {
@@ -53,8 +54,7 @@ proof fn path_leads_there(analysis: Analysis, index: Int) {
   spec path = analysis.trail().path_of(index)
 
   claim definition_named(types, node.owner) is some(owner)
-    and owner.body is some(body)
-    and follow(types, body, path) == node.content
+    and follow(types, owner, path) == node.content
     and is_valid_throughout(types, owner, node.content)
   claim direction_of(path) == finding.direction
 
@@ -79,7 +79,7 @@ proof fn path_leads_there(analysis: Analysis, index: Int) {
     } else {
       prove analysis.solution.findings[cause.outer].cause is none
       prove analysis.solution.findings[cause.inner].cause is none
-      prove path == []
+      prove path == if site.link is :supertype(name, at) { [:supertype(name, at)] } else { [] }
     }
   }
 }

@@ -26,3 +26,33 @@ pub fn generic(name: Str, body: Type?, declared: Variance? = none) -> Definition
 pub fn binary(name: Str, body: Type?) -> Definition {
   Definition { name, parameters: [Parameter { name: "A" }, Parameter { name: "B" }], body }
 }
+
+// A definition with no parameters, and the body {}.
+pub fn plain(name: Str, supertypes: [Type]) -> Definition {
+  Definition { name, supertypes, body: :record([]) }
+}
+
+// A definition with the one parameter T, and the body {}.
+pub fn extending(name: Str, supertypes: [Type]) -> Definition {
+  Definition { ..generic(name, :record([])), supertypes }
+}
+
+pub fn named(name: Str) -> Type { :instance(name, []) }
+
+pub fn field(name: Str, holds: Type) -> Field { Field { name, holds } }
+
+pub fn writable(name: Str, holds: Type) -> Field { Field { name, holds, is_writable: true } }
+
+// A few collections, and then the definitions given.
+pub fn collections_and(others: [Definition]) -> List<Definition> {
+  var world: List<Definition> = [
+    generic("Iterable", :record([field("next", :function([], t()))])),
+    generic("Sink", :record([field("put", sink(t()))])),
+    generic("Cell", :record([writable("item", t())])),
+    extending("List", [of("Iterable", t())]),
+    extending("MutableList", [of("List", t()), of("Sink", t())]),
+  ]
+
+  world.extend(others)
+  world
+}

@@ -53,13 +53,21 @@ pub fn is_real(world: [Definition], use: Use) -> Bool {
   owner = world.first_where(other => other.name == use.role.definition) else return false
   parameter = owner.parameters.first_where(p => p.name == use.role.parameter) else return false
   is_consumed = use.role.direction == :consumed
-  var here = owner.body else {
+  if use.path == [:hidden] {
     declared = parameter.declared else :both
     opposite = if is_consumed { Variance.produced } else { Variance.consumed }
-    return use.path == [:hidden] and declared != :unused and declared != opposite
+    return owner.body is none and declared != :unused and declared != opposite
   }
 
-  for step in use.path { here = follow(world, here, step) else return false }
+  var start = owner.body, rest = use.path[..]
+  if use.path.first() is some(:supertype(name, index)) {
+    start = owner.supertypes.get(index)
+    rest = use.path[1..]
+    if not (start is some(:instance(entered, _)) and entered == name) { return false }
+  }
+
+  var here = start else return false
+  for step in rest { here = follow(world, here, step) else return false }
   flips = use.path.count(step => {
     step is :write_field(_) | :argument(_) | :through(Role { direction: :consumed, .. })
   })

@@ -25,6 +25,7 @@ fn settle(world: [Definition]) -> Set<Fact> {
   loop {
     known = facts.size
     for definition in world {
+      for supertype in definition.supertypes { walk(edit facts, definition, supertype, 1) }
       if definition.body is some(body) {
         walk(edit facts, definition, body, 1)
         continue

@@ -37,15 +37,28 @@ fn inner_flows(world: [Definition], a: Type, b: Type) -> List<Flow> {
       :function(arguments, _) if index < arguments.size => flows.push(backward)
       :instance(name, arguments) => {
         definition = world.first_where(other => other.name == name) else panic("a valid world")
-        if definition.body is some(body) {
-          return [(substitute(body, definition, arguments), substitute(body, definition, others))]
-        }
-
-        declared = definition.parameters[index].declared else :both
-        if declared is :produced | :both { flows.push(forward) }
-        if declared is :consumed | :both { flows.push(backward) }
+        return member_flows(definition, arguments, others)
       }
       else => flows.push(forward)
+    }
+  }
+
+  flows
+}
+
+// An instance has the members of its body, and those that it inherits.
+fn member_flows(definition: Definition, actual: [Type], expected: [Type]) -> List<Flow> {
+  var members = copy definition.supertypes
+  if definition.body is some(body) { members.push(body) }
+  var flows = members.map(member => {
+    (substitute(member, definition, actual), substitute(member, definition, expected))
+  })
+
+  if definition.body is none {
+    for index, parameter in definition.parameters {
+      declared = parameter.declared else :both
+      if declared is :produced | :both { flows.push((actual[index], expected[index])) }
+      if declared is :consumed | :both { flows.push((expected[index], actual[index])) }
     }
   }
 

@@ -6,7 +6,27 @@ import variance { Case, Definition, Field, Parameter, Type, Variance }
 pub const worlds_per_seed = 30
 
 pub fn random_world(edit rng: Rng) -> List<Definition> {
-  if rng.below(3) == 0 { wide_world(edit rng) } else { narrow_world(edit rng) }
+  var world = if rng.below(3) == 0 { wide_world(edit rng) } else { narrow_world(edit rng) }
+  if rng.below(2) == 0 { add_supertypes(edit rng, edit world) }
+  world
+}
+
+// A definition's supertypes mention only the definitions before it, so they make no loop.
+fn add_supertypes(edit rng: Rng, edit world: List<Definition>) {
+  for index in 1..world.size {
+    for _ in 0..rng.below(3) {
+      supertype = random_instance(edit rng, world[..index], world[index])
+      world[index].supertypes.push(supertype)
+    }
+  }
+}
+
+fn random_instance(edit rng: Rng, world: [Definition], owner: Definition) -> Type {
+  target = world[rng.below(world.size)]
+  :instance(
+    target.name,
+    target.parameters.map(_ => random_type(edit rng, world, owner, rng.below(3))),
+  )
 }
 
 // Few parameters and short lists, so that uses often meet.
