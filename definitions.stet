@@ -37,6 +37,7 @@ pub type Problem =
   | unknown_parameter(Text)
   | wrong_argument_count(ArgumentCount)
   | supertype_not_an_instance(Size)  // Its position among the supertypes, counting from 0.
+  | extends_itself
 
 pub data ArgumentCount { name: Text, expected: Size, found: Size }
 
@@ -53,6 +54,7 @@ Problem is Shown {
         "{count.name} takes {count.expected.with_noun("argument", "arguments")}, not {count.found}"
       :supertype_not_an_instance(index) =>
         "supertype {index + 1} isn't an instance of a defined type"
+      :extends_itself => "it extends itself"
     }
   }
 }

@@ -143,7 +143,9 @@ pub spec fn parameter_named(types: [Definition], definition: Str, name: Str) -> 
 // Whether there's no mistake anywhere in the definitions.
 pub spec fn is_valid(types: [Definition]) -> Bool {
   has_distinct_names(types) and every owner in types {
-    has_valid_supertypes(types, owner) and has_valid_body(types, owner)
+    has_valid_supertypes(types, owner)
+      and has_valid_body(types, owner)
+      and not extends_itself(types, owner.name)
   }
 }
 
@@ -210,4 +212,26 @@ pub spec fn has_distinct_cases(alternatives: [Case]) -> Bool {
   every j in 0..alternatives.size {
     every i in 0..j { alternatives[i].name != alternatives[j].name }
   }
+}
+
+pub spec fn extends_itself(types: [Definition], name: Str) -> Bool {
+  opaque
+
+  any line: Lineage { is_lineage(types, line, name, name) }
+}
+
+pub spec data Lineage { names: List<Text> }
+
+// Whether two or more names lead from a type to an ancestor, with each extending the next.
+pub spec fn is_lineage(types: [Definition], line: Lineage, name: Str, ancestor: Str) -> Bool {
+  names = line.names
+  names.size >= 2
+    and names[0] == name
+    and names[names.size - 1] == ancestor
+    and every i in 1..names.size { extends_directly(types, names[i - 1], names[i]) }
+}
+
+pub spec fn extends_directly(types: [Definition], name: Str, parent: Str) -> Bool {
+  owner = definition_named(types, name) else return false
+  any supertype in owner.supertypes { supertype is :instance(target, _) and target == parent }
 }

@@ -3,7 +3,9 @@
 import ./definitions { Definition, Type }
 import ./directions { Variance }
 import ./evidence { Role }
-import ./meaning { definition_named, is_complete, is_valid, is_valid_throughout }
+import ./meaning {
+  Lineage, definition_named, extends_itself, is_complete, is_lineage, is_valid, is_valid_throughout,
+}
 import ./solver { Rule, Solution, covers, solve }
 import ./variance { Analysis, Mismatch, infer }
 

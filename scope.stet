@@ -17,7 +17,7 @@ pub type Scope {
 pub data Member { definition: Frozen<Text>, name: Text, declared: Variance?, has_body: Bool }
 
 // A definition's parameters have consecutive numbers, starting from `first`.
-pub type Signature { pub readonly first: Size, numbers: Map<Text, Size> }
+pub type Signature { position: Size, pub readonly first: Size, numbers: Map<Text, Size> }
 
 pub fn Scope.new(definitions: [Definition]) -> Scope fails InvalidDefinition {
   claim succeeds == has_distinct_names(definitions)
@@ -27,7 +27,7 @@ pub fn Scope.new(definitions: [Definition]) -> Scope fails InvalidDefinition {
   for at, definition in definitions {
     invariant scope.describes(definitions[..at]) and has_distinct_names(definitions[..at])
 
-    scope.add(definition) catch problem {
+    scope.add(definition, at) catch problem {
       fail InvalidDefinition { definition: definition.name, problem }
     }
   }
@@ -35,7 +35,7 @@ pub fn Scope.new(definitions: [Definition]) -> Scope fails InvalidDefinition {
   scope
 }
 
-fn Scope.add(edit self, definition: Definition) {
+fn Scope.add(edit self, definition: Definition, position: Size) {
   claim succeeds
     == (not (old @signatures).has(definition.name) and has_distinct_parameters(definition))
   claim if succeeds {
@@ -43,6 +43,7 @@ fn Scope.add(edit self, definition: Definition) {
       and @parameters.size == old @parameters.size + definition.parameters.size
       and @lists(definition)
       and @signatures[definition.name].first == old @parameters.size
+      and @signatures[definition.name].position == position
   }
 
   claim if succeeds {
@@ -58,7 +59,7 @@ fn Scope.add(edit self, definition: Definition) {
   if @signatures.has(definition.name) { fail Problem.duplicate_type(definition.name) }
 
   owner = Frozen.of(definition.name)
-  var signature = Signature { first: @parameters.size, numbers: Map() }
+  var signature = Signature { position, first: @parameters.size, numbers: Map() }
   for at, parameter in definition.parameters {
     invariant signature.first == old @parameters.size and @parameters.size == signature.first + at
     invariant signature.lists(definition, at, @parameters)
@@ -98,6 +99,15 @@ pub fn Scope.first_parameter(self, name: Str, argument_count: Size) -> Size fail
   signature.first
 }
 
+// Returns a type's position among the definitions.
+pub fn Scope.position(self, name: Str) -> Size {
+  require @signatures.has(name)
+
+  claim if @is_faithful() { @types.get(result)?.name == name }
+
+  @signatures[name].position
+}
+
 pub fn Signature.size(self) -> Size { @numbers.size }
 
 pub fn Signature.number(self, parameter: Str) -> Size fails Problem {
@@ -109,7 +119,9 @@ pub spec fn Scope.is_faithful(self) -> Bool { has_distinct_names(@types) and @de
 // The scope has just these definitions and their parameters.
 spec fn Scope.describes(self, definitions: [Definition]) -> Bool {
   @declarations() == declarations(definitions)
-    and (every definition in definitions { @lists(definition) })
+    and (every at, definition in definitions {
+      @lists(definition) and @signatures[definition.name].position == at
+    })
     and (every name, _ in @signatures {
       any definition in definitions { definition.name == name }
     })

@@ -9,6 +9,7 @@ import ./constraints {
 import ./definitions
 import ./directions
 import ./evidence
+import ./hierarchy
 import ./meaning {
   Declaration, declarations, definition_named, direction_of, flips, follow, is_complete, is_concise,
   is_explanation, is_needed, is_real, is_valid, is_valid_throughout, parameter_named, rests_on,
@@ -80,6 +81,7 @@ pub fn infer(types: [Definition]) -> Analysis fails InvalidDefinition {
 
   names = Scope(types)
   var system = Constraints(types, names)
+  hierarchy.check_lineages(types, names)
   system.add_bodies(types, names)
   proof constraints.rules_fit(system, names)
   solution = solver.solve(system.given, system.rules)

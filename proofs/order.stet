@@ -13,6 +13,8 @@ proof fn same_validity(types: [Definition], shuffled: [Definition]) {
   claim if is_valid(types) { is_valid(shuffled) }
 
   if is_valid(types) {
+    prove are_alike(types, shuffled)
+    same_loops(types, shuffled)
     prove every owner in shuffled {
       if owner.body is some(body) { is_valid_throughout(shuffled, owner, body) }
     } by {
@@ -23,6 +25,20 @@ proof fn same_validity(types: [Definition], shuffled: [Definition]) {
       every supertype in owner.supertypes { is_valid_throughout(shuffled, owner, supertype) }
     } by {
       same_validity_of(types, shuffled, owner, supertype)
+    }
+  }
+}
+
+proof fn same_loops(types: [Definition], shuffled: [Definition]) {
+  require are_alike(types, shuffled)
+
+  claim every name: Text {
+    if extends_itself(shuffled, name) { extends_itself(types, name) }
+  }
+
+  prove every name: Text {
+    every line: Lineage {
+      if is_lineage(shuffled, line, name, name) { is_lineage(types, line, name, name) }
     }
   }
 }
