@@ -6,8 +6,9 @@
 import ./definitions { Case, Definition, Field, InvalidDefinition, Problem, Type }
 import ./directions { Variance }
 import ./meaning {
-  definition_named, has_distinct_cases, has_distinct_fields, has_valid_body, has_valid_supertypes,
-  is_valid_at_top, is_valid_supertype, is_valid_throughout, supertype_of,
+  contains, definition_named, has_distinct_cases, has_distinct_fields, has_valid_body,
+  has_valid_supertypes, is_inherited, is_valid_at_top, is_valid_supertype, is_valid_throughout,
+  supertype_of,
 }
 import ./scope { Member, Scope, Signature }
 import ./solver { Rule }
@@ -49,7 +50,9 @@ internal fn Constraints.new(definitions: [Definition], scope: Scope) -> Constrai
   proved require scope.types == definitions and scope.is_faithful()
 
   claim succeeds == every owner in definitions { has_valid_supertypes(definitions, owner) }
-  claim if succeeds { result.encodes_supertypes(scope) }
+  claim if succeeds {
+    result.encodes_supertypes(scope) and result.has_only_supertypes(scope)
+  }
 
   var given = scope.parameters.map(member => starting_variance(member))
   given.extend(Variance.all)
@@ -64,6 +67,7 @@ internal fn Constraints.new(definitions: [Definition], scope: Scope) -> Constrai
 
     // Each supertype so far has been walked to its end.
     invariant constraints.is_underway([], "", scope)
+    invariant constraints.is_inherited_from(first_compound(scope), scope)
     invariant every done in definitions[..at] {
       constraints.has_supertypes(done, done.supertypes.size, scope)
     }
@@ -108,7 +112,9 @@ fn Constraints.add_supertypes(edit self, owner: Definition, scope: Scope) {
   claim succeeds == has_valid_supertypes(scope.types, owner)
   claim @extends(old self)
   claim if succeeds {
-    @is_underway([], "", scope) and @has_supertypes(owner, owner.supertypes.size, scope)
+    @is_underway([], "", scope)
+      and @has_supertypes(owner, owner.supertypes.size, scope)
+      and @is_inherited_from(old @nodes.size, scope)
   }
 
   for index, supertype in owner.supertypes {
@@ -117,7 +123,7 @@ fn Constraints.add_supertypes(edit self, owner: Definition, scope: Scope) {
     }
 
     invariant @extends(old self) and @is_underway([], "", scope)
-    invariant @has_supertypes(owner, index, scope)
+    invariant @has_supertypes(owner, index, scope) and @is_inherited_from(old @nodes.size, scope)
 
     :instance(name, _) = supertype else fail Problem.supertype_not_an_instance(index)
     @add_root(supertype, :supertype(name, index), owner, scope)
@@ -135,6 +141,7 @@ fn Constraints.add_root(edit self, root: Type, link: Link, owner: Definition, sc
   claim succeeds == is_valid_throughout(scope.types, owner, root)
   claim @extends(old self)
   claim if succeeds { @is_underway([], "", scope) and @has_rule(first, owner.name) }
+  claim if succeeds { @is_inside_from(old @nodes.size, root, owner.name, scope) }
 
   signature = scope.signature(owner.name)
   keep = @constant(:produced)
@@ -144,10 +151,13 @@ fn Constraints.add_root(edit self, root: Type, link: Link, owner: Definition, sc
     invariant is_valid_throughout(scope.types, owner, root) == are_valid(sites(parts), owner, scope)
     invariant @extends(old self) and @is_underway(sites(parts), owner.name, scope)
     invariant @has_rule(first, owner.name) or sites(parts) == [first]
+    invariant @is_inside_from(old @nodes.size, root, owner.name, scope)
+    invariant every site in sites(parts) { contains(root, site.content) }
     decreases total_weight(sites(parts))
 
     proof weight_of_parts(part.content, @given.size, scope)
     proof validity_of_parts(part.content, @given.size, owner, scope)
+    proof parts_are_inside(root, part.content, @given.size, scope)
     spec (before, site, rest) = (self, part.site(), sites(parts))
     @add_part(part, edit parts, signature, scope, proof_only(owner))
     proof one_more_part(before, self, site, rest, owner.name, scope)

@@ -38,6 +38,7 @@ pub type Problem =
   | wrong_argument_count(ArgumentCount)
   | supertype_not_an_instance(Size)  // Its position among the supertypes, counting from 0.
   | extends_itself
+  | growing_parameter(Text)  // It flows through supertypes back to itself, and grows on the way.
 
 pub data ArgumentCount { name: Text, expected: Size, found: Size }
 
@@ -55,6 +56,8 @@ Problem is Shown {
       :supertype_not_an_instance(index) =>
         "supertype {index + 1} isn't an instance of a defined type"
       :extends_itself => "it extends itself"
+      :growing_parameter(name) =>
+        "{name} grows each time that it's passed round a loop of supertypes"
     }
   }
 }

@@ -142,11 +142,12 @@ pub spec fn parameter_named(types: [Definition], definition: Str, name: Str) -> 
 
 // Whether there's no mistake anywhere in the definitions.
 pub spec fn is_valid(types: [Definition]) -> Bool {
-  has_distinct_names(types) and every owner in types {
-    has_valid_supertypes(types, owner)
-      and has_valid_body(types, owner)
-      and not extends_itself(types, owner.name)
-  }
+  has_distinct_names(types)
+    and (every owner in types {
+      has_valid_supertypes(types, owner) and has_valid_body(types, owner)
+    })
+    and (every owner in types { not extends_itself(types, owner.name) })
+    and every slot: Slot { not grows_forever(types, slot) }
 }
 
 // No two types have the same name, and nor do two parameters of one type.
@@ -234,4 +235,73 @@ pub spec fn is_lineage(types: [Definition], line: Lineage, name: Str, ancestor: 
 pub spec fn extends_directly(types: [Definition], name: Str, parent: Str) -> Bool {
   owner = definition_named(types, name) else return false
   any supertype in owner.supertypes { supertype is :instance(target, _) and target == parent }
+}
+
+// A definition's parameter.
+pub data Slot { definition: Text, parameter: Text }
+
+// Whether a parameter is on a loop of flows in which one grows.
+pub spec fn grows_forever(types: [Definition], slot: Slot) -> Bool {
+  opaque
+
+  any chain: Chain { is_chain(types, chain, slot, slot) and chain.grows() }
+}
+
+// Inside the source's supertypes there's an argument for the target, which contains the source.
+pub spec data Flow { source: Slot, target: Slot, argument: Type }
+
+pub spec fn Flow.grows(self) -> Bool { @argument != :parameter(@source.parameter) }
+
+pub spec fn is_flow(types: [Definition], flow: Flow) -> Bool {
+  is_argument(types, flow.source.definition, flow.target, flow.argument)
+    and contains(flow.argument, :parameter(flow.source.parameter))
+}
+
+pub spec data Chain { flows: List<Flow> }
+
+pub spec fn Chain.grows(self) -> Bool {
+  any flow in @flows { flow.grows() }
+}
+
+// Whether these are flows, which lead one after another from the first parameter to the last.
+pub spec fn is_chain(types: [Definition], chain: Chain, first: Slot, last: Slot) -> Bool {
+  flows = chain.flows
+  if flows.is_empty() { return first == last }
+  flows[0].source == first
+    and flows[flows.size - 1].target == last
+    and (every flow in flows { is_flow(types, flow) })
+    and every i in 1..flows.size { flows[i - 1].target == flows[i].source }
+}
+
+// Whether a parameter is given this argument anywhere inside the owner's supertypes.
+pub spec fn is_argument(types: [Definition], owner: Str, slot: Slot, argument: Type) -> Bool {
+  any instance: Type {
+    is_inherited(types, owner, instance) and argument_for(types, instance, slot) == argument
+  }
+}
+
+pub spec fn argument_for(types: [Definition], instance: Type, slot: Slot) -> Type? {
+  :instance(name, arguments) = instance else return none
+  if name != slot.definition { return none }
+  target = try definition_named(types, name)
+  arguments.get(try target.parameters.find_where(p => p.name == slot.parameter))
+}
+
+pub spec fn is_inherited(types: [Definition], owner: Str, content: Type) -> Bool {
+  definition = definition_named(types, owner) else return false
+  any supertype in definition.supertypes { contains(supertype, content) }
+}
+
+// Whether `inner` is the whole type, or a part of it at any depth.
+pub spec fn contains(whole: Type, inner: Type) -> Bool {
+  whole == inner or match whole {
+    :base(_) | :top | :bottom | :parameter(_) => false
+    :instance(_, arguments) => any part in arguments { contains(part, inner) }
+    :record(fields) => any field in fields { contains(field.holds, inner) }
+    :variant(alternatives) => any alternative in alternatives {
+      any part in alternative.payload { contains(part, inner) }
+    }
+    :function(arguments, returned) => contains(returned, inner)
+      or any part in arguments { contains(part, inner) }
+  }
 }

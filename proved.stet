@@ -4,7 +4,8 @@ import ./definitions { Definition, Type }
 import ./directions { Variance }
 import ./evidence { Role }
 import ./meaning {
-  Lineage, definition_named, extends_itself, is_complete, is_lineage, is_valid, is_valid_throughout,
+  Chain, Lineage, Slot, definition_named, extends_itself, grows_forever, is_chain, is_complete,
+  is_lineage, is_valid, is_valid_throughout,
 }
 import ./solver { Rule, Solution, covers, solve }
 import ./variance { Analysis, Mismatch, infer }

@@ -9,6 +9,7 @@ import ./constraints {
 import ./definitions
 import ./directions
 import ./evidence
+import ./growth
 import ./hierarchy
 import ./meaning {
   Declaration, declarations, definition_named, direction_of, flips, follow, is_complete, is_concise,
@@ -82,6 +83,7 @@ pub fn infer(types: [Definition]) -> Analysis fails InvalidDefinition {
   names = Scope(types)
   var system = Constraints(types, names)
   hierarchy.check_lineages(types, names)
+  growth.check_growth(system, names)
   system.add_bodies(types, names)
   proof constraints.rules_fit(system, names)
   solution = solver.solve(system.given, system.rules)

@@ -12,8 +12,40 @@ pub spec fn Constraints.encodes_supertypes(self, scope: Scope) -> Bool {
     and every owner in scope.types { @has_supertypes(owner, owner.supertypes.size, scope) }
 }
 
-// The same, for the bodies and supertypes that have been begun, except that the parts in `queue`
-// have no rules yet. Those are all in the definition named `owner`.
+// Whether the supertypes are all instances, and each compound type with a variable is inside one.
+pub spec fn Constraints.has_only_supertypes(self, scope: Scope) -> Bool {
+  (every owner in scope.types { has_valid_supertypes(scope.types, owner) })
+    and @is_inherited_from(first_compound(scope), scope)
+}
+
+spec fn Constraints.is_inherited_from(self, first: Int, scope: Scope) -> Bool {
+  every variable, node in @nodes {
+    variable < first
+      or (is_inherited(scope.types, node.owner, node.content)
+        and is_known(scope.types, node.content))
+  }
+}
+
+// Whether each variable from `first` on stands for a type inside this body or supertype.
+spec fn Constraints.is_inside_from(self, first: Int, root: Type, owner: Str, scope: Scope) -> Bool {
+  every variable, node in @nodes {
+    variable < first
+      or (node.owner == owner
+        and contains(root, node.content)
+        and is_known(scope.types, node.content))
+  }
+}
+
+// If it's an instance, it has an argument for each parameter of a defined type.
+pub spec fn is_known(types: [Definition], content: Type) -> Bool {
+  :instance(name, arguments) = content else return true
+  any target in types {
+    target.name == name and target.parameters.size == arguments.size
+  }
+}
+
+// Like `encodes`, for the bodies and supertypes that have been begun, except that the parts in
+// `queue` have no rules yet. Those are all in the definition named `owner`.
 pub spec fn Constraints.is_underway(self, queue: [Site], owner: Str, scope: Scope) -> Bool {
   @has_variables(scope)
     and (every index in 0..@rules.size { @is_real_rule(index, scope) })
@@ -176,7 +208,7 @@ proof fn one_more_part(
 }
 
 pub proof fn rules_fit(system: Constraints, scope: Scope) {
-  require scope.is_faithful(), system.encodes(scope)
+  require scope.is_faithful(), system.encodes_supertypes(scope)
 
   claim every rule in system.rules { rule.fits(system.given.size) }
 }

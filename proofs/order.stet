@@ -36,6 +36,16 @@ proof fn same_loops(types: [Definition], shuffled: [Definition]) {
     if extends_itself(shuffled, name) { extends_itself(types, name) }
   }
 
+  claim every slot: Slot {
+    if grows_forever(shuffled, slot) { grows_forever(types, slot) }
+  }
+
+  prove every slot: Slot {
+    every chain: Chain {
+      if is_chain(shuffled, chain, slot, slot) { is_chain(types, chain, slot, slot) }
+    }
+  }
+
   prove every name: Text {
     every line: Lineage {
       if is_lineage(shuffled, line, name, name) { is_lineage(types, line, name, name) }

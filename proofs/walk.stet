@@ -63,7 +63,7 @@ proof fn validity_of_parts(whole: Type, outer: Int, owner: Definition, scope: Sc
 }
 
 // The number of types in a type, with itself.
-spec fn weight(whole: Type) -> Int {
+pub spec fn weight(whole: Type) -> Int {
   claim result >= 1
 
   1 + match whole {
@@ -94,5 +94,42 @@ proof fn weight_of_cases(alternatives: [Case], outer: Int, scope: Scope) {
 
   if alternatives.last() is some(last) {
     weight_of_cases(alternatives[..alternatives.size - 1], outer, scope)
+  }
+}
+
+pub proof fn part_is_lighter(whole: Type, outer: Int, site: Site, scope: Scope) {
+  require parts_of(whole, outer, scope).has(site)
+
+  claim weight(site.content) < weight(whole) and site.outer == outer
+
+  weight_of_parts(whole, outer, scope)
+}
+
+pub proof fn contents_of_parts(whole: Type, inner: Type, outer: Int, scope: Scope) {
+  claim contains(whole, inner)
+    == (whole == inner
+      or any site in parts_of(whole, outer, scope) { contains(site.content, inner) })
+}
+
+pub proof fn containment_is_transitive(whole: Type, middle: Type, inner: Type, scope: Scope) {
+  decreases weight(whole)
+  claim if contains(whole, middle) and contains(middle, inner) { contains(whole, inner) }
+
+  contents_of_parts(whole, middle, 0, scope)
+  contents_of_parts(whole, inner, 0, scope)
+  if parts_of(whole, 0, scope).first_where(site => contains(site.content, middle)) is some(site) {
+    part_is_lighter(whole, 0, site, scope)
+    containment_is_transitive(site.content, middle, inner, scope)
+  }
+}
+
+proof fn parts_are_inside(root: Type, whole: Type, outer: Int, scope: Scope) {
+  require contains(root, whole)
+
+  claim every site in parts_of(whole, outer, scope) { contains(root, site.content) }
+
+  prove every site in parts_of(whole, outer, scope) { contains(root, site.content) } by {
+    contents_of_parts(whole, site.content, outer, scope)
+    containment_is_transitive(root, whole, site.content, scope)
   }
 }

@@ -1,6 +1,9 @@
 // The supertypes that could keep a comparison from ending.
-import variance { Definition, InvalidDefinition, infer }
-import ./builders { collections_and, named, of, plain }
+import random
+import variance { Definition, InvalidDefinition, Type, infer }
+import ./builders { binary, collections_and, extending, field, generic, named, of, plain, sink, t }
+import ./unfolding { parts_of }
+import ./worlds { tangled_world, worlds_per_seed }
 
 fn refusal(world: [Definition]) -> InvalidDefinition? {
   _ = infer(collections_and(world)) catch e { return e }
@@ -31,4 +34,113 @@ test "a diamond isn't a loop, and nor is a type that's its own supertype's argum
     plain("Right", [named("High")]),
     plain("High", [of("Sink", named("Low"))]),
   ]) is none
+}
+
+test "a parameter can't grow round a loop of supertypes, even if it's unused" {
+  grown = each(of("List", t()), sink(t()), Type.record([field("x", t())]))
+  expect "{try refusal([extending("Grow", [of("Sink", of("Grow", grown))])])}"
+    == "in Grow: T grows each time that it's passed round a loop of supertypes"
+}
+
+test "a parameter may go round a loop unchanged, grow off a loop, or grow in a body" {
+  world = [
+    extending("Set", [of("Sink", of("Set", t()))]),
+    extending("Sets", [of("Set", of("List", of("Sets", t())))]),
+    generic("Nest", :record([field("next", of("Nest", of("List", t())))])),
+  ]
+
+  expect infer(collections_and(world)).variance(each("Set", "Sets", "Nest"), "T") == :unused
+}
+
+test "a loop of flows goes by parameters, and may pass through several definitions" {
+  a = Type.parameter("A")
+  swapping = Definition { ..binary("Swap", none), supertypes: [of("Sink", of("Back", sink(a)))] }
+  onto_b = extending("Back", [of("Sink", :instance("Swap", [:top, t()]))])
+  onto_a = extending("Back", [of("Sink", :instance("Swap", [t(), :top]))])
+  expect refusal([swapping, onto_b]) is none
+  expect refusal([onto_a, swapping])
+    == InvalidDefinition { definition: "Swap", problem: :growing_parameter("A") }
+}
+
+// A slow model, from the ticket's words. Each arrow is an extension or a flow.
+data Arrow { source: (Text, Text), target: (Text, Text), grows: Bool }
+
+fn extensions(world: [Definition]) -> List<Arrow> {
+  world.flat_map(owner => owner.supertypes.map(supertype => {
+    :instance(name, _) = supertype else panic("a supertype is an instance")
+    Arrow { source: (owner.name, ""), target: (name, ""), grows: true }
+  }))
+}
+
+fn all_inside(whole: Type) -> List<Type> {
+  var found = parts_of(whole).flat_map(part => all_inside(part))
+  found.push(whole)
+  found
+}
+
+fn flows(world: [Definition]) -> List<Arrow> {
+  var found = List<Arrow>()
+  for owner in world {
+    for inside in owner.supertypes.flat_map(supertype => all_inside(supertype)) {
+      :instance(name, arguments) = inside else continue
+      target = world.first_where(other => other.name == name) else panic("a defined type")
+      for index, argument in arguments {
+        for part in all_inside(argument) {
+          :parameter(parameter) = part else continue
+          found.push(Arrow {
+            source: (owner.name, parameter),
+            target: (name, target.parameters[index].name),
+            grows: argument != part,
+          })
+        }
+      }
+    }
+  }
+
+  found
+}
+
+// The sources of the growing arrows that are on a loop.
+fn culprits(arrows: [Arrow]) -> List<(Text, Text)> {
+  arrows
+    .filter(first => {
+      var reached = Set.of([first.target]), known = 0
+      while reached.size > known {
+        known = reached.size
+        for arrow in arrows {
+          if reached.has(arrow.source) { reached.add(arrow.target) }
+        }
+      }
+
+      first.grows and reached.has(first.source)
+    })
+    .map(arrow => arrow.source)
+}
+
+type Outcome = accepted | extends_itself | grows
+
+fn check_against_model(world: [Definition]) -> Outcome {
+  _ = infer(world) catch e {
+    if e.problem is :growing_parameter(parameter) {
+      expect culprits(flows(world)).has((e.definition, parameter))
+      return :grows
+    }
+
+    expect e.problem == :extends_itself and culprits(extensions(world)).has((e.definition, ""))
+    return :extends_itself
+  }
+
+  expect culprits(extensions(world)).is_empty() and culprits(flows(world)).is_empty()
+  :accepted
+}
+
+test "just the loops that the model finds are refused, by a name that's on one" (seed: u64) {
+  var rng = random.new(seed)
+  for _ in 0..worlds_per_seed { _ = check_against_model(tangled_world(edit rng)) }
+}
+
+test "the tangled worlds often have each outcome" {
+  var rng = random.new(1)
+  outcomes = List.filled_by(500, _ => check_against_model(tangled_world(edit rng)))
+  for wanted in Outcome.all { expect outcomes.count(outcome => outcome == wanted) >= 50 }
 }

@@ -65,7 +65,7 @@ fn member_flows(definition: Definition, actual: [Type], expected: [Type]) -> Lis
   flows
 }
 
-fn parts_of(whole: Type) -> List<Type> {
+pub fn parts_of(whole: Type) -> List<Type> {
   match whole {
     :base(_) | :top | :bottom | :parameter(_) => []
     :instance(_, arguments) => arguments

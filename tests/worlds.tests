@@ -15,18 +15,39 @@ pub fn random_world(edit rng: Rng) -> List<Definition> {
 fn add_supertypes(edit rng: Rng, edit world: List<Definition>) {
   for index in 1..world.size {
     for _ in 0..rng.below(3) {
-      supertype = random_instance(edit rng, world[..index], world[index])
+      supertype = random_instance(edit rng, world[rng.below(index)], world[..index], world[index])
       world[index].supertypes.push(supertype)
     }
   }
 }
 
-fn random_instance(edit rng: Rng, world: [Definition], owner: Definition) -> Type {
-  target = world[rng.below(world.size)]
-  :instance(
-    target.name,
-    target.parameters.map(_ => random_type(edit rng, world, owner, rng.below(3))),
-  )
+// These definitions may have loops that `infer` refuses, though they have no other mistake.
+pub fn tangled_world(edit rng: Rng) -> List<Definition> {
+  var world = narrow_world(edit rng)
+  for index in 0..world.size {
+    for _ in 0..rng.below(4) {
+      choices = if rng.below(12) == 0 { world.size } else { index }
+      if choices == 0 { continue }
+
+      // Half of them mention no type but their owner, which makes short loops common.
+      mentioned = if rng.below(2) == 0 { world[..] } else { world[index..index + 1] }
+      supertype = random_instance(edit rng, world[rng.below(choices)], mentioned, world[index])
+      world[index].supertypes.push(supertype)
+    }
+  }
+
+  rng.shuffle(edit world)
+  world
+}
+
+fn random_instance(
+  edit rng: Rng,
+  target: Definition,
+  world: [Definition],
+  owner: Definition,
+) -> Type {
+  arguments = target.parameters.map(_ => random_type(edit rng, world, owner, rng.below(3)))
+  :instance(target.name, arguments)
 }
 
 // Few parameters and short lists, so that uses often meet.
