@@ -1,0 +1,131 @@
+// Why each refutation is forced, and why the questions that are left support each other.
+part of search
+
+pub spec fn Search.demand(self, pair: Pair) -> Demand? { @questions.get(pair)?.demand }
+
+pub spec fn Search.has_same_demands(self, before: Search) -> Bool {
+  @root == before.root and every pair: Pair { @demand(pair) == before.demand(pair) }
+}
+
+// Whether it's the root, or some question needs it.
+pub spec fn Search.is_wanted(self, pair: Pair) -> Bool {
+  pair == @root or any asker: Pair { @demand(asker) is some(demand) and demand.needs.has(pair) }
+}
+
+pub spec fn Search.is_over(self) -> Bool {
+  @questions.has(@root) and (@is_refuted(@root) or @pending.is_empty())
+}
+
+pub spec fn Search.need(self, link: Link) -> Pair? {
+  (try @demand(link.asker)).needs.get(link.position)
+}
+
+// How many questions were refuted before this one, or -1 if it hasn't been.
+pub spec fn Search.time(self, pair: Pair) -> Int { @questions.get(pair)?.refutation else -1 }
+
+pub spec fn Search.is_refuted_before(self, pair: Pair, later: Pair) -> Bool {
+  0 <= @time(pair) < @time(later)
+}
+
+// A question is refuted only after one of its needs, or if it's a choice, after all of them.
+spec fn Search.has_true_refutations(self) -> Bool {
+  every pair, question in @questions {
+    if question.refutation is some(at) {
+      needs = question.demand.needs
+      at < @refutations.size
+        and @refutations[at].asker == pair
+        and (question.demand.is_choice and needs.is_empty()
+          or @need(@refutations[at]) is some(need) and @is_refuted_before(need, pair))
+        and if question.demand.is_choice {
+          every need in needs { @is_refuted_before(need, pair) }
+        }
+    }
+  }
+}
+
+spec fn Search.has_valid_links(self) -> Bool {
+  (every link in @pending { @is_valid(link) }) and every _, question in @questions {
+    every link in question.watchers { @is_valid(link) }
+  }
+}
+
+// A choice goes on to a need only when those before it have been refuted.
+spec fn Search.is_valid(self, link: Link) -> Bool {
+  demand = @demand(link.asker) else return false
+  link.position < demand.needs.size
+    and if demand.is_choice {
+      every earlier in 0..link.position { @time(demand.needs[earlier]) >= 0 }
+    }
+}
+
+spec fn Search.misses_no_need(self) -> Bool {
+  every asker, question in @questions {
+    size = question.demand.needs.size
+    question.refutation is not none
+      or if question.demand.is_choice {
+        any position in 0..size { @is_underway(Link { asker, position }) }
+      } else {
+        every position in 0..size { @is_underway(Link { asker, position }) }
+      }
+  }
+}
+
+// The link is pending, or is watching a need that hasn't been refuted.
+spec fn Search.is_underway(self, link: Link) -> Bool {
+  @pending.has(link)
+    or (@need(link) is some(need)
+      and @questions.get(need) is some(question)
+      and question.refutation is none
+      and question.watchers.has(link))
+}
+
+spec fn Search.standing_count(self) -> Int {
+  @questions.values().count(question => question.refutation is none)
+}
+
+// How often the pending links can be followed, if nothing more is refuted.
+spec fn Search.moves_left(self) -> Int {
+  claim result >= 0
+
+  @pending.sum(link => max(1, (@demand(link.asker)?.needs.size else 0) - link.position))
+}
+
+// Whether the links lead from the root to this question, through ever earlier refutations.
+pub spec fn Search.leads_to(self, links: [Link], end: Pair) -> Bool {
+  (links.first()?.asker else end) == @root and every at, link in links {
+    next = links.get(at + 1)?.asker else end
+    @need(link) == next and @is_refuted_before(next, link.asker)
+  }
+}
+
+pub spec fn Search.is_trail(self, links: [Link], end: Pair) -> Bool {
+  @leads_to(links, end) and @demand(end) == Demand { needs: [], is_choice: true }
+}
+
+pub spec fn Search.is_standing(self, pair: Pair) -> Bool {
+  @demand(pair) is not none and @time(pair) < 0
+}
+
+// A refutation is forced by earlier ones.
+pub proof fn refutation_is_forced(search: Search, pair: Pair) {
+  require search.is_refuted(pair)
+
+  claim search.demand(pair) is some(demand)
+    and if demand.is_choice {
+      every need in demand.needs { search.is_refuted_before(need, pair) }
+    } else {
+      any need in demand.needs { search.is_refuted_before(need, pair) }
+    }
+}
+
+// If the root stands at the end, each question that stands has its needs met by others that do.
+pub proof fn standing_is_supported(search: Search, pair: Pair) {
+  require search.is_over(), not search.is_refuted(search.root), search.is_standing(pair)
+
+  claim search.demand(pair) is some(demand)
+    and if demand.is_choice {
+      any need in demand.needs { search.is_standing(need) }
+    } else {
+      every need in demand.needs { search.is_standing(need) }
+    }
+}

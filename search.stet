@@ -1,0 +1,153 @@
+// Answers a question that depends on others, which may lead back to it.
+//
+// Each question is taken to hold until it's refuted, so a loop alone refutes nothing. A question
+// that relies on another watches it, and is looked at again only if that one is refuted. So nothing
+// is ever taken back, and the work is linear in the needs that are met (Liu and Smolka's method).
+//
+// The search knows nothing of types. Its caller takes each question from `next`, and says what that
+// needs by `add`.
+
+part proofs/refutations
+
+// A question: whether one numbered type fits another.
+pub data Pair { actual: Size, expected: Size }
+
+// A question needs all of these to hold, or if it's a choice, any one. So an empty choice fails.
+pub data Demand { needs: List<Pair>, is_choice: Bool }
+
+// One of a question's needs.
+pub data Link { asker: Pair, position: Size }
+
+// `refutation` is an index into `Search.refutations`.
+data Question { demand: Demand, watchers: List<Link> = [], refutation: Size? = none }
+
+pub type Search {
+  pub readonly root: Pair,
+  questions: Map<Pair, Question>,
+  // The needs that are still to be looked at. A choice has only one under way at a time.
+  pending: List<Link> = [],
+  // The refuted questions in order, each with the need that decided it, unless it has none.
+  refutations: List<Link> = [],
+}
+  claim @has_true_refutations() and @has_valid_links() and @misses_no_need()
+
+pub fn Search.new(root: Pair) -> Search {
+  claim result.root == root and every pair: Pair { result.demand(pair) is none }
+
+  Search { root, questions: Map() }
+}
+
+// Returns a question that hasn't been added yet, or none once the root's answer is known.
+pub fn Search.next(edit self) -> Pair? {
+  claim terminates
+  claim never panics
+  claim @has_same_demands(old self)
+  claim if result is some(pair) { @demand(pair) is none and @is_wanted(pair) } else { @is_over() }
+
+  if not @questions.has(@root) { return @root }
+  while not @is_refuted(@root) and @pending.last() is some(link) {
+    invariant @has_same_demands(old self)
+    decreases (@standing_count(), @moves_left())
+
+    need = @questions[link.asker].demand.needs[link.position]
+    if not @is_refuted(link.asker) and not @questions.has(need) { return need }
+    @follow_last_link()
+  }
+
+  none
+}
+
+// Says what the question that `next` returned needs.
+internal fn Search.add(edit self, pair: Pair, take demand: Demand) {
+  proved require @demand(pair) is none
+
+  claim never panics
+  claim @root == old @root and @demand(pair) == old demand
+  claim every other: Pair { other == pair or @demand(other) == (old self).demand(other) }
+
+  var question = Question { demand }
+  size = question.demand.needs.size
+  if not question.demand.is_choice {
+    @pending.append(links_of(pair, size))
+  } else if size > 0 {
+    @pending.push(Link { asker: pair, position: 0 })
+  } else {
+    question.refutation = @refutations.size
+    @refutations.push(Link { asker: pair, position: 0 })
+  }
+
+  @questions[pair] = question
+  prove every link: Link {
+    if (old self).is_underway(link) { @is_underway(link) }
+  }
+
+  prove every link: Link {
+    if (old self).is_valid(link) { @is_valid(link) }
+  }
+}
+
+// The last comes first, so that a stack gives them back in order.
+fn links_of(asker: Pair, count: Size) -> List<Link> {
+  claim every link: Link {
+    result.has(link) == (link.asker == asker and link.position < count)
+  }
+
+  var links = List.filled_by(count, position => Link { asker, position })
+  links.reverse()
+  links
+}
+
+pub fn Search.is_refuted(self, pair: Pair) -> Bool { @questions.get(pair)?.refutation is not none }
+
+fn Search.follow_last_link(edit self) {
+  proved require @pending.last() is some(last)
+    and (@is_refuted(last.asker) or @need(last) is some(pair) and @questions.has(pair))
+
+  claim never panics
+  claim @has_same_demands(old self)
+  claim @standing_count() < (old self).standing_count()
+    or (@standing_count() == (old self).standing_count()
+      and @moves_left() < (old self).moves_left())
+
+  link = @pending.pop() else panic("there's a link to follow")
+  if @questions[link.asker].refutation is not none { return }
+  demand = @questions[link.asker].demand
+  need = demand.needs[link.position]
+  if @questions[need].refutation is none {
+    @questions[need].watchers.push(link)
+  } else if demand.is_choice and link.position + 1 < demand.needs.size {
+    @pending.push(Link { ..link, position: link.position + 1 })
+    prove @is_underway(Link { ..link, position: link.position + 1 })
+    prove every other: Link {
+      if other != link and (old self).is_underway(other) { @is_underway(other) }
+    }
+  } else {
+    edit asker = @questions[link.asker]
+    asker.refutation = @refutations.size
+    @refutations.push(link)
+    @pending.append(replace(edit asker.watchers, []))
+  }
+}
+
+// Returns the links that lead from the root to an empty choice, and then that question. Each was
+// refuted before the one that needs it, so none comes twice.
+internal fn Search.trail(self) -> (List<Link>, Pair) {
+  proved require @is_refuted(@root)
+
+  claim terminates
+  claim never panics
+  claim @is_trail(result.0, result.1)
+
+  var links = List<Link>(), here = @root
+  while not @questions[here].demand.needs.is_empty() {
+    invariant @is_refuted(here) and @leads_to(links, here)
+    decreases @time(here)
+
+    question = @questions[here]
+    link = @refutations[question.refutation else panic("only refuted needs are followed")]
+    links.push(link)
+    here = question.demand.needs[link.position]
+  }
+
+  (links, here)
+}
