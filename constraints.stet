@@ -258,7 +258,7 @@ fn Constraints.add_rule(edit self, target: Size, part: Part) {
   @links.push(part.link)
 }
 
-fn check_field_names(fields: [Field]) {
+pub fn check_field_names(fields: [Field]) {
   claim succeeds == has_distinct_fields(fields)
 
   var names = Set<Str>()
@@ -267,7 +267,7 @@ fn check_field_names(fields: [Field]) {
   }
 }
 
-fn check_case_names(alternatives: [Case]) {
+pub fn check_case_names(alternatives: [Case]) {
   claim succeeds == has_distinct_cases(alternatives)
 
   var names = Set<Str>()

@@ -1,0 +1,42 @@
+import ./definitions { Definition, Parameter }
+
+fn with_map() -> Scope {
+  parameters: List<Parameter> = [Parameter { name: "K" }, Parameter { name: "V" }]
+  Scope([Definition { name: "Map", parameters, body: none }])
+}
+
+fn field(name: Str, holds: Type) -> Field { Field { name, holds } }
+
+test "a type has one number, whatever order its fields and cases are in" {
+  (x, y) = (Case { name: "x", payload: [:top, :bottom] }, Case { name: "y", payload: [:base("A")] })
+  first: Type = :record([field("a", :variant([x, y])), field("b", :top)])
+  same: Type = :record([field("b", :top), field("a", :variant([y, x]))])
+  other: Type = :record([field("a", :top), field("b", :variant([x, y]))])
+
+  scope = with_map()
+  var terms = Terms()
+  number = terms.add(first, none, scope)
+  expect terms.add(same, none, scope) == number and terms.add(other, none, scope) != number
+}
+
+test "a parameter stands for its argument" {
+  map: Type = :instance("Map", [:base("A"), :base("B")])
+  lookup: Type = :function([:parameter("K")], :parameter("V"))
+  filled: Type = :function([:base("A")], :base("B"))
+
+  scope = with_map()
+  var terms = Terms()
+  within = terms.add(map, none, scope)
+  expect terms.add(lookup, within, scope) == terms.add(filled, none, scope)
+  expect terms.add(lookup, none, scope) fails :unknown_parameter("K")
+}
+
+test "a field is found by its name" {
+  names = ["m", "", "z", "a", "ab"]
+  record: Type = :record(names.map(name => field(name, :top)))
+  var terms = Terms()
+  number = terms.add(record, none, with_map())
+  :record(fields) = terms.get(number) else panic("it's a record")
+  name = each("", "a", "aa", "ab", "m", "z", "zz")
+  expect (find_field(fields, name) is some(found) and found.name == name) == names.has(name)
+}
