@@ -1,8 +1,10 @@
 // Infers whether each parameter of mutually recursive types is produced, consumed, both or unused,
-// and uses that to decide when one instance can replace another.
+// and uses that to decide when one instance can replace another, and when one whole type fits
+// another.
 
 pub module
 
+import ./comparison
 import ./constraints {
   Constraints, Link, Site, first_compound, is_atom, parts_of, payload_of, root_of,
 }
@@ -16,6 +18,7 @@ import ./meaning {
   is_explanation, is_needed, is_real, is_valid, is_valid_throughout, parameter_named, rests_on,
   step_into, supertype_of, variance_in,
 }
+import ./misfits
 import ./scope { Scope }
 import ./solver { Solution }
 
@@ -37,6 +40,10 @@ pub type ArgumentCount = definitions.ArgumentCount
 pub type Role = evidence.Role
 pub type Use = evidence.Use
 pub type Step = evidence.Step
+
+pub type Misfit = misfits.Misfit
+pub type Clash = misfits.Clash
+pub type Form = misfits.Form
 
 // The variances of a set of definitions, and the uses that led to them.
 pub type Analysis {
@@ -218,6 +225,28 @@ fn failed_direction<T, E>(
   if used.has(:produced) and not is_subtype(actual, expected) { return :produced }
   if used.has(:consumed) and not is_subtype(expected, actual) { return :consumed }
   none
+}
+
+// Says whether a value of the type `actual` can be used where `expected` is wanted. It fails if
+// either contains a parameter or a mistake. `is_subtype(a, b)` says whether the base named a fits
+// the one named b. It's asked at most once for each pair, and never about a base and itself.
+pub fn Analysis.fits<E>(
+  self,
+  actual: Type,
+  expected: Type,
+  is_subtype: fn(Str, Str) -> Bool fails E,
+) -> Bool fails Problem | E {
+  @find_misfit(actual, expected, is_subtype) is none
+}
+
+// Like `fits`, but returns a path to a clash, or none if the actual type fits.
+pub fn Analysis.find_misfit<E>(
+  self,
+  actual: Type,
+  expected: Type,
+  is_subtype: fn(Str, Str) -> Bool fails E,
+) -> Misfit? fails Problem | E {
+  comparison.find_misfit(@scope, @solution, actual, expected, is_subtype)
 }
 
 fn Analysis.trail(self) -> evidence.Trail {

@@ -56,3 +56,12 @@ pub fn collections_and(others: [Definition]) -> List<Definition> {
   world.extend(others)
   world
 }
+
+pub fn cat() -> Type { :base("Cat") }
+
+pub fn animal() -> Type { :base("Animal") }
+
+pub fn int() -> Type { :base("Int") }
+
+// The user's test in most comparisons.
+pub fn cats_are_animals(a: Str, b: Str) -> Bool { a == "Cat" and b == "Animal" }
