@@ -1,4 +1,5 @@
 // Decides whether one whole type fits another, by giving the search a rule for each pair of terms.
+import ./ancestry { Ancestry, name_of }
 import ./definitions { Problem, Type }
 import ./directions { Direction }
 import ./evidence { Role, Step }
@@ -11,7 +12,8 @@ import ./terms { CaseTerm, FieldTerm, Term, Terms, find_case, find_field }
 // What it takes for one term to fit another.
 type Rule =
   | all_of(List<Need>)
-  | ask(Str, Str)  // These two bases fit if the user's test says so.
+  | any_of(List<Need>)  // There's at least one.
+  | ask(Str, Str)       // These two bases fit if the user's test says so.
   | clash(Clash)
 
 data Need { step: Move, pair: Pair }
@@ -24,8 +26,16 @@ type Move =
   | argument(Size)
   | result
   | through(Size, Direction)  // The number of a parameter.
+  | supertype(Str, Size)
 
-type Comparison { scope: read Scope, solution: read Solution, terms: Terms }
+type Comparison {
+  scope: read Scope,
+  solution: read Solution,
+  terms: Terms,
+  ancestry: Ancestry = Ancestry(),
+  // By an instance and a position, each supertype whose arguments have been put in so far.
+  supertypes: Map<(Size, Size), Size> = Map(),
+}
 
 internal fn find_misfit<E>(
   scope: Scope,
@@ -42,6 +52,7 @@ internal fn find_misfit<E>(
   while search.next() is some(pair) {
     search.add(pair, match comparison.rule(pair) {
       :all_of(needs) => Demand { needs: needs.map(need => need.pair), is_choice: false }
+      :any_of(needs) => Demand { needs: needs.map(need => need.pair), is_choice: true }
       :ask(a, b) => verdict(is_subtype(a, b))
       :clash(_) => verdict(false)
     })
@@ -58,7 +69,7 @@ fn Comparison.rule(edit self, pair: Pair) -> Rule {
     (:bottom, _) | (_, :top) => :all_of([])
     (:base(a), :base(b)) => if a == b { :all_of([]) } else { :ask(a, b) }
     (:instance(name, actual), :instance(other, expected)) => {
-      if name != other { return :clash(:definitions(name, other)) }
+      if name != other { return @supertype_rule(pair, name, other) }
       @argument_rule(name, actual, expected)
     }
     (:record(actual), :record(expected)) => record_rule(actual, expected)
@@ -85,6 +96,21 @@ fn Comparison.argument_rule(self, name: Str, actual: [Size], expected: [Size]) -
   }
 
   :all_of(needs)
+}
+
+// A supertype that doesn't lead to the expected definition can't fit, so it's never even written
+// out.
+fn Comparison.supertype_rule(edit self, pair: Pair, name: Str, wanted: Str) -> Rule {
+  var needs = List<Need>()
+  for index, supertype in @scope.supertypes[@scope.position(name)] {
+    parent = name_of(supertype)
+    if not @ancestry.leads_to(parent, wanted, @scope) { continue }
+    actual = @supertypes.get((pair.actual, index)) else @terms.add(supertype, pair.actual, @scope)
+    @supertypes[(pair.actual, index)] = actual
+    needs.push(Need { step: :supertype(parent, index), pair: Pair { ..pair, actual } })
+  }
+
+  if needs.is_empty() { :clash(:definitions(name, wanted)) } else { :any_of(needs) }
 }
 
 fn record_rule(actual: [FieldTerm], expected: [FieldTerm]) -> Rule {
@@ -151,14 +177,15 @@ fn Comparison.misfit(edit self, search: Search) -> Misfit {
   (links, end) = search.trail()
   var path = List<Step>()
   for link in links {
-    :all_of(needs) = @rule(link.asker) else panic("a link is one of a rule's needs")
+    (:all_of(needs) | :any_of(needs)) =
+      @rule(link.asker) else panic("a link is one of a rule's needs")
     path.push(@step(needs[link.position].step))
   }
 
   match @rule(end) {
     :clash(clash) => Misfit { path, clash }
     :ask(a, b) => Misfit { path, clash: :bases(a, b) }
-    :all_of(_) => panic("a trail ends at a clash")
+    :all_of(_) | :any_of(_) => panic("a trail ends at a clash")
   }
 }
 
@@ -169,6 +196,7 @@ fn Comparison.step(self, step: Move) -> Step {
     :payload(name, index) => :payload(name, index)
     :argument(index) => :argument(index)
     :result => :result
+    :supertype(name, index) => :supertype(name, index)
     :through(number, direction) => {
       member = @scope.parameters[number]
       :through(Role { definition: member.definition, parameter: member.name, direction })

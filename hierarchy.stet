@@ -1,4 +1,5 @@
-// Refuses the supertypes that could keep a comparison from ending.
+// Refuses a type that extends itself, since a comparison would take it to fit any instance.
+import ./ancestry { name_of }
 import ./definitions { Definition, InvalidDefinition, Type }
 import ./loops { Edge, Ranking, Walk, closes_growing_loop, find_growing_loop, is_walk }
 import ./meaning {
@@ -8,7 +9,6 @@ import ./scope { Scope }
 
 part proofs/lineages
 
-// Refuses a type that extends itself, however indirectly.
 internal fn check_lineages(definitions: [Definition], scope: Scope) fails InvalidDefinition {
   proved require scope.types == definitions and scope.is_faithful()
   proved require every owner in definitions { has_valid_supertypes(definitions, owner) }
@@ -47,8 +47,7 @@ fn extensions(definitions: [Definition], scope: Scope) -> List<Edge> {
         has_extension(definitions, edges, source, done)
       }
 
-      :instance(name, _) = supertype else panic("the supertypes have been checked")
-      edges.push(Edge { source, target: scope.position(name), grows: true })
+      edges.push(Edge { source, target: scope.position(name_of(supertype)), grows: true })
     }
   }
 

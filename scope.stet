@@ -1,5 +1,5 @@
 // Numbers the parameters of all the definitions from 0, and finds them by name.
-import ./definitions { ArgumentCount, Definition, InvalidDefinition, Problem }
+import ./definitions { ArgumentCount, Definition, InvalidDefinition, Problem, Type }
 import ./directions { Variance }
 import ./meaning {
   Declaration, declarations, declarations_in, has_distinct_names, has_distinct_parameters,
@@ -8,6 +8,8 @@ import ./meaning {
 pub type Scope {
   pub readonly parameters: List<Member>,
   signatures: Map<Text, Signature>,
+  // Each definition's, at its position.
+  pub readonly supertypes: List<List<Type>>,
   // What it was made from, for claims to refer to.
   pub readonly types: ProofOnly<List<Definition>>,
 }
@@ -23,7 +25,13 @@ pub fn Scope.new(definitions: [Definition]) -> Scope fails InvalidDefinition {
   claim succeeds == has_distinct_names(definitions)
   claim if succeeds { result.types == definitions and result.is_faithful() }
 
-  var scope = Scope { parameters: [], signatures: Map(), types: proof_only(definitions) }
+  var scope = Scope {
+    parameters: [],
+    signatures: Map(),
+    supertypes: definitions.map(definition => definition.supertypes),
+    types: proof_only(definitions),
+  }
+
   for at, definition in definitions {
     invariant scope.describes(definitions[..at]) and has_distinct_names(definitions[..at])
 
@@ -114,7 +122,11 @@ pub fn Signature.number(self, parameter: Str) -> Size fails Problem {
   @numbers.get(parameter) else fail Problem.unknown_parameter(parameter)
 }
 
-pub spec fn Scope.is_faithful(self) -> Bool { has_distinct_names(@types) and @describes(@types) }
+pub spec fn Scope.is_faithful(self) -> Bool {
+  has_distinct_names(@types)
+    and @describes(@types)
+    and @supertypes == @types.map(definition => definition.supertypes)
+}
 
 // The scope has just these definitions and their parameters.
 spec fn Scope.describes(self, definitions: [Definition]) -> Bool {
