@@ -2,7 +2,7 @@
 import random
 import variance { Definition, InvalidDefinition, Type, infer }
 import ./builders { binary, collections_and, extending, field, generic, named, of, plain, sink, t }
-import ./unfolding { parts_of }
+import ./unfolding { all_inside }
 import ./worlds { tangled_world, worlds_per_seed }
 
 fn refusal(world: [Definition]) -> InvalidDefinition? {
@@ -70,12 +70,6 @@ fn extensions(world: [Definition]) -> List<Arrow> {
     :instance(name, _) = supertype else panic("a supertype is an instance")
     Arrow { source: (owner.name, ""), target: (name, ""), grows: true }
   }))
-}
-
-fn all_inside(whole: Type) -> List<Type> {
-  var found = parts_of(whole).flat_map(part => all_inside(part))
-  found.push(whole)
-  found
 }
 
 fn flows(world: [Definition]) -> List<Arrow> {

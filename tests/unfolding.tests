@@ -75,9 +75,15 @@ pub fn parts_of(whole: Type) -> List<Type> {
   }
 }
 
+pub fn all_inside(whole: Type) -> List<Type> {
+  var found = parts_of(whole).flat_map(part => all_inside(part))
+  found.push(whole)
+  found
+}
+
 fn size_of(whole: Type) -> Int { 1 + parts_of(whole).sum(part => size_of(part)) }
 
-fn substitute(body: Type, owner: Definition, values: [Type]) -> Type {
+pub fn substitute(body: Type, owner: Definition, values: [Type]) -> Type {
   match body {
     :base(_) | :top | :bottom => body
     :parameter(name) =>

@@ -1,0 +1,84 @@
+// Judges comparisons without inferring any variance. An instance is unfolded into its own members
+// and all that it inherits, in search of one that's missing or would be misused.
+import random
+import variance { Definition, Field, Type, infer }
+import ./builders { animal, cat, collections_and, field, of, sink }
+import ./hierarchies { definition_in, is_kind_of, random_hierarchy, related_types, supertypes_of }
+import ./unfolding { substitute }
+
+// The body of a definition and of each of its ancestors, each with that definition's name.
+fn members(world: [Definition], whole: Type) -> List<(Text, Type)> {
+  :instance(name, arguments) = whole else return []
+  owner = definition_in(world, name)
+  var found = supertypes_of(world, whole).flat_map(supertype => members(world, supertype))
+  found.push((name, substitute(owner.body else declared_body(owner), owner, arguments)))
+  found
+}
+
+// A body that uses each parameter in every way that its declaration allows.
+fn declared_body(owner: Definition) -> Type {
+  var fields = List<Field>()
+  for parameter in owner.parameters {
+    (name, declared) = (parameter.name, parameter.declared else :both)
+    if declared is :produced | :both { fields.push(field("get {name}", :parameter(name))) }
+    if declared is :consumed | :both { fields.push(field("put {name}", sink(:parameter(name)))) }
+  }
+
+  :record(fields)
+}
+
+// Whether code that expects one type can go wrong with the other, within so many unfoldings.
+fn goes_wrong(world: [Definition], actual: Type, expected: Type, depth: Int) -> Bool {
+  match (actual, expected) {
+    (_, :top) | (:bottom, _) => false
+    (:base(a), :base(b)) => a != b and not is_kind_of(a, b)
+    (:instance(_, _), :instance(_, _)) => {
+      if depth == 0 { return false }
+      offered = members(world, actual)
+      members(world, expected).any(((name, wanted)) => {
+        offered.all(((other, body)) => other != name or goes_wrong(world, body, wanted, depth - 1))
+      })
+    }
+    (:record(fields), :record(wanted)) => wanted.any(y => {
+      x = fields.first_where(other => other.name == y.name) else return true
+      goes_wrong(world, x.holds, y.holds, depth)
+        or (y.is_writable and (not x.is_writable or goes_wrong(world, y.holds, x.holds, depth)))
+    })
+    (:variant(alternatives), :variant(wanted)) => alternatives.any(x => {
+      y = wanted.first_where(other => other.name == x.name) else return true
+      any_goes_wrong(world, x.payload, y.payload, depth)
+    })
+    (:function(xs, x), :function(ys, y)) =>
+      any_goes_wrong(world, ys, xs, depth) or goes_wrong(world, x, y, depth)
+    else => true
+  }
+}
+
+fn any_goes_wrong(world: [Definition], actual: [Type], expected: [Type], depth: Int) -> Bool {
+  if actual.size != expected.size { return true }
+  for index, part in actual {
+    if goes_wrong(world, part, expected[index], depth) { return true }
+  }
+
+  false
+}
+
+test "the search finds an inherited member that's misused, or missing" {
+  world = collections_and([])
+  expect goes_wrong(world, of("MutableList", cat()), of("MutableList", animal()), 1)
+  expect goes_wrong(world, of("List", cat()), of("MutableList", cat()), 1)
+  expect not goes_wrong(world, of("MutableList", cat()), of("List", animal()), 1)
+}
+
+test "where a type fits, none of the members that are expected can go wrong" (seed: u64) {
+  var rng = random.new(seed)
+  world = random_hierarchy(edit rng)
+  analysis = infer(world)
+  types = related_types(edit rng, world)
+  for actual in types {
+    for expected in types {
+      if actual == expected or not analysis.fits(actual, expected, is_kind_of) { continue }
+      expect not goes_wrong(world, actual, expected, 3)
+    }
+  }
+}
