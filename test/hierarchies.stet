@@ -1,0 +1,183 @@
+// Times comparisons and supertypes on large inputs of awkward shapes, and checks their answers.
+import tasks
+import variance { Case, Definition, Field, InvalidDefinition, Parameter, Type }
+
+const size = 100_000  // Large enough that quadratic work, or recursion on a type, would be noticed.
+
+fn cat() -> Type { :base("Cat") }
+
+fn animal() -> Type { :base("Animal") }
+
+fn t() -> Type { :parameter("T") }
+
+fn of(name: Str, take argument: Type) -> Type { :instance(name, [argument]) }
+
+fn holding(name: Str, take holds: Type) -> Type { :record([Field { name, holds }]) }
+
+fn both_sides(first: Str, second: Str) -> Type {
+  :record([Field { name: first, holds: t() }, Field { name: second, holds: t() }])
+}
+
+fn generic(name: Str, take body: Type, take supertypes: List<Type> = []) -> Definition {
+  Definition { name, parameters: [Parameter { name: "T" }], supertypes, body }
+}
+
+fn extending(name: Str, take supertypes: List<Type>) -> Definition {
+  generic(name, :record([]), supertypes)
+}
+
+fn basics() -> List<Definition> {
+  [
+    generic("Box", holding("get", t())),
+    generic("Sink", :function([t()], :top)),
+    generic("Cell", :record([Field { name: "item", holds: t(), is_writable: true }])),
+  ]
+}
+
+// P0<T> is { get: T }, and each later P extends what's made from the name of the one below.
+fn tower(height: Size, supertypes: fn(Str) -> List<Type>) -> List<Definition> {
+  List.filled_by(height + 1, n => {
+    if n == 0 {
+      generic("P0", holding("get", t()))
+    } else {
+      extending("P{n}", supertypes("P{n - 1}"))
+    }
+  })
+}
+
+type Nesting = cells | writable_fields | payloads | results | arguments
+
+fn nest(nesting: Nesting, take core: Type) -> Type {
+  var whole = core
+  for _ in 0..size {
+    whole = match nesting {
+      :cells => of("Cell", whole)
+      :writable_fields => :record([Field { name: "f", holds: whole, is_writable: true }])
+      :payloads => :variant([Case { name: "c", payload: [whole] }])
+      :results => :function([], whole)
+      :arguments => :function([whole], :top)
+    }
+  }
+
+  whole
+}
+
+fn compare_nests() {
+  for nesting in Nesting.all {
+    (cats, animals) = (nest(nesting, cat()), nest(nesting, animal()))
+    compare("{nesting.name}, alike", basics(), cats, cats, steps: none)
+    compare("{nesting.name}, unlike", basics(), animals, cats, steps: size)
+  }
+
+  compare("cells of cats", basics(), nest(:cells, cat()), nest(:cells, animal()), steps: size)
+
+  // T has a flow for each Cell around it.
+  deep = basics() + [extending("Deep", [of("Box", nest(:cells, t()))])]
+  compare("deep supertype", deep, of("Deep", cat()), of("Box", nest(:cells, cat())), steps: none)
+}
+
+fn compare_wide_types() {
+  wide: Type = :record(List.filled_by(size, n => Field { name: "f{n}", holds: cat() }))
+  compare("fields", [], wide, wide, steps: none)
+
+  // One wide type meets each of many narrow ones.
+  many = List.filled_by(size, n => Field { name: "f{n}", holds: t() })
+  world = basics() + [extending("Many", [of("Box", :record(many))])]
+  wanted = List.filled_by(size, n => Field { name: "f{n}", holds: holding("f{n}", animal()) })
+  compare("wide and narrow", world, of("Many", wide), of("Box", :record(wanted)), steps: none)
+
+  cases: Type = :variant(List.filled_by(size, n => Case { name: "c{n}", payload: [:base("B{n}")] }))
+  compare("cases", [], cases, cases, steps: none)
+
+  choices = basics() + [extending("Any", List.filled_by(size, n => of("Box", :base("B{n}"))))]
+  compare("many supertypes", choices, of("Any", cat()), of("Box", cat()), steps: 2)
+}
+
+fn compare_diamonds() {
+  var layers: List<Definition> = [
+    generic("A0", holding("get", t())),
+    generic("B0", holding("get", t())),
+  ]
+  for n in 1..=1_000 {
+    below: List<Type> = [of("A{n - 1}", t()), of("B{n - 1}", t())]
+    layers.extend([extending("A{n}", below), extending("B{n}", below)])
+  }
+
+  compare("diamonds, fitting", layers, of("A1000", cat()), of("A0", animal()), steps: none)
+  compare("diamonds, clashing", layers, of("A1000", animal()), of("A0", cat()), steps: 1_001)
+
+  top = of("P100", cat())
+  doubling = tower(100, below => [of(below, both_sides("left", "right"))])
+  compare("doubling", doubling, top, of("P0", holding("left", :top)), steps: none)
+
+  // The two sides of each diamond differ only in the order of their fields.
+  mirrored = tower(100, below => {
+    [of(below, both_sides("left", "right")), of(below, both_sides("right", "left"))]
+  })
+
+  compare("mirrored", mirrored, top, of("P0", cat()), steps: 101)
+
+  // These have 2^100 different supertypes, of which the first fits, and none leads to Box.
+  forking = basics()
+    + tower(100, below => [of(below, holding("left", t())), of(below, holding("right", t()))])
+  compare("forking", forking, top, of("P0", :record([])), steps: none)
+  compare("forking elsewhere", forking, top, of("Box", cat()), steps: 0)
+}
+
+fn compare_and_refuse_chains() {
+  var chain = tower(size, below => [of(below, t())])
+  compare("chain", chain, of("P{size}", animal()), of("P0", cat()), steps: size + 1)
+
+  chain[0].supertypes = [of("P{size}", t())]
+  refuse("loop of extensions", chain, "it extends itself")
+
+  chain.append(basics())
+  chain[0].supertypes = [of("Sink", of("P{size}", t()))]
+  compare("loop of flows", chain, of("P0", cat()), of("Sink", of("P{size}", cat())), steps: none)
+
+  chain[0].supertypes = [of("Sink", of("P{size}", of("Box", t())))]
+  refuse("growing loop", chain, "T grows each time that it's passed round a loop of supertypes")
+}
+
+// `steps` is the length of the path to the clash, or none if the actual type has to fit.
+fn compare(shape: Str, world: [Definition], actual: Type, expected: Type, steps: Size?) {
+  measure(shape, () => {
+    found =
+      variance.infer(world).find_misfit(actual, expected, (a, b) => a == "Cat" and b == "Animal")
+    found?.path.size == steps
+  })
+}
+
+fn refuse(shape: Str, world: [Definition], message: Str) {
+  measure(shape, () => {
+    _ = variance.infer(world) catch InvalidDefinition { problem, .. } {
+      return "{problem}" == message
+    }
+
+    false
+  })
+}
+
+// Each shape takes under half a second, and would take minutes if the work were quadratic.
+fn measure<E: Copy>(shape: Str, check: fn() -> Bool fails E) {
+  started = Clock.monotonic()
+  is_right = tasks.isolated(
+    limits: tasks.Limits { cpu: :total(10s) },
+    () => check(),
+  ) catch tasks.StopReport(report) {
+    fail Stopped { shape, report }
+  }
+
+  Console.print("{shape}: {(Clock.monotonic() - started).ms()} ms")
+  if not is_right { fail WrongAnswer { shape } }
+}
+
+data WrongAnswer { shape: Text }
+data Stopped { shape: Text, report: tasks.StopReport }
+
+fn main() {
+  compare_nests()
+  compare_wide_types()
+  compare_diamonds()
+  compare_and_refuse_chains()
+}
