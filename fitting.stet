@@ -3,13 +3,13 @@
 import ./constraints { weight }
 import ./definitions { Case, Definition, Field, Parameter, Type }
 import ./directions { Direction }
-import ./evidence { Role }
+import ./evidence { Role, Step }
 import ./meaning {
   Lineage, definition_named, extends_directly, has_distinct_cases, has_distinct_fields, is_lineage,
-  is_valid, is_valid_at_top, is_valid_throughout,
+  is_valid, is_valid_at_top, is_valid_throughout, direction_of, flips, follow, rests_on, step_into,
 }
 
-part proofs/depths, proofs/likeness
+part proofs/depths, proofs/likeness, proofs/transitivity
 
 // The definitions, their parameters' roles, and the pairs of bases that pass the user's test.
 pub spec data World { types: List<Definition>, roles: List<Role>, subtypes: Set<(Text, Text)> }
