@@ -1,13 +1,22 @@
 // Decides whether one whole type fits another, by giving the search a rule for each pair of terms.
 import ./ancestry { Ancestry, name_of }
-import ./definitions { Problem, Type }
-import ./directions { Direction }
+import ./definitions { Case, Definition, Field, Problem, Type }
+import ./directions { Direction, Variance }
 import ./evidence { Role, Step }
+import ./fitting {
+  Depth, World, case_named, descends_from, field_named, is_alike, is_comparable, substitute,
+}
+import ./meaning { definition_named, extends_directly, is_valid, variance_in }
 import ./misfits { Clash, Form, Misfit }
 import ./scope { Scope }
-import ./search { Demand, Pair, Search }
+import ./search { Demand, Pair, Search, refutation_is_forced, standing_is_supported }
 import ./solver { Solution }
-import ./terms { CaseTerm, FieldTerm, Term, Terms, find_case, find_field }
+import ./terms {
+  CaseTerm, FieldTerm, Term, Terms, are_cases_of, are_fields_of, are_numbers_of, find_case,
+  find_field, has_sorted_cases, has_sorted_fields,
+}
+
+part proofs/demands, proofs/outcome
 
 // What it takes for one term to fit another.
 type Rule =
@@ -35,37 +44,73 @@ type Comparison {
   ancestry: Ancestry = Ancestry(),
   // By an instance and a position, each supertype whose arguments have been put in so far.
   supertypes: Map<(Size, Size), Size> = Map(),
+  roles: ProofOnly<List<Role>>,
 }
+  claim identical(@scope, @terms.scope) and is_inferred(@scope, @solution, @roles)
+  claim @ancestry.is_right(@scope.types) and are_supertypes(@supertypes, @terms)
 
 internal fn find_misfit<E>(
   scope: Scope,
   solution: Solution,
+  roles: ProofOnly<List<Role>>,
   actual: Type,
   expected: Type,
   is_subtype: fn(Str, Str) -> Bool fails E,
 ) -> Misfit? fails Problem | E {
-  var terms = Terms()
-  root = Pair { actual: terms.add(actual, none, scope), expected: terms.add(expected, none, scope) }
-  var comparison = Comparison { scope, solution, terms }, search = Search(root)
+  proved require is_inferred(scope, solution, roles)
+
+  var terms = Terms(scope)
+  root = Pair { actual: terms.add(actual, none), expected: terms.add(expected, none) }
+  proof fitting.nothing_is_put_in(actual)
+  proof fitting.nothing_is_put_in(expected)
+  var comparison = Comparison { scope, solution, terms, roles }, search = Search(root)
 
   // The search gives each pair once, so that's how often the user's test is asked about it.
   while search.next() is some(pair) {
-    search.add(pair, match comparison.rule(pair) {
-      :all_of(needs) => Demand { needs: needs.map(need => need.pair), is_choice: false }
-      :any_of(needs) => Demand { needs: needs.map(need => need.pair), is_choice: true }
-      :ask(a, b) => verdict(is_subtype(a, b))
-      :clash(_) => verdict(false)
-    })
+    invariant identical(comparison.scope, scope)
+      and comparison.roles == roles
+      and search.root == root
+    invariant comparison.is_like(root, actual, expected) and comparison.vouches_for(search)
+    invariant every asked: Pair {
+      if search.demand(asked) is some(demand) and comparison.bases(asked) is some((a, b)) {
+        is_subtype(a, b) returns answer and demand.is_verdict(answer)
+      }
+    }
+
+    spec before = comparison
+    proof wanted_pair_has_types(comparison, search, pair)
+    rule = comparison.rule(pair)
+    proof demands_stay_sound(before, comparison, search)
+    search.add(pair, if rule is :ask(a, b) { verdict(is_subtype(a, b)) } else { rule.demand() })
   }
 
+  proof outcome_is_right(comparison, search, actual, expected)
   if search.is_refuted(root) { comparison.misfit(search) } else { none }
+}
+
+fn Rule.demand(self) -> Demand {
+  claim result == @as_demand()
+
+  match self {
+    :all_of(needs) => Demand { needs: needs.map(need => need.pair), is_choice: false }
+    :any_of(needs) => Demand { needs: needs.map(need => need.pair), is_choice: true }
+    :ask(_, _) | :clash(_) => verdict(false)
+  }
 }
 
 // All of nothing holds, and a choice among nothing doesn't.
 fn verdict(fits: Bool) -> Demand { Demand { needs: [], is_choice: not fits } }
 
 fn Comparison.rule(edit self, pair: Pair) -> Rule {
-  match (@terms.get(pair.actual), @terms.get(pair.expected)) {
+  proved require has_types(@terms.types, pair)
+
+  claim succeeds and @extends(old self)
+  claim if succeeds { @vouches_for_demand(pair, result.as_demand()) }
+  claim if succeeds {
+    if result is :ask(a, b) { @bases(pair) == (a, b) } else { @bases(pair) is none }
+  }
+
+  rule: Rule = match (@terms.get(pair.actual), @terms.get(pair.expected)) {
     (:bottom, _) | (_, :top) => :all_of([])
     (:base(a), :base(b)) => if a == b { :all_of([]) } else { :ask(a, b) }
     (:instance(name, actual), :instance(other, expected)) => {
@@ -78,12 +123,22 @@ fn Comparison.rule(edit self, pair: Pair) -> Rule {
       function_rule(actual, expected, Pair { actual: returned, expected: wanted })
     (actual, expected) => :clash(:forms(form_of(actual), form_of(expected)))
   }
+
+  proof structural_rule_is_sound(self, pair, rule)
+  rule
 }
 
 fn Comparison.argument_rule(self, name: Str, actual: [Size], expected: [Size]) -> Rule {
+  proved require actual.size == expected.size and definition_named(@scope.types, name) is not none
+  spec variances = @variances(name, actual.size)
+
+  claim succeeds and result is :all_of(all) and are_argument_needs(all, variances, actual, expected)
+
   first = @scope.signature(name).first
   var needs = List<Need>()
   for index in 0..actual.size {
+    invariant are_argument_needs(needs, variances[..index], actual, expected)
+
     used = @solution.variance(first + index)
     pair = Pair { actual: actual[index], expected: expected[index] }
     if used.has(:produced) {
@@ -101,21 +156,38 @@ fn Comparison.argument_rule(self, name: Str, actual: [Size], expected: [Size]) -
 // A supertype that doesn't lead to the expected definition can't fit, so it's never even written
 // out.
 fn Comparison.supertype_rule(edit self, pair: Pair, name: Str, wanted: Str) -> Rule {
+  proved require @terms.types.get(pair.actual) is some(:instance(own, _)) and own == name
+  proved require @terms.types.get(pair.expected) is some(:instance(other, _)) and other == wanted
+  proved require name != wanted
+
+  claim succeeds and @extends(old self) and result is :any_of(_) | :clash(_)
+  claim if succeeds { @vouches_for_demand(pair, result.as_demand()) }
+
+  spec owner = @terms.owner(pair.actual)
+  spec values = @terms.values(pair.actual)
   var needs = List<Need>()
   for index, supertype in @scope.supertypes[@scope.position(name)] {
+    invariant @extends(old self) and @terms.owner(pair.actual) == owner
+    invariant are_supertype_needs(needs, @terms, pair, owner, values, index, wanted)
+
     parent = name_of(supertype)
     if not @ancestry.leads_to(parent, wanted, @scope) { continue }
-    actual = @supertypes.get((pair.actual, index)) else @terms.add(supertype, pair.actual, @scope)
+    actual = @supertypes.get((pair.actual, index)) else @terms.add(supertype, pair.actual)
     @supertypes[(pair.actual, index)] = actual
     needs.push(Need { step: :supertype(parent, index), pair: Pair { ..pair, actual } })
   }
 
+  proof supertype_rule_is_sound(self, pair, needs, wanted)
   if needs.is_empty() { :clash(:definitions(name, wanted)) } else { :any_of(needs) }
 }
 
 fn record_rule(actual: [FieldTerm], expected: [FieldTerm]) -> Rule {
+  claim if has_sorted_fields(actual) { result.is_for_records(actual, expected) }
+
   var needs = List<Need>()
-  for wanted in expected {
+  for at, wanted in expected {
+    invariant if has_sorted_fields(actual) { are_field_needs(needs, actual, expected[..at]) }
+
     name = wanted.name
     field = find_field(actual, name) else return :clash(:missing_field(name))
     pair = Pair { actual: field.holds, expected: wanted.holds }
@@ -130,24 +202,30 @@ fn record_rule(actual: [FieldTerm], expected: [FieldTerm]) -> Rule {
 }
 
 fn variant_rule(actual: [CaseTerm], expected: [CaseTerm]) -> Rule {
+  claim if has_sorted_cases(expected) { result.is_for_variants(actual, expected) }
+
   var needs = List<Need>()
-  for alternative in actual {
+  for at, alternative in actual {
+    invariant if has_sorted_cases(expected) { are_case_needs(needs, actual[..at], expected) }
+
     name = alternative.name
     wanted = find_case(expected, name) else return :clash(:missing_case(name))
     if alternative.payload.size != wanted.payload.size {
       return :clash(:value_counts(name, alternative.payload.size, wanted.payload.size))
     }
 
-    for index, value in alternative.payload {
-      pair = Pair { actual: value, expected: wanted.payload[index] }
-      needs.push(Need { step: :payload(name, index), pair })
-    }
+    needs.append(List.filled_by(wanted.payload.size, index => Need {
+      step: :payload(name, index),
+      pair: Pair { actual: alternative.payload[index], expected: wanted.payload[index] },
+    }))
   }
 
   :all_of(needs)
 }
 
 fn function_rule(actual: [Size], expected: [Size], results: Pair) -> Rule {
+  claim result.is_for_functions(actual, expected, results)
+
   if actual.size != expected.size { return :clash(:argument_counts(actual.size, expected.size)) }
   var needs = List.filled_by(actual.size, index => Need {
     step: :argument(index),
@@ -174,9 +252,15 @@ fn form_of(term: Term) -> Form {
 
 // The search keeps no steps, so this works out the rules along its trail again.
 fn Comparison.misfit(edit self, search: Search) -> Misfit {
+  proved require search.is_refuted(search.root) and @vouches_for(search)
+
+  claim never fails
+
   (links, end) = search.trail()
   var path = List<Step>()
   for link in links {
+    invariant @extends(old self)
+
     (:all_of(needs) | :any_of(needs)) =
       @rule(link.asker) else panic("a link is one of a rule's needs")
     path.push(@step(needs[link.position].step))

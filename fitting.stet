@@ -73,6 +73,14 @@ pub spec fn case_named(alternatives: [Case], name: Str) -> Case? {
   alternatives.first_where(alternative => alternative.name == name)
 }
 
+// Whether a type has no parameter, and no mistake that inference would refuse in a body.
+pub spec fn is_comparable(types: [Definition], whole: Type) -> Bool {
+  is_valid_throughout(types, nobody(), whole)
+}
+
+// An owner with no parameters.
+pub spec fn nobody() -> Definition { Definition { name: "", body: none } }
+
 // Puts a value in for each parameter.
 pub spec fn substitute(whole: Type, parameters: [Parameter], values: [Type]) -> Type {
   match whole {

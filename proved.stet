@@ -3,6 +3,7 @@
 import ./definitions { Definition, Type }
 import ./directions { Variance }
 import ./evidence { Role }
+import ./fitting { World, is_comparable }
 import ./meaning {
   Chain, Lineage, Slot, definition_named, extends_itself, grows_forever, is_chain, is_complete,
   is_lineage, is_valid, is_valid_throughout,
@@ -191,4 +192,16 @@ spec fn is_replaceable(
     :consumed => subtypes.has((expected, actual))
     :both => subtypes.has((actual, expected)) and subtypes.has((expected, actual))
   }
+}
+
+// The user's test here is any relation at all between the names of bases.
+pub fn fits(analysis: Analysis, actual: Type, expected: Type, subtypes: Set<(Text, Text)>) -> Bool {
+  spec types = analysis.types()
+
+  claim succeeds == (is_comparable(types, actual) and is_comparable(types, expected))
+  claim if succeeds {
+    result == World { types, roles: analysis.roles(), subtypes }.fits(actual, expected)
+  }
+
+  analysis.fits(actual, expected, (a, b) => subtypes.has((a, b)))
 }

@@ -2,9 +2,15 @@
 //
 // Putting arguments into a supertype then copies only their numbers. As a tree, the result could
 // double in size at each supertype.
-import ./constraints { check_case_names, check_field_names }
-import ./definitions { Case, Field, Problem, Type }
+import ./constraints { check_case_names, check_field_names, is_known, weight }
+import ./definitions { Case, Definition, Field, Problem, Type }
+import ./fitting { is_alike, nobody, parts, substitute }
+import ./meaning {
+  definition_named, has_distinct_cases, has_distinct_fields, is_valid_at_top, is_valid_throughout,
+}
 import ./scope { Scope }
+
+part proofs/copies
 
 // A type whose parts are numbers. It has no parameters, and its fields and cases are in the order
 // of their names, so the order that they were written in makes no new term.
@@ -21,33 +27,97 @@ pub data FieldTerm { name: Str, holds: Size, is_writable: Bool }
 
 pub data CaseTerm { name: Str, payload: List<Size> }
 
-pub type Terms { table: Set<Term> }
-
-pub fn Terms.new() -> Terms { Terms { table: Set() } }
-
-pub fn Terms.get(self, number: Size) -> read Term { @table.key_at(number) }
-
-// Returns a type's number, or fails on a mistake in it. Its parameters stand for the arguments of
-// the instance that it's `within`, and are a mistake if there's none.
-pub fn Terms.add(edit self, whole: Type, within: Size?, scope: Scope) -> Size fails Problem {
-  from whole
-
-  // This lists each type before its parts, and numbers them from the end. It doesn't recurse, so no
-  // type is too deep for the stack.
-  var listed: List<read Type> = [whole], starts = List<Size>()
-  while starts.size < listed.size {
-    here = listed[starts.size]
-    check_top(here, within is not none, scope)
-    starts.push(listed.size)
-    list_parts(here, edit listed)
+pub type Terms {
+  pub readonly scope: read Scope,
+  table: Set<Term>,
+  // The type that each term stands for, under the same number.
+  pub readonly types: ProofOnly<List<Type>>,
+}
+  claim @scope.is_faithful() and @table.size == @types.size
+  claim every number, whole in @types {
+    @term(number).stands_for(whole, @types) and is_settled(@scope.types, whole)
   }
 
-  var numbers = List.filled(listed.size, Size(0))
-  for at, here in reverse listed {
-    numbers[at] = @add_one(here, numbers[starts[at]..], within, scope)
+internal fn Terms.new(scope: Scope) -> Terms {
+  proved require scope.is_faithful()
+
+  Terms { scope, table: Set(), types: proof_only([]) }
+}
+
+pub fn Terms.get(self, number: Size) -> read Term {
+  require number < @table.size
+
+  claim result.stands_for(@types[number], @types) and is_settled(@scope.types, @types[number])
+
+  @table.key_at(number)
+}
+
+// Returns a type's number, or fails on a mistake in it. A supertype is `within` an instance, whose
+// arguments its parameters stand for. In any other type, a parameter is a mistake.
+internal fn Terms.add(edit self, whole: Type, within: Size?) -> Size fails Problem {
+  from whole
+
+  proved require @can_fill(whole, within)
+  spec owner = (old self).owner(within)
+  spec values = (old self).values(within)
+
+  claim terminates
+  claim succeeds == is_valid_throughout(@scope.types, owner, whole)
+  claim @extends(old self)
+  claim if succeeds { @is_copy(result, whole, owner, values) }
+
+  // It lists each type before its parts, and numbers them from the end. It doesn't recurse, so no
+  // type is too deep for the stack.
+  listing = Listing(whole, within is not none, @scope, proof_only(owner))
+  var numbers = List.filled(listing.types.size, Size(0))
+  for at, here in reverse listing.types {
+    invariant @extends(old self) and numbers.size == listing.types.size
+    invariant every done in at..numbers.size {
+      @is_copy(numbers[done], listing.types[done], owner, values)
+    }
+
+    numbers[at] = @add_one(here, numbers[listing.starts[at]..], within)
   }
 
   numbers[0]
+}
+
+// A type and all that's inside it. The parts of each are together, from the index in `starts`.
+data Listing { types: List<read Type>, starts: List<Size> }
+
+fn Listing.new(
+  whole: Type,
+  has_parameters: Bool,
+  scope: Scope,
+  owner: ProofOnly<Definition>,
+) -> Listing {
+  from whole
+
+  proved require scope.is_faithful() and is_allowed(whole, has_parameters, scope.types, owner)
+
+  claim terminates
+  claim succeeds == is_valid_throughout(scope.types, owner, whole)
+  claim if succeeds {
+    result.starts.size == result.types.size and result.lists(whole, scope.types, owner)
+  }
+
+  var listing = Listing { types: [whole], starts: [] }
+  while listing.starts.size < listing.types.size {
+    invariant listing.lists(whole, scope.types, owner)
+    invariant is_valid_throughout(scope.types, owner, whole)
+      == every left in listing.rest() { is_valid_throughout(scope.types, owner, left) }
+    decreases listing.rest().sum(left => weight(left))
+
+    here = listing.types[listing.starts.size]
+    proof fitting.facts_about_parts(scope.types, owner, here)
+    spec rest = listing.rest()
+    check_top(here, has_parameters, scope)
+    listing.starts.push(listing.types.size)
+    list_parts(here, edit listing.types)
+    prove listing.rest() == rest[1..] + parts(here)
+  }
+
+  listing
 }
 
 // Fails if a type has a mistake of its own, whatever its parts are.
@@ -64,11 +134,15 @@ fn check_top(whole: Type, has_parameters: Bool, scope: Scope) {
 fn list_parts(whole: Type, edit listed: List<read Type>) {
   from whole
 
+  claim listed == old listed + parts(whole)
+
   match whole {
     :top | :bottom | :base(_) | :parameter(_) => {}
     :instance(_, arguments) => for part in arguments { listed.push(part) }
     :record(fields) => for field in fields { listed.push(field.holds) }
-    :variant(alternatives) => for alternative in alternatives {
+    :variant(alternatives) => for at, alternative in alternatives {
+      invariant listed == old listed + payloads(alternatives[..at])
+
       for part in alternative.payload { listed.push(part) }
     }
     :function(arguments, returned) => {
@@ -78,52 +152,99 @@ fn list_parts(whole: Type, edit listed: List<read Type>) {
   }
 }
 
-// `parts` begins with the numbers of the type's parts, in the order that `list_parts` gives them.
-fn Terms.add_one(edit self, whole: Type, parts: [Size], within: Size?, scope: Scope) -> Size {
+// `numbers` begins with those of the type's parts, in the order that `list_parts` gives them.
+fn Terms.add_one(edit self, whole: Type, numbers: [Size], within: Size?) -> Size {
   from whole
+
+  proved require @is_context(within)
+  proved require is_valid_at_top(@scope.types, @owner(within), whole)
+  proved require @are_copies(numbers, parts(whole), @owner(within), @values(within))
+  spec owner = (old self).owner(within)
+  spec values = (old self).values(within)
+
+  claim succeeds and @extends(old self) and @is_copy(result, whole, owner, values)
 
   term: Term = match whole {
     :top => :top
     :bottom => :bottom
     :base(name) => :base(name)
-    :parameter(name) => return @argument(within, name, scope)
-    :instance(name, arguments) => :instance(name, parts[..arguments.size])
-    :record(fields) => :record(field_terms(fields, parts))
-    :variant(alternatives) => :variant(case_terms(alternatives, parts))
-    :function(arguments, _) => :function(parts[..arguments.size], parts[arguments.size])
+    :parameter(name) => return @argument(within, name)
+    :instance(name, arguments) => :instance(name, numbers[..arguments.size])
+    :record(fields) => :record(field_terms(fields, numbers))
+    :variant(alternatives) => :variant(case_terms(alternatives, numbers))
+    :function(arguments, _) => :function(numbers[..arguments.size], numbers[arguments.size])
   }
 
-  if @table.position(term) is some(number) { return number }
+  proof term_is_a_copy(self, term, whole, numbers, owner, values)
+  @intern(term)
+}
+
+fn Terms.intern(edit self, take term: Term) -> Size {
+  proved require term.stands_for(term.as_type(@types), @types)
+    and is_settled(@scope.types, term.as_type(@types))
+
+  claim @extends(old self) and @types.get(result) == (old term).as_type(old @types)
+
+  if @table.position(term) is some(number) {
+    proof term_has_one_type(term, @types[number], @types)
+    return number
+  }
+
+  spec longer = @types + [term.as_type(@types)]
+  prove every number, whole in @types { @table.key_at(number).stands_for(whole, longer) } by {
+    term_keeps_its_type(@table.key_at(number), whole, @types, longer)
+  }
+
+  proof term_keeps_its_type(term, term.as_type(@types), @types, longer)
+  @types = proof_only(longer)
   @table.put(term)
   @table.size - 1
 }
 
-fn Terms.argument(self, within: Size?, parameter: Str, scope: Scope) -> Size {
+fn Terms.argument(self, within: Size?, parameter: Str) -> Size {
+  proved require @is_context(within)
+    and is_valid_at_top(@scope.types, @owner(within), :parameter(parameter))
+
+  claim succeeds and @is_copy(result, :parameter(parameter), @owner(within), @values(within))
+
   instance = within else panic("a stray parameter has been refused")
   :instance(name, arguments) = @get(instance) else panic("only an instance has supertypes")
-  signature = scope.signature(name)
+  signature = @scope.signature(name)
   arguments[signature.number(parameter) - signature.first]
 }
 
-fn field_terms(fields: [Field], parts: [Size]) -> List<FieldTerm> {
+fn field_terms(fields: [Field], numbers: [Size]) -> List<FieldTerm> {
   from fields
 
-  var terms = List<FieldTerm>()
-  for at, field in fields {
-    terms.push(FieldTerm { name: field.name, holds: parts[at], is_writable: field.is_writable })
-  }
+  proved require has_distinct_fields(fields) and fields.size <= numbers.size
+
+  claim are_field_terms(result, fields, numbers)
+
+  var terms = List.filled_by(fields.size, at => FieldTerm {
+    name: fields[at].name,
+    holds: numbers[at],
+    is_writable: fields[at].is_writable,
+  })
 
   terms.sort_by(term => term.name)
   terms
 }
 
-fn case_terms(alternatives: [Case], parts: [Size]) -> List<CaseTerm> {
+fn case_terms(alternatives: [Case], numbers: [Size]) -> List<CaseTerm> {
   from alternatives
 
+  proved require has_distinct_cases(alternatives) and payloads(alternatives).size <= numbers.size
+
+  claim are_case_terms(result, alternatives, numbers)
+
   var terms = List<CaseTerm>(), start = 0
-  for alternative in alternatives {
+  for at, alternative in alternatives {
+    invariant start == payloads(alternatives[..at]).size and terms.size == at
+    invariant every done, term in terms { term.is_case(alternatives, done, numbers) }
+
+    proof payload_is_in_place(alternatives, at)
     end = start + alternative.payload.size
-    terms.push(CaseTerm { name: alternative.name, payload: parts[start..end] })
+    terms.push(CaseTerm { name: alternative.name, payload: numbers[start..end] })
     start = end
   }
 
@@ -136,12 +257,18 @@ fn case_terms(alternatives: [Case], parts: [Size]) -> List<CaseTerm> {
 pub fn find_field(fields: [FieldTerm], name: Str) -> read FieldTerm? {
   from fields
 
+  claim if has_sorted_fields(fields) { result == fields.first_where(other => other.name == name) }
+
   field = try fields.get(fields.partition_point(other => other.name < name))
   if field.name == name { field } else { none }
 }
 
 pub fn find_case(alternatives: [CaseTerm], name: Str) -> read CaseTerm? {
   from alternatives
+
+  claim if has_sorted_cases(alternatives) {
+    result == alternatives.first_where(other => other.name == name)
+  }
 
   alternative = try alternatives.get(alternatives.partition_point(other => other.name < name))
   if alternative.name == name { alternative } else { none }

@@ -1,4 +1,4 @@
-import ./definitions { Definition, Parameter }
+import ./definitions { Parameter }
 
 fn with_map() -> Scope {
   parameters: List<Parameter> = [Parameter { name: "K" }, Parameter { name: "V" }]
@@ -14,9 +14,9 @@ test "a type has one number, whatever order its fields and cases are in" {
   other: Type = :record([field("a", :top), field("b", :variant([x, y]))])
 
   scope = with_map()
-  var terms = Terms()
-  number = terms.add(first, none, scope)
-  expect terms.add(same, none, scope) == number and terms.add(other, none, scope) != number
+  var terms = Terms(scope)
+  number = terms.add(first, none)
+  expect terms.add(same, none) == number and terms.add(other, none) != number
 }
 
 test "a parameter stands for its argument" {
@@ -25,17 +25,18 @@ test "a parameter stands for its argument" {
   filled: Type = :function([:base("A")], :base("B"))
 
   scope = with_map()
-  var terms = Terms()
-  within = terms.add(map, none, scope)
-  expect terms.add(lookup, within, scope) == terms.add(filled, none, scope)
-  expect terms.add(lookup, none, scope) fails :unknown_parameter("K")
+  var terms = Terms(scope)
+  within = terms.add(map, none)
+  expect terms.add(lookup, within) == terms.add(filled, none)
+  expect terms.add(lookup, none) fails :unknown_parameter("K")
 }
 
 test "a field is found by its name" {
   names = ["m", "", "z", "a", "ab"]
   record: Type = :record(names.map(name => field(name, :top)))
-  var terms = Terms()
-  number = terms.add(record, none, with_map())
+  scope = with_map()
+  var terms = Terms(scope)
+  number = terms.add(record, none)
   :record(fields) = terms.get(number) else panic("it's a record")
   name = each("", "a", "aa", "ab", "m", "z", "zz")
   expect (find_field(fields, name) is some(found) and found.name == name) == names.has(name)

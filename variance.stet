@@ -246,7 +246,8 @@ pub fn Analysis.find_misfit<E>(
   expected: Type,
   is_subtype: fn(Str, Str) -> Bool fails E,
 ) -> Misfit? fails Problem | E {
-  comparison.find_misfit(@scope, @solution, actual, expected, is_subtype)
+  proof roles_are_inferred(self)
+  comparison.find_misfit(@scope, @solution, proof_only(@roles()), actual, expected, is_subtype)
 }
 
 fn Analysis.trail(self) -> evidence.Trail {

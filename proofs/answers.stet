@@ -282,3 +282,16 @@ proof fn roles_are_needed(analysis: Analysis) {
     findings_are_needed(analysis, other, analysis.solution.findings.size)
   }
 }
+
+proof fn roles_are_inferred(analysis: Analysis) {
+  claim comparison.is_inferred(analysis.scope, analysis.solution, analysis.roles())
+
+  prove every owner in analysis.types() {
+    every index, parameter in owner.parameters {
+      variance_in(analysis.roles(), owner.name, parameter.name)
+        == analysis.solution.variance(analysis.scope.first(owner.name) + index)
+    }
+  } by {
+    variances_are_roles(analysis, owner.name)
+  }
+}

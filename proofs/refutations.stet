@@ -129,3 +129,8 @@ pub proof fn standing_is_supported(search: Search, pair: Pair) {
       every need in demand.needs { search.is_standing(need) }
     }
 }
+
+// Whether a demand needs nothing, and so simply holds or doesn't.
+pub spec fn Demand.is_verdict(self, holds: Bool) -> Bool {
+  @needs.is_empty() and @is_choice != holds
+}
