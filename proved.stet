@@ -3,7 +3,7 @@
 import ./definitions { Definition, Type }
 import ./directions { Variance }
 import ./evidence { Role }
-import ./fitting { World, is_comparable }
+import ./fitting { World, is_comparable, is_transitive }
 import ./meaning {
   Chain, Lineage, Slot, definition_named, extends_itself, grows_forever, is_chain, is_complete,
   is_lineage, is_valid, is_valid_throughout,
@@ -204,4 +204,25 @@ pub fn fits(analysis: Analysis, actual: Type, expected: Type, subtypes: Set<(Tex
   }
 
   analysis.fits(actual, expected, (a, b) => subtypes.has((a, b)))
+}
+
+// If A fits B and B fits C, then A fits C, provided that the user's test has that property.
+pub proof fn fits_is_transitive(
+  analysis: Analysis,
+  a: Type,
+  b: Type,
+  c: Type,
+  subtypes: Set<(Text, Text)>,
+) {
+  require is_transitive(subtypes)
+
+  claim if fits(analysis, a, b, subtypes) returns true
+      and fits(analysis, b, c, subtypes) returns true
+      and fits(analysis, a, c, subtypes) returns answer {
+    answer
+  }
+
+  variance.roles_miss_no_route(analysis)
+  world = World { types: analysis.types(), roles: analysis.roles(), subtypes }
+  fitting.fitting_is_transitive(world, a, b, c)
 }

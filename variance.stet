@@ -11,6 +11,7 @@ import ./constraints {
 import ./definitions
 import ./directions
 import ./evidence
+import ./fitting { Route, misses_no_route }
 import ./growth
 import ./hierarchy
 import ./meaning {

@@ -295,3 +295,27 @@ proof fn roles_are_inferred(analysis: Analysis) {
     variances_are_roles(analysis, owner.name)
   }
 }
+
+internal proof fn roles_miss_no_route(analysis: Analysis) {
+  spec types = analysis.types()
+
+  claim is_valid(types) and misses_no_route(types, analysis.roles())
+
+  prove every owner in types {
+    every route: Route {
+      if follow(types, owner, route.steps) is some(:parameter(_))
+          and rests_on(route.steps, analysis.roles()) {
+        follow(types, owner, route.steps) is some(:parameter(parameter))
+          and analysis.roles()
+            .has(Role { definition: owner.name, parameter, direction: direction_of(route.steps) })
+      }
+    }
+  } by {
+    path_was_followed(analysis, owner, route.steps)
+    if follow(types, owner, route.steps) is some(:parameter(parameter))
+        and analysis.scope.number(owner.name, parameter) is some(number) {
+      role = Role { definition: owner.name, parameter, direction: direction_of(route.steps) }
+      role_is_a_finding(analysis, number, role)
+    }
+  }
+}
