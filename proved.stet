@@ -3,7 +3,7 @@
 import ./definitions { Definition, Type }
 import ./directions { Variance }
 import ./evidence { Role }
-import ./fitting { World, is_comparable, is_transitive }
+import ./fitting { World, is_alike, is_comparable, is_reordering, is_transitive }
 import ./meaning {
   Chain, Lineage, Slot, definition_named, extends_itself, grows_forever, is_chain, is_complete,
   is_lineage, is_valid, is_valid_throughout,
@@ -225,4 +225,33 @@ pub proof fn fits_is_transitive(
   variance.roles_miss_no_route(analysis)
   world = World { types: analysis.types(), roles: analysis.roles(), subtypes }
   fitting.fitting_is_transitive(world, a, b, c)
+}
+
+// Whether a type fits doesn't depend on the order of definitions, supertypes, fields or cases.
+pub proof fn fits_ignores_order(
+  types: [Definition],
+  actual: Type,
+  expected: Type,
+  other_types: [Definition],
+  other_actual: Type,
+  other_expected: Type,
+  subtypes: Set<(Text, Text)>,
+) {
+  require is_reordering(types, other_types)
+  require is_alike(actual, other_actual), is_alike(expected, other_expected)
+
+  claim if infer(types) returns first
+      and infer(other_types) returns second
+      and fits(first, actual, expected, subtypes) returns answer
+      and fits(second, other_actual, other_expected, subtypes) returns other_answer {
+    answer == other_answer
+  }
+
+  if infer(types) returns first and infer(other_types) returns second {
+    world = World { types, roles: first.roles(), subtypes }
+    other = World { types: other_types, roles: second.roles(), subtypes }
+    fitting.reordering_keeps_roles(world, other)
+    prove world.is_like(other)
+    fitting.alike_types_fit_outright(world, other, actual, expected, other_actual, other_expected)
+  }
 }
