@@ -95,7 +95,13 @@ internal fn Constraints.add_bodies(edit self, definitions: [Definition], scope: 
     invariant every done in definitions[..at] { @has_body(done, scope) }
 
     body = definition.body else continue
-    @add_root(body, :body, definition, scope) catch problem {
+    @add_root(
+      body,
+      :body,
+      scope.signature(definition.name),
+      scope,
+      proof_only(definition),
+    ) catch problem {
       fail InvalidDefinition { definition: definition.name, problem }
     }
   }
@@ -117,6 +123,10 @@ fn Constraints.add_supertypes(edit self, owner: Definition, scope: Scope) {
       and @is_inherited_from(old @nodes.size, scope)
   }
 
+  if owner.supertypes.is_empty() { return }
+
+  // This is looked up just once, since the name may be long and the supertypes many.
+  signature = scope.signature(owner.name)
   for index, supertype in owner.supertypes {
     invariant every done in owner.supertypes[..index] {
       is_valid_supertype(scope.types, owner, done)
@@ -126,14 +136,22 @@ fn Constraints.add_supertypes(edit self, owner: Definition, scope: Scope) {
     invariant @has_supertypes(owner, index, scope) and @is_inherited_from(old @nodes.size, scope)
 
     :instance(name, _) = supertype else fail Problem.supertype_not_an_instance(index)
-    @add_root(supertype, :supertype(name, index), owner, scope)
+    @add_root(supertype, :supertype(name, index), signature, scope, proof_only(owner))
   }
 }
 
 // Adds the rules for a body or a supertype, either of which is a produced position. This keeps a
 // queue in place of recursion, so that no type is too deep for the stack.
-fn Constraints.add_root(edit self, root: Type, link: Link, owner: Definition, scope: Scope) {
+fn Constraints.add_root(
+  edit self,
+  root: Type,
+  link: Link,
+  signature: Signature,
+  scope: Scope,
+  owner: ProofOnly<Definition>,
+) {
   proved require scope.is_faithful() and scope.types.has(owner) and @is_underway([], "", scope)
+  proved require scope.signature(owner.name) returns found and identical(found, signature)
   proved require start_of(owner, link) == root
   spec first = root_of(root, link, scope)
 
@@ -143,7 +161,6 @@ fn Constraints.add_root(edit self, root: Type, link: Link, owner: Definition, sc
   claim if succeeds { @is_underway([], "", scope) and @has_rule(first, owner.name) }
   claim if succeeds { @is_inside_from(old @nodes.size, root, owner.name, scope) }
 
-  signature = scope.signature(owner.name)
   keep = @constant(:produced)
   var parts = Deque<Part>()
   parts.push_back(Part { content: root, outer: keep, inner: keep, link })
@@ -159,7 +176,7 @@ fn Constraints.add_root(edit self, root: Type, link: Link, owner: Definition, sc
     proof validity_of_parts(part.content, @given.size, owner, scope)
     proof parts_are_inside(root, part.content, @given.size, scope)
     spec (before, site, rest) = (self, part.site(), sites(parts))
-    @add_part(part, edit parts, signature, scope, proof_only(owner))
+    @add_part(part, edit parts, signature, scope, owner)
     proof one_more_part(before, self, site, rest, owner.name, scope)
   }
 }

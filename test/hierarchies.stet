@@ -93,6 +93,13 @@ fn compare_wide_types() {
   compare("many supertypes", choices, of("Any", cat()), of("Box", cat()), steps: 2)
 }
 
+// Looking the long name up once for each supertype would take minutes.
+fn infer_under_a_long_name() {
+  name = "x".repeat(10_000_000)
+  world = basics() + [extending(name, List.filled(size, of("Box", t())))]
+  measure("long name", () => variance.infer(world).variances(name) == [:produced])
+}
+
 fn compare_diamonds() {
   var layers: List<Definition> = [
     generic("A0", holding("get", t())),
@@ -178,6 +185,7 @@ data Stopped { shape: Text, report: tasks.StopReport }
 fn main() {
   compare_nests()
   compare_wide_types()
+  infer_under_a_long_name()
   compare_diamonds()
   compare_and_refuse_chains()
 }
