@@ -1,5 +1,5 @@
 # variance
-A Stet package for type checkers. Give it type definitions, which may refer to each other in any order, and it infers whether each parameter is produced, consumed, both or unused. It checks declared variances, and decides when one instance of a type can replace another under your own subtype test.
+A Stet package for type checkers. Give it type definitions, which may refer to each other in any order, and it infers whether each parameter is produced, consumed, both or unused. It checks declared variances, decides when one instance of a type can replace another under your own subtype test, and compares whole types, following their supertypes.
 
 | Variance | Also called | `Box<A>` can replace `Box<B>` |
 |-|-|-|
@@ -12,62 +12,102 @@ A Stet package for type checkers. Give it type definitions, which may refer to e
 Add it to your program with `stet add DIR local/variance`, where DIR is this folder.
 
 ```stet
-import local/variance { Definition, Field, Parameter }
+import local/variance { Definition, Field, Parameter, Type }
 
 fn is_subtype(a: Str, b: Str) -> Bool { a == b or b == "Animal" }
 
 fn main() {
   // Box<produced T> = { writable item: T }
-  analysis = variance.infer([Definition {
+  box = Definition {
     name: "Box",
     parameters: [Parameter { name: "T", declared: :produced }],
     body: :record([Field { name: "item", holds: :parameter("T"), is_writable: true }]),
-  }])
+  }
+
+  // Basket extends Box<Cat> = {}
+  cats: Type = :instance("Box", [:base("Cat")])
+  basket = Definition { name: "Basket", supertypes: [cats], body: :record([]) }
+  analysis = variance.infer([box, basket])
 
   Console.print(analysis.variance("Box", "T").name)
   Console.print("{analysis.can_replace("Box", ["Cat"], ["Animal"], is_subtype)}")
   for violation in analysis.violations() { Console.print("{violation}") }
+
+  actual: Type = :instance("Basket", [])
+  Console.print("{analysis.fits(actual, cats, is_subtype)}")
+  found = analysis.find_misfit(actual, :instance("Box", [:base("Animal")]), is_subtype)
+  if found is some(misfit) { Console.print("{misfit}") }
 }
 ```
 ```
 both
 false
 T is declared produced, but Box consumes T: write to field item
+true
+supertype 1 (Box) > Box's T (consumed): Animal doesn't fit Cat
 ```
 demo/main.stet is a longer program, with recursive types.
 
-A body is built from `:base(name)`, `:parameter(name)`, `:instance(name, arguments)`, `:record(fields)`, `:variant(cases)` and `:function(arguments, result)` (definitions.stet). Write `body: none` for a built-in or abstract type. Its declarations are trusted, and a parameter without one counts as `:both`.
+A body is built from `:base(name)`, `:parameter(name)`, `:instance(name, arguments)`, `:record(fields)`, `:variant(cases)`, `:function(arguments, result)`, `:top` and `:bottom` (definitions.stet). Write `body: none` for a built-in or abstract type. Its declarations are trusted, and a parameter without one counts as `:both`.
+
+Each of a definition's `supertypes` is an `:instance`, and may mention its parameters. Their members are inherited, so their uses count as the body's do, and add to the declarations of a type that has no body.
 
 | Call | What it does |
 |-|-|
-| `infer(definitions)` | Returns an `Analysis`. It fails on an unknown or duplicate name, or the wrong number of arguments. A wrong declaration doesn't make it fail, and affects no answer but `violations`. |
+| `infer(definitions)` | Returns an `Analysis`. It fails on an unknown or duplicate name, the wrong number of arguments, a supertype that isn't an instance, or one of the two loops below. A wrong declaration doesn't make it fail, and affects no answer but `violations`. |
 | `variance(name, parameter)`, `variances(name)` | Return one parameter's variance, or those of all a type's parameters. |
 | `violations()` | Lists the declarations that are more permissive than their uses allow, each with a path to one offending use. |
 | `explain(role)` | Shows why a parameter is produced or consumed: a path in its own definition, and then one for each parameter that the paths go through. |
 | `can_replace(name, actual, expected, is_subtype)` | Compares two instances. The arguments can be of any type of yours, and your test may fail or call `can_replace` itself. |
 | `find_mismatch(…)` | The same, but says which argument is in the way, with a role that you can `explain`. |
+| `fits(actual, expected, is_subtype)` | Compares two whole `Type`s. Your test is given the names of two different bases, at most once for each ordered pair, and may fail. The call fails if either type contains a parameter or a mistake. |
+| `find_misfit(…)` | The same, but returns a path from the outside of the two types, and the `Clash` at its end (misfits.stet). |
 
-A path is a list of `Step`s (evidence.stet), which you can print or follow through your own syntax tree.
+A path is a list of `Step`s (evidence.stet), which you can print or follow through your own syntax tree. In a misfit's path, a step that flips swaps which type is the actual one.
 
-`infer` takes linear time and memory, and doesn't recurse, so a type can be of any depth. A chain of a million definitions takes about a second. `violations` and `explain` write each path out in full, so their answers can be far larger than the definitions: 4,000 rejected parameters that are all used 4,000 levels down take 1 GB. A comparison asks your test twice about a parameter that's `:both`, so if your test recurses through many of those, have it remember its answers.
+### What fits
+Everything fits top, and bottom fits everything. Otherwise only types of the same form fit, and a question that leads back to itself fits unless something else stands in its way.
+
+| Form | The actual type fits if |
+|-|-|
+| Base | it's the same base, or your test says so |
+| Instance of the same definition | its arguments fit, in the directions of the inferred variances |
+| Instance of another | any of its supertypes does, with its arguments put in. Bodies are never unfolded |
+| Record | it has each expected field, fitting. Where that's writable, its own is too, and they fit both ways |
+| Variant | each of its cases is expected, with as many values, each fitting |
+| Function | it has as many arguments, each expected argument fits its own, and its result fits |
+
+So that every comparison ends, `infer` refuses a type that extends itself, and a parameter that grows as it's passed round a loop of supertypes, as in `Grow<T> extends Sink<Grow<List<T>>>`. Bodies may still grow.
+
+### Speed
+
+`infer` takes linear time and memory, and doesn't recurse, so a type can be of any depth. A chain of a million definitions takes about a second. `violations` and `explain` write each path out in full, so their answers can be far larger than the definitions: 4,000 rejected parameters that are all used 4,000 levels down take 1 GB. `can_replace` asks your test twice about a parameter that's `:both`, so use `fits` for nested types.
+
+`fits` doesn't recurse either, and looks at each pair of types once. Two types that are 100,000 deep take about 50 ms. Diamonds of supertypes are cheap if their sides pass the same arguments. If layer upon layer passes different ones, a type has exponentially many different supertypes, and a comparison that none of them satisfies may try them all (NOTES.md).
 
 ## What's proved
-These hold for definitions of any shape and size. A *use* is a path from the top of a body to a parameter, and it counts if each type that it goes through has the direction that the path needs. meaning.stet says that exactly, in terms of the definitions alone. The claims are in variance.stet and proved.stet, and their lemmas are in proofs/.
-- `infer` succeeds exactly if there's no unknown or duplicate name, and no wrong number of arguments.
+These hold for definitions of any shape and size. A *use* is a path from the top of a body or a supertype to a parameter, and it counts if each type that it goes through has the direction that the path needs. meaning.stet says that exactly, in terms of the definitions alone, and fitting.stet does the same for what fits. The claims are in variance.stet and proved.stet, and their lemmas are in proofs/.
+- `infer` succeeds exactly if there's no unknown or duplicate name, no wrong number of arguments, no supertype that isn't an instance, no type that extends itself, and no loop of flows in which one grows. Its two checks for loops name a definition that's on the loop (hierarchy.stet, growth.stet).
 - `variance` and `variances` miss no use. No answer that misses none is more permissive, for any parameter, so one that's only passed around a loop is unused.
 - The order of the definitions changes no variance, nor whether they're accepted.
 - `violations` lists exactly the declarations that some use goes against, once each and in order. Each has its parameter's name, its declared and inferred variances, and a real path to a use that it forbids. That's a produced use if both directions offend, and it's the first use that `explain` gives.
 - `explain` has an answer for just the roles that were inferred, and begins with the one that you asked about. Its paths are real, and go only through roles that later ones show, so they never go round in a circle. No role is shown twice, and each but the first is one that an earlier path goes through.
 - `can_replace` follows the first table above. `find_mismatch` agrees with it, and gives the position and name of the first argument that's in the way, and a direction whose test was called for and failed. That's the produced one if both did. Both calls fail on an unknown type or the wrong number of arguments.
-- None of these calls panics, and `infer`, `violations` and `explain` always end.
+- None of the calls above panics, and `infer`, `violations` and `explain` always end.
+- Whenever `fits` answers, it follows "What fits" above. It fails exactly if either type contains a parameter or a mistake.
+- If A fits B and B fits C, then `fits` never says that A doesn't fit C, provided that your test is transitive.
+- No order of definitions, supertypes, fields or cases changes what `fits` answers.
 
-The proofs stop in three places. Comparisons are proved for Int arguments, under any relation between them, with a subtype test that doesn't fail. The declarations of a type with no body are trusted. Running out of memory isn't covered.
+The proofs stop in three places. Your test is taken to be a fixed relation that doesn't fail, and `can_replace` and `find_mismatch` are proved for Int arguments. The declarations of a type with no body are trusted. Running out of memory isn't covered.
 
 ## What's only tested
-- That meaning.stet says the right thing. On random definitions, the same answers are compared with a slow model, a separate checker of paths, and a search that unfolds both instances and knows no variances. So it's that search, and no proof, which shows that an allowed replacement can't go wrong.
+- That meaning.stet says the right thing. On random definitions, the same answers are compared with a slow model, a separate checker of paths, and a search that unfolds both instances and knows no variances. So it's that search, and no proof, which shows that an allowed replacement can't go wrong, through a body or an inherited member.
+- That fitting.stet says the right thing. On random hierarchies, `fits` is compared with a slow model, and with a search that unfolds each instance into its own and inherited members.
+- That `fits` and `find_misfit` always end, and never panic. They end because refusing the two loops leaves only so many types to meet, but that step isn't proved.
+- A misfit's path and clash. A separate checker follows each one, and sees that every pair along it fails to fit, that none comes twice, and that it enters only supertypes that lead to the expected definition.
 - Which mistake a refusal reports, in which definition, and the wording of every message.
-- Comparisons of other types, how often your subtype test is asked, and that its failure reaches you.
-- Speed, on inputs of 200,000 definitions, parameters, fields, cases or levels of each kind (test/large.stet), and the memory that `infer` takes for long names in large lists (tests/memory.tests).
+- `can_replace` on other types than Int, how often your subtype test is asked, and that its failure reaches you.
+- Speed, on inputs of 200,000 definitions, parameters, fields, cases or levels of each kind (test/large.stet), on deep, wide and diamond-shaped comparisons and supertypes (test/hierarchies.stet), and the memory that `infer` takes for long names in large lists (tests/memory.tests).
 - That another program can add the package and release the example above, without proving any of this again (test/importer.sh).
 
 The built code still checks its indexes at run time, but no rule depends on that. It does mean that code under `must not panic` can't call the package, since an importer doesn't use these proofs. Code under `must only panic explicitly` can.

@@ -1,4 +1,7 @@
 // Decides whether one whole type fits another, by giving the search a rule for each pair of terms.
+//
+// Only supertypes make new terms. `infer` has refused those that could make ever deeper ones, so
+// there are only so many pairs, and a comparison ends.
 import ./ancestry { Ancestry, name_of }
 import ./definitions { Case, Definition, Field, Problem, Type }
 import ./directions { Direction, Variance }
