@@ -1,7 +1,7 @@
 // Finds out which definitions lead to which, by way of their supertypes.
 import ./definitions { Definition, Type }
 import ./fitting { descends_from }
-import ./meaning { extends_directly, has_distinct_names }
+import ./meaning { has_distinct_names }
 import ./scope { Scope }
 
 // It works out only what it's asked, so a comparison pays nothing for the types that it never
@@ -70,7 +70,4 @@ proof fn descent_is_by_these(types: [Definition], here: Int, parents: [Size], an
     == any parent in parents { descends_from(types, types[parent].name, ancestor) }
 
   fitting.descent_is_by_a_parent(types, types[here].name, ancestor)
-  prove every parent in parents {
-    extends_directly(types, types[here].name, types[parent].name)
-  }
 }

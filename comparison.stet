@@ -70,9 +70,6 @@ internal fn find_misfit<E>(
 
   // The search gives each pair once, so that's how often the user's test is asked about it.
   while search.next() is some(pair) {
-    invariant identical(comparison.scope, scope)
-      and comparison.roles == roles
-      and search.root == root
     invariant comparison.is_like(root, actual, expected) and comparison.vouches_for(search)
     invariant every asked: Pair {
       if search.demand(asked) is some(demand) and comparison.bases(asked) is some((a, b)) {
@@ -188,9 +185,7 @@ fn record_rule(actual: [FieldTerm], expected: [FieldTerm]) -> Rule {
   claim if has_sorted_fields(actual) { result.is_for_records(actual, expected) }
 
   var needs = List<Need>()
-  for at, wanted in expected {
-    invariant if has_sorted_fields(actual) { are_field_needs(needs, actual, expected[..at]) }
-
+  for wanted in expected {
     name = wanted.name
     field = find_field(actual, name) else return :clash(:missing_field(name))
     pair = Pair { actual: field.holds, expected: wanted.holds }
@@ -208,9 +203,7 @@ fn variant_rule(actual: [CaseTerm], expected: [CaseTerm]) -> Rule {
   claim if has_sorted_cases(expected) { result.is_for_variants(actual, expected) }
 
   var needs = List<Need>()
-  for at, alternative in actual {
-    invariant if has_sorted_cases(expected) { are_case_needs(needs, actual[..at], expected) }
-
+  for alternative in actual {
     name = alternative.name
     wanted = find_case(expected, name) else return :clash(:missing_case(name))
     if alternative.payload.size != wanted.payload.size {
@@ -262,8 +255,6 @@ fn Comparison.misfit(edit self, search: Search) -> Misfit {
   (links, end) = search.trail()
   var path = List<Step>()
   for link in links {
-    invariant @extends(old self)
-
     (:all_of(needs) | :any_of(needs)) =
       @rule(link.asker) else panic("a link is one of a rule's needs")
     path.push(@step(needs[link.position].step))

@@ -63,11 +63,11 @@ internal fn Constraints.new(definitions: [Definition], scope: Scope) -> Constrai
   }
 
   for at, definition in definitions {
+    // No supertype so far has a mistake.
     invariant every done in definitions[..at] { has_valid_supertypes(definitions, done) }
 
     // Each supertype so far has been walked to its end.
     invariant constraints.is_underway([], "", scope)
-    invariant constraints.is_inherited_from(first_compound(scope), scope)
     invariant every done in definitions[..at] {
       constraints.has_supertypes(done, done.supertypes.size, scope)
     }
@@ -128,11 +128,6 @@ fn Constraints.add_supertypes(edit self, owner: Definition, scope: Scope) {
   // This is looked up just once, since the name may be long and the supertypes many.
   signature = scope.signature(owner.name)
   for index, supertype in owner.supertypes {
-    invariant every done in owner.supertypes[..index] {
-      is_valid_supertype(scope.types, owner, done)
-    }
-
-    invariant @extends(old self) and @is_underway([], "", scope)
     invariant @has_supertypes(owner, index, scope) and @is_inherited_from(old @nodes.size, scope)
 
     :instance(name, _) = supertype else fail Problem.supertype_not_an_instance(index)
@@ -168,7 +163,6 @@ fn Constraints.add_root(
     invariant is_valid_throughout(scope.types, owner, root) == are_valid(sites(parts), owner, scope)
     invariant @extends(old self) and @is_underway(sites(parts), owner.name, scope)
     invariant @has_rule(first, owner.name) or sites(parts) == [first]
-    invariant @is_inside_from(old @nodes.size, root, owner.name, scope)
     invariant every site in sites(parts) { contains(root, site.content) }
     decreases total_weight(sites(parts))
 

@@ -50,9 +50,7 @@ fn edges_for(rules: [Rule], parameter_count: Size) -> List<Edge> {
   claim are_edges_for(result, rules, parameter_count)
 
   var edges = List<Edge>()
-  for at, rule in rules {
-    invariant are_edges_for(edges, rules[..at], parameter_count)
-
+  for rule in rules {
     source = rule.target
     edges.push(Edge { source, target: rule.outer, grows: source < parameter_count })
     edges.push(Edge { source, target: rule.inner, grows: false })

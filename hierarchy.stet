@@ -39,8 +39,6 @@ fn extensions(definitions: [Definition], scope: Scope) -> List<Edge> {
 
   var edges = List<Edge>()
   for source, definition in definitions {
-    invariant are_extensions(definitions, edges, source)
-
     for index, supertype in definition.supertypes {
       invariant are_extensions(definitions, edges, source)
       invariant every done in definition.supertypes[..index] {

@@ -36,10 +36,7 @@ pub fn find_growing_loop(count: Size, edges: [Edge]) -> Edge? {
     any ranking: Ranking { ranking.suits(edges) }
   }
 
-  if edges.is_empty() {
-    prove level(count).suits(edges)
-    return none
-  }
+  if edges.is_empty() { return none }
 
   var search = Search {
     outgoing: edges_by_source(count, edges),
@@ -55,7 +52,6 @@ pub fn find_growing_loop(count: Size, edges: [Edge]) -> Edge? {
     if search.marks[vertex] is :unseen and search.run_from(vertex) is some(edge) { return edge }
   }
 
-  prove search.ranking.suits(edges)
   none
 }
 
@@ -63,11 +59,7 @@ fn edges_by_source(count: Size, edges: [Edge]) -> List<List<Edge>> {
   claim result.size == count and is_grouping(result, edges)
 
   var outgoing = List.filled(count, List<Edge>())
-  for at, edge in edges {
-    invariant outgoing.size == count and is_grouping(outgoing, edges[..at])
-
-    outgoing[edge.source].push(edge)
-  }
+  for edge in edges { outgoing[edge.source].push(edge) }
 
   outgoing
 }
@@ -179,10 +171,5 @@ fn close_from(start: Size, edit marks: List<Mark>, open: [Size]) {
   claim never panics
   claim marks == (old marks).map(mark => mark.closed_between(start, open.size))
 
-  for at in start..open.size {
-    invariant marks.size == old marks.size
-    invariant every vertex, mark in old marks { marks[vertex] == mark.closed_between(start, at) }
-
-    marks[open[at]] = :closed
-  }
+  for at in start..open.size { marks[open[at]] = :closed }
 }

@@ -251,7 +251,6 @@ pub proof fn fits_ignores_order(
     world = World { types, roles: first.roles(), subtypes }
     other = World { types: other_types, roles: second.roles(), subtypes }
     fitting.reordering_keeps_roles(world, other)
-    prove world.is_like(other)
     fitting.alike_types_fit_outright(world, other, actual, expected, other_actual, other_expected)
   }
 }

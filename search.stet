@@ -46,7 +46,6 @@ pub fn Search.next(edit self) -> Pair? {
 
   if not @questions.has(@root) { return @root }
   while not @is_refuted(@root) and @pending.last() is some(link) {
-    invariant @has_same_demands(old self)
     decreases (@standing_count(), @moves_left())
 
     need = @questions[link.asker].demand.needs[link.position]
@@ -118,9 +117,6 @@ fn Search.follow_last_link(edit self) {
   } else if demand.is_choice and link.position + 1 < demand.needs.size {
     @pending.push(Link { ..link, position: link.position + 1 })
     prove @is_underway(Link { ..link, position: link.position + 1 })
-    prove every other: Link {
-      if other != link and (old self).is_underway(other) { @is_underway(other) }
-    }
   } else {
     edit asker = @questions[link.asker]
     asker.refutation = @refutations.size

@@ -140,9 +140,7 @@ fn list_parts(whole: Type, edit listed: List<read Type>) {
     :top | :bottom | :base(_) | :parameter(_) => {}
     :instance(_, arguments) => for part in arguments { listed.push(part) }
     :record(fields) => for field in fields { listed.push(field.holds) }
-    :variant(alternatives) => for at, alternative in alternatives {
-      invariant listed == old listed + payloads(alternatives[..at])
-
+    :variant(alternatives) => for alternative in alternatives {
       for part in alternative.payload { listed.push(part) }
     }
     :function(arguments, returned) => {
@@ -185,18 +183,9 @@ fn Terms.intern(edit self, take term: Term) -> Size {
 
   claim @extends(old self) and @types.get(result) == (old term).as_type(old @types)
 
-  if @table.position(term) is some(number) {
-    proof term_has_one_type(term, @types[number], @types)
-    return number
-  }
+  if @table.position(term) is some(number) { return number }
 
-  spec longer = @types + [term.as_type(@types)]
-  prove every number, whole in @types { @table.key_at(number).stands_for(whole, longer) } by {
-    term_keeps_its_type(@table.key_at(number), whole, @types, longer)
-  }
-
-  proof term_keeps_its_type(term, term.as_type(@types), @types, longer)
-  @types = proof_only(longer)
+  @types = proof_only(@types + [term.as_type(@types)])
   @table.put(term)
   @table.size - 1
 }
@@ -242,7 +231,6 @@ fn case_terms(alternatives: [Case], numbers: [Size]) -> List<CaseTerm> {
     invariant start == payloads(alternatives[..at]).size and terms.size == at
     invariant every done, term in terms { term.is_case(alternatives, done, numbers) }
 
-    proof payload_is_in_place(alternatives, at)
     end = start + alternative.payload.size
     terms.push(CaseTerm { name: alternative.name, payload: numbers[start..end] })
     start = end

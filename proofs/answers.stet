@@ -7,11 +7,6 @@ proof fn role_is_a_finding(analysis: Analysis, number: Int, role: Role) {
   claim number < analysis.scope.parameters.size
   claim analysis.roles().has(role) == analysis.has(number, role.direction)
 
-  prove every index, finding in analysis.solution.findings {
-    (analysis.trail().role_of(index) == role)
-      == (finding.variable == number and finding.direction == role.direction)
-  }
-
   if analysis.solution.find(number, role.direction) is some(index) {
     prove analysis.trail().role_of(range_list(0, analysis.solution.findings.size)[index]) == role
   }

@@ -150,10 +150,7 @@ proof fn walks_join(edges: [Edge], first: [Edge], second: [Edge], a: Int, b: Int
 
   claim is_walk(edges, first + second, a, c)
 
-  if first.first() is some(edge) {
-    walks_join(edges, first[1..], second, edge.target, b, c)
-    prove (first + second)[1..] == first[1..] + second
-  }
+  if first.first() is some(edge) { walks_join(edges, first[1..], second, edge.target, b, c) }
 }
 
 proof fn leads_along(edges: [Edge], source: Int, edge: Edge, target: Int) {
@@ -169,9 +166,7 @@ proof fn leads_along(edges: [Edge], source: Int, edge: Edge, target: Int) {
       }
     }
   } by {
-    prove ([edge] + after.edges)[1..] == after.edges
     walks_join(edges, before.edges, [edge] + after.edges, source, edge.source, target)
-    walk_leads(edges, Walk { edges: before.edges + ([edge] + after.edges) }, source, target)
   }
 }
 
@@ -180,8 +175,6 @@ proof fn last_group_is_reached(search: Search, edge: Edge) {
   require search.starts.last() is some(start) and search.position(edge.source) >= start
 
   claim every vertex in search.open { leads(search.edges, vertex, edge.source) }
-
-  prove every at in 0..search.open.size { search.is_onward(at, search.position(edge.source)) }
 }
 
 proof fn open_vertices_lead_along(search: Search, edge: Edge) {
@@ -190,7 +183,6 @@ proof fn open_vertices_lead_along(search: Search, edge: Edge) {
 
   claim every vertex in search.open { leads(search.edges, vertex, edge.target) }
 
-  last_group_is_reached(search, edge)
   leads_to_itself(search.edges, edge.target)
   prove every vertex in search.open { leads(search.edges, vertex, edge.target) } by {
     leads_along(search.edges, vertex, edge, edge.target)
@@ -212,7 +204,6 @@ proof fn last_groups_are_joined(search: Search) {
   }
 
   if search.pending.last() is some(edge) {
-    last_group_is_reached(search, edge)
     prove every source in search.open {
       every at, target in search.open {
         if at >= search.starts[search.starts.size - 2] { leads(search.edges, source, target) }

@@ -76,18 +76,6 @@ spec fn Term.as_type(self, types: [Type]) -> Type {
   }
 }
 
-proof fn term_has_one_type(term: Term, whole: Type, types: [Type]) {
-  require term.stands_for(whole, types)
-
-  claim term.as_type(types) == whole
-}
-
-proof fn term_keeps_its_type(term: Term, whole: Type, types: [Type], longer: [Type]) {
-  require term.stands_for(whole, types), types.is_prefix_of(longer)
-
-  claim term.stands_for(whole, longer)
-}
-
 pub spec fn Terms.term(self, number: Int) -> Term {
   if 0 <= number < @table.size { @table.key_at(number) } else { :top }
 }
@@ -176,9 +164,6 @@ proof fn payload_is_in_place(alternatives: [Case], at: Int) {
 
   claim payloads(alternatives[..at + 1]).size == start + payload.size <= payloads(alternatives).size
   claim every i, part in payload { payloads(alternatives)[start + i] == part }
-
-  prove payloads(alternatives)
-    == payloads(alternatives[..at]) + payload + payloads(alternatives[at + 1..])
 }
 
 spec fn FieldTerm.is_field(self, fields: [Field], at: Int, numbers: [Size]) -> Bool {

@@ -326,7 +326,6 @@ proof fn variant_rule_is_exact(
 
   claim is_exact(world, depth, types, rule, a, b)
 
-  all_needs_are_met(world, depth, types, rule)
   if a is :variant(alternatives) and b is :variant(wanted) {
     prove every name: Text {
       ys.find_where(y => y.name == name) == wanted.find_where(other => other.name == name)
@@ -388,16 +387,6 @@ proof fn exact_demand_is_sound(world: World, types: [Type], pair: Pair, demand: 
   }
 
   claim is_sound(world, types, pair, demand)
-
-  if holds(world, types, pair) {
-    prove every depth: Depth {
-      if depth.steps >= 0 { is_met_to(world, depth.steps, types, demand) }
-    } by {
-      fitting.fits_to_any_depth(world, depth.steps + 1, types[pair.actual], types[pair.expected])
-    }
-
-    prove is_met_to(world, Depth { steps: 0 }.steps, types, demand)
-  }
 }
 
 // Each need is one of the owner's supertypes, and each of the first `count` that leads to the

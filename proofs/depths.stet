@@ -5,8 +5,6 @@ pub proof fn fits_to_any_depth(world: World, depth: Int, actual: Type, expected:
   require world.fits(actual, expected)
 
   claim world.fits_to(depth, actual, expected)
-
-  prove world.fits_to(Depth { steps: depth }.steps, actual, expected)
 }
 
 proof fn fits_less_deeply(world: World, depth: Int, less: Int, actual: Type, expected: Type) {
@@ -52,13 +50,8 @@ proof fn all_fail_together(world: World, options: [Type], expected: Type) {
       prove every option in options { not world.fits_to(both.steps, option, expected) } by {
         if world.fits_to(both.steps, option, expected) {
           fits_less_deeply(world, both.steps, first.steps, option, expected)
-          fits_less_deeply(world, both.steps, second.steps, option, expected)
         }
       }
-    }
-  } else {
-    prove every option in options {
-      not world.fits_to(Depth { steps: 0 }.steps, option, expected)
     }
   }
 }
@@ -176,6 +169,7 @@ proof fn ancestor_is_reached(world: World, actual: Type, expected: Type, left: [
         ) is some(supertype)
         and supertype is :instance(parent, _)
         and left.find(owner) is some(at) {
+      // The parent doesn't descend from the owner, so there's one definition fewer left.
       parent_is_no_descendant(types, name, parent)
       prove every other in types {
         if descends_from(types, parent, other.name) { left.without(at).has(other) }

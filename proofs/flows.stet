@@ -254,7 +254,6 @@ proof fn inherited_type_has_a_variable(
       and definition.supertypes.find_where(supertype => contains(supertype, content)) is some(index)
       and definition.supertypes[index] is :instance(name, _) {
     root = root_of(definition.supertypes[index], :supertype(name, index), scope)
-    prove system.has_rule(root, owner)
     variable = target_of(system, scope, root, owner)
     part_ranks_higher(system, scope, ranking, variable, owner, root.content, content)
   }
@@ -309,7 +308,6 @@ proof fn ranked_flows_have_no_loop(system: Constraints, scope: Scope, edges: [Ed
       }
     }
   } by {
-    prove is_ranked(system, scope, ranking)
     prove every flow in chain.flows { descends(scope, ranking, flow) } by {
       flow_descends(system, scope, ranking, flow)
     }

@@ -34,7 +34,6 @@ pub proof fn valid_type_is_like_itself(types: [Definition], owner: Definition, w
 
   claim is_alike(whole, whole)
 
-  facts_about_parts(types, owner, whole)
   prove every part in parts(whole) { is_alike(part, part) } by {
     valid_type_is_like_itself(types, owner, part)
   }
@@ -92,7 +91,6 @@ pub proof fn nothing_is_put_in(whole: Type) {
 
   claim substitute(whole, [], []) == whole
 
-  parts_are_lighter(whole)
   prove every part in parts(whole) { substitute(part, [], []) == part } by {
     nothing_is_put_in(part)
   }

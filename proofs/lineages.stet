@@ -62,19 +62,6 @@ spec fn rank_of(types: [Definition], ranking: Ranking, name: Str) -> Int {
   ranking.rank(types.find_where(owner => owner.name == name) else -1)
 }
 
-proof fn parent_ranks_lower(
-  types: [Definition],
-  edges: [Edge],
-  ranking: Ranking,
-  name: Str,
-  parent: Str,
-) {
-  require has_distinct_names(types), are_extensions(types, edges, types.size), ranking.suits(edges)
-  require extends_directly(types, name, parent)
-
-  claim rank_of(types, ranking, name) > rank_of(types, ranking, parent)
-}
-
 proof fn lineage_descends(types: [Definition], ranking: Ranking, line: Lineage, count: Int) {
   require 1 <= count < line.names.size
   require every i in 1..line.names.size {
@@ -99,12 +86,6 @@ proof fn ranked_types_have_no_loop(types: [Definition], edges: [Edge]) {
       }
     }
   } by {
-    prove every i in 1..line.names.size {
-      rank_of(types, ranking, line.names[i - 1]) > rank_of(types, ranking, line.names[i])
-    } by {
-      parent_ranks_lower(types, edges, ranking, line.names[i - 1], line.names[i])
-    }
-
     lineage_descends(types, ranking, line, line.names.size - 1)
   }
 }

@@ -13,7 +13,6 @@ proof fn same_validity(types: [Definition], shuffled: [Definition]) {
   claim if is_valid(types) { is_valid(shuffled) }
 
   if is_valid(types) {
-    prove are_alike(types, shuffled)
     same_loops(types, shuffled)
     prove every owner in shuffled {
       if owner.body is some(body) { is_valid_throughout(shuffled, owner, body) }
@@ -43,12 +42,6 @@ proof fn same_loops(types: [Definition], shuffled: [Definition]) {
   prove every slot: Slot {
     every chain: Chain {
       if is_chain(shuffled, chain, slot, slot) { is_chain(types, chain, slot, slot) }
-    }
-  }
-
-  prove every name: Text {
-    every line: Lineage {
-      if is_lineage(shuffled, line, name, name) { is_lineage(types, line, name, name) }
     }
   }
 }

@@ -67,6 +67,7 @@ proof fn refuted_pair_does_not_fit(world: World, types: [Type], search: Search, 
 
   claim not holds(world, types, pair)
 
+  // It was forced by earlier refutations, which are right by induction.
   refutation_is_forced(search, pair)
   prove every need: Pair {
     if search.is_refuted_before(need, pair) { not holds(world, types, need) }

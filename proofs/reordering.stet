@@ -32,7 +32,6 @@ proof fn likeness_is_mutual(first: Type, second: Type) {
 
   claim is_alike(second, first)
 
-  parts_are_lighter(first)
   prove every x in parts(first) {
     every y: Type {
       if is_alike(x, y) { is_alike(y, x) }
@@ -84,8 +83,6 @@ proof fn paths_correspond(
   if rest.last() is some(step) {
     before = rest[..rest.size - 1]
     paths_correspond(types, others, first, second, start, other_start, before)
-    prove (start + rest)[..start.size + before.size] == start + before
-    prove (other_start + rest)[..start.size + before.size] == other_start + before
     if follow(types, first, start + before) is some(x)
         and follow(others, second, other_start + before) is some(y) {
       steps_correspond(types, others, x, y, step)
@@ -118,12 +115,10 @@ proof fn use_has_a_twin(types: [Definition], others: [Definition], roles: [Role]
           is some(at) {
         twin = Use { ..use, path: [Step.supertype(name, at)] + path[1..] }
         paths_correspond(types, others, first, second, path[..1], [:supertype(name, at)], path[1..])
-        prove path == path[..1] + path[1..]
         prove is_real(others, twin) and rests_on(twin.path, roles)
       }
     } else {
       paths_correspond(types, others, first, second, [], [], path)
-      prove is_real(others, use)
     }
   }
 }
@@ -142,6 +137,7 @@ pub proof fn reordering_keeps_roles(world: World, other: World) {
     use_has_a_twin(world.types, other.types, other.roles, use)
   }
 
+  // The same goes the other way.
   prove every use: Use {
     if is_real(other.types, use) and rests_on(use.path, world.roles) { world.roles.has(use.role) }
   } by {

@@ -58,7 +58,6 @@ proof fn parts_fit(world: World, actual: Type, expected: Type) {
     else => true
   }
 
-  fits_to_any_depth(world, 1, actual, expected)
   prove every a: Type {
     every b: Type {
       world.fits(a, b) or any depth: Depth {
@@ -66,10 +65,6 @@ proof fn parts_fit(world: World, actual: Type, expected: Type) {
           and not world.fits_to(depth.steps, a, b)
           and world.fits_to(depth.steps + 1, actual, expected)
       }
-    }
-  } by {
-    prove every depth: Depth { world.fits_to(depth.steps + 1, actual, expected) } by {
-      fits_to_any_depth(world, depth.steps + 1, actual, expected)
     }
   }
 }
@@ -171,14 +166,8 @@ proof fn path_follows_arguments(
   claim world.follows_arguments(depth, owner, xs, ys, whole, direction)
 
   if whole is :parameter(name) {
-    if owner.parameters.find_where(p => p.name == name) is some(at) {
-      prove world.has(owner.name, owner.parameters[at], direction)
-      if direction == :produced {
-        fits_to_any_depth(world, depth, xs[at], ys[at])
-      } else {
-        fits_to_any_depth(world, depth, ys[at], xs[at])
-      }
-    }
+    // The path is a use, so the arguments for this parameter fit in its direction.
+    prove world.roles.has(Role { definition: owner.name, parameter: name, direction })
   } else if depth > 0 {
     prove every step: Step {
       if step_into(types, whole, step) is some(part) and rests_on([step], world.roles) {
@@ -186,8 +175,6 @@ proof fn path_follows_arguments(
       }
     } by {
       longer = Route { steps: route.steps + [step] }
-      prove longer.steps[..route.steps.size] == route.steps
-      prove direction_of(longer.steps) == turned(direction, step)
       if step_into(types, whole, step) is some(part) {
         path_follows_arguments(world, depth - 1, owner, xs, ys, longer, part)
       }
@@ -250,6 +237,8 @@ proof fn a_supertype_leads_on(world: World, a: Type, b: Type, c: Type) {
   if a is :instance(name, xs) and b is :instance(middle, ys) and c is :instance(last, _) {
     if name != middle {
       some_supertype_fits(world, name, xs, a, b)
+
+      // The last can't be the first's definition again, or that would extend itself.
       only_an_ancestor_is_fitted(world, a, b)
       only_an_ancestor_is_fitted(world, b, c)
       descent_goes_one_way(types, name, middle)

@@ -115,7 +115,6 @@ pub proof fn containment_is_transitive(whole: Type, middle: Type, inner: Type, s
   decreases weight(whole)
   claim if contains(whole, middle) and contains(middle, inner) { contains(whole, inner) }
 
-  contents_of_parts(whole, middle, 0, scope)
   contents_of_parts(whole, inner, 0, scope)
   if parts_of(whole, 0, scope).first_where(site => contains(site.content, middle)) is some(site) {
     part_is_lighter(whole, 0, site, scope)
@@ -129,7 +128,6 @@ proof fn parts_are_inside(root: Type, whole: Type, outer: Int, scope: Scope) {
   claim every site in parts_of(whole, outer, scope) { contains(root, site.content) }
 
   prove every site in parts_of(whole, outer, scope) { contains(root, site.content) } by {
-    contents_of_parts(whole, site.content, outer, scope)
     containment_is_transitive(root, whole, site.content, scope)
   }
 }
