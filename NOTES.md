@@ -1,11 +1,12 @@
 # Notes
 
 ## Open questions about the spec
-- **What about a diamond whose sides pass different arguments?** If each `Di<T>` extends both
-  `D(i-1)<Left<T>>` and `D(i-1)<Right<T>>`, then `D100<Cat>` has 2^100 different supertypes. A
-  comparison tries them one at a time and stops at the first that fits, but if none does, it may try
-  them all. No method is fast on every such input, since they can spell out any SAT problem. The
-  ticket gives no limit, so there's none. Diamonds whose sides agree cost no more than their size.
+- **Does a mark reach the types that are built on a marked one?** The ticket speaks only of two
+  instances of the marked definition. But take `Key<T> extends Id<T>` and `Ref<T> = { id: Id<T> }`,
+  whose T is unused. If a `Key<User>` fitted `Key<Order>`, which fits `Id<Order>`, it would have to
+  fit `Id<Order>` too (rule 8). If a `Ref<User>` could replace a `Ref<Order>`, its `Id<User>` would
+  be read as an `Id<Order>` (rule 1). So both are refused, as rule 6 says, though T is still
+  reported as unused.
 
 ## Rules that must always hold
 1. No use is missed: if a value of a parameter can come out of a type or go into it, through its
@@ -18,7 +19,8 @@
 5. Every rejected declaration comes with a real path to an offending use, and the reasons for it
    never go round in a circle.
 6. One instance can replace another exactly when each pair of arguments passes the user's subtype
-   test in the directions that its parameter is used in.
+   test in the directions that its parameter is compared in. Those are the variance that it would
+   have if every exact parameter were also used both ways. With no marks, they're its variance.
 7. Inference refuses a type that extends itself, and a loop of flows through supertypes in which one
    grows, and names a definition on the loop. It takes linear time and memory.
 8. If A fits B and B fits C, then A fits C, provided that the user's test has that property.
@@ -27,16 +29,24 @@
 10. A type that doesn't fit comes with a real path to a clash. Every pair along it fails to fit,
     none comes twice, and it enters only supertypes that lead to the expected definition.
 11. One comparison asks the user's test at most once for each ordered pair of bases.
+12. One instance never fits or replaces another of the same definition unless their arguments for
+    each exact parameter fit both ways.
+13. Marks change no reported variance, explanation or violation.
 
 ## Other rules
 - A declaration that's stricter than the uses changes no answer. A phantom `Id<T>` that has a body
   and is declared `both` still counts as unused, and an `Id<User>` can replace an `Id<Order>`. To
-  keep them apart, give `Id` no body.
+  keep them apart, mark T exact.
+- A comparison has no limit, and may take exponential time on diamonds whose sides pass different
+  arguments. If each `Di<T>` extends both `D(i-1)<Left<T>>` and `D(i-1)<Right<T>>`, then `D100<Cat>`
+  has 2^100 different supertypes, and a comparison that none satisfies may try them all.
 - A type may have no body. Its declarations are then trusted, a parameter without one counts as
   `both`, and the uses in its supertypes add to that.
 - Paths have no size limit.
 - An argument for an unused parameter isn't a use, wherever it stands. `Phantom<T>` leaves T unused
   even in a writable field, and `Phantom<Cell<T>>` does too. It's still a flow, and can still grow.
+- A mark reaches only as far as a use would. A body of `Phantom<Id<T>>` or `Id<Phantom<T>>` leaves
+  the arguments for T uncompared.
 - A rejected declaration gets one violation, however many uses go against it. If it forbids both
   directions and both occur, the use that's shown is a produced one.
 - If an argument fails the subtype test in both directions, its mismatch names the produced one.
