@@ -42,6 +42,7 @@ type Move =
 
 type Comparison {
   scope: read Scope,
+  // The directions that each parameter is compared in, which take the marks into account.
   solution: read Solution,
   terms: Terms,
   ancestry: Ancestry = Ancestry(),
@@ -139,13 +140,13 @@ fn Comparison.argument_rule(self, name: Str, actual: [Size], expected: [Size]) -
   for index in 0..actual.size {
     invariant are_argument_needs(needs, variances[..index], actual, expected)
 
-    used = @solution.variance(first + index)
+    compared = @solution.variance(first + index)
     pair = Pair { actual: actual[index], expected: expected[index] }
-    if used.has(:produced) {
+    if compared.has(:produced) {
       needs.push(Need { step: :through(first + index, :produced), pair })
     }
 
-    if used.has(:consumed) {
+    if compared.has(:consumed) {
       needs.push(Need { step: :through(first + index, :consumed), pair: flipped(pair) })
     }
   }

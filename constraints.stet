@@ -112,6 +112,13 @@ fn starting_variance(member: Member) -> Variance {
   if member.has_body { :unused } else { member.declared else :both }
 }
 
+// What the solver is given when each exact parameter counts as used both ways.
+pub fn Constraints.given_with_marks(self, scope: Scope) -> List<Variance> {
+  List.filled_by(@given.size, variable => {
+    if scope.parameters.get(variable)?.is_exact == true { :both } else { @given[variable] }
+  })
+}
+
 fn Constraints.add_supertypes(edit self, owner: Definition, scope: Scope) {
   proved require scope.is_faithful() and scope.types.has(owner) and @is_underway([], "", scope)
 

@@ -11,7 +11,12 @@ pub data Definition {
   body: Type?,
 }
 
-pub data Parameter { name: Text, declared: Variance? = none }
+pub data Parameter {
+  name: Text,
+  declared: Variance? = none,
+  // Its arguments have to fit both ways, however it's used. The mark itself isn't a use.
+  is_exact: Bool = false,
+}
 
 pub type Type =
   | base(Text)  // A type that needs no definition and takes no arguments, such as Int.

@@ -16,7 +16,13 @@ pub type Scope {
 
 // A parameter, together with the definition that it belongs to. A definition's parameters share its
 // name, since a copy for each could take far more memory than the definition does.
-pub data Member { definition: Frozen<Text>, name: Text, declared: Variance?, has_body: Bool }
+pub data Member {
+  definition: Frozen<Text>,
+  name: Text,
+  declared: Variance?,
+  is_exact: Bool,
+  has_body: Bool,
+}
 
 // A definition's parameters have consecutive numbers, starting from `first`.
 pub type Signature { position: Size, pub readonly first: Size, numbers: Map<Text, Size> }
@@ -79,6 +85,7 @@ fn Scope.add(edit self, definition: Definition, position: Size) {
       definition: owner,
       name,
       declared: parameter.declared,
+      is_exact: parameter.is_exact,
       has_body: definition.body is not none,
     })
   }
@@ -172,6 +179,7 @@ spec fn Signature.lists(self, definition: Definition, count: Int, members: [Memb
         and member.definition == definition.name
         and member.name == parameter.name
         and member.declared == parameter.declared
+        and member.is_exact == parameter.is_exact
         and member.has_body == (definition.body is not none)
     })
     and every name, number in @numbers {

@@ -12,8 +12,13 @@ test "parameters are numbered in the order that they're written" {
   scope = Scope([hidden("Map", ["K", "V"]), hidden("Unit", []), hidden("Set", ["K"])])
   expect scope.signature("Map").number("V") == 1 and scope.signature("Set").number("K") == 2
   expect scope.first_parameter("Set", 1) == 2
-  expect scope.parameters[2]
-    == Member { definition: Frozen.of("Set"), name: "K", declared: none, has_body: false }
+  expect scope.parameters[2] == Member {
+    definition: Frozen.of("Set"),
+    name: "K",
+    declared: none,
+    is_exact: false,
+    has_body: false,
+  }
 }
 
 test "a name that isn't there is refused, as is the wrong number of arguments" {

@@ -51,6 +51,8 @@ pub type Analysis {
   scope: Scope,
   links: List<Link>,
   solution: Solution,
+  // The same rules, solved with each exact parameter as `both`. It's none if no parameter is exact.
+  with_marks: Solution?,
   // What the solver was given. The claims below say that it stands for the definitions, and that
   // the solution is its least one.
   system: ProofOnly<Constraints>,
@@ -72,7 +74,7 @@ Violation is Shown {
 }
 
 // Why one instance can't replace another: the arguments at `index` failed the test that `role`
-// calls for.
+// calls for. If only a mark calls for it, the role has no use to explain.
 pub data Mismatch { index: Size, role: Role }
 
 // Gives each parameter the most permissive variance that its uses allow. The definitions may refer
@@ -95,7 +97,20 @@ pub fn infer(types: [Definition]) -> Analysis fails InvalidDefinition {
   system.add_bodies(types, names)
   proof constraints.rules_fit(system, names)
   solution = solver.solve(system.given, system.rules)
-  analysis = Analysis { scope: names, links: system.links, solution, system: proof_only(system) }
+  with_marks: Solution? = if names.parameters.any(member => member.is_exact) {
+    solver.solve(system.given_with_marks(names), system.rules)
+  } else {
+    none
+  }
+
+  analysis = Analysis {
+    scope: names,
+    links: system.links,
+    solution,
+    with_marks,
+    system: proof_only(system),
+  }
+
   proof roles_are_complete(analysis)
   proof roles_are_needed(analysis)
   analysis
@@ -195,7 +210,7 @@ pub fn Analysis.can_replace<T, E>(
 }
 
 // Like `can_replace`, but returns the first argument that's in the way, or none if there isn't one.
-// It calls `is_subtype` at most once for each direction that each parameter is used in.
+// It calls `is_subtype` at most once for each direction that each parameter is compared in.
 pub fn Analysis.find_mismatch<T, E>(
   self,
   definition: Str,
@@ -206,8 +221,8 @@ pub fn Analysis.find_mismatch<T, E>(
   first = @scope.first_parameter(definition, actual.size)
   _ = @scope.first_parameter(definition, expected.size)
   for index in 0..actual.size {
-    used = @solution.variance(first + index)
-    direction = failed_direction(used, actual[index], expected[index], is_subtype) else continue
+    compared = @compared().variance(first + index)
+    direction = failed_direction(compared, actual[index], expected[index], is_subtype) else continue
     parameter = @scope.parameters[first + index].name
     return Mismatch { index, role: Role { definition, parameter, direction } }
   }
@@ -218,13 +233,13 @@ pub fn Analysis.find_mismatch<T, E>(
 // What comes out of the actual instance has to be fit for a user of the expected one, and what that
 // user puts in has to be fit for the actual one.
 fn failed_direction<T, E>(
-  used: Variance,
+  compared: Variance,
   actual: T,
   expected: T,
   is_subtype: fn(T, T) -> Bool fails E,
 ) -> Direction? fails E {
-  if used.has(:produced) and not is_subtype(actual, expected) { return :produced }
-  if used.has(:consumed) and not is_subtype(expected, actual) { return :consumed }
+  if compared.has(:produced) and not is_subtype(actual, expected) { return :produced }
+  if compared.has(:consumed) and not is_subtype(expected, actual) { return :consumed }
   none
 }
 
@@ -248,8 +263,12 @@ pub fn Analysis.find_misfit<E>(
   is_subtype: fn(Str, Str) -> Bool fails E,
 ) -> Misfit? fails Problem | E {
   proof roles_are_inferred(self)
-  comparison.find_misfit(@scope, @solution, proof_only(@roles()), actual, expected, is_subtype)
+  comparison.find_misfit(@scope, @compared(), proof_only(@roles()), actual, expected, is_subtype)
 }
+
+// The directions that each parameter's arguments have to fit in. A parameter's own mark isn't
+// enough to go by: if `Ref<T>` holds or extends `Id<T>`, it mustn't turn one id into another.
+fn Analysis.compared(self) -> read Solution { @with_marks else @solution }
 
 fn Analysis.trail(self) -> evidence.Trail {
   evidence.Trail { parameters: @scope.parameters, links: @links, findings: @solution.findings }

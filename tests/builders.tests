@@ -22,6 +22,12 @@ pub fn generic(name: Str, body: Type?, declared: Variance? = none) -> Definition
   Definition { name, parameters: [Parameter { name: "T", declared }], body }
 }
 
+// The same definition, with its first parameter marked exact.
+pub fn exact(take definition: Definition) -> Definition {
+  definition.parameters[0].is_exact = true
+  definition
+}
+
 // A definition with the parameters A and B.
 pub fn binary(name: Str, body: Type?) -> Definition {
   Definition { name, parameters: [Parameter { name: "A" }, Parameter { name: "B" }], body }

@@ -1,0 +1,164 @@
+import variance { Analysis, Definition, Direction, Mismatch, Parameter, Role, Type, infer }
+import ./builders {
+  animal, cat, exact, extending, field, generic, int, named, of, plain, sink, t, unit,
+}
+
+fn user() -> Type { :base("User") }
+
+fn order() -> Type { :base("Order") }
+
+fn long() -> Type { :base("Long") }
+
+fn id(argument: Type) -> Type { of("Id", argument) }
+
+fn tagged(key: Type, value: Type) -> Type { :instance("Tagged", [key, value]) }
+
+fn is_subtype(a: Str, b: Str) -> Bool {
+  a == b or (a, b) is ("Cat", "Animal") | ("Int", "Long") | ("Long", "Int")
+}
+
+fn unmarked_id() -> Definition { generic("Id", :record([field("raw", int())])) }
+
+fn ids_and(others: [Definition] = []) -> Analysis {
+  world: List<Definition> = [
+    exact(unmarked_id()),
+    generic("Iterable", :record([field("next", :function([], t()))])),
+    Definition {
+      name: "Tagged",
+      parameters: [Parameter { name: "K", is_exact: true }, Parameter { name: "V" }],
+      supertypes: [of("Iterable", :parameter("V"))],
+      body: :record([]),
+    },
+  ]
+
+  infer(world + others)
+}
+
+// Returns "fits", or else why not.
+fn fitting(analysis: Analysis, actual: Type, expected: Type) -> Text {
+  found = analysis.find_misfit(actual, expected, is_subtype)
+  expect analysis.fits(actual, expected, is_subtype) == (found is none)
+  if found is some(misfit) { "{misfit}" } else { "fits" }
+}
+
+fn mismatch(analysis: Analysis, name: Str, actual: [Str], expected: [Str]) -> Mismatch? {
+  found = analysis.find_mismatch(name, actual, expected, is_subtype)
+  expect analysis.can_replace(name, actual, expected, is_subtype) == (found is none)
+  found
+}
+
+fn role_of_t(definition: Str, direction: Direction) -> Role {
+  Role { definition, parameter: "T", direction }
+}
+
+fn at_t(definition: Str, direction: Direction) -> Mismatch {
+  Mismatch { index: 0, role: role_of_t(definition, direction) }
+}
+
+test "a mark isn't a use" {
+  expect ids_and().variance("Id", "T") == :unused
+  expect ids_and().explain(role_of_t("Id", each(Direction.all))).is_empty()
+  expect ids_and().variances("Tagged") == [:unused, :produced]
+}
+
+test "exact arguments that fit both ways needn't be written alike" {
+  analysis = ids_and()
+  (actual, expected) = each(("User", "User"), ("Int", "Long"))
+  expect fitting(analysis, id(:base(actual)), id(:base(expected))) == "fits"
+  expect mismatch(analysis, "Id", [actual], [expected]) is none
+}
+
+test "a user's id is no order's id, though it is without the mark" {
+  expect fitting(ids_and(), id(user()), id(order())) == "Id's T (produced): User doesn't fit Order"
+  expect mismatch(ids_and(), "Id", ["User"], ["Order"]) == at_t("Id", :produced)
+
+  unmarked = infer([unmarked_id()])
+  expect fitting(unmarked, id(user()), id(order())) == "fits"
+  expect mismatch(unmarked, "Id", ["User"], ["Order"]) is none
+}
+
+test "one way isn't enough, and the direction that failed is named" {
+  analysis = ids_and()
+  expect fitting(analysis, id(cat()), id(animal())) == "Id's T (consumed): Animal doesn't fit Cat"
+  expect fitting(analysis, id(animal()), id(cat())) == "Id's T (produced): Animal doesn't fit Cat"
+  expect mismatch(analysis, "Id", ["Cat"], ["Animal"]) == at_t("Id", :consumed)
+  expect mismatch(analysis, "Id", ["Animal"], ["Cat"]) == at_t("Id", :produced)
+  expect fitting(analysis, id(:bottom), id(cat()))
+    == "Id's T (consumed): a base type doesn't fit bottom"
+  expect fitting(analysis, id(cat()), id(:top)) == "Id's T (consumed): top doesn't fit a base type"
+}
+
+test "the parameters beside an exact one keep their variances" {
+  analysis = ids_and()
+  cats = tagged(user(), cat())
+  expect fitting(analysis, cats, each(tagged(user(), animal()), of("Iterable", animal()))) == "fits"
+  expect mismatch(analysis, "Tagged", ["User", "Cat"], ["User", "Animal"]) is none
+  expect mismatch(analysis, "Tagged", ["User", "Cat"], ["Order", "Animal"])?.index == 0
+  expect mismatch(analysis, "Tagged", ["User", "Animal"], ["User", "Cat"])?.index == 1
+}
+
+fn crate(declared: variance.Variance) -> Definition {
+  Definition { ..generic("Crate", :record([]), declared), supertypes: [of("Iterable", t())] }
+}
+
+test "a mark may stand beside a declaration, which is checked against the uses alone" {
+  analysis = ids_and([exact(crate(:produced))])
+  cats = of("Crate", cat())
+  expect analysis.variance("Crate", "T") == :produced and analysis.violations().is_empty()
+  expect fitting(analysis, cats, of("Iterable", animal())) == "fits"
+  expect fitting(analysis, cats, of("Crate", animal()))
+    == "Crate's T (consumed): Animal doesn't fit Cat"
+
+  violations = ids_and([exact(crate(:consumed))]).violations()
+  expect violations.size == 1 and violations == ids_and([crate(:consumed)]).violations()
+}
+
+test "a type with no body may have a mark" {
+  analysis = ids_and([exact(generic("Handle", none, :produced))])
+  expect analysis.variance("Handle", "T") == :produced
+  expect mismatch(analysis, "Handle", ["Cat"], ["Animal"]) == at_t("Handle", :consumed)
+}
+
+test "a mark counts at any depth" {
+  analysis = ids_and()
+  expect fitting(analysis, sink(id(user())), sink(id(order())))
+    == "argument 1 > Id's T (produced): Order doesn't fit User"
+  expect fitting(analysis, of("Iterable", id(cat())), of("Iterable", id(animal())))
+    == "Iterable's T (produced) > Id's T (consumed): Animal doesn't fit Cat"
+
+  actual = id(:record([field("a", int()), field("b", cat())]))
+  expect fitting(analysis, actual, id(:record([field("b", cat()), field("a", long())]))) == "fits"
+  expect fitting(analysis, actual, id(:record([field("a", int())])))
+    == "Id's T (consumed): field b is missing"
+}
+
+test "a mark counts in a supertype" {
+  analysis = ids_and([plain("AdminId", [id(user())])])
+  expect fitting(analysis, named("AdminId"), id(user())) == "fits"
+  expect fitting(analysis, named("AdminId"), id(order()))
+    == "supertype 1 (Id) > Id's T (produced): User doesn't fit Order"
+}
+
+test "a type that extends or holds an id can't turn it into another, and still doesn't use T" {
+  wrapper = each(
+    extending("Ref", [id(t())]),
+    Definition { ..generic("Ref", none, :unused), supertypes: [id(t())] },
+    generic("Ref", :record([field("id", id(t()))]), :unused),
+    generic("Ref", sink(of("Iterable", id(of("Iterable", t()))))),
+    generic("Ref", of("Key", t())),
+  )
+  analysis = ids_and([wrapper, extending("Key", [id(t())])])
+  expect fitting(analysis, of("Ref", user()), of("Ref", order()))
+    == "Ref's T (produced): User doesn't fit Order"
+  expect fitting(analysis, of("Ref", int()), of("Ref", long())) == "fits"
+  expect mismatch(analysis, "Ref", ["Cat"], ["Animal"]) == at_t("Ref", :consumed)
+  expect analysis.variance("Ref", "T") == :unused and analysis.violations().is_empty()
+  expect analysis.explain(role_of_t("Ref", :consumed)).is_empty()
+}
+
+test "a mark reaches no further than a use would" {
+  body = each(of("Phantom", id(t())), id(of("Phantom", t())), id(user()), id(of("Ref", t())))
+  analysis = ids_and([generic("Ref", body), generic("Phantom", unit())])
+  expect fitting(analysis, of("Ref", user()), of("Ref", order())) == "fits"
+  expect mismatch(analysis, "Ref", ["User"], ["Order"]) is none
+}
