@@ -6,7 +6,7 @@ import ./hierarchies {
   definition_in, is_kind_of, random_hierarchy, related_types, reordered, reordered_world,
   supertypes_of,
 }
-import ./model { model_variances }
+import ./model { model_comparisons }
 
 type Question = (Type, Type)
 
@@ -21,7 +21,7 @@ type Model {
 fn Model.new(world: [Definition]) -> Model {
   Model {
     world,
-    variances: Map.of(world, owner => (owner.name, model_variances(world, owner.name))),
+    variances: Map.of(world, owner => (owner.name, model_comparisons(world, owner.name))),
   }
 }
 

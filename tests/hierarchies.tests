@@ -3,6 +3,7 @@ import random { Rng }
 import variance { Case, Definition, Field, Parameter, Type, infer }
 import ./builders { cell, field, generic, of, sink, t }
 import ./unfolding { all_inside, parts_of, substitute }
+import ./worlds { sometimes_add_marks }
 
 const bases: List<Text> = ["Kitten", "Cat", "Animal", "Beast"]
 
@@ -45,6 +46,7 @@ pub fn random_hierarchy(edit rng: Rng) -> List<Definition> {
       }
     }
 
+    sometimes_add_marks(edit rng, edit world)
     _ = infer(world) catch variance.InvalidDefinition { problem: :growing_parameter(_), .. } {
       continue
     }

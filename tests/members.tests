@@ -2,7 +2,9 @@
 // and all that it inherits, in search of one that's missing or would be misused.
 import random
 import variance { Definition, Field, Type, infer }
-import ./builders { animal, cat, collections_and, field, of, sink }
+import ./builders {
+  animal, cat, collections_and, exact, field, generic, of, pair, sink, t, unit, writable,
+}
 import ./hierarchies { definition_in, is_kind_of, random_hierarchy, related_types, supertypes_of }
 import ./unfolding { substitute }
 
@@ -11,8 +13,14 @@ fn members(world: [Definition], whole: Type) -> List<(Text, Type)> {
   :instance(name, arguments) = whole else return []
   owner = definition_in(world, name)
   var found = supertypes_of(world, whole).flat_map(supertype => members(world, supertype))
-  found.push((name, substitute(owner.body else declared_body(owner), owner, arguments)))
+  own = pair(owner.body else declared_body(owner), exact_arguments(owner))
+  found.push((name, substitute(own, owner, arguments)))
   found
+}
+
+// A writable field for each exact parameter, so that any two arguments have to fit both ways.
+fn exact_arguments(owner: Definition) -> Type {
+  :record(owner.parameters.filter(p => p.is_exact).map(p => writable(p.name, :parameter(p.name))))
 }
 
 // A body that uses each parameter in every way that its declaration allows.
@@ -68,6 +76,12 @@ test "the search finds an inherited member that's misused, or missing" {
   expect goes_wrong(world, of("MutableList", cat()), of("MutableList", animal()), 1)
   expect goes_wrong(world, of("List", cat()), of("MutableList", cat()), 1)
   expect not goes_wrong(world, of("MutableList", cat()), of("List", animal()), 1)
+}
+
+test "the search finds an id that's passed off as another inside a body" {
+  world = [exact(generic("Id", unit())), generic("Ref", of("Id", t()))]
+  expect goes_wrong(world, of("Ref", cat()), of("Ref", animal()), 2)
+  expect not goes_wrong(world, of("Ref", :base("Beast")), of("Ref", animal()), 2)
 }
 
 test "where a type fits, none of the members that are expected can go wrong" (seed: u64) {

@@ -7,7 +7,25 @@ import ./worlds { random_world, worlds_per_seed }
 type Fact = (Text, Int, Int)
 
 pub fn model_variances(world: [Definition], name: Str) -> List<Variance> {
-  facts = settle(world)
+  variances_from(Set(), world, name)
+}
+
+// The directions that a definition's arguments have to fit in.
+pub fn model_comparisons(world: [Definition], name: Str) -> List<Variance> {
+  var marks = Set<Fact>()
+  for definition in world {
+    for index, parameter in definition.parameters {
+      if parameter.is_exact {
+        marks.extend([(definition.name, index, 1), (definition.name, index, -1)])
+      }
+    }
+  }
+
+  variances_from(marks, world, name)
+}
+
+fn variances_from(given: Set<Fact>, world: [Definition], name: Str) -> List<Variance> {
+  facts = settle(world, given)
   definition = world.first_where(other => other.name == name) else panic("no such definition")
   List.filled_by(definition.parameters.size, index => {
     match (facts.has((definition.name, index, 1)), facts.has((definition.name, index, -1))) {
@@ -20,8 +38,7 @@ pub fn model_variances(world: [Definition], name: Str) -> List<Variance> {
 }
 
 // Walks every definition, again and again, until a whole round finds nothing new.
-fn settle(world: [Definition]) -> Set<Fact> {
-  var facts = Set<Fact>()
+fn settle(world: [Definition], take facts: Set<Fact>) -> Set<Fact> {
   loop {
     known = facts.size
     for definition in world {

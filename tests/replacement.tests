@@ -1,7 +1,7 @@
 import random
 import variance { Analysis, ArgumentCount, Direction, Mismatch, Role, Type, infer }
 import ./builders { binary, cell, generic, of, sink, t, unit }
-import ./model { model_variances }
+import ./model { model_comparisons, model_variances }
 import ./worlds { random_world, worlds_per_seed }
 
 type Pet = animal | cat | dog
@@ -59,7 +59,7 @@ test "a mismatch on a parameter that goes both ways names the test that failed" 
   expect cell_mismatch(:cat, :dog) == :produced
 }
 
-test "a mismatch is the first test that fails, and has an explanation" (seed: u64) {
+test "a mismatch is the first test that fails, and is explained if a use calls for it" (seed: u64) {
   var rng = random.new(seed)
   for _ in 0..worlds_per_seed {
     world = random_world(edit rng)
@@ -69,14 +69,14 @@ test "a mismatch is the first test that fails, and has an explanation" (seed: u6
       actual = definition.parameters.map(_ => Pet.all[rng.below(3)])
       expected = actual.map(pet => if rng.below(2) == 0 { pet } else { Pet.all[rng.below(3)] })
       var failed = List<Mismatch>()
-      for index, used in model_variances(world, definition.name) {
+      for index, compared in model_comparisons(world, definition.name) {
         parameter = definition.parameters[index].name
         role = Role { definition: definition.name, parameter, direction: :produced }
-        if used is :produced | :both and not is_a(actual[index], expected[index]) {
+        if compared is :produced | :both and not is_a(actual[index], expected[index]) {
           failed.push(Mismatch { index, role })
         }
 
-        if used is :consumed | :both and not is_a(expected[index], actual[index]) {
+        if compared is :consumed | :both and not is_a(expected[index], actual[index]) {
           failed.push(Mismatch { index, role: Role { ..role, direction: :consumed } })
         }
       }
@@ -84,7 +84,9 @@ test "a mismatch is the first test that fails, and has an explanation" (seed: u6
       found = analysis.find_mismatch(definition.name, actual, expected, is_a)
       expect found == failed.first()
       if found is some(mismatch) {
-        expect analysis.explain(mismatch.role)[0].role == mismatch.role
+        role = mismatch.role
+        is_used = model_variances(world, definition.name)[mismatch.index].has(role.direction)
+        expect analysis.explain(role).first()?.role == if is_used { role } else { none }
       }
     }
   }

@@ -46,7 +46,8 @@ fn inner_flows(world: [Definition], a: Type, b: Type) -> List<Flow> {
   flows
 }
 
-// An instance has the members of its body, and those that it inherits.
+// An instance has the members of its body, and those that it inherits. An exact argument has to
+// stand in for the other each way, wherever the unfolding meets it.
 fn member_flows(definition: Definition, actual: [Type], expected: [Type]) -> List<Flow> {
   var members = copy definition.supertypes
   if definition.body is some(body) { members.push(body) }
@@ -59,6 +60,12 @@ fn member_flows(definition: Definition, actual: [Type], expected: [Type]) -> Lis
       declared = parameter.declared else :both
       if declared is :produced | :both { flows.push((actual[index], expected[index])) }
       if declared is :consumed | :both { flows.push((expected[index], actual[index])) }
+    }
+  }
+
+  for index, parameter in definition.parameters {
+    if parameter.is_exact {
+      flows.extend([(actual[index], expected[index]), (expected[index], actual[index])])
     }
   }
 

@@ -8,7 +8,16 @@ pub const worlds_per_seed = 30
 pub fn random_world(edit rng: Rng) -> List<Definition> {
   var world = if rng.below(3) == 0 { wide_world(edit rng) } else { narrow_world(edit rng) }
   if rng.below(2) == 0 { add_supertypes(edit rng, edit world) }
+  sometimes_add_marks(edit rng, edit world)
   world
+}
+
+// Half of the worlds get no mark at all, since those are solved only once.
+pub fn sometimes_add_marks(edit rng: Rng, edit world: List<Definition>) {
+  if rng.below(2) == 0 { return }
+  for edit definition in world {
+    for edit parameter in definition.parameters { parameter.is_exact = rng.below(3) == 0 }
+  }
 }
 
 // A definition's supertypes mention only the definitions before it, so they make no loop.
