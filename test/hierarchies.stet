@@ -34,6 +34,11 @@ fn basics() -> List<Definition> {
   ]
 }
 
+fn exact(take definition: Definition) -> Definition {
+  definition.parameters[0].is_exact = true
+  definition
+}
+
 // P0<T> is { get: T }, and each later P extends what's made from the name of the one below.
 fn tower(height: Size, supertypes: fn(Str) -> List<Type>) -> List<Definition> {
   List.filled_by(height + 1, n => {
@@ -74,6 +79,25 @@ fn compare_nests() {
   // T has a flow for each Cell around it.
   deep = basics() + [extending("Deep", [of("Box", nest(:cells, t()))])]
   compare("deep supertype", deep, of("Deep", cat()), of("Box", nest(:cells, cat())), steps: none)
+}
+
+fn nest_of_ids(core: Str) -> Type {
+  var whole = Type.base(core)
+  for _ in 0..size { whole = of("Id", whole) }
+  whole
+}
+
+// Each level is compared both ways, which would double the work if no answer were kept.
+fn compare_exact_types() {
+  ids = [exact(generic("Id", holding("raw", :base("Int"))))]
+  compare("ids, fitting", ids, nest_of_ids("Int"), nest_of_ids("Long"), steps: none)
+  compare("ids, clashing", ids, nest_of_ids("Int"), nest_of_ids("Cat"), steps: size)
+
+  // The one mark has to travel against the order of the definitions.
+  var chain = tower(size, below => [of(below, t())])
+  chain[0] = exact(chain[0])
+  chain.reverse()
+  compare("chain from a mark", chain, of("P{size}", cat()), of("P{size}", animal()), steps: 1)
 }
 
 fn compare_wide_types() {
@@ -146,11 +170,14 @@ fn compare_and_refuse_chains() {
   refuse("growing loop", chain, "T grows each time that it's passed round a loop of supertypes")
 }
 
+fn is_subtype(a: Str, b: Str) -> Bool {
+  (a, b) is ("Cat", "Animal") | ("Int", "Long") | ("Long", "Int")
+}
+
 // `steps` is the length of the path to the clash, or none if the actual type has to fit.
 fn compare(shape: Str, world: [Definition], actual: Type, expected: Type, steps: Size?) {
   measure(shape, () => {
-    found =
-      variance.infer(world).find_misfit(actual, expected, (a, b) => a == "Cat" and b == "Animal")
+    found = variance.infer(world).find_misfit(actual, expected, is_subtype)
     found?.path.size == steps
   })
 }
@@ -184,6 +211,7 @@ data Stopped { shape: Text, report: tasks.StopReport }
 
 fn main() {
   compare_nests()
+  compare_exact_types()
   compare_wide_types()
   infer_under_a_long_name()
   compare_diamonds()
