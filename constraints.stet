@@ -114,6 +114,8 @@ fn starting_variance(member: Member) -> Variance {
 
 // What the solver is given when each exact parameter counts as used both ways.
 pub fn Constraints.given_with_marks(self, scope: Scope) -> List<Variance> {
+  claim result == @marked(scope)
+
   List.filled_by(@given.size, variable => {
     if scope.parameters.get(variable)?.is_exact == true { :both } else { @given[variable] }
   })

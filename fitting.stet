@@ -5,14 +5,15 @@ import ./definitions { Case, Definition, Field, Parameter, Type }
 import ./directions { Direction }
 import ./evidence { Role, Step, Use }
 import ./meaning {
-  Lineage, definition_named, extends_directly, has_distinct_cases, has_distinct_fields, is_complete,
-  is_lineage, is_real, is_valid, is_valid_at_top, is_valid_throughout, direction_of, flips, follow,
-  rests_on, step_into,
+  Lineage, definition_named, extends_directly, has_distinct_cases, has_distinct_fields,
+  has_distinct_names, honors_marks, is_complete, is_lineage, is_real, is_valid, is_valid_at_top,
+  is_valid_throughout, direction_of, flips, follow, rests_on, step_into,
 }
 
 part proofs/depths, proofs/likeness, proofs/reordering, proofs/transitivity
 
-// The definitions, their parameters' roles, and the pairs of bases that pass the user's test.
+// The definitions, the roles that their parameters are compared in, and the pairs of bases that
+// pass the user's test.
 pub spec data World { types: List<Definition>, roles: List<Role>, subtypes: Set<(Text, Text)> }
 
 pub spec data Depth { steps: Int }

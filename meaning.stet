@@ -21,6 +21,25 @@ pub spec fn is_needed(types: [Definition], roles: [Role]) -> Bool {
   }
 }
 
+// Whether each exact parameter has both of its roles.
+pub spec fn honors_marks(types: [Definition], roles: [Role]) -> Bool {
+  every owner in types {
+    every parameter in owner.parameters {
+      if parameter.is_exact { variance_in(roles, owner.name, parameter.name) == :both }
+    }
+  }
+}
+
+// Whether these are the roles that arguments have to fit in: the fewest that honor the marks and
+// miss no use. A path through an exact parameter then counts, so a mark is passed on as a use is.
+pub spec fn are_compared_roles(types: [Definition], roles: [Role]) -> Bool {
+  is_complete(types, roles) and honors_marks(types, roles) and every other: List<Role> {
+    if is_complete(types, other) and honors_marks(types, other) {
+      every role in roles { other.has(role) }
+    }
+  }
+}
+
 // The variance that some roles give a parameter.
 pub spec fn variance_in(roles: [Role], definition: Str, parameter: Str) -> Variance {
   is_produced = roles.has(Role { definition, parameter, direction: :produced })

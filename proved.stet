@@ -6,7 +6,7 @@ import ./evidence { Role }
 import ./fitting { World, is_alike, is_comparable, is_reordering, is_transitive }
 import ./meaning {
   Chain, Lineage, Slot, definition_named, extends_itself, grows_forever, is_chain, is_complete,
-  is_lineage, is_valid, is_valid_throughout,
+  is_lineage, is_valid, is_valid_throughout, variance_in,
 }
 import ./solver { Rule, Solution, covers, solve }
 import ./variance { Analysis, Mismatch, infer }
@@ -120,11 +120,11 @@ pub fn compare(
   subtypes: Set<(Int, Int)>,
 ) -> Bool {
   claim never panics
-  claim if analysis.variances(name) returns variances {
+  claim if compared_variances(analysis, name) is some(variances) {
     if actual.size == variances.size and expected.size == variances.size {
       succeeds
-        and result == every index, used in variances {
-          is_replaceable(used, actual[index], expected[index], subtypes)
+        and result == every index, compared in variances {
+          is_replaceable(compared, actual[index], expected[index], subtypes)
         }
     } else {
       fails
@@ -160,7 +160,7 @@ pub fn first_mismatch(
   // If both were and both did, it names the produced one.
   claim if succeeds
       and result is some(Mismatch { index, role })
-      and analysis.variances(name) returns variances {
+      and compared_variances(analysis, name) is some(variances) {
     index < variances.size
       and (every i in 0..index {
         is_replaceable(variances[i], actual[i], expected[i], subtypes)
@@ -180,13 +180,19 @@ pub fn first_mismatch(
   analysis.find_mismatch(name, actual, expected, (a, b) => subtypes.has((a, b)))
 }
 
+// The directions that each of a definition's parameters is compared in.
+spec fn compared_variances(analysis: Analysis, name: Str) -> [Variance]? {
+  owner = try definition_named(analysis.types(), name)
+  owner.parameters.map(parameter => variance_in(analysis.compared_roles(), name, parameter.name))
+}
+
 spec fn is_replaceable(
-  used: Variance,
+  compared: Variance,
   actual: Int,
   expected: Int,
   subtypes: Set<(Int, Int)>,
 ) -> Bool {
-  match used {
+  match compared {
     :unused => true
     :produced => subtypes.has((actual, expected))
     :consumed => subtypes.has((expected, actual))
@@ -200,7 +206,7 @@ pub fn fits(analysis: Analysis, actual: Type, expected: Type, subtypes: Set<(Tex
 
   claim succeeds == (is_comparable(types, actual) and is_comparable(types, expected))
   claim if succeeds {
-    result == World { types, roles: analysis.roles(), subtypes }.fits(actual, expected)
+    result == World { types, roles: analysis.compared_roles(), subtypes }.fits(actual, expected)
   }
 
   analysis.fits(actual, expected, (a, b) => subtypes.has((a, b)))
@@ -223,7 +229,7 @@ pub proof fn fits_is_transitive(
   }
 
   variance.roles_miss_no_route(analysis)
-  world = World { types: analysis.types(), roles: analysis.roles(), subtypes }
+  world = World { types: analysis.types(), roles: analysis.compared_roles(), subtypes }
   fitting.fitting_is_transitive(world, a, b, c)
 }
 
@@ -248,9 +254,10 @@ pub proof fn fits_ignores_order(
   }
 
   if infer(types) returns first and infer(other_types) returns second {
-    world = World { types, roles: first.roles(), subtypes }
-    other = World { types: other_types, roles: second.roles(), subtypes }
+    world = World { types, roles: first.compared_roles(), subtypes }
+    other = World { types: other_types, roles: second.compared_roles(), subtypes }
     fitting.reordering_keeps_roles(world, other)
+    fitting.reordering_keeps_marks(world, other)
     fitting.alike_types_fit_outright(world, other, actual, expected, other_actual, other_expected)
   }
 }

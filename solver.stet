@@ -164,6 +164,17 @@ pub spec fn covers(wide: Variance, narrow: Variance) -> Bool {
 // The number of variables.
 pub spec fn Solution.size(self) -> Int { @entries.size }
 
+pub spec fn Solution.has(self, variable: Int, direction: Direction) -> Bool {
+  0 <= variable < @size() and @find(variable, direction) is not none
+}
+
+// It has all that's given and all that follows by the rules, and nothing else.
+pub spec fn Solution.solves(self, given: [Variance], rules: [Rule]) -> Bool {
+  @is_justified(given, rules)
+    and @includes(given)
+    and every rule in rules { @obeys(rule, @findings.size) }
+}
+
 // Every variable has the directions that it was given.
 pub spec fn Solution.includes(self, given: [Variance]) -> Bool {
   @entries.size == given.size

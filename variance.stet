@@ -15,13 +15,13 @@ import ./fitting { Route, misses_no_route }
 import ./growth
 import ./hierarchy
 import ./meaning {
-  Declaration, declarations, definition_named, direction_of, flips, follow, is_complete, is_concise,
-  is_explanation, is_needed, is_real, is_valid, is_valid_throughout, parameter_named, rests_on,
-  step_into, supertype_of, variance_in,
+  Declaration, are_compared_roles, declarations, definition_named, direction_of, flips, follow,
+  honors_marks, is_complete, is_concise, is_explanation, is_needed, is_real, is_valid,
+  is_valid_throughout, parameter_named, rests_on, step_into, supertype_of, variance_in,
 }
 import ./misfits
 import ./scope { Scope }
-import ./solver { Solution }
+import ./solver { Finding, Solution }
 
 part proofs/answers, proofs/paths
 
@@ -54,14 +54,14 @@ pub type Analysis {
   // The same rules, solved with each exact parameter as `both`. It's none if no parameter is exact.
   with_marks: Solution?,
   // What the solver was given. The claims below say that it stands for the definitions, and that
-  // the solution is its least one.
+  // the solutions are its least ones.
   system: ProofOnly<Constraints>,
 }
   claim @scope.parameters.size <= @solution.size()
   claim @scope.is_faithful() and is_valid(@scope.types)
   claim @system.encodes(@scope) and @links == @system.links
-  claim @solution.is_justified(@system.given, @system.rules) and @solution.includes(@system.given)
-  claim every rule in @system.rules { @solution.obeys(rule, @solution.findings.size) }
+  claim @solution.solves(@system.given, @system.rules)
+  claim (@with_marks else @solution).solves(@system.marked(@scope), @system.rules)
 
 // A declaration that's more permissive than its parameter's uses allow, and one use that it
 // forbids.
@@ -90,6 +90,9 @@ pub fn infer(types: [Definition]) -> Analysis fails InvalidDefinition {
     is_complete(types, result.roles()) and is_needed(types, result.roles())
   }
 
+  // The same goes for the directions that arguments are compared in, where the marks count too.
+  claim if succeeds { are_compared_roles(types, result.compared_roles()) }
+
   names = Scope(types)
   var system = Constraints(types, names)
   hierarchy.check_lineages(types, names)
@@ -111,8 +114,9 @@ pub fn infer(types: [Definition]) -> Analysis fails InvalidDefinition {
     system: proof_only(system),
   }
 
-  proof roles_are_complete(analysis)
+  proof roles_are_complete(analysis, analysis.solution)
   proof roles_are_needed(analysis)
+  proof compared_roles_are_right(analysis)
   analysis
 }
 
@@ -124,7 +128,7 @@ pub fn Analysis.variances(self, definition: Str) -> List<Variance> fails Problem
     result == owner.parameters.map(parameter => variance_in(@roles(), definition, parameter.name))
   }
 
-  proof variances_are_roles(self, definition)
+  proof variances_are_roles(self, @solution, definition)
   signature = @scope.signature(definition)
   List.filled_by(signature.size(), index => @solution.variance(signature.first + index))
 }
@@ -134,7 +138,7 @@ pub fn Analysis.variance(self, definition: Str, parameter: Str) -> Variance fail
   claim succeeds == (parameter_named(@types(), definition, parameter) is not none)
   claim if succeeds { result == variance_in(@roles(), definition, parameter) }
 
-  proof variance_is_roles(self, definition, parameter)
+  proof variance_is_roles(self, @solution, definition, parameter)
   @solution.variance(@scope.signature(definition).number(parameter))
 }
 
@@ -154,12 +158,12 @@ pub fn Analysis.violations(self) -> List<Violation> {
         .filter(declaration => declaration.is_broken_by(@roles()))
     invariant every violation in found { violation.offends() and @supports(violation) }
 
-    proof variance_is_roles(self, member.definition, member.name)
+    proof variance_is_roles(self, @solution, member.definition, member.name)
     declared = member.declared else continue
     inferred = @solution.variance(parameter)
     direction = inferred.beyond(declared) else continue
     finding = @solution.find(parameter, direction) else panic("a variance comes from findings")
-    proof use_is_real(self, finding)
+    proof use_is_real(self, @solution, finding)
     proof use_rests_on_roles(self, finding)
     found.push(Violation { declared, inferred, use: @trail().use_at(finding) })
   }
@@ -183,12 +187,12 @@ pub fn Analysis.explain(self, role: Role) -> List<Use> fails Problem {
   }
 
   parameter = @scope.signature(role.definition).number(role.parameter)
-  proof role_is_a_finding(self, parameter, role)
+  proof role_is_a_finding(self, @solution, parameter, role)
   first = @solution.find(parameter, role.direction) else return []
   prove every index in 0..=first {
     if @trail().use_of(index) is some(use) { is_real(@types(), use) }
   } by {
-    use_is_real(self, index)
+    use_is_real(self, @solution, index)
   }
 
   proof trail_is_well_linked(self)
@@ -218,6 +222,7 @@ pub fn Analysis.find_mismatch<T, E>(
   expected: [T],
   is_subtype: fn(T, T) -> Bool fails E,
 ) -> Mismatch? fails Problem | E {
+  proof variances_are_roles(self, @compared(), definition)
   first = @scope.first_parameter(definition, actual.size)
   _ = @scope.first_parameter(definition, expected.size)
   for index in 0..actual.size {
@@ -263,7 +268,14 @@ pub fn Analysis.find_misfit<E>(
   is_subtype: fn(Str, Str) -> Bool fails E,
 ) -> Misfit? fails Problem | E {
   proof roles_are_inferred(self)
-  comparison.find_misfit(@scope, @compared(), proof_only(@roles()), actual, expected, is_subtype)
+  comparison.find_misfit(
+    @scope,
+    @compared(),
+    proof_only(@compared_roles()),
+    actual,
+    expected,
+    is_subtype,
+  )
 }
 
 // The directions that each parameter's arguments have to fit in. A parameter's own mark isn't
@@ -278,8 +290,17 @@ fn Analysis.trail(self) -> evidence.Trail {
 pub spec fn Analysis.types(self) -> [Definition] { @scope.types }
 
 // Every direction that was inferred for a parameter.
-pub spec fn Analysis.roles(self) -> [Role] {
-  range_list(0, @solution.findings.size).filter_map(index => @trail().role_of(index))
+pub spec fn Analysis.roles(self) -> [Role] { @roles_in(@solution) }
+
+// Every direction that a parameter's arguments are compared in.
+pub spec fn Analysis.compared_roles(self) -> [Role] { @roles_in(@compared()) }
+
+spec fn Analysis.roles_in(self, solution: Solution) -> [Role] {
+  range_list(0, solution.findings.size).filter_map(index => @trail_of(solution).role_of(index))
+}
+
+spec fn Analysis.trail_of(self, solution: Solution) -> evidence.Trail {
+  evidence.Trail { parameters: @scope.parameters, links: @links, findings: solution.findings }
 }
 
 // The use that's shown for a role.

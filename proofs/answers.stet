@@ -1,48 +1,75 @@
 // Why the inferred roles miss no use, and have none to spare.
 part of variance
 
-proof fn role_is_a_finding(analysis: Analysis, number: Int, role: Role) {
+// What's true of both solutions, with the marks and without, so that one proof does for each.
+spec fn Analysis.is_solved_by(self, solution: Solution) -> Bool {
+  solution.includes(@system.given)
+    and (every rule in @system.rules { solution.obeys(rule, solution.findings.size) })
+    and solution.is_justified(@system.marked(@scope), @system.rules)
+}
+
+// Whether nothing but a mark is behind a finding.
+spec fn Analysis.is_only_marked(self, finding: Finding) -> Bool {
+  finding.cause is none and not @system.given[finding.variable].has(finding.direction)
+}
+
+proof fn role_is_a_finding(analysis: Analysis, solution: Solution, number: Int, role: Role) {
+  require analysis.is_solved_by(solution)
   require analysis.scope.number(role.definition, role.parameter) == number
 
   claim number < analysis.scope.parameters.size
-  claim analysis.roles().has(role) == analysis.has(number, role.direction)
+  claim analysis.roles_in(solution).has(role) == solution.has(number, role.direction)
 
-  if analysis.solution.find(number, role.direction) is some(index) {
-    prove analysis.trail().role_of(range_list(0, analysis.solution.findings.size)[index]) == role
+  if solution.find(number, role.direction) is some(index) {
+    prove analysis.trail_of(solution).role_of(range_list(0, solution.findings.size)[index]) == role
   }
 }
 
-proof fn variance_is_roles(analysis: Analysis, definition: Str, parameter: Str) {
+proof fn variance_is_roles(
+  analysis: Analysis,
+  solution: Solution,
+  definition: Str,
+  parameter: Str,
+) {
+  require analysis.is_solved_by(solution)
+
   claim if analysis.scope.number(definition, parameter) is some(number) {
-    variance_in(analysis.roles(), definition, parameter) == analysis.solution.variance(number)
+    variance_in(analysis.roles_in(solution), definition, parameter) == solution.variance(number)
   }
 
   if analysis.scope.number(definition, parameter) is some(number) {
-    role_is_a_finding(analysis, number, Role { definition, parameter, direction: :produced })
-    role_is_a_finding(analysis, number, Role { definition, parameter, direction: :consumed })
+    role_is_a_finding(analysis, solution, number, Role {
+      definition,
+      parameter,
+      direction: :produced,
+    })
+
+    role_is_a_finding(analysis, solution, number, Role {
+      definition,
+      parameter,
+      direction: :consumed,
+    })
   }
 }
 
-proof fn variances_are_roles(analysis: Analysis, name: Str) {
+proof fn variances_are_roles(analysis: Analysis, solution: Solution, name: Str) {
+  require analysis.is_solved_by(solution)
+
   claim if definition_named(analysis.types(), name) is some(owner) {
     every index, parameter in owner.parameters {
-      variance_in(analysis.roles(), name, parameter.name)
-        == analysis.solution.variance(analysis.scope.first(name) + index)
+      variance_in(analysis.roles_in(solution), name, parameter.name)
+        == solution.variance(analysis.scope.first(name) + index)
     }
   }
 
   if definition_named(analysis.types(), name) is some(owner) {
     prove every index, parameter in owner.parameters {
-      variance_in(analysis.roles(), name, parameter.name)
-        == analysis.solution.variance(analysis.scope.first(name) + index)
+      variance_in(analysis.roles_in(solution), name, parameter.name)
+        == solution.variance(analysis.scope.first(name) + index)
     } by {
-      variance_is_roles(analysis, name, parameter.name)
+      variance_is_roles(analysis, solution, name, parameter.name)
     }
   }
-}
-
-spec fn Analysis.has(self, variable: Int, direction: Direction) -> Bool {
-  0 <= variable < @solution.size() and @solution.find(variable, direction) is not none
 }
 
 // The converse of `part_is_a_step`.
@@ -92,98 +119,118 @@ spec fn Analysis.is_step_to(self, site: Site, whole: Type, step: Step) -> Bool {
 }
 
 // Whether a type in a body has a variable with this direction. An atom needs none.
-spec fn Analysis.has_reached(self, owner: Str, content: Type, direction: Direction) -> Bool {
+spec fn Analysis.has_reached(
+  self,
+  solution: Solution,
+  owner: Str,
+  content: Type,
+  direction: Direction,
+) -> Bool {
   is_atom(content) or any variable, node in @system.nodes {
     node.owner == owner
       and node.content == content
-      and @has(variable, direction)
+      and solution.has(variable, direction)
       and (variable < @scope.parameters.size or variable >= first_compound(@scope))
   }
 }
 
 proof fn rule_was_applied(
   analysis: Analysis,
+  solution: Solution,
   site: Site,
   owner: Str,
   outer: Direction,
   inner: Direction,
 ) {
+  require analysis.is_solved_by(solution)
   require analysis.system.has_rule(site, owner),
-    analysis.has(site.outer, outer),
-    analysis.has(site.inner, inner)
+    solution.has(site.outer, outer),
+    solution.has(site.inner, inner)
 
-  claim analysis.has_reached(owner, site.content, outer.compose(inner))
+  claim analysis.has_reached(solution, owner, site.content, outer.compose(inner))
 }
 
 proof fn step_was_followed(
   analysis: Analysis,
+  solution: Solution,
   owner: Definition,
   variable: Int,
   direction: Direction,
   step: Step,
 ) {
+  require analysis.is_solved_by(solution)
+
   spec types = analysis.types()
 
-  require first_compound(analysis.scope) <= variable, analysis.has(variable, direction)
+  require first_compound(analysis.scope) <= variable, solution.has(variable, direction)
 
   spec node = analysis.system.nodes[variable]
   spec inner = direction_at(step)
 
   require node.owner == owner.name, is_valid_throughout(types, owner, node.content)
-  require step_into(types, node.content, step) is not none, rests_on([step], analysis.roles())
+  require step_into(types, node.content, step) is not none,
+    rests_on([step], analysis.roles_in(solution))
 
   claim step_into(types, node.content, step) is some(content)
     and is_valid_throughout(types, owner, content)
-    and analysis.has_reached(owner.name, content, direction.compose(inner))
+    and analysis.has_reached(solution, owner.name, content, direction.compose(inner))
 
   step_is_a_part(analysis, owner, node.content, variable, step)
   if parts_of(node.content, variable, analysis.scope)
         .first_where(site => analysis.is_step_to(site, node.content, step))
       is some(site) {
     part_is_a_step(analysis, owner, node.content, variable, site, inner)
-    if step is :through(role) { role_is_a_finding(analysis, site.inner, role) }
+    if step is :through(role) { role_is_a_finding(analysis, solution, site.inner, role) }
     prove site.outer == variable
-    rule_was_applied(analysis, site, owner.name, direction, inner)
+    rule_was_applied(analysis, solution, site, owner.name, direction, inner)
   }
 }
 
 // The solver has followed every path that goes only through roles that it found.
-proof fn path_was_followed(analysis: Analysis, owner: Definition, path: [Step]) {
+proof fn path_was_followed(
+  analysis: Analysis,
+  solution: Solution,
+  owner: Definition,
+  path: [Step],
+) {
+  require analysis.is_solved_by(solution)
+
   spec types = analysis.types()
 
-  require types.has(owner), rests_on(path, analysis.roles())
+  require types.has(owner), rests_on(path, analysis.roles_in(solution))
   decreases path.size
 
   claim if follow(types, owner, path) is some(content) {
     is_valid_throughout(types, owner, content)
-      and analysis.has_reached(owner.name, content, direction_of(path))
+      and analysis.has_reached(solution, owner.name, content, direction_of(path))
   }
 
   if path is [:supertype(name, index)] {
     if supertype_of(owner, name, index) is some(supertype) {
       root = root_of(supertype, :supertype(name, index), analysis.scope)
-      rule_was_applied(analysis, root, owner.name, :produced, :produced)
+      rule_was_applied(analysis, solution, root, owner.name, :produced, :produced)
     }
   } else if path.last() is some(step) {
     before = path[..path.size - 1]
-    path_was_followed(analysis, owner, before)
+    path_was_followed(analysis, solution, owner, before)
     if follow(types, owner, before) is some(whole)
         and step_into(types, whole, step) is some(content) {
       prove every variable, node in analysis.system.nodes {
         if variable >= first_compound(analysis.scope)
             and node.owner == owner.name
             and node.content == whole
-            and analysis.has(variable, direction_of(before)) {
+            and solution.has(variable, direction_of(before)) {
           is_valid_throughout(types, owner, content)
-            and analysis.has_reached(owner.name, content, direction_of(path))
+            and analysis.has_reached(solution, owner.name, content, direction_of(path))
         }
       } by {
-        step_was_followed(analysis, owner, variable, direction_of(before), step)
+        step_was_followed(analysis, solution, owner, variable, direction_of(before), step)
       }
     }
   } else if owner.body is some(body) {
     rule_was_applied(
       analysis,
+      solution,
       root_of(body, :body, analysis.scope),
       owner.name,
       :produced,
@@ -192,42 +239,47 @@ proof fn path_was_followed(analysis: Analysis, owner: Definition, path: [Step]) 
   }
 }
 
-proof fn use_was_found(analysis: Analysis, use: Use) {
+proof fn use_was_found(analysis: Analysis, solution: Solution, use: Use) {
+  require analysis.is_solved_by(solution)
+
   spec (types, role) = (analysis.types(), use.role)
 
-  require is_real(types, use), rests_on(use.path, analysis.roles())
+  require is_real(types, use), rests_on(use.path, analysis.roles_in(solution))
 
-  claim analysis.roles().has(role)
+  claim analysis.roles_in(solution).has(role)
 
   prove analysis.scope.number(role.definition, role.parameter) is not none
   if analysis.scope.number(role.definition, role.parameter) is some(number) {
-    role_is_a_finding(analysis, number, role)
+    role_is_a_finding(analysis, solution, number, role)
     if definition_named(types, role.definition) is some(owner) and use.path != [:hidden] {
-      path_was_followed(analysis, owner, use.path)
+      path_was_followed(analysis, solution, owner, use.path)
     } else {
       prove analysis.system.given[number].has(role.direction)
     }
   }
 }
 
-proof fn roles_are_complete(analysis: Analysis) {
+proof fn roles_are_complete(analysis: Analysis, solution: Solution) {
+  require analysis.is_solved_by(solution)
+
   spec types = analysis.types()
-  claim is_complete(types, analysis.roles())
+  claim is_complete(types, analysis.roles_in(solution))
 
   prove every use: Use {
-    if is_real(types, use) and rests_on(use.path, analysis.roles()) {
-      analysis.roles().has(use.role)
+    if is_real(types, use) and rests_on(use.path, analysis.roles_in(solution)) {
+      analysis.roles_in(solution).has(use.role)
     }
   } by {
-    use_was_found(analysis, use)
+    use_was_found(analysis, solution, use)
   }
 }
 
 // A finding's path goes only through the roles of earlier findings.
-proof fn path_rests_on_earlier(analysis: Analysis, index: Int) {
-  require 0 <= index < analysis.solution.findings.size
+proof fn path_rests_on_earlier(analysis: Analysis, solution: Solution, index: Int) {
+  require analysis.is_solved_by(solution)
+  require 0 <= index < solution.findings.size
 
-  spec trail = analysis.trail()
+  spec trail = analysis.trail_of(solution)
 
   claim every step in trail.path_of(index) {
     if step is :through(role) {
@@ -243,25 +295,43 @@ proof fn use_rests_on_roles(analysis: Analysis, index: Int) {
 
   claim trail.use_of(index) is some(use) and rests_on(use.path, analysis.roles())
 
-  path_rests_on_earlier(analysis, index)
+  path_rests_on_earlier(analysis, analysis.solution, index)
   prove every earlier in 0..index {
     if trail.role_of(earlier) is some(role) { analysis.roles().has(role) }
   }
 }
 
-// Each finding has a real path, so by induction every complete list has its role.
-proof fn findings_are_needed(analysis: Analysis, other: [Role], count: Int) {
-  require is_complete(analysis.types(), other), 0 <= count <= analysis.solution.findings.size
+proof fn mark_is_real(analysis: Analysis, solution: Solution, other: [Role], index: Int) {
+  require analysis.is_solved_by(solution), honors_marks(analysis.types(), other)
+  require 0 <= index < solution.findings.size, analysis.is_only_marked(solution.findings[index])
+
+  claim if analysis.trail_of(solution).role_of(index) is some(role) { other.has(role) }
+
+  if analysis.scope.parameters.get(solution.findings[index].variable) is some(member) {
+    prove member.is_exact
+    prove parameter_named(analysis.types(), member.definition, member.name) is some(parameter)
+      and parameter.is_exact
+  }
+}
+
+// Each finding has a real path or a mark, so by induction every complete list has its role.
+proof fn findings_are_needed(analysis: Analysis, solution: Solution, other: [Role], count: Int) {
+  require analysis.is_solved_by(solution)
+  require is_complete(analysis.types(), other), 0 <= count <= solution.findings.size
+  require honors_marks(analysis.types(), other)
+    or every finding in solution.findings { not analysis.is_only_marked(finding) }
 
   claim every index in 0..count {
-    if analysis.trail().role_of(index) is some(role) { other.has(role) }
+    if analysis.trail_of(solution).role_of(index) is some(role) { other.has(role) }
   }
 
   if count > 0 {
-    findings_are_needed(analysis, other, count - 1)
-    if analysis.trail().role_of(count - 1) is not none {
-      use_is_real(analysis, count - 1)
-      path_rests_on_earlier(analysis, count - 1)
+    findings_are_needed(analysis, solution, other, count - 1)
+    if analysis.is_only_marked(solution.findings[count - 1]) {
+      mark_is_real(analysis, solution, other, count - 1)
+    } else if analysis.trail_of(solution).role_of(count - 1) is not none {
+      use_is_real(analysis, solution, count - 1)
+      path_rests_on_earlier(analysis, solution, count - 1)
     }
   }
 }
@@ -274,43 +344,63 @@ proof fn roles_are_needed(analysis: Analysis) {
       every role in analysis.roles() { other.has(role) }
     }
   } by {
-    findings_are_needed(analysis, other, analysis.solution.findings.size)
+    findings_are_needed(analysis, analysis.solution, other, analysis.solution.findings.size)
+  }
+}
+
+proof fn compared_roles_are_right(analysis: Analysis) {
+  spec (types, solution) = (analysis.types(), analysis.compared())
+
+  claim are_compared_roles(types, analysis.compared_roles())
+
+  roles_are_complete(analysis, solution)
+  roles_are_inferred(analysis)
+  prove honors_marks(types, analysis.compared_roles())
+  prove every other: List<Role> {
+    if is_complete(types, other) and honors_marks(types, other) {
+      every role in analysis.compared_roles() { other.has(role) }
+    }
+  } by {
+    findings_are_needed(analysis, solution, other, solution.findings.size)
   }
 }
 
 proof fn roles_are_inferred(analysis: Analysis) {
-  claim comparison.is_inferred(analysis.scope, analysis.solution, analysis.roles())
+  spec solution = analysis.compared()
+
+  claim comparison.is_inferred(analysis.scope, solution, analysis.compared_roles())
 
   prove every owner in analysis.types() {
     every index, parameter in owner.parameters {
-      variance_in(analysis.roles(), owner.name, parameter.name)
-        == analysis.solution.variance(analysis.scope.first(owner.name) + index)
+      variance_in(analysis.compared_roles(), owner.name, parameter.name)
+        == solution.variance(analysis.scope.first(owner.name) + index)
     }
   } by {
-    variances_are_roles(analysis, owner.name)
+    variances_are_roles(analysis, solution, owner.name)
   }
 }
 
 internal proof fn roles_miss_no_route(analysis: Analysis) {
+  spec solution = analysis.compared()
   spec types = analysis.types()
 
-  claim is_valid(types) and misses_no_route(types, analysis.roles())
+  claim is_valid(types) and misses_no_route(types, analysis.compared_roles())
 
   prove every owner in types {
     every route: Route {
       if follow(types, owner, route.steps) is some(:parameter(_))
-          and rests_on(route.steps, analysis.roles()) {
+          and rests_on(route.steps, analysis.compared_roles()) {
         follow(types, owner, route.steps) is some(:parameter(parameter))
-          and analysis.roles()
+          and analysis.compared_roles()
             .has(Role { definition: owner.name, parameter, direction: direction_of(route.steps) })
       }
     }
   } by {
-    path_was_followed(analysis, owner, route.steps)
+    path_was_followed(analysis, solution, owner, route.steps)
     if follow(types, owner, route.steps) is some(:parameter(parameter))
         and analysis.scope.number(owner.name, parameter) is some(number) {
       role = Role { definition: owner.name, parameter, direction: direction_of(route.steps) }
-      role_is_a_finding(analysis, number, role)
+      role_is_a_finding(analysis, solution, number, role)
     }
   }
 }

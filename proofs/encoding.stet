@@ -73,6 +73,17 @@ pub spec fn Constraints.has_variables(self, scope: Scope) -> Bool {
     }
 }
 
+// What's given, but with `both` for each exact parameter.
+pub spec fn Constraints.marked(self, scope: Scope) -> [Variance] {
+  range_list(0, @given.size).map(variable => {
+    if variable < scope.parameters.size and scope.parameters[variable].is_exact {
+      :both
+    } else {
+      @given[variable]
+    }
+  })
+}
+
 // An instance also has to have a parameter for each argument.
 spec fn is_compound(content: Type, scope: Scope) -> Bool {
   match content {

@@ -42,16 +42,17 @@ proof fn part_is_a_step(
 }
 
 // If a finding has a cause, its path leads to the type that its variable stands for.
-proof fn path_leads_there(analysis: Analysis, index: Int) {
+proof fn path_leads_there(analysis: Analysis, solution: Solution, index: Int) {
+  require analysis.is_solved_by(solution)
+
   spec types = analysis.types()
 
-  require 0 <= index < analysis.solution.findings.size,
-    analysis.solution.findings[index].cause is not none
+  require 0 <= index < solution.findings.size, solution.findings[index].cause is not none
   decreases index
 
-  spec finding = analysis.solution.findings[index]
+  spec finding = solution.findings[index]
   spec node = analysis.system.nodes[finding.variable]
-  spec path = analysis.trail().path_of(index)
+  spec path = analysis.trail_of(solution).path_of(index)
 
   claim definition_named(types, node.owner) is some(owner)
     and follow(types, owner, path) == node.content
@@ -61,9 +62,9 @@ proof fn path_leads_there(analysis: Analysis, index: Int) {
   if finding.cause is some(cause) and analysis.system.site_of(cause.rule) is some(site) {
     prove analysis.system.is_real_rule(cause.rule, analysis.scope)
     if site.outer >= first_compound(analysis.scope) {
-      path_leads_there(analysis, cause.outer)
+      path_leads_there(analysis, solution, cause.outer)
       if definition_named(types, node.owner) is some(owner) {
-        direction = analysis.solution.findings[cause.inner].direction
+        direction = solution.findings[cause.inner].direction
         part_is_a_step(
           analysis,
           owner,
@@ -73,25 +74,37 @@ proof fn path_leads_there(analysis: Analysis, index: Int) {
           direction,
         )
         prove analysis.step_to(site, direction) is some(step)
-          and analysis.trail().step_of(cause) == step
-          and path == analysis.trail().path_of(cause.outer) + [step]
+          and analysis.trail_of(solution).step_of(cause) == step
+          and path == analysis.trail_of(solution).path_of(cause.outer) + [step]
       }
     } else {
-      prove analysis.solution.findings[cause.outer].cause is none
-      prove analysis.solution.findings[cause.inner].cause is none
+      prove solution.findings[cause.outer].cause is none
+      prove solution.findings[cause.inner].cause is none
       prove path == if site.link is :supertype(name, at) { [:supertype(name, at)] } else { [] }
     }
   }
 }
 
-proof fn use_is_real(analysis: Analysis, index: Int) {
-  require analysis.trail().role_of(index) is not none
+proof fn use_is_real(analysis: Analysis, solution: Solution, index: Int) {
+  require analysis.is_solved_by(solution)
+  require analysis.trail_of(solution).role_of(index) is not none
+  require not analysis.is_only_marked(solution.findings[index])
 
-  claim analysis.trail().use_of(index) is some(use) and is_real(analysis.types(), use)
+  claim analysis.trail_of(solution).use_of(index) is some(use) and is_real(analysis.types(), use)
 
-  if analysis.solution.findings[index].cause is not none { path_leads_there(analysis, index) }
+  if solution.findings[index].cause is not none { path_leads_there(analysis, solution, index) }
 }
 
-proof fn trail_is_well_linked(analysis: Analysis) { claim analysis.trail().is_well_linked() }
+proof fn trail_is_well_linked(analysis: Analysis) {
+  claim analysis.trail().is_well_linked()
+
+  prove every finding in analysis.solution.findings {
+    if finding.cause is some(cause) {
+      analysis.system.is_real_rule(cause.rule, analysis.scope)
+        and (analysis.links[cause.rule] != :type_argument
+          or analysis.system.rules[cause.rule].inner < analysis.scope.parameters.size)
+    }
+  }
+}
 
 proof fn roles_are_distinct(analysis: Analysis) { claim analysis.trail().has_distinct_roles() }

@@ -144,3 +144,25 @@ pub proof fn reordering_keeps_roles(world: World, other: World) {
     use_has_a_twin(other.types, world.types, world.roles, use)
   }
 }
+
+// Each order has the same marks.
+pub proof fn reordering_keeps_marks(world: World, other: World) {
+  require is_reordering(world.types, other.types)
+  require has_distinct_names(world.types), has_distinct_names(other.types)
+
+  claim every roles: List<Role> {
+    honors_marks(world.types, roles) == honors_marks(other.types, roles)
+  }
+
+  prove every owner in world.types {
+    definition_named(world.types, owner.name) == owner
+      and definition_named(other.types, owner.name) is some(twin)
+      and twin.parameters == owner.parameters
+  }
+
+  prove every owner in other.types {
+    definition_named(other.types, owner.name) == owner
+      and definition_named(world.types, owner.name) is some(twin)
+      and twin.parameters == owner.parameters
+  }
+}

@@ -34,11 +34,6 @@ fn basics() -> List<Definition> {
   ]
 }
 
-fn exact(take definition: Definition) -> Definition {
-  definition.parameters[0].is_exact = true
-  definition
-}
-
 // P0<T> is { get: T }, and each later P extends what's made from the name of the one below.
 fn tower(height: Size, supertypes: fn(Str) -> List<Type>) -> List<Definition> {
   List.filled_by(height + 1, n => {
@@ -89,13 +84,14 @@ fn nest_of_ids(core: Str) -> Type {
 
 // Each level is compared both ways, which would double the work if no answer were kept.
 fn compare_exact_types() {
-  ids = [exact(generic("Id", holding("raw", :base("Int"))))]
+  var ids = [generic("Id", holding("raw", :base("Int")))]
+  ids[0].parameters[0].is_exact = true
   compare("ids, fitting", ids, nest_of_ids("Int"), nest_of_ids("Long"), steps: none)
   compare("ids, clashing", ids, nest_of_ids("Int"), nest_of_ids("Cat"), steps: size)
 
   // The one mark has to travel against the order of the definitions.
   var chain = tower(size, below => [of(below, t())])
-  chain[0] = exact(chain[0])
+  chain[0].parameters[0].is_exact = true
   chain.reverse()
   compare("chain from a mark", chain, of("P{size}", cat()), of("P{size}", animal()), steps: 1)
 }
