@@ -10,7 +10,7 @@ import ./meaning {
   is_valid_throughout, direction_of, flips, follow, rests_on, step_into,
 }
 
-part proofs/depths, proofs/likeness, proofs/reordering, proofs/transitivity
+part proofs/depths, proofs/likeness, proofs/marks, proofs/reordering, proofs/transitivity
 
 // The definitions, the roles that their parameters are compared in, and the pairs of bases that
 // pass the user's test.
@@ -103,6 +103,17 @@ pub spec fn substitute(whole: Type, parameters: [Parameter], values: [Type]) -> 
       substitute(returned, parameters, values),
     )
   }
+}
+
+// An instance's body, with its arguments put in.
+pub spec fn body_of(types: [Definition], whole: Type) -> Type? {
+  :instance(name, arguments) = whole else return none
+  owner = try definition_named(types, name)
+  substitute(try owner.body, owner.parameters, arguments)
+}
+
+pub spec fn have_one_definition(first: Type, second: Type) -> Bool {
+  first is :instance(name, _) and second is :instance(other, _) and name == other
 }
 
 // Whether two types differ only in the order of their fields and cases, and repeat none.

@@ -3,7 +3,9 @@
 import ./definitions { Definition, Type }
 import ./directions { Variance }
 import ./evidence { Role }
-import ./fitting { World, is_alike, is_comparable, is_reordering, is_transitive }
+import ./fitting {
+  World, body_of, have_one_definition, is_alike, is_comparable, is_reordering, is_transitive,
+}
 import ./meaning {
   Chain, Lineage, Slot, definition_named, extends_itself, grows_forever, is_chain, is_complete,
   is_lineage, is_valid, is_valid_throughout, variance_in,
@@ -133,6 +135,17 @@ pub fn compare(
 
   claim if definition_named(analysis.types(), name) is none { fails }
 
+  // An exact parameter's arguments have to fit both ways, however it's used or declared.
+  claim if succeeds and result and definition_named(analysis.types(), name) is some(owner) {
+    every index, parameter in owner.parameters {
+      if parameter.is_exact {
+        subtypes.has((actual[index], expected[index]))
+          and subtypes.has((expected[index], actual[index]))
+      }
+    }
+  }
+
+  proof variance.compared_roles_are_right(analysis)
   analysis.can_replace(name, actual, expected, (a, b) => subtypes.has((a, b)))
 }
 
@@ -210,6 +223,53 @@ pub fn fits(analysis: Analysis, actual: Type, expected: Type, subtypes: Set<(Tex
   }
 
   analysis.fits(actual, expected, (a, b) => subtypes.has((a, b)))
+}
+
+// One instance never fits another of its definition unless their exact arguments fit both ways.
+pub proof fn exact_arguments_fit_both_ways(
+  analysis: Analysis,
+  actual: Type,
+  expected: Type,
+  index: Size,
+  subtypes: Set<(Text, Text)>,
+) {
+  claim if fits(analysis, actual, expected, subtypes) returns true
+      and actual is :instance(name, xs)
+      and expected is :instance(other, ys)
+      and name == other
+      and definition_named(analysis.types(), name) is some(owner)
+      and owner.parameters.get(index)?.is_exact == true {
+    (if fits(analysis, xs[index], ys[index], subtypes) returns answer { answer })
+      and if fits(analysis, ys[index], xs[index], subtypes) returns answer { answer }
+  }
+
+  variance.compared_roles_are_right(analysis)
+  world = World { types: analysis.types(), roles: analysis.compared_roles(), subtypes }
+  if world.fits(actual, expected) { fitting.exact_parts_fit(world, actual, expected) }
+}
+
+// If one instance fits another of its definition, so do their bodies. So wrapping an id in another
+// type never passes it off as a different id.
+pub proof fn wrapping_hides_no_misfit(
+  analysis: Analysis,
+  actual: Type,
+  expected: Type,
+  actual_body: Type,
+  expected_body: Type,
+  subtypes: Set<(Text, Text)>,
+) {
+  require have_one_definition(actual, expected)
+  require body_of(analysis.types(), actual) == actual_body
+  require body_of(analysis.types(), expected) == expected_body
+
+  claim if fits(analysis, actual, expected, subtypes) returns true
+      and fits(analysis, actual_body, expected_body, subtypes) returns answer {
+    answer
+  }
+
+  variance.roles_miss_no_route(analysis)
+  world = World { types: analysis.types(), roles: analysis.compared_roles(), subtypes }
+  if world.fits(actual, expected) { fitting.bodies_fit(world, actual, expected) }
 }
 
 // If A fits B and B fits C, then A fits C, provided that the user's test has that property.

@@ -348,7 +348,7 @@ proof fn roles_are_needed(analysis: Analysis) {
   }
 }
 
-proof fn compared_roles_are_right(analysis: Analysis) {
+internal proof fn compared_roles_are_right(analysis: Analysis) {
   spec (types, solution) = (analysis.types(), analysis.compared())
 
   claim are_compared_roles(types, analysis.compared_roles())
