@@ -2,18 +2,19 @@
 // call or a subtype test to state. This file is only here for its proofs.
 import ./definitions { Definition, Type }
 import ./directions { Variance }
-import ./evidence { Role }
+import ./evidence { Role, Step, Use }
 import ./fitting {
   World, body_of, have_one_definition, is_alike, is_comparable, is_reordering, is_transitive,
 }
 import ./meaning {
-  Chain, Lineage, Slot, definition_named, extends_itself, grows_forever, is_chain, is_complete,
-  is_lineage, is_valid, is_valid_throughout, variance_in,
+  Chain, Declaration, Lineage, Slot, declarations, declarations_in, definition_named,
+  extends_itself, follow, grows_forever, is_chain, is_complete, is_lineage, is_real, is_valid,
+  is_valid_throughout, variance_in,
 }
 import ./solver { Rule, Solution, covers, solve }
 import ./variance { Analysis, Mismatch, infer }
 
-part proofs/order
+part proofs/order, proofs/unmarking
 
 // The variance of something that's used as `inner`, within something that's used as `outer`. It's
 // written as the usual table, and shares nothing with the solver's way of composing directions.
@@ -110,6 +111,47 @@ pub proof fn definition_order_is_ignored(
   if infer(types) returns first and infer(shuffled) returns second {
     same_completeness(types, shuffled, first.roles())
     same_completeness(shuffled, types, second.roles())
+  }
+}
+
+// Marks change no variance, nor which declarations are rejected.
+pub proof fn marks_are_not_uses(
+  types: [Definition],
+  remarked: [Definition],
+  definition: Str,
+  parameter: Str,
+) {
+  require differ_only_in_marks(types, remarked)
+
+  claim if infer(types) returns first
+      and infer(remarked) returns second
+      and first.variance(definition, parameter) returns variance {
+    second.variance(definition, parameter) == variance
+  }
+
+  claim if infer(types) returns first and infer(remarked) returns second {
+    first.violations().map(violation => violation.declaration())
+      == second.violations().map(violation => violation.declaration())
+  }
+
+  uses_ignore_marks(types, remarked)
+  names_ignore_marks(types, remarked, definition, parameter)
+  declarations_ignore_marks(types, remarked)
+  if infer(types) returns first and infer(remarked) returns second {
+    prove is_complete(types, second.roles()) and is_complete(remarked, first.roles())
+    prove every role: Role { first.roles().has(role) == second.roles().has(role) }
+    same_are_broken(declarations(types), first.roles(), second.roles())
+  }
+}
+
+// With no mark anywhere, arguments are compared in just the directions of the variances.
+pub proof fn only_marks_add_directions(types: [Definition], role: Role) {
+  require every owner in types {
+    every parameter in owner.parameters { not parameter.is_exact }
+  }
+
+  claim if infer(types) returns analysis {
+    analysis.compared_roles().has(role) == analysis.roles().has(role)
   }
 }
 

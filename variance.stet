@@ -319,7 +319,7 @@ spec fn Analysis.supports(self, violation: Violation) -> Bool {
     and @reason_for(use.role) == use
 }
 
-spec fn Violation.declaration(self) -> Declaration {
+internal spec fn Violation.declaration(self) -> Declaration {
   Declaration {
     definition: @use.role.definition,
     parameter: @use.role.parameter,
