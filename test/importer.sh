@@ -1,5 +1,5 @@
 #!/bin/sh
-# Adds the package to a new program, as README.md says to, and releases README.md's example there.
+# Adds the package to a new program, as README.md says to, and releases README.md's examples there.
 # A package can pass its own proofs and tests, and still fail in an importer or slow its proofs.
 set -eu
 
@@ -26,6 +26,10 @@ if grep '^Proved' "$work/proved"; then
   exit 1
 fi
 
-stet release
-out/main >"$work/printed"
-block 2 | diff - "$work/printed"
+# The block after each example is what it prints.
+for example in 1 3; do
+  block "$example" >src/main.stet
+  stet release
+  out/main >"$work/printed"
+  block $((example + 1)) | diff - "$work/printed"
+done
