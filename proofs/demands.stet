@@ -327,10 +327,6 @@ proof fn variant_rule_is_exact(
   claim is_exact(world, depth, types, rule, a, b)
 
   if a is :variant(alternatives) and b is :variant(wanted) {
-    prove every name: Text {
-      ys.find_where(y => y.name == name) == wanted.find_where(other => other.name == name)
-    }
-
     prove every at, x in xs {
       (case_for(ys, x) is some(y) and every i, value in x.payload {
         holds_to(world, depth, types, Pair { actual: value, expected: y.payload[i] })

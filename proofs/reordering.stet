@@ -141,6 +141,7 @@ pub proof fn reordering_keeps_roles(world: World, other: World) {
   prove every use: Use {
     if is_real(other.types, use) and rests_on(use.path, world.roles) { world.roles.has(use.role) }
   } by {
+    // Here it's a use in the second order that has a twin in the first.
     use_has_a_twin(other.types, world.types, world.roles, use)
   }
 }

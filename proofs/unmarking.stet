@@ -27,9 +27,6 @@ proof fn names_ignore_marks(types: [Definition], others: [Definition], name: Str
     (none, none) => true
     else => false
   }
-
-  prove types.find_where(owner => owner.name == name)
-    == others.find_where(owner => owner.name == name)
 }
 
 proof fn paths_ignore_marks(
@@ -58,7 +55,6 @@ proof fn uses_ignore_marks(types: [Definition], others: [Definition]) {
   claim every use: Use { is_real(types, use) == is_real(others, use) }
 
   prove every use: Use { is_real(types, use) == is_real(others, use) } by {
-    names_ignore_marks(types, others, use.role.definition, use.role.parameter)
     if definition_named(types, use.role.definition) is some(first)
         and definition_named(others, use.role.definition) is some(second) {
       paths_ignore_marks(types, others, first, second, use.path)
@@ -75,7 +71,6 @@ proof fn declarations_ignore_marks(types: [Definition], others: [Definition]) {
   if types.size > 0 {
     last = types.size - 1
     declarations_ignore_marks(types[..last], others[..last])
-    prove declarations_in(types[last]) == declarations_in(others[last])
   }
 }
 
