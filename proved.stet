@@ -188,15 +188,6 @@ pub fn compare(
   }
 
   proof variance.compared_roles_are_right(analysis)
-
-  // Saying what each item of the list is spares the prover a long search.
-  prove if compared_variances(analysis, name) is some(variances)
-      and definition_named(analysis.types(), name) is some(owner) {
-    variances.size == owner.parameters.size and every index, parameter in owner.parameters {
-      variances[index] == variance_in(analysis.compared_roles(), name, parameter.name)
-    }
-  }
-
   analysis.can_replace(name, actual, expected, (a, b) => subtypes.has((a, b)))
 }
 

@@ -222,11 +222,17 @@ pub fn Analysis.find_mismatch<T, E>(
   expected: [T],
   is_subtype: fn(T, T) -> Bool fails E,
 ) -> Mismatch? fails Problem | E {
-  proof variances_are_roles(self, @compared(), definition)
+  solution = @compared()
+  proof variances_are_roles(self, solution, definition)
   first = @scope.first_parameter(definition, actual.size)
   _ = @scope.first_parameter(definition, expected.size)
   for index in 0..actual.size {
-    compared = @compared().variance(first + index)
+    compared = solution.variance(first + index)
+
+    // Without this step, the proof of `compare` in proved.stet needs the prover's longer search.
+    prove definition_named(@types(), definition) is some(owner)
+      and compared == variance_in(@compared_roles(), definition, owner.parameters[index].name)
+
     direction = failed_direction(compared, actual[index], expected[index], is_subtype) else continue
     parameter = @scope.parameters[first + index].name
     return Mismatch { index, role: Role { definition, parameter, direction } }
