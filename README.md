@@ -52,11 +52,11 @@ demo/main.stet is a longer program, with recursive types.
 
 A body is built from `:base(name)`, `:parameter(name)`, `:instance(name, arguments)`, `:record(fields)`, `:variant(cases)`, `:function(arguments, result)`, `:top` and `:bottom` (definitions.stet). Write `body: none` for a built-in or abstract type. Its declarations are trusted, and a parameter without one counts as `:both`.
 
-Each of a definition's `supertypes` is an `:instance`, and may mention its parameters. Their members are inherited, so their uses count as the body's do, and add to the declarations of a type that has no body.
+Each of a definition's `supertypes` is an `:instance`, and may mention its parameters. Their members are inherited, so their uses count as the body's do, and add to the declarations of a type that has no body. Nothing checks that a body agrees with the members that it inherits, so your checker has to.
 
 | Call | What it does |
 |-|-|
-| `infer(definitions)` | Returns an `Analysis`. It fails on an unknown or duplicate name, the wrong number of arguments, a supertype that isn't an instance, or one of the two loops below. A wrong declaration doesn't make it fail, and affects no answer but `violations`. |
+| `infer(definitions)` | Returns an `Analysis`. It fails on an unknown or duplicate name, the wrong number of arguments, a supertype that isn't an instance, or one of the two loops below. A wrong declaration doesn't make it fail. On a type with a body, it affects no answer but `violations`. |
 | `variance(name, parameter)`, `variances(name)` | Return one parameter's variance, or those of all a type's parameters. |
 | `violations()` | Lists the declarations that are more permissive than their uses allow, each with a path to one offending use. |
 | `explain(role)` | Shows why a parameter is produced or consumed: a path in its own definition, and then one for each parameter that the paths go through. |
@@ -118,26 +118,43 @@ Id's T (produced): User doesn't fit Order
 
 `infer` takes linear time and memory, and doesn't recurse, so a type can be of any depth. A chain of a million definitions takes about a second. If there's any mark, it solves them a second time. `violations` and `explain` write each path out in full, so their answers can be far larger than the definitions: 4,000 rejected parameters that are all used 4,000 levels down take 1 GB. `can_replace` asks your test twice about a parameter that's compared both ways, so use `fits` for nested types.
 
-`fits` doesn't recurse either, and looks at each pair of types once. Two types that are 100,000 deep take about 50 ms. Diamonds of supertypes are cheap if their sides pass the same arguments. If layer upon layer passes different ones, a type has exponentially many different supertypes, and a comparison that none of them satisfies may try them all. There's no limit, so such a comparison may take exponential time.
+`fits` doesn't recurse either, and looks at each pair of types once. Two types that are 100,000 deep take about 50 ms. Diamonds of supertypes are cheap if their sides pass the same arguments. If layer upon layer passes different ones, a type has exponentially many different supertypes, and a comparison may try them all, even one that fits in the end. A supertype that passes a type's parameters back to it in other orders can do the same, with no diamond. There's no limit, so such a comparison may take exponential time and memory.
 
 ## What's proved
-These hold for definitions of any shape and size. A *use* is a path from the top of a body or a supertype to a parameter, and it counts if each type that it goes through has the direction that the path needs. meaning.stet says that exactly, in terms of the definitions alone, and fitting.stet does the same for what fits. The claims are in variance.stet and proved.stet, and their lemmas are in proofs/.
-- `infer` succeeds exactly if there's no unknown or duplicate name, no wrong number of arguments, no supertype that isn't an instance, no type that extends itself, and no loop of flows in which one grows. Its two checks for loops name a definition that's on the loop (hierarchy.stet, growth.stet).
-- `variance` and `variances` miss no use. No answer that misses none is more permissive, for any parameter, so one that's only passed around a loop is unused.
-- The order of the definitions changes no variance, nor whether they're accepted.
-- `violations` lists exactly the declarations that some use goes against, once each and in order. Each has its parameter's name, its declared and inferred variances, and a real path to a use that it forbids. That's a produced use if both directions offend, and it's the first use that `explain` gives.
-- `explain` has an answer for just the roles that were inferred, and begins with the one that you asked about. Its paths are real, and go only through roles that later ones show, so they never go round in a circle. No role is shown twice, and each but the first is one that an earlier path goes through.
-- Each parameter is compared in the fewest directions that give every exact parameter both and miss no use, counting the paths through those. With no mark anywhere, they're just its variance.
-- Marks change no variance, nor which declarations `violations` lists.
-- `can_replace` follows the first table above, for the directions that each parameter is compared in. `find_mismatch` agrees with it, and gives the position and name of the first argument that's in the way, and a direction whose test was called for and failed. That's the produced one if both did. Both calls fail on an unknown type or the wrong number of arguments.
-- None of the calls above panics, and `infer`, `violations` and `explain` always end.
-- Whenever `fits` answers, it follows "What fits" above. It fails exactly if either type contains a parameter or a mistake.
-- Neither `can_replace` nor `fits` accepts one instance for another of its definition unless their arguments for each exact parameter fit both ways.
-- If one instance fits another of its definition, `fits` never says that their bodies don't, with the arguments put in. So wrapping an id doesn't get round its mark.
-- If A fits B and B fits C, then `fits` never says that A doesn't fit C, provided that your test is transitive.
-- No order of definitions, supertypes, fields or cases changes what `fits` answers.
+These hold for definitions of any shape and size. A *role* is a parameter and a direction, such as "Box consumes T". A *use* is a path from the top of a body or a supertype to a parameter. A path through another type counts only if that type's parameter has the role that the path needs.
 
-The proofs stop in three places. Your test is taken to be a fixed relation that doesn't fail, and `can_replace` and `find_mismatch` are proved for Int arguments. The declarations of a type with no body are trusted. Running out of memory isn't covered.
+**Inference**
+- `infer` succeeds exactly if the definitions have none of the mistakes listed under "Using it". The checks for the two loops name a definition that's on the loop.
+- `variance` and `variances` give each parameter the most permissive variance that misses no use. So one that's only passed around a loop is unused.
+- The order of the definitions changes no variance, nor whether they're accepted.
+- `violations` lists exactly the declarations that some use goes against, once each and in order. Each has the right parameter and variances, and a real path to a forbidden use. That's a produced use if both directions offend, and it's the one that `explain` begins with.
+- `explain` has an answer for just the roles that were inferred, and begins with the one that you asked about. Its paths are real. Each role that a path goes through is shown later in the list, so the reasons never go round in a circle. No other role is shown, and none twice.
+- `infer`, `variance`, `variances`, `violations` and `explain` never panic. `infer`, `violations` and `explain` always end.
+
+**Replacing an instance**
+- `can_replace` follows the first table above, with the directions that marks add.
+- `find_mismatch` agrees with it, and names the first argument that's in the way and a direction that it failed in. That's the produced one if it failed in both.
+- Both fail exactly on an unknown type or the wrong number of arguments, and neither panics.
+
+**Comparing whole types**
+- `fits` follows "What fits" above, and fails exactly if either type contains a parameter or a mistake.
+- If A fits B and B fits C, then A fits C, provided that your test is transitive.
+- No order of definitions, supertypes, fields or cases changes what fits.
+- If one instance fits another of the same definition, so do their bodies, with the arguments put in. So putting an id in another type's body doesn't get round its mark.
+
+**Marks**
+- Neither `can_replace` nor `fits` accepts one instance for another of the same definition unless their arguments for each exact parameter fit both ways.
+- Arguments are compared in just the directions that "Exact parameters" describes. With no mark anywhere, those are the variances.
+- Marks change no variance, nor which declarations are rejected.
+
+**Where the proofs stop**
+- The rules about `fits` hold whenever it returns or fails. That it always ends, and never panics, is only tested.
+- Your subtype test is taken to give fixed answers, and never to fail or panic.
+- `can_replace` and `find_mismatch` are proved for Int arguments.
+- The declarations of a type with no body are trusted, and so is a body's agreement with what it inherits.
+- Running out of memory isn't covered.
+
+The claims are in variance.stet and proved.stet, with those for the two loops in hierarchy.stet and growth.stet, and their lemmas are in proofs/. They're stated in terms of meaning.stet, which defines a use, and fitting.stet, which defines what fits.
 
 ## What's only tested
 - That meaning.stet says the right thing. On random definitions, the same answers are compared with a slow model, a separate checker of paths, and a search that unfolds both instances and knows no variances. So it's that search, and no proof, which shows that a replacement which `can_replace` allows can't go wrong, through a body or an inherited member.
@@ -145,7 +162,7 @@ The proofs stop in three places. Your test is taken to be a fixed relation that 
 - That `fits` and `find_misfit` always end, and never panic. They end because refusing the two loops leaves only so many types to meet, but that step isn't proved.
 - A misfit's path and clash. A separate checker follows each one, and sees that every pair along it fails to fit, that none comes twice, and that it enters only supertypes that lead to the expected definition.
 - That marks don't change which path an explanation or a violation shows, nor whether and why `infer` refuses.
-- Which mistake a refusal reports, in which definition, and the wording of every message.
+- Which mistake `infer` reports when it refuses, in which definition, and the wording of every message.
 - `can_replace` on other types than Int, how often your subtype test is asked, and that its failure reaches you.
 - Speed, on inputs of 200,000 definitions, parameters, fields, cases or levels of each kind (test/large.stet), on deep, wide and diamond-shaped comparisons, supertypes and marks (test/hierarchies.stet), and the memory that `infer` takes for long names in large lists (tests/memory.tests).
 - That another program can add the package and release the examples above, without proving any of this again (test/importer.sh).
