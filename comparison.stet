@@ -114,6 +114,7 @@ fn Comparison.rule(edit self, pair: Pair) -> Rule {
   rule: Rule = match (@terms.get(pair.actual), @terms.get(pair.expected)) {
     (:bottom, _) | (_, :top) => :all_of([])
     (:base(a), :base(b)) => if a == b { :all_of([]) } else { :ask(a, b) }
+    (:parameter(a), :parameter(b)) => if a == b { :all_of([]) } else { :clash(:parameters(a, b)) }
     (:instance(name, actual), :instance(other, expected)) => {
       if name != other { return @supertype_rule(pair, name, other) }
       @argument_rule(name, actual, expected)
@@ -240,6 +241,7 @@ fn form_of(term: Term) -> Form {
     :top => :top
     :bottom => :bottom
     :base(_) => :base
+    :parameter(_) => :parameter
     :instance(_, _) => :instance
     :record(_) => :record
     :variant(_) => :variant

@@ -33,6 +33,7 @@ pub spec fn World.fits_to(self, depth: Int, actual: Type, expected: Type) -> Boo
   match (actual, expected) {
     (:bottom, _) | (_, :top) => true
     (:base(a), :base(b)) => a == b or @subtypes.has((a, b))
+    (:parameter(a), :parameter(b)) => a == b
     (:instance(name, xs), :instance(other, ys)) => {
       owner = definition_named(@types, name) else return false
       if name != other {
@@ -103,6 +104,11 @@ pub spec fn substitute(whole: Type, parameters: [Parameter], values: [Type]) -> 
       substitute(returned, parameters, values),
     )
   }
+}
+
+// The instance of a definition whose arguments are its own parameters.
+pub spec fn generic_instance(owner: Definition) -> Type {
+  :instance(owner.name, owner.parameters.map(parameter => Type.parameter(parameter.name)))
 }
 
 // An instance's body, with its arguments put in.

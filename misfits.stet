@@ -15,6 +15,7 @@ pub type Clash =
   | missing_case(Text)              // The expected variant lacks it.
   | value_counts(Text, Size, Size)  // The name of a case, and the sizes of its payloads.
   | argument_counts(Size, Size)
+  | parameters(Text, Text)  // Only the check of a definition meets parameters.
 
 pub table Form | described: Str {
   top          | "top"
@@ -24,6 +25,7 @@ pub table Form | described: Str {
   record       | "a record"
   variant      | "a variant"
   function     | "a function"
+  parameter    | "a parameter"
 }
 
 Misfit is Shown {
@@ -37,6 +39,7 @@ Clash is Shown {
   fn text(self) -> Text {
     match self {
       :bases(actual, expected) => "{actual} doesn't fit {expected}"
+      :parameters(actual, expected) => "parameter {actual} doesn't fit parameter {expected}"
       :definitions(actual, expected) => "{actual} doesn't extend {expected}"
       :forms(actual, expected) => "{actual.described} doesn't fit {expected.described}"
       :missing_field(name) => "field {name} is missing"

@@ -4,7 +4,7 @@
 // double in size at each supertype.
 import ./constraints { check_case_names, check_field_names, is_known, weight }
 import ./definitions { Case, Definition, Field, Problem, Type }
-import ./fitting { is_alike, nobody, parts, substitute }
+import ./fitting { generic_instance, is_alike, nobody, parts, substitute }
 import ./meaning {
   definition_named, has_distinct_cases, has_distinct_fields, is_valid_at_top, is_valid_throughout,
 }
@@ -12,12 +12,13 @@ import ./scope { Scope }
 
 part proofs/copies
 
-// A type whose parts are numbers. It has no parameters, and its fields and cases are in the order
-// of their names, so the order that they were written in makes no new term.
+// A type whose parts are numbers. Its fields and cases are in the order of their names, so the
+// order that they were written in makes no new term.
 pub type Term =
   | top
   | bottom
   | base(Str)
+  | parameter(Str)  // One that stands for itself. Only `add_generic` makes these.
   | instance(Str, List<Size>)
   | record(List<FieldTerm>)
   | variant(List<CaseTerm>)
@@ -52,8 +53,32 @@ pub fn Terms.get(self, number: Size) -> read Term {
   @table.key_at(number)
 }
 
-// Returns a type's number, or fails on a mistake in it. A supertype is `within` an instance, whose
-// arguments its parameters stand for. In any other type, a parameter is a mistake.
+// Returns the number of a definition's instance whose arguments are its own parameters.
+internal fn Terms.add_generic(edit self, name: Str) -> Size fails Problem {
+  from name
+
+  claim succeeds == (definition_named(@scope.types, name) is not none)
+  claim @extends(old self)
+  claim if succeeds and definition_named(@scope.types, name) is some(owner) {
+    @types.get(result) == generic_instance(owner)
+  }
+
+  signature = @scope.signature(name)
+  var arguments = List<Size>()
+  for index in 0..signature.size() {
+    invariant @extends(old self) and arguments.size == index
+    invariant every done, argument in arguments {
+      @types.get(argument) == :parameter(@scope.parameters[signature.first + done].name)
+    }
+
+    arguments.push(@intern(:parameter(@scope.parameters[signature.first + index].name)))
+  }
+
+  @intern(:instance(name, arguments))
+}
+
+// Returns a type's number, or fails on a mistake in it. A part of a definition is `within` an
+// instance, whose arguments its parameters stand for. In any other type, a parameter is a mistake.
 internal fn Terms.add(edit self, whole: Type, within: Size?) -> Size fails Problem {
   from whole
 

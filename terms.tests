@@ -31,6 +31,17 @@ test "a parameter stands for its argument" {
   expect terms.add(lookup, none) fails :unknown_parameter("K")
 }
 
+test "in a generic instance, a parameter stands for itself, and not for a base of its name" {
+  (key, base) = (Type.parameter("K"), Type.base("K"))
+  scope = with_map()
+  var terms = Terms(scope)
+  within = terms.add_generic("Map")
+  number = terms.add(key, within)
+  expect terms.get(number) == :parameter("K")
+  expect terms.add(base, within) != number
+  expect terms.add_generic("Missing") fails :unknown_type("Missing")
+}
+
 test "a field is found by its name" {
   names = ["m", "", "z", "a", "ab"]
   record: Type = :record(names.map(name => field(name, :top)))

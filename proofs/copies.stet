@@ -5,7 +5,7 @@ part of terms
 pub spec fn Term.stands_for(self, whole: Type, types: [Type]) -> Bool {
   match (self, whole) {
     (:top, :top) | (:bottom, :bottom) => true
-    (:base(name), :base(other)) => name == other
+    (:base(name), :base(other)) | (:parameter(name), :parameter(other)) => name == other
     (:instance(name, numbers), :instance(other, arguments)) =>
       name == other and are_numbers_of(numbers, arguments, types)
     (:record(terms), :record(fields)) =>
@@ -61,6 +61,7 @@ spec fn Term.as_type(self, types: [Type]) -> Type {
     :top => :top
     :bottom => :bottom
     :base(name) => :base(name)
+    :parameter(name) => :parameter(name)
     :instance(name, numbers) => :instance(name, numbers.map(number => type_at(types, number)))
     :record(terms) => :record(terms.map(term => Field {
       name: term.name,
@@ -209,6 +210,7 @@ spec fn Term.is_made_for(self, whole: Type, numbers: [Size]) -> Bool {
     (:variant(terms), :variant(alternatives)) => are_case_terms(terms, alternatives, numbers)
     (:function(own, last), :function(arguments, _)) =>
       own.size == arguments.size and own.is_prefix_of(numbers) and numbers.get(own.size) == last
+    (:parameter(_), _) => false
     else => @stands_for(whole, [])
   }
 }

@@ -205,6 +205,7 @@ spec fn Comparison.is_structural(self, rule: Rule, actual: Term, expected: Term)
   match (actual, expected) {
     (:bottom, _) | (_, :top) => rule is :all_of([])
     (:base(a), :base(b)) => if a == b { rule is :all_of([]) } else { rule is :ask(_, _) }
+    (:parameter(a), :parameter(b)) => if a == b { rule is :all_of([]) } else { rule is :clash(_) }
     (:instance(name, xs), :instance(other, ys)) => name == other
       and rule is :all_of(needs)
       and are_argument_needs(needs, @variances(name, xs.size), xs, ys)

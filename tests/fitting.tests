@@ -232,6 +232,7 @@ test "the random comparisons often fit, lead back to themselves, and end in each
           :missing_case(_) => "missing case"
           :value_counts(_, _, _) => "value counts"
           :argument_counts(_, _) => "argument counts"
+          :parameters(_, _) => panic("a comparison refuses parameters")
         })
       }
     }
