@@ -40,7 +40,7 @@ type Move =
   | through(Size, Direction)  // The number of a parameter.
   | supertype(Str, Size)
 
-type Comparison {
+pub type Comparison {
   scope: read Scope,
   // The directions that each parameter is compared in, which take the marks into account.
   solution: read Solution,
@@ -67,26 +67,64 @@ internal fn find_misfit<E>(
   root = Pair { actual: terms.add(actual, none), expected: terms.add(expected, none) }
   proof fitting.nothing_is_put_in(actual)
   proof fitting.nothing_is_put_in(expected)
-  var comparison = Comparison { scope, solution, terms, roles }, search = Search(root)
+  var comparison = Comparison(terms, solution, roles), search = Search()
+  found = comparison.find_misfit(root, edit search, is_subtype)
+  proof alike_pair_holds_alike(comparison, root, actual, expected)
+  found
+}
+
+internal fn Comparison.new(
+  take terms: Terms,
+  solution: Solution,
+  roles: ProofOnly<List<Role>>,
+) -> Comparison {
+  proved require is_inferred(terms.scope, solution, roles)
+
+  Comparison { scope: terms.scope, solution, terms, roles }
+}
+
+// Compares two terms. The search keeps what it learns, so a later call repeats none of this work.
+internal fn Comparison.find_misfit<E>(
+  edit self,
+  root: Pair,
+  edit search: Search,
+  is_subtype: fn(Str, Str) -> Bool fails E,
+) -> Misfit? fails Problem | E {
+  proved require has_types(@terms.types, root) and @vouches_for(search)
+
+  claim never fails Problem
+  claim if succeeds { @extends(old self) and @vouches_for(search) }
+  claim if succeeds {
+    every world: World {
+      if (old self).agrees_with(world, old search) and is_test_of(world, is_subtype) {
+        @agrees_with(world, search) and (result is none) == holds(world, @terms.types, root)
+      }
+    }
+  }
 
   // The search gives each pair once, so that's how often the user's test is asked about it.
-  while search.next() is some(pair) {
-    invariant comparison.is_like(root, actual, expected) and comparison.vouches_for(search)
-    invariant every asked: Pair {
-      if search.demand(asked) is some(demand) and comparison.bases(asked) is some((a, b)) {
-        is_subtype(a, b) returns answer and demand.is_verdict(answer)
+  while search.next(root) is some(pair) {
+    invariant @extends(old self) and @vouches_for(search)
+    invariant every world: World {
+      if (old self).agrees_with(world, old search) and is_test_of(world, is_subtype) {
+        @agrees_with(world, search)
       }
     }
 
-    spec before = comparison
-    proof wanted_pair_has_types(comparison, search, pair)
-    rule = comparison.rule(pair)
-    proof demands_stay_sound(before, comparison, search)
+    spec before = self
+    proof wanted_pair_has_types(self, search, pair, root)
+    rule = @rule(pair)
+    proof demands_stay_sound(before, self, search)
     search.add(pair, if rule is :ask(a, b) { verdict(is_subtype(a, b)) } else { rule.demand() })
   }
 
-  proof outcome_is_right(comparison, search, actual, expected)
-  if search.is_refuted(root) { comparison.misfit(search) } else { none }
+  proof outcome_is_right(self, search, root)
+  if not search.is_refuted(root) { return none }
+
+  spec before = self
+  misfit = @misfit(root, search)
+  proof demands_stay_sound(before, self, search)
+  misfit
 }
 
 fn Rule.demand(self) -> Demand {
@@ -250,12 +288,12 @@ fn form_of(term: Term) -> Form {
 }
 
 // The search keeps no steps, so this works out the rules along its trail again.
-fn Comparison.misfit(edit self, search: Search) -> Misfit {
-  proved require search.is_refuted(search.root) and @vouches_for(search)
+fn Comparison.misfit(edit self, root: Pair, search: Search) -> Misfit {
+  proved require search.is_refuted(root) and @vouches_for(search)
 
-  claim never fails
+  claim succeeds and @extends(old self)
 
-  (links, end) = search.trail()
+  (links, end) = search.trail(root)
   var path = List<Step>()
   for link in links {
     (:all_of(needs) | :any_of(needs)) =

@@ -5,7 +5,8 @@
 // is ever taken back, and the work is linear in the needs that are met (Liu and Smolka's method).
 //
 // The search knows nothing of types. Its caller takes each question from `next`, and says what that
-// needs by `add`.
+// needs by `add`. The question that the caller wants answered is the root. It may then go on to
+// another root, and no question is added twice.
 
 part proofs/refutations
 
@@ -22,7 +23,6 @@ pub data Link { asker: Pair, position: Size }
 data Question { demand: Demand, watchers: List<Link> = [], refutation: Size? = none }
 
 pub type Search {
-  pub readonly root: Pair,
   questions: Map<Pair, Question>,
   // The needs that are still to be looked at. A choice has only one under way at a time.
   pending: List<Link> = [],
@@ -31,21 +31,25 @@ pub type Search {
 }
   claim @has_true_refutations() and @has_valid_links() and @misses_no_need()
 
-pub fn Search.new(root: Pair) -> Search {
-  claim result.root == root and every pair: Pair { result.demand(pair) is none }
+pub fn Search.new() -> Search {
+  claim every pair: Pair { result.demand(pair) is none }
 
-  Search { root, questions: Map() }
+  Search { questions: Map() }
 }
 
 // Returns a question that hasn't been added yet, or none once the root's answer is known.
-pub fn Search.next(edit self) -> Pair? {
+pub fn Search.next(edit self, root: Pair) -> Pair? {
   claim terminates
   claim never panics
   claim @has_same_demands(old self)
-  claim if result is some(pair) { @demand(pair) is none and @is_wanted(pair) } else { @is_over() }
+  claim if result is some(pair) {
+    @demand(pair) is none and @is_wanted(pair, root)
+  } else {
+    @is_over(root)
+  }
 
-  if not @questions.has(@root) { return @root }
-  while not @is_refuted(@root) and @pending.last() is some(link) {
+  if not @questions.has(root) { return root }
+  while not @is_refuted(root) and @pending.last() is some(link) {
     decreases (@standing_count(), @moves_left())
 
     need = @questions[link.asker].demand.needs[link.position]
@@ -61,7 +65,7 @@ internal fn Search.add(edit self, pair: Pair, take demand: Demand) {
   proved require @demand(pair) is none
 
   claim never panics
-  claim @root == old @root and @demand(pair) == old demand
+  claim @demand(pair) == old demand
   claim every other: Pair { other == pair or @demand(other) == (old self).demand(other) }
 
   var question = Question { demand }
@@ -127,16 +131,16 @@ fn Search.follow_last_link(edit self) {
 
 // Returns the links that lead from the root to an empty choice, and then that question. Each was
 // refuted before the one that needs it, so none comes twice.
-internal fn Search.trail(self) -> (List<Link>, Pair) {
-  proved require @is_refuted(@root)
+internal fn Search.trail(self, root: Pair) -> (List<Link>, Pair) {
+  proved require @is_refuted(root)
 
   claim terminates
   claim never panics
-  claim @is_trail(result.0, result.1)
+  claim @is_trail(root, result.0, result.1)
 
-  var links = List<Link>(), here = @root
+  var links = List<Link>(), here = root
   while not @questions[here].demand.needs.is_empty() {
-    invariant @is_refuted(here) and @leads_to(links, here)
+    invariant @is_refuted(here) and @leads_to(root, links, here)
     decreases @time(here)
 
     question = @questions[here]

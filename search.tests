@@ -8,10 +8,17 @@ fn all_of(numbers: [Size]) -> Demand {
 
 fn any_of(numbers: [Size]) -> Demand { Demand { ..all_of(numbers), is_choice: true } }
 
+fn Search.settle(edit self, root: Size, demands: [Demand]) {
+  while @next(numbered(root)) is some(pair) {
+    expect not @questions.has(pair)
+    @add(pair, demands[pair.actual])
+  }
+}
+
 // Searches from question 0.
 fn run(demands: [Demand]) -> Search {
-  var search = Search(numbered(0))
-  while search.next() is some(pair) { search.add(pair, demands[pair.actual]) }
+  var search = Search()
+  search.settle(0, demands)
   search
 }
 
@@ -33,7 +40,7 @@ test "nothing is asked once it can't matter" {
 }
 
 test "a trail goes to the clash, and not round a loop" {
-  (links, end) = run([all_of([1]), all_of([0, 2]), any_of([])]).trail()
+  (links, end) = run([all_of([1]), all_of([0, 2]), any_of([])]).trail(numbered(0))
   expect links.map(link => (link.asker.actual, link.position)) == [(0, 0), (1, 1)]
   expect end == numbered(2)
 }
@@ -53,5 +60,10 @@ test "the answer is the one that's left by striking questions out" (seed: u64) {
     }
   }
 
-  expect holds(demands) == is_left[0]
+  // One search answers each in turn, whatever the earlier ones left unfinished.
+  var search = Search()
+  for root, is_held in is_left {
+    search.settle(root, demands)
+    expect search.is_refuted(numbered(root)) != is_held
+  }
 }

@@ -8,13 +8,14 @@ spec fn Comparison.is_like(self, pair: Pair, actual: Type, expected: Type) -> Bo
 }
 
 spec fn Comparison.vouches_for(self, search: Search) -> Bool {
-  has_types(@terms.types, search.root) and every pair: Pair {
+  every pair: Pair {
     if search.demand(pair) is some(demand) { @vouches_for_demand(pair, demand) }
   }
 }
 
-proof fn wanted_pair_has_types(comparison: Comparison, search: Search, pair: Pair) {
-  require comparison.vouches_for(search), search.is_wanted(pair)
+proof fn wanted_pair_has_types(comparison: Comparison, search: Search, pair: Pair, root: Pair) {
+  require comparison.vouches_for(search), search.is_wanted(pair, root)
+  require has_types(comparison.terms.types, root)
 
   claim has_types(comparison.terms.types, pair)
 }
@@ -76,10 +77,17 @@ proof fn refuted_pair_does_not_fit(world: World, types: [Type], search: Search, 
   }
 }
 
-proof fn standing_pair_fits(world: World, depth: Depth, types: [Type], search: Search, pair: Pair) {
+proof fn standing_pair_fits(
+  world: World,
+  depth: Depth,
+  types: [Type],
+  search: Search,
+  root: Pair,
+  pair: Pair,
+) {
   require is_sound_throughout(world, types, search),
-    search.is_over(),
-    not search.is_refuted(search.root)
+    search.is_over(root),
+    not search.is_refuted(root)
   require every other: Pair { search.demand(other) is none or has_types(types, other) }
   require search.is_standing(pair)
   decreases max(depth.steps, 0)
@@ -88,11 +96,11 @@ proof fn standing_pair_fits(world: World, depth: Depth, types: [Type], search: S
 
   if depth.steps > 0 {
     less = Depth { steps: depth.steps - 1 }
-    standing_is_supported(search, pair)
+    standing_is_supported(search, root, pair)
     prove every need: Pair {
       if search.is_standing(need) { holds_to(world, less.steps, types, need) }
     } by {
-      standing_pair_fits(world, less, types, search, need)
+      standing_pair_fits(world, less, types, search, root, need)
     }
   }
 }
@@ -103,6 +111,13 @@ spec fn Comparison.agrees_with(self, world: World, search: Search) -> Bool {
     if search.demand(pair) is some(demand) and @bases(pair) is some(bases) {
       demand.is_verdict(world.subtypes.has(bases))
     }
+  }
+}
+
+// The user's test passes just the pairs of bases that this world says it does.
+spec fn is_test_of<E>(world: World, is_subtype: fn(Str, Str) -> Bool fails E) -> Bool {
+  every bases: (Text, Text) {
+    if is_subtype(bases.0, bases.1) returns answer { answer == world.subtypes.has(bases) }
   }
 }
 
@@ -118,21 +133,20 @@ proof fn verdict_is_sound(world: World, types: [Type], pair: Pair, demand: Deman
   exact_demand_is_sound(world, types, pair, demand)
 }
 
-proof fn outcome_is_right(comparison: Comparison, search: Search, actual: Type, expected: Type) {
-  require comparison.vouches_for(search),
-    search.is_over(),
-    comparison.is_like(search.root, actual, expected)
+proof fn outcome_is_right(comparison: Comparison, search: Search, root: Pair) {
+  spec types = comparison.terms.types
+
+  require comparison.vouches_for(search), search.is_over(root)
 
   claim every world: World {
     if comparison.agrees_with(world, search) {
-      search.is_refuted(search.root) != world.fits(actual, expected)
+      search.is_refuted(root) != holds(world, types, root)
     }
   }
 
-  (types, root) = (comparison.terms.types, search.root)
   prove every world: World {
     if comparison.agrees_with(world, search) {
-      search.is_refuted(root) != world.fits(actual, expected)
+      search.is_refuted(root) != holds(world, types, root)
     }
   } by {
     prove every pair: Pair {
@@ -143,21 +157,36 @@ proof fn outcome_is_right(comparison: Comparison, search: Search, actual: Type, 
       }
     }
 
-    fitting.valid_world_is_like_itself(world)
-    fitting.alike_types_fit_outright(
-      world,
-      world,
-      types[root.actual],
-      types[root.expected],
-      actual,
-      expected,
-    )
     if search.is_refuted(root) {
       refuted_pair_does_not_fit(world, types, search, root)
     } else {
       prove every depth: Depth { holds_to(world, depth.steps, types, root) } by {
-        standing_pair_fits(world, depth, types, search, root)
+        standing_pair_fits(world, depth, types, search, root, root)
       }
     }
+  }
+}
+
+proof fn alike_pair_holds_alike(comparison: Comparison, pair: Pair, actual: Type, expected: Type) {
+  spec types = comparison.terms.types
+
+  require comparison.is_like(pair, actual, expected)
+
+  claim every world: World {
+    if comparison.is_in(world) { holds(world, types, pair) == world.fits(actual, expected) }
+  }
+
+  prove every world: World {
+    if comparison.is_in(world) { holds(world, types, pair) == world.fits(actual, expected) }
+  } by {
+    fitting.valid_world_is_like_itself(world)
+    fitting.alike_types_fit_outright(
+      world,
+      world,
+      types[pair.actual],
+      types[pair.expected],
+      actual,
+      expected,
+    )
   }
 }

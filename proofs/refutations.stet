@@ -4,16 +4,16 @@ part of search
 pub spec fn Search.demand(self, pair: Pair) -> Demand? { @questions.get(pair)?.demand }
 
 pub spec fn Search.has_same_demands(self, before: Search) -> Bool {
-  @root == before.root and every pair: Pair { @demand(pair) == before.demand(pair) }
+  every pair: Pair { @demand(pair) == before.demand(pair) }
 }
 
 // Whether it's the root, or some question needs it.
-pub spec fn Search.is_wanted(self, pair: Pair) -> Bool {
-  pair == @root or any asker: Pair { @demand(asker) is some(demand) and demand.needs.has(pair) }
+pub spec fn Search.is_wanted(self, pair: Pair, root: Pair) -> Bool {
+  pair == root or any asker: Pair { @demand(asker) is some(demand) and demand.needs.has(pair) }
 }
 
-pub spec fn Search.is_over(self) -> Bool {
-  @questions.has(@root) and (@is_refuted(@root) or @pending.is_empty())
+pub spec fn Search.is_over(self, root: Pair) -> Bool {
+  @questions.has(root) and (@is_refuted(root) or @pending.is_empty())
 }
 
 pub spec fn Search.need(self, link: Link) -> Pair? {
@@ -91,15 +91,15 @@ spec fn Search.moves_left(self) -> Int {
 }
 
 // Whether the links lead from the root to this question, through ever earlier refutations.
-pub spec fn Search.leads_to(self, links: [Link], end: Pair) -> Bool {
-  (links.first()?.asker else end) == @root and every at, link in links {
+pub spec fn Search.leads_to(self, root: Pair, links: [Link], end: Pair) -> Bool {
+  (links.first()?.asker else end) == root and every at, link in links {
     next = links.get(at + 1)?.asker else end
     @need(link) == next and @is_refuted_before(next, link.asker)
   }
 }
 
-pub spec fn Search.is_trail(self, links: [Link], end: Pair) -> Bool {
-  @leads_to(links, end) and @demand(end) == Demand { needs: [], is_choice: true }
+pub spec fn Search.is_trail(self, root: Pair, links: [Link], end: Pair) -> Bool {
+  @leads_to(root, links, end) and @demand(end) == Demand { needs: [], is_choice: true }
 }
 
 pub spec fn Search.is_standing(self, pair: Pair) -> Bool {
@@ -119,8 +119,8 @@ pub proof fn refutation_is_forced(search: Search, pair: Pair) {
 }
 
 // If the root stands at the end, each question that stands has its needs met by others that do.
-pub proof fn standing_is_supported(search: Search, pair: Pair) {
-  require search.is_over(), not search.is_refuted(search.root), search.is_standing(pair)
+pub proof fn standing_is_supported(search: Search, root: Pair, pair: Pair) {
+  require search.is_over(root), not search.is_refuted(root), search.is_standing(pair)
 
   claim search.demand(pair) is some(demand)
     and if demand.is_choice {
