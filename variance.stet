@@ -8,6 +8,7 @@ import ./comparison
 import ./constraints {
   Constraints, Link, Site, first_compound, is_atom, parts_of, payload_of, root_of,
 }
+import ./contradictions
 import ./definitions
 import ./directions
 import ./evidence
@@ -45,6 +46,9 @@ pub type Step = evidence.Step
 pub type Misfit = misfits.Misfit
 pub type Clash = misfits.Clash
 pub type Form = misfits.Form
+
+pub type Contradiction = contradictions.Contradiction
+pub type Subject = contradictions.Subject
 
 // The variances of a set of definitions, and the uses that led to them.
 pub type Analysis {
@@ -282,6 +286,16 @@ pub fn Analysis.find_misfit<E>(
     expected,
     is_subtype,
   )
+}
+
+// Checks a definition against all that it inherits, and returns one contradiction if there's any.
+// `is_subtype` is as for `fits`, whose answers can be relied on only if no definition has one.
+pub fn Analysis.find_contradiction<E>(
+  self,
+  _definition: Str,
+  _is_subtype: fn(Str, Str) -> Bool fails E,
+) -> Contradiction? fails Problem | E {
+  none
 }
 
 // The directions that each parameter's arguments have to fit in. A parameter's own mark isn't

@@ -1,0 +1,36 @@
+// Says how a definition contradicts what it inherits.
+import ./evidence { Step }
+import ./misfits { Misfit }
+
+// The subject on the actual side doesn't fit the one on the expected side. Each side is a way of
+// `:supertype` steps from the definition to an ancestor, and an empty way means its own body.
+pub data Contradiction {
+  definition: Text,
+  subject: Subject,
+  actual: List<Step>,
+  expected: List<Step>,
+  // Its path starts from the bodies on the two sides.
+  misfit: Misfit,
+}
+
+pub type Subject =
+  | field(Text)
+  | body  // A body that isn't a record, which is one member with no name.
+
+Contradiction is Shown {
+  fn text(self) -> Text {
+    actual = "its own {@subject}"
+    "in {@definition}, {actual} contradicts the one from {shown(@expected)}: {@misfit}"
+  }
+}
+
+fn shown(way: [Step]) -> Text { way.map(step => "{step}").join(" > ") }
+
+Subject is Shown {
+  fn text(self) -> Text {
+    match self {
+      :field(name) => "field {name}"
+      :body => "body"
+    }
+  }
+}

@@ -1,0 +1,93 @@
+import variance { Case, Contradiction, Definition, Misfit, Type, infer }
+import ./builders {
+  animal, binary, cat, exact, extending, field, generic, int, named, of, plain, sink, t, writable,
+}
+
+fn user() -> Type { :base("User") }
+
+fn long() -> Type { :base("Long") }
+
+fn is_subtype(a: Str, b: Str) -> Bool {
+  (a, b) is ("Cat", "Animal") | ("Int", "Long") | ("Long", "Int")
+}
+
+fn item(holds: Type) -> Type { :record([field("item", holds)]) }
+
+fn writable_item(holds: Type) -> Type { :record([writable("item", holds)]) }
+
+fn some_t() -> Case { Case { name: "some", payload: [t()] } }
+
+fn basics() -> List<Definition> {
+  [
+    generic("Box", item(t())),
+    generic("Cell", writable_item(t())),
+    generic("Sink", :record([field("put", sink(t()))])),
+    generic("Option", :variant([Case { name: "none" }, some_t()])),
+    exact(generic("Id", :record([field("raw", int())]))),
+    generic("Array", none),
+    plain("CatCell", [of("Cell", cat())]),
+    plain("AnyCell", [of("Cell", animal())]),
+    plain("AdminId", [of("Id", user())]),
+  ]
+}
+
+fn x(supertypes: [Type], body: Type? = :record([])) -> Definition {
+  Definition { name: "X", supertypes, body }
+}
+
+fn generic_x(supertypes: [Type], body: Type) -> Definition {
+  Definition { ..generic("X", body), supertypes }
+}
+
+// Returns "consistent", or else why not.
+fn checked(subject: Definition, others: [Definition] = []) -> Text {
+  found = infer(basics() + others + [subject]).find_contradiction(subject.name, is_subtype)
+  if found is some(contradiction) { "{contradiction}" } else { "consistent" }
+}
+
+fn cage() -> Definition {
+  Definition { name: "Cage", supertypes: [of("Cell", animal())], body: writable_item(cat()) }
+}
+
+test "a cage of cats that claims to be a cell of animals is reported, though it still fits" {
+  analysis = infer(basics() + [cage()])
+  expect analysis.violations().is_empty()
+  expect analysis.fits(named("Cage"), of("Cell", animal()), is_subtype)
+  expect analysis.find_contradiction("Cage", is_subtype) == Contradiction {
+    definition: "Cage",
+    subject: :field("item"),
+    actual: [],
+    expected: [:supertype("Cell", 0)],
+    misfit: Misfit { path: [:write_field("item")], clash: :bases("Animal", "Cat") },
+  }
+
+  expect checked(x([named("AnyCell")], writable_item(cat())))
+    == "in X, its own field item contradicts the one from supertype 1 (AnyCell) > "
+      + "supertype 1 (Cell): write to field item: Animal doesn't fit Cat"
+}
+
+test "an own member has to fit an inherited one as a field does" {
+  expect checked(x([of("Cell", cat())], item(cat()))).ends_with("(Cell): field item is read-only")
+  expect checked(x([of("Box", cat())], item(animal())))
+    .ends_with("(Box): field item: Animal doesn't fit Cat")
+
+  aged: Type = :record([writable("item", cat()), field("age", int())])
+  expect checked(x([of("Box", animal())], aged)) == "consistent"
+  expect checked(x([of("Cell", int())], writable_item(long()))) == "consistent"
+}
+
+test "an own member has to fit the one from each supertype" {
+  sinks = [of("Sink", int()), of("Sink", animal())]
+  expect checked(x(sinks)) == "consistent"
+  expect checked(x(sinks, :record([field("put", sink(:top))]))) == "consistent"
+  expect checked(x(sinks, :record([field("put", sink(int()))])))
+    == "in X, its own field put contradicts the one from supertype 2 (Sink): "
+      + "field put > argument 1: Animal doesn't fit Int"
+}
+
+test "none of the basic definitions is reported" {
+  analysis = infer(basics())
+  for definition in basics() {
+    expect analysis.find_contradiction(definition.name, is_subtype) is none
+  }
+}
