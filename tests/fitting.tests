@@ -8,24 +8,26 @@ import ./hierarchies {
 }
 import ./model { model_comparisons }
 
-type Question = (Type, Type)
+pub type Question = (Type, Type)
 
-type Model {
+pub type Model {
   world: [Definition],
   variances: Map<Text, List<Variance>>,
+  is_subtype: fn(Str, Str) -> Bool,
   // The questions that the present one is part of.
   open: List<Question> = [],
   loops_met: Int = 0,
 }
 
-fn Model.new(world: [Definition]) -> Model {
+pub fn Model.new(world: [Definition], take is_subtype: fn(Str, Str) -> Bool = is_kind_of) -> Model {
   Model {
     world,
     variances: Map.of(world, owner => (owner.name, model_comparisons(world, owner.name))),
+    is_subtype,
   }
 }
 
-fn Model.fits(edit self, actual: Type, expected: Type) -> Bool {
+pub fn Model.fits(edit self, actual: Type, expected: Type) -> Bool {
   if @open.has((actual, expected)) {
     @loops_met += 1
     return true
@@ -40,7 +42,8 @@ fn Model.fits(edit self, actual: Type, expected: Type) -> Bool {
 fn Model.fits_by_form(edit self, actual: Type, expected: Type) -> Bool {
   match (actual, expected) {
     (_, :top) | (:bottom, _) => true
-    (:base(a), :base(b)) => a == b or is_kind_of(a, b)
+    (:base(a), :base(b)) => a == b or @is_subtype(a, b)
+    (:parameter(a), :parameter(b)) => a == b
     (:instance(a, xs), :instance(b, ys)) if a == b => {
       for i, used in copy @variances[a] {
         if used is :produced | :both and not @fits(xs[i], ys[i]) { return false }
@@ -80,7 +83,7 @@ fn Model.leads_to(self, name: Str, goal: Str) -> Bool {
 }
 
 // The path is real, each pair along it fails to fit and comes once, and the clash is at its end.
-fn Model.accepts(edit self, first: Question, misfit: Misfit) -> Bool {
+pub fn Model.accepts(edit self, first: Question, misfit: Misfit) -> Bool {
   var met: List<Question> = [first]
   for step in misfit.path {
     next = @follow(met[met.size - 1], step) else return false
@@ -126,7 +129,8 @@ fn Model.follow(self, question: Question, step: Step) -> Question? {
 
 fn Model.is_clash(self, question: Question, clash: Clash) -> Bool {
   match (question.0, question.1, clash) {
-    (:base(a), :base(b), :bases(x, y)) => a == x and b == y
+    (:base(a), :base(b), :bases(x, y)) | (:parameter(a), :parameter(b), :parameters(x, y)) =>
+      a == x and b == y
     (:instance(a, _), :instance(b, _), :definitions(x, y)) =>
       a == x and b == y and not @leads_to(a, b)
     (a, b, :forms(x, y)) => x != y and form_of(a) == x.name and form_of(b) == y.name

@@ -1,10 +1,11 @@
 // Judges comparisons without inferring any variance. An instance is unfolded into its own members
 // and all that it inherits, in search of one that's missing or would be misused.
-import random
+import random { Rng }
 import variance { Definition, Field, Type, infer }
 import ./builders {
   animal, cat, collections_and, exact, field, generic, of, pair, sink, t, unit, writable,
 }
+import ./families { random_family }
 import ./hierarchies { definition_in, is_kind_of, random_hierarchy, related_types, supertypes_of }
 import ./unfolding { substitute }
 
@@ -93,6 +94,46 @@ test "where a type fits, none of the members that are expected can go wrong" (se
     for expected in types {
       if actual == expected or not analysis.fits(actual, expected, is_kind_of) { continue }
       expect not goes_wrong(world, actual, expected, 3)
+    }
+  }
+}
+
+// The fields of an instance's body, with its arguments put in.
+fn fields_of(world: [Definition], whole: Type) -> List<Field> {
+  :instance(name, arguments) = whole else return []
+  owner = definition_in(world, name)
+  some(:record(fields)) = owner.body else return []
+  fields.map(other => Field { ..other, holds: substitute(other.holds, owner, arguments) })
+}
+
+// A few instances of each definition, most of them with bases for arguments.
+fn some_instances(edit rng: Rng, world: [Definition]) -> List<Type> {
+  pets = [cat(), animal(), Type.base("Beast")]
+  var instances = Set<Type>()
+  for owner in world {
+    for _ in 0..3 {
+      whole: Type = :instance(owner.name, owner.parameters.map(_ => pets[rng.below(pets.size)]))
+      instances.extend(supertypes_of(world, whole) + [whole])
+    }
+  }
+
+  instances.keys()
+}
+
+test "a value of a checked type is safe to use as any type that it fits" (seed: u64) {
+  var rng = random.new(seed)
+  world = random_family(edit rng)
+  analysis = infer(world)
+  instances = some_instances(edit rng, world)
+  for value in instances {
+    :instance(name, _) = value else continue
+    if analysis.find_contradiction(name, is_kind_of) is not none { continue }
+    views = instances.filter(view => analysis.fits(value, view, is_kind_of))
+    seen = views.flat_map(view => fields_of(world, view))
+    for own in fields_of(world, value) {
+      for other in seen.filter(other => other.name == own.name) {
+        expect not goes_wrong(world, :record([own]), :record([other]), 2)
+      }
     }
   }
 }

@@ -1,0 +1,82 @@
+// Small random families of definitions, whose members often have one name and nearly agree.
+import random { Rng }
+import variance { Case, Definition, Field, Parameter, Type, Variance }
+import ./builders { of, sink }
+import ./hierarchies { random_hierarchy, related_types }
+
+// The family is M0 to M4. Their members may hold types from a hierarchy, whose definitions come
+// first.
+pub fn random_family(edit rng: Rng) -> List<Definition> {
+  var world = random_hierarchy(edit rng)
+
+  // With so few, members often hold the same type. One base is named as a parameter is.
+  others = match rng.below(4) {
+    0 => related_types(edit rng, world).last_items(3).map(whole => whole)
+    1 => ["Cat", "Animal", "Beast"].map(name => Type.base(name))
+    2 => ["Animal", "Beast", "P0"].map(name => Type.base(name))
+    else => List.filled_by(2, _ => [Type.top, Type.bottom, Type.base("Cat")][rng.below(3)])
+  }
+
+  first = world.size
+  for index in 0..5 {
+    parameters = List.filled_by(rng.below(3), n => Parameter {
+      name: "P{n}",
+      declared: Variance.all.get(rng.below(5)),
+      is_exact: rng.below(8) == 0,
+    })
+
+    choices = others + parameters.map(parameter => Type.parameter(parameter.name))
+    supertypes = List.filled_by(min(index, 1 + rng.below(2)), _ => {
+      parent = world[first + rng.below(index)]
+      Type.instance(parent.name, parent.parameters.map(_ => one_of(edit rng, choices)))
+    })
+
+    body = random_body(edit rng, choices)
+    world.push(Definition { name: "M{index}", parameters, supertypes, body })
+  }
+
+  world
+}
+
+fn random_body(edit rng: Rng, choices: [Type]) -> Type? {
+  match rng.below(8) {
+    0 => none
+    1 => one_of(edit rng, choices)
+    2 => {
+      var alternatives = List<Case>()
+      for name in ["a", "b"] {
+        if rng.below(4) > 0 {
+          alternatives.push(Case { name, payload: [one_of(edit rng, choices)] })
+        }
+      }
+
+      :variant(alternatives)
+    }
+    else => {
+      // A field with an empty name is still not the member with no name.
+      var fields = List<Field>()
+      for name in ["a", ""] {
+        if rng.below(2) == 0 { continue }
+        fields.push(Field {
+          name,
+          holds: one_of(edit rng, choices),
+          is_writable: rng.below(2) == 0,
+        })
+      }
+
+      :record(fields)
+    }
+  }
+}
+
+fn one_of(edit rng: Rng, choices: [Type]) -> Type {
+  choice = choices[rng.below(choices.size)]
+  match rng.below(12) {
+    0 => sink(choice)
+    1 => of("Box", choice)
+    else => choice
+  }
+}
+
+// This isn't transitive, so two members that fit a third needn't fit each other.
+pub fn is_next_to(a: Str, b: Str) -> Bool { a == "Animal" or b == "Animal" }
