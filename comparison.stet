@@ -44,7 +44,7 @@ pub type Comparison {
   scope: read Scope,
   // The directions that each parameter is compared in, which take the marks into account.
   solution: read Solution,
-  terms: Terms,
+  pub readonly terms: Terms,
   ancestry: Ancestry = Ancestry(),
   // By an instance and a position, each supertype whose arguments have been put in so far.
   supertypes: Map<(Size, Size), Size> = Map(),
@@ -68,7 +68,7 @@ internal fn find_misfit<E>(
   proof fitting.nothing_is_put_in(actual)
   proof fitting.nothing_is_put_in(expected)
   var comparison = Comparison(terms, solution, roles), search = Search()
-  found = comparison.find_misfit(root, edit search, is_subtype)
+  found = comparison.compare(root, edit search, is_subtype)
   proof alike_pair_holds_alike(comparison, root, actual, expected)
   found
 }
@@ -84,7 +84,7 @@ internal fn Comparison.new(
 }
 
 // Compares two terms. The search keeps what it learns, so a later call repeats none of this work.
-internal fn Comparison.find_misfit<E>(
+internal fn Comparison.compare<E>(
   edit self,
   root: Pair,
   edit search: Search,

@@ -10,6 +10,7 @@ pub type Scope {
   signatures: Map<Text, Signature>,
   // Each definition's, at its position.
   pub readonly supertypes: List<List<Type>>,
+  pub readonly bodies: List<Type?>,
   // What it was made from, for claims to refer to.
   pub readonly types: ProofOnly<List<Definition>>,
 }
@@ -35,6 +36,7 @@ pub fn Scope.new(definitions: [Definition]) -> Scope fails InvalidDefinition {
     parameters: [],
     signatures: Map(),
     supertypes: definitions.map(definition => definition.supertypes),
+    bodies: definitions.map(definition => definition.body),
     types: proof_only(definitions),
   }
 
@@ -133,6 +135,7 @@ pub spec fn Scope.is_faithful(self) -> Bool {
   has_distinct_names(@types)
     and @describes(@types)
     and @supertypes == @types.map(definition => definition.supertypes)
+    and @bodies == @types.map(definition => definition.body)
 }
 
 // The scope has just these definitions and their parameters.

@@ -5,6 +5,7 @@
 pub module
 
 import ./comparison
+import ./consistency
 import ./constraints {
   Constraints, Link, Site, first_compound, is_atom, parts_of, payload_of, root_of,
 }
@@ -292,10 +293,16 @@ pub fn Analysis.find_misfit<E>(
 // `is_subtype` is as for `fits`, whose answers can be relied on only if no definition has one.
 pub fn Analysis.find_contradiction<E>(
   self,
-  _definition: Str,
-  _is_subtype: fn(Str, Str) -> Bool fails E,
+  definition: Str,
+  is_subtype: fn(Str, Str) -> Bool fails E,
 ) -> Contradiction? fails Problem | E {
-  none
+  consistency.find_contradiction(
+    @scope,
+    @compared(),
+    proof_only(@compared_roles()),
+    definition,
+    is_subtype,
+  )
 }
 
 // The directions that each parameter's arguments have to fit in. A parameter's own mark isn't

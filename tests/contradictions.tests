@@ -91,3 +91,55 @@ test "none of the basic definitions is reported" {
     expect analysis.find_contradiction(definition.name, is_subtype) is none
   }
 }
+
+test "a parameter fits only itself and top, and only it and bottom fit it" {
+  expect checked(generic_x([of("Cell", t())], writable_item(t()))) == "consistent"
+  expect checked(generic_x([of("Box", of("Box", :top))], item(of("X", t())))) == "consistent"
+  expect checked(generic_x([of("Box", :top)], item(t()))) == "consistent"
+  expect checked(generic_x([of("Box", t())], item(:bottom))) == "consistent"
+
+  (subject, message) = each(
+    (
+      Definition { ..binary("X", item(:parameter("B"))), supertypes: [of("Box", :parameter("A"))] },
+      "field item: parameter B doesn't fit parameter A",
+    ),
+    (
+      generic_x([of("Box", t())], item(:base("T"))),
+      "field item: a base type doesn't fit a parameter",
+    ),
+    (
+      generic_x([of("Box", :base("T"))], item(t())),
+      "field item: a parameter doesn't fit a base type",
+    ),
+  )
+
+  found = infer(basics() + [subject]).find_contradiction("X", (_, _) => true)
+  expect found is some(contradiction) and "{contradiction.misfit}" == message
+}
+
+test "a body that isn't a record is one member with no name" {
+  options = [of("Option", t())]
+  expect checked(generic_x(options, :variant([some_t()]))) == "consistent"
+  expect checked(generic_x(options, :record([]))) == "consistent"
+  expect checked(generic_x(options, :record([field("", cat())]))) == "consistent"
+  expect checked(generic_x(options, :variant([some_t(), Case { name: "other" }])))
+    == "in X, its own body contradicts the one from supertype 1 (Option): case other isn't expected"
+}
+
+test "a body is taken as it's written, and a hidden one is trusted" {
+  others = [generic("Same", t()), generic("Alias", of("Cell", t()))]
+  expect checked(x([of("Same", item(cat()))], item(animal())), others) == "consistent"
+  expect checked(x([of("Alias", animal())], writable_item(cat())), others) == "consistent"
+  expect checked(x([of("Alias", animal())], of("Cell", cat())), others)
+    .ends_with("(Alias): Cell's T (consumed): Animal doesn't fit Cat")
+  expect checked(x([of("Array", animal())], writable_item(cat()))) == "consistent"
+  expect checked(x([of("Cell", animal())], none)) == "consistent"
+}
+
+data GaveUp {}
+
+test "the check fails on an unknown name, and with the test's failure" {
+  analysis = infer(basics() + [cage()])
+  expect analysis.find_contradiction("Missing", is_subtype) fails :unknown_type("Missing")
+  expect analysis.find_contradiction("Cage", (_, _) => fail GaveUp {}) fails GaveUp {}
+}
