@@ -9,13 +9,14 @@ pub data Contradiction {
   subject: Subject,
   actual: List<Step>,
   expected: List<Step>,
-  // Its path starts from the bodies on the two sides.
+  // Its path starts from the bodies on the two sides, or for a parameter, from the two ancestors.
   misfit: Misfit,
 }
 
 pub type Subject =
   | field(Text)
-  | body  // A body that isn't a record, which is one member with no name.
+  | body                   // A body that isn't a record, which is one member with no name.
+  | parameter(Text, Text)  // The name of a definition, and of one of its parameters.
 
 Contradiction is Shown {
   fn text(self) -> Text {
@@ -31,6 +32,7 @@ Subject is Shown {
     match self {
       :field(name) => "field {name}"
       :body => "body"
+      :parameter(definition, name) => "{definition}'s {name}"
     }
   }
 }

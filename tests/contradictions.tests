@@ -85,6 +85,50 @@ test "an own member has to fit the one from each supertype" {
       + "field put > argument 1: Animal doesn't fit Int"
 }
 
+// What's said of a type with these two supertypes. It's reported in both orders or in neither.
+fn checked_both(first: Type, second: Type) -> Text {
+  verdict = checked(x([first, second]))
+  expect (checked(x([second, first])) == "consistent") == (verdict == "consistent")
+  verdict
+}
+
+test "an inherited member that's writable has to fit each other inherited one" {
+  expect checked_both(named("CatCell"), named("AnyCell"))
+    == "in X, field item from supertype 1 (CatCell) > supertype 1 (Cell) contradicts the one from "
+      + "supertype 2 (AnyCell) > supertype 1 (Cell): write to field item: Animal doesn't fit Cat"
+  expect checked_both(of("Cell", animal()), of("Box", cat()))
+    == "in X, field item from supertype 1 (Cell) contradicts the one from supertype 2 (Box): "
+      + "field item: Animal doesn't fit Cat"
+
+  expect checked_both(of("Cell", cat()), of("Box", animal())) == "consistent"
+  expect checked_both(named("CatCell"), of("Cell", cat())) == "consistent"
+  expect checked_both(of("Box", cat()), of("Box", int())) == "consistent"
+}
+
+test "two ancestors have to agree on a parameter that's compared both ways" {
+  order: Type = :base("Order")
+  expect checked_both(named("AdminId"), of("Id", order))
+    == "in X, Id's T from supertype 2 (Id) contradicts the one from supertype 1 (AdminId) > "
+      + "supertype 1 (Id): Id's T (produced): Order doesn't fit User"
+  expect checked_both(of("Array", cat()), of("Array", animal()))
+    == "in X, Array's T from supertype 1 (Array) contradicts the one from supertype 2 (Array): "
+      + "Array's T (consumed): Animal doesn't fit Cat"
+
+  expect checked_both(of("Id", int()), of("Id", long())) == "consistent"
+  expect checked_both(of("Id", user()), of("Array", order)) == "consistent"
+
+  // The mark reaches Ref's T, though no ancestor is an Id.
+  ref = generic("Ref", :record([field("id", of("Id", t()))]))
+  expect checked(x([of("Ref", user()), of("Ref", order)]), [ref]).starts_with("in X, Ref's T from")
+}
+
+test "two ancestors have to agree, even if each agrees with the body and with a third" {
+  cells = [of("Cell", long()), of("Cell", int()), of("Cell", cat())]
+  analysis = infer(basics() + [x(cells, writable_item(long()))])
+  found = analysis.find_contradiction("X", (a, b) => a == "Long" or b == "Long")
+  expect found?.misfit.clash == :bases("Int", "Cat")
+}
+
 test "none of the basic definitions is reported" {
   analysis = infer(basics())
   for definition in basics() {
