@@ -8,7 +8,7 @@ import ./hierarchies { definition_in, is_kind_of, reordered_world, supertypes_of
 import ./unfolding { substitute }
 
 // A field's type is a record of that field alone, so that it fits as a field does.
-data Member { subject: Subject, whole: Type }
+data Member { subject: Subject, whole: Type, is_writable: Bool = false }
 
 fn own_instance(owner: Definition) -> Type {
   :instance(owner.name, owner.parameters.map(parameter => Type.parameter(parameter.name)))
@@ -29,6 +29,7 @@ fn members(world: [Definition], whole: Type) -> List<Member> {
   fields.map(field => Member {
     subject: :field(field.name),
     whole: substitute(:record([field]), owner, arguments),
+    is_writable: field.is_writable,
   })
 }
 
@@ -38,8 +39,23 @@ fn any_misfit(edit model: Model, actual: [Member], expected: [Member]) -> Bool {
 
 fn has_contradiction(edit model: Model, world: [Definition], owner: Definition) -> Bool {
   own = own_instance(owner)
-  inherited = ancestors(world, own).flat_map(ancestor => members(world, ancestor))
+  all = ancestors(world, own)
+  inherited = all.flat_map(ancestor => members(world, ancestor))
   any_misfit(edit model, members(world, own), inherited)
+    or any_misfit(edit model, inherited.filter(member => member.is_writable), inherited)
+    or all.any(first => all.any(second => arguments_disagree(edit model, first, second)))
+}
+
+fn arguments_disagree(edit model: Model, first: Type, second: Type) -> Bool {
+  (:instance(name, xs), :instance(other, ys)) = (first, second) else return false
+  if name != other { return false }
+  for i, compared in copy model.variances[name] {
+    if compared == :both and not (model.fits(xs[i], ys[i]) and model.fits(ys[i], xs[i])) {
+      return true
+    }
+  }
+
+  false
 }
 
 fn follow(world: [Definition], owner: Definition, way: [Step]) -> Type? {
@@ -58,13 +74,22 @@ fn is_real(edit model: Model, world: [Definition], found: Contradiction) -> Bool
   owner = definition_in(world, found.definition)
   actual = follow(world, owner, found.actual) else return false
   expected = follow(world, owner, found.expected) else return false
+  if found.expected.is_empty() or found.actual == found.expected { return false }
+  if found.subject is :parameter(definition, parameter) {
+    some(:through(role)) = found.misfit.path.first() else return false
+    at = definition_in(world, definition).parameters.find_where(p => p.name == parameter)
+      else return false
+    arguments = model.follow((actual, expected), :through(role)) else return false
+    return (role.definition, role.parameter) == (definition, parameter)
+      and model.variances[definition][at] == :both
+      and model.accepts(arguments, Misfit { ..found.misfit, path: found.misfit.path[1..] })
+  }
+
   a = members(world, actual).first_where(member => member.subject == found.subject)
     else return false
   b = members(world, expected).first_where(member => member.subject == found.subject)
     else return false
-  found.actual.is_empty()
-    and not found.expected.is_empty()
-    and model.accepts((a.whole, b.whole), found.misfit)
+  (found.actual.is_empty() or a.is_writable) and model.accepts((a.whole, b.whole), found.misfit)
 }
 
 test "a definition is reported just when the model says so, and what's shown is real" (seed: u64) {
@@ -99,4 +124,23 @@ test "no order of definitions, supertypes, fields or cases changes what's report
         == (other.find_contradiction(owner.name, is_next_to) is none)
     }
   }
+}
+
+test "the random families are often consistent, and often have each kind of contradiction" {
+  var rng = random.new(1), outcomes = Map<Text, Int>()
+  for _ in 0..400 {
+    world = random_family(edit rng)
+    analysis = infer(world)
+    for owner in world.last_items(3) {
+      found = analysis.find_contradiction(owner.name, is_kind_of)
+      outcomes.increment(match found {
+        none => "consistent"
+        some(Contradiction { subject: :parameter(_, _), .. }) => "two arguments"
+        some(Contradiction { subject: :body, .. }) => "own body"
+        some(shown) => if shown.actual.is_empty() { "own field" } else { "two inherited fields" }
+      })
+    }
+  }
+
+  expect outcomes.size == 5 and outcomes.all((_, count) => count >= 40)
 }

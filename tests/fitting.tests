@@ -12,7 +12,7 @@ pub type Question = (Type, Type)
 
 pub type Model {
   world: [Definition],
-  variances: Map<Text, List<Variance>>,
+  pub readonly variances: Map<Text, List<Variance>>,
   is_subtype: fn(Str, Str) -> Bool,
   // The questions that the present one is part of.
   open: List<Question> = [],
@@ -94,7 +94,7 @@ pub fn Model.accepts(edit self, first: Question, misfit: Misfit) -> Bool {
   @is_clash(met[met.size - 1], misfit.clash) and met.all(((a, b)) => not @fits(a, b))
 }
 
-fn Model.follow(self, question: Question, step: Step) -> Question? {
+pub fn Model.follow(self, question: Question, step: Step) -> Question? {
   match (question.0, question.1, step) {
     (:record(xs), :record(ys), :read_field(name)) => (
       (try xs.first_where(x => x.name == name)).holds,

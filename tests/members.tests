@@ -106,6 +106,13 @@ fn fields_of(world: [Definition], whole: Type) -> List<Field> {
   fields.map(other => Field { ..other, holds: substitute(other.holds, owner, arguments) })
 }
 
+// The name of an instance's definition, and its exact arguments.
+fn ids_of(world: [Definition], whole: Type) -> List<(Text, Type)> {
+  :instance(name, arguments) = whole else return []
+  owner = definition_in(world, name)
+  [(name, substitute(exact_arguments(owner), owner, arguments))]
+}
+
 // A few instances of each definition, most of them with bases for arguments.
 fn some_instances(edit rng: Rng, world: [Definition]) -> List<Type> {
   pets = [cat(), animal(), Type.base("Beast")]
@@ -120,7 +127,7 @@ fn some_instances(edit rng: Rng, world: [Definition]) -> List<Type> {
   instances.keys()
 }
 
-test "a value of a checked type is safe to use as any type that it fits" (seed: u64) {
+test "a value of a checked type is safe to use as all the types that it fits" (seed: u64) {
   var rng = random.new(seed)
   world = random_family(edit rng)
   analysis = infer(world)
@@ -130,9 +137,19 @@ test "a value of a checked type is safe to use as any type that it fits" (seed: 
     if analysis.find_contradiction(name, is_kind_of) is not none { continue }
     views = instances.filter(view => analysis.fits(value, view, is_kind_of))
     seen = views.flat_map(view => fields_of(world, view))
-    for own in fields_of(world, value) {
-      for other in seen.filter(other => other.name == own.name) {
-        expect not goes_wrong(world, :record([own]), :record([other]), 2)
+
+    // What the value holds, or was given as one type, is safe to read as any other.
+    for held in fields_of(world, value) + seen.filter(other => other.is_writable) {
+      for other in seen.filter(other => other.name == held.name) {
+        expect not goes_wrong(world, :record([held]), :record([other]), 2)
+      }
+    }
+
+    // It never passes as two different ids.
+    ids = views.flat_map(view => ids_of(world, view))
+    for (kind, first) in ids {
+      for (other, second) in ids {
+        expect other != kind or not goes_wrong(world, first, second, 2)
       }
     }
   }
