@@ -14,8 +14,9 @@ import ./terms { Terms }
 // A member, and the position of an ancestor that has it. The definition itself is at 0.
 data Side { member: MemberTerm, ancestor: Size }
 
-// Each actual side has to fit every expected one with the same key. The user's test needn't be
-// transitive, so none of them can stand in for another, unless they're the very same.
+// Each actual side has to fit every expected one with the same key. The expected ones are those
+// that are inherited, and the actual ones are the definition's own, and the inherited ones that are
+// writable. The user's test needn't be transitive, so only the very same member is left out.
 data Sides { actual: List<Side>, expected: Map<Key, List<Side>> }
 
 internal fn find_contradiction<E>(
@@ -28,7 +29,7 @@ internal fn find_contradiction<E>(
   var terms = Terms(scope)
   own = terms.add_generic(definition)
   ancestors = list_ancestors(edit terms, own)
-  sides = Sides(edit terms, ancestors)
+  sides = Sides(edit terms, ancestors, solution)
 
   var comparison = Comparison(terms, solution, roles), search = Search()
   for actual in sides.actual {
@@ -38,7 +39,7 @@ internal fn find_contradiction<E>(
         else continue
       return Contradiction {
         definition,
-        subject: subject_of(actual.member.key),
+        subject: subject_of(actual.member.key, scope),
         actual: way_to(comparison.terms, ancestors, actual.ancestor),
         expected: way_to(comparison.terms, ancestors, expected.ancestor),
         misfit,
@@ -49,16 +50,15 @@ internal fn find_contradiction<E>(
   none
 }
 
-fn Sides.new(edit terms: Terms, ancestors: [Ancestor]) -> Sides fails Problem {
+fn Sides.new(edit terms: Terms, ancestors: [Ancestor], solution: Solution) -> Sides fails Problem {
   var sides = Sides { actual: [], expected: Map() }, seen = Set<MemberTerm>()
   for at, ancestor in ancestors {
-    for member in members_of(edit terms, ancestor.instance) {
+    for member in members_of(edit terms, ancestor.instance, solution) {
+      is_own = at == 0
+      if not is_own and not seen.add(member) { continue }
       side = Side { member, ancestor: at }
-      if at == 0 {
-        sides.actual.push(side)
-      } else if seen.add(member) {
-        sides.expected.get_or_insert(member.key, []).push(side)
-      }
+      if is_own or member.is_writable { sides.actual.push(side) }
+      if not is_own { sides.expected.get_or_insert(member.key, []).push(side) }
     }
   }
 
@@ -79,28 +79,32 @@ fn find_misfit<E>(
 
   reading = Pair { actual: actual.holds, expected: expected.holds }
   if comparison.compare(reading, edit search, is_subtype) is some(misfit) {
-    return entered(actual.key, :produced, misfit)
+    return entered(subject_of(actual.key, comparison.terms.scope), :produced, misfit)
   }
 
   if not expected.is_writable { return none }
   writing = Pair { actual: expected.holds, expected: actual.holds }
-  entered(actual.key, :consumed, try comparison.compare(writing, edit search, is_subtype))
+  misfit = try comparison.compare(writing, edit search, is_subtype)
+  entered(subject_of(actual.key, comparison.terms.scope), :consumed, misfit)
 }
 
 // Begins a misfit's path with the step into the member.
-fn entered(key: Key, direction: Direction, take misfit: Misfit) -> Misfit {
-  step: Step = match (key, direction) {
+fn entered(subject: Subject, direction: Direction, take misfit: Misfit) -> Misfit {
+  step: Step = match (subject, direction) {
     (:field(name), :produced) => :read_field(name)
     (:field(name), :consumed) => :write_field(name)
+    (:parameter(definition, parameter), _) => :through(Role { definition, parameter, direction })
     (:body, _) => return misfit
   }
 
   Misfit { ..misfit, path: [step] + misfit.path }
 }
 
-fn subject_of(key: Key) -> Subject {
+fn subject_of(key: Key, scope: Scope) -> Subject {
   match key {
     :field(name) => :field(name)
     :body => :body
+    :parameter(number) =>
+      :parameter(scope.parameters[number].definition, scope.parameters[number].name)
   }
 }

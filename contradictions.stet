@@ -20,7 +20,12 @@ pub type Subject =
 
 Contradiction is Shown {
   fn text(self) -> Text {
-    actual = "its own {@subject}"
+    actual = if @actual.is_empty() {
+      "its own {@subject}"
+    } else {
+      "{@subject} from {shown(@actual)}"
+    }
+
     "in {@definition}, {actual} contradicts the one from {shown(@expected)}: {@misfit}"
   }
 }

@@ -2,14 +2,15 @@
 import ./ancestry { name_of }
 import ./definitions { Problem }
 import ./evidence { Step }
+import ./solver { Solution }
 import ./terms { Terms }
 
 // An instance, and the first way to it that was found: it's the supertype at `index` of the one
 // that's listed at `child`.
 pub data Ancestor { instance: Size, child: Size, index: Size }
 
-// A `Subject` that borrows its name.
-pub type Key = field(Str) | body
+// A `Subject` that borrows a field's name, and has a parameter's number.
+pub type Key = field(Str) | body | parameter(Size)
 
 pub data MemberTerm { key: Key, holds: Size, is_writable: Bool }
 
@@ -45,8 +46,24 @@ internal fn way_to(terms: Terms, ancestors: [Ancestor], end: Size) -> List<Step>
   way
 }
 
-// It goes by the body as it's written, so a parameter is one member even if a record is put in.
-internal fn members_of(edit terms: Terms, instance: Size) -> List<MemberTerm> fails Problem {
+// Two arguments for a parameter that's compared both ways have to agree just as two writable fields
+// do, so each counts as a writable member.
+internal fn members_of(edit terms: Terms, instance: Size, solution: Solution) -> List<MemberTerm>
+    fails Problem {
+  var members = members_of_body(edit terms, instance)
+  :instance(name, arguments) = terms.get(instance) else panic("an ancestor is an instance")
+  first = terms.scope.signature(name).first
+  for index, holds in arguments {
+    if solution.variance(first + index) == :both {
+      members.push(MemberTerm { key: :parameter(first + index), holds, is_writable: true })
+    }
+  }
+
+  members
+}
+
+// It goes by the body as it's written, so `T` is one member even if a record is put in for it.
+fn members_of_body(edit terms: Terms, instance: Size) -> List<MemberTerm> fails Problem {
   scope = terms.scope
   body = scope.bodies[scope.position(terms.name(instance))] else return []
   :record(fields) = body
