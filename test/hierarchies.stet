@@ -1,4 +1,5 @@
-// Times comparisons and supertypes on large inputs of awkward shapes, and checks their answers.
+// Times comparisons, supertypes and checks for contradictions on large inputs of awkward shapes,
+// and checks their answers.
 import tasks
 import variance { Case, Definition, Field, InvalidDefinition, Parameter, Type }
 
@@ -13,6 +14,10 @@ fn t() -> Type { :parameter("T") }
 fn of(name: Str, take argument: Type) -> Type { :instance(name, [argument]) }
 
 fn holding(name: Str, take holds: Type) -> Type { :record([Field { name, holds }]) }
+
+fn writable_item(take holds: Type) -> Type {
+  :record([Field { name: "item", holds, is_writable: true }])
+}
 
 fn both_sides(first: Str, second: Str) -> Type {
   :record([Field { name: first, holds: t() }, Field { name: second, holds: t() }])
@@ -30,7 +35,7 @@ fn basics() -> List<Definition> {
   [
     generic("Box", holding("get", t())),
     generic("Sink", :function([t()], :top)),
-    generic("Cell", :record([Field { name: "item", holds: t(), is_writable: true }])),
+    generic("Cell", writable_item(t())),
   ]
 }
 
@@ -120,16 +125,19 @@ fn infer_under_a_long_name() {
   measure("long name", () => variance.infer(world).variances(name) == [:produced])
 }
 
-fn compare_diamonds() {
-  var layers: List<Definition> = [
-    generic("A0", holding("get", t())),
-    generic("B0", holding("get", t())),
-  ]
+// A0 and B0 have this body, and each later A and B extends both of those below.
+fn diamonds(body: Type) -> List<Definition> {
+  var layers: List<Definition> = [generic("A0", body), generic("B0", body)]
   for n in 1..=1_000 {
     below: List<Type> = [of("A{n - 1}", t()), of("B{n - 1}", t())]
     layers.extend([extending("A{n}", below), extending("B{n}", below)])
   }
 
+  layers
+}
+
+fn compare_diamonds() {
+  layers = diamonds(holding("get", t()))
   compare("diamonds, fitting", layers, of("A1000", cat()), of("A0", animal()), steps: none)
   compare("diamonds, clashing", layers, of("A1000", animal()), of("A0", cat()), steps: 1_001)
 
@@ -166,6 +174,54 @@ fn compare_and_refuse_chains() {
   refuse("growing loop", chain, "T grows each time that it's passed round a loop of supertypes")
 }
 
+fn check_long_lines() {
+  var chain = List.filled_by(size + 1, n => {
+    generic("C{n}", writable_item(t()), if n == 0 { [] } else { [of("C{n - 1}", t())] })
+  })
+
+  check("chain of cells", chain, "C{size}", steps: none)
+  chain[size].body = writable_item(cat())
+  check("chain under a cage", chain, "C{size}", steps: 2)
+
+  both = extending("X", [of("A1000", cat()), of("B1000", animal())])
+  layers = diamonds(writable_item(t())) + [both]
+  check("diamonds of cells", layers, "A1000", steps: none)
+  check("diamonds that disagree", layers, "X", steps: 5)
+
+  doubling = tower(100, below => [of(below, both_sides("left", "right"))])
+  x = generic("X", holding("get", cat()), [of("P100", cat())])
+  check("doubled member", doubling + [x], "X", steps: 102)
+
+  far = generic("X", holding("get", animal()), [of("P{size}", cat())])
+  check("distant member", tower(size, below => [of(below, t())]) + [far], "X", steps: size + 2)
+}
+
+fn check_wide_types() {
+  boxes = List.filled_by(size, n => of("Box", :base("B{n}")))
+  check("many boxes", basics() + [generic("X", holding("get", :bottom), boxes)], "X", steps: none)
+
+  cells = List.filled_by(size, n => of("Cell", :base("B{n}")))
+  check("many cells", basics() + [extending("X", cells)], "X", steps: 3)
+
+  // Each field holds a different type, but they all have the same deep part.
+  fields = List.filled_by(size, n => Field {
+    name: "f{n}",
+    holds: holding("g{n}", t()),
+    is_writable: true,
+  })
+
+  x = extending("X", [
+    of("Wide", nest(:cells, :base("Int"))),
+    of("Wide", nest(:cells, :base("Long"))),
+  ])
+  check("wide and deep", basics() + [generic("Wide", :record(fields)), x], "X", steps: none)
+
+  for nesting in Nesting.all {
+    deep = generic("X", holding("get", nest(nesting, animal())), [of("Box", nest(nesting, cat()))])
+    check("body of {nesting.name}", basics() + [deep], "X", steps: size + 2)
+  }
+}
+
 fn is_subtype(a: Str, b: Str) -> Bool {
   (a, b) is ("Cat", "Animal") | ("Int", "Long") | ("Long", "Int")
 }
@@ -175,6 +231,15 @@ fn compare(shape: Str, world: [Definition], actual: Type, expected: Type, steps:
   measure(shape, () => {
     found = variance.infer(world).find_misfit(actual, expected, is_subtype)
     found?.path.size == steps
+  })
+}
+
+// `steps` is the length of both ways and the path together, or none if there's no contradiction.
+fn check(shape: Str, world: [Definition], name: Str, steps: Size?) {
+  measure(shape, () => {
+    found = variance.infer(world).find_contradiction(name, is_subtype) else return steps is none
+    "{found}".starts_with("in {name}, ")
+      and found.actual.size + found.expected.size + found.misfit.path.size == steps
   })
 }
 
@@ -189,11 +254,11 @@ fn refuse(shape: Str, world: [Definition], message: Str) {
 }
 
 // Each shape takes under half a second, and would take minutes if the work were quadratic.
-fn measure<E: Copy>(shape: Str, check: fn() -> Bool fails E) {
+fn measure<E: Copy>(shape: Str, work: fn() -> Bool fails E) {
   started = Clock.monotonic()
   is_right = tasks.isolated(
     limits: tasks.Limits { cpu: :total(10s) },
-    () => check(),
+    () => work(),
   ) catch tasks.StopReport(report) {
     fail Stopped { shape, report }
   }
@@ -212,4 +277,6 @@ fn main() {
   infer_under_a_long_name()
   compare_diamonds()
   compare_and_refuse_chains()
+  check_long_lines()
+  check_wide_types()
 }
