@@ -1,12 +1,7 @@
 # Notes
 
 ## Open questions about the spec
-- **Does a mark reach the types that are built on a marked one?** The ticket speaks only of two
-  instances of the marked definition. But take `Key<T> extends Id<T>` and `Ref<T> = { id: Id<T> }`,
-  whose T is unused. If a `Key<User>` fitted `Key<Order>`, which fits `Id<Order>`, it would have to
-  fit `Id<Order>` too (rule 8). If a `Ref<User>` could replace a `Ref<Order>`, its `Id<User>` would
-  be read as an `Id<Order>` (rule 1). So both are refused, as rule 6 says, though T is still
-  reported as unused.
+None.
 
 ## Rules that must always hold
 1. No use is missed: if a value of a parameter can come out of a type or go into it, through its
@@ -28,10 +23,15 @@
    supertypes, fields or cases.
 10. A type that doesn't fit comes with a real path to a clash. Every pair along it fails to fit,
     none comes twice, and it enters only supertypes that lead to the expected definition.
-11. One comparison asks the user's test at most once for each ordered pair of bases.
+11. One comparison, or one check of a definition, asks the user's test at most once for each ordered
+    pair of bases.
 12. One instance never fits or replaces another of the same definition unless their arguments for
     each exact parameter fit both ways.
 13. Marks change no reported variance, explanation or violation.
+14. The check of a definition finds a contradiction exactly when there is one, whatever the order of
+    definitions, supertypes, fields or cases, and whether or not the user's test is transitive. It
+    always ends.
+15. Every contradiction that's shown is real, and so are its two ways and its path.
 
 ## Other rules
 - A declaration that's stricter than the uses changes no answer. A phantom `Id<T>` that has a body
@@ -40,8 +40,8 @@
 - A comparison has no limit, and may take exponential time on diamonds whose sides pass different
   arguments. If each `Di<T>` extends both `D(i-1)<Left<T>>` and `D(i-1)<Right<T>>`, then `D100<Cat>`
   has 2^100 different supertypes, and a comparison that none satisfies may try them all.
-- A type may have no body. Its declarations are then trusted, a parameter without one counts as
-  `both`, and the uses in its supertypes add to that.
+- A type may have no body. Its declarations are then trusted, even one that's rejected. A parameter
+  without one counts as `both`, and the uses in its supertypes add to that.
 - Paths have no size limit.
 - An argument for an unused parameter isn't a use, wherever it stands. `Phantom<T>` leaves T unused
   even in a writable field, and `Phantom<Cell<T>>` does too. It's still a flow, and can still grow.
@@ -56,7 +56,12 @@
   the same name in one record or variant are a mistake, since a path goes by names. So is a
   supertype that isn't an instance, even top.
 - A definition may extend the same type twice, so a path gives a supertype's position as well as its
-  name. Nothing checks that a body agrees with the members that it inherits.
+  name.
+- Whether a body is a record goes by how it's written. `Same<T> = T` has one member with no name,
+  even where a record is put in for T. A field whose name is empty isn't that member.
+- Two inherited members can contradict each other even if the body overrides both.
+- A definition isn't reported just because an ancestor is. If an ancestor's read-only member
+  contradicts one above it, only the check of that ancestor need say so.
 - A definition that's only a loop, such as `A<T> = A<T>`, is accepted, and its parameter is unused.
 - A comparison stops as soon as it has an answer, and never asks the test about a base and itself.
   So if the test fails on some pair, whether that pair is reached may depend on the orders in rule 9.

@@ -1,5 +1,5 @@
 # variance
-A Stet package for type checkers. Give it type definitions, which may refer to each other in any order, and it infers whether each parameter is produced, consumed, both or unused. It checks declared variances, decides when one instance of a type can replace another under your own subtype test, and compares whole types, following their supertypes.
+A Stet package for type checkers. Give it type definitions, which may refer to each other in any order, and it infers whether each parameter is produced, consumed, both or unused. It checks declared variances, decides when one instance of a type can replace another under your own subtype test, compares whole types, following their supertypes, and finds the types that contradict what they inherit.
 
 | Variance | Also called | `Box<A>` can replace `Box<B>` |
 |-|-|-|
@@ -52,7 +52,7 @@ demo/main.stet is a longer program, with recursive types.
 
 A body is built from `:base(name)`, `:parameter(name)`, `:instance(name, arguments)`, `:record(fields)`, `:variant(cases)`, `:function(arguments, result)`, `:top` and `:bottom` (definitions.stet). Write `body: none` for a built-in or abstract type. Its declarations are trusted, and a parameter without one counts as `:both`.
 
-Each of a definition's `supertypes` is an `:instance`, and may mention its parameters. Their members are inherited, so their uses count as the body's do, and add to the declarations of a type that has no body. Nothing checks that a body agrees with the members that it inherits, so your checker has to.
+Each of a definition's `supertypes` is an `:instance`, and may mention its parameters. Their members are inherited, so their uses count as the body's do, and add to the declarations of a type that has no body. `infer` accepts a type that contradicts what it inherits, so **check every definition with `find_contradiction` before you rely on what fits** (see "Contradictions").
 
 | Call | What it does |
 |-|-|
@@ -64,6 +64,7 @@ Each of a definition's `supertypes` is an `:instance`, and may mention its param
 | `find_mismatch(…)` | The same, but says which argument is in the way, with a role that you can `explain`, unless only a mark calls for it. |
 | `fits(actual, expected, is_subtype)` | Compares two whole `Type`s. Your test is given the names of two different bases, at most once for each ordered pair, and may fail. The call fails if either type contains a parameter or a mistake. |
 | `find_misfit(…)` | The same, but returns a path from the outside of the two types, and the `Clash` at its end (misfits.stet). |
+| `find_contradiction(name, is_subtype)` | Checks one definition against all that it inherits, and returns one `Contradiction` or none. Your test is asked as it is by `fits`, and may fail. The call fails on an unknown name. |
 
 A path is a list of `Step`s (evidence.stet), which you can print or follow through your own syntax tree. In a misfit's path, a step that flips swaps which type is the actual one.
 
@@ -113,6 +114,54 @@ Id's T (produced): User doesn't fit Order
 ```
 - **A mark isn't a use.** It changes no variance, explanation or violation. A mismatch or a step on a path names the parameter and the direction that failed, but that role may have no use to explain, and then `explain` returns an empty list.
 - **A mark reaches the types that are built on it.** With `Ref<T> = { id: Id<T> }` or `Ref<T> extends Id<T>`, a `Ref<User>` neither fits nor can replace `Ref<Order>`, though Ref's T is unused too. In general, a parameter is *compared* in the directions that it would be used in if every exact parameter were also used both ways.
+
+### Contradictions
+A type fits each of its supertypes just because it says so. `Cage extends Cell<Animal> = { writable item: Cat }` fits `Cell<Animal>`, though a dog could then be put in the cage and come out as a cat. So check every definition, and refuse those that are reported.
+
+```stet
+import local/variance { Definition, Field, Parameter, Type }
+
+fn is_subtype(a: Str, b: Str) -> Bool { a == "Cat" and b == "Animal" }
+
+fn writable_item(holds: Type) -> Type {
+  :record([Field { name: "item", holds, is_writable: true }])
+}
+
+fn main() {
+  (cats, animals) = (Type.instance("Cell", [:base("Cat")]), Type.instance("Cell", [:base("Animal")]))
+  types: List<Definition> = [
+    Definition {
+      name: "Cell",
+      parameters: [Parameter { name: "T" }],
+      body: writable_item(:parameter("T")),
+    },
+    Definition { name: "Cage", supertypes: [animals], body: writable_item(:base("Cat")) },
+    Definition { name: "Both", supertypes: [cats, animals], body: :record([]) },
+  ]
+
+  analysis = variance.infer(types)
+  for definition in types {
+    found = analysis.find_contradiction(definition.name, is_subtype)
+    if found is some(contradiction) { Console.print("{contradiction}") }
+  }
+}
+```
+```
+in Cage, its own field item contradicts the one from supertype 1 (Cell): write to field item: Animal doesn't fit Cat
+in Both, field item from supertype 1 (Cell) contradicts the one from supertype 2 (Cell): write to field item: Animal doesn't fit Cat
+```
+A definition's *members* are the fields of its body, if that's a record. Any other body is one read-only member with no name. It inherits the members of all its ancestors, with their arguments put in, and one member fits another as a record's field does. There's a contradiction if:
+- one of its own members doesn't fit an inherited one of the same name,
+- an inherited member that's writable doesn't fit another inherited one of the same name, or
+- two of its ancestors are instances of one definition, and their arguments don't fit both ways for a parameter that's compared both ways, by use or by a mark.
+
+Here each of the definition's own parameters is a form of its own. It fits only itself and top, and only it and bottom fit it. Your test is never asked about one.
+
+A `Contradiction` (contradictions.stet) has its `subject`, which is the member or the parameter, a way of `:supertype` steps to each of its two sides, and a `Misfit` between them. An empty way means the definition's own body.
+
+The check has two limits:
+- **A body that's an instance isn't unfolded.** With `Alias = Cell<Animal>`, a type that extends Alias inherits one member with no name, and no `item`.
+- **A hidden body is trusted.** It has no members, so only the arguments of such an ancestor are checked.
 
 ### Speed
 

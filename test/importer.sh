@@ -27,7 +27,7 @@ if grep '^Proved' "$work/proved"; then
 fi
 
 # The block after each example is what it prints.
-for example in 1 3; do
+for example in 1 3 5; do
   block "$example" >src/main.stet
   stet release
   out/main >"$work/printed"
