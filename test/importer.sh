@@ -26,8 +26,9 @@ if grep '^Proved' "$work/proved"; then
   exit 1
 fi
 
-# The block after each example is what it prints.
-for example in 1 3 5; do
+# The block after each example is what it prints. The last stops a comparison that would run for
+# ages, at a limit on time and then at one on memory.
+for example in 1 3 5 7; do
   block "$example" >src/main.stet
   stet release
   out/main >"$work/printed"
