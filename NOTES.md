@@ -37,9 +37,9 @@ None.
 - A declaration that's stricter than the uses changes no answer. A phantom `Id<T>` that has a body
   and is declared `both` still counts as unused, and an `Id<User>` can replace an `Id<Order>`. To
   keep them apart, mark T exact.
-- A comparison has no limit, and may take exponential time on diamonds whose sides pass different
-  arguments. If each `Di<T>` extends both `D(i-1)<Left<T>>` and `D(i-1)<Right<T>>`, then `D100<Cat>`
-  has 2^100 different supertypes, and a comparison that none satisfies may try them all.
+- Neither a comparison nor the check of a definition has a limit. The cost grows with the number and
+  width of the different pairs of types that are met, and an instance may bring in a pair for each
+  of its ancestors, with the arguments put in. That can be exponential.
 - A type may have no body. Its declarations are then trusted, even one that's rejected. A parameter
   without one counts as `both`, and the uses in its supertypes add to that.
 - Paths have no size limit.

@@ -167,7 +167,63 @@ The check has two limits:
 
 `infer` takes linear time and memory, and doesn't recurse, so a type can be of any depth. A chain of a million definitions takes about a second. If there's any mark, it solves them a second time. `violations` and `explain` write each path out in full, so their answers can be far larger than the definitions: 4,000 rejected parameters that are all used 4,000 levels down take 1 GB. `can_replace` asks your test twice about a parameter that's compared both ways, so use `fits` for nested types.
 
-`fits` doesn't recurse either, and looks at each pair of types once. Two types that are 100,000 deep take about 50 ms. Diamonds of supertypes are cheap if their sides pass the same arguments. If layer upon layer passes different ones, a type has exponentially many different supertypes, and a comparison may try them all, even one that fits in the end. A supertype that passes a type's parameters back to it in other orders can do the same, with no diamond. There's no limit, so such a comparison may take exponential time and memory.
+`fits` and `find_contradiction` don't recurse either. Two types that are 100,000 deep take about 50 ms, and inferring a chain of 100,000 definitions and checking the last takes about 150 ms.
+
+**A comparison's time and memory grow with the number and width of the different pairs of types that it meets, and an instance may bring in a pair for each of its ancestors, with the arguments put in.** The size of the definitions is no guide to that. It's quadratic if one type is compared with each of its many ancestors, and it can be exponential wherever supertypes pass on changed arguments, even with one supertype each, and even if the types fit.
+
+`find_contradiction` lists all of a definition's different ancestors and their members, and then costs what one comparison of all the pairs that have to fit does. So it can be exponential too. Each call starts afresh, so checking every definition in one long chain is quadratic.
+
+### Stopping a comparison
+The package sets no limit. If you don't trust the definitions, run `fits`, `find_misfit` or `find_contradiction` inside `tasks.isolated`, with a limit on time, on memory or on both. The `Analysis` still answers afterward.
+
+```stet
+import tasks
+import local/variance { Analysis, Definition, Parameter, Type }
+
+fn is_subtype(a: Str, b: Str) -> Bool { a == b }
+
+fn compare(analysis: Analysis, actual: Type, expected: Type, limits: tasks.Limits) -> Text {
+  fits = tasks.isolated(
+    limits,
+    () => analysis.fits(actual, expected, is_subtype),
+  ) catch tasks.StopReport(report) {
+    return "gave up at the limit on {report.reason.name}"
+  }
+
+  if fits { "fits" } else { "doesn't fit" }
+}
+
+fn of(name: Str, argument: Type) -> Type { :instance(name, [argument]) }
+
+fn generic(name: Str, supertypes: [Type] = []) -> Definition {
+  Definition { name, parameters: [Parameter { name: "T" }], supertypes, body: :parameter("T") }
+}
+
+fn main() {
+  // Di<T> extends D(i-1)<Left<T>>, D(i-1)<Right<T>>, so D100 has over 2^100 ancestors.
+  var types: List<Definition> = [generic("Left"), generic("Right"), generic("D0")]
+  sides = [of("Left", :parameter("T")), of("Right", :parameter("T"))]
+  for i in 1..=100 {
+    types.push(generic("D{i}", sides.map(side => of("D{i - 1}", side))))
+  }
+
+  analysis = variance.infer(types)
+
+  (actual, expected) = (of("D100", :base("Cat")), of("D0", :base("Cat")))
+  Console.print(compare(analysis, actual, expected, tasks.Limits { cpu: :total(1s) }))
+  limits = tasks.Limits { cpu: :total(10s), memory: 64 << 20 }
+  Console.print(compare(analysis, actual, expected, limits))
+  Console.print(compare(analysis, actual, of("D0", :top), limits))
+}
+```
+```
+gave up at the limit on cpu
+gave up at the limit on memory
+fits
+```
+Your test can't change what it captures there, each stop is logged, and the limit on memory is loose (`stet doc TASKS.limits`).
+
+This works only in a native program, whether it's a development build or a release. It doesn't compile as JavaScript, as Wasm, or in a library for another language. There the host has to stop the call, by its own limits (`stet doc BIND.limiting`) or by ending the worker or process that runs it.
 
 ## What's proved
 These hold for definitions of any shape and size. A *role* is a parameter and a direction, such as "Box consumes T". A *use* is a path from the top of a body or a supertype to a parameter. A path through another type counts only if that type's parameter has the role that the path needs.
