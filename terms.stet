@@ -53,12 +53,6 @@ pub fn Terms.get(self, number: Size) -> read Term {
   @table.key_at(number)
 }
 
-// The name of an instance's definition.
-pub fn Terms.name(self, instance: Size) -> Str {
-  :instance(name, _) = @get(instance) else panic("it's the number of an instance")
-  name
-}
-
 // Returns the number of a definition's instance whose arguments are its own parameters.
 internal fn Terms.add_generic(edit self, name: Str) -> Size fails Problem {
   from name
