@@ -1,15 +1,23 @@
 // Checks a definition against what it inherits, by comparing the members that share a name.
-import ./comparison { Comparison }
-import ./contradictions { Contradiction }
-import ./definitions { Problem }
+import ./agreement { contradicts, is_consistent, member_at, member_fits }
+import ./comparison { Comparison, is_inferred, is_test_of }
+import ./contradictions { Contradiction, Subject }
+import ./definitions { Problem, Type }
 import ./directions { Direction }
 import ./evidence { Role, Step }
-import ./inheritance { Key, MemberTerm, list_ancestors, list_members, way_to }
+import ./fitting { Route, World }
+import ./inheritance {
+  Ancestor, Key, MemberTerm, Side, are_all_ancestors, are_all_sides, list_ancestors, list_members,
+  way_of, way_to,
+}
+import ./meaning { definition_named, is_valid }
 import ./misfits { Misfit }
 import ./scope { Scope }
 import ./search { Pair, Search }
 import ./solver { Solution }
 import ./terms { Terms }
+
+part proofs/verdicts
 
 internal fn find_contradiction<E>(
   scope: Scope,
@@ -18,19 +26,60 @@ internal fn find_contradiction<E>(
   definition: Str,
   is_subtype: fn(Str, Str) -> Bool fails E,
 ) -> Contradiction? fails Problem | E {
+  proved require is_inferred(scope, solution, roles)
+
+  claim (fails Problem) == (definition_named(scope.types, definition) is none)
+  claim if succeeds {
+    every world: World {
+      if world.types == scope.types and world.roles == roles and is_test_of(world, is_subtype) {
+        if result is some(found) {
+          found.definition == definition
+            and contradicts(world, definition, found.subject, found.actual, found.expected)
+        } else {
+          is_consistent(world, definition)
+        }
+      }
+    }
+  }
+
   var terms = Terms(scope)
   ancestors = list_ancestors(edit terms, definition)
-  sides = list_members(edit terms, ancestors, solution)
+  sides = list_members(edit terms, ancestors, solution, roles)
+  spec listed = terms
+  prove are_listings(ancestors, sides, listed, roles, definition)
   inherited = sides.filter(side => not side.is_own()).group_by(side => side.member.key)
 
   // The user's test needn't be transitive, so every pair has to be compared.
   var comparison = Comparison(terms, solution, roles), search = Search()
-  for actual in sides {
+  spec start = comparison
+  for at, actual in sides {
+    invariant comparison.extends(start) and comparison.vouches_for(search)
+    invariant every world: World {
+      if start.is_in(world) and is_test_of(world, is_subtype) {
+        comparison.agrees_with(world, search)
+          and every done in sides[..at] { fits_all(world, listed.types, done, sides) }
+      }
+    }
+
     if not actual.is_own() and not actual.member.is_writable { continue }
     namesakes = inherited.get(actual.member.key) else continue
-    for expected in namesakes {
+    prove every other in sides {
+      if has_to_fit(actual, other) { namesakes.has(other) }
+    }
+
+    prove every other in namesakes { sides.has(other) and has_to_fit(actual, other) }
+    for index, expected in namesakes {
+      invariant comparison.extends(start) and comparison.vouches_for(search)
+      invariant every world: World {
+        if start.is_in(world) and is_test_of(world, is_subtype) {
+          comparison.agrees_with(world, search)
+            and fits_all(world, listed.types, actual, namesakes[..index])
+        }
+      }
+
       misfit = find_misfit(edit comparison, edit search, actual.member, expected.member, is_subtype)
         else continue
+      proof misfit_is_a_contradiction(actual, expected, ancestors, sides, listed, roles, definition)
       return Contradiction {
         definition,
         subject: actual.member.key.subject(),
@@ -41,6 +90,7 @@ internal fn find_contradiction<E>(
     }
   }
 
+  proof nothing_is_missed(ancestors, sides, listed, roles, definition)
   none
 }
 
@@ -52,7 +102,26 @@ fn find_misfit<E>(
   expected: MemberTerm,
   is_subtype: fn(Str, Str) -> Bool fails E,
 ) -> Misfit? fails Problem | E {
-  if actual.key is :field(name) and expected.is_writable and not actual.is_writable {
+  proved require comparison.vouches_for(search)
+  proved require actual.holds < comparison.terms.types.size
+    and expected.holds < comparison.terms.types.size
+
+  claim never fails Problem
+  claim if succeeds {
+    comparison.extends(old comparison) and comparison.vouches_for(search)
+  }
+
+  claim if succeeds {
+    every world: World {
+      if (old comparison).agrees_with(world, old search) and is_test_of(world, is_subtype) {
+        comparison.agrees_with(world, search)
+          and (result is none) == terms_fit(world, (old comparison).terms.types, actual, expected)
+      }
+    }
+  }
+
+  if expected.is_writable and not actual.is_writable {
+    :field(name) = actual.key else panic("only a field may be writable or not")
     return Misfit { path: [], clash: :read_only_field(name) }
   }
 

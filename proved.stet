@@ -1,5 +1,6 @@
 // What the solver guarantees in terms of variances alone, and the rules that take more than one
 // call or a subtype test to state. This file is only here for its proofs.
+import ./agreement { contradicts, is_consistent }
 import ./definitions { Definition, Type }
 import ./directions { Variance }
 import ./evidence { Role, Step, Use }
@@ -12,7 +13,7 @@ import ./meaning {
   is_valid_throughout, variance_in,
 }
 import ./solver { Rule, Solution, covers, solve }
-import ./variance { Analysis, Mismatch, infer }
+import ./variance { Analysis, Contradiction, Mismatch, infer }
 
 part proofs/order, proofs/unmarking
 
@@ -362,4 +363,21 @@ pub proof fn fits_ignores_order(
     fitting.reordering_keeps_marks(world, other)
     fitting.alike_types_fit_outright(world, other, actual, expected, other_actual, other_expected)
   }
+}
+
+pub fn check(analysis: Analysis, name: Str, subtypes: Set<(Text, Text)>) -> Contradiction? {
+  spec world = World { types: analysis.types(), roles: analysis.compared_roles(), subtypes }
+
+  claim succeeds == (definition_named(analysis.types(), name) is not none)
+
+  // It finds a contradiction exactly if there is one.
+  claim if succeeds { (result is none) == is_consistent(world, name) }
+
+  // Both ways lead to the subject, which has to fit there and doesn't.
+  claim if succeeds and result is some(found) {
+    found.definition == name
+      and contradicts(world, name, found.subject, found.actual, found.expected)
+  }
+
+  analysis.find_contradiction(name, (a, b) => subtypes.has((a, b)))
 }

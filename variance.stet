@@ -296,6 +296,7 @@ pub fn Analysis.find_contradiction<E>(
   definition: Str,
   is_subtype: fn(Str, Str) -> Bool fails E,
 ) -> Contradiction? fails Problem | E {
+  proof roles_are_inferred(self)
   consistency.find_contradiction(
     @scope,
     @compared(),

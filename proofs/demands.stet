@@ -24,7 +24,7 @@ spec fn are_supertypes(known: Map<(Size, Size), Size>, terms: Terms) -> Bool {
   }
 }
 
-spec fn Comparison.extends(self, before: Comparison) -> Bool {
+pub spec fn Comparison.extends(self, before: Comparison) -> Bool {
   @terms.extends(before.terms) and @roles == before.roles
 }
 
@@ -65,7 +65,7 @@ spec fn is_sound(world: World, types: [Type], pair: Pair, demand: Demand) -> Boo
   }) and if holds(world, types, pair) { is_met(world, types, demand) }
 }
 
-spec fn Comparison.is_in(self, world: World) -> Bool {
+pub spec fn Comparison.is_in(self, world: World) -> Bool {
   world.types == @scope.types and world.roles == @roles
 }
 

@@ -72,7 +72,7 @@ pub proof fn facts_about_parts(types: [Definition], owner: Definition, whole: Ty
   parts_are_lighter(whole)
 }
 
-proof fn parts_are_lighter(whole: Type) {
+pub proof fn parts_are_lighter(whole: Type) {
   claim weight(whole) == 1 + parts(whole).sum(part => weight(part))
   claim every part in parts(whole) { weight(part) < weight(whole) }
 
@@ -121,7 +121,7 @@ pub proof fn substitution_keeps_names(whole: Type, parameters: [Parameter], valu
   }
 }
 
-proof fn substitution_keeps_likeness(
+pub proof fn substitution_keeps_likeness(
   first: Type,
   second: Type,
   parameters: [Parameter],

@@ -7,7 +7,7 @@ spec fn Comparison.is_like(self, pair: Pair, actual: Type, expected: Type) -> Bo
     and is_alike(@terms.types[pair.expected], expected)
 }
 
-spec fn Comparison.vouches_for(self, search: Search) -> Bool {
+pub spec fn Comparison.vouches_for(self, search: Search) -> Bool {
   every pair: Pair {
     if search.demand(pair) is some(demand) { @vouches_for_demand(pair, demand) }
   }
@@ -106,7 +106,7 @@ proof fn standing_pair_fits(
 }
 
 // Each answer that the search was given about two bases is the one that this world gives.
-spec fn Comparison.agrees_with(self, world: World, search: Search) -> Bool {
+pub spec fn Comparison.agrees_with(self, world: World, search: Search) -> Bool {
   @is_in(world) and every pair: Pair {
     if search.demand(pair) is some(demand) and @bases(pair) is some(bases) {
       demand.is_verdict(world.subtypes.has(bases))
@@ -115,7 +115,7 @@ spec fn Comparison.agrees_with(self, world: World, search: Search) -> Bool {
 }
 
 // The user's test passes just the pairs of bases that this world says it does.
-spec fn is_test_of<E>(world: World, is_subtype: fn(Str, Str) -> Bool fails E) -> Bool {
+pub spec fn is_test_of<E>(world: World, is_subtype: fn(Str, Str) -> Bool fails E) -> Bool {
   every bases: (Text, Text) {
     if is_subtype(bases.0, bases.1) returns answer { answer == world.subtypes.has(bases) }
   }

@@ -18,7 +18,7 @@ spec fn has_same_body(first: Definition, second: Definition) -> Bool {
   correspond(first.body, second.body)
 }
 
-spec fn correspond(first: Type?, second: Type?) -> Bool {
+pub spec fn correspond(first: Type?, second: Type?) -> Bool {
   match (first, second) {
     (some(x), some(y)) => is_alike(x, y)
     (none, none) => true

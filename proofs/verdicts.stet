@@ -1,0 +1,142 @@
+// Why comparing the listed members finds a contradiction exactly if there is one.
+part of consistency
+
+spec fn terms_fit(world: World, types: [Type], actual: MemberTerm, expected: MemberTerm) -> Bool {
+  actual.holding(types) is some(x)
+    and expected.holding(types) is some(y)
+    and member_fits(world, x, y)
+}
+
+spec fn has_to_fit(actual: Side, expected: Side) -> Bool {
+  (actual.is_own() or actual.member.is_writable)
+    and not expected.is_own()
+    and actual.member.key == expected.member.key
+}
+
+spec fn fits_all(world: World, types: [Type], actual: Side, sides: [Side]) -> Bool {
+  every expected in sides {
+    if has_to_fit(actual, expected) { terms_fit(world, types, actual.member, expected.member) }
+  }
+}
+
+spec fn are_listings(
+  ancestors: [Ancestor],
+  sides: [Side],
+  terms: Terms,
+  roles: [Role],
+  definition: Str,
+) -> Bool {
+  is_valid(terms.scope.types)
+    and are_all_ancestors(ancestors, terms.scope.types, terms.types, definition)
+    and are_all_sides(sides, ancestors, terms, roles)
+}
+
+proof fn misfit_is_a_contradiction(
+  actual: Side,
+  expected: Side,
+  ancestors: [Ancestor],
+  sides: [Side],
+  terms: Terms,
+  roles: [Role],
+  definition: Str,
+) {
+  spec subject = actual.member.key.subject()
+  spec (first, second) = (way_of(ancestors, actual.ancestor), way_of(ancestors, expected.ancestor))
+
+  require are_listings(ancestors, sides, terms, roles, definition)
+  require sides.has(actual), sides.has(expected), has_to_fit(actual, expected)
+
+  claim every world: World {
+    if world.types == terms.scope.types
+        and world.roles == roles
+        and not terms_fit(world, terms.types, actual.member, expected.member) {
+      contradicts(world, definition, subject, first, second)
+    }
+  }
+
+  inheritance.side_is_real(actual, sides, ancestors, terms, roles, definition)
+  inheritance.side_is_real(expected, sides, ancestors, terms, roles, definition)
+  if actual.member.holding(terms.types) is some(x)
+      and expected.member.holding(terms.types) is some(y)
+      and member_at(terms.scope.types, roles, definition, first, subject) is some(a)
+      and member_at(terms.scope.types, roles, definition, second, subject) is some(b) {
+    prove every world: World {
+      if world.types == terms.scope.types { member_fits(world, x, y) == member_fits(world, a, b) }
+    } by {
+      fitting.valid_world_is_like_itself(world)
+      agreement.alike_members_fit_alike(world, world, x, y, a, b)
+    }
+  }
+}
+
+proof fn nothing_is_missed(
+  ancestors: [Ancestor],
+  sides: [Side],
+  terms: Terms,
+  roles: [Role],
+  definition: Str,
+) {
+  require are_listings(ancestors, sides, terms, roles, definition)
+
+  claim every world: World {
+    if world.types == terms.scope.types
+        and world.roles == roles
+        and every side in sides { fits_all(world, terms.types, side, sides) } {
+      is_consistent(world, definition)
+    }
+  }
+
+  prove every world: World {
+    if world.types == terms.scope.types
+        and world.roles == roles
+        and every side in sides { fits_all(world, terms.types, side, sides) } {
+      is_consistent(world, definition)
+    }
+  } by {
+    prove every subject: Subject {
+      every actual: Route {
+        every expected: Route {
+          not contradicts(world, definition, subject, actual.steps, expected.steps)
+        }
+      }
+    } by {
+      pair_is_not_missed(
+        world, subject, actual.steps, expected.steps, ancestors, sides, terms, definition,
+      )
+    }
+  }
+}
+
+proof fn pair_is_not_missed(
+  world: World,
+  subject: Subject,
+  first: [Step],
+  second: [Step],
+  ancestors: [Ancestor],
+  sides: [Side],
+  terms: Terms,
+  definition: Str,
+) {
+  spec (types, roles) = (terms.types, world.roles)
+
+  require world.types == terms.scope.types, are_listings(ancestors, sides, terms, roles, definition)
+  require every side in sides { fits_all(world, types, side, sides) }
+
+  claim not contradicts(world, definition, subject, first, second)
+
+  inheritance.member_is_listed(first, subject, sides, ancestors, terms, roles, definition)
+  inheritance.member_is_listed(second, subject, sides, ancestors, terms, roles, definition)
+  if member_at(world.types, roles, definition, first, subject) is some(a)
+      and member_at(world.types, roles, definition, second, subject) is some(b)
+      and sides.first_where(
+        side => side.is_own() == first.is_empty() and side.member.is_like(types, subject, a)
+      ) is some(actual)
+      and sides.first_where(
+        side => side.is_own() == second.is_empty() and side.member.is_like(types, subject, b)
+      ) is some(expected)
+      and actual.member.holding(types) is some(x)
+      and expected.member.holding(types) is some(y) {
+    fitting.valid_world_is_like_itself(world)
+    agreement.alike_members_fit_alike(world, world, x, y, a, b)
+  }
+}
