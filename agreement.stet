@@ -4,10 +4,12 @@ import ./constraints { weight }
 import ./contradictions { Subject }
 import ./definitions { Definition, Type }
 import ./evidence { Role, Step }
-import ./fitting { Route, World, field_named, generic_instance, is_alike, parts, substitute }
+import ./fitting {
+  Route, World, field_named, generic_instance, is_alike, is_reordering, parts, substitute,
+}
 import ./meaning { definition_named, is_valid, supertype_of, variance_in }
 
-part proofs/kinship
+part proofs/kinship, proofs/twins
 
 // What a member holds, with the arguments put in.
 pub spec data Holding { holds: Type, is_writable: Bool }

@@ -381,3 +381,31 @@ pub fn check(analysis: Analysis, name: Str, subtypes: Set<(Text, Text)>) -> Cont
 
   analysis.find_contradiction(name, (a, b) => subtypes.has((a, b)))
 }
+
+// Whether a definition is reported doesn't depend on the order of definitions, supertypes, fields
+// or cases.
+pub proof fn check_ignores_order(
+  types: [Definition],
+  other_types: [Definition],
+  name: Str,
+  subtypes: Set<(Text, Text)>,
+) {
+  require is_reordering(types, other_types)
+
+  claim if infer(types) returns first
+      and infer(other_types) returns second
+      and check(first, name, subtypes) returns found
+      and check(second, name, subtypes) returns other_found {
+    (found is none) == (other_found is none)
+  }
+
+  if infer(types) returns first and infer(other_types) returns second {
+    world = World { types, roles: first.compared_roles(), subtypes }
+    other = World { types: other_types, roles: second.compared_roles(), subtypes }
+    fitting.reordering_keeps_roles(world, other)
+    fitting.reordering_keeps_marks(world, other)
+    fitting.reordering_is_mutual(types, other_types)
+    agreement.reordering_keeps_contradictions(world, other, name)
+    agreement.reordering_keeps_contradictions(other, world, name)
+  }
+}

@@ -41,7 +41,7 @@ proof fn likeness_is_mutual(first: Type, second: Type) {
   }
 }
 
-proof fn reordering_is_mutual(types: [Definition], others: [Definition]) {
+pub proof fn reordering_is_mutual(types: [Definition], others: [Definition]) {
   require is_reordering(types, others)
 
   claim is_reordering(others, types)
