@@ -5,11 +5,12 @@ import ./contradictions { Subject }
 import ./definitions { Definition, Type }
 import ./evidence { Role, Step }
 import ./fitting {
-  Route, World, field_named, generic_instance, is_alike, is_reordering, parts, substitute,
+  Route, World, are_arguments, descends_from, field_named, generic_instance, have_one_definition,
+  is_alike, is_comparable, is_reordering, is_transitive, misses_no_route, nobody, parts, substitute,
 }
-import ./meaning { definition_named, is_valid, supertype_of, variance_in }
+import ./meaning { definition_named, is_valid, is_valid_throughout, supertype_of, variance_in }
 
-part proofs/kinship, proofs/twins
+part proofs/kinship, proofs/twins, proofs/views
 
 // What a member holds, with the arguments put in.
 pub spec data Holding { holds: Type, is_writable: Bool }

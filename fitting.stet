@@ -10,7 +10,8 @@ import ./meaning {
   is_valid_throughout, direction_of, flips, follow, rests_on, step_into,
 }
 
-part proofs/depths, proofs/likeness, proofs/marks, proofs/reordering, proofs/transitivity
+part proofs/depths, proofs/instances, proofs/likeness, proofs/marks
+part proofs/reordering, proofs/transitivity
 
 // The definitions, the roles that their parameters are compared in, and the pairs of bases that
 // pass the user's test.

@@ -1,6 +1,7 @@
 // What the solver guarantees in terms of variances alone, and the rules that take more than one
 // call or a subtype test to state. This file is only here for its proofs.
-import ./agreement { contradicts, is_consistent }
+import ./agreement { contradicts, is_consistent, member_of }
+import ./contradictions { Subject }
 import ./definitions { Definition, Type }
 import ./directions { Variance }
 import ./evidence { Role, Step, Use }
@@ -407,5 +408,41 @@ pub proof fn check_ignores_order(
     fitting.reordering_is_mutual(types, other_types)
     agreement.reordering_keeps_contradictions(world, other, name)
     agreement.reordering_keeps_contradictions(other, world, name)
+  }
+}
+
+// A value of a definition that isn't reported is safe to use as any two types that it fits. What it
+// holds itself, or is given as the first, fits what's read as the second. So no dog comes out as a
+// cat, and no id passes as two different ones.
+pub proof fn checked_value_is_safe(
+  analysis: Analysis,
+  value: Type,
+  first: Type,
+  second: Type,
+  subject: Subject,
+  subtypes: Set<(Text, Text)>,
+) {
+  spec (types, roles) = (analysis.types(), analysis.compared_roles())
+
+  require is_transitive(subtypes)
+
+  claim if value is :instance(name, _)
+      and check(analysis, name, subtypes) returns none
+      and fits(analysis, value, first, subtypes) returns true
+      and fits(analysis, value, second, subtypes) returns true
+      and member_of(types, roles, first, subject) is some(given)
+      and member_of(types, roles, second, subject) is some(seen)
+      and (first == value or given.is_writable) {
+    World { types, roles, subtypes }.fits(given.holds, seen.holds)
+  }
+
+  variance.roles_miss_no_route(analysis)
+  world = World { types, roles, subtypes }
+  if value is :instance(name, _)
+      and is_consistent(world, name)
+      and is_comparable(types, value)
+      and world.fits(value, first)
+      and world.fits(value, second) {
+    agreement.views_agree(world, value, first, second, subject)
   }
 }

@@ -35,7 +35,7 @@ spec fn World.arguments_fit(self, owner: Definition, xs: [Type], ys: [Type]) -> 
 }
 
 // If two types fit outright, so do their parts.
-proof fn parts_fit(world: World, actual: Type, expected: Type) {
+pub proof fn parts_fit(world: World, actual: Type, expected: Type) {
   require world.fits(actual, expected)
 
   claim world.fits_to(1, actual, expected)
