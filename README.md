@@ -252,24 +252,31 @@ These hold for definitions of any shape and size. A *role* is a parameter and a 
 - Arguments are compared in just the directions that "Exact parameters" describes. With no mark anywhere, those are the variances.
 - Marks change no variance, nor which declarations are rejected.
 
+**Contradictions**
+- `find_contradiction` finds one exactly if "Contradictions" above says that there is one, whether or not your test is transitive. It fails exactly on an unknown name.
+- Both ways of the one that it shows are real, and lead to its subject, which has to fit there and doesn't. The path from there to the clash is only tested.
+- No order of definitions, supertypes, fields or cases changes whether a definition is reported.
+- If a definition isn't reported and your test is transitive, any instance of it is safe to use as all the instances that it fits. What one of its own members holds, or what's written to a field as one of them, fits that member of any other. And if it fits two instances of one definition, their arguments for an exact parameter fit both ways.
+
 **Where the proofs stop**
-- The rules about `fits` hold whenever it returns or fails. That it always ends, and never panics, is only tested.
+- The rules about `fits` and `find_contradiction` hold whenever they return or fail. That they always end, and never panic, is only tested.
 - Your subtype test is taken to give fixed answers, and never to fail or panic.
 - `can_replace` and `find_mismatch` are proved for Int arguments.
-- The declarations of a type with no body are trusted, and so is a body's agreement with what it inherits.
+- The declarations of a type with no body are trusted. Only `find_contradiction` looks at whether a type agrees with what it inherits, and it doesn't unfold a body that's an instance.
 - Running out of memory isn't covered.
 
-The claims are in variance.stet and proved.stet, with those for the two loops in hierarchy.stet and growth.stet, and their lemmas are in proofs/. They're stated in terms of meaning.stet, which defines a use, and fitting.stet, which defines what fits.
+The claims are in variance.stet and proved.stet, with those for the two loops in hierarchy.stet and growth.stet, and their lemmas are in proofs/. They're stated in terms of meaning.stet, which defines a use, fitting.stet, which defines what fits, and agreement.stet, which defines a contradiction.
 
 ## What's only tested
 - That meaning.stet says the right thing. On random definitions, the same answers are compared with a slow model, a separate checker of paths, and a search that unfolds both instances and knows no variances. So it's that search, and no proof, which shows that a replacement which `can_replace` allows can't go wrong, through a body or an inherited member.
 - That fitting.stet says the right thing. On random hierarchies, `fits` is compared with a slow model, and with a search that unfolds each instance into its own and inherited members.
-- That `fits` and `find_misfit` always end, and never panic. They end because refusing the two loops leaves only so many types to meet, but that step isn't proved.
-- A misfit's path and clash. A separate checker follows each one, and sees that every pair along it fails to fit, that none comes twice, and that it enters only supertypes that lead to the expected definition.
+- That agreement.stet says the right thing. On random families of definitions, `find_contradiction` is compared with a slow model, and the same search looks for a field or an id that goes wrong in a type that isn't reported.
+- That `fits`, `find_misfit` and `find_contradiction` always end, and never panic. They end because refusing the two loops leaves only so many types to meet, but that step isn't proved.
+- A misfit's path and clash, in a comparison or a contradiction. A separate checker follows each one, and sees that every pair along it fails to fit, that none comes twice, and that it enters only supertypes that lead to the expected definition.
 - That marks don't change which path an explanation or a violation shows, nor whether and why `infer` refuses.
 - Which mistake `infer` reports when it refuses, in which definition, and the wording of every message.
 - `can_replace` on other types than Int, how often your subtype test is asked, and that its failure reaches you.
-- Speed, on inputs of 200,000 definitions, parameters, fields, cases or levels of each kind (test/large.stet), on deep, wide and diamond-shaped comparisons, supertypes and marks (test/hierarchies.stet), and the memory that `infer` takes for long names in large lists (tests/memory.tests).
-- That another program can add the package and release the examples above, without proving any of this again (test/importer.sh).
+- Speed, on inputs of 200,000 definitions, parameters, fields, cases or levels of each kind (test/large.stet), on deep, wide and diamond-shaped comparisons, supertypes, marks and contradictions (test/hierarchies.stet), and the memory that `infer` takes for long names in large lists (tests/memory.tests).
+- That another program can add the package and release the examples above, without proving any of this again, and that the last one stops at each of its limits (test/importer.sh).
 
 The built code still checks its indexes at run time, but no rule depends on that. It does mean that code under `must not panic` can't call the package, since an importer doesn't use these proofs. Code under `must only panic explicitly` can.
