@@ -26,6 +26,7 @@ pub spec fn is_consistent(world: World, definition: Str) -> Bool {
 }
 
 // An own member, or an inherited one that's writable, doesn't fit an inherited one of its name.
+// Each type fits itself, so there's no need to say that the two ways differ.
 pub spec fn contradicts(
   world: World,
   definition: Str,

@@ -23,7 +23,6 @@ pub proof fn substitution_keeps_validity(
 
   claim is_valid_throughout(types, user, substitute(whole, owner.parameters, values))
 
-  facts_about_parts(types, owner, whole)
   substitution_keeps_names(whole, owner.parameters, values)
   prove every part in parts(whole) {
     is_valid_throughout(types, user, substitute(part, owner.parameters, values))
@@ -64,7 +63,6 @@ proof fn fits_itself_to(world: World, depth: Int, owner: Definition, whole: Type
   claim world.fits_to(depth, whole, whole)
 
   if depth > 0 {
-    facts_about_parts(world.types, owner, whole)
     prove every part in parts(whole) { world.fits_to(depth - 1, part, part) } by {
       fits_itself_to(world, depth - 1, owner, part)
     }
@@ -137,7 +135,6 @@ proof fn substitution_keeps_fitting_to(
           and substitute(parent, owner.parameters, values)
             == substitute(supertype, target.parameters, filled)
       } by {
-        substitution_keeps_validity(types, target, supertype, xs, owner)
         substitutions_compose(types, target, supertype, xs, owner.parameters, values)
       }
     }

@@ -132,7 +132,6 @@ proof fn ancestor_is_listed(
     if ancestors.first_where(other => other.is_like(types, child)) is some(listed) {
       agreement.parents_are_alike(definitions, types[listed.instance], child, step)
       parent = listed.parent(definitions, types, step)
-      prove has_ancestor(ancestors, types, parent)
       prove every other in ancestors {
         if other.is_like(types, parent) { other.is_like(types, reached) }
       } by {
@@ -339,13 +338,10 @@ internal proof fn member_is_listed(
     } by {
       agreement.members_are_alike(definitions, roles, types[ancestor.instance], reached, subject)
       listed = ancestor.member(terms, roles, subject)
-      prove has_side(sides, types, at == 0, subject, listed)
       prove every side in sides {
         if side.member.is_like(types, subject, listed) {
           side.member.is_like(types, subject, wanted)
         }
-      } by {
-        member_stays_alike(side.member, ancestor, reached, terms, roles)
       }
     }
   }

@@ -75,7 +75,6 @@ proof fn twins_have_alike_members(world: World, other: World, a: Type, b: Type, 
       and definition_named(other.types, name) is some(twin) {
     (first, second) =
       (written_member(owner, world.roles, subject), written_member(twin, other.roles, subject))
-    prove are_alike_members(first, second)
     if first is some(x) and second is some(y) {
       fitting.substitution_keeps_likeness(x.holds, y.holds, owner.parameters, xs, ys)
     }
@@ -109,6 +108,7 @@ proof fn contradiction_has_a_twin(
     } by {
       if ancestor_at(other.types, definition, actual.steps) is some(c)
           and ancestor_at(other.types, definition, expected.steps) is some(d) {
+        // Each side's member is like its twin's, so the twins don't fit either.
         twins_have_alike_members(world, other, a, c, subject)
         twins_have_alike_members(world, other, b, d, subject)
         if member_of(world.types, world.roles, a, subject) is some(w)

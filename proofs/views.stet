@@ -35,6 +35,7 @@ proof fn view_is_shown(
   claim any longer: Route { shows(world, owner, values, longer, view) }
 
   if have_one_definition(ancestor, view) {
+    // The way is long enough already.
     prove shows(world, owner, values, way, view)
   } else if ancestor is :instance(name, xs) and filled is :instance(_, ys) {
     fitting.some_supertype_fits(world, name, ys, filled, view)
@@ -51,11 +52,6 @@ proof fn view_is_shown(
 
       // The parent doesn't descend from its child, so there's one definition fewer left.
       fitting.parent_is_no_descendant(types, name, parent)
-      prove every other in types {
-        if descends_from(types, parent, other.name) { left.without(at).has(other) }
-      } by {
-        fitting.descent_is_by_a_parent(types, name, other.name)
-      }
 
       longer = Route { steps: way.steps + [:supertype(parent, index)] }
       view_is_shown(
@@ -157,6 +153,7 @@ proof fn member_is_safe_to_read(
   member_is_shown(world, owner, values, second, view, subject)
   if member_of(types, roles, view, subject) is some(seen)
       and member_at(types, roles, owner.name, second.steps, subject) is some(other) {
+    // Whichever is inherited has been checked against the other. If neither is, they're the same.
     prove not contradicts(world, owner.name, subject, first.steps, second.steps)
     prove not contradicts(world, owner.name, subject, second.steps, first.steps)
     fitting.fits_itself(world, owner, held.holds)
@@ -222,7 +219,5 @@ pub proof fn views_agree(world: World, value: Type, first: Type, second: Type, s
         }
       }
     }
-
-    prove first != value or shows(world, owner, values, start, first)
   }
 }
