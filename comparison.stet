@@ -92,7 +92,7 @@ internal fn Comparison.compare<E>(
 ) -> Misfit? fails Problem | E {
   proved require has_types(@terms.types, root) and @vouches_for(search)
 
-  claim never fails Problem
+  claim if fails { can_fail(is_subtype) }
   claim if succeeds { @extends(old self) and @vouches_for(search) }
   claim if succeeds {
     every world: World {

@@ -1,6 +1,6 @@
 // Checks a definition against what it inherits, by comparing the members that share a name.
 import ./agreement { contradicts, is_consistent, member_at, member_fits }
-import ./comparison { Comparison, is_inferred, is_test_of }
+import ./comparison { Comparison, can_fail, is_inferred, is_test_of }
 import ./contradictions { Contradiction, Subject }
 import ./definitions { Problem, Type }
 import ./directions { Direction }
@@ -28,7 +28,7 @@ internal fn find_contradiction<E>(
 ) -> Contradiction? fails Problem | E {
   proved require is_inferred(scope, solution, roles)
 
-  claim (fails Problem) == (definition_named(scope.types, definition) is none)
+  claim can_fail(is_subtype) or succeeds == (definition_named(scope.types, definition) is not none)
   claim if succeeds {
     every world: World {
       if world.types == scope.types and world.roles == roles and is_test_of(world, is_subtype) {
@@ -106,7 +106,7 @@ fn find_misfit<E>(
   proved require actual.holds < comparison.terms.types.size
     and expected.holds < comparison.terms.types.size
 
-  claim never fails Problem
+  claim if fails { can_fail(is_subtype) }
   claim if succeeds {
     comparison.extends(old comparison) and comparison.vouches_for(search)
   }

@@ -121,6 +121,10 @@ pub spec fn is_test_of<E>(world: World, is_subtype: fn(Str, Str) -> Bool fails E
   }
 }
 
+pub spec fn can_fail<E>(is_subtype: fn(Str, Str) -> Bool fails E) -> Bool {
+  any bases: (Text, Text) { not (is_subtype(bases.0, bases.1) returns _) }
+}
+
 proof fn verdict_is_sound(world: World, types: [Type], pair: Pair, demand: Demand) {
   require has_types(types, pair)
   require types[pair.actual] is :base(a)

@@ -186,4 +186,10 @@ test "the check fails on an unknown name, and with the test's failure" {
   analysis = infer(basics() + [cage()])
   expect analysis.find_contradiction("Missing", is_subtype) fails :unknown_type("Missing")
   expect analysis.find_contradiction("Cage", (_, _) => fail GaveUp {}) fails GaveUp {}
+
+  // A test that calls the package may fail just as the check itself can.
+  expect analysis.find_contradiction(
+    "Cage",
+    (a, _) => analysis.variances(a).is_empty(),
+  ) fails :unknown_type("Cat")
 }
