@@ -165,7 +165,7 @@ The check has two limits:
 
 ### Speed
 
-`infer` takes linear time and memory, and doesn't recurse, so a type can be of any depth. A chain of a million definitions takes about a second. If there's any mark, it solves them a second time. `violations` and `explain` write each path out in full, so their answers can be far larger than the definitions: 4,000 rejected parameters that are all used 4,000 levels down take 1 GB. `can_replace` asks your test twice about a parameter that's compared both ways, so use `fits` for nested types.
+`infer` takes linear time and memory, and doesn't recurse, so a type can be of any depth. A chain of a million definitions takes about a second. The `Analysis` keeps a copy of their supertypes and bodies. If there's any mark, `infer` solves them a second time. `violations` and `explain` write each path out in full, so their answers can be far larger than the definitions: 4,000 rejected parameters that are all used 4,000 levels down take 1 GB. `can_replace` asks your test twice about a parameter that's compared both ways, so use `fits` for nested types.
 
 `fits` and `find_contradiction` don't recurse either. Two types that are 100,000 deep take about 50 ms, and inferring a chain of 100,000 definitions and checking the last takes about 150 ms.
 

@@ -8,7 +8,7 @@ import ./meaning {
 pub type Scope {
   pub readonly parameters: List<Member>,
   signatures: Map<Text, Signature>,
-  // Each definition's, at its position.
+  // These two have each definition's, at its position.
   pub readonly supertypes: List<List<Type>>,
   pub readonly bodies: List<Type?>,
   // What it was made from, for claims to refer to.
