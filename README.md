@@ -50,7 +50,7 @@ supertype 1 (Box) > Box's T (consumed): Animal doesn't fit Cat
 ```
 demo/main.stet is a longer program, with recursive types.
 
-A body is built from `:base(name)`, `:parameter(name)`, `:instance(name, arguments)`, `:record(fields)`, `:variant(cases)`, `:function(arguments, result)`, `:top` and `:bottom` (definitions.stet). Write `body: none` for a built-in or abstract type. Its declarations are trusted, and a parameter without one counts as `:both`.
+A body is built from `:base(name)`, `:parameter(name)`, `:instance(name, arguments)`, `:record(fields)`, `:variant(cases)`, `:function(arguments, result)`, `:top` and `:bottom` (definitions.stet). Write `body: none` for a built-in or abstract type. Its declarations are trusted, even one that's rejected, and a parameter without one counts as `:both`.
 
 Each of a definition's `supertypes` is an `:instance`, and may mention its parameters. Their members are inherited, so their uses count as the body's do, and add to the declarations of a type that has no body. `infer` accepts a type that contradicts what it inherits, so **check every definition with `find_contradiction` before you rely on what fits** (see "Contradictions").
 
