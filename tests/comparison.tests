@@ -111,7 +111,8 @@ test "a failure of the test reaches the caller" {
 }
 
 fn refusal(actual: Type, expected: Type) -> Text? {
-  analysis = infer(collections_and([generic("Tag", unit())]))
+  analysis =
+    infer(collections_and([generic("Tag", unit()), generic("Box", :record([field("item", t())]))]))
   _ = analysis.fits(actual, expected, cats_are_animals) catch e { return "{e}" }
   none
 }
@@ -127,4 +128,10 @@ test "a mistake or a parameter in either type fails, whatever the answer would b
   wrong = each(mistake, of("Tag", mistake), just([cat(), sink(mistake)]))
   other = each(Type.top, Type.bottom, int(), wrong)
   expect refusal(wrong, other) == message and refusal(other, wrong) == message
+}
+
+test "where both types have a mistake, the actual one's is reported" {
+  (missing, open) = (of("Missing", cat()), of("Box", t()))
+  expect refusal(missing, open) == "there's no type named Missing"
+  expect refusal(open, missing) == "there's no parameter named T"
 }

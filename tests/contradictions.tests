@@ -1,6 +1,7 @@
-import variance { Case, Contradiction, Definition, Misfit, Type, infer }
+import variance { Case, Contradiction, Definition, Misfit, Parameter, Type, infer }
 import ./builders {
-  animal, binary, cat, exact, extending, field, generic, int, named, of, plain, sink, t, writable,
+  animal, binary, cat, exact, extending, field, generic, int, named, of, plain, sink, t, unit,
+  writable,
 }
 
 fn user() -> Type { :base("User") }
@@ -85,6 +86,17 @@ test "an own member has to fit the one from each supertype" {
       + "field put > argument 1: Animal doesn't fit Int"
 }
 
+test "a definition isn't reported just because an ancestor is" {
+  mid = Definition { name: "Mid", supertypes: [of("Box", cat())], body: item(animal()) }
+  low = plain("Low", [named("Mid")])
+  expect checked(mid).starts_with("in Mid, its own field item contradicts")
+  expect checked(Definition { ..low, body: each(Type.record([]), item(cat())) }, [mid])
+    == "consistent"
+  expect checked(Definition { ..low, body: item(animal()) }, [mid])
+    == "in Low, its own field item contradicts the one from supertype 1 (Mid) > "
+      + "supertype 1 (Box): field item: Animal doesn't fit Cat"
+}
+
 // What's said of a type with these two supertypes. It's reported in both orders or in neither.
 fn checked_both(first: Type, second: Type) -> Text {
   verdict = checked(x([first, second]))
@@ -105,6 +117,12 @@ test "an inherited member that's writable has to fit each other inherited one" {
   expect checked_both(of("Box", cat()), of("Box", int())) == "consistent"
 }
 
+test "a type with no body is reported if its supertypes contradict each other" {
+  expect checked(x([of("Cell", cat()), of("Cell", animal())], each(none, Type.record([]))))
+    == "in X, field item from supertype 1 (Cell) contradicts the one from supertype 2 (Cell): "
+      + "write to field item: Animal doesn't fit Cat"
+}
+
 test "two ancestors have to agree on a parameter that's compared both ways" {
   order: Type = :base("Order")
   expect checked_both(named("AdminId"), of("Id", order))
@@ -120,6 +138,22 @@ test "two ancestors have to agree on a parameter that's compared both ways" {
   // The mark reaches Ref's T, though no ancestor is an Id.
   ref = generic("Ref", :record([field("id", of("Id", t()))]))
   expect checked(x([of("Ref", user()), of("Ref", order)]), [ref]).starts_with("in X, Ref's T from")
+}
+
+fn map_of(key: Type, value: Type) -> Type { :instance("Map", [key, value]) }
+
+test "two ancestors may differ in a parameter that's compared only one way" {
+  (k, v) = (Type.parameter("K"), Type.parameter("V"))
+  map = Definition {
+    name: "Map",
+    parameters: [Parameter { name: "K" }, Parameter { name: "V" }],
+    body: :record([field("get", :function([k], v)), field("put", :function([k, v], unit()))]),
+  }
+
+  expect checked(x([map_of(cat(), cat()), map_of(animal(), cat())]), [map]) == "consistent"
+  expect checked(x([map_of(cat(), cat()), map_of(animal(), animal())]), [map])
+    == "in X, Map's V from supertype 1 (Map) contradicts the one from supertype 2 (Map): "
+      + "Map's V (consumed): Animal doesn't fit Cat"
 }
 
 test "two ancestors have to agree, even if each agrees with the body and with a third" {
@@ -161,6 +195,14 @@ test "a parameter fits only itself and top, and only it and bottom fit it" {
   expect found is some(contradiction) and "{contradiction.misfit}" == message
 }
 
+test "inherited members are compared with the definition's own parameters left in" {
+  cells = [of("Cell", :parameter("A")), of("Cell", :parameter("B"))]
+  expect checked(Definition { ..binary("X", :record([])), supertypes: cells })
+    == "in X, field item from supertype 1 (Cell) contradicts the one from supertype 2 (Cell): "
+      + "field item: parameter A doesn't fit parameter B"
+  expect checked(extending("X", [of("Cell", t()), of("Box", :top)])) == "consistent"
+}
+
 test "a body that isn't a record is one member with no name" {
   options = [of("Option", t())]
   expect checked(generic_x(options, :variant([some_t()]))) == "consistent"
@@ -168,6 +210,15 @@ test "a body that isn't a record is one member with no name" {
   expect checked(generic_x(options, :record([field("", cat())]))) == "consistent"
   expect checked(generic_x(options, :variant([some_t(), Case { name: "other" }])))
     == "in X, its own body contradicts the one from supertype 1 (Option): case other isn't expected"
+}
+
+test "two inherited variants needn't agree, but an own one has to fit both" {
+  options = [of("Option", cat()), of("Option", int())]
+  expect checked(x(options, each(Type.record([]), Type.variant([Case { name: "none" }]))))
+    == "consistent"
+  expect checked(x(options, :variant([Case { name: "some", payload: [cat()] }])))
+    == "in X, its own body contradicts the one from supertype 2 (Option): "
+      + "value 1 of case some: Cat doesn't fit Int"
 }
 
 test "a body is taken as it's written, and a hidden one is trusted" {

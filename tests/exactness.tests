@@ -117,6 +117,15 @@ test "a mark may stand beside a declaration, which is checked against the uses a
   expect violations.size == 1 and violations == ids_and([crate(:consumed)]).violations()
 }
 
+test "declaring a parameter `both` doesn't mark it" {
+  tag = generic("Tag", :record([field("raw", int())]), :both)
+  analysis = infer([tag, plain("X", [of("Tag", user()), of("Tag", order())])])
+  expect analysis.violations().is_empty()
+  expect fitting(analysis, of("Tag", user()), of("Tag", order())) == "fits"
+  expect mismatch(analysis, "Tag", ["User"], ["Order"]) is none
+  expect analysis.find_contradiction("X", is_subtype) is none
+}
+
 test "a type with no body may have a mark" {
   analysis = ids_and([exact(generic("Handle", none, :produced))])
   expect analysis.variance("Handle", "T") == :produced

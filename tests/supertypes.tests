@@ -1,5 +1,6 @@
 import variance { Definition, InvalidDefinition, Problem, Role, Type, infer }
-import ./builders { collections_and, extending, field, generic, of, sink, t, unit }
+import ./builders { animal, cat, collections_and, extending, field, generic, of, sink, t, unit }
+import ./comparison { compared }
 
 test "a supertype is a produced position" {
   analysis = infer(collections_and([extending("Source", [of("Sink", sink(t()))])]))
@@ -33,6 +34,17 @@ test "a supertype's uses add to what's declared, and can go against it" {
   consumed = Role { definition: "Sink", parameter: "T", direction: :consumed }
   expect analysis.violations().map(violation => violation.use.path)
     == [[:supertype("Sink", 0), :through(consumed)]]
+}
+
+test "a type with no body is trusted even where its declaration is rejected" {
+  log = Definition { ..generic("Log", none, :unused), supertypes: [of("Sink", t())] }
+  analysis = infer(collections_and([log]))
+  expect analysis.violations().map(violation => "{violation}")
+    == ["T is declared unused, but Log consumes T: supertype 1 (Sink) > Sink's T (consumed)"]
+  expect analysis.variance("Log", "T") == :consumed
+  expect compared(of("Log", animal()), of("Log", cat()), [log]) == "fits"
+  expect compared(of("Log", cat()), of("Log", animal()), [log])
+    == "Log's T (consumed): Animal doesn't fit Cat"
 }
 
 test "a parameter that's only passed around a loop of supertypes is unused" {
