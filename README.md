@@ -265,12 +265,12 @@ These hold for definitions of any shape and size. A *role* is a parameter and a 
 - The declarations of a type with no body are trusted. Only `find_contradiction` looks at whether a type agrees with what it inherits, and it doesn't unfold a body that's an instance.
 - Running out of memory isn't covered.
 
-The claims are in variance.stet and proved.stet, with those for the two loops in hierarchy.stet and growth.stet, and their lemmas are in proofs/. They're stated in terms of meaning.stet, which defines a use, fitting.stet, which defines what fits, and agreement.stet, which defines a contradiction.
+The claims are in variance.stet and proved.stet, with those for the two loops in self_extension.stet and growth.stet, and their lemmas are in proofs/. They're stated in terms of meaning/inference.stet, which defines a use, meaning/fitting.stet, which defines what fits, and meaning/contradicting.stet, which defines a contradiction.
 
 ## What's only tested
-- That meaning.stet says the right thing. On random definitions, the same answers are compared with a slow model, a separate checker of paths, and a search that unfolds both instances and knows no variances. So it's that search, and no proof, which shows that a replacement which `can_replace` allows can't go wrong, through a body or an inherited member.
-- That fitting.stet says the right thing. On random hierarchies, `fits` is compared with a slow model, and with a search that unfolds each instance into its own and inherited members.
-- That agreement.stet says the right thing. On random families of definitions, `find_contradiction` is compared with a slow model, and the same search looks for a field or an id that goes wrong in a type that isn't reported.
+- That meaning/inference.stet says the right thing. On random definitions, the same answers are compared with a slow model, a separate checker of paths, and a search that unfolds both instances and knows no variances. So it's that search, and no proof, which shows that a replacement which `can_replace` allows can't go wrong, through a body or an inherited member.
+- That meaning/fitting.stet says the right thing. On random hierarchies, `fits` is compared with a slow model, and with a search that unfolds each instance into its own and inherited members.
+- That meaning/contradicting.stet says the right thing. On random families of definitions, `find_contradiction` is compared with a slow model, and the same search looks for a field or an id that goes wrong in a type that isn't reported.
 - That `fits`, `find_misfit` and `find_contradiction` always end, and never panic. They end because refusing the two loops leaves only so many types to meet, but that step isn't proved.
 - A misfit's path and clash, in a comparison or a contradiction. A separate checker follows each one, and sees that every pair along it fails to fit, that none comes twice, and that it enters only supertypes that lead to the expected definition.
 - That marks don't change which path an explanation or a violation shows, nor whether and why `infer` refuses.

@@ -2,14 +2,14 @@
 //
 // Only supertypes make new terms. `infer` has refused those that could make ever deeper ones, so
 // there are only so many pairs, and a comparison ends.
-import ./ancestry { Ancestry, name_of }
 import ./definitions { Case, Definition, Field, Problem, Type }
+import ./descent_cache { DescentCache, name_of }
 import ./directions { Direction, Variance }
 import ./evidence { Role, Step }
-import ./fitting {
+import ./meaning/fitting {
   Depth, World, case_named, descends_from, field_named, is_alike, is_comparable, substitute,
 }
-import ./meaning { definition_named, extends_directly, is_valid, variance_in }
+import ./meaning/inference { definition_named, extends_directly, is_valid, variance_in }
 import ./misfits { Clash, Form, Misfit }
 import ./scope { Scope }
 import ./search { Demand, Pair, Search, refutation_is_forced, standing_is_supported }
@@ -45,13 +45,13 @@ pub type Comparison {
   // The directions that each parameter is compared in, which take the marks into account.
   solution: read Solution,
   pub readonly terms: Terms,
-  ancestry: Ancestry = Ancestry(),
+  descents: DescentCache = DescentCache(),
   // By an instance and a position, each supertype whose arguments have been put in so far.
   supertypes: Map<(Size, Size), Size> = Map(),
   roles: ProofOnly<List<Role>>,
 }
   claim identical(@scope, @terms.scope) and is_inferred(@scope, @solution, @roles)
-  claim @ancestry.is_right(@scope.types) and are_supertypes(@supertypes, @terms)
+  claim @descents.is_right(@scope.types) and are_supertypes(@supertypes, @terms)
 
 internal fn find_misfit<E>(
   scope: Scope,
@@ -211,7 +211,7 @@ fn Comparison.supertype_rule(edit self, pair: Pair, name: Str, wanted: Str) -> R
     invariant are_supertype_needs(needs, @terms, pair, owner, values, index, wanted)
 
     parent = name_of(supertype)
-    if not @ancestry.leads_to(parent, wanted, @scope) { continue }
+    if not @descents.leads_to(parent, wanted, @scope) { continue }
     actual = @supertypes.get((pair.actual, index)) else @terms.add(supertype, pair.actual)
     @supertypes[(pair.actual, index)] = actual
     needs.push(Need { step: :supertype(parent, index), pair: Pair { ..pair, actual } })

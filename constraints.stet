@@ -5,7 +5,7 @@
 // directions of the whole, composed with those of the step.
 import ./definitions { Case, Definition, Field, InvalidDefinition, Problem, Type }
 import ./directions { Variance }
-import ./meaning {
+import ./meaning/inference {
   contains, definition_named, has_distinct_cases, has_distinct_fields, has_valid_body,
   has_valid_supertypes, is_inherited, is_valid_at_top, is_valid_supertype, is_valid_throughout,
   supertype_of,

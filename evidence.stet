@@ -1,7 +1,7 @@
 // Reads the solver's findings back as paths through the user's definitions.
 import ./constraints { Link }
 import ./directions { Direction }
-import ./meaning { is_concise, rests_on }
+import ./meaning/inference { is_concise, rests_on }
 import ./scope { Member }
 import ./solver { Cause, Finding }
 

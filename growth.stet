@@ -9,7 +9,7 @@ import ./constraints {
 }
 import ./definitions { Definition, InvalidDefinition, Type }
 import ./loops { Edge, Ranking, Walk, closes_growing_loop, find_growing_loop, is_walk }
-import ./meaning {
+import ./meaning/inference {
   Chain, Flow, Slot, argument_for, contains, definition_named, grows_forever, is_argument, is_chain,
   is_flow, is_inherited,
 }

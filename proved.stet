@@ -1,14 +1,14 @@
 // What the solver guarantees in terms of variances alone, and the rules that take more than one
 // call or a subtype test to state. This file is only here for its proofs.
-import ./agreement { contradicts, is_consistent, member_of }
 import ./contradictions { Subject }
 import ./definitions { Definition, Type }
 import ./directions { Variance }
 import ./evidence { Role, Step, Use }
-import ./fitting {
+import ./meaning/contradicting { contradicts, is_consistent, member_of }
+import ./meaning/fitting {
   World, body_of, have_one_definition, is_alike, is_comparable, is_reordering, is_transitive,
 }
-import ./meaning {
+import ./meaning/inference {
   Chain, Declaration, Lineage, Slot, declarations, declarations_in, definition_named,
   extends_itself, follow, grows_forever, is_chain, is_complete, is_lineage, is_real, is_valid,
   is_valid_throughout, variance_in,
@@ -406,8 +406,8 @@ pub proof fn check_ignores_order(
     fitting.reordering_keeps_roles(world, other)
     fitting.reordering_keeps_marks(world, other)
     fitting.reordering_is_mutual(types, other_types)
-    agreement.reordering_keeps_contradictions(world, other, name)
-    agreement.reordering_keeps_contradictions(other, world, name)
+    contradicting.reordering_keeps_contradictions(world, other, name)
+    contradicting.reordering_keeps_contradictions(other, world, name)
   }
 }
 
@@ -443,6 +443,6 @@ pub proof fn checked_value_is_safe(
       and is_comparable(types, value)
       and world.fits(value, first)
       and world.fits(value, second) {
-    agreement.views_agree(world, value, first, second, subject)
+    contradicting.views_agree(world, value, first, second, subject)
   }
 }

@@ -1,7 +1,7 @@
 // Numbers the parameters of all the definitions from 0, and finds them by name.
 import ./definitions { ArgumentCount, Definition, InvalidDefinition, Problem, Type }
 import ./directions { Variance }
-import ./meaning {
+import ./meaning/inference {
   Declaration, declarations, declarations_in, has_distinct_names, has_distinct_parameters,
 }
 

@@ -4,8 +4,8 @@
 // double in size at each supertype.
 import ./constraints { check_case_names, check_field_names, is_known, weight }
 import ./definitions { Case, Definition, Field, Problem, Type }
-import ./fitting { generic_instance, is_alike, nobody, parts, substitute }
-import ./meaning {
+import ./meaning/fitting { generic_instance, is_alike, nobody, parts, substitute }
+import ./meaning/inference {
   definition_named, has_distinct_cases, has_distinct_fields, is_valid_at_top, is_valid_throughout,
 }
 import ./scope { Scope }

@@ -5,24 +5,24 @@
 pub module
 
 import ./comparison
-import ./consistency
 import ./constraints {
   Constraints, Link, Site, first_compound, is_atom, parts_of, payload_of, root_of,
 }
+import ./contradiction_check
 import ./contradictions
 import ./definitions
 import ./directions
 import ./evidence
-import ./fitting { Route, misses_no_route }
 import ./growth
-import ./hierarchy
-import ./meaning {
+import ./meaning/fitting { Route, misses_no_route }
+import ./meaning/inference {
   Declaration, are_compared_roles, declarations, definition_named, direction_of, flips, follow,
   honors_marks, is_complete, is_concise, is_explanation, is_needed, is_real, is_valid,
   is_valid_throughout, parameter_named, rests_on, step_into, supertype_of, variance_in,
 }
 import ./misfits
 import ./scope { Scope }
+import ./self_extension
 import ./solver { Finding, Solution }
 
 part proofs/answers, proofs/paths
@@ -100,7 +100,7 @@ pub fn infer(types: [Definition]) -> Analysis fails InvalidDefinition {
 
   names = Scope(types)
   var system = Constraints(types, names)
-  hierarchy.check_lineages(types, names)
+  self_extension.check_lineages(types, names)
   growth.check_growth(system, names)
   system.add_bodies(types, names)
   proof constraints.rules_fit(system, names)
@@ -297,7 +297,7 @@ pub fn Analysis.find_contradiction<E>(
   is_subtype: fn(Str, Str) -> Bool fails E,
 ) -> Contradiction? fails Problem | E {
   proof roles_are_inferred(self)
-  consistency.find_contradiction(
+  contradiction_check.find_contradiction(
     @scope,
     @compared(),
     proof_only(@compared_roles()),

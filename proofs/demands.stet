@@ -1,5 +1,5 @@
-// Why the demand that's made of each pair of terms is the one that fitting.stet makes of their
-// types.
+// Why the demand that's made of each pair of terms is the one that meaning/fitting.stet makes of
+// their types.
 part of comparison
 
 // The definitions are valid, and the solution gives their parameters just these roles.

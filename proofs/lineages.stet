@@ -1,5 +1,5 @@
 // Why the graph of extensions has a loop exactly if a type extends itself.
-part of hierarchy
+part of self_extension
 
 // Every edge is an extension, and each of the first `count` definitions has all of its edges.
 spec fn are_extensions(types: [Definition], edges: [Edge], count: Int) -> Bool {

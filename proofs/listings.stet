@@ -1,6 +1,6 @@
 // Why the lists have every ancestor and member that a way leads to, and no other. `types` has the
 // type that each term stands for.
-part of inheritance
+part of members
 
 spec fn Ancestor.step(self) -> Step { :supertype(@name, @index) }
 
@@ -103,9 +103,9 @@ proof fn parent_stays_alike(definitions: [Definition], found: Type, a: Type, b: 
 
   claim parent_of(definitions, b, step) is some(parent) and is_alike(found, parent)
 
-  agreement.parents_are_alike(definitions, a, b, step)
+  contradicting.parents_are_alike(definitions, a, b, step)
   if parent_of(definitions, a, step) is some(x) and parent_of(definitions, b, step) is some(y) {
-    agreement.likeness_is_transitive(found, x, y)
+    contradicting.likeness_is_transitive(found, x, y)
   }
 }
 
@@ -130,7 +130,7 @@ proof fn ancestor_is_listed(
       and ancestor_at(definitions, definition, way[..way.size - 1]) is some(child) {
     ancestor_is_listed(ancestors, definitions, types, definition, way[..way.size - 1])
     if ancestors.first_where(other => other.is_like(types, child)) is some(listed) {
-      agreement.parents_are_alike(definitions, types[listed.instance], child, step)
+      contradicting.parents_are_alike(definitions, types[listed.instance], child, step)
       parent = listed.parent(definitions, types, step)
       prove every other in ancestors {
         if other.is_like(types, parent) { other.is_like(types, reached) }
@@ -300,10 +300,16 @@ proof fn member_stays_alike(
 
   claim member.is_like(terms.types, subject, member_of(definitions, roles, reached, subject))
 
-  agreement.members_are_alike(definitions, roles, terms.types[ancestor.instance], reached, subject)
+  contradicting.members_are_alike(
+    definitions,
+    roles,
+    terms.types[ancestor.instance],
+    reached,
+    subject,
+  )
   if ancestor.member(terms, roles, subject) is some(x)
       and member_of(definitions, roles, reached, subject) is some(y) {
-    agreement.likeness_is_transitive(terms.types[member.holds], x.holds, y.holds)
+    contradicting.likeness_is_transitive(terms.types[member.holds], x.holds, y.holds)
   }
 }
 
@@ -336,7 +342,13 @@ internal proof fn member_is_listed(
     prove every at, ancestor in ancestors {
       if ancestor.is_like(types, reached) { has_side(sides, types, at == 0, subject, wanted) }
     } by {
-      agreement.members_are_alike(definitions, roles, types[ancestor.instance], reached, subject)
+      contradicting.members_are_alike(
+        definitions,
+        roles,
+        types[ancestor.instance],
+        reached,
+        subject,
+      )
       listed = ancestor.member(terms, roles, subject)
       prove every side in sides {
         if side.member.is_like(types, subject, listed) {

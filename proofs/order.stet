@@ -1,4 +1,4 @@
-// Why nothing in meaning.stet depends on the order of the definitions.
+// Why nothing in meaning/inference.stet depends on the order of the definitions.
 part of proved
 
 spec fn are_alike(types: [Definition], shuffled: [Definition]) -> Bool {

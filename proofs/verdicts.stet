@@ -1,5 +1,5 @@
 // Why comparing the listed members finds a contradiction exactly if there is one.
-part of consistency
+part of contradiction_check
 
 spec fn terms_fit(world: World, types: [Type], actual: MemberTerm, expected: MemberTerm) -> Bool {
   actual.holding(types) is some(x)
@@ -54,8 +54,8 @@ proof fn misfit_is_a_contradiction(
     }
   }
 
-  inheritance.side_is_real(actual, sides, ancestors, terms, roles, definition)
-  inheritance.side_is_real(expected, sides, ancestors, terms, roles, definition)
+  members.side_is_real(actual, sides, ancestors, terms, roles, definition)
+  members.side_is_real(expected, sides, ancestors, terms, roles, definition)
   if actual.member.holding(terms.types) is some(x)
       and expected.member.holding(terms.types) is some(y)
       and member_at(terms.scope.types, roles, definition, first, subject) is some(a)
@@ -64,7 +64,7 @@ proof fn misfit_is_a_contradiction(
       if world.types == terms.scope.types { member_fits(world, x, y) == member_fits(world, a, b) }
     } by {
       fitting.valid_world_is_like_itself(world)
-      agreement.alike_members_fit_alike(world, world, x, y, a, b)
+      contradicting.alike_members_fit_alike(world, world, x, y, a, b)
     }
   }
 }
@@ -124,8 +124,8 @@ proof fn pair_is_not_missed(
 
   claim not contradicts(world, definition, subject, first, second)
 
-  inheritance.member_is_listed(first, subject, sides, ancestors, terms, roles, definition)
-  inheritance.member_is_listed(second, subject, sides, ancestors, terms, roles, definition)
+  members.member_is_listed(first, subject, sides, ancestors, terms, roles, definition)
+  members.member_is_listed(second, subject, sides, ancestors, terms, roles, definition)
   if member_at(world.types, roles, definition, first, subject) is some(a)
       and member_at(world.types, roles, definition, second, subject) is some(b)
       and sides.first_where(
@@ -137,6 +137,6 @@ proof fn pair_is_not_missed(
       and actual.member.holding(types) is some(x)
       and expected.member.holding(types) is some(y) {
     fitting.valid_world_is_like_itself(world)
-    agreement.alike_members_fit_alike(world, world, x, y, a, b)
+    contradicting.alike_members_fit_alike(world, world, x, y, a, b)
   }
 }

@@ -1,14 +1,14 @@
 // Says what it means for a definition to contradict what it inherits, in terms of the types as they
 // were written. Nothing here runs, and nothing here calls the code that it judges.
-import ./constraints { weight }
-import ./contradictions { Subject }
-import ./definitions { Definition, Type }
-import ./evidence { Role, Step }
+import ../constraints { weight }
+import ../contradictions { Subject }
+import ../definitions { Definition, Type }
+import ../evidence { Role, Step }
 import ./fitting {
   Route, World, are_arguments, descends_from, field_named, generic_instance, have_one_definition,
   is_alike, is_comparable, is_reordering, is_transitive, misses_no_route, nobody, parts, substitute,
 }
-import ./meaning { definition_named, is_valid, is_valid_throughout, supertype_of, variance_in }
+import ./inference { definition_named, is_valid, is_valid_throughout, supertype_of, variance_in }
 
 part proofs/kinship, proofs/twins, proofs/views
 

@@ -1,5 +1,5 @@
 // Why no order of definitions, supertypes, fields or cases changes whether there's a contradiction.
-part of agreement
+part of contradicting
 
 spec fn is_twin(
   others: [Definition],

@@ -1,12 +1,15 @@
-// Lists a definition's ancestors and their members, with the arguments put in.
-import ./agreement { Holding, ancestor_at, are_alike_members, member_at, member_of, parent_of }
-import ./ancestry { name_of }
+// Lists a definition's ancestors and their members, with the arguments put in, for the check for
+// contradictions to compare.
 import ./comparison { is_inferred }
 import ./contradictions { Subject }
 import ./definitions { Definition, Problem, Type }
+import ./descent_cache { name_of }
 import ./evidence { Role, Step }
-import ./fitting { Route, is_alike }
-import ./meaning { definition_named, is_valid, variance_in }
+import ./meaning/contradicting {
+  Holding, ancestor_at, are_alike_members, member_at, member_of, parent_of,
+}
+import ./meaning/fitting { Route, is_alike }
+import ./meaning/inference { definition_named, is_valid, variance_in }
 import ./solver { Solution }
 import ./terms { Terms }
 

@@ -1,17 +1,17 @@
-// Finds out which definitions lead to which, by way of their supertypes.
+// Tells a comparison which definitions lead to which by way of their supertypes, and remembers it.
 import ./definitions { Definition, Type }
-import ./fitting { descends_from }
-import ./meaning { has_distinct_names }
+import ./meaning/fitting { descends_from }
+import ./meaning/inference { has_distinct_names }
 import ./scope { Scope }
 
 // It works out only what it's asked, so a comparison pays nothing for the types that it never
 // meets. Each key is the positions of a definition and of a goal.
-pub type Ancestry { known: Map<(Size, Size), Bool> }
+pub type DescentCache { known: Map<(Size, Size), Bool> }
 
-pub fn Ancestry.new() -> Ancestry { Ancestry { known: Map() } }
+pub fn DescentCache.new() -> DescentCache { DescentCache { known: Map() } }
 
 // Says whether a definition is the ancestor, or extends it however indirectly.
-internal fn Ancestry.leads_to(edit self, name: Str, ancestor: Str, scope: Scope) -> Bool {
+internal fn DescentCache.leads_to(edit self, name: Str, ancestor: Str, scope: Scope) -> Bool {
   proved require scope.is_faithful() and @is_right(scope.types)
 
   claim @is_right(scope.types) and result == descends_from(scope.types, name, ancestor)
@@ -49,7 +49,7 @@ pub fn name_of(supertype: Type) -> Str {
   name
 }
 
-pub spec fn Ancestry.is_right(self, types: [Definition]) -> Bool {
+pub spec fn DescentCache.is_right(self, types: [Definition]) -> Bool {
   every (start, goal), answer in @known {
     start < types.size
       and goal < types.size

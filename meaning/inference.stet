@@ -1,8 +1,8 @@
-// Says what the package's answers mean, in terms of the definitions as they were written. Nothing
-// here runs, and nothing here calls the code that it judges.
-import ./definitions { Case, Definition, Field, Parameter, Type }
-import ./directions { Direction, Variance }
-import ./evidence { Role, Step, Use }
+// Says what a use is and which definitions are valid, in terms of the definitions as they were
+// written. Nothing here runs, and nothing here calls the code that it judges.
+import ../definitions { Case, Definition, Field, Parameter, Type }
+import ../directions { Direction, Variance }
+import ../evidence { Role, Step, Use }
 
 // Whether these roles miss no use. A path through another type counts only if that type's parameter
 // has the role that the path needs, so a loop alone calls for nothing.

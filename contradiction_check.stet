@@ -1,16 +1,16 @@
 // Checks a definition against what it inherits, by comparing the members that share a name.
-import ./agreement { contradicts, is_consistent, member_at, member_fits }
 import ./comparison { Comparison, can_fail, is_inferred, is_test_of }
 import ./contradictions { Contradiction, Subject }
 import ./definitions { Problem, Type }
 import ./directions { Direction }
 import ./evidence { Role, Step }
-import ./fitting { Route, World }
-import ./inheritance {
+import ./meaning/contradicting { contradicts, is_consistent, member_at, member_fits }
+import ./meaning/fitting { Route, World }
+import ./meaning/inference { definition_named, is_valid }
+import ./members {
   Ancestor, Key, MemberTerm, Side, are_all_ancestors, are_all_sides, list_ancestors, list_members,
   way_of, way_to,
 }
-import ./meaning { definition_named, is_valid }
 import ./misfits { Misfit }
 import ./scope { Scope }
 import ./search { Pair, Search }

@@ -1,13 +1,13 @@
 // Says what it means for one type to fit another, in terms of the types as they were written.
 // Nothing here runs, and nothing here calls the code that it judges.
-import ./constraints { weight }
-import ./definitions { Case, Definition, Field, Parameter, Type }
-import ./directions { Direction }
-import ./evidence { Role, Step, Use }
-import ./meaning {
-  Lineage, definition_named, extends_directly, has_distinct_cases, has_distinct_fields,
-  has_distinct_names, honors_marks, is_complete, is_lineage, is_real, is_valid, is_valid_at_top,
-  is_valid_throughout, direction_of, flips, follow, rests_on, step_into,
+import ../constraints { weight }
+import ../definitions { Case, Definition, Field, Parameter, Type }
+import ../directions { Direction }
+import ../evidence { Role, Step, Use }
+import ./inference {
+  Lineage, definition_named, direction_of, extends_directly, flips, follow, has_distinct_cases,
+  has_distinct_fields, has_distinct_names, honors_marks, is_complete, is_lineage, is_real, is_valid,
+  is_valid_at_top, is_valid_throughout, rests_on, step_into,
 }
 
 part proofs/depths, proofs/instances, proofs/likeness, proofs/marks

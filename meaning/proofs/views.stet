@@ -1,5 +1,5 @@
 // Why a value of a definition with no contradiction is safe to use as all the types that it fits.
-part of agreement
+part of contradicting
 
 // The way leads to an instance of the view's definition, which fits it once the values are put in.
 spec fn shows(world: World, owner: Definition, values: [Type], way: Route, view: Type) -> Bool {

@@ -1,5 +1,5 @@
 // Why instances that are alike have alike supertypes and members.
-part of agreement
+part of contradicting
 
 pub spec fn are_alike_members(first: Holding?, second: Holding?) -> Bool {
   match (first, second) {
