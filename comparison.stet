@@ -43,31 +43,31 @@ type Move =
 pub type Comparison {
   scope: read Scope,
   // The directions that each parameter is compared in, which take the marks into account.
-  solution: read Solution,
+  compared: read Solution,
   pub readonly terms: Terms,
   descents: DescentCache = DescentCache(),
   // By an instance and a position, each supertype whose arguments have been put in so far.
   supertypes: Map<(Size, Size), Size> = Map(),
   roles: ProofOnly<List<Role>>,
 }
-  claim identical(@scope, @terms.scope) and is_inferred(@scope, @solution, @roles)
+  claim identical(@scope, @terms.scope) and is_inferred(@scope, @compared, @roles)
   claim @descents.is_right(@scope.types) and are_supertypes(@supertypes, @terms)
 
 internal fn find_misfit<E>(
   scope: Scope,
-  solution: Solution,
+  compared: Solution,
   roles: ProofOnly<List<Role>>,
   actual: Type,
   expected: Type,
   is_subtype: fn(Str, Str) -> Bool fails E,
 ) -> Misfit? fails Problem | E {
-  proved require is_inferred(scope, solution, roles)
+  proved require is_inferred(scope, compared, roles)
 
   var terms = Terms(scope)
   root = Pair { actual: terms.add(actual, none), expected: terms.add(expected, none) }
   proof fitting.nothing_is_put_in(actual)
   proof fitting.nothing_is_put_in(expected)
-  var comparison = Comparison(terms, solution, roles), search = Search()
+  var comparison = Comparison(terms, compared, roles), search = Search()
   found = comparison.compare(root, edit search, is_subtype)
   proof alike_pair_holds_alike(comparison, root, actual, expected)
   found
@@ -75,12 +75,12 @@ internal fn find_misfit<E>(
 
 internal fn Comparison.new(
   take terms: Terms,
-  solution: Solution,
+  compared: Solution,
   roles: ProofOnly<List<Role>>,
 ) -> Comparison {
-  proved require is_inferred(terms.scope, solution, roles)
+  proved require is_inferred(terms.scope, compared, roles)
 
-  Comparison { scope: terms.scope, solution, terms, roles }
+  Comparison { scope: terms.scope, compared, terms, roles }
 }
 
 // Compares two terms. The search keeps what it learns, so a later call repeats none of this work.
@@ -179,13 +179,13 @@ fn Comparison.argument_rule(self, name: Str, actual: [Size], expected: [Size]) -
   for index in 0..actual.size {
     invariant are_argument_needs(needs, variances[..index], actual, expected)
 
-    compared = @solution.variance(first + index)
+    ways = @compared.variance(first + index)
     pair = Pair { actual: actual[index], expected: expected[index] }
-    if compared.has(:produced) {
+    if ways.has(:produced) {
       needs.push(Need { step: :through(first + index, :produced), pair })
     }
 
-    if compared.has(:consumed) {
+    if ways.has(:consumed) {
       needs.push(Need { step: :through(first + index, :consumed), pair: flipped(pair) })
     }
   }
@@ -317,8 +317,8 @@ fn Comparison.step(self, step: Move) -> Step {
     :result => :result
     :supertype(name, index) => :supertype(name, index)
     :through(number, direction) => {
-      member = @scope.parameters[number]
-      :through(Role { definition: member.definition, parameter: member.name, direction })
+      parameter = @scope.parameters[number]
+      :through(Role { definition: parameter.definition, parameter: parameter.name, direction })
     }
   }
 }

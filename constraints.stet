@@ -10,7 +10,7 @@ import ./meaning/inference {
   has_valid_supertypes, is_inherited, is_valid_at_top, is_valid_supertype, is_valid_throughout,
   supertype_of,
 }
-import ./scope { Member, Scope, Signature }
+import ./scope { Scope, ScopedParameter, Signature }
 import ./solver { Rule }
 
 part proofs/encoding, proofs/walk
@@ -54,7 +54,7 @@ internal fn Constraints.new(definitions: [Definition], scope: Scope) -> Constrai
     result.encodes_supertypes(scope) and result.has_only_supertypes(scope)
   }
 
-  var given = scope.parameters.map(member => starting_variance(member))
+  var given = scope.parameters.map(parameter => starting_variance(parameter))
   given.extend(Variance.all)
   var constraints = Constraints {
     given,
@@ -108,8 +108,8 @@ internal fn Constraints.add_bodies(edit self, definitions: [Definition], scope: 
 }
 
 // A declaration counts only where there's no body to say better.
-fn starting_variance(member: Member) -> Variance {
-  if member.has_body { :unused } else { member.declared else :both }
+fn starting_variance(parameter: ScopedParameter) -> Variance {
+  if parameter.has_body { :unused } else { parameter.declared else :both }
 }
 
 // What the solver is given when each exact parameter counts as used both ways.

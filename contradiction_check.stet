@@ -21,12 +21,12 @@ part proofs/verdicts
 
 internal fn find_contradiction<E>(
   scope: Scope,
-  solution: Solution,
+  compared: Solution,
   roles: ProofOnly<List<Role>>,
   definition: Str,
   is_subtype: fn(Str, Str) -> Bool fails E,
 ) -> Contradiction? fails Problem | E {
-  proved require is_inferred(scope, solution, roles)
+  proved require is_inferred(scope, compared, roles)
 
   claim can_fail(is_subtype) or succeeds == (definition_named(scope.types, definition) is not none)
   claim if succeeds {
@@ -44,13 +44,13 @@ internal fn find_contradiction<E>(
 
   var terms = Terms(scope)
   ancestors = list_ancestors(edit terms, definition)
-  sides = list_members(edit terms, ancestors, solution, roles)
+  sides = list_members(edit terms, ancestors, compared, roles)
   spec listed = terms
   prove are_listings(ancestors, sides, listed, roles, definition)
   inherited = sides.filter(side => not side.is_own()).group_by(side => side.member.key)
 
   // The user's test needn't be transitive, so every pair has to be compared.
-  var comparison = Comparison(terms, solution, roles), search = Search()
+  var comparison = Comparison(terms, compared, roles), search = Search()
   spec start = comparison
   for at, actual in sides {
     invariant comparison.extends(start) and comparison.vouches_for(search)

@@ -2,7 +2,7 @@
 import ./constraints { Link }
 import ./directions { Direction }
 import ./meaning/inference { is_concise, rests_on }
-import ./scope { Member }
+import ./scope { ScopedParameter }
 import ./solver { Cause, Finding }
 
 part proofs/reasons
@@ -63,7 +63,7 @@ Step is Shown {
 // What an inference left behind. Its methods take the index of a finding about a parameter. They
 // aren't `pub`, or each program that imports the package would have to prove their
 // `proved require`.
-pub data Trail { parameters: [Member], links: [Link], findings: [Finding] }
+pub data Trail { parameters: [ScopedParameter], links: [Link], findings: [Finding] }
 
 // Returns a finding's use, and then once each the uses that it rests on. Writing those out inside
 // one path could take exponential room, as when each type applies the one before it twice.
@@ -188,8 +188,8 @@ fn Trail.role_at(self, index: Size) -> Role {
   claim result == @role_of(index)
 
   finding = @findings[index]
-  member = @parameters[finding.variable]
-  Role { definition: member.definition, parameter: member.name, direction: finding.direction }
+  parameter = @parameters[finding.variable]
+  Role { definition: parameter.definition, parameter: parameter.name, direction: finding.direction }
 }
 
 // The claims above are written in terms of these, which have a value even for a bad index.
@@ -217,8 +217,8 @@ spec fn Trail.is_readable(self, cause: Cause, count: Int) -> Bool {
 
 pub spec fn Trail.role_of(self, index: Int) -> Role? {
   finding = try @findings.get(index)
-  member = try @parameters.get(finding.variable)
-  Role { definition: member.definition, parameter: member.name, direction: finding.direction }
+  parameter = try @parameters.get(finding.variable)
+  Role { definition: parameter.definition, parameter: parameter.name, direction: finding.direction }
 }
 
 pub spec fn Trail.use_of(self, index: Int) -> Use? {

@@ -34,10 +34,10 @@ internal fn check_growth(system: Constraints, scope: Scope) fails InvalidDefinit
   edges = edges_for(system.rules, scope.parameters.size)
   if find_growing_loop(system.given.size, edges) is some(edge) {
     proof loop_is_a_chain(system, scope, edges, edge)
-    member = scope.parameters[edge.source]
+    parameter = scope.parameters[edge.source]
     fail InvalidDefinition {
-      definition: member.definition,
-      problem: :growing_parameter(member.name),
+      definition: parameter.definition,
+      problem: :growing_parameter(parameter.name),
     }
   }
 

@@ -113,10 +113,10 @@ internal fn way_to(ancestors: [Ancestor], end: Size) -> List<Step> {
 internal fn list_members(
   edit terms: Terms,
   ancestors: [Ancestor],
-  solution: Solution,
+  compared: Solution,
   roles: ProofOnly<List<Role>>,
 ) -> List<Side> fails Problem {
-  proved require is_inferred(terms.scope, solution, roles)
+  proved require is_inferred(terms.scope, compared, roles)
   proved require every ancestor in ancestors { ancestor.is_in(terms.types) }
 
   claim succeeds and terms.extends(old terms) and are_all_sides(result, ancestors, terms, roles)
@@ -129,7 +129,7 @@ internal fn list_members(
 
     spec before = terms
     members =
-      body_members(edit terms, ancestor) + argument_members(terms, ancestor, solution, roles)
+      body_members(edit terms, ancestor) + argument_members(terms, ancestor, compared, roles)
     proof sides_stay(sides, ancestors, at, before, terms, roles)
     prove every member in members { ancestor.has(member, terms, roles) }
     prove every subject: Subject {
@@ -191,10 +191,10 @@ fn body_members(edit terms: Terms, ancestor: Ancestor) -> List<MemberTerm> fails
 fn argument_members(
   terms: Terms,
   ancestor: Ancestor,
-  solution: Solution,
+  compared: Solution,
   roles: ProofOnly<List<Role>>,
 ) -> List<MemberTerm> fails Problem {
-  proved require is_inferred(terms.scope, solution, roles) and ancestor.is_in(terms.types)
+  proved require is_inferred(terms.scope, compared, roles) and ancestor.is_in(terms.types)
   spec owner = terms.owner(ancestor.instance)
 
   claim succeeds and every member in result { ancestor.has(member, terms, roles) }
@@ -208,7 +208,7 @@ fn argument_members(
     invariant every member in members { ancestor.has(member, terms, roles) }
     invariant has_arguments(members, owner, index, roles)
 
-    if solution.variance(first + index) != :both { continue }
+    if compared.variance(first + index) != :both { continue }
     key: Key = :parameter(ancestor.name, scope.parameters[first + index].name)
     members.push(MemberTerm { key, holds, is_writable: true })
   }

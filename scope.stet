@@ -6,7 +6,7 @@ import ./meaning/inference {
 }
 
 pub type Scope {
-  pub readonly parameters: List<Member>,
+  pub readonly parameters: List<ScopedParameter>,
   signatures: Map<Text, Signature>,
   // These two have each definition's, at its position.
   pub readonly supertypes: List<List<Type>>,
@@ -17,7 +17,7 @@ pub type Scope {
 
 // A parameter, together with the definition that it belongs to. A definition's parameters share its
 // name, since a copy for each could take far more memory than the definition does.
-pub data Member {
+pub data ScopedParameter {
   definition: Frozen<Text>,
   name: Text,
   declared: Variance?,
@@ -83,7 +83,7 @@ fn Scope.add(edit self, definition: Definition, position: Size) {
     name = parameter.name
     if signature.numbers.has(name) { fail Problem.duplicate_parameter(name) }
     signature.numbers[name] = @parameters.size
-    @parameters.push(Member {
+    @parameters.push(ScopedParameter {
       definition: owner,
       name,
       declared: parameter.declared,
@@ -147,14 +147,16 @@ spec fn Scope.describes(self, definitions: [Definition]) -> Bool {
     and (every name, _ in @signatures {
       any definition in definitions { definition.name == name }
     })
-    and every number, member in @parameters { @number(member.definition, member.name) == number }
+    and every number, parameter in @parameters {
+      @number(parameter.definition, parameter.name) == number
+    }
 }
 
 pub spec fn Scope.declarations(self) -> [Declaration] {
-  @parameters.map(m => Declaration {
-    definition: m.definition,
-    parameter: m.name,
-    declared: m.declared,
+  @parameters.map(parameter => Declaration {
+    definition: parameter.definition,
+    parameter: parameter.name,
+    declared: parameter.declared,
   })
 }
 
@@ -171,19 +173,24 @@ spec fn Scope.lists(self, definition: Definition) -> Bool {
 }
 
 // The signature has just the first `count` of a definition's parameters.
-spec fn Signature.lists(self, definition: Definition, count: Int, members: [Member]) -> Bool {
+spec fn Signature.lists(
+  self,
+  definition: Definition,
+  count: Int,
+  listed: [ScopedParameter],
+) -> Bool {
   count <= definition.parameters.size
     and @numbers.size == count
-    and @first + count <= members.size
+    and @first + count <= listed.size
     and (every i in 0..count {
       parameter = definition.parameters[i]
-      member = members[@first + i]
+      scoped = listed[@first + i]
       @numbers.get(parameter.name) == @first + i
-        and member.definition == definition.name
-        and member.name == parameter.name
-        and member.declared == parameter.declared
-        and member.is_exact == parameter.is_exact
-        and member.has_body == (definition.body is not none)
+        and scoped.definition == definition.name
+        and scoped.name == parameter.name
+        and scoped.declared == parameter.declared
+        and scoped.is_exact == parameter.is_exact
+        and scoped.has_body == (definition.body is not none)
     })
     and every name, number in @numbers {
       @first <= number < @first + count and definition.parameters[number - @first].name == name

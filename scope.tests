@@ -12,7 +12,7 @@ test "parameters are numbered in the order that they're written" {
   scope = Scope([hidden("Map", ["K", "V"]), hidden("Unit", []), hidden("Set", ["K"])])
   expect scope.signature("Map").number("V") == 1 and scope.signature("Set").number("K") == 2
   expect scope.first_parameter("Set", 1) == 2
-  expect scope.parameters[2] == Member {
+  expect scope.parameters[2] == ScopedParameter {
     definition: Frozen.of("Set"),
     name: "K",
     declared: none,

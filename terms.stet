@@ -222,7 +222,7 @@ fn Terms.argument(self, within: Size?, parameter: Str) -> Size {
   claim succeeds and @is_copy(result, :parameter(parameter), @owner(within), @values(within))
 
   instance = within else panic("a stray parameter has been refused")
-  :instance(name, arguments) = @get(instance) else panic("only an instance has supertypes")
+  :instance(name, arguments) = @get(instance) else panic("only an instance has arguments")
   signature = @scope.signature(name)
   arguments[signature.number(parameter) - signature.first]
 }

@@ -55,18 +55,19 @@ pub type Subject = contradictions.Subject
 pub type Analysis {
   scope: Scope,
   links: List<Link>,
-  solution: Solution,
+  // The variances, which come from the uses alone.
+  without_marks: Solution,
   // The same rules, solved with each exact parameter as `both`. It's none if no parameter is exact.
   with_marks: Solution?,
   // What the solver was given. The claims below say that it stands for the definitions, and that
   // the solutions are its least ones.
   system: ProofOnly<Constraints>,
 }
-  claim @scope.parameters.size <= @solution.size()
+  claim @scope.parameters.size <= @without_marks.size()
   claim @scope.is_faithful() and is_valid(@scope.types)
   claim @system.encodes(@scope) and @links == @system.links
-  claim @solution.solves(@system.given, @system.rules)
-  claim (@with_marks else @solution).solves(@system.marked(@scope), @system.rules)
+  claim @without_marks.solves(@system.given, @system.rules)
+  claim (@with_marks else @without_marks).solves(@system.marked(@scope), @system.rules)
 
 // A declaration that's more permissive than its parameter's uses allow, and one use that it
 // forbids.
@@ -104,8 +105,8 @@ pub fn infer(types: [Definition]) -> Analysis fails InvalidDefinition {
   growth.check_growth(system, names)
   system.add_bodies(types, names)
   proof constraints.rules_fit(system, names)
-  solution = solver.solve(system.given, system.rules)
-  with_marks: Solution? = if names.parameters.any(member => member.is_exact) {
+  without_marks = solver.solve(system.given, system.rules)
+  with_marks: Solution? = if names.parameters.any(parameter => parameter.is_exact) {
     solver.solve(system.given_with_marks(names), system.rules)
   } else {
     none
@@ -114,12 +115,12 @@ pub fn infer(types: [Definition]) -> Analysis fails InvalidDefinition {
   analysis = Analysis {
     scope: names,
     links: system.links,
-    solution,
+    without_marks,
     with_marks,
     system: proof_only(system),
   }
 
-  proof roles_are_complete(analysis, analysis.solution)
+  proof roles_are_complete(analysis, analysis.without_marks)
   proof roles_are_needed(analysis)
   proof compared_roles_are_right(analysis)
   analysis
@@ -133,9 +134,9 @@ pub fn Analysis.variances(self, definition: Str) -> List<Variance> fails Problem
     result == owner.parameters.map(parameter => variance_in(@roles(), definition, parameter.name))
   }
 
-  proof variances_are_roles(self, @solution, definition)
+  proof variances_are_roles(self, @without_marks, definition)
   signature = @scope.signature(definition)
-  List.filled_by(signature.size(), index => @solution.variance(signature.first + index))
+  List.filled_by(signature.size(), index => @without_marks.variance(signature.first + index))
 }
 
 pub fn Analysis.variance(self, definition: Str, parameter: Str) -> Variance fails Problem {
@@ -143,8 +144,8 @@ pub fn Analysis.variance(self, definition: Str, parameter: Str) -> Variance fail
   claim succeeds == (parameter_named(@types(), definition, parameter) is not none)
   claim if succeeds { result == variance_in(@roles(), definition, parameter) }
 
-  proof variance_is_roles(self, @solution, definition, parameter)
-  @solution.variance(@scope.signature(definition).number(parameter))
+  proof variance_is_roles(self, @without_marks, definition, parameter)
+  @without_marks.variance(@scope.signature(definition).number(parameter))
 }
 
 // Returns a violation for each declaration that's rejected, in the order that they were written.
@@ -157,18 +158,17 @@ pub fn Analysis.violations(self) -> List<Violation> {
 
   proof trail_is_well_linked(self)
   var found = List<Violation>()
-  for parameter, member in @scope.parameters {
+  for number, parameter in @scope.parameters {
     invariant found.map(violation => violation.declaration())
-      == @scope.declarations()[..parameter]
-        .filter(declaration => declaration.is_broken_by(@roles()))
+      == @scope.declarations()[..number].filter(declaration => declaration.is_broken_by(@roles()))
     invariant every violation in found { violation.offends() and @supports(violation) }
 
-    proof variance_is_roles(self, @solution, member.definition, member.name)
-    declared = member.declared else continue
-    inferred = @solution.variance(parameter)
+    proof variance_is_roles(self, @without_marks, parameter.definition, parameter.name)
+    declared = parameter.declared else continue
+    inferred = @without_marks.variance(number)
     direction = inferred.beyond(declared) else continue
-    finding = @solution.find(parameter, direction) else panic("a variance comes from findings")
-    proof use_is_real(self, @solution, finding)
+    finding = @without_marks.find(number, direction) else panic("a variance comes from findings")
+    proof use_is_real(self, @without_marks, finding)
     proof use_rests_on_roles(self, finding)
     found.push(Violation { declared, inferred, use: @trail().use_at(finding) })
   }
@@ -192,12 +192,12 @@ pub fn Analysis.explain(self, role: Role) -> List<Use> fails Problem {
   }
 
   parameter = @scope.signature(role.definition).number(role.parameter)
-  proof role_is_a_finding(self, @solution, parameter, role)
-  first = @solution.find(parameter, role.direction) else return []
+  proof role_is_a_finding(self, @without_marks, parameter, role)
+  first = @without_marks.find(parameter, role.direction) else return []
   prove every index in 0..=first {
     if @trail().use_of(index) is some(use) { is_real(@types(), use) }
   } by {
-    use_is_real(self, @solution, index)
+    use_is_real(self, @without_marks, index)
   }
 
   proof trail_is_well_linked(self)
@@ -227,18 +227,18 @@ pub fn Analysis.find_mismatch<T, E>(
   expected: [T],
   is_subtype: fn(T, T) -> Bool fails E,
 ) -> Mismatch? fails Problem | E {
-  solution = @compared()
-  proof variances_are_roles(self, solution, definition)
+  compared = @compared()
+  proof variances_are_roles(self, compared, definition)
   first = @scope.first_parameter(definition, actual.size)
   _ = @scope.first_parameter(definition, expected.size)
   for index in 0..actual.size {
-    compared = solution.variance(first + index)
+    ways = compared.variance(first + index)
 
     // Without this step, the proof of `compare` in proved.stet needs the prover's longer search.
     prove definition_named(@types(), definition) is some(owner)
-      and compared == variance_in(@compared_roles(), definition, owner.parameters[index].name)
+      and ways == variance_in(@compared_roles(), definition, owner.parameters[index].name)
 
-    direction = failed_direction(compared, actual[index], expected[index], is_subtype) else continue
+    direction = failed_direction(ways, actual[index], expected[index], is_subtype) else continue
     parameter = @scope.parameters[first + index].name
     return Mismatch { index, role: Role { definition, parameter, direction } }
   }
@@ -249,13 +249,13 @@ pub fn Analysis.find_mismatch<T, E>(
 // What comes out of the actual instance has to be fit for a user of the expected one, and what that
 // user puts in has to be fit for the actual one.
 fn failed_direction<T, E>(
-  compared: Variance,
+  ways: Variance,
   actual: T,
   expected: T,
   is_subtype: fn(T, T) -> Bool fails E,
 ) -> Direction? fails E {
-  if compared.has(:produced) and not is_subtype(actual, expected) { return :produced }
-  if compared.has(:consumed) and not is_subtype(expected, actual) { return :consumed }
+  if ways.has(:produced) and not is_subtype(actual, expected) { return :produced }
+  if ways.has(:consumed) and not is_subtype(expected, actual) { return :consumed }
   none
 }
 
@@ -308,17 +308,17 @@ pub fn Analysis.find_contradiction<E>(
 
 // The directions that each parameter's arguments have to fit in. A parameter's own mark isn't
 // enough to go by: if `Ref<T>` holds or extends `Id<T>`, it mustn't turn one id into another.
-fn Analysis.compared(self) -> read Solution { @with_marks else @solution }
+fn Analysis.compared(self) -> read Solution { @with_marks else @without_marks }
 
 fn Analysis.trail(self) -> evidence.Trail {
-  evidence.Trail { parameters: @scope.parameters, links: @links, findings: @solution.findings }
+  evidence.Trail { parameters: @scope.parameters, links: @links, findings: @without_marks.findings }
 }
 
 // The definitions that this was inferred from.
 pub spec fn Analysis.types(self) -> [Definition] { @scope.types }
 
 // Every direction that was inferred for a parameter.
-pub spec fn Analysis.roles(self) -> [Role] { @roles_in(@solution) }
+pub spec fn Analysis.roles(self) -> [Role] { @roles_in(@without_marks) }
 
 // Every direction that a parameter's arguments are compared in.
 pub spec fn Analysis.compared_roles(self) -> [Role] { @roles_in(@compared()) }
@@ -334,8 +334,8 @@ spec fn Analysis.trail_of(self, solution: Solution) -> evidence.Trail {
 // The use that's shown for a role.
 pub spec fn Analysis.reason_for(self, role: Role) -> Use? {
   number = try @scope.number(role.definition, role.parameter)
-  if number >= @solution.size() { return none }
-  @trail().use_of(try @solution.find(number, role.direction))
+  if number >= @without_marks.size() { return none }
+  @trail().use_of(try @without_marks.find(number, role.direction))
 }
 
 // Whether a violation has its parameter's variance, and the use that `explain` begins with.

@@ -295,7 +295,7 @@ proof fn use_rests_on_roles(analysis: Analysis, index: Int) {
 
   claim trail.use_of(index) is some(use) and rests_on(use.path, analysis.roles())
 
-  path_rests_on_earlier(analysis, analysis.solution, index)
+  path_rests_on_earlier(analysis, analysis.without_marks, index)
   prove every earlier in 0..index {
     if trail.role_of(earlier) is some(role) { analysis.roles().has(role) }
   }
@@ -307,10 +307,10 @@ proof fn mark_is_real(analysis: Analysis, solution: Solution, other: [Role], ind
 
   claim if analysis.trail_of(solution).role_of(index) is some(role) { other.has(role) }
 
-  if analysis.scope.parameters.get(solution.findings[index].variable) is some(member) {
-    prove member.is_exact
-    prove parameter_named(analysis.types(), member.definition, member.name) is some(parameter)
-      and parameter.is_exact
+  if analysis.scope.parameters.get(solution.findings[index].variable) is some(parameter) {
+    prove parameter.is_exact
+    prove parameter_named(analysis.types(), parameter.definition, parameter.name) is some(written)
+      and written.is_exact
   }
 }
 
@@ -344,7 +344,9 @@ proof fn roles_are_needed(analysis: Analysis) {
       every role in analysis.roles() { other.has(role) }
     }
   } by {
-    findings_are_needed(analysis, analysis.solution, other, analysis.solution.findings.size)
+    findings_are_needed(
+      analysis, analysis.without_marks, other, analysis.without_marks.findings.size,
+    )
   }
 }
 

@@ -118,7 +118,7 @@ spec fn Need.is_pair(self, actual: Size, expected: Size) -> Bool {
 spec fn Comparison.variances(self, name: Str, count: Int) -> [Variance] {
   range_list(0, count).map(index => {
     number = @scope.first(name) + index
-    if 0 <= number < @solution.size() { @solution.variance(number) } else { :unused }
+    if 0 <= number < @compared.size() { @compared.variance(number) } else { :unused }
   })
 }
 

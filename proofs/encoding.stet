@@ -64,8 +64,8 @@ pub spec fn Constraints.has_variables(self, scope: Scope) -> Bool {
     and @links.size == @rules.size
     and @nodes.size == @given.size
     and first_compound(scope) <= @given.size
-    and (every variable, member in scope.parameters {
-      @given[variable] == starting_variance(member) and @nodes[variable] == node_of(member)
+    and (every variable, parameter in scope.parameters {
+      @given[variable] == starting_variance(parameter) and @nodes[variable] == node_of(parameter)
     })
     and (every variance: Variance { @given[constant_for(variance, scope)] == variance })
     and every variable in first_compound(scope)..@given.size {
@@ -95,14 +95,14 @@ spec fn is_compound(content: Type, scope: Scope) -> Bool {
 
 pub spec fn first_compound(scope: Scope) -> Int { scope.parameters.size + 4 }
 
-spec fn node_of(member: Member) -> Node {
-  Node { owner: member.definition, content: :parameter(member.name) }
+spec fn node_of(parameter: ScopedParameter) -> Node {
+  Node { owner: parameter.definition, content: :parameter(parameter.name) }
 }
 
 // The constants stand for no type, so their nodes are only there to fill the places.
 spec fn first_nodes(scope: Scope) -> [Node] {
   filler = Node { owner: "", content: :base("") }
-  scope.parameters.map(member => node_of(member)) + [filler, filler, filler, filler]
+  scope.parameters.map(parameter => node_of(parameter)) + [filler, filler, filler, filler]
 }
 
 pub spec fn Constraints.is_real_rule(self, index: Int, scope: Scope) -> Bool {
@@ -191,8 +191,8 @@ spec fn Constraints.adds(self, before: Constraints, site: Site, owner: Str, scop
     and if site.content is :parameter(_) {
       @given == before.given
         and @nodes == before.nodes
-        and scope.parameters.get(rule.target) is some(member)
-        and node_of(member) == Node { owner, content: site.content }
+        and scope.parameters.get(rule.target) is some(parameter)
+        and node_of(parameter) == Node { owner, content: site.content }
     } else {
       @given == before.given + [:unused]
         and @nodes == before.nodes + [Node { owner, content: site.content }]

@@ -25,8 +25,8 @@ spec fn is_graph_of(edges: [Edge], system: Constraints, scope: Scope) -> Bool {
 }
 
 spec fn slot_at(scope: Scope, number: Int) -> Slot? {
-  member = try scope.parameters.get(number)
-  Slot { definition: member.definition, parameter: member.name }
+  parameter = try scope.parameters.get(number)
+  Slot { definition: parameter.definition, parameter: parameter.name }
 }
 
 // Whether a variable stands for this type, as it's written in the definition named `owner`.

@@ -4,8 +4,8 @@ part of variance
 // The step that a part stands for, if its inner variable has this direction.
 spec fn Analysis.step_to(self, site: Site, direction: Direction) -> Step? {
   if site.link is :type_argument {
-    member = try @scope.parameters.get(site.inner)
-    return :through(Role { definition: member.definition, parameter: member.name, direction })
+    parameter = try @scope.parameters.get(site.inner)
+    return :through(Role { definition: parameter.definition, parameter: parameter.name, direction })
   }
 
   if not (@scope.parameters.size <= site.inner < first_compound(@scope)) { return none }
@@ -98,7 +98,7 @@ proof fn use_is_real(analysis: Analysis, solution: Solution, index: Int) {
 proof fn trail_is_well_linked(analysis: Analysis) {
   claim analysis.trail().is_well_linked()
 
-  prove every finding in analysis.solution.findings {
+  prove every finding in analysis.without_marks.findings {
     if finding.cause is some(cause) {
       analysis.system.is_real_rule(cause.rule, analysis.scope)
         and (analysis.links[cause.rule] != :type_argument

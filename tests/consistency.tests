@@ -49,10 +49,8 @@ fn has_contradiction(edit model: Model, world: [Definition], owner: Definition) 
 fn arguments_disagree(edit model: Model, first: Type, second: Type) -> Bool {
   (:instance(name, xs), :instance(other, ys)) = (first, second) else return false
   if name != other { return false }
-  for i, compared in copy model.variances[name] {
-    if compared == :both and not (model.fits(xs[i], ys[i]) and model.fits(ys[i], xs[i])) {
-      return true
-    }
+  for i, ways in copy model.compared[name] {
+    if ways == :both and not (model.fits(xs[i], ys[i]) and model.fits(ys[i], xs[i])) { return true }
   }
 
   false
@@ -81,7 +79,7 @@ fn is_real(edit model: Model, world: [Definition], found: Contradiction) -> Bool
       else return false
     arguments = model.follow((actual, expected), :through(role)) else return false
     return (role.definition, role.parameter) == (definition, parameter)
-      and model.variances[definition][at] == :both
+      and model.compared[definition][at] == :both
       and model.accepts(arguments, Misfit { ..found.misfit, path: found.misfit.path[1..] })
   }
 

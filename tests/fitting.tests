@@ -12,7 +12,8 @@ pub type Question = (Type, Type)
 
 pub type Model {
   world: [Definition],
-  pub readonly variances: Map<Text, List<Variance>>,
+  // The directions that each parameter is compared in, which take the marks into account.
+  pub readonly compared: Map<Text, List<Variance>>,
   is_subtype: fn(Str, Str) -> Bool,
   // The questions that the present one is part of.
   open: List<Question> = [],
@@ -22,7 +23,7 @@ pub type Model {
 pub fn Model.new(world: [Definition], take is_subtype: fn(Str, Str) -> Bool = is_kind_of) -> Model {
   Model {
     world,
-    variances: Map.of(world, owner => (owner.name, model_comparisons(world, owner.name))),
+    compared: Map.of(world, owner => (owner.name, model_comparisons(world, owner.name))),
     is_subtype,
   }
 }
@@ -45,9 +46,9 @@ fn Model.fits_by_form(edit self, actual: Type, expected: Type) -> Bool {
     (:base(a), :base(b)) => a == b or @is_subtype(a, b)
     (:parameter(a), :parameter(b)) => a == b
     (:instance(a, xs), :instance(b, ys)) if a == b => {
-      for i, used in copy @variances[a] {
-        if used is :produced | :both and not @fits(xs[i], ys[i]) { return false }
-        if used is :consumed | :both and not @fits(ys[i], xs[i]) { return false }
+      for i, ways in copy @compared[a] {
+        if ways is :produced | :both and not @fits(xs[i], ys[i]) { return false }
+        if ways is :consumed | :both and not @fits(ys[i], xs[i]) { return false }
       }
 
       true
@@ -112,7 +113,7 @@ pub fn Model.follow(self, question: Question, step: Step) -> Question? {
     (:function(_, x), :function(_, y), :result) => (x, y)
     (:instance(a, xs), :instance(b, ys), :through(role)) if a == b and a == role.definition => {
       at = try definition_in(@world, a).parameters.find_where(p => p.name == role.parameter)
-      if not @variances[a][at].has(role.direction) { return none }
+      if not @compared[a][at].has(role.direction) { return none }
       if role.direction == :produced { (xs[at], ys[at]) } else { (ys[at], xs[at]) }
     }
     (:instance(_, _), :instance(goal, _), :supertype(name, index)) if @leads_to(name, goal) => {
