@@ -1,4 +1,5 @@
-// Decides whether one whole type fits another, by giving the search a rule for each pair of terms.
+// Decides whether one whole type fits another, by giving the search a condition for each pair of
+// terms.
 //
 // Only supertypes make new terms. `infer` has refused those that could make ever deeper ones, so
 // there are only so many pairs, and a comparison ends.
@@ -22,7 +23,7 @@ import ./terms {
 part proofs/demands, proofs/outcome
 
 // What it takes for one term to fit another.
-type Rule =
+type Condition =
   | all_of(List<Need>)
   | any_of(List<Need>)  // There's at least one.
   | ask(Str, Str)       // These two bases fit if the user's test says so.
@@ -113,9 +114,12 @@ internal fn Comparison.compare<E>(
 
     spec before = self
     proof wanted_pair_has_types(self, search, pair, root)
-    rule = @rule(pair)
+    condition = @condition(pair)
     proof demands_stay_sound(before, self, search)
-    search.add(pair, if rule is :ask(a, b) { verdict(is_subtype(a, b)) } else { rule.demand() })
+    search.add(
+      pair,
+      if condition is :ask(a, b) { verdict(is_subtype(a, b)) } else { condition.demand() },
+    )
   }
 
   proof outcome_is_right(self, search, root)
@@ -127,7 +131,7 @@ internal fn Comparison.compare<E>(
   misfit
 }
 
-fn Rule.demand(self) -> Demand {
+fn Condition.demand(self) -> Demand {
   claim result == @as_demand()
 
   match self {
@@ -140,7 +144,7 @@ fn Rule.demand(self) -> Demand {
 // All of nothing holds, and a choice among nothing doesn't.
 fn verdict(fits: Bool) -> Demand { Demand { needs: [], is_choice: not fits } }
 
-fn Comparison.rule(edit self, pair: Pair) -> Rule {
+fn Comparison.condition(edit self, pair: Pair) -> Condition {
   proved require has_types(@terms.types, pair)
 
   claim succeeds and @extends(old self)
@@ -149,26 +153,26 @@ fn Comparison.rule(edit self, pair: Pair) -> Rule {
     if result is :ask(a, b) { @bases(pair) == (a, b) } else { @bases(pair) is none }
   }
 
-  rule: Rule = match (@terms.get(pair.actual), @terms.get(pair.expected)) {
+  condition: Condition = match (@terms.get(pair.actual), @terms.get(pair.expected)) {
     (:bottom, _) | (_, :top) => :all_of([])
     (:base(a), :base(b)) => if a == b { :all_of([]) } else { :ask(a, b) }
     (:parameter(a), :parameter(b)) => if a == b { :all_of([]) } else { :clash(:parameters(a, b)) }
     (:instance(name, actual), :instance(other, expected)) => {
-      if name != other { return @supertype_rule(pair, name, other) }
-      @argument_rule(name, actual, expected)
+      if name != other { return @supertype_condition(pair, name, other) }
+      @argument_condition(name, actual, expected)
     }
-    (:record(actual), :record(expected)) => record_rule(actual, expected)
-    (:variant(actual), :variant(expected)) => variant_rule(actual, expected)
+    (:record(actual), :record(expected)) => record_condition(actual, expected)
+    (:variant(actual), :variant(expected)) => variant_condition(actual, expected)
     (:function(actual, returned), :function(expected, wanted)) =>
-      function_rule(actual, expected, Pair { actual: returned, expected: wanted })
+      function_condition(actual, expected, Pair { actual: returned, expected: wanted })
     (actual, expected) => :clash(:forms(form_of(actual), form_of(expected)))
   }
 
-  proof structural_rule_is_sound(self, pair, rule)
-  rule
+  proof structural_condition_is_sound(self, pair, condition)
+  condition
 }
 
-fn Comparison.argument_rule(self, name: Str, actual: [Size], expected: [Size]) -> Rule {
+fn Comparison.argument_condition(self, name: Str, actual: [Size], expected: [Size]) -> Condition {
   proved require actual.size == expected.size and definition_named(@scope.types, name) is not none
   spec variances = @variances(name, actual.size)
 
@@ -195,7 +199,7 @@ fn Comparison.argument_rule(self, name: Str, actual: [Size], expected: [Size]) -
 
 // A supertype that doesn't lead to the expected definition can't fit, so it's never even written
 // out.
-fn Comparison.supertype_rule(edit self, pair: Pair, name: Str, wanted: Str) -> Rule {
+fn Comparison.supertype_condition(edit self, pair: Pair, name: Str, wanted: Str) -> Condition {
   proved require @terms.types.get(pair.actual) is some(:instance(own, _)) and own == name
   proved require @terms.types.get(pair.expected) is some(:instance(other, _)) and other == wanted
   proved require name != wanted
@@ -217,11 +221,11 @@ fn Comparison.supertype_rule(edit self, pair: Pair, name: Str, wanted: Str) -> R
     needs.push(Need { step: :supertype(parent, index), pair: Pair { ..pair, actual } })
   }
 
-  proof supertype_rule_is_sound(self, pair, needs, wanted)
+  proof supertype_condition_is_sound(self, pair, needs, wanted)
   if needs.is_empty() { :clash(:definitions(name, wanted)) } else { :any_of(needs) }
 }
 
-fn record_rule(actual: [FieldTerm], expected: [FieldTerm]) -> Rule {
+fn record_condition(actual: [FieldTerm], expected: [FieldTerm]) -> Condition {
   claim if has_sorted_fields(actual) { result.is_for_records(actual, expected) }
 
   var needs = List<Need>()
@@ -239,7 +243,7 @@ fn record_rule(actual: [FieldTerm], expected: [FieldTerm]) -> Rule {
   :all_of(needs)
 }
 
-fn variant_rule(actual: [CaseTerm], expected: [CaseTerm]) -> Rule {
+fn variant_condition(actual: [CaseTerm], expected: [CaseTerm]) -> Condition {
   claim if has_sorted_cases(expected) { result.is_for_variants(actual, expected) }
 
   var needs = List<Need>()
@@ -259,7 +263,7 @@ fn variant_rule(actual: [CaseTerm], expected: [CaseTerm]) -> Rule {
   :all_of(needs)
 }
 
-fn function_rule(actual: [Size], expected: [Size], results: Pair) -> Rule {
+fn function_condition(actual: [Size], expected: [Size], results: Pair) -> Condition {
   claim result.is_for_functions(actual, expected, results)
 
   if actual.size != expected.size { return :clash(:argument_counts(actual.size, expected.size)) }
@@ -287,21 +291,21 @@ fn form_of(term: Term) -> Form {
   }
 }
 
-// The search keeps no steps, so this works out the rules along its trail again.
+// The search keeps no steps, so this works out the conditions along its trail again.
 fn Comparison.misfit(edit self, root: Pair, search: Search) -> Misfit {
   proved require search.is_refuted(root) and @vouches_for(search)
 
   claim succeeds and @extends(old self)
 
-  (links, end) = search.trail(root)
+  (dependencies, end) = search.trail(root)
   var path = List<Step>()
-  for link in links {
+  for dependency in dependencies {
     (:all_of(needs) | :any_of(needs)) =
-      @rule(link.asker) else panic("a link is one of a rule's needs")
-    path.push(@step(needs[link.position].step))
+      @condition(dependency.asker) else panic("a dependency is one of a condition's needs")
+    path.push(@step(needs[dependency.position].step))
   }
 
-  match @rule(end) {
+  match @condition(end) {
     :clash(clash) => Misfit { path, clash }
     :ask(a, b) => Misfit { path, clash: :bases(a, b) }
     :all_of(_) | :any_of(_) => panic("a trail ends at a clash")

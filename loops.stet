@@ -7,10 +7,10 @@ part proofs/components
 
 pub data Edge { source: Size, target: Size, grows: Bool }
 
-// An open vertex has a position in `Search.open`. A closed one leads to no growing loop.
+// An open vertex has a position in `LoopFinder.open`. A closed one leads to no growing loop.
 type Mark = unseen | open(Size) | closed
 
-type Search {
+type LoopFinder {
   outgoing: List<List<Edge>>,
   marks: List<Mark>,
   // The vertices that have been seen and not closed, in that order. Each leads to all those after
@@ -38,7 +38,7 @@ pub fn find_growing_loop(count: Size, edges: [Edge]) -> Edge? {
 
   if edges.is_empty() { return none }
 
-  var search = Search {
+  var finder = LoopFinder {
     outgoing: edges_by_source(count, edges),
     marks: List.filled(count, Mark.unseen),
     edges: proof_only(edges),
@@ -46,10 +46,10 @@ pub fn find_growing_loop(count: Size, edges: [Edge]) -> Edge? {
   }
 
   for vertex in 0..count {
-    invariant search.edges == edges and search.marks.size == count and search.open.is_empty()
-    invariant every done in 0..vertex { search.marks[done] == :closed }
+    invariant finder.edges == edges and finder.marks.size == count and finder.open.is_empty()
+    invariant every done in 0..vertex { finder.marks[done] == :closed }
 
-    if search.marks[vertex] is :unseen and search.run_from(vertex) is some(edge) { return edge }
+    if finder.marks[vertex] is :unseen and finder.run_from(vertex) is some(edge) { return edge }
   }
 
   none
@@ -65,7 +65,7 @@ fn edges_by_source(count: Size, edges: [Edge]) -> List<List<Edge>> {
 }
 
 // Closes every vertex that this one leads to, unless it finds a growing loop first.
-fn Search.run_from(edit self, vertex: Size) -> Edge? {
+fn LoopFinder.run_from(edit self, vertex: Size) -> Edge? {
   proved require @open.is_empty() and @marks.get(vertex) == :unseen
 
   claim terminates
@@ -103,13 +103,13 @@ fn Search.run_from(edit self, vertex: Size) -> Edge? {
 }
 
 // Returns the last pending edge, if it leaves from the group that begins at `start`.
-fn Search.next_edge(self, start: Size) -> Edge? {
+fn LoopFinder.next_edge(self, start: Size) -> Edge? {
   edge = try @pending.last()
   if @marks[edge.source] is :open(position) and position >= start { edge } else { none }
 }
 
 // Opens a vertex, in a group of its own.
-fn Search.enter(edit self, vertex: Size) {
+fn LoopFinder.enter(edit self, vertex: Size) {
   proved require @marks.get(vertex) == :unseen
   proved require every other in @open { leads(@edges, other, vertex) }
 
@@ -125,7 +125,7 @@ fn Search.enter(edit self, vertex: Size) {
 }
 
 // The last pending edge leads from the last group back to an earlier one.
-fn Search.merge_last_groups(edit self) {
+fn LoopFinder.merge_last_groups(edit self) {
   proved require @starts.last() is some(start)
     and @pending.last() is some(edge)
     and @position(edge.source) >= start
@@ -140,7 +140,7 @@ fn Search.merge_last_groups(edit self) {
 }
 
 // The last pending edge can't be on a growing loop that the groups don't already show.
-fn Search.drop_edge(edit self) {
+fn LoopFinder.drop_edge(edit self) {
   proved require @pending.last() is some(edge) and @is_harmless(edge)
 
   claim never panics
@@ -151,7 +151,7 @@ fn Search.drop_edge(edit self) {
 }
 
 // None of the last group's edges is pending, so it leads to nothing that's open but itself.
-fn Search.close_last_group(edit self) {
+fn LoopFinder.close_last_group(edit self) {
   proved require @starts.last() is some(start)
     and every edge in @pending { @position(edge.source) < start }
 

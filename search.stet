@@ -17,19 +17,19 @@ pub data Pair { actual: Size, expected: Size }
 pub data Demand { needs: List<Pair>, is_choice: Bool }
 
 // One of a question's needs.
-pub data Link { asker: Pair, position: Size }
+pub data Dependency { asker: Pair, position: Size }
 
 // `refutation` is an index into `Search.refutations`.
-data Question { demand: Demand, watchers: List<Link> = [], refutation: Size? = none }
+data Question { demand: Demand, watchers: List<Dependency> = [], refutation: Size? = none }
 
 pub type Search {
   questions: Map<Pair, Question>,
   // The needs that are still to be looked at. A choice has only one under way at a time.
-  pending: List<Link> = [],
+  pending: List<Dependency> = [],
   // The refuted questions in order, each with the need that decided it, unless it has none.
-  refutations: List<Link> = [],
+  refutations: List<Dependency> = [],
 }
-  claim @has_true_refutations() and @has_valid_links() and @misses_no_need()
+  claim @has_true_refutations() and @has_valid_dependencies() and @misses_no_need()
 
 pub fn Search.new() -> Search {
   claim every pair: Pair { result.demand(pair) is none }
@@ -49,12 +49,12 @@ pub fn Search.next(edit self, root: Pair) -> Pair? {
   }
 
   if not @questions.has(root) { return root }
-  while not @is_refuted(root) and @pending.last() is some(link) {
+  while not @is_refuted(root) and @pending.last() is some(dependency) {
     decreases (@standing_count(), @moves_left())
 
-    need = @questions[link.asker].demand.needs[link.position]
-    if not @is_refuted(link.asker) and not @questions.has(need) { return need }
-    @follow_last_link()
+    need = @questions[dependency.asker].demand.needs[dependency.position]
+    if not @is_refuted(dependency.asker) and not @questions.has(need) { return need }
+    @follow_last_dependency()
   }
 
   none
@@ -71,38 +71,38 @@ internal fn Search.add(edit self, pair: Pair, take demand: Demand) {
   var question = Question { demand }
   size = question.demand.needs.size
   if not question.demand.is_choice {
-    @pending.append(links_of(pair, size))
+    @pending.append(dependencies_of(pair, size))
   } else if size > 0 {
-    @pending.push(Link { asker: pair, position: 0 })
+    @pending.push(Dependency { asker: pair, position: 0 })
   } else {
     question.refutation = @refutations.size
-    @refutations.push(Link { asker: pair, position: 0 })
+    @refutations.push(Dependency { asker: pair, position: 0 })
   }
 
   @questions[pair] = question
-  prove every link: Link {
-    if (old self).is_underway(link) { @is_underway(link) }
+  prove every dependency: Dependency {
+    if (old self).is_underway(dependency) { @is_underway(dependency) }
   }
 
-  prove every link: Link {
-    if (old self).is_valid(link) { @is_valid(link) }
+  prove every dependency: Dependency {
+    if (old self).is_valid(dependency) { @is_valid(dependency) }
   }
 }
 
 // The last comes first, so that a stack gives them back in order.
-fn links_of(asker: Pair, count: Size) -> List<Link> {
-  claim every link: Link {
-    result.has(link) == (link.asker == asker and link.position < count)
+fn dependencies_of(asker: Pair, count: Size) -> List<Dependency> {
+  claim every dependency: Dependency {
+    result.has(dependency) == (dependency.asker == asker and dependency.position < count)
   }
 
-  var links = List.filled_by(count, position => Link { asker, position })
-  links.reverse()
-  links
+  var dependencies = List.filled_by(count, position => Dependency { asker, position })
+  dependencies.reverse()
+  dependencies
 }
 
 pub fn Search.is_refuted(self, pair: Pair) -> Bool { @questions.get(pair)?.refutation is not none }
 
-fn Search.follow_last_link(edit self) {
+fn Search.follow_last_dependency(edit self) {
   proved require @pending.last() is some(last)
     and (@is_refuted(last.asker) or @need(last) is some(pair) and @questions.has(pair))
 
@@ -112,42 +112,42 @@ fn Search.follow_last_link(edit self) {
     or (@standing_count() == (old self).standing_count()
       and @moves_left() < (old self).moves_left())
 
-  link = @pending.pop() else panic("there's a link to follow")
-  if @questions[link.asker].refutation is not none { return }
-  demand = @questions[link.asker].demand
-  need = demand.needs[link.position]
+  dependency = @pending.pop() else panic("there's a dependency to follow")
+  if @questions[dependency.asker].refutation is not none { return }
+  demand = @questions[dependency.asker].demand
+  need = demand.needs[dependency.position]
   if @questions[need].refutation is none {
-    @questions[need].watchers.push(link)
-  } else if demand.is_choice and link.position + 1 < demand.needs.size {
-    @pending.push(Link { ..link, position: link.position + 1 })
-    prove @is_underway(Link { ..link, position: link.position + 1 })
+    @questions[need].watchers.push(dependency)
+  } else if demand.is_choice and dependency.position + 1 < demand.needs.size {
+    @pending.push(Dependency { ..dependency, position: dependency.position + 1 })
+    prove @is_underway(Dependency { ..dependency, position: dependency.position + 1 })
   } else {
-    edit asker = @questions[link.asker]
+    edit asker = @questions[dependency.asker]
     asker.refutation = @refutations.size
-    @refutations.push(link)
+    @refutations.push(dependency)
     @pending.append(replace(edit asker.watchers, []))
   }
 }
 
-// Returns the links that lead from the root to an empty choice, and then that question. Each was
-// refuted before the one that needs it, so none comes twice.
-internal fn Search.trail(self, root: Pair) -> (List<Link>, Pair) {
+// Returns the dependencies that lead from the root to an empty choice, and then that question. Each
+// was refuted before the one that needs it, so none comes twice.
+internal fn Search.trail(self, root: Pair) -> (List<Dependency>, Pair) {
   proved require @is_refuted(root)
 
   claim terminates
   claim never panics
   claim @is_trail(root, result.0, result.1)
 
-  var links = List<Link>(), here = root
+  var dependencies = List<Dependency>(), here = root
   while not @questions[here].demand.needs.is_empty() {
-    invariant @is_refuted(here) and @leads_to(root, links, here)
+    invariant @is_refuted(here) and @leads_to(root, dependencies, here)
     decreases @time(here)
 
     question = @questions[here]
-    link = @refutations[question.refutation else panic("only refuted needs are followed")]
-    links.push(link)
-    here = question.demand.needs[link.position]
+    dependency = @refutations[question.refutation else panic("only refuted needs are followed")]
+    dependencies.push(dependency)
+    here = question.demand.needs[dependency.position]
   }
 
-  (links, here)
+  (dependencies, here)
 }

@@ -40,8 +40,9 @@ test "nothing is asked once it can't matter" {
 }
 
 test "a trail goes to the clash, and not round a loop" {
-  (links, end) = run([all_of([1]), all_of([0, 2]), any_of([])]).trail(numbered(0))
-  expect links.map(link => (link.asker.actual, link.position)) == [(0, 0), (1, 1)]
+  (dependencies, end) = run([all_of([1]), all_of([0, 2]), any_of([])]).trail(numbered(0))
+  expect dependencies.map(dependency => (dependency.asker.actual, dependency.position))
+    == [(0, 0), (1, 1)]
   expect end == numbered(2)
 }
 

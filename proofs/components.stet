@@ -63,14 +63,14 @@ spec fn Mark.closed_between(self, start: Int, end: Int) -> Mark {
 }
 
 // A vertex's position among the open ones, or -1.
-spec fn Search.position(self, vertex: Int) -> Int {
+spec fn LoopFinder.position(self, vertex: Int) -> Int {
   if @marks.get(vertex) is some(:open(position)) { position } else { -1 }
 }
 
-spec fn Search.unseen_count(self) -> Int { @marks.count(mark => mark == :unseen) }
+spec fn LoopFinder.unseen_count(self) -> Int { @marks.count(mark => mark == :unseen) }
 
 // It's the same graph as before, and no vertex has gone back to an earlier state.
-spec fn Search.follows(self, before: Search) -> Bool {
+spec fn LoopFinder.follows(self, before: LoopFinder) -> Bool {
   @edges == before.edges
     and @marks.size == before.marks.size
     and every vertex, mark in before.marks {
@@ -78,7 +78,7 @@ spec fn Search.follows(self, before: Search) -> Bool {
     }
 }
 
-spec fn Search.is_well_formed(self) -> Bool {
+spec fn LoopFinder.is_well_formed(self) -> Bool {
   @outgoing.size == @marks.size
     and is_grouping(@outgoing, @edges)
     and (every edge in @edges { edge.target < @marks.size })
@@ -102,11 +102,11 @@ spec fn Search.is_well_formed(self) -> Bool {
 }
 
 // Whether the second position is in the same group as the first, or a later one.
-spec fn Search.is_onward(self, first: Int, second: Int) -> Bool {
+spec fn LoopFinder.is_onward(self, first: Int, second: Int) -> Bool {
   every start in @starts { not (second < start <= first) }
 }
 
-spec fn Search.has_true_groups(self) -> Bool {
+spec fn LoopFinder.has_true_groups(self) -> Bool {
   every i, source in @open {
     every j, target in @open {
       if @is_onward(i, j) { leads(@edges, source, target) }
@@ -114,7 +114,7 @@ spec fn Search.has_true_groups(self) -> Bool {
   }
 }
 
-spec fn Search.misses_no_edge(self) -> Bool {
+spec fn LoopFinder.misses_no_edge(self) -> Bool {
   every edge in @edges {
     match @marks.get(edge.source) {
       some(:open(_)) => @pending.has(edge) or @is_harmless(edge)
@@ -124,7 +124,7 @@ spec fn Search.misses_no_edge(self) -> Bool {
   }
 }
 
-spec fn Search.is_harmless(self, edge: Edge) -> Bool {
+spec fn LoopFinder.is_harmless(self, edge: Edge) -> Bool {
   match @marks.get(edge.target) {
     some(:open(position)) => not edge.grows and @is_onward(@position(edge.source), position)
     some(:closed) => true
@@ -171,46 +171,46 @@ proof fn leads_along(edges: [Edge], source: Int, edge: Edge, target: Int) {
 }
 
 // Every open vertex leads to the last group.
-proof fn last_group_is_reached(search: Search, edge: Edge) {
-  require search.starts.last() is some(start) and search.position(edge.source) >= start
+proof fn last_group_is_reached(finder: LoopFinder, edge: Edge) {
+  require finder.starts.last() is some(start) and finder.position(edge.source) >= start
 
-  claim every vertex in search.open { leads(search.edges, vertex, edge.source) }
+  claim every vertex in finder.open { leads(finder.edges, vertex, edge.source) }
 }
 
-proof fn open_vertices_lead_along(search: Search, edge: Edge) {
-  require search.starts.last() is some(start) and search.position(edge.source) >= start
-  require search.edges.has(edge)
+proof fn open_vertices_lead_along(finder: LoopFinder, edge: Edge) {
+  require finder.starts.last() is some(start) and finder.position(edge.source) >= start
+  require finder.edges.has(edge)
 
-  claim every vertex in search.open { leads(search.edges, vertex, edge.target) }
+  claim every vertex in finder.open { leads(finder.edges, vertex, edge.target) }
 
-  leads_to_itself(search.edges, edge.target)
-  prove every vertex in search.open { leads(search.edges, vertex, edge.target) } by {
-    leads_along(search.edges, vertex, edge, edge.target)
+  leads_to_itself(finder.edges, edge.target)
+  prove every vertex in finder.open { leads(finder.edges, vertex, edge.target) } by {
+    leads_along(finder.edges, vertex, edge, edge.target)
   }
 }
 
 // An edge from the last group to an earlier one has every open vertex lead to the last two groups.
-proof fn last_groups_are_joined(search: Search) {
-  require search.starts.last() is some(start)
-    and search.pending.last() is some(edge)
-    and search.position(edge.source) >= start
-    and 0 <= search.position(edge.target) < start
+proof fn last_groups_are_joined(finder: LoopFinder) {
+  require finder.starts.last() is some(start)
+    and finder.pending.last() is some(edge)
+    and finder.position(edge.source) >= start
+    and 0 <= finder.position(edge.target) < start
 
-  claim search.starts.size >= 2
-  claim every source in search.open {
-    every at, target in search.open {
-      if at >= search.starts[search.starts.size - 2] { leads(search.edges, source, target) }
+  claim finder.starts.size >= 2
+  claim every source in finder.open {
+    every at, target in finder.open {
+      if at >= finder.starts[finder.starts.size - 2] { leads(finder.edges, source, target) }
     }
   }
 
-  if search.pending.last() is some(edge) {
-    prove every source in search.open {
-      every at, target in search.open {
-        if at >= search.starts[search.starts.size - 2] { leads(search.edges, source, target) }
+  if finder.pending.last() is some(edge) {
+    prove every source in finder.open {
+      every at, target in finder.open {
+        if at >= finder.starts[finder.starts.size - 2] { leads(finder.edges, source, target) }
       }
     } by {
-      prove search.is_onward(search.position(edge.target), at)
-      leads_along(search.edges, source, edge, target)
+      prove finder.is_onward(finder.position(edge.target), at)
+      leads_along(finder.edges, source, edge, target)
     }
   }
 }

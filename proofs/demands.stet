@@ -99,7 +99,7 @@ spec fn is_always_sound(
   }
 }
 
-spec fn Rule.as_demand(self) -> Demand {
+spec fn Condition.as_demand(self) -> Demand {
   match self {
     :all_of(needs) => Demand { needs: needs.map(need => need.pair), is_choice: false }
     :any_of(needs) => Demand { needs: needs.map(need => need.pair), is_choice: true }
@@ -155,7 +155,7 @@ spec fn are_field_needs(needs: [Need], xs: [FieldTerm], ys: [FieldTerm]) -> Bool
     }
 }
 
-spec fn Rule.is_for_records(self, xs: [FieldTerm], ys: [FieldTerm]) -> Bool {
+spec fn Condition.is_for_records(self, xs: [FieldTerm], ys: [FieldTerm]) -> Bool {
   match self {
     :all_of(needs) => are_field_needs(needs, xs, ys)
     :clash(_) => any y in ys { field_for(xs, y) is none }
@@ -181,7 +181,7 @@ spec fn are_case_needs(needs: [Need], xs: [CaseTerm], ys: [CaseTerm]) -> Bool {
     }
 }
 
-spec fn Rule.is_for_variants(self, xs: [CaseTerm], ys: [CaseTerm]) -> Bool {
+spec fn Condition.is_for_variants(self, xs: [CaseTerm], ys: [CaseTerm]) -> Bool {
   match self {
     :all_of(needs) => are_case_needs(needs, xs, ys)
     :clash(_) => any x in xs { case_for(ys, x) is none }
@@ -189,7 +189,7 @@ spec fn Rule.is_for_variants(self, xs: [CaseTerm], ys: [CaseTerm]) -> Bool {
   }
 }
 
-spec fn Rule.is_for_functions(self, xs: [Size], ys: [Size], results: Pair) -> Bool {
+spec fn Condition.is_for_functions(self, xs: [Size], ys: [Size], results: Pair) -> Bool {
   match self {
     :all_of(needs) => xs.size == ys.size
       and needs.size == xs.size + 1
@@ -200,30 +200,34 @@ spec fn Rule.is_for_functions(self, xs: [Size], ys: [Size], results: Pair) -> Bo
   }
 }
 
-// The rule for any two terms but instances of different definitions.
-spec fn Comparison.is_structural(self, rule: Rule, actual: Term, expected: Term) -> Bool {
+// The condition for any two terms but instances of different definitions.
+spec fn Comparison.is_structural(self, condition: Condition, actual: Term, expected: Term) -> Bool {
   match (actual, expected) {
-    (:bottom, _) | (_, :top) => rule is :all_of([])
-    (:base(a), :base(b)) => if a == b { rule is :all_of([]) } else { rule is :ask(_, _) }
-    (:parameter(a), :parameter(b)) => if a == b { rule is :all_of([]) } else { rule is :clash(_) }
+    (:bottom, _) | (_, :top) => condition is :all_of([])
+    (:base(a), :base(b)) => if a == b { condition is :all_of([]) } else { condition is :ask(_, _) }
+    (:parameter(a), :parameter(b)) => if a == b {
+      condition is :all_of([])
+    } else {
+      condition is :clash(_)
+    }
     (:instance(name, xs), :instance(other, ys)) => name == other
-      and rule is :all_of(needs)
+      and condition is :all_of(needs)
       and are_argument_needs(needs, @variances(name, xs.size), xs, ys)
-    (:record(xs), :record(ys)) => rule.is_for_records(xs, ys)
-    (:variant(xs), :variant(ys)) => rule.is_for_variants(xs, ys)
+    (:record(xs), :record(ys)) => condition.is_for_records(xs, ys)
+    (:variant(xs), :variant(ys)) => condition.is_for_variants(xs, ys)
     (:function(xs, x), :function(ys, y)) =>
-      rule.is_for_functions(xs, ys, Pair { actual: x, expected: y })
-    else => rule is :clash(_)
+      condition.is_for_functions(xs, ys, Pair { actual: x, expected: y })
+    else => condition is :clash(_)
   }
 }
 
-// Such a rule is met to a depth exactly if the pair fits to one more.
-proof fn structural_rule_is_exact(
+// Such a condition is met to a depth exactly if the pair fits to one more.
+proof fn structural_condition_is_exact(
   comparison: Comparison,
   world: World,
   depth: Int,
   pair: Pair,
-  rule: Rule,
+  condition: Condition,
 ) {
   spec types = comparison.terms.types
 
@@ -232,38 +236,48 @@ proof fn structural_rule_is_exact(
   spec actual = comparison.terms.term(pair.actual)
   spec expected = comparison.terms.term(pair.expected)
 
-  require comparison.is_structural(rule, actual, expected)
+  require comparison.is_structural(condition, actual, expected)
 
-  claim every need in rule.as_demand().needs { has_types(types, need) }
-  claim rule is :ask(_, _)
-    or is_met_to(world, depth, types, rule.as_demand()) == holds_to(world, depth + 1, types, pair)
+  claim every need in condition.as_demand().needs { has_types(types, need) }
+  claim condition is :ask(_, _)
+    or is_met_to(world, depth, types, condition.as_demand())
+      == holds_to(world, depth + 1, types, pair)
 
   (a, b) = (types[pair.actual], types[pair.expected])
-  all_needs_are_met(world, depth, types, rule)
+  all_needs_are_met(world, depth, types, condition)
   match (actual, expected) {
-    (:instance(name, xs), :instance(_, ys)) => if rule is :all_of(needs) {
+    (:instance(name, xs), :instance(_, ys)) => if condition is :all_of(needs) {
       variances = comparison.variances(name, xs.size)
-      argument_rule_is_exact(world, depth, types, needs, name, variances, xs, ys, a, b)
+      argument_condition_is_exact(world, depth, types, needs, name, variances, xs, ys, a, b)
     }
-    (:record(xs), :record(ys)) => record_rule_is_exact(world, depth, types, rule, xs, ys, a, b)
-    (:variant(xs), :variant(ys)) => variant_rule_is_exact(world, depth, types, rule, xs, ys, a, b)
+    (:record(xs), :record(ys)) =>
+      record_condition_is_exact(world, depth, types, condition, xs, ys, a, b)
+    (:variant(xs), :variant(ys)) =>
+      variant_condition_is_exact(world, depth, types, condition, xs, ys, a, b)
     else => {}
   }
 }
 
-spec fn is_exact(world: World, depth: Int, types: [Type], rule: Rule, a: Type, b: Type) -> Bool {
-  (every need in rule.as_demand().needs { has_types(types, need) })
-    and is_met_to(world, depth, types, rule.as_demand()) == world.fits_to(depth + 1, a, b)
+spec fn is_exact(
+  world: World,
+  depth: Int,
+  types: [Type],
+  condition: Condition,
+  a: Type,
+  b: Type,
+) -> Bool {
+  (every need in condition.as_demand().needs { has_types(types, need) })
+    and is_met_to(world, depth, types, condition.as_demand()) == world.fits_to(depth + 1, a, b)
 }
 
-proof fn all_needs_are_met(world: World, depth: Int, types: [Type], rule: Rule) {
-  claim if rule is :all_of(needs) {
-    is_met_to(world, depth, types, rule.as_demand())
+proof fn all_needs_are_met(world: World, depth: Int, types: [Type], condition: Condition) {
+  claim if condition is :all_of(needs) {
+    is_met_to(world, depth, types, condition.as_demand())
       == every need in needs { holds_to(world, depth, types, need.pair) }
   }
 }
 
-proof fn argument_rule_is_exact(
+proof fn argument_condition_is_exact(
   world: World,
   depth: Int,
   types: [Type],
@@ -287,23 +301,23 @@ proof fn argument_rule_is_exact(
     == every need in needs { holds_to(world, depth, types, need.pair) }
 }
 
-proof fn record_rule_is_exact(
+proof fn record_condition_is_exact(
   world: World,
   depth: Int,
   types: [Type],
-  rule: Rule,
+  condition: Condition,
   xs: [FieldTerm],
   ys: [FieldTerm],
   a: Type,
   b: Type,
 ) {
-  require depth >= 0, rule.is_for_records(xs, ys)
+  require depth >= 0, condition.is_for_records(xs, ys)
   require a is :record(fields) and are_fields_of(xs, fields, types)
   require b is :record(wanted) and are_fields_of(ys, wanted, types)
 
-  claim is_exact(world, depth, types, rule, a, b)
+  claim is_exact(world, depth, types, condition, a, b)
 
-  all_needs_are_met(world, depth, types, rule)
+  all_needs_are_met(world, depth, types, condition)
   if a is :record(fields) {
     prove every name: Text {
       xs.find_where(x => x.name == name) == fields.find_where(field => field.name == name)
@@ -311,21 +325,21 @@ proof fn record_rule_is_exact(
   }
 }
 
-proof fn variant_rule_is_exact(
+proof fn variant_condition_is_exact(
   world: World,
   depth: Int,
   types: [Type],
-  rule: Rule,
+  condition: Condition,
   xs: [CaseTerm],
   ys: [CaseTerm],
   a: Type,
   b: Type,
 ) {
-  require depth >= 0, rule.is_for_variants(xs, ys)
+  require depth >= 0, condition.is_for_variants(xs, ys)
   require a is :variant(alternatives) and are_cases_of(xs, alternatives, types)
   require b is :variant(wanted) and are_cases_of(ys, wanted, types)
 
-  claim is_exact(world, depth, types, rule, a, b)
+  claim is_exact(world, depth, types, condition, a, b)
 
   if a is :variant(alternatives) and b is :variant(wanted) {
     prove every at, x in xs {
@@ -341,13 +355,13 @@ proof fn variant_rule_is_exact(
   }
 }
 
-proof fn structural_rule_is_sound(comparison: Comparison, pair: Pair, rule: Rule) {
+proof fn structural_condition_is_sound(comparison: Comparison, pair: Pair, condition: Condition) {
   spec types = comparison.terms.types
-  spec demand = rule.as_demand()
+  spec demand = condition.as_demand()
 
   require has_types(types, pair)
   require comparison.is_structural(
-    rule,
+    condition,
     comparison.terms.term(pair.actual),
     comparison.terms.term(pair.expected),
   )
@@ -355,8 +369,8 @@ proof fn structural_rule_is_sound(comparison: Comparison, pair: Pair, rule: Rule
   claim comparison.vouches_for_demand(pair, demand)
 
   any_world = World { types: comparison.scope.types, roles: comparison.roles, subtypes: Set() }
-  structural_rule_is_exact(comparison, any_world, 0, pair, rule)
-  if rule is not :ask(_, _) {
+  structural_condition_is_exact(comparison, any_world, 0, pair, condition)
+  if condition is not :ask(_, _) {
     prove every world: World {
       if comparison.is_in(world) { is_sound(world, types, pair, demand) }
     } by {
@@ -366,7 +380,7 @@ proof fn structural_rule_is_sound(comparison: Comparison, pair: Pair, rule: Rule
             == holds_to(world, depth.steps + 1, types, pair)
         }
       } by {
-        structural_rule_is_exact(comparison, world, depth.steps, pair, rule)
+        structural_condition_is_exact(comparison, world, depth.steps, pair, condition)
       }
 
       exact_demand_is_sound(world, types, pair, demand)
@@ -411,7 +425,12 @@ spec fn are_supertype_needs(
     }
 }
 
-proof fn supertype_rule_is_sound(comparison: Comparison, pair: Pair, needs: [Need], wanted: Str) {
+proof fn supertype_condition_is_sound(
+  comparison: Comparison,
+  pair: Pair,
+  needs: [Need],
+  wanted: Str,
+) {
   spec terms = comparison.terms
   spec types = terms.types
   spec owner = terms.owner(pair.actual)

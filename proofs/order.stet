@@ -1,7 +1,7 @@
 // Why nothing in meaning/inference.stet depends on the order of the definitions.
 part of proved
 
-spec fn are_alike(types: [Definition], shuffled: [Definition]) -> Bool {
+spec fn define_the_same(types: [Definition], shuffled: [Definition]) -> Bool {
   every name: Text {
     definition_named(types, name) == definition_named(shuffled, name)
   }
@@ -29,7 +29,7 @@ proof fn same_validity(types: [Definition], shuffled: [Definition]) {
 }
 
 proof fn same_loops(types: [Definition], shuffled: [Definition]) {
-  require are_alike(types, shuffled)
+  require define_the_same(types, shuffled)
 
   claim every name: Text {
     if extends_itself(shuffled, name) { extends_itself(types, name) }
@@ -86,7 +86,7 @@ proof fn same_validity_of(
 }
 
 proof fn same_completeness(types: [Definition], shuffled: [Definition], roles: [Role]) {
-  require are_alike(types, shuffled), is_complete(types, roles)
+  require define_the_same(types, shuffled), is_complete(types, roles)
 
   claim is_complete(shuffled, roles)
 }

@@ -16,8 +16,8 @@ pub spec fn Search.is_over(self, root: Pair) -> Bool {
   @questions.has(root) and (@is_refuted(root) or @pending.is_empty())
 }
 
-pub spec fn Search.need(self, link: Link) -> Pair? {
-  (try @demand(link.asker)).needs.get(link.position)
+pub spec fn Search.need(self, dependency: Dependency) -> Pair? {
+  (try @demand(dependency.asker)).needs.get(dependency.position)
 }
 
 // How many questions were refuted before this one, or -1 if it hasn't been.
@@ -43,18 +43,18 @@ spec fn Search.has_true_refutations(self) -> Bool {
   }
 }
 
-spec fn Search.has_valid_links(self) -> Bool {
-  (every link in @pending { @is_valid(link) }) and every _, question in @questions {
-    every link in question.watchers { @is_valid(link) }
+spec fn Search.has_valid_dependencies(self) -> Bool {
+  (every dependency in @pending { @is_valid(dependency) }) and every _, question in @questions {
+    every dependency in question.watchers { @is_valid(dependency) }
   }
 }
 
 // A choice goes on to a need only when those before it have been refuted.
-spec fn Search.is_valid(self, link: Link) -> Bool {
-  demand = @demand(link.asker) else return false
-  link.position < demand.needs.size
+spec fn Search.is_valid(self, dependency: Dependency) -> Bool {
+  demand = @demand(dependency.asker) else return false
+  dependency.position < demand.needs.size
     and if demand.is_choice {
-      every earlier in 0..link.position { @time(demand.needs[earlier]) >= 0 }
+      every earlier in 0..dependency.position { @time(demand.needs[earlier]) >= 0 }
     }
 }
 
@@ -63,43 +63,45 @@ spec fn Search.misses_no_need(self) -> Bool {
     size = question.demand.needs.size
     question.refutation is not none
       or if question.demand.is_choice {
-        any position in 0..size { @is_underway(Link { asker, position }) }
+        any position in 0..size { @is_underway(Dependency { asker, position }) }
       } else {
-        every position in 0..size { @is_underway(Link { asker, position }) }
+        every position in 0..size { @is_underway(Dependency { asker, position }) }
       }
   }
 }
 
-// The link is pending, or is watching a need that hasn't been refuted.
-spec fn Search.is_underway(self, link: Link) -> Bool {
-  @pending.has(link)
-    or (@need(link) is some(need)
+// The dependency is pending, or is watching a need that hasn't been refuted.
+spec fn Search.is_underway(self, dependency: Dependency) -> Bool {
+  @pending.has(dependency)
+    or (@need(dependency) is some(need)
       and @questions.get(need) is some(question)
       and question.refutation is none
-      and question.watchers.has(link))
+      and question.watchers.has(dependency))
 }
 
 spec fn Search.standing_count(self) -> Int {
   @questions.values().count(question => question.refutation is none)
 }
 
-// How often the pending links can be followed, if nothing more is refuted.
+// How often the pending dependencies can be followed, if nothing more is refuted.
 spec fn Search.moves_left(self) -> Int {
   claim result >= 0
 
-  @pending.sum(link => max(1, (@demand(link.asker)?.needs.size else 0) - link.position))
+  @pending.sum(
+    dependency => max(1, (@demand(dependency.asker)?.needs.size else 0) - dependency.position)
+  )
 }
 
-// Whether the links lead from the root to this question, through ever earlier refutations.
-pub spec fn Search.leads_to(self, root: Pair, links: [Link], end: Pair) -> Bool {
-  (links.first()?.asker else end) == root and every at, link in links {
-    next = links.get(at + 1)?.asker else end
-    @need(link) == next and @is_refuted_before(next, link.asker)
+// Whether the dependencies lead from the root to this question, through ever earlier refutations.
+pub spec fn Search.leads_to(self, root: Pair, dependencies: [Dependency], end: Pair) -> Bool {
+  (dependencies.first()?.asker else end) == root and every at, dependency in dependencies {
+    next = dependencies.get(at + 1)?.asker else end
+    @need(dependency) == next and @is_refuted_before(next, dependency.asker)
   }
 }
 
-pub spec fn Search.is_trail(self, root: Pair, links: [Link], end: Pair) -> Bool {
-  @leads_to(root, links, end) and @demand(end) == Demand { needs: [], is_choice: true }
+pub spec fn Search.is_trail(self, root: Pair, dependencies: [Dependency], end: Pair) -> Bool {
+  @leads_to(root, dependencies, end) and @demand(end) == Demand { needs: [], is_choice: true }
 }
 
 pub spec fn Search.is_standing(self, pair: Pair) -> Bool {

@@ -139,7 +139,7 @@ proof fn member_is_safe_to_read(
 ) {
   spec (types, roles) = (world.types, world.roles)
 
-  require is_sound(world),
+  require makes_fitting_transitive(world),
     is_consistent(world, owner.name),
     are_arguments(types, owner, values, nobody())
   require member_at(types, roles, owner.name, first.steps, subject) == held
@@ -167,7 +167,7 @@ proof fn member_is_safe_to_read(
   }
 }
 
-pub spec fn is_sound(world: World) -> Bool {
+pub spec fn makes_fitting_transitive(world: World) -> Bool {
   is_valid(world.types)
     and misses_no_route(world.types, world.roles)
     and is_transitive(world.subtypes)
@@ -176,7 +176,7 @@ pub spec fn is_sound(world: World) -> Bool {
 pub proof fn views_agree(world: World, value: Type, first: Type, second: Type, subject: Subject) {
   spec (types, roles) = (world.types, world.roles)
 
-  require is_sound(world), is_comparable(types, value)
+  require makes_fitting_transitive(world), is_comparable(types, value)
   require value is :instance(name, _) and is_consistent(world, name)
   require world.fits(value, first), world.fits(value, second)
 
