@@ -1,14 +1,8 @@
-import variance { Case, Definition, Misfit, Role, Type, infer }
-import ./builders {
-  animal, cat, cats_are_animals, collections_and, field, generic, int, of, sink, t, unit, writable,
-}
-
-// Returns "fits", or else why not.
-pub fn compared(actual: Type, expected: Type, others: [Definition] = []) -> Text {
-  analysis = infer(collections_and(others))
-  found = analysis.find_misfit(actual, expected, cats_are_animals)
-  expect analysis.fits(actual, expected, cats_are_animals) == (found is none)
-  if found is some(misfit) { "{misfit}" } else { "fits" }
+import variance { Case, Misfit, Role, Type, infer }
+import ./helpers/answers { compared }
+import ./helpers/builders {
+  GaveUp, animal, cat, collections_and, field, generic, int, is_subtype, item, of, sink, t, unit,
+  writable,
 }
 
 fn one_of_each_form() -> List<Type> {
@@ -16,49 +10,55 @@ fn one_of_each_form() -> List<Type> {
 }
 
 test "everything fits top and itself, bottom fits everything, and other forms don't mix" {
+  analysis = infer(collections_and([]))
   forms = one_of_each_form()
   (a, b) = (each(0..7), each(0..7))
   names = ["top", "bottom", "a base type", "an instance", "a record", "a variant", "a function"]
-  expect compared(forms[a], forms[b])
+  expect compared(analysis, forms[a], forms[b])
     == if a == b or a == 1 or b == 0 { "fits" } else { "{names[a]} doesn't fit {names[b]}" }
 }
 
 test "a base fits another if the test says so" {
-  expect compared(cat(), animal()) == "fits"
-  expect compared(animal(), cat()) == "Animal doesn't fit Cat"
+  analysis = infer(collections_and([]))
+  expect compared(analysis, cat(), animal()) == "fits"
+  expect compared(analysis, animal(), cat()) == "Animal doesn't fit Cat"
 }
 
 test "instances of one definition follow its variances" {
-  expect compared(of("List", cat()), of("List", animal())) == "fits"
-  expect compared(of("Sink", animal()), of("Sink", cat())) == "fits"
-  expect compared(of("Tag", cat()), of("Tag", sink(int())), [generic("Tag", unit())]) == "fits"
-  expect compared(of("List", animal()), of("List", cat()))
+  analysis = infer(collections_and([generic("Tag", unit())]))
+  expect compared(analysis, of("List", cat()), of("List", animal())) == "fits"
+  expect compared(analysis, of("Sink", animal()), of("Sink", cat())) == "fits"
+  expect compared(analysis, of("Tag", cat()), of("Tag", sink(int()))) == "fits"
+  expect compared(analysis, of("List", animal()), of("List", cat()))
     == "List's T (produced): Animal doesn't fit Cat"
 
-  found = infer(collections_and([]))
-    .find_misfit(of("MutableList", cat()), of("MutableList", animal()), cats_are_animals)
+  found = analysis.find_misfit(of("MutableList", cat()), of("MutableList", animal()), is_subtype)
   role = Role { definition: "MutableList", parameter: "T", direction: :consumed }
   expect found == Misfit { path: [:through(role)], clash: :bases("Animal", "Cat") }
 }
 
 test "a body is never unfolded" {
-  expect compared(of("Iterable", cat()), :record([field("next", :function([], cat()))]))
+  analysis = infer(collections_and([]))
+  expect compared(analysis, of("Iterable", cat()), :record([field("next", :function([], cat()))]))
     == "an instance doesn't fit a record"
-  expect compared(of("Iterable", cat()), of("List", cat())) == "Iterable doesn't extend List"
+  expect compared(analysis, of("Iterable", cat()), of("List", cat()))
+    == "Iterable doesn't extend List"
 }
 
 test "a record needs each expected field, and a writable one fits both ways" {
+  analysis = infer(collections_and([]))
   expect compared(
+    analysis,
     :record([field("age", int()), writable("pet", cat())]),
     :record([field("pet", animal())]),
   ) == "fits"
-  expect compared(:record([field("age", int())]), :record([field("pet", :top)]))
+  expect compared(analysis, :record([field("age", int())]), :record([field("pet", :top)]))
     == "field pet is missing"
-  expect compared(:record([writable("pet", cat())]), :record([writable("pet", animal())]))
+  expect compared(analysis, :record([writable("pet", cat())]), :record([writable("pet", animal())]))
     == "write to field pet: Animal doesn't fit Cat"
-  expect compared(:record([writable("pet", animal())]), :record([writable("pet", cat())]))
+  expect compared(analysis, :record([writable("pet", animal())]), :record([writable("pet", cat())]))
     == "field pet: Animal doesn't fit Cat"
-  expect compared(:record([field("pet", cat())]), :record([writable("pet", cat())]))
+  expect compared(analysis, :record([field("pet", cat())]), :record([writable("pet", cat())]))
     == "field pet is read-only"
 }
 
@@ -69,21 +69,23 @@ fn optional(value: Type) -> Type {
 }
 
 test "a variant's cases have to be expected, with as many values" {
-  expect compared(just([cat()]), optional(animal())) == "fits"
-  expect compared(optional(cat()), just([cat()])) == "case none isn't expected"
-  expect compared(just([cat()]), just([cat(), cat()])) == "case some has 1 value, not 2"
-  expect compared(just([cat(), animal()]), just([cat(), cat()]))
+  analysis = infer(collections_and([]))
+  expect compared(analysis, just([cat()]), optional(animal())) == "fits"
+  expect compared(analysis, optional(cat()), just([cat()])) == "case none isn't expected"
+  expect compared(analysis, just([cat()]), just([cat(), cat()])) == "case some has 1 value, not 2"
+  expect compared(analysis, just([cat(), animal()]), just([cat(), cat()]))
     == "value 2 of case some: Animal doesn't fit Cat"
 }
 
 test "a function's arguments flip, and its result doesn't" {
+  analysis = infer(collections_and([]))
   actual: Type = :function([animal()], :record([writable("pet", cat()), field("age", int())]))
-  expect compared(actual, :function([cat()], :record([field("pet", animal())]))) == "fits"
-  expect compared(:function([int(), cat()], int()), :function([int(), animal()], int()))
+  expect compared(analysis, actual, :function([cat()], :record([field("pet", animal())]))) == "fits"
+  expect compared(analysis, :function([int(), cat()], int()), :function([int(), animal()], int()))
     == "argument 2: Animal doesn't fit Cat"
-  expect compared(:function([], sink(cat())), :function([], sink(animal())))
+  expect compared(analysis, :function([], sink(cat())), :function([], sink(animal())))
     == "result > argument 1: Animal doesn't fit Cat"
-  expect compared(:function([], cat()), :function([int()], cat()))
+  expect compared(analysis, :function([], cat()), :function([int()], cat()))
     == "the function takes 0 arguments, not 1"
 }
 
@@ -102,19 +104,10 @@ test "the test is asked once for each ordered pair, and never about a base and i
   expect asked.sorted() == ["Animal Cat", "Cat Animal"]
 }
 
-data GaveUp {}
-
 test "a failure of the test reaches the caller" {
   analysis = infer([])
   expect analysis.fits(sink(cat()), sink(int()), (_, _) => fail GaveUp {}) fails GaveUp {}
   expect analysis.find_misfit(cat(), int(), (_, _) => fail GaveUp {}) fails GaveUp {}
-}
-
-fn refusal(actual: Type, expected: Type) -> Text? {
-  analysis =
-    infer(collections_and([generic("Tag", unit()), generic("Box", :record([field("item", t())]))]))
-  _ = analysis.fits(actual, expected, cats_are_animals) catch e { return "{e}" }
-  none
 }
 
 test "a mistake or a parameter in either type fails, whatever the answer would be" {
@@ -127,11 +120,14 @@ test "a mistake or a parameter in either type fails, whatever the answer would b
   )
   wrong = each(mistake, of("Tag", mistake), just([cat(), sink(mistake)]))
   other = each(Type.top, Type.bottom, int(), wrong)
-  expect refusal(wrong, other) == message and refusal(other, wrong) == message
+  analysis = infer(collections_and([generic("Tag", unit())]))
+  expect compared(analysis, wrong, other) == "refused: {message}"
+  expect compared(analysis, other, wrong) == "refused: {message}"
 }
 
 test "where both types have a mistake, the actual one's is reported" {
+  analysis = infer([generic("Box", item(t()))])
   (missing, open) = (of("Missing", cat()), of("Box", t()))
-  expect refusal(missing, open) == "there's no type named Missing"
-  expect refusal(open, missing) == "there's no parameter named T"
+  expect compared(analysis, missing, open) == "refused: there's no type named Missing"
+  expect compared(analysis, open, missing) == "refused: there's no parameter named T"
 }

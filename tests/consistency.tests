@@ -1,18 +1,14 @@
 // A slow check for contradictions that's written from the ticket's words, and a judge of those that
 // are shown. Neither calls anything of the package's.
 import random
-import variance { Contradiction, Definition, Field, Misfit, Step, Subject, Type, infer }
+import variance { Contradiction, Definition, Misfit, Step, Subject, Type, infer }
 import ./families { is_next_to, random_family }
 import ./fitting { Model }
-import ./hierarchies { definition_in, is_kind_of, reordered_world, supertypes_of }
-import ./unfolding { substitute }
+import ./helpers/types { definition_in, own_instance, substitute, supertypes_of }
+import ./hierarchies { is_kind_of, reordered_world }
 
 // A field's type is a record of that field alone, so that it fits as a field does.
 data Member { subject: Subject, whole: Type, is_writable: Bool = false }
-
-fn own_instance(owner: Definition) -> Type {
-  :instance(owner.name, owner.parameters.map(parameter => Type.parameter(parameter.name)))
-}
 
 // There's one for each way to it.
 fn ancestors(world: [Definition], whole: Type) -> List<Type> {

@@ -1,20 +1,8 @@
 import variance { Case, Contradiction, Definition, Misfit, Parameter, Type, infer }
-import ./builders {
-  animal, binary, cat, exact, extending, field, generic, int, named, of, plain, sink, t, unit,
-  writable,
+import ./helpers/builders {
+  GaveUp, animal, binary, cat, exact, extending, field, generic, int, is_subtype, item, long, named,
+  of, order, plain, sink, t, unit, user, writable, writable_item,
 }
-
-fn user() -> Type { :base("User") }
-
-fn long() -> Type { :base("Long") }
-
-fn is_subtype(a: Str, b: Str) -> Bool {
-  (a, b) is ("Cat", "Animal") | ("Int", "Long") | ("Long", "Int")
-}
-
-fn item(holds: Type) -> Type { :record([field("item", holds)]) }
-
-fn writable_item(holds: Type) -> Type { :record([writable("item", holds)]) }
 
 fn some_t() -> Case { Case { name: "some", payload: [t()] } }
 
@@ -124,8 +112,7 @@ test "a type with no body is reported if its supertypes contradict each other" {
 }
 
 test "two ancestors have to agree on a parameter that's compared both ways" {
-  order: Type = :base("Order")
-  expect checked_both(named("AdminId"), of("Id", order))
+  expect checked_both(named("AdminId"), of("Id", order()))
     == "in X, Id's T from supertype 2 (Id) contradicts the one from supertype 1 (AdminId) > "
       + "supertype 1 (Id): Id's T (produced): Order doesn't fit User"
   expect checked_both(of("Array", cat()), of("Array", animal()))
@@ -133,11 +120,12 @@ test "two ancestors have to agree on a parameter that's compared both ways" {
       + "Array's T (consumed): Animal doesn't fit Cat"
 
   expect checked_both(of("Id", int()), of("Id", long())) == "consistent"
-  expect checked_both(of("Id", user()), of("Array", order)) == "consistent"
+  expect checked_both(of("Id", user()), of("Array", order())) == "consistent"
 
   // The mark reaches Ref's T, though no ancestor is an Id.
   ref = generic("Ref", :record([field("id", of("Id", t()))]))
-  expect checked(x([of("Ref", user()), of("Ref", order)]), [ref]).starts_with("in X, Ref's T from")
+  expect checked(x([of("Ref", user()), of("Ref", order())]), [ref])
+    .starts_with("in X, Ref's T from")
 }
 
 fn map_of(key: Type, value: Type) -> Type { :instance("Map", [key, value]) }
@@ -230,8 +218,6 @@ test "a body is taken as it's written, and a hidden one is trusted" {
   expect checked(x([of("Array", animal())], writable_item(cat()))) == "consistent"
   expect checked(x([of("Cell", animal())], none)) == "consistent"
 }
-
-data GaveUp {}
 
 test "the check fails on an unknown name, and with the test's failure" {
   analysis = infer(basics() + [cage()])

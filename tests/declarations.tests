@@ -1,7 +1,7 @@
 import random
 import variance { Definition, Type, Variance, infer }
-import ./builders { cell, generic, of, pair, sink, t, unit }
 import ./explanations { is_convincing, is_real }
+import ./helpers/builders { cell, generic, of, pair, sink, t, unit }
 import ./model { model_variances }
 import ./worlds { random_world, worlds_per_seed }
 

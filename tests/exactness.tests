@@ -1,25 +1,17 @@
 import random
 import variance { Analysis, Definition, Direction, Mismatch, Parameter, Role, Type, infer }
-import ./builders {
-  animal, cat, exact, extending, field, generic, int, named, of, plain, sink, t, unit,
+import ./helpers/answers { compared }
+import ./helpers/builders {
+  animal, cat, exact, extending, field, generic, int, is_subtype, long, named, of, order, plain,
+  sink, t, unit, user,
 }
 import ./hierarchies { random_hierarchy }
 import ./model { model_comparisons, model_variances }
 import ./worlds { random_world, sometimes_add_marks, tangled_world, worlds_per_seed }
 
-fn user() -> Type { :base("User") }
-
-fn order() -> Type { :base("Order") }
-
-fn long() -> Type { :base("Long") }
-
 fn id(argument: Type) -> Type { of("Id", argument) }
 
 fn tagged(key: Type, value: Type) -> Type { :instance("Tagged", [key, value]) }
-
-fn is_subtype(a: Str, b: Str) -> Bool {
-  a == b or (a, b) is ("Cat", "Animal") | ("Int", "Long") | ("Long", "Int")
-}
 
 fn unmarked_id() -> Definition { generic("Id", :record([field("raw", int())])) }
 
@@ -38,16 +30,12 @@ fn ids_and(others: [Definition] = []) -> Analysis {
   infer(world + others)
 }
 
-// Returns "fits", or else why not.
-fn fitting(analysis: Analysis, actual: Type, expected: Type) -> Text {
-  found = analysis.find_misfit(actual, expected, is_subtype)
-  expect analysis.fits(actual, expected, is_subtype) == (found is none)
-  if found is some(misfit) { "{misfit}" } else { "fits" }
-}
+// Unlike `fits`, a replacement asks about an argument and itself.
+fn is_same_or_subtype(a: Str, b: Str) -> Bool { a == b or is_subtype(a, b) }
 
 fn mismatch(analysis: Analysis, name: Str, actual: [Str], expected: [Str]) -> Mismatch? {
-  found = analysis.find_mismatch(name, actual, expected, is_subtype)
-  expect analysis.can_replace(name, actual, expected, is_subtype) == (found is none)
+  found = analysis.find_mismatch(name, actual, expected, is_same_or_subtype)
+  expect analysis.can_replace(name, actual, expected, is_same_or_subtype) == (found is none)
   found
 }
 
@@ -68,34 +56,35 @@ test "a mark isn't a use" {
 test "exact arguments that fit both ways needn't be written alike" {
   analysis = ids_and()
   (actual, expected) = each(("User", "User"), ("Int", "Long"))
-  expect fitting(analysis, id(:base(actual)), id(:base(expected))) == "fits"
+  expect compared(analysis, id(:base(actual)), id(:base(expected))) == "fits"
   expect mismatch(analysis, "Id", [actual], [expected]) is none
 }
 
 test "a user's id is no order's id, though it is without the mark" {
-  expect fitting(ids_and(), id(user()), id(order())) == "Id's T (produced): User doesn't fit Order"
+  expect compared(ids_and(), id(user()), id(order())) == "Id's T (produced): User doesn't fit Order"
   expect mismatch(ids_and(), "Id", ["User"], ["Order"]) == at_t("Id", :produced)
 
   unmarked = infer([unmarked_id()])
-  expect fitting(unmarked, id(user()), id(order())) == "fits"
+  expect compared(unmarked, id(user()), id(order())) == "fits"
   expect mismatch(unmarked, "Id", ["User"], ["Order"]) is none
 }
 
 test "one way isn't enough, and the direction that failed is named" {
   analysis = ids_and()
-  expect fitting(analysis, id(cat()), id(animal())) == "Id's T (consumed): Animal doesn't fit Cat"
-  expect fitting(analysis, id(animal()), id(cat())) == "Id's T (produced): Animal doesn't fit Cat"
+  expect compared(analysis, id(cat()), id(animal())) == "Id's T (consumed): Animal doesn't fit Cat"
+  expect compared(analysis, id(animal()), id(cat())) == "Id's T (produced): Animal doesn't fit Cat"
   expect mismatch(analysis, "Id", ["Cat"], ["Animal"]) == at_t("Id", :consumed)
   expect mismatch(analysis, "Id", ["Animal"], ["Cat"]) == at_t("Id", :produced)
-  expect fitting(analysis, id(:bottom), id(cat()))
+  expect compared(analysis, id(:bottom), id(cat()))
     == "Id's T (consumed): a base type doesn't fit bottom"
-  expect fitting(analysis, id(cat()), id(:top)) == "Id's T (consumed): top doesn't fit a base type"
+  expect compared(analysis, id(cat()), id(:top)) == "Id's T (consumed): top doesn't fit a base type"
 }
 
 test "the parameters beside an exact one keep their variances" {
   analysis = ids_and()
   cats = tagged(user(), cat())
-  expect fitting(analysis, cats, each(tagged(user(), animal()), of("Iterable", animal()))) == "fits"
+  expect compared(analysis, cats, each(tagged(user(), animal()), of("Iterable", animal())))
+    == "fits"
   expect mismatch(analysis, "Tagged", ["User", "Cat"], ["User", "Animal"]) is none
   expect mismatch(analysis, "Tagged", ["User", "Cat"], ["Order", "Animal"])?.index == 0
   expect mismatch(analysis, "Tagged", ["User", "Animal"], ["User", "Cat"])?.index == 1
@@ -109,8 +98,8 @@ test "a mark may stand beside a declaration, which is checked against the uses a
   analysis = ids_and([exact(crate(:produced))])
   cats = of("Crate", cat())
   expect analysis.variance("Crate", "T") == :produced and analysis.violations().is_empty()
-  expect fitting(analysis, cats, of("Iterable", animal())) == "fits"
-  expect fitting(analysis, cats, of("Crate", animal()))
+  expect compared(analysis, cats, of("Iterable", animal())) == "fits"
+  expect compared(analysis, cats, of("Crate", animal()))
     == "Crate's T (consumed): Animal doesn't fit Cat"
 
   violations = ids_and([exact(crate(:consumed))]).violations()
@@ -121,7 +110,7 @@ test "declaring a parameter `both` doesn't mark it" {
   tag = generic("Tag", :record([field("raw", int())]), :both)
   analysis = infer([tag, plain("X", [of("Tag", user()), of("Tag", order())])])
   expect analysis.violations().is_empty()
-  expect fitting(analysis, of("Tag", user()), of("Tag", order())) == "fits"
+  expect compared(analysis, of("Tag", user()), of("Tag", order())) == "fits"
   expect mismatch(analysis, "Tag", ["User"], ["Order"]) is none
   expect analysis.find_contradiction("X", is_subtype) is none
 }
@@ -134,21 +123,21 @@ test "a type with no body may have a mark" {
 
 test "a mark counts at any depth" {
   analysis = ids_and()
-  expect fitting(analysis, sink(id(user())), sink(id(order())))
+  expect compared(analysis, sink(id(user())), sink(id(order())))
     == "argument 1 > Id's T (produced): Order doesn't fit User"
-  expect fitting(analysis, of("Iterable", id(cat())), of("Iterable", id(animal())))
+  expect compared(analysis, of("Iterable", id(cat())), of("Iterable", id(animal())))
     == "Iterable's T (produced) > Id's T (consumed): Animal doesn't fit Cat"
 
   actual = id(:record([field("a", int()), field("b", cat())]))
-  expect fitting(analysis, actual, id(:record([field("b", cat()), field("a", long())]))) == "fits"
-  expect fitting(analysis, actual, id(:record([field("a", int())])))
+  expect compared(analysis, actual, id(:record([field("b", cat()), field("a", long())]))) == "fits"
+  expect compared(analysis, actual, id(:record([field("a", int())])))
     == "Id's T (consumed): field b is missing"
 }
 
 test "a mark counts in a supertype" {
   analysis = ids_and([plain("AdminId", [id(user())])])
-  expect fitting(analysis, named("AdminId"), id(user())) == "fits"
-  expect fitting(analysis, named("AdminId"), id(order()))
+  expect compared(analysis, named("AdminId"), id(user())) == "fits"
+  expect compared(analysis, named("AdminId"), id(order()))
     == "supertype 1 (Id) > Id's T (produced): User doesn't fit Order"
 }
 
@@ -161,9 +150,9 @@ test "a type that extends or holds an id can't turn it into another, and still d
     generic("Ref", of("Key", t())),
   )
   analysis = ids_and([wrapper, extending("Key", [id(t())])])
-  expect fitting(analysis, of("Ref", user()), of("Ref", order()))
+  expect compared(analysis, of("Ref", user()), of("Ref", order()))
     == "Ref's T (produced): User doesn't fit Order"
-  expect fitting(analysis, of("Ref", int()), of("Ref", long())) == "fits"
+  expect compared(analysis, of("Ref", int()), of("Ref", long())) == "fits"
   expect mismatch(analysis, "Ref", ["Cat"], ["Animal"]) == at_t("Ref", :consumed)
   expect analysis.variance("Ref", "T") == :unused and analysis.violations().is_empty()
   expect analysis.explain(role_of_t("Ref", :consumed)).is_empty()
@@ -172,7 +161,7 @@ test "a type that extends or holds an id can't turn it into another, and still d
 test "a mark reaches no further than a use would" {
   body = each(of("Phantom", id(t())), id(of("Phantom", t())), id(user()), id(of("Ref", t())))
   analysis = ids_and([generic("Ref", body), generic("Phantom", unit())])
-  expect fitting(analysis, of("Ref", user()), of("Ref", order())) == "fits"
+  expect compared(analysis, of("Ref", user()), of("Ref", order())) == "fits"
   expect mismatch(analysis, "Ref", ["User"], ["Order"]) is none
 }
 
@@ -213,9 +202,9 @@ test "in the random definitions, a mark often reaches a parameter that has none"
   for _ in 0..500 {
     world = if is_hierarchy { random_hierarchy(edit rng) } else { random_world(edit rng) }
     for owner in world {
-      (used, compared) = (model_variances(world, owner.name), model_comparisons(world, owner.name))
+      (used, ways) = (model_variances(world, owner.name), model_comparisons(world, owner.name))
       for index, parameter in owner.parameters {
-        if not parameter.is_exact and compared[index] != used[index] { reached += 1 }
+        if not parameter.is_exact and ways[index] != used[index] { reached += 1 }
       }
     }
   }

@@ -1,6 +1,7 @@
 import random
 import variance { Case, Definition, Direction, Role, Step, Type, Use, Variance, infer }
-import ./builders { cell, generic, of, pair, sink, t, unit }
+import ./helpers/builders { cell, generic, of, pair, sink, t, unit }
+import ./helpers/types { definition_in }
 import ./worlds { random_world, worlds_per_seed }
 
 fn explained(world: [Definition], direction: Direction) -> List<Text> {
@@ -50,7 +51,7 @@ test "a reason that's needed many times is given once" {
 // Follows a path through the definitions as they were written, without the package's help. It has
 // to end at the parameter, going the way that it says.
 pub fn is_real(world: [Definition], use: Use) -> Bool {
-  owner = world.first_where(other => other.name == use.role.definition) else return false
+  owner = definition_in(world, use.role.definition)
   parameter = owner.parameters.first_where(p => p.name == use.role.parameter) else return false
   is_consumed = use.role.direction == :consumed
   if use.path == [:hidden] {
@@ -85,7 +86,7 @@ fn follow(world: [Definition], here: Type, step: Step) -> Type? {
     (:function(arguments, _), :argument(index)) => try arguments.get(index)
     (:function(_, returned), :result) => returned
     (:instance(name, arguments), :through(role)) if role.definition == name => {
-      target = try world.first_where(other => other.name == name)
+      target = definition_in(world, name)
       arguments[try target.parameters.find_where(p => p.name == role.parameter)]
     }
     else => none

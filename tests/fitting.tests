@@ -2,10 +2,8 @@
 // Neither calls anything of the package's.
 import random
 import variance { Clash, Definition, Misfit, Step, Type, Variance, infer }
-import ./hierarchies {
-  definition_in, is_kind_of, random_hierarchy, related_types, reordered, reordered_world,
-  supertypes_of,
-}
+import ./helpers/types { definition_in, supertypes_of }
+import ./hierarchies { is_kind_of, random_hierarchy, related_types, reordered, reordered_world }
 import ./model { model_comparisons }
 
 pub type Question = (Type, Type)

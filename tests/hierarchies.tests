@@ -1,8 +1,8 @@
 // Small random hierarchies, and types to compare in them that are alike enough to fit often.
 import random { Rng }
 import variance { Case, Definition, Field, Parameter, Type, infer }
-import ./builders { cell, field, generic, of, sink, t }
-import ./unfolding { all_inside, parts_of, substitute }
+import ./helpers/builders { cell, field, generic, of, sink, t }
+import ./helpers/types { all_inside, own_instance, parts_of, supertypes_of }
 import ./worlds { sometimes_add_marks }
 
 const bases: List<Text> = ["Kitten", "Cat", "Animal", "Beast"]
@@ -58,8 +58,7 @@ pub fn random_hierarchy(edit rng: Rng) -> List<Definition> {
 // A supertype Sink<{ a: Sink<X>, b: … }>, where X is { a: the owner, b: … }. Whether the owner fits
 // Sink<X> then leads back to itself, and also depends on the fields b.
 fn knot(edit rng: Rng, owner: Definition) -> Type {
-  own: Type = :instance(owner.name, owner.parameters.map(p => Type.parameter(p.name)))
-  inner = of("Sink", beside_a_base(edit rng, own))
+  inner = of("Sink", beside_a_base(edit rng, own_instance(owner)))
   of("Sink", beside_a_base(edit rng, inner))
 }
 
@@ -106,19 +105,6 @@ fn random_type(edit rng: Rng, world: [Definition], names: [Text], depth: Int) ->
     3 | 4 | 5 => random_instance(edit rng, world[0], world, names, depth)
     else => random_instance(edit rng, world[rng.below(world.size)], world, names, depth)
   }
-}
-
-pub fn definition_in(world: [Definition], name: Str) -> read Definition {
-  from world
-
-  world.first_where(other => other.name == name) else panic("a defined type")
-}
-
-// An instance's supertypes, with its arguments put in.
-pub fn supertypes_of(world: [Definition], whole: Type) -> List<Type> {
-  :instance(name, arguments) = whole else return []
-  owner = definition_in(world, name)
-  owner.supertypes.map(supertype => substitute(supertype, owner, arguments))
 }
 
 // Each type after the first two is made from an earlier one.

@@ -1,18 +1,19 @@
-import variance { Case, Field, InvalidDefinition, Problem, Type, Variance, infer }
-import ./builders { binary, cell, generic, of, pair, sink, t, unit }
+import variance { Case, Definition, Field, Type, Variance, infer }
+import ./helpers/answers { problem_in, refusal }
+import ./helpers/builders { binary, cell, generic, of, pair, sink, t, unit }
 
-// The variance of T in a type with this body, which may use a type of each variance.
-fn variance_in(body: Type) -> Variance {
-  analysis = infer([
+// Subject has this body, which may use a type of each variance.
+fn world_with(body: Type) -> List<Definition> {
+  [
     generic("Subject", body),
     generic("Phantom", unit()),
     generic("Source", pair(t(), unit())),
     generic("Sink", sink(t())),
     generic("Cell", cell(t())),
-  ])
-
-  analysis.variance("Subject", "T")
+  ]
 }
+
+fn variance_in(body: Type) -> Variance { infer(world_with(body)).variance("Subject", "T") }
 
 test "fields, payloads and results produce" {
   expect variance_in(t()) == :produced
@@ -84,30 +85,19 @@ test "a declaration on a type with a body changes no variance" {
   expect analysis.variances(each("Box", "User")) == [:produced]
 }
 
-fn problem_in(body: Type) -> Problem? {
-  _ = variance_in(body) catch InvalidDefinition { definition: "Subject", problem } {
-    return problem
-  }
-
-  none
-}
-
 test "a mistake in a body is refused, even where it couldn't matter" {
   field = Field { name: "x", holds: t() }
-  expect problem_in(of("Sorce", t())) == :unknown_type("Sorce")
-  expect problem_in(of("Phantom", :parameter("U"))) == :unknown_parameter("U")
-  expect problem_in(:instance("Sink", [])) is some(:wrong_argument_count(_))
-  expect problem_in(:record([field, field])) == :duplicate_field("x")
-  expect problem_in(:variant([Case { name: "x" }, Case { name: "x" }])) == :duplicate_case("x")
+  expect problem_in(world_with(of("Sorce", t()))) == :unknown_type("Sorce")
+  expect problem_in(world_with(of("Phantom", :parameter("U")))) == :unknown_parameter("U")
+  expect problem_in(world_with(:instance("Sink", []))) is some(:wrong_argument_count(_))
+  expect problem_in(world_with(:record([field, field]))) == :duplicate_field("x")
+  expect problem_in(world_with(:variant([Case { name: "x" }, Case { name: "x" }])))
+    == :duplicate_case("x")
 }
 
 test "a refusal says which definition is wrong, and how" {
-  _ = infer([generic("List", :instance("List", [t(), t()]))]) catch e {
-    expect "{e}" == "in List: List takes 1 argument, not 2"
-    return
-  }
-
-  expect false
+  expect refusal([generic("List", :instance("List", [t(), t()]))])
+    == "in List: List takes 1 argument, not 2"
 }
 
 test "a question about a name that isn't there fails" {

@@ -1,10 +1,10 @@
 // Holds `infer` to memory that's in proportion to the size of the definitions.
 import tasks
 import variance { Case, Definition, Field, Parameter, Type, infer }
-import ./builders { generic, t }
+import ./helpers/builders { generic, t }
 
 const width = 2_000
-const long = 64_000
+const name_size = 64_000
 
 // A test fails if `infer` takes more than `memory` bytes.
 fn infer_within(world: [Definition], memory: Int) {
@@ -13,11 +13,11 @@ fn infer_within(world: [Definition], memory: Int) {
 
 test "a type's name isn't kept once for each of its parameters" {
   parameters = List.filled_by(width, n => Parameter { name: "P{n}" })
-  infer_within([Definition { name: "x".repeat(long), parameters, body: none }], 8 << 20)
+  infer_within([Definition { name: "x".repeat(name_size), parameters, body: none }], 8 << 20)
 }
 
 test "a case's name isn't kept once for each value in its payload" {
-  wide = Case { name: "x".repeat(long), payload: List.filled(width, t()) }
+  wide = Case { name: "x".repeat(name_size), payload: List.filled(width, t()) }
   infer_within([generic("A", :variant([wide]))], 8 << 20)
 }
 
@@ -25,7 +25,7 @@ type Shape = fields | cases | payload | function_arguments | type_arguments | le
 
 // The first name in each list is long, and the rest are short.
 fn name_at(letter: Str, at: Size) -> Text {
-  if at == 0 { letter.repeat(long) } else { "{letter}{at}" }
+  if at == 0 { letter.repeat(name_size) } else { "{letter}{at}" }
 }
 
 // A type with `width` parts or levels, the first of which holds `first`.

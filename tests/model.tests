@@ -1,6 +1,7 @@
 // A slow inference that's written from the spec's words, and calls nothing of the package's.
 import random
 import variance { Definition, Type, Variance, infer }
+import ./helpers/types { definition_in }
 import ./worlds { random_world, worlds_per_seed }
 
 // A definition's name, the position of a parameter, and 1 if it's produced or -1 if it's consumed.
@@ -26,7 +27,7 @@ pub fn model_comparisons(world: [Definition], name: Str) -> List<Variance> {
 
 fn variances_from(given: Set<Fact>, world: [Definition], name: Str) -> List<Variance> {
   facts = settle(world, given)
-  definition = world.first_where(other => other.name == name) else panic("no such definition")
+  definition = definition_in(world, name)
   List.filled_by(definition.parameters.size, index => {
     match (facts.has((definition.name, index, 1)), facts.has((definition.name, index, -1))) {
       (true, true) => Variance.both

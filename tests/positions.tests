@@ -1,9 +1,9 @@
 // Puts one use, or one mistake, at each position of each kind of list.
 import variance {
-  Case, Definition, Direction, Field, InvalidDefinition, Parameter, Problem, Role, Step, Type, Use,
-  infer,
+  Case, Definition, Direction, Field, InvalidDefinition, Parameter, Role, Step, Type, Use, infer,
 }
-import ./builders { generic, pair, t, unit }
+import ./helpers/answers { problem_in, refusal }
+import ./helpers/builders { generic, pair, t, unit }
 
 const width = 9
 
@@ -46,22 +46,9 @@ test "a use is found at any position, and its path says which" {
     == [Use { role: Role { definition: "Subject", parameter: "T", direction }, path: [step] }]
 }
 
-fn problem_in(body: Type) -> Problem? {
-  _ = infer(world_with(body)) catch InvalidDefinition { definition: "Subject", problem } {
-    return problem
-  }
-
-  none
-}
-
-fn refusal(world: [Definition]) -> Text? {
-  _ = infer(world) catch e { return "{e}" }
-  none
-}
-
 test "a mistake is found at any position" {
   (body, _) = holding(:parameter("U"), each(Slot.all), each(0..width))
-  expect problem_in(body) == :unknown_parameter("U")
+  expect problem_in(world_with(body)) == :unknown_parameter("U")
 }
 
 test "a refusal names the definition that has the mistake, and says what it is" {
@@ -96,9 +83,10 @@ test "a name that's given twice is refused, wherever the two stand" {
   first = each(0..second)
   names = List.filled_by(width, n => "n{if n == second { first } else { n }}")
   twice = names[first]
-  expect problem_in(:record(names.map(name => Field { name, holds: t() })))
+  expect problem_in(world_with(:record(names.map(name => Field { name, holds: t() }))))
     == :duplicate_field(twice)
-  expect problem_in(:variant(names.map(name => Case { name }))) == :duplicate_case(twice)
+  expect problem_in(world_with(:variant(names.map(name => Case { name }))))
+    == :duplicate_case(twice)
 
   parameters = names.map(name => Parameter { name })
   expect infer([Definition { name: "Subject", parameters, body: none }]) fails InvalidDefinition {

@@ -1,17 +1,15 @@
 // The supertypes that could keep a comparison from ending.
 import random
 import variance { Definition, InvalidDefinition, Type, infer }
-import ./builders { binary, collections_and, extending, field, generic, named, of, plain, sink, t }
-import ./unfolding { all_inside }
+import ./helpers/answers { refusal }
+import ./helpers/builders {
+  binary, collections_and, extending, field, generic, named, of, plain, sink, t,
+}
+import ./helpers/types { all_inside, definition_in }
 import ./worlds { tangled_world, worlds_per_seed }
 
-fn refusal(world: [Definition]) -> InvalidDefinition? {
-  _ = infer(collections_and(world)) catch e { return e }
-  none
-}
-
 test "a type can't extend itself" {
-  expect "{try refusal([plain("A", [named("A")])])}" == "in A: it extends itself"
+  expect refusal([plain("A", [named("A")])]) == "in A: it extends itself"
 }
 
 test "a longer loop is refused too, by a name that's on it" {
@@ -23,22 +21,21 @@ test "a longer loop is refused too, by a name that's on it" {
   ]
 
   world.swap(0, each(0..4))
-  refused = try refusal(world)
-  expect refused.problem == :extends_itself and refused.definition is "A" | "B"
+  expect refusal(world) is some("in A: it extends itself" | "in B: it extends itself")
 }
 
 test "a diamond isn't a loop, and nor is a type that's its own supertype's argument" {
-  expect refusal([
+  expect refusal(collections_and([
     plain("Low", [named("Left"), named("Right"), named("Left")]),
     plain("Left", [named("High")]),
     plain("Right", [named("High")]),
     plain("High", [of("Sink", named("Low"))]),
-  ]) is none
+  ])) is none
 }
 
 test "a parameter can't grow round a loop of supertypes, even if it's unused" {
   grown = each(of("List", t()), sink(t()), Type.record([field("x", t())]))
-  expect "{try refusal([extending("Grow", [of("Sink", of("Grow", grown))])])}"
+  expect refusal(collections_and([extending("Grow", [of("Sink", of("Grow", grown))])]))
     == "in Grow: T grows each time that it's passed round a loop of supertypes"
 }
 
@@ -57,9 +54,11 @@ test "a loop of flows goes by parameters, and may pass through several definitio
   swapping = Definition { ..binary("Swap", none), supertypes: [of("Sink", of("Back", sink(a)))] }
   onto_b = extending("Back", [of("Sink", :instance("Swap", [:top, t()]))])
   onto_a = extending("Back", [of("Sink", :instance("Swap", [t(), :top]))])
-  expect refusal([swapping, onto_b]) is none
-  expect refusal([onto_a, swapping])
-    == InvalidDefinition { definition: "Swap", problem: :growing_parameter("A") }
+  expect refusal(collections_and([swapping, onto_b])) is none
+  expect infer(collections_and([onto_a, swapping])) fails InvalidDefinition {
+    definition: "Swap",
+    problem: :growing_parameter("A"),
+  }
 }
 
 // A slow model, from the ticket's words. Each arrow is an extension or a flow.
@@ -77,7 +76,7 @@ fn flows(world: [Definition]) -> List<Arrow> {
   for owner in world {
     for inside in owner.supertypes.flat_map(supertype => all_inside(supertype)) {
       :instance(name, arguments) = inside else continue
-      target = world.first_where(other => other.name == name) else panic("a defined type")
+      target = definition_in(world, name)
       for index, argument in arguments {
         for part in all_inside(argument) {
           :parameter(parameter) = part else continue

@@ -1,6 +1,6 @@
 import random
 import variance { Analysis, ArgumentCount, Direction, Mismatch, Role, Type, infer }
-import ./builders { binary, cell, generic, of, sink, t, unit }
+import ./helpers/builders { GaveUp, binary, cell, generic, of, sink, t, unit }
 import ./model { model_comparisons, model_variances }
 import ./worlds { random_world, worlds_per_seed }
 
@@ -108,8 +108,6 @@ test "the subtype test is asked only what the variance calls for" {
   expect questions_for("Sink") == [(2, 1)]
   expect questions_for("Cell") == [(1, 2), (2, 1)]
 }
-
-data GaveUp {}
 
 test "a failure of the subtype test reaches the caller" {
   name = each("Source", "Sink", "Cell")

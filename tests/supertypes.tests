@@ -1,6 +1,8 @@
-import variance { Definition, InvalidDefinition, Problem, Role, Type, infer }
-import ./builders { animal, cat, collections_and, extending, field, generic, of, sink, t, unit }
-import ./comparison { compared }
+import variance { Definition, Role, Type, infer }
+import ./helpers/answers { compared, problem_in }
+import ./helpers/builders {
+  animal, cat, collections_and, extending, field, generic, of, sink, t, unit,
+}
 
 test "a supertype is a produced position" {
   analysis = infer(collections_and([extending("Source", [of("Sink", sink(t()))])]))
@@ -42,8 +44,8 @@ test "a type with no body is trusted even where its declaration is rejected" {
   expect analysis.violations().map(violation => "{violation}")
     == ["T is declared unused, but Log consumes T: supertype 1 (Sink) > Sink's T (consumed)"]
   expect analysis.variance("Log", "T") == :consumed
-  expect compared(of("Log", animal()), of("Log", cat()), [log]) == "fits"
-  expect compared(of("Log", cat()), of("Log", animal()), [log])
+  expect compared(analysis, of("Log", animal()), of("Log", cat())) == "fits"
+  expect compared(analysis, of("Log", cat()), of("Log", animal()))
     == "Log's T (consumed): Animal doesn't fit Cat"
 }
 
@@ -52,25 +54,21 @@ test "a parameter that's only passed around a loop of supertypes is unused" {
   expect analysis.variance("Set", "T") == :unused
 }
 
-fn problem_in(supertype: Type) -> Problem? {
-  subject = extending("Subject", [of("List", t()), supertype])
-  _ = infer(collections_and([subject])) catch InvalidDefinition { definition: "Subject", problem } {
-    return problem
-  }
-
-  none
+fn subject_extending(supertype: Type) -> List<Definition> {
+  collections_and([extending("Subject", [of("List", t()), supertype])])
 }
 
 test "a supertype is checked for mistakes like a body" {
-  expect problem_in(of("Lisp", t())) == :unknown_type("Lisp")
-  expect problem_in(of("Sink", sink(:parameter("U")))) == :unknown_parameter("U")
-  expect problem_in(:instance("Sink", [])) is some(:wrong_argument_count(_))
-  expect problem_in(of("Sink", :record([field("x", t()), field("x", t())])))
+  expect problem_in(subject_extending(of("Lisp", t()))) == :unknown_type("Lisp")
+  expect problem_in(subject_extending(of("Sink", sink(:parameter("U"))))) == :unknown_parameter("U")
+  expect problem_in(subject_extending(:instance("Sink", []))) is some(:wrong_argument_count(_))
+  expect problem_in(subject_extending(of("Sink", :record([field("x", t()), field("x", t())]))))
     == :duplicate_field("x")
 }
 
 test "a supertype has to be an instance" {
-  problem = try problem_in(each(unit(), t(), sink(t()), Type.top, Type.bottom, Type.record([])))
+  supertype = each(unit(), t(), sink(t()), Type.top, Type.bottom, Type.record([]))
+  problem = try problem_in(subject_extending(supertype))
   expect problem == :supertype_not_an_instance(1)
   expect "{problem}" == "supertype 2 isn't an instance of a defined type"
 }

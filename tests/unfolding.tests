@@ -1,7 +1,8 @@
 // Judges replacements without inferring any variance. Both instances are unfolded side by side, in
 // search of a place where some animal would be handed to code that needs a cat.
 import random { Rng }
-import variance { Case, Definition, Field, Type, infer }
+import variance { Definition, Type, infer }
+import ./helpers/types { definition_in, parts_of, substitute }
 import ./worlds { random_world, worlds_per_seed }
 
 // A type that applies itself to ever larger arguments unfolds forever, so the search may give up.
@@ -36,7 +37,7 @@ fn inner_flows(world: [Definition], a: Type, b: Type) -> List<Flow> {
       :record(fields) if fields[index].is_writable => flows.extend([forward, backward])
       :function(arguments, _) if index < arguments.size => flows.push(backward)
       :instance(name, arguments) => {
-        definition = world.first_where(other => other.name == name) else panic("a valid world")
+        definition = definition_in(world, name)
         return member_flows(definition, arguments, others)
       }
       else => flows.push(forward)
@@ -72,44 +73,7 @@ fn member_flows(definition: Definition, actual: [Type], expected: [Type]) -> Lis
   flows
 }
 
-pub fn parts_of(whole: Type) -> List<Type> {
-  match whole {
-    :base(_) | :top | :bottom | :parameter(_) => []
-    :instance(_, arguments) => arguments
-    :record(fields) => fields.map(field => field.holds)
-    :variant(alternatives) => alternatives.flat_map(alternative => alternative.payload)
-    :function(arguments, returned) => arguments + [returned]
-  }
-}
-
-pub fn all_inside(whole: Type) -> List<Type> {
-  var found = parts_of(whole).flat_map(part => all_inside(part))
-  found.push(whole)
-  found
-}
-
 fn size_of(whole: Type) -> Int { 1 + parts_of(whole).sum(part => size_of(part)) }
-
-pub fn substitute(body: Type, owner: Definition, values: [Type]) -> Type {
-  match body {
-    :base(_) | :top | :bottom => body
-    :parameter(name) =>
-      values[owner.parameters.find_where(p => p.name == name) else panic("a valid world")]
-    :instance(name, arguments) => :instance(name, substitute_all(arguments, owner, values))
-    :record(fields) =>
-      :record(fields.map(f => Field { ..f, holds: substitute(f.holds, owner, values) }))
-    :variant(alternatives) => :variant(alternatives.map(c => Case {
-      ..c,
-      payload: substitute_all(c.payload, owner, values),
-    }))
-    :function(arguments, returned) =>
-      :function(substitute_all(arguments, owner, values), substitute(returned, owner, values))
-  }
-}
-
-fn substitute_all(bodies: [Type], owner: Definition, values: [Type]) -> List<Type> {
-  bodies.map(body => substitute(body, owner, values))
-}
 
 fn random_pets(edit rng: Rng, count: Size) -> List<Type> {
   List.filled_by(count, _ => Type.base(["Animal", "Cat", "Dog"][rng.below(3)]))

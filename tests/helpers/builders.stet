@@ -49,12 +49,16 @@ pub fn field(name: Str, holds: Type) -> Field { Field { name, holds } }
 
 pub fn writable(name: Str, holds: Type) -> Field { Field { name, holds, is_writable: true } }
 
+pub fn item(holds: Type) -> Type { :record([field("item", holds)]) }
+
+pub fn writable_item(holds: Type) -> Type { :record([writable("item", holds)]) }
+
 // A few collections, and then the definitions given.
 pub fn collections_and(others: [Definition]) -> List<Definition> {
   var world: List<Definition> = [
     generic("Iterable", :record([field("next", :function([], t()))])),
     generic("Sink", :record([field("put", sink(t()))])),
-    generic("Cell", :record([writable("item", t())])),
+    generic("Cell", writable_item(t())),
     extending("List", [of("Iterable", t())]),
     extending("MutableList", [of("List", t()), of("Sink", t())]),
   ]
@@ -69,5 +73,17 @@ pub fn animal() -> Type { :base("Animal") }
 
 pub fn int() -> Type { :base("Int") }
 
-// The user's test in most comparisons.
-pub fn cats_are_animals(a: Str, b: Str) -> Bool { a == "Cat" and b == "Animal" }
+pub fn long() -> Type { :base("Long") }
+
+pub fn user() -> Type { :base("User") }
+
+pub fn order() -> Type { :base("Order") }
+
+// The user's test in most examples. It's wrong about a base and itself, so that a comparison which
+// asked about that would get a wrong answer.
+pub fn is_subtype(a: Str, b: Str) -> Bool {
+  (a, b) is ("Cat", "Animal") | ("Int", "Long") | ("Long", "Int")
+}
+
+// What a user's test fails with.
+pub data GaveUp {}
