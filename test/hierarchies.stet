@@ -1,35 +1,17 @@
 // Times comparisons, supertypes and checks for contradictions on large inputs of awkward shapes,
 // and checks their answers.
-import tasks
-import variance { Case, Definition, Field, InvalidDefinition, Parameter, Type }
+import variance { Case, Definition, InvalidDefinition, Type }
+import ../tests/helpers/builders {
+  animal, cat, exact, extending, field, generic, int, is_subtype, long, of, t, writable,
+  writable_item,
+}
+import ../tests/helpers/timing { measure }
 
 const size = 100_000  // Large enough that quadratic work, or recursion on a type, would be noticed.
 
-fn cat() -> Type { :base("Cat") }
+fn holding(name: Str, take holds: Type) -> Type { :record([field(name, holds)]) }
 
-fn animal() -> Type { :base("Animal") }
-
-fn t() -> Type { :parameter("T") }
-
-fn of(name: Str, take argument: Type) -> Type { :instance(name, [argument]) }
-
-fn holding(name: Str, take holds: Type) -> Type { :record([Field { name, holds }]) }
-
-fn writable_item(take holds: Type) -> Type {
-  :record([Field { name: "item", holds, is_writable: true }])
-}
-
-fn both_sides(first: Str, second: Str) -> Type {
-  :record([Field { name: first, holds: t() }, Field { name: second, holds: t() }])
-}
-
-fn generic(name: Str, take body: Type, take supertypes: List<Type> = []) -> Definition {
-  Definition { name, parameters: [Parameter { name: "T" }], supertypes, body }
-}
-
-fn extending(name: Str, take supertypes: List<Type>) -> Definition {
-  generic(name, :record([]), supertypes)
-}
+fn both_sides(first: Str, second: Str) -> Type { :record([field(first, t()), field(second, t())]) }
 
 fn basics() -> List<Definition> {
   [
@@ -57,7 +39,7 @@ fn nest(nesting: Nesting, take core: Type) -> Type {
   for _ in 0..size {
     whole = match nesting {
       :cells => of("Cell", whole)
-      :writable_fields => :record([Field { name: "f", holds: whole, is_writable: true }])
+      :writable_fields => :record([writable("f", whole)])
       :payloads => :variant([Case { name: "c", payload: [whole] }])
       :results => :function([], whole)
       :arguments => :function([whole], :top)
@@ -89,8 +71,7 @@ fn nest_of_ids(core: Str) -> Type {
 
 // Each level is compared both ways, which would double the work if no answer were kept.
 fn compare_exact_types() {
-  var ids = [generic("Id", holding("raw", :base("Int")))]
-  ids[0].parameters[0].is_exact = true
+  ids = [exact(generic("Id", holding("raw", int())))]
   compare("ids, fitting", ids, nest_of_ids("Int"), nest_of_ids("Long"), steps: none)
   compare("ids, clashing", ids, nest_of_ids("Int"), nest_of_ids("Cat"), steps: size)
 
@@ -102,13 +83,13 @@ fn compare_exact_types() {
 }
 
 fn compare_wide_types() {
-  wide: Type = :record(List.filled_by(size, n => Field { name: "f{n}", holds: cat() }))
+  wide: Type = :record(List.filled_by(size, n => field("f{n}", cat())))
   compare("fields", [], wide, wide, steps: none)
 
   // One wide type meets each of many narrow ones.
-  many = List.filled_by(size, n => Field { name: "f{n}", holds: t() })
+  many = List.filled_by(size, n => field("f{n}", t()))
   world = basics() + [extending("Many", [of("Box", :record(many))])]
-  wanted = List.filled_by(size, n => Field { name: "f{n}", holds: holding("f{n}", animal()) })
+  wanted = List.filled_by(size, n => field("f{n}", holding("f{n}", animal())))
   compare("wide and narrow", world, of("Many", wide), of("Box", :record(wanted)), steps: none)
 
   cases: Type = :variant(List.filled_by(size, n => Case { name: "c{n}", payload: [:base("B{n}")] }))
@@ -176,7 +157,7 @@ fn compare_and_refuse_chains() {
 
 fn check_long_lines() {
   var chain = List.filled_by(size + 1, n => {
-    generic("C{n}", writable_item(t()), if n == 0 { [] } else { [of("C{n - 1}", t())] })
+    generic("C{n}", writable_item(t()), supertypes: if n == 0 { [] } else { [of("C{n - 1}", t())] })
   })
 
   check("chain of cells", chain, "C{size}", steps: none)
@@ -189,41 +170,36 @@ fn check_long_lines() {
   check("diamonds that disagree", layers, "X", steps: 5)
 
   doubling = tower(100, below => [of(below, both_sides("left", "right"))])
-  x = generic("X", holding("get", cat()), [of("P100", cat())])
+  x = generic("X", holding("get", cat()), supertypes: [of("P100", cat())])
   check("doubled member", doubling + [x], "X", steps: 102)
 
-  far = generic("X", holding("get", animal()), [of("P{size}", cat())])
+  far = generic("X", holding("get", animal()), supertypes: [of("P{size}", cat())])
   check("distant member", tower(size, below => [of(below, t())]) + [far], "X", steps: size + 2)
 }
 
 fn check_wide_types() {
   boxes = List.filled_by(size, n => of("Box", :base("B{n}")))
-  check("many boxes", basics() + [generic("X", holding("get", :bottom), boxes)], "X", steps: none)
+  check(
+    "many boxes",
+    basics() + [generic("X", holding("get", :bottom), supertypes: boxes)],
+    "X",
+    steps: none,
+  )
 
   cells = List.filled_by(size, n => of("Cell", :base("B{n}")))
   check("many cells", basics() + [extending("X", cells)], "X", steps: 3)
 
   // Each field holds a different type, but they all have the same deep part.
-  fields = List.filled_by(size, n => Field {
-    name: "f{n}",
-    holds: holding("g{n}", t()),
-    is_writable: true,
-  })
-
-  x = extending("X", [
-    of("Wide", nest(:cells, :base("Int"))),
-    of("Wide", nest(:cells, :base("Long"))),
-  ])
+  fields = List.filled_by(size, n => writable("f{n}", holding("g{n}", t())))
+  x = extending("X", [of("Wide", nest(:cells, int())), of("Wide", nest(:cells, long()))])
   check("wide and deep", basics() + [generic("Wide", :record(fields)), x], "X", steps: none)
 
   for nesting in Nesting.all {
-    deep = generic("X", holding("get", nest(nesting, animal())), [of("Box", nest(nesting, cat()))])
+    deep = generic("X", holding("get", nest(nesting, animal())), supertypes: [
+      of("Box", nest(nesting, cat())),
+    ])
     check("body of {nesting.name}", basics() + [deep], "X", steps: size + 2)
   }
-}
-
-fn is_subtype(a: Str, b: Str) -> Bool {
-  (a, b) is ("Cat", "Animal") | ("Int", "Long") | ("Long", "Int")
 }
 
 // `steps` is the length of the path to the clash, or none if the actual type has to fit.
@@ -252,23 +228,6 @@ fn refuse(shape: Str, world: [Definition], message: Str) {
     false
   })
 }
-
-// Each shape takes under half a second, and would take minutes if the work were quadratic.
-fn measure<E: Copy>(shape: Str, work: fn() -> Bool fails E) {
-  started = Clock.monotonic()
-  is_right = tasks.isolated(
-    limits: tasks.Limits { cpu: :total(10s) },
-    () => work(),
-  ) catch tasks.StopReport(report) {
-    fail Stopped { shape, report }
-  }
-
-  Console.print("{shape}: {(Clock.monotonic() - started).ms()} ms")
-  if not is_right { fail WrongAnswer { shape } }
-}
-
-data WrongAnswer { shape: Text }
-data Stopped { shape: Text, report: tasks.StopReport }
 
 fn main() {
   compare_nests()

@@ -1,21 +1,16 @@
 // Times the package on large inputs of awkward shapes, and checks its answers.
-import tasks
-import variance { Case, Definition, Field, Parameter, Role, Type }
+import variance { Case, Definition, Parameter, Role, Type }
+import ../tests/helpers/builders { field, generic, of, sink, t }
+import ../tests/helpers/timing { measure }
 
-fn generic(name: Str, take body: Type) -> Definition {
-  Definition { name, parameters: [Parameter { name: "T", declared: :produced }], body }
-}
-
-fn sink(take argument: Type) -> Type { :function([argument], :base("Unit")) }
+// A definition whose T is declared produced.
+fn producer(name: Str, take body: Type) -> Definition { generic(name, body, :produced) }
 
 // Each type passes T to the next, and only the last one uses it. Walking all of the definitions
 // until nothing changes would take a round for each.
 fn chain(size: Size) -> List<Definition> {
   List.filled_by(size, n => {
-    generic(
-      "D{n}",
-      if n == size - 1 { sink(:parameter("T")) } else { :instance("D{n + 1}", [:parameter("T")]) },
-    )
+    producer("D{n}", if n == size - 1 { sink(t()) } else { of("D{n + 1}", t()) })
   })
 }
 
@@ -29,68 +24,53 @@ fn rotation(size: Size) -> List<Definition> {
 
 // One record with many fields, each of which consumes T.
 fn wide(size: Size) -> List<Definition> {
-  fields = List.filled_by(size, n => Field { name: "f{n}", holds: sink(:parameter("T")) })
-  [generic("D0", :record(fields))]
+  fields = List.filled_by(size, n => field("f{n}", sink(t())))
+  [producer("D0", :record(fields))]
 }
 
 // One variant with many cases, of which only the last holds anything.
 fn many_cases(size: Size) -> List<Definition> {
   var alternatives = List.filled_by(size - 1, n => Case { name: "c{n}" })
-  alternatives.push(Case { name: "last", payload: [sink(:parameter("T"))] })
-  [generic("D0", :variant(alternatives))]
+  alternatives.push(Case { name: "last", payload: [sink(t())] })
+  [producer("D0", :variant(alternatives))]
 }
 
 type Nesting = results | arguments | fields | payloads | instances
 
 // One kind of type inside itself, and so on down to a function that consumes T.
 fn deep(nesting: Nesting, levels: Size) -> List<Definition> {
-  var body = sink(:parameter("T"))
+  var body = sink(t())
   for _ in 0..levels {
     body = match nesting {
       :results => :function([], body)
       :arguments => sink(body)
-      :fields => :record([Field { name: "f", holds: body }])
+      :fields => :record([field("f", body)])
       :payloads => :variant([Case { name: "c", payload: [body] }])
-      :instances => :instance("Same", [body])
+      :instances => of("Same", body)
     }
   }
 
-  [generic("D0", body), generic("Same", :parameter("T"))]
-}
-
-// Each shape takes under 300 ms, and would take most of a minute if the work were quadratic.
-fn measure(shape: Str, types: [Definition], violation_count: Size, step_count: Size) {
-  tasks.isolated(limits: tasks.Limits { cpu: :total(10s) }, () => {
-    check_answers(shape, types, violation_count, step_count)
-  }) catch tasks.StopReport(report) {
-    fail Stopped { shape, report }
-  }
+  [producer("D0", body), producer("Same", t())]
 }
 
 // In each shape, D0 consumes T and doesn't produce it.
-fn check_answers(shape: Str, types: [Definition], violation_count: Size, step_count: Size) {
-  started = Clock.monotonic()
-  analysis = variance.infer(types)
-  violations = analysis.violations()
-  reasons = analysis.explain(Role { definition: "D0", parameter: "T", direction: :consumed })
-  Console.print("{shape}: {(Clock.monotonic() - started).ms()} ms")
-
-  is_right = analysis.variance("D0", "T") == :consumed
-    and violations.size == violation_count
-    and reasons.sum(use => use.path.size) == step_count
-  if not is_right { fail WrongAnswer { shape } }
+fn check(shape: Str, types: [Definition], violation_count: Size, step_count: Size) {
+  measure(shape, () => {
+    analysis = variance.infer(types)
+    reasons = analysis.explain(Role { definition: "D0", parameter: "T", direction: :consumed })
+    analysis.variance("D0", "T") == :consumed
+      and analysis.violations().size == violation_count
+      and reasons.sum(use => use.path.size) == step_count
+  })
 }
-
-data WrongAnswer { shape: Text }
-data Stopped { shape: Text, report: tasks.StopReport }
 
 fn main() {
   size = 200_000  // Large enough that quadratic work, or recursion on a type, would be noticed.
-  measure("chain", chain(size), violation_count: size, step_count: size)
-  measure("rotation", rotation(size), violation_count: 0, step_count: 2 * size - 1)
-  measure("wide", wide(size), violation_count: 1, step_count: 2)
-  measure("cases", many_cases(size), violation_count: 1, step_count: 2)
+  check("chain", chain(size), violation_count: size, step_count: size)
+  check("rotation", rotation(size), violation_count: 0, step_count: 2 * size - 1)
+  check("wide", wide(size), violation_count: 1, step_count: 2)
+  check("cases", many_cases(size), violation_count: 1, step_count: 2)
   for nesting in Nesting.all {
-    measure("deep {nesting.name}", deep(nesting, size), violation_count: 1, step_count: size + 1)
+    check("deep {nesting.name}", deep(nesting, size), violation_count: 1, step_count: size + 1)
   }
 }

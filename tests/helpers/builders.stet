@@ -1,4 +1,5 @@
-// Short ways to write types in tests.
+// Short ways to write types, for the tests and for the scripts in test/. Those that take their
+// argument don't copy it, so a script can nest them very deeply.
 import variance { Definition, Field, Parameter, Type, Variance }
 
 pub fn unit() -> Type { :base("Unit") }
@@ -6,7 +7,7 @@ pub fn unit() -> Type { :base("Unit") }
 pub fn t() -> Type { :parameter("T") }
 
 // A function that takes one argument and returns nothing.
-pub fn sink(argument: Type) -> Type { :function([argument], unit()) }
+pub fn sink(take argument: Type) -> Type { :function([argument], unit()) }
 
 // A record with one writable field.
 pub fn cell(holds: Type) -> Type { :record([Field { name: "value", holds, is_writable: true }]) }
@@ -15,11 +16,16 @@ pub fn pair(first: Type, second: Type) -> Type {
   :record([Field { name: "first", holds: first }, Field { name: "second", holds: second }])
 }
 
-pub fn of(name: Str, argument: Type) -> Type { :instance(name, [argument]) }
+pub fn of(name: Str, take argument: Type) -> Type { :instance(name, [argument]) }
 
 // A definition with the one parameter T.
-pub fn generic(name: Str, body: Type?, declared: Variance? = none) -> Definition {
-  Definition { name, parameters: [Parameter { name: "T", declared }], body }
+pub fn generic(
+  name: Str,
+  take body: Type?,
+  declared: Variance? = none,
+  take supertypes: List<Type> = [],
+) -> Definition {
+  Definition { name, parameters: [Parameter { name: "T", declared }], supertypes, body }
 }
 
 // The same definition, with its first parameter marked exact.
@@ -39,19 +45,19 @@ pub fn plain(name: Str, supertypes: [Type]) -> Definition {
 }
 
 // A definition with the one parameter T, and the body {}.
-pub fn extending(name: Str, supertypes: [Type]) -> Definition {
-  Definition { ..generic(name, :record([])), supertypes }
+pub fn extending(name: Str, take supertypes: List<Type>) -> Definition {
+  generic(name, :record([]), supertypes: supertypes)
 }
 
 pub fn named(name: Str) -> Type { :instance(name, []) }
 
-pub fn field(name: Str, holds: Type) -> Field { Field { name, holds } }
+pub fn field(name: Str, take holds: Type) -> Field { Field { name, holds } }
 
-pub fn writable(name: Str, holds: Type) -> Field { Field { name, holds, is_writable: true } }
+pub fn writable(name: Str, take holds: Type) -> Field { Field { name, holds, is_writable: true } }
 
-pub fn item(holds: Type) -> Type { :record([field("item", holds)]) }
+pub fn item(take holds: Type) -> Type { :record([field("item", holds)]) }
 
-pub fn writable_item(holds: Type) -> Type { :record([writable("item", holds)]) }
+pub fn writable_item(take holds: Type) -> Type { :record([writable("item", holds)]) }
 
 // A few collections, and then the definitions given.
 pub fn collections_and(others: [Definition]) -> List<Definition> {
