@@ -1,6 +1,6 @@
 import variance { Case, Definition, Field, Type, Variance, infer }
-import ./helpers/answers { problem_in, refusal }
-import ./helpers/builders { binary, cell, generic, of, pair, sink, t, unit }
+import ../helpers/answers { problem_in, refusal }
+import ../helpers/builders { binary, cell, generic, of, pair, sink, t, unit }
 
 // Subject has this body, which may use a type of each variance.
 fn world_with(body: Type) -> List<Definition> {

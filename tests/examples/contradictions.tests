@@ -1,5 +1,5 @@
 import variance { Case, Contradiction, Definition, Misfit, Parameter, Type, infer }
-import ./helpers/builders {
+import ../helpers/builders {
   GaveUp, animal, binary, cat, exact, extending, field, generic, int, is_subtype, item, long, named,
   of, order, plain, sink, t, unit, user, writable, writable_item,
 }

@@ -1,8 +1,8 @@
 import random
 import variance { Case, Definition, Direction, Role, Step, Type, Use, Variance, infer }
-import ./helpers/builders { cell, generic, of, pair, sink, t, unit }
-import ./helpers/types { definition_in }
-import ./worlds { random_world, worlds_per_seed }
+import ../generators/worlds { random_world, worlds_per_seed }
+import ../helpers/builders { cell, generic, of, pair, sink, t, unit }
+import ../helpers/types { definition_in }
 
 fn explained(world: [Definition], direction: Direction) -> List<Text> {
   role = Role { definition: world[0].name, parameter: "T", direction }

@@ -1,8 +1,8 @@
 // Small random hierarchies, and types to compare in them that are alike enough to fit often.
 import random { Rng }
 import variance { Case, Definition, Field, Parameter, Type, infer }
-import ./helpers/builders { cell, field, generic, of, sink, t }
-import ./helpers/types { all_inside, own_instance, parts_of, supertypes_of }
+import ../helpers/builders { cell, field, generic, of, sink, t }
+import ../helpers/types { all_inside, own_instance, parts_of, supertypes_of }
 import ./worlds { sometimes_add_marks }
 
 const bases: List<Text> = ["Kitten", "Cat", "Animal", "Beast"]

@@ -1,8 +1,8 @@
 // A slow inference that's written from the spec's words, and calls nothing of the package's.
 import random
 import variance { Definition, Type, Variance, infer }
-import ./helpers/types { definition_in }
-import ./worlds { random_world, worlds_per_seed }
+import ../generators/worlds { random_world, worlds_per_seed }
+import ../helpers/types { definition_in }
 
 // A definition's name, the position of a parameter, and 1 if it's produced or -1 if it's consumed.
 type Fact = (Text, Int, Int)

@@ -1,8 +1,8 @@
 import random
 import variance { Analysis, ArgumentCount, Direction, Mismatch, Role, Type, infer }
-import ./helpers/builders { GaveUp, binary, cell, generic, of, sink, t, unit }
-import ./model { model_comparisons, model_variances }
-import ./worlds { random_world, worlds_per_seed }
+import ../generators/worlds { random_world, worlds_per_seed }
+import ../helpers/builders { GaveUp, binary, cell, generic, of, sink, t, unit }
+import ../models/inference { model_comparisons, model_variances }
 
 type Pet = animal | cat | dog
 

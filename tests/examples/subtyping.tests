@@ -1,6 +1,8 @@
 import variance { Definition, Type, infer }
-import ./helpers/answers { compared }
-import ./helpers/builders { animal, cat, collections_and, field, int, named, of, pair, plain, unit }
+import ../helpers/answers { compared }
+import ../helpers/builders {
+  animal, cat, collections_and, field, int, named, of, pair, plain, unit,
+}
 
 test "an instance fits what its supertypes do, with its arguments put in" {
   analysis = infer(collections_and([plain("Nil", [of("List", :bottom)])]))

@@ -1,12 +1,12 @@
 // The supertypes that could keep a comparison from ending.
 import random
 import variance { Definition, InvalidDefinition, Type, infer }
-import ./helpers/answers { refusal }
-import ./helpers/builders {
+import ../generators/worlds { tangled_world, worlds_per_seed }
+import ../helpers/answers { refusal }
+import ../helpers/builders {
   binary, collections_and, extending, field, generic, named, of, plain, sink, t,
 }
-import ./helpers/types { all_inside, definition_in }
-import ./worlds { tangled_world, worlds_per_seed }
+import ../helpers/types { all_inside, definition_in }
 
 test "a type can't extend itself" {
   expect refusal([plain("A", [named("A")])]) == "in A: it extends itself"

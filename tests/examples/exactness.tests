@@ -1,13 +1,13 @@
 import random
 import variance { Analysis, Definition, Direction, Mismatch, Parameter, Role, Type, infer }
-import ./helpers/answers { compared }
-import ./helpers/builders {
+import ../generators/hierarchies { random_hierarchy }
+import ../generators/worlds { random_world, sometimes_add_marks, tangled_world, worlds_per_seed }
+import ../helpers/answers { compared }
+import ../helpers/builders {
   animal, cat, exact, extending, field, generic, int, is_subtype, long, named, of, order, plain,
   sink, t, unit, user,
 }
-import ./hierarchies { random_hierarchy }
-import ./model { model_comparisons, model_variances }
-import ./worlds { random_world, sometimes_add_marks, tangled_world, worlds_per_seed }
+import ../models/inference { model_comparisons, model_variances }
 
 fn id(argument: Type) -> Type { of("Id", argument) }
 

@@ -2,10 +2,10 @@
 // are shown. Neither calls anything of the package's.
 import random
 import variance { Contradiction, Definition, Misfit, Step, Subject, Type, infer }
-import ./families { is_next_to, random_family }
+import ../generators/families { is_next_to, random_family }
+import ../generators/hierarchies { is_kind_of, reordered_world }
+import ../helpers/types { definition_in, own_instance, substitute, supertypes_of }
 import ./fitting { Model }
-import ./helpers/types { definition_in, own_instance, substitute, supertypes_of }
-import ./hierarchies { is_kind_of, reordered_world }
 
 // A field's type is a record of that field alone, so that it fits as a field does.
 data Member { subject: Subject, whole: Type, is_writable: Bool = false }

@@ -1,6 +1,6 @@
 import variance { Case, Misfit, Role, Type, infer }
-import ./helpers/answers { compared }
-import ./helpers/builders {
+import ../helpers/answers { compared }
+import ../helpers/builders {
   GaveUp, animal, cat, collections_and, field, generic, int, is_subtype, item, of, sink, t, unit,
   writable,
 }

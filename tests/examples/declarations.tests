@@ -1,9 +1,9 @@
 import random
 import variance { Definition, Type, Variance, infer }
+import ../generators/worlds { random_world, worlds_per_seed }
+import ../helpers/builders { cell, generic, of, pair, sink, t, unit }
+import ../models/inference { model_variances }
 import ./explanations { is_convincing, is_real }
-import ./helpers/builders { cell, generic, of, pair, sink, t, unit }
-import ./model { model_variances }
-import ./worlds { random_world, worlds_per_seed }
 
 fn complaints(world: [Definition]) -> List<Text> {
   infer(world).violations().map(violation => "{violation}")

@@ -1,6 +1,6 @@
 import variance { Definition, Role, Type, infer }
-import ./helpers/answers { compared, problem_in }
-import ./helpers/builders {
+import ../helpers/answers { compared, problem_in }
+import ../helpers/builders {
   animal, cat, collections_and, extending, field, generic, of, sink, t, unit,
 }
 

@@ -2,12 +2,12 @@
 // and all that it inherits, in search of one that's missing or would be misused.
 import random { Rng }
 import variance { Definition, Field, Type, infer }
-import ./families { random_family }
-import ./helpers/builders {
+import ../generators/families { random_family }
+import ../generators/hierarchies { is_kind_of, random_hierarchy, related_types }
+import ../helpers/builders {
   animal, cat, collections_and, exact, field, generic, of, pair, sink, t, unit, writable,
 }
-import ./helpers/types { definition_in, substitute, supertypes_of }
-import ./hierarchies { is_kind_of, random_hierarchy, related_types }
+import ../helpers/types { definition_in, substitute, supertypes_of }
 
 // The body of a definition and of each of its ancestors, each with that definition's name.
 fn members(world: [Definition], whole: Type) -> List<(Text, Type)> {

@@ -2,8 +2,8 @@
 // search of a place where some animal would be handed to code that needs a cat.
 import random { Rng }
 import variance { Definition, Type, infer }
-import ./helpers/types { definition_in, parts_of, substitute }
-import ./worlds { random_world, worlds_per_seed }
+import ../generators/worlds { random_world, worlds_per_seed }
+import ../helpers/types { definition_in, parts_of, substitute }
 
 // A type that applies itself to ever larger arguments unfolds forever, so the search may give up.
 type Verdict = safe | goes_wrong | gave_up

@@ -2,8 +2,8 @@
 import variance {
   Case, Definition, Direction, Field, InvalidDefinition, Parameter, Role, Step, Type, Use, infer,
 }
-import ./helpers/answers { problem_in, refusal }
-import ./helpers/builders { generic, pair, t, unit }
+import ../helpers/answers { problem_in, refusal }
+import ../helpers/builders { generic, pair, t, unit }
 
 const width = 9
 

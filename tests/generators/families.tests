@@ -1,7 +1,7 @@
 // Small random families of definitions, whose members often have one name and nearly agree.
 import random { Rng }
 import variance { Case, Definition, Field, Parameter, Type, Variance }
-import ./helpers/builders { of, sink }
+import ../helpers/builders { of, sink }
 import ./hierarchies { random_hierarchy, related_types }
 
 // The family is M0 to M4. Their members may hold types from a hierarchy, whose definitions come

@@ -2,9 +2,11 @@
 // Neither calls anything of the package's.
 import random
 import variance { Clash, Definition, Misfit, Step, Type, Variance, infer }
-import ./helpers/types { definition_in, supertypes_of }
-import ./hierarchies { is_kind_of, random_hierarchy, related_types, reordered, reordered_world }
-import ./model { model_comparisons }
+import ../generators/hierarchies {
+  is_kind_of, random_hierarchy, related_types, reordered, reordered_world,
+}
+import ../helpers/types { definition_in, supertypes_of }
+import ./inference { model_comparisons }
 
 pub type Question = (Type, Type)
 
