@@ -1,3 +1,4 @@
+// What `fits` and `find_misfit` say about each form of type.
 import variance { Case, Misfit, Role, Type, infer }
 import ../helpers/answers { compared }
 import ../helpers/builders {

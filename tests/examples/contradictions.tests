@@ -1,3 +1,4 @@
+// What `find_contradiction` reports, and what it lets pass.
 import variance { Case, Contradiction, Definition, Misfit, Parameter, Type, infer }
 import ../helpers/builders {
   GaveUp, animal, binary, cat, exact, extending, field, generic, int, is_subtype, item, long, named,

@@ -1,9 +1,6 @@
-import random
+// Which declarations `violations` rejects, and the use that it shows.
 import variance { Definition, Type, Variance, infer }
-import ../generators/worlds { random_world, worlds_per_seed }
 import ../helpers/builders { cell, generic, of, pair, sink, t, unit }
-import ../models/inference { model_variances }
-import ./explanations { is_convincing, is_real }
 
 fn complaints(world: [Definition]) -> List<Text> {
   infer(world).violations().map(violation => "{violation}")
@@ -42,34 +39,4 @@ test "a wrong declaration doesn't vouch for the types that use it" {
     "T is declared produced, but Outer consumes T: Inner's T (consumed)",
     "T is declared produced, but Inner consumes T: argument 1",
   ]
-}
-
-test "just the declarations that the model rejects are rejected, each with a real use" (seed: u64) {
-  var rng = random.new(seed)
-  for _ in 0..worlds_per_seed {
-    world = random_world(edit rng)
-    var rejected = List<(Text, Text, Variance, Variance)>()
-    for definition in world {
-      for index, inferred in model_variances(world, definition.name) {
-        parameter = definition.parameters[index]
-        declared = parameter.declared else continue
-        if declared != :both and inferred != :unused and inferred != declared {
-          rejected.push((definition.name, parameter.name, declared, inferred))
-        }
-      }
-    }
-
-    analysis = infer(world)
-    violations = analysis.violations()
-    expect violations.map(
-      v => (v.use.role.definition, v.use.role.parameter, v.declared, v.inferred)
-    ) == rejected
-    for violation in violations {
-      expect is_real(world, violation.use)
-      expect not violation.declared.has(violation.use.role.direction)
-
-      reasons = analysis.explain(violation.use.role)
-      expect reasons[0] == violation.use and is_convincing(world, reasons)
-    }
-  }
 }

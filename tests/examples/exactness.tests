@@ -1,13 +1,10 @@
-import random
+// What marking a parameter exact changes, and what it leaves alone.
 import variance { Analysis, Definition, Direction, Mismatch, Parameter, Role, Type, infer }
-import ../generators/hierarchies { random_hierarchy }
-import ../generators/worlds { random_world, sometimes_add_marks, tangled_world, worlds_per_seed }
 import ../helpers/answers { compared }
 import ../helpers/builders {
   animal, cat, exact, extending, field, generic, int, is_subtype, long, named, of, order, plain,
   sink, t, unit, user,
 }
-import ../models/inference { model_comparisons, model_variances }
 
 fn id(argument: Type) -> Type { of("Id", argument) }
 
@@ -163,51 +160,4 @@ test "a mark reaches no further than a use would" {
   analysis = ids_and([generic("Ref", body), generic("Phantom", unit())])
   expect compared(analysis, of("Ref", user()), of("Ref", order())) == "fits"
   expect mismatch(analysis, "Ref", ["User"], ["Order"]) is none
-}
-
-// All that `infer` reports about some definitions, or else why it refuses them.
-fn report(world: [Definition]) -> List<Text> {
-  analysis = infer(world) catch e { return ["{e}"] }
-  var lines = analysis.violations().map(violation => "{violation} ({violation.inferred.name})")
-  for owner in world {
-    for parameter in owner.parameters {
-      lines.push(analysis.variance(owner.name, parameter.name).name)
-      for direction in Direction.all {
-        role = Role { definition: owner.name, parameter: parameter.name, direction }
-        lines.append(analysis.explain(role).map(use => "{use}"))
-      }
-    }
-  }
-
-  lines
-}
-
-test "marks change no variance, explanation, violation or refusal" (seed: u64) {
-  var rng = random.new(seed)
-  for at in 0..worlds_per_seed {
-    var world = if at % 3 == 0 { tangled_world(edit rng) } else { random_world(edit rng) }
-    sometimes_add_marks(edit rng, edit world)
-    unmarked = world.map(owner => Definition {
-      ..owner,
-      parameters: owner.parameters.map(parameter => Parameter { ..parameter, is_exact: false }),
-    })
-
-    expect report(world) == report(unmarked)
-  }
-}
-
-test "in the random definitions, a mark often reaches a parameter that has none" {
-  var rng = random.new(1), reached = 0
-  is_hierarchy = each(true, false)
-  for _ in 0..500 {
-    world = if is_hierarchy { random_hierarchy(edit rng) } else { random_world(edit rng) }
-    for owner in world {
-      (used, ways) = (model_variances(world, owner.name), model_comparisons(world, owner.name))
-      for index, parameter in owner.parameters {
-        if not parameter.is_exact and ways[index] != used[index] { reached += 1 }
-      }
-    }
-  }
-
-  expect reached >= 50
 }

@@ -1,3 +1,4 @@
+// The variance that `infer` finds for each kind of use in a body, and the mistakes that it refuses.
 import variance { Case, Definition, Field, Type, Variance, infer }
 import ../helpers/answers { problem_in, refusal }
 import ../helpers/builders { binary, cell, generic, of, pair, sink, t, unit }

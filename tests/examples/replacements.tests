@@ -1,12 +1,6 @@
-import random
+// What `can_replace` and `find_mismatch` answer, and what they ask the user's test.
 import variance { Analysis, ArgumentCount, Direction, Mismatch, Role, Type, infer }
-import ../generators/worlds { random_world, worlds_per_seed }
-import ../helpers/builders { GaveUp, binary, cell, generic, of, sink, t, unit }
-import ../models/inference { model_comparisons, model_variances }
-
-type Pet = animal | cat | dog
-
-fn is_a(a: Pet, b: Pet) -> Bool { a == b or b == :animal }
+import ../helpers/builders { GaveUp, Pet, binary, cell, generic, is_a, of, sink, t, unit }
 
 fn library() -> Analysis {
   infer([
@@ -57,39 +51,6 @@ test "a mismatch on a parameter that goes both ways names the test that failed" 
   expect cell_mismatch(:animal, :cat) == :produced
   expect cell_mismatch(:cat, :animal) == :consumed
   expect cell_mismatch(:cat, :dog) == :produced
-}
-
-test "a mismatch is the first test that fails, and is explained if a use calls for it" (seed: u64) {
-  var rng = random.new(seed)
-  for _ in 0..worlds_per_seed {
-    world = random_world(edit rng)
-    analysis = infer(world)
-    for definition in world {
-      // Most arguments are the same on both sides, so that later ones get to be the first mismatch.
-      actual = definition.parameters.map(_ => Pet.all[rng.below(3)])
-      expected = actual.map(pet => if rng.below(2) == 0 { pet } else { Pet.all[rng.below(3)] })
-      var failed = List<Mismatch>()
-      for index, compared in model_comparisons(world, definition.name) {
-        parameter = definition.parameters[index].name
-        role = Role { definition: definition.name, parameter, direction: :produced }
-        if compared is :produced | :both and not is_a(actual[index], expected[index]) {
-          failed.push(Mismatch { index, role })
-        }
-
-        if compared is :consumed | :both and not is_a(expected[index], actual[index]) {
-          failed.push(Mismatch { index, role: Role { ..role, direction: :consumed } })
-        }
-      }
-
-      found = analysis.find_mismatch(definition.name, actual, expected, is_a)
-      expect found == failed.first()
-      if found is some(mismatch) {
-        role = mismatch.role
-        is_used = model_variances(world, definition.name)[mismatch.index].has(role.direction)
-        expect analysis.explain(role).first()?.role == if is_used { role } else { none }
-      }
-    }
-  }
 }
 
 fn questions_for(name: Str) -> List<(Int, Int)> {

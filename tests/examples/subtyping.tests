@@ -1,3 +1,4 @@
+// How a comparison follows supertypes, from an instance of one definition to one of another.
 import variance { Definition, Type, infer }
 import ../helpers/answers { compared }
 import ../helpers/builders {

@@ -1,3 +1,4 @@
+// How supertypes count as uses, and the mistakes that `infer` refuses in them.
 import variance { Definition, Role, Type, infer }
 import ../helpers/answers { compared, problem_in }
 import ../helpers/builders {

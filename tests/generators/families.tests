@@ -1,8 +1,8 @@
 // Small random families of definitions, whose members often have one name and nearly agree.
 import random { Rng }
-import variance { Case, Definition, Field, Parameter, Type, Variance }
+import variance { Case, Contradiction, Definition, Field, Parameter, Type, Variance, infer }
 import ../helpers/builders { of, sink }
-import ./hierarchies { random_hierarchy, related_types }
+import ./hierarchies { is_kind_of, random_hierarchy, related_types }
 
 // The family is M0 to M4. Their members may hold types from a hierarchy, whose definitions come
 // first.
@@ -80,3 +80,22 @@ fn one_of(edit rng: Rng, choices: [Type]) -> Type {
 
 // This isn't transitive, so two members that fit a third needn't fit each other.
 pub fn is_next_to(a: Str, b: Str) -> Bool { a == "Animal" or b == "Animal" }
+
+test "the random families are often consistent, and often have each kind of contradiction" {
+  var rng = random.new(1), outcomes = Map<Text, Int>()
+  for _ in 0..400 {
+    world = random_family(edit rng)
+    analysis = infer(world)
+    for owner in world.last_items(3) {
+      found = analysis.find_contradiction(owner.name, is_kind_of)
+      outcomes.increment(match found {
+        none => "consistent"
+        some(Contradiction { subject: :parameter(_, _), .. }) => "two arguments"
+        some(Contradiction { subject: :body, .. }) => "own body"
+        some(shown) => if shown.actual.is_empty() { "own field" } else { "two inherited fields" }
+      })
+    }
+  }
+
+  expect outcomes.size == 5 and outcomes.all((_, count) => count >= 40)
+}

@@ -3,7 +3,9 @@ import random { Rng }
 import variance { Case, Definition, Field, Parameter, Type, infer }
 import ../helpers/builders { cell, field, generic, of, sink, t }
 import ../helpers/types { all_inside, own_instance, parts_of, supertypes_of }
-import ./worlds { sometimes_add_marks }
+import ../models/fitting { Model }
+import ../models/inference { model_comparisons, model_variances }
+import ./worlds { random_world, sometimes_add_marks }
 
 const bases: List<Text> = ["Kitten", "Cat", "Animal", "Beast"]
 
@@ -206,4 +208,56 @@ fn all_reordered(edit rng: Rng, types: [Type]) -> List<Type> {
 fn shuffled<T>(edit rng: Rng, take items: List<T>) -> List<T> {
   rng.shuffle(edit items)
   items
+}
+
+test "the random comparisons often fit, lead back to themselves, and end in each clash" {
+  var rng = random.new(1), outcomes = Map<Text, Int>()
+  for _ in 0..300 {
+    world = random_hierarchy(edit rng)
+    analysis = infer(world)
+    types = related_types(edit rng, world)
+    var model = Model(world)
+    for actual in types {
+      for expected in types {
+        if actual == expected { continue }
+        model.loops_met = 0
+        verdict = if model.fits(actual, expected) { "fits" } else { "doesn't fit" }
+        outcomes.increment(if model.loops_met > 0 { "{verdict} after a loop" } else { verdict })
+        misfit = analysis.find_misfit(actual, expected, is_kind_of) else continue
+        if misfit.path.any(step => step is :supertype(_, _)) {
+          outcomes.increment("by a supertype")
+        }
+
+        outcomes.increment(match misfit.clash {
+          :bases(_, _) => "bases"
+          :definitions(_, _) => "definitions"
+          :forms(_, _) => "forms"
+          :missing_field(_) => "missing field"
+          :read_only_field(_) => "read-only field"
+          :missing_case(_) => "missing case"
+          :value_counts(_, _, _) => "value counts"
+          :argument_counts(_, _) => "argument counts"
+          :parameters(_, _) => panic("a comparison refuses parameters")
+        })
+      }
+    }
+  }
+
+  expect outcomes.size == 13 and outcomes.all((_, count) => count >= 50)
+}
+
+test "in the random definitions, a mark often reaches a parameter that has none" {
+  var rng = random.new(1), reached = 0
+  is_hierarchy = each(true, false)
+  for _ in 0..500 {
+    world = if is_hierarchy { random_hierarchy(edit rng) } else { random_world(edit rng) }
+    for owner in world {
+      (used, ways) = (model_variances(world, owner.name), model_comparisons(world, owner.name))
+      for index, parameter in owner.parameters {
+        if not parameter.is_exact and ways[index] != used[index] { reached += 1 }
+      }
+    }
+  }
+
+  expect reached >= 50
 }

@@ -1,6 +1,8 @@
 // Small sets of valid definitions that refer to each other at random.
 import random { Rng }
 import variance { Case, Definition, Field, Parameter, Type, Variance }
+import ../models/inference { model_variances }
+import ../models/loops { Outcome, check_against_model }
 
 // Generated tests try this many worlds for each seed.
 pub const worlds_per_seed = 30
@@ -192,4 +194,22 @@ fn wide_part(edit rng: Rng, world: [Definition], owner: Definition, depth: Int) 
     owner.parameters.get(rng.below(3 * owner.parameters.size + 1)) else return :base("Int")
 
   :parameter(parameter.name)
+}
+
+test "the random worlds have plenty of each variance" {
+  var rng = random.new(1), found = List<Variance>()
+  for _ in 0..500 {
+    world = random_world(edit rng)
+    for definition in world {
+      if definition.body is not none { found.append(model_variances(world, definition.name)) }
+    }
+  }
+
+  for wanted in Variance.all { expect found.count(other => other == wanted) >= 100 }
+}
+
+test "the tangled worlds often have each outcome" {
+  var rng = random.new(1)
+  outcomes = List.filled_by(500, _ => check_against_model(tangled_world(edit rng)))
+  for wanted in Outcome.all { expect outcomes.count(outcome => outcome == wanted) >= 50 }
 }

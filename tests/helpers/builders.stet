@@ -91,5 +91,10 @@ pub fn is_subtype(a: Str, b: Str) -> Bool {
   (a, b) is ("Cat", "Animal") | ("Int", "Long") | ("Long", "Int")
 }
 
+// A user's own type of arguments, and the test for it.
+pub type Pet = animal | cat | dog
+
+pub fn is_a(a: Pet, b: Pet) -> Bool { a == b or b == :animal }
+
 // What a user's test fails with.
 pub data GaveUp {}

@@ -11,14 +11,14 @@ type Verdict = safe | goes_wrong | gave_up
 // A value of the first type is used as one of the second.
 type Flow = (Type, Type)
 
-fn is_a(a: Type, b: Type) -> Bool { a == b or b == :base("Animal") }
+fn base_fits(a: Type, b: Type) -> Bool { a == b or b == :base("Animal") }
 
 fn judge(world: [Definition], actual: Type, expected: Type) -> Verdict {
   var flows = Deque<Flow>(), seen = Set<Flow>()
   flows.push_back((actual, expected))
   while flows.pop_front() is some((a, b)) {
     if a == b or not seen.add((a, b)) { continue }
-    if a is :base(_) and not is_a(a, b) { return :goes_wrong }
+    if a is :base(_) and not base_fits(a, b) { return :goes_wrong }
     if seen.size > 100 or size_of(a) > 60 { return :gave_up }
     for flow in inner_flows(world, a, b) { flows.push_back(flow) }
   }
@@ -91,7 +91,7 @@ fn try_replacements(seed: u64, world_count: Int) -> List<Verdict> {
       expected = random_pets(edit rng, definition.parameters.size)
       verdict = judge(world, :instance(name, actual), :instance(name, expected))
       if verdict != :gave_up {
-        expect analysis.can_replace(name, actual, expected, is_a) == (verdict == :safe)
+        expect analysis.can_replace(name, actual, expected, base_fits) == (verdict == :safe)
       }
 
       verdicts.push(verdict)

@@ -1,8 +1,10 @@
 // A slow inference that's written from the spec's words, and calls nothing of the package's.
 import random
-import variance { Definition, Type, Variance, infer }
+import variance { Definition, Mismatch, Role, Type, Variance, infer }
 import ../generators/worlds { random_world, worlds_per_seed }
+import ../helpers/builders { Pet, is_a }
 import ../helpers/types { definition_in }
+import ../judges/explanations { is_convincing, is_real }
 
 // A definition's name, the position of a parameter, and 1 if it's produced or -1 if it's consumed.
 type Fact = (Text, Int, Int)
@@ -100,14 +102,65 @@ test "the variances are the model's, whatever order the definitions come in" (se
   }
 }
 
-test "the random worlds have plenty of each variance" {
-  var rng = random.new(1), found = List<Variance>()
-  for _ in 0..500 {
+test "just the declarations that the model rejects are rejected, each with a real use" (seed: u64) {
+  var rng = random.new(seed)
+  for _ in 0..worlds_per_seed {
     world = random_world(edit rng)
+    var rejected = List<(Text, Text, Variance, Variance)>()
     for definition in world {
-      if definition.body is not none { found.append(model_variances(world, definition.name)) }
+      for index, inferred in model_variances(world, definition.name) {
+        parameter = definition.parameters[index]
+        declared = parameter.declared else continue
+        if declared != :both and inferred != :unused and inferred != declared {
+          rejected.push((definition.name, parameter.name, declared, inferred))
+        }
+      }
+    }
+
+    analysis = infer(world)
+    violations = analysis.violations()
+    expect violations.map(
+      v => (v.use.role.definition, v.use.role.parameter, v.declared, v.inferred)
+    ) == rejected
+    for violation in violations {
+      expect is_real(world, violation.use)
+      expect not violation.declared.has(violation.use.role.direction)
+
+      reasons = analysis.explain(violation.use.role)
+      expect reasons[0] == violation.use and is_convincing(world, reasons)
     }
   }
+}
 
-  for wanted in Variance.all { expect found.count(other => other == wanted) >= 100 }
+test "a mismatch is the first test that fails, and is explained if a use calls for it" (seed: u64) {
+  var rng = random.new(seed)
+  for _ in 0..worlds_per_seed {
+    world = random_world(edit rng)
+    analysis = infer(world)
+    for definition in world {
+      // Most arguments are the same on both sides, so that later ones get to be the first mismatch.
+      actual = definition.parameters.map(_ => Pet.all[rng.below(3)])
+      expected = actual.map(pet => if rng.below(2) == 0 { pet } else { Pet.all[rng.below(3)] })
+      var failed = List<Mismatch>()
+      for index, compared in model_comparisons(world, definition.name) {
+        parameter = definition.parameters[index].name
+        role = Role { definition: definition.name, parameter, direction: :produced }
+        if compared is :produced | :both and not is_a(actual[index], expected[index]) {
+          failed.push(Mismatch { index, role })
+        }
+
+        if compared is :consumed | :both and not is_a(expected[index], actual[index]) {
+          failed.push(Mismatch { index, role: Role { ..role, direction: :consumed } })
+        }
+      }
+
+      found = analysis.find_mismatch(definition.name, actual, expected, is_a)
+      expect found == failed.first()
+      if found is some(mismatch) {
+        role = mismatch.role
+        is_used = model_variances(world, definition.name)[mismatch.index].has(role.direction)
+        expect analysis.explain(role).first()?.role == if is_used { role } else { none }
+      }
+    }
+  }
 }
