@@ -3,8 +3,8 @@
 //
 // Only supertypes make new terms. `infer` has refused those that could make ever deeper ones, so
 // there are only so many pairs, and a comparison ends.
-import ./definitions { Case, Definition, Field, Problem, Type }
-import ./descent_cache { DescentCache, name_of }
+import ./definitions { Case, Definition, Field, Problem, Type, name_of }
+import ./descent_cache { DescentCache }
 import ./directions { Direction, Variance }
 import ./evidence { Role, Step }
 import ./meaning/fitting {
@@ -178,19 +178,18 @@ fn Comparison.argument_condition(self, name: Str, actual: [Size], expected: [Siz
 
   claim succeeds and result is :all_of(all) and are_argument_needs(all, variances, actual, expected)
 
-  first = @scope.signature(name).first
+  signature = @scope.signature(name)
   var needs = List<Need>()
   for index in 0..actual.size {
     invariant are_argument_needs(needs, variances[..index], actual, expected)
 
-    ways = @compared.variance(first + index)
+    number = signature.number_at(index)
+    ways = @compared.variance(number)
     pair = Pair { actual: actual[index], expected: expected[index] }
-    if ways.has(:produced) {
-      needs.push(Need { step: :through(first + index, :produced), pair })
-    }
+    if ways.has(:produced) { needs.push(Need { step: :through(number, :produced), pair }) }
 
     if ways.has(:consumed) {
-      needs.push(Need { step: :through(first + index, :consumed), pair: flipped(pair) })
+      needs.push(Need { step: :through(number, :consumed), pair: flipped(pair) })
     }
   }
 
@@ -210,7 +209,7 @@ fn Comparison.supertype_condition(edit self, pair: Pair, name: Str, wanted: Str)
   spec owner = @terms.owner(pair.actual)
   spec values = @terms.values(pair.actual)
   var needs = List<Need>()
-  for index, supertype in @scope.supertypes[@scope.position(name)] {
+  for index, supertype in @scope.supertypes_of(name) {
     invariant @extends(old self) and @terms.owner(pair.actual) == owner
     invariant are_supertype_needs(needs, @terms, pair, owner, values, index, wanted)
 

@@ -216,12 +216,14 @@ fn Constraints.add_part(
     :base(_) | :top | :bottom => {}
     :parameter(name) => @add_rule(signature.number(name), part)
     :instance(name, arguments) => {
-      first = scope.first_parameter(name, arguments.size)
+      target = scope.signature(name)
+      target.check_argument_count(name, arguments.size)
       outer = @add_variable(part, owner)
       for index, content in arguments {
         invariant sites(parts) == queued + inside[..index]
 
-        parts.push_back(Part { content, outer, inner: first + index, link: :type_argument })
+        inner = target.number_at(index)
+        parts.push_back(Part { content, outer, inner, link: :type_argument })
       }
     }
     :record(fields) => {

@@ -28,6 +28,12 @@ pub type Type =
   | top                         // Every type fits this one.
   | bottom                      // This fits every type.
 
+// The name of the definition that a valid supertype is an instance of.
+pub fn name_of(supertype: Type) -> Str {
+  :instance(name, _) = supertype else panic("only an instance is accepted as a supertype")
+  name
+}
+
 pub data Field { name: Text, holds: Type, is_writable: Bool = false }
 
 pub data Case { name: Text, payload: List<Type> = [] }

@@ -1,5 +1,5 @@
 // Tells a comparison which definitions lead to which by way of their supertypes, and remembers it.
-import ./definitions { Definition, Type }
+import ./definitions { Definition }
 import ./meaning/fitting { descends_from }
 import ./meaning/inference { has_distinct_names }
 import ./scope { Scope }
@@ -31,7 +31,7 @@ internal fn DescentCache.leads_to(edit self, name: Str, ancestor: Str, scope: Sc
       continue
     }
 
-    parents = scope.supertypes[here].map(supertype => scope.position(name_of(supertype)))
+    parents = scope.parents(here)
     unknown = parents.filter(parent => not @known.has((parent, goal)))
     if unknown.is_empty() {
       proof descent_is_by_these(scope.types, here, parents, ancestor)
@@ -42,11 +42,6 @@ internal fn DescentCache.leads_to(edit self, name: Str, ancestor: Str, scope: Sc
   }
 
   @known[(start, goal)]
-}
-
-pub fn name_of(supertype: Type) -> Str {
-  :instance(name, _) = supertype else panic("only an instance is accepted as a supertype")
-  name
 }
 
 pub spec fn DescentCache.is_right(self, types: [Definition]) -> Bool {

@@ -2,8 +2,7 @@
 // contradictions to compare.
 import ./comparison { is_inferred }
 import ./contradictions { Subject }
-import ./definitions { Definition, Problem, Type }
-import ./descent_cache { name_of }
+import ./definitions { Definition, Problem, Type, name_of }
 import ./evidence { Role, Step }
 import ./meaning/contradicting {
   Holding, ancestor_at, are_alike_members, member_at, member_of, parent_of,
@@ -62,7 +61,7 @@ internal fn list_ancestors(edit terms: Terms, take definition: Str) -> List<Ance
     }
 
     here = ancestors[child]
-    for index, supertype in scope.supertypes[scope.position(here.name)] {
+    for index, supertype in scope.supertypes_of(here.name) {
       invariant terms.extends(old terms) and ancestors.get(child) == here
       invariant are_ancestors(ancestors, definitions, terms.types, definition)
       invariant has_parents(ancestors, child, definitions, terms.types)
@@ -168,7 +167,7 @@ fn body_members(edit terms: Terms, ancestor: Ancestor) -> List<MemberTerm> fails
   }
 
   scope = terms.scope
-  body = scope.bodies[scope.position(ancestor.name)] else return []
+  body = scope.body_of(ancestor.name) else return []
   :record(fields) = body else return [
     MemberTerm { key: :body, holds: terms.add(body, ancestor.instance), is_writable: false },
   ]
@@ -202,14 +201,15 @@ fn argument_members(
 
   scope = terms.scope
   :instance(_, arguments) = terms.get(ancestor.instance) else panic("an ancestor is an instance")
-  first = scope.signature(ancestor.name).first
+  signature = scope.signature(ancestor.name)
   var members = List<MemberTerm>()
   for index, holds in arguments {
     invariant every member in members { ancestor.has(member, terms, roles) }
     invariant has_arguments(members, owner, index, roles)
 
-    if compared.variance(first + index) != :both { continue }
-    key: Key = :parameter(ancestor.name, scope.parameters[first + index].name)
+    number = signature.number_at(index)
+    if compared.variance(number) != :both { continue }
+    key: Key = :parameter(ancestor.name, scope.parameters[number].name)
     members.push(MemberTerm { key, holds, is_writable: true })
   }
 

@@ -1,5 +1,5 @@
 // Numbers the parameters of all the definitions from 0, and finds them by name.
-import ./definitions { ArgumentCount, Definition, InvalidDefinition, Problem, Type }
+import ./definitions { ArgumentCount, Definition, InvalidDefinition, Problem, Type, name_of }
 import ./directions { Variance }
 import ./meaning/inference {
   Declaration, declarations, declarations_in, has_distinct_names, has_distinct_parameters,
@@ -9,8 +9,8 @@ pub type Scope {
   pub readonly parameters: List<ScopedParameter>,
   signatures: Map<Text, Signature>,
   // These two have each definition's, at its position.
-  pub readonly supertypes: List<List<Type>>,
-  pub readonly bodies: List<Type?>,
+  supertypes: List<List<Type>>,
+  bodies: List<Type?>,
   // What it was made from, for claims to refer to.
   pub readonly types: ProofOnly<List<Definition>>,
 }
@@ -26,7 +26,7 @@ pub data ScopedParameter {
 }
 
 // A definition's parameters have consecutive numbers, starting from `first`.
-pub type Signature { position: Size, pub readonly first: Size, numbers: Map<Text, Size> }
+pub type Signature { position: Size, first: Size, numbers: Map<Text, Size> }
 
 pub fn Scope.new(definitions: [Definition]) -> Scope fails InvalidDefinition {
   claim succeeds == has_distinct_names(definitions)
@@ -99,23 +99,6 @@ pub fn Scope.signature(self, name: Str) -> read Signature fails Problem {
   @signatures.get(name) else fail Problem.unknown_type(name)
 }
 
-// Returns the number of a type's first parameter, if it takes that many arguments.
-pub fn Scope.first_parameter(self, name: Str, argument_count: Size) -> Size fails Problem {
-  claim if @is_faithful() {
-    succeeds == any target in @types {
-      target.name == name and target.parameters.size == argument_count
-    }
-  }
-
-  signature = @signature(name)
-  if argument_count != signature.size() {
-    count = ArgumentCount { name, expected: signature.size(), found: argument_count }
-    fail Problem.wrong_argument_count(count)
-  }
-
-  signature.first
-}
-
 // Returns a type's position among the definitions.
 pub fn Scope.position(self, name: Str) -> Size {
   require @signatures.has(name)
@@ -125,10 +108,42 @@ pub fn Scope.position(self, name: Str) -> Size {
   @signatures[name].position
 }
 
+pub fn Scope.supertypes_of(self, name: Str) -> [Type] {
+  from self
+
+  @supertypes[@position(name)]
+}
+
+pub fn Scope.body_of(self, name: Str) -> read Type? {
+  from self
+
+  @bodies[@position(name)]
+}
+
+// Returns the positions of the definitions that the one at `position` extends directly.
+pub fn Scope.parents(self, position: Size) -> List<Size> {
+  @supertypes[position].map(supertype => @position(name_of(supertype)))
+}
+
 pub fn Signature.size(self) -> Size { @numbers.size }
+
+// Fails unless there's an argument for each parameter. `name` is the type's, for the message.
+pub fn Signature.check_argument_count(self, name: Str, found: Size) fails Problem {
+  if found != @size() {
+    fail Problem.wrong_argument_count(ArgumentCount { name, expected: @size(), found })
+  }
+}
+
+// Returns the number of the parameter that's written at `index`.
+pub fn Signature.number_at(self, index: Size) -> Size { @first + index }
 
 pub fn Signature.number(self, parameter: Str) -> Size fails Problem {
   @numbers.get(parameter) else fail Problem.unknown_parameter(parameter)
+}
+
+// Returns where a parameter is written among the definition's own.
+pub fn Signature.index_of(self, parameter: Str) -> Size fails Problem {
+  @number(parameter) - @first
 }
 
 pub spec fn Scope.is_faithful(self) -> Bool {

@@ -1,6 +1,5 @@
 // Refuses a type that extends itself, since a comparison would take it to fit any instance.
-import ./definitions { Definition, InvalidDefinition, Type }
-import ./descent_cache { name_of }
+import ./definitions { Definition, InvalidDefinition, Type, name_of }
 import ./loops { Edge, Ranking, Walk, closes_growing_loop, find_growing_loop, is_walk }
 import ./meaning/inference {
   Lineage, extends_directly, extends_itself, has_distinct_names, has_valid_supertypes, is_lineage,

@@ -68,10 +68,11 @@ internal fn Terms.add_generic(edit self, name: Str) -> Size fails Problem {
   for index in 0..signature.size() {
     invariant @extends(old self) and arguments.size == index
     invariant every done, argument in arguments {
-      @types.get(argument) == :parameter(@scope.parameters[signature.first + done].name)
+      @types.get(argument) == :parameter(@scope.parameters[signature.number_at(done)].name)
     }
 
-    arguments.push(@intern(:parameter(@scope.parameters[signature.first + index].name)))
+    parameter = @scope.parameters[signature.number_at(index)]
+    arguments.push(@intern(:parameter(parameter.name)))
   }
 
   @intern(:instance(name, arguments))
@@ -150,7 +151,7 @@ fn check_top(whole: Type, has_parameters: Bool, scope: Scope) {
   match whole {
     :top | :bottom | :base(_) | :function(_, _) => {}
     :parameter(name) => if not has_parameters { fail Problem.unknown_parameter(name) }
-    :instance(name, arguments) => _ = scope.first_parameter(name, arguments.size)
+    :instance(name, arguments) => scope.signature(name).check_argument_count(name, arguments.size)
     :record(fields) => check_field_names(fields)
     :variant(alternatives) => check_case_names(alternatives)
   }
@@ -223,8 +224,7 @@ fn Terms.argument(self, within: Size?, parameter: Str) -> Size {
 
   instance = within else panic("a stray parameter has been refused")
   :instance(name, arguments) = @get(instance) else panic("only an instance has arguments")
-  signature = @scope.signature(name)
-  arguments[signature.number(parameter) - signature.first]
+  arguments[@scope.signature(name).index_of(parameter)]
 }
 
 fn field_terms(fields: [Field], numbers: [Size]) -> List<FieldTerm> {

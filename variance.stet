@@ -136,7 +136,7 @@ pub fn Analysis.variances(self, definition: Str) -> List<Variance> fails Problem
 
   proof variances_are_roles(self, @without_marks, definition)
   signature = @scope.signature(definition)
-  List.filled_by(signature.size(), index => @without_marks.variance(signature.first + index))
+  List.filled_by(signature.size(), index => @without_marks.variance(signature.number_at(index)))
 }
 
 pub fn Analysis.variance(self, definition: Str, parameter: Str) -> Variance fails Problem {
@@ -229,17 +229,19 @@ pub fn Analysis.find_mismatch<T, E>(
 ) -> Mismatch? fails Problem | E {
   compared = @compared()
   proof variances_are_roles(self, compared, definition)
-  first = @scope.first_parameter(definition, actual.size)
-  _ = @scope.first_parameter(definition, expected.size)
+  signature = @scope.signature(definition)
+  signature.check_argument_count(definition, actual.size)
+  signature.check_argument_count(definition, expected.size)
   for index in 0..actual.size {
-    ways = compared.variance(first + index)
+    number = signature.number_at(index)
+    ways = compared.variance(number)
 
     // Without this step, the proof of `compare` in proved.stet needs the prover's longer search.
     prove definition_named(@types(), definition) is some(owner)
       and ways == variance_in(@compared_roles(), definition, owner.parameters[index].name)
 
     direction = failed_direction(ways, actual[index], expected[index], is_subtype) else continue
-    parameter = @scope.parameters[first + index].name
+    parameter = @scope.parameters[number].name
     return Mismatch { index, role: Role { definition, parameter, direction } }
   }
 
