@@ -7,10 +7,7 @@ import ./evidence { Role, Step }
 import ./meaning/contradicting { contradicts, is_consistent, member_at, member_fits }
 import ./meaning/fitting { Route, World }
 import ./meaning/inference { definition_named, is_valid }
-import ./members {
-  Ancestor, Key, MemberTerm, Side, are_all_ancestors, are_all_sides, list_ancestors, list_members,
-  way_of, way_to,
-}
+import ./members { Family, Key, MemberTerm, Side, are_all_sides }
 import ./misfits { Misfit }
 import ./scope { Scope }
 import ./search { Pair, Search }
@@ -43,10 +40,10 @@ internal fn find_contradiction<E>(
   }
 
   var terms = Terms(scope)
-  ancestors = list_ancestors(edit terms, definition)
-  sides = list_members(edit terms, ancestors, compared, roles)
+  family = Family(edit terms, definition)
+  sides = family.list_sides(edit terms, compared, roles)
   spec listed = terms
-  prove are_listings(ancestors, sides, listed, roles, definition)
+  prove are_listings(family, sides, listed, roles, definition)
   inherited = sides.filter(side => not side.is_own()).group_by(side => side.member.key)
 
   // The user's test needn't be transitive, so every pair has to be compared.
@@ -79,18 +76,18 @@ internal fn find_contradiction<E>(
 
       misfit = find_misfit(edit comparison, edit search, actual.member, expected.member, is_subtype)
         else continue
-      proof misfit_is_a_contradiction(actual, expected, ancestors, sides, listed, roles, definition)
+      proof misfit_is_a_contradiction(actual, expected, family, sides, listed, roles, definition)
       return Contradiction {
         definition,
         subject: actual.member.key.subject(),
-        actual: way_to(ancestors, actual.ancestor),
-        expected: way_to(ancestors, expected.ancestor),
+        actual: family.way_to(actual.ancestor),
+        expected: family.way_to(expected.ancestor),
         misfit,
       }
     }
   }
 
-  proof nothing_is_missed(ancestors, sides, listed, roles, definition)
+  proof nothing_is_missed(family, sides, listed, roles, definition)
   none
 }
 

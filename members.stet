@@ -14,19 +14,26 @@ import ./terms { Terms }
 
 part proofs/listings
 
-// An instance of the definition `name`, and the first way to it that was found: it's the supertype
-// at `index` of the one that's listed at `child`.
-pub data Ancestor { instance: Size, name: Str, child: Size, index: Size }
+// The number of a term that's an instance, and the name of its definition.
+pub data Instance { number: Size, name: Str }
+
+// An instance, and the first way to it that was found: it's the supertype at `index` of the
+// ancestor that's listed at `child`, or if that's none, of the definition itself.
+pub data Ancestor { instance: Instance, child: Size?, index: Size }
+
+// A definition with its own parameters for arguments, and each of its different ancestors once, the
+// nearest first.
+pub data Family { own: Instance, ancestors: List<Ancestor> }
 
 // A `Subject` that borrows its names, since most never end up in a contradiction.
 pub type Key = field(Str) | body | parameter(Str, Str)
 
 pub data MemberTerm { key: Key, holds: Size, is_writable: Bool }
 
-// A member, and the position of an ancestor that has it.
-pub data Side { member: MemberTerm, ancestor: Size }
+// A member, and the position of an ancestor that has it, or none if it's the definition's own.
+pub data Side { member: MemberTerm, ancestor: Size? }
 
-pub fn Side.is_own(self) -> Bool { @ancestor == 0 }
+pub fn Side.is_own(self) -> Bool { @ancestor is none }
 
 pub fn Key.subject(self) -> Subject {
   match self {
@@ -36,72 +43,80 @@ pub fn Key.subject(self) -> Subject {
   }
 }
 
-// Lists the definition itself, and after it each different ancestor once, the nearest first. No
-// type extends itself, so the list ends.
-internal fn list_ancestors(edit terms: Terms, take definition: Str) -> List<Ancestor>
-    fails Problem {
+// No type extends itself, so the list of ancestors ends.
+internal fn Family.new(edit terms: Terms, take definition: Str) -> Family fails Problem {
   proved require is_valid(terms.scope.types)
   spec definitions = (old terms).scope.types
 
   claim succeeds == (definition_named(definitions, old definition) is not none)
   claim terms.extends(old terms)
-  claim if succeeds {
-    are_all_ancestors(result, definitions, terms.types, old definition)
-  }
+  claim if succeeds { result.is_whole(definitions, terms.types, old definition) }
 
-  scope = terms.scope
-  own = Ancestor { instance: terms.add_generic(definition), name: definition, child: 0, index: 0 }
-  var ancestors: List<Ancestor> = [own], seen = Set<Size>(), child = 0
-  while child < ancestors.size {
-    invariant terms.extends(old terms) and child <= ancestors.size
-    invariant are_ancestors(ancestors, definitions, terms.types, definition)
-    invariant has_parents(ancestors, child, definitions, terms.types)
-    invariant every instance in seen {
-      any at in 1..ancestors.size { ancestors[at].instance == instance }
-    }
+  own = Instance { number: terms.add_generic(definition), name: definition }
+  var family = Family { own, ancestors: [] }, seen = Set<Size>(), child = 0
+  family.add_parents(own, none, edit seen, edit terms)
+  while child < family.ancestors.size {
+    invariant terms.extends(old terms) and child <= family.ancestors.size and family.own == own
+    invariant family.is_linked(definitions, terms.types) and family.lists(seen)
+    invariant family.has_parents(child, definitions, terms.types)
 
-    here = ancestors[child]
-    for index, supertype in scope.supertypes_of(here.name) {
-      invariant terms.extends(old terms) and ancestors.get(child) == here
-      invariant are_ancestors(ancestors, definitions, terms.types, definition)
-      invariant has_parents(ancestors, child, definitions, terms.types)
-      invariant every instance in seen {
-        any at in 1..ancestors.size { ancestors[at].instance == instance }
-      }
-
-      invariant every step: Step {
-        parent = here.parent(definitions, terms.types, step)
-        if step is :supertype(_, done) and done < index and parent is not none {
-          has_ancestor(ancestors, terms.types, parent)
-        }
-      }
-
-      instance = terms.add(supertype, here.instance)
-      if seen.add(instance) {
-        ancestors.push(Ancestor { instance, name: name_of(supertype), child, index })
-      }
-    }
-
+    family.add_parents(family.ancestors[child].instance, child, edit seen, edit terms)
     child += 1
   }
 
-  ancestors
+  family
 }
 
-// Returns the steps from the definition to the ancestor at `end`.
-internal fn way_to(ancestors: [Ancestor], end: Size) -> List<Step> {
-  proved require end < ancestors.size and every at in 1..ancestors.size { ancestors[at].child < at }
+// Adds the supertypes of the instance that's at `child`, but for those that have been seen.
+fn Family.add_parents(
+  edit self,
+  take instance: Instance,
+  child: Size?,
+  edit seen: Set<Size>,
+  edit terms: Terms,
+) fails Problem {
+  proved require is_valid(terms.scope.types) and @get(child) == instance
+  proved require @is_linked(terms.scope.types, terms.types) and @lists(seen)
+  spec definitions = (old terms).scope.types
+
+  claim succeeds and terms.extends(old terms) and @extends(old self)
+  claim @is_linked(definitions, terms.types) and @lists(seen)
+  claim @has_parents_of(old instance, definitions, terms.types)
+
+  scope = terms.scope
+  for index, supertype in scope.supertypes_of(instance.name) {
+    invariant terms.extends(old terms) and @extends(old self)
+    invariant @is_linked(definitions, terms.types) and @lists(seen)
+    invariant every step: Step {
+      parent = instance.parent(definitions, terms.types, step)
+      if step is :supertype(_, done) and done < index and parent is not none {
+        @has_ancestor(terms.types, parent)
+      }
+    }
+
+    number = terms.add(supertype, instance.number)
+    if seen.add(number) {
+      parent = Instance { number, name: name_of(supertype) }
+      @ancestors.push(Ancestor { instance: parent, child, index })
+    }
+  }
+}
+
+// Returns the steps from the definition to the ancestor at `end`, and no step if that's none.
+internal fn Family.way_to(self, end: Size?) -> List<Step> {
+  proved require @get(end) is not none and @has_children_first()
 
   claim terminates
-  claim result == way_of(ancestors, end)
+  claim result == @way_of(end)
 
-  var way = List<Step>(), at = end
-  while at > 0 {
-    invariant way_of(ancestors, end) == way_of(ancestors, at) + way.reversed()
-    decreases at
+  var way = List<Step>(), next = end
+  while next is some(at) {
+    invariant @get(next) is not none and @way_of(end) == @way_of(next) + way.reversed()
+    decreases height(next)
 
-    way.push(:supertype(ancestors[at].name, ancestors[at].index))
-    at = ancestors[at].child
+    ancestor = @ancestors[at]
+    way.push(:supertype(ancestor.instance.name, ancestor.index))
+    next = ancestor.child
   }
 
   way.reverse()
@@ -109,76 +124,85 @@ internal fn way_to(ancestors: [Ancestor], end: Size) -> List<Step> {
 }
 
 // Lists the definition's own members, and then each different inherited one once.
-internal fn list_members(
+internal fn Family.list_sides(
+  self,
   edit terms: Terms,
-  ancestors: [Ancestor],
   compared: Solution,
   roles: ProofOnly<List<Role>>,
 ) -> List<Side> fails Problem {
   proved require is_inferred(terms.scope, compared, roles)
-  proved require every ancestor in ancestors { ancestor.is_in(terms.types) }
+  proved require @is_linked(terms.scope.types, terms.types)
 
-  claim succeeds and terms.extends(old terms) and are_all_sides(result, ancestors, terms, roles)
+  claim succeeds and terms.extends(old terms) and are_all_sides(result, self, terms, roles)
 
-  var sides = List<Side>(), seen = Set<MemberTerm>()
-  for at, ancestor in ancestors {
-    invariant terms.extends(old terms) and are_sides(sides, ancestors, terms, roles)
-    invariant has_members(sides, ancestors, at, terms, roles)
+  own = members_of(edit terms, @own, compared, roles)
+  var sides = own.map(member => Side { member, ancestor: none }), seen = Set<MemberTerm>()
+  proof members_are_listed(sides, own, @own, true, terms, roles)
+  for at, ancestor in @ancestors {
+    invariant terms.extends(old terms) and are_sides(sides, self, terms, roles)
+    invariant has_members(sides, self, at, terms, roles)
     invariant every member in seen { is_listed(sides, member, false) }
 
     spec before = terms
-    members =
-      body_members(edit terms, ancestor) + argument_members(terms, ancestor, compared, roles)
-    proof sides_stay(sides, ancestors, at, before, terms, roles)
-    prove every member in members { ancestor.has(member, terms, roles) }
-    prove every subject: Subject {
-      ancestor.member(terms, roles, subject) is none or has_subject(members, subject)
-    }
-
+    members = members_of(edit terms, ancestor.instance, compared, roles)
+    proof sides_stay(sides, self, at, before, terms, roles)
     spec earlier = sides
     for index, member in members {
-      invariant are_sides(sides, ancestors, terms, roles) and earlier.is_prefix_of(sides)
+      invariant are_sides(sides, self, terms, roles) and earlier.is_prefix_of(sides)
       invariant every done in seen { is_listed(sides, done, false) }
-      invariant every done in members[..index] { is_listed(sides, done, at == 0) }
+      invariant every done in members[..index] { is_listed(sides, done, false) }
 
-      if at == 0 or seen.add(member) { sides.push(Side { member, ancestor: at }) }
+      if seen.add(member) { sides.push(Side { member, ancestor: at }) }
     }
 
-    proof one_more_ancestor(earlier, sides, members, ancestors, at, terms, roles)
+    proof one_more_ancestor(earlier, sides, members, self, at, terms, roles)
   }
 
   sides
 }
 
+fn members_of(
+  edit terms: Terms,
+  instance: Instance,
+  compared: Solution,
+  roles: ProofOnly<List<Role>>,
+) -> List<MemberTerm> fails Problem {
+  proved require is_inferred(terms.scope, compared, roles) and instance.is_in(terms.types)
+
+  claim succeeds and terms.extends(old terms) and instance.has_just(result, terms, roles)
+
+  body_members(edit terms, instance) + argument_members(terms, instance, compared, roles)
+}
+
 // It goes by the body as it's written, so `T` is one member even if a record is put in for it.
-fn body_members(edit terms: Terms, ancestor: Ancestor) -> List<MemberTerm> fails Problem {
-  proved require is_valid(terms.scope.types) and ancestor.is_in(terms.types)
+fn body_members(edit terms: Terms, instance: Instance) -> List<MemberTerm> fails Problem {
+  proved require is_valid(terms.scope.types) and instance.is_in(terms.types)
 
   // With no roles, no parameter counts as a member.
   claim succeeds and terms.extends(old terms)
   claim if succeeds {
-    every member in result { ancestor.has(member, terms, []) }
+    every member in result { instance.has(member, terms, []) }
   }
 
   claim if succeeds {
     every subject: Subject {
-      ancestor.member(terms, [], subject) is none or has_subject(result, subject)
+      instance.member(terms, [], subject) is none or has_subject(result, subject)
     }
   }
 
   scope = terms.scope
-  body = scope.body_of(ancestor.name) else return []
+  body = scope.body_of(instance.name) else return []
   :record(fields) = body else return [
-    MemberTerm { key: :body, holds: terms.add(body, ancestor.instance), is_writable: false },
+    MemberTerm { key: :body, holds: terms.add(body, instance.number), is_writable: false },
   ]
 
   var members = List<MemberTerm>()
   for index, field in fields {
     invariant terms.extends(old terms) and members.size == index
     invariant every done, member in members { member.key.subject() == :field(fields[done].name) }
-    invariant every member in members { ancestor.has(member, terms, []) }
+    invariant every member in members { instance.has(member, terms, []) }
 
-    holds = terms.add(field.holds, ancestor.instance)
+    holds = terms.add(field.holds, instance.number)
     members.push(MemberTerm { key: :field(field.name), holds, is_writable: field.is_writable })
   }
 
@@ -189,27 +213,27 @@ fn body_members(edit terms: Terms, ancestor: Ancestor) -> List<MemberTerm> fails
 // do, so each counts as a writable member.
 fn argument_members(
   terms: Terms,
-  ancestor: Ancestor,
+  instance: Instance,
   compared: Solution,
   roles: ProofOnly<List<Role>>,
 ) -> List<MemberTerm> fails Problem {
-  proved require is_inferred(terms.scope, compared, roles) and ancestor.is_in(terms.types)
-  spec owner = terms.owner(ancestor.instance)
+  proved require is_inferred(terms.scope, compared, roles) and instance.is_in(terms.types)
+  spec owner = terms.owner(instance.number)
 
-  claim succeeds and every member in result { ancestor.has(member, terms, roles) }
+  claim succeeds and every member in result { instance.has(member, terms, roles) }
   claim if succeeds { has_arguments(result, owner, owner.parameters.size, roles) }
 
   scope = terms.scope
-  :instance(_, arguments) = terms.get(ancestor.instance) else panic("an ancestor is an instance")
-  signature = scope.signature(ancestor.name)
+  :instance(_, arguments) = terms.get(instance.number) else panic("only an instance has arguments")
+  signature = scope.signature(instance.name)
   var members = List<MemberTerm>()
   for index, holds in arguments {
-    invariant every member in members { ancestor.has(member, terms, roles) }
+    invariant every member in members { instance.has(member, terms, roles) }
     invariant has_arguments(members, owner, index, roles)
 
     number = signature.number_at(index)
     if compared.variance(number) != :both { continue }
-    key: Key = :parameter(ancestor.name, scope.parameters[number].name)
+    key: Key = :parameter(instance.name, scope.parameters[number].name)
     members.push(MemberTerm { key, holds, is_writable: true })
   }
 

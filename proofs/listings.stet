@@ -2,97 +2,121 @@
 // type that each term stands for.
 part of members
 
-spec fn Ancestor.step(self) -> Step { :supertype(@name, @index) }
+spec fn Ancestor.step(self) -> Step { :supertype(@instance.name, @index) }
 
-spec fn Ancestor.is_in(self, types: [Type]) -> Bool {
-  types.get(@instance) is some(:instance(name, _)) and name == @name
+spec fn Instance.is_in(self, types: [Type]) -> Bool {
+  types.get(@number) is some(:instance(name, _)) and name == @name
 }
 
-spec fn Ancestor.is_like(self, types: [Type], other: Type?) -> Bool {
-  types.get(@instance) is some(whole) and other is some(wanted) and is_alike(whole, wanted)
+spec fn Instance.is_like(self, types: [Type], other: Type?) -> Bool {
+  types.get(@number) is some(whole) and other is some(wanted) and is_alike(whole, wanted)
 }
 
-spec fn Ancestor.parent(self, definitions: [Definition], types: [Type], step: Step) -> Type? {
-  parent_of(definitions, try types.get(@instance), step)
+spec fn Instance.parent(self, definitions: [Definition], types: [Type], step: Step) -> Type? {
+  parent_of(definitions, try types.get(@number), step)
 }
 
-// The first is the definition itself, and each of the others is a supertype of an earlier one.
-spec fn are_ancestors(
-  ancestors: [Ancestor],
-  definitions: [Definition],
-  types: [Type],
-  definition: Str,
-) -> Bool {
-  ancestors.size > 0
-    and ancestors[0].is_like(types, ancestor_at(definitions, definition, []))
-    and (every ancestor in ancestors { ancestor.is_in(types) })
-    and every at in 1..ancestors.size {
-      ancestor = ancestors[at]
-      ancestor.child < at
-        and ancestor.is_like(
-          types,
-          ancestors[ancestor.child].parent(definitions, types, ancestor.step()),
-        )
-    }
+// The ancestor at a position, or for none, the definition's own instance.
+spec fn Family.get(self, position: Size?) -> Instance? {
+  at = position else return @own
+  @ancestors.get(at)?.instance
 }
 
-spec fn has_ancestor(ancestors: [Ancestor], types: [Type], wanted: Type?) -> Bool {
-  any at in 1..ancestors.size { ancestors[at].is_like(types, wanted) }
+// This falls at each step from an ancestor back to the definition.
+spec fn height(position: Size?) -> Int {
+  if position is some(at) { at + 1 } else { 0 }
 }
 
-// Each supertype of the first `count` is listed too.
-spec fn has_parents(
-  ancestors: [Ancestor],
-  count: Int,
-  definitions: [Definition],
-  types: [Type],
-) -> Bool {
-  every at, ancestor in ancestors {
-    every step: Step {
-      parent = ancestor.parent(definitions, types, step)
-      at >= count or parent is none or has_ancestor(ancestors, types, parent)
-    }
+spec fn Family.has_children_first(self) -> Bool {
+  every at, ancestor in @ancestors { height(ancestor.child) <= at }
+}
+
+// Each ancestor is a supertype of an earlier one, or of the definition.
+spec fn Family.is_linked(self, definitions: [Definition], types: [Type]) -> Bool {
+  @own.is_in(types) and @has_children_first() and every ancestor in @ancestors {
+    ancestor.instance.is_in(types)
+      and @get(ancestor.child) is some(child)
+      and ancestor.instance.is_like(types, child.parent(definitions, types, ancestor.step()))
   }
 }
 
-pub spec fn are_all_ancestors(
-  ancestors: [Ancestor],
+// Nothing has changed since `before`, except that ancestors were added.
+spec fn Family.extends(self, before: Family) -> Bool {
+  @own == before.own and before.ancestors.is_prefix_of(@ancestors)
+}
+
+spec fn Family.lists(self, numbers: Set<Size>) -> Bool {
+  every number in numbers {
+    any ancestor in @ancestors { ancestor.instance.number == number }
+  }
+}
+
+spec fn Family.has_ancestor(self, types: [Type], wanted: Type?) -> Bool {
+  any ancestor in @ancestors { ancestor.instance.is_like(types, wanted) }
+}
+
+spec fn Family.has_parents_of(
+  self,
+  child: Instance,
+  definitions: [Definition],
+  types: [Type],
+) -> Bool {
+  every step: Step {
+    parent = child.parent(definitions, types, step)
+    parent is none or @has_ancestor(types, parent)
+  }
+}
+
+// Each supertype of the definition is listed, and so is each of its first `count` ancestors'.
+spec fn Family.has_parents(self, count: Int, definitions: [Definition], types: [Type]) -> Bool {
+  @has_parents_of(@own, definitions, types) and every at, ancestor in @ancestors {
+    at >= count or @has_parents_of(ancestor.instance, definitions, types)
+  }
+}
+
+// It has all of this definition's ancestors, and no other.
+pub spec fn Family.is_whole(
+  self,
   definitions: [Definition],
   types: [Type],
   definition: Str,
 ) -> Bool {
-  are_ancestors(ancestors, definitions, types, definition)
-    and has_parents(ancestors, ancestors.size, definitions, types)
+  @own.is_like(types, ancestor_at(definitions, definition, []))
+    and @is_linked(definitions, types)
+    and @has_parents(@ancestors.size, definitions, types)
 }
 
-pub spec fn way_of(ancestors: [Ancestor], at: Int) -> [Step] {
-  decreases max(at, 0)
-  claim result.size <= max(at, 0)
+pub spec fn Family.way_of(self, end: Size?) -> [Step] {
+  decreases height(end)
+  claim result.size <= height(end)
 
-  ancestor = ancestors.get(at) else return []
-  if ancestor.child < at { way_of(ancestors, ancestor.child) + [ancestor.step()] } else { [] }
+  at = end else return []
+  ancestor = @ancestors.get(at) else return []
+  if height(ancestor.child) <= at { @way_of(ancestor.child) + [ancestor.step()] } else { [] }
 }
 
 proof fn way_is_real(
-  ancestors: [Ancestor],
+  family: Family,
   definitions: [Definition],
   types: [Type],
   definition: Str,
-  at: Int,
+  end: Size?,
 ) {
-  require is_valid(definitions), are_ancestors(ancestors, definitions, types, definition)
-  require 0 <= at < ancestors.size
-  decreases at
+  require is_valid(definitions), family.is_whole(definitions, types, definition)
+  require family.get(end) is not none
+  decreases height(end)
 
-  claim way_of(ancestors, at).is_empty() == (at == 0)
-  claim ancestors[at].is_like(types, ancestor_at(definitions, definition, way_of(ancestors, at)))
+  claim family.way_of(end).is_empty() == (end is none)
+  claim family.get(end) is some(instance)
+    and instance.is_like(types, ancestor_at(definitions, definition, family.way_of(end)))
 
-  if at > 0 {
-    ancestor = ancestors[at]
-    child = types[ancestors[ancestor.child].instance]
-    way_is_real(ancestors, definitions, types, definition, ancestor.child)
-    if ancestor_at(definitions, definition, way_of(ancestors, ancestor.child)) is some(reached) {
-      parent_stays_alike(definitions, types[ancestor.instance], child, reached, ancestor.step())
+  if end is some(at) {
+    ancestor = family.ancestors[at]
+    way_is_real(family, definitions, types, definition, ancestor.child)
+    if family.get(ancestor.child) is some(child)
+        and ancestor_at(definitions, definition, family.way_of(ancestor.child)) is some(reached) {
+      found = types[ancestor.instance.number]
+      parent_stays_alike(definitions, found, types[child.number], reached, ancestor.step())
     }
   }
 }
@@ -110,7 +134,7 @@ proof fn parent_stays_alike(definitions: [Definition], found: Type, a: Type, b: 
 }
 
 proof fn ancestor_is_listed(
-  ancestors: [Ancestor],
+  family: Family,
   definitions: [Definition],
   types: [Type],
   definition: Str,
@@ -118,25 +142,29 @@ proof fn ancestor_is_listed(
 ) {
   spec reached = ancestor_at(definitions, definition, way)
 
-  require is_valid(definitions), are_all_ancestors(ancestors, definitions, types, definition)
+  require is_valid(definitions), family.is_whole(definitions, types, definition)
   require reached is not none
   decreases way.size
 
-  claim any at, ancestor in ancestors {
-    (at == 0) == way.is_empty() and ancestor.is_like(types, reached)
-  }
+  claim way.is_empty() or family.has_ancestor(types, reached)
 
   if way.last() is some(step)
       and ancestor_at(definitions, definition, way[..way.size - 1]) is some(child) {
-    ancestor_is_listed(ancestors, definitions, types, definition, way[..way.size - 1])
-    if ancestors.first_where(other => other.is_like(types, child)) is some(listed) {
-      contradicting.parents_are_alike(definitions, types[listed.instance], child, step)
-      parent = listed.parent(definitions, types, step)
-      prove every other in ancestors {
-        if other.is_like(types, parent) { other.is_like(types, reached) }
-      } by {
-        parent_stays_alike(definitions, types[other.instance], types[listed.instance], child, step)
-      }
+    ancestor_is_listed(family, definitions, types, definition, way[..way.size - 1])
+    listed = family.ancestors.first_where(other => other.instance.is_like(types, child))?.instance
+      else family.own
+    contradicting.parents_are_alike(definitions, types[listed.number], child, step)
+    parent = listed.parent(definitions, types, step)
+    prove every other in family.ancestors {
+      if other.instance.is_like(types, parent) { other.instance.is_like(types, reached) }
+    } by {
+      parent_stays_alike(
+        definitions,
+        types[other.instance.number],
+        types[listed.number],
+        child,
+        step,
+      )
     }
   }
 }
@@ -149,11 +177,11 @@ pub spec fn MemberTerm.is_like(self, types: [Type], subject: Subject, other: Hol
   @holds < types.size and @key.subject() == subject and are_alike_members(@holding(types), other)
 }
 
-spec fn Ancestor.member(self, terms: Terms, roles: [Role], subject: Subject) -> Holding? {
-  member_of(terms.scope.types, roles, try terms.types.get(@instance), subject)
+spec fn Instance.member(self, terms: Terms, roles: [Role], subject: Subject) -> Holding? {
+  member_of(terms.scope.types, roles, try terms.types.get(@number), subject)
 }
 
-spec fn Ancestor.has(self, member: MemberTerm, terms: Terms, roles: [Role]) -> Bool {
+spec fn Instance.has(self, member: MemberTerm, terms: Terms, roles: [Role]) -> Bool {
   subject = member.key.subject()
   member.is_like(terms.types, subject, @member(terms, roles, subject))
 }
@@ -162,9 +190,16 @@ spec fn has_subject(members: [MemberTerm], subject: Subject) -> Bool {
   any member in members { member.key.subject() == subject }
 }
 
-spec fn are_sides(sides: [Side], ancestors: [Ancestor], terms: Terms, roles: [Role]) -> Bool {
+// These are all of its members.
+spec fn Instance.has_just(self, members: [MemberTerm], terms: Terms, roles: [Role]) -> Bool {
+  (every member in members { @has(member, terms, roles) }) and every subject: Subject {
+    @member(terms, roles, subject) is none or has_subject(members, subject)
+  }
+}
+
+spec fn are_sides(sides: [Side], family: Family, terms: Terms, roles: [Role]) -> Bool {
   every side in sides {
-    ancestors.get(side.ancestor) is some(ancestor) and ancestor.has(side.member, terms, roles)
+    family.get(side.ancestor) is some(instance) and instance.has(side.member, terms, roles)
   }
 }
 
@@ -180,30 +215,34 @@ pub spec fn has_side(
   }
 }
 
-// Each member of the first `count` is listed.
+spec fn has_members_of(
+  sides: [Side],
+  instance: Instance,
+  is_own: Bool,
+  terms: Terms,
+  roles: [Role],
+) -> Bool {
+  every subject: Subject {
+    has_side(sides, terms.types, is_own, subject, instance.member(terms, roles, subject))
+  }
+}
+
+// Each member of the definition is listed, and so is each of its first `count` ancestors'.
 spec fn has_members(
   sides: [Side],
-  ancestors: [Ancestor],
+  family: Family,
   count: Int,
   terms: Terms,
   roles: [Role],
 ) -> Bool {
-  every at, ancestor in ancestors {
-    every subject: Subject {
-      at >= count
-        or has_side(sides, terms.types, at == 0, subject, ancestor.member(terms, roles, subject))
-    }
+  has_members_of(sides, family.own, true, terms, roles) and every at, ancestor in family.ancestors {
+    at >= count or has_members_of(sides, ancestor.instance, false, terms, roles)
   }
 }
 
-pub spec fn are_all_sides(
-  sides: [Side],
-  ancestors: [Ancestor],
-  terms: Terms,
-  roles: [Role],
-) -> Bool {
-  are_sides(sides, ancestors, terms, roles)
-    and has_members(sides, ancestors, ancestors.size, terms, roles)
+pub spec fn are_all_sides(sides: [Side], family: Family, terms: Terms, roles: [Role]) -> Bool {
+  are_sides(sides, family, terms, roles)
+    and has_members(sides, family, family.ancestors.size, terms, roles)
 }
 
 spec fn has_arguments(members: [MemberTerm], owner: Definition, count: Int, roles: [Role]) -> Bool {
@@ -220,74 +259,83 @@ spec fn is_listed(sides: [Side], member: MemberTerm, is_own: Bool) -> Bool {
 
 proof fn sides_stay(
   sides: [Side],
-  ancestors: [Ancestor],
+  family: Family,
   count: Int,
   before: Terms,
   after: Terms,
   roles: [Role],
 ) {
-  require after.extends(before), every ancestor in ancestors { ancestor.is_in(before.types) }
-  require are_sides(sides, ancestors, before, roles),
-    has_members(sides, ancestors, count, before, roles)
+  require after.extends(before), family.own.is_in(before.types)
+  require every ancestor in family.ancestors { ancestor.instance.is_in(before.types) }
+  require are_sides(sides, family, before, roles), has_members(sides, family, count, before, roles)
 
-  claim are_sides(sides, ancestors, after, roles)
-    and has_members(sides, ancestors, count, after, roles)
+  claim are_sides(sides, family, after, roles) and has_members(sides, family, count, after, roles)
+}
+
+proof fn members_are_listed(
+  sides: [Side],
+  members: [MemberTerm],
+  instance: Instance,
+  is_own: Bool,
+  terms: Terms,
+  roles: [Role],
+) {
+  require instance.has_just(members, terms, roles)
+  require every member in members { is_listed(sides, member, is_own) }
+
+  claim has_members_of(sides, instance, is_own, terms, roles)
 }
 
 proof fn one_more_ancestor(
   earlier: [Side],
   sides: [Side],
   members: [MemberTerm],
-  ancestors: [Ancestor],
+  family: Family,
   at: Int,
   terms: Terms,
   roles: [Role],
 ) {
-  require 0 <= at < ancestors.size,
+  require 0 <= at < family.ancestors.size,
     earlier.is_prefix_of(sides),
-    has_members(earlier, ancestors, at, terms, roles)
-  require every member in members {
-    ancestors[at].has(member, terms, roles) and is_listed(sides, member, at == 0)
-  }
+    has_members(earlier, family, at, terms, roles)
+  require family.ancestors[at].instance.has_just(members, terms, roles)
+  require every member in members { is_listed(sides, member, false) }
 
-  require every subject: Subject {
-    ancestors[at].member(terms, roles, subject) is none or has_subject(members, subject)
-  }
-
-  claim has_members(sides, ancestors, at + 1, terms, roles)
+  claim has_members(sides, family, at + 1, terms, roles)
 }
 
 // A side is like the member that's at the end of its way.
 internal proof fn side_is_real(
   side: Side,
   sides: [Side],
-  ancestors: [Ancestor],
+  family: Family,
   terms: Terms,
   roles: [Role],
   definition: Str,
 ) {
   spec definitions = terms.scope.types
-  spec (way, subject) = (way_of(ancestors, side.ancestor), side.member.key.subject())
+  spec (way, subject) = (family.way_of(side.ancestor), side.member.key.subject())
 
-  require is_valid(definitions), are_all_ancestors(ancestors, definitions, terms.types, definition)
-  require are_all_sides(sides, ancestors, terms, roles), sides.has(side)
+  require is_valid(definitions), family.is_whole(definitions, terms.types, definition)
+  require are_all_sides(sides, family, terms, roles), sides.has(side)
 
-  claim side.ancestor < ancestors.size and way.is_empty() == side.is_own()
+  claim family.get(side.ancestor) is not none and way.is_empty() == side.is_own()
   claim side.member.is_like(
     terms.types,
     subject,
     member_at(definitions, roles, definition, way, subject),
   )
 
-  way_is_real(ancestors, definitions, terms.types, definition, side.ancestor)
-  if ancestor_at(definitions, definition, way) is some(reached) {
-    member_stays_alike(side.member, ancestors[side.ancestor], reached, terms, roles)
+  way_is_real(family, definitions, terms.types, definition, side.ancestor)
+  if family.get(side.ancestor) is some(instance)
+      and ancestor_at(definitions, definition, way) is some(reached) {
+    member_stays_alike(side.member, instance, reached, terms, roles)
   }
 }
 
 proof fn member_stays_alike(
   member: MemberTerm,
-  ancestor: Ancestor,
+  instance: Instance,
   reached: Type,
   terms: Terms,
   roles: [Role],
@@ -295,19 +343,19 @@ proof fn member_stays_alike(
   spec (definitions, subject) = (terms.scope.types, member.key.subject())
 
   require is_valid(definitions),
-    ancestor.is_like(terms.types, reached),
-    ancestor.has(member, terms, roles)
+    instance.is_like(terms.types, reached),
+    instance.has(member, terms, roles)
 
   claim member.is_like(terms.types, subject, member_of(definitions, roles, reached, subject))
 
   contradicting.members_are_alike(
     definitions,
     roles,
-    terms.types[ancestor.instance],
+    terms.types[instance.number],
     reached,
     subject,
   )
-  if ancestor.member(terms, roles, subject) is some(x)
+  if instance.member(terms, roles, subject) is some(x)
       and member_of(definitions, roles, reached, subject) is some(y) {
     contradicting.likeness_is_transitive(terms.types[member.holds], x.holds, y.holds)
   }
@@ -318,15 +366,15 @@ internal proof fn member_is_listed(
   way: [Step],
   subject: Subject,
   sides: [Side],
-  ancestors: [Ancestor],
+  family: Family,
   terms: Terms,
   roles: [Role],
   definition: Str,
 ) {
   spec (definitions, types) = (terms.scope.types, terms.types)
 
-  require is_valid(definitions), are_all_ancestors(ancestors, definitions, types, definition)
-  require are_all_sides(sides, ancestors, terms, roles)
+  require is_valid(definitions), family.is_whole(definitions, types, definition)
+  require are_all_sides(sides, family, terms, roles)
 
   claim has_side(
     sides,
@@ -337,24 +385,36 @@ internal proof fn member_is_listed(
   )
 
   if ancestor_at(definitions, definition, way) is some(reached) {
-    ancestor_is_listed(ancestors, definitions, types, definition, way)
-    wanted = member_of(definitions, roles, reached, subject)
-    prove every at, ancestor in ancestors {
-      if ancestor.is_like(types, reached) { has_side(sides, types, at == 0, subject, wanted) }
-    } by {
-      contradicting.members_are_alike(
-        definitions,
-        roles,
-        types[ancestor.instance],
-        reached,
-        subject,
-      )
-      listed = ancestor.member(terms, roles, subject)
-      prove every side in sides {
-        if side.member.is_like(types, subject, listed) {
-          side.member.is_like(types, subject, wanted)
-        }
-      }
+    ancestor_is_listed(family, definitions, types, definition, way)
+    if way.is_empty() {
+      alike_member_is_listed(sides, family.own, true, reached, subject, terms, roles)
+    } else if family.ancestors.first_where(other => other.instance.is_like(types, reached))
+        is some(ancestor) {
+      alike_member_is_listed(sides, ancestor.instance, false, reached, subject, terms, roles)
     }
+  }
+}
+
+proof fn alike_member_is_listed(
+  sides: [Side],
+  instance: Instance,
+  is_own: Bool,
+  reached: Type,
+  subject: Subject,
+  terms: Terms,
+  roles: [Role],
+) {
+  spec (definitions, types) = (terms.scope.types, terms.types)
+  spec wanted = member_of(definitions, roles, reached, subject)
+
+  require is_valid(definitions), instance.is_like(types, reached)
+  require has_members_of(sides, instance, is_own, terms, roles)
+
+  claim has_side(sides, types, is_own, subject, wanted)
+
+  contradicting.members_are_alike(definitions, roles, types[instance.number], reached, subject)
+  listed = instance.member(terms, roles, subject)
+  prove every side in sides {
+    if side.member.is_like(types, subject, listed) { side.member.is_like(types, subject, wanted) }
   }
 }

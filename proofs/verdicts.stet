@@ -20,30 +20,30 @@ spec fn fits_all(world: World, types: [Type], actual: Side, sides: [Side]) -> Bo
 }
 
 spec fn are_listings(
-  ancestors: [Ancestor],
+  family: Family,
   sides: [Side],
   terms: Terms,
   roles: [Role],
   definition: Str,
 ) -> Bool {
   is_valid(terms.scope.types)
-    and are_all_ancestors(ancestors, terms.scope.types, terms.types, definition)
-    and are_all_sides(sides, ancestors, terms, roles)
+    and family.is_whole(terms.scope.types, terms.types, definition)
+    and are_all_sides(sides, family, terms, roles)
 }
 
 proof fn misfit_is_a_contradiction(
   actual: Side,
   expected: Side,
-  ancestors: [Ancestor],
+  family: Family,
   sides: [Side],
   terms: Terms,
   roles: [Role],
   definition: Str,
 ) {
   spec subject = actual.member.key.subject()
-  spec (first, second) = (way_of(ancestors, actual.ancestor), way_of(ancestors, expected.ancestor))
+  spec (first, second) = (family.way_of(actual.ancestor), family.way_of(expected.ancestor))
 
-  require are_listings(ancestors, sides, terms, roles, definition)
+  require are_listings(family, sides, terms, roles, definition)
   require sides.has(actual), sides.has(expected), has_to_fit(actual, expected)
 
   claim every world: World {
@@ -54,8 +54,8 @@ proof fn misfit_is_a_contradiction(
     }
   }
 
-  members.side_is_real(actual, sides, ancestors, terms, roles, definition)
-  members.side_is_real(expected, sides, ancestors, terms, roles, definition)
+  members.side_is_real(actual, sides, family, terms, roles, definition)
+  members.side_is_real(expected, sides, family, terms, roles, definition)
   if actual.member.holding(terms.types) is some(x)
       and expected.member.holding(terms.types) is some(y)
       and member_at(terms.scope.types, roles, definition, first, subject) is some(a)
@@ -70,13 +70,13 @@ proof fn misfit_is_a_contradiction(
 }
 
 proof fn nothing_is_missed(
-  ancestors: [Ancestor],
+  family: Family,
   sides: [Side],
   terms: Terms,
   roles: [Role],
   definition: Str,
 ) {
-  require are_listings(ancestors, sides, terms, roles, definition)
+  require are_listings(family, sides, terms, roles, definition)
 
   claim every world: World {
     if world.types == terms.scope.types
@@ -101,7 +101,7 @@ proof fn nothing_is_missed(
       }
     } by {
       pair_is_not_missed(
-        world, subject, actual.steps, expected.steps, ancestors, sides, terms, definition,
+        world, subject, actual.steps, expected.steps, family, sides, terms, definition,
       )
     }
   }
@@ -112,20 +112,20 @@ proof fn pair_is_not_missed(
   subject: Subject,
   first: [Step],
   second: [Step],
-  ancestors: [Ancestor],
+  family: Family,
   sides: [Side],
   terms: Terms,
   definition: Str,
 ) {
   spec (types, roles) = (terms.types, world.roles)
 
-  require world.types == terms.scope.types, are_listings(ancestors, sides, terms, roles, definition)
+  require world.types == terms.scope.types, are_listings(family, sides, terms, roles, definition)
   require every side in sides { fits_all(world, types, side, sides) }
 
   claim not contradicts(world, definition, subject, first, second)
 
-  members.member_is_listed(first, subject, sides, ancestors, terms, roles, definition)
-  members.member_is_listed(second, subject, sides, ancestors, terms, roles, definition)
+  members.member_is_listed(first, subject, sides, family, terms, roles, definition)
+  members.member_is_listed(second, subject, sides, family, terms, roles, definition)
   if member_at(world.types, roles, definition, first, subject) is some(a)
       and member_at(world.types, roles, definition, second, subject) is some(b)
       and sides.first_where(
