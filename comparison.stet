@@ -7,6 +7,7 @@ import ./definitions { Case, Definition, Field, Problem, Type, name_of }
 import ./descent_cache { DescentCache }
 import ./directions { Direction, Variance }
 import ./evidence { Role, Step }
+import ./meaning/contradicting { Holding, member_fits }
 import ./meaning/fitting {
   Depth, World, case_named, descends_from, field_named, is_alike, is_comparable, substitute,
 }
@@ -16,8 +17,8 @@ import ./scope { Scope }
 import ./search { Demand, Pair, Search, refutation_is_forced, standing_is_supported }
 import ./solver { Solution }
 import ./terms {
-  CaseTerm, FieldTerm, Term, Terms, are_cases_of, are_fields_of, are_numbers_of, find_case,
-  find_field, has_sorted_cases, has_sorted_fields,
+  CaseTerm, FieldTerm, Key, MemberTerm, Term, Terms, are_cases_of, are_fields_of, are_numbers_of,
+  find_case, find_field, has_sorted_cases, has_sorted_fields,
 }
 
 part proofs/demands, proofs/outcome
@@ -29,16 +30,17 @@ type Condition =
   | ask(Str, Str)       // These two bases fit if the user's test says so.
   | clash(Clash)
 
+// What it takes for one member to fit another: a need for reading it, and perhaps one for writing.
+type MemberCondition = needs(Need, Need?) | clash(Clash)
+
 data Need { step: Move, pair: Pair }
 
 // A `Step` that borrows its names, since most never end up in a path.
 type Move =
-  | read_field(Str)
-  | write_field(Str)
+  | member(Key, Direction)  // Into a field, a body or an instance's argument.
   | payload(Str, Size)
   | argument(Size)
   | result
-  | through(Size, Direction)  // The number of a parameter.
   | supertype(Str, Size)
 
 pub type Comparison {
@@ -69,7 +71,7 @@ internal fn find_misfit<E>(
   proof fitting.nothing_is_put_in(actual)
   proof fitting.nothing_is_put_in(expected)
   var comparison = Comparison(terms, compared, roles), search = Search()
-  found = comparison.compare(root, edit search, is_subtype)
+  found = comparison.compare(root, none, edit search, is_subtype)
   proof alike_pair_holds_alike(comparison, root, actual, expected)
   found
 }
@@ -84,10 +86,47 @@ internal fn Comparison.new(
   Comparison { scope: terms.scope, compared, terms, roles }
 }
 
-// Compares two terms. The search keeps what it learns, so a later call repeats none of this work.
-internal fn Comparison.compare<E>(
+// Compares two members as it does the fields of two records. The search keeps what it learns, so a
+// later call repeats none of this work.
+internal fn Comparison.compare_members<E>(
+  edit self,
+  actual: MemberTerm,
+  expected: MemberTerm,
+  edit search: Search,
+  is_subtype: fn(Str, Str) -> Bool fails E,
+) -> Misfit? fails Problem | E {
+  proved require actual.holds < @terms.types.size and expected.holds < @terms.types.size
+  proved require @vouches_for(search)
+
+  claim if fails { can_fail(is_subtype) }
+  claim if succeeds { @extends(old self) and @vouches_for(search) }
+  claim if succeeds {
+    every world: World {
+      if (old self).agrees_with(world, old search) and is_test_of(world, is_subtype) {
+        @agrees_with(world, search)
+          and (result is none) == terms_fit(world, (old self).terms.types, actual, expected)
+      }
+    }
+  }
+
+  match member_condition(actual, expected) {
+    :clash(clash) => Misfit { path: [], clash }
+    :needs(reading, writing) => {
+      if @compare(reading.pair, reading.step, edit search, is_subtype) is some(misfit) {
+        return misfit
+      }
+
+      need = try writing
+      @compare(need.pair, need.step, edit search, is_subtype)
+    }
+  }
+}
+
+// Compares two terms. `entry` is the step that led to them, if any, which begins a misfit's path.
+fn Comparison.compare<E>(
   edit self,
   root: Pair,
+  entry: Move?,
   edit search: Search,
   is_subtype: fn(Str, Str) -> Bool fails E,
 ) -> Misfit? fails Problem | E {
@@ -126,7 +165,7 @@ internal fn Comparison.compare<E>(
   if not search.is_refuted(root) { return none }
 
   spec before = self
-  misfit = @misfit(root, search)
+  misfit = @misfit(root, entry, search)
   proof demands_stay_sound(before, self, search)
   misfit
 }
@@ -186,11 +225,8 @@ fn Comparison.argument_condition(self, name: Str, actual: [Size], expected: [Siz
     number = signature.number_at(index)
     ways = @compared.variance(number)
     pair = Pair { actual: actual[index], expected: expected[index] }
-    if ways.has(:produced) { needs.push(Need { step: :through(number, :produced), pair }) }
-
-    if ways.has(:consumed) {
-      needs.push(Need { step: :through(number, :consumed), pair: flipped(pair) })
-    }
+    if ways.has(:produced) { needs.push(need_in(:parameter(number), :produced, pair)) }
+    if ways.has(:consumed) { needs.push(need_in(:parameter(number), :consumed, pair)) }
   }
 
   :all_of(needs)
@@ -229,17 +265,37 @@ fn record_condition(actual: [FieldTerm], expected: [FieldTerm]) -> Condition {
 
   var needs = List<Need>()
   for wanted in expected {
-    name = wanted.name
-    field = find_field(actual, name) else return :clash(:missing_field(name))
-    pair = Pair { actual: field.holds, expected: wanted.holds }
-    needs.push(Need { step: :read_field(name), pair })
-    if wanted.is_writable {
-      if not field.is_writable { return :clash(:read_only_field(name)) }
-      needs.push(Need { step: :write_field(name), pair: flipped(pair) })
+    field = find_field(actual, wanted.name) else return :clash(:missing_field(wanted.name))
+    match member_condition(field.as_member(), wanted.as_member()) {
+      :clash(clash) => return :clash(clash)
+      :needs(reading, writing) => {
+        needs.push(reading)
+        if writing is some(need) { needs.push(need) }
+      }
     }
   }
 
   :all_of(needs)
+}
+
+// The two members have the same key.
+fn member_condition(actual: MemberTerm, expected: MemberTerm) -> MemberCondition {
+  key = expected.key
+  pair = Pair { actual: actual.holds, expected: expected.holds }
+  reading = need_in(key, :produced, pair)
+  if not expected.is_writable { return :needs(reading, none) }
+  if actual.is_writable { return :needs(reading, need_in(key, :consumed, pair)) }
+
+  :field(name) = key else panic("only a field may be writable or not")
+  :clash(:read_only_field(name))
+}
+
+// What's produced has to fit the expected side, and what's consumed has to fit the actual one.
+fn need_in(key: Key, direction: Direction, pair: Pair) -> Need {
+  Need {
+    step: :member(key, direction),
+    pair: if direction == :produced { pair } else { flipped(pair) },
+  }
 }
 
 fn variant_condition(actual: [CaseTerm], expected: [CaseTerm]) -> Condition {
@@ -291,17 +347,18 @@ fn form_of(term: Term) -> Form {
 }
 
 // The search keeps no steps, so this works out the conditions along its trail again.
-fn Comparison.misfit(edit self, root: Pair, search: Search) -> Misfit {
+fn Comparison.misfit(edit self, root: Pair, entry: Move?, search: Search) -> Misfit {
   proved require search.is_refuted(root) and @vouches_for(search)
 
   claim succeeds and @extends(old self)
 
   (dependencies, end) = search.trail(root)
   var path = List<Step>()
+  if entry is some(step) { @add_step(step, edit path) }
   for dependency in dependencies {
     (:all_of(needs) | :any_of(needs)) =
       @condition(dependency.asker) else panic("a dependency is one of a condition's needs")
-    path.push(@step(needs[dependency.position].step))
+    @add_step(needs[dependency.position].step, edit path)
   }
 
   match @condition(end) {
@@ -311,17 +368,18 @@ fn Comparison.misfit(edit self, root: Pair, search: Search) -> Misfit {
   }
 }
 
-fn Comparison.step(self, step: Move) -> Step {
-  match step {
-    :read_field(name) => :read_field(name)
-    :write_field(name) => :write_field(name)
+fn Comparison.add_step(self, step: Move, edit path: List<Step>) {
+  path.push(match step {
+    :member(:body, _) => return  // A path starts inside the body.
+    :member(:field(name), :produced) => :read_field(name)
+    :member(:field(name), :consumed) => :write_field(name)
+    :member(:parameter(number), direction) => {
+      parameter = @scope.parameters[number]
+      :through(Role { definition: parameter.definition, parameter: parameter.name, direction })
+    }
     :payload(name, index) => :payload(name, index)
     :argument(index) => :argument(index)
     :result => :result
     :supertype(name, index) => :supertype(name, index)
-    :through(number, direction) => {
-      parameter = @scope.parameters[number]
-      :through(Role { definition: parameter.definition, parameter: parameter.name, direction })
-    }
-  }
+  })
 }

@@ -1,18 +1,17 @@
 // Checks a definition against what it inherits, by comparing the members that share a name.
-import ./comparison { Comparison, can_fail, is_inferred, is_test_of }
+import ./comparison { Comparison, can_fail, holding_of, is_inferred, is_test_of, terms_fit }
 import ./contradictions { Contradiction, Subject }
 import ./definitions { Problem, Type }
-import ./directions { Direction }
 import ./evidence { Role, Step }
 import ./meaning/contradicting { contradicts, is_consistent, member_at, member_fits }
 import ./meaning/fitting { Route, World }
 import ./meaning/inference { definition_named, is_valid }
-import ./members { Family, Key, MemberTerm, Side, are_all_sides }
+import ./members { Family, Side, are_all_sides, is_member, subject_for }
 import ./misfits { Misfit }
 import ./scope { Scope }
 import ./search { Pair, Search }
 import ./solver { Solution }
-import ./terms { Terms }
+import ./terms { Key, Terms }
 
 part proofs/verdicts
 
@@ -74,12 +73,15 @@ internal fn find_contradiction<E>(
         }
       }
 
-      misfit = find_misfit(edit comparison, edit search, actual.member, expected.member, is_subtype)
+      misfit = comparison.compare_members(actual.member, expected.member, edit search, is_subtype)
         else continue
-      proof misfit_is_a_contradiction(actual, expected, family, sides, listed, roles, definition)
+      subject = subject_of(actual.member.key, scope)
+      proof misfit_is_a_contradiction(
+        actual, expected, subject, family, sides, listed, roles, definition,
+      )
       return Contradiction {
         definition,
-        subject: actual.member.key.subject(),
+        subject,
         actual: family.way_to(actual.ancestor),
         expected: family.way_to(expected.ancestor),
         misfit,
@@ -91,56 +93,15 @@ internal fn find_contradiction<E>(
   none
 }
 
-// One member fits another as a record's field does.
-fn find_misfit<E>(
-  edit comparison: Comparison,
-  edit search: Search,
-  actual: MemberTerm,
-  expected: MemberTerm,
-  is_subtype: fn(Str, Str) -> Bool fails E,
-) -> Misfit? fails Problem | E {
-  proved require comparison.vouches_for(search)
-  proved require actual.holds < comparison.terms.types.size
-    and expected.holds < comparison.terms.types.size
+fn subject_of(key: Key, scope: Scope) -> Subject {
+  claim result == subject_for(key, scope)
 
-  claim if fails { can_fail(is_subtype) }
-  claim if succeeds {
-    comparison.extends(old comparison) and comparison.vouches_for(search)
-  }
-
-  claim if succeeds {
-    every world: World {
-      if (old comparison).agrees_with(world, old search) and is_test_of(world, is_subtype) {
-        comparison.agrees_with(world, search)
-          and (result is none) == terms_fit(world, (old comparison).terms.types, actual, expected)
-      }
+  match key {
+    :field(name) => :field(name)
+    :body => :body
+    :parameter(number) => {
+      parameter = scope.parameters[number]
+      :parameter(parameter.definition, parameter.name)
     }
   }
-
-  if expected.is_writable and not actual.is_writable {
-    :field(name) = actual.key else panic("only a field may be writable or not")
-    return Misfit { path: [], clash: :read_only_field(name) }
-  }
-
-  reading = Pair { actual: actual.holds, expected: expected.holds }
-  if comparison.compare(reading, edit search, is_subtype) is some(misfit) {
-    return entered(actual.key, :produced, misfit)
-  }
-
-  if not expected.is_writable { return none }
-  writing = Pair { actual: expected.holds, expected: actual.holds }
-  misfit = try comparison.compare(writing, edit search, is_subtype)
-  entered(actual.key, :consumed, misfit)
-}
-
-// Begins a misfit's path with the step into the member.
-fn entered(key: Key, direction: Direction, take misfit: Misfit) -> Misfit {
-  step: Step = match (key, direction) {
-    (:field(name), :produced) => :read_field(name)
-    (:field(name), :consumed) => :write_field(name)
-    (:parameter(definition, parameter), _) => :through(Role { definition, parameter, direction })
-    (:body, _) => return misfit
-  }
-
-  Misfit { ..misfit, path: [step] + misfit.path }
 }

@@ -1,6 +1,6 @@
 // Lists a definition's ancestors and their members, with the arguments put in, for the check for
 // contradictions to compare.
-import ./comparison { is_inferred }
+import ./comparison { holding_of, is_inferred }
 import ./contradictions { Subject }
 import ./definitions { Definition, Problem, Type, name_of }
 import ./evidence { Role, Step }
@@ -9,8 +9,9 @@ import ./meaning/contradicting {
 }
 import ./meaning/fitting { Route, is_alike }
 import ./meaning/inference { definition_named, is_valid, variance_in }
+import ./scope { Scope }
 import ./solver { Solution }
-import ./terms { Terms }
+import ./terms { Key, MemberTerm, Terms }
 
 part proofs/listings
 
@@ -25,23 +26,10 @@ pub data Ancestor { instance: Instance, child: Size?, index: Size }
 // nearest first.
 pub data Family { own: Instance, ancestors: List<Ancestor> }
 
-// A `Subject` that borrows its names, since most never end up in a contradiction.
-pub type Key = field(Str) | body | parameter(Str, Str)
-
-pub data MemberTerm { key: Key, holds: Size, is_writable: Bool }
-
 // A member, and the position of an ancestor that has it, or none if it's the definition's own.
 pub data Side { member: MemberTerm, ancestor: Size? }
 
 pub fn Side.is_own(self) -> Bool { @ancestor is none }
-
-pub fn Key.subject(self) -> Subject {
-  match self {
-    :field(name) => :field(name)
-    :body => :body
-    :parameter(definition, name) => :parameter(definition, name)
-  }
-}
 
 // No type extends itself, so the list of ancestors ends.
 internal fn Family.new(edit terms: Terms, take definition: Str) -> Family fails Problem {
@@ -186,7 +174,7 @@ fn body_members(edit terms: Terms, instance: Instance) -> List<MemberTerm> fails
 
   claim if succeeds {
     every subject: Subject {
-      instance.member(terms, [], subject) is none or has_subject(result, subject)
+      instance.member(terms, [], subject) is none or has_subject(result, terms.scope, subject)
     }
   }
 
@@ -199,7 +187,7 @@ fn body_members(edit terms: Terms, instance: Instance) -> List<MemberTerm> fails
   var members = List<MemberTerm>()
   for index, field in fields {
     invariant terms.extends(old terms) and members.size == index
-    invariant every done, member in members { member.key.subject() == :field(fields[done].name) }
+    invariant every done, member in members { member.key == :field(fields[done].name) }
     invariant every member in members { instance.has(member, terms, []) }
 
     holds = terms.add(field.holds, instance.number)
@@ -221,7 +209,9 @@ fn argument_members(
   spec owner = terms.owner(instance.number)
 
   claim succeeds and every member in result { instance.has(member, terms, roles) }
-  claim if succeeds { has_arguments(result, owner, owner.parameters.size, roles) }
+  claim if succeeds {
+    has_arguments(result, terms.scope, owner, owner.parameters.size, roles)
+  }
 
   scope = terms.scope
   :instance(_, arguments) = terms.get(instance.number) else panic("only an instance has arguments")
@@ -229,12 +219,11 @@ fn argument_members(
   var members = List<MemberTerm>()
   for index, holds in arguments {
     invariant every member in members { instance.has(member, terms, roles) }
-    invariant has_arguments(members, owner, index, roles)
+    invariant has_arguments(members, scope, owner, index, roles)
 
     number = signature.number_at(index)
     if compared.variance(number) != :both { continue }
-    key: Key = :parameter(instance.name, scope.parameters[number].name)
-    members.push(MemberTerm { key, holds, is_writable: true })
+    members.push(MemberTerm { key: :parameter(number), holds, is_writable: true })
   }
 
   members

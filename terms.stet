@@ -28,6 +28,20 @@ pub data FieldTerm { name: Str, holds: Size, is_writable: Bool }
 
 pub data CaseTerm { name: Str, payload: List<Size> }
 
+// A field, or anything else that the check of a definition compares as if it were one.
+pub data MemberTerm { key: Key, holds: Size, is_writable: Bool }
+
+// What tells one member from another. It's a `Subject` that owns no name, since most never end up
+// in a contradiction.
+pub type Key =
+  | field(Str)
+  | body
+  | parameter(Size)  // Its number in the scope.
+
+pub fn FieldTerm.as_member(self) -> MemberTerm {
+  MemberTerm { key: :field(@name), holds: @holds, is_writable: @is_writable }
+}
+
 pub type Terms {
   pub readonly scope: read Scope,
   table: Set<Term>,

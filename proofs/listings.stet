@@ -169,12 +169,22 @@ proof fn ancestor_is_listed(
   }
 }
 
-pub spec fn MemberTerm.holding(self, types: [Type]) -> Holding? {
-  Holding { holds: try types.get(@holds), is_writable: @is_writable }
+pub spec fn subject_for(key: Key, scope: Scope) -> Subject? {
+  match key {
+    :field(name) => :field(name)
+    :body => :body
+    :parameter(number) => {
+      parameter = try scope.parameters.get(number)
+      :parameter(parameter.definition, parameter.name)
+    }
+  }
 }
 
-pub spec fn MemberTerm.is_like(self, types: [Type], subject: Subject, other: Holding?) -> Bool {
-  @holds < types.size and @key.subject() == subject and are_alike_members(@holding(types), other)
+// Whether a term stands for the member that has this subject, and holds something like this.
+pub spec fn is_member(member: MemberTerm, terms: Terms, subject: Subject, held: Holding?) -> Bool {
+  member.holds < terms.types.size
+    and subject_for(member.key, terms.scope) == subject
+    and are_alike_members(holding_of(member, terms.types), held)
 }
 
 spec fn Instance.member(self, terms: Terms, roles: [Role], subject: Subject) -> Holding? {
@@ -182,18 +192,18 @@ spec fn Instance.member(self, terms: Terms, roles: [Role], subject: Subject) -> 
 }
 
 spec fn Instance.has(self, member: MemberTerm, terms: Terms, roles: [Role]) -> Bool {
-  subject = member.key.subject()
-  member.is_like(terms.types, subject, @member(terms, roles, subject))
+  subject = subject_for(member.key, terms.scope) else return false
+  is_member(member, terms, subject, @member(terms, roles, subject))
 }
 
-spec fn has_subject(members: [MemberTerm], subject: Subject) -> Bool {
-  any member in members { member.key.subject() == subject }
+spec fn has_subject(members: [MemberTerm], scope: Scope, subject: Subject) -> Bool {
+  any member in members { subject_for(member.key, scope) == subject }
 }
 
 // These are all of its members.
 spec fn Instance.has_just(self, members: [MemberTerm], terms: Terms, roles: [Role]) -> Bool {
   (every member in members { @has(member, terms, roles) }) and every subject: Subject {
-    @member(terms, roles, subject) is none or has_subject(members, subject)
+    @member(terms, roles, subject) is none or has_subject(members, terms.scope, subject)
   }
 }
 
@@ -205,13 +215,13 @@ spec fn are_sides(sides: [Side], family: Family, terms: Terms, roles: [Role]) ->
 
 pub spec fn has_side(
   sides: [Side],
-  types: [Type],
+  terms: Terms,
   is_own: Bool,
   subject: Subject,
   wanted: Holding?,
 ) -> Bool {
   wanted is none or any side in sides {
-    side.is_own() == is_own and side.member.is_like(types, subject, wanted)
+    side.is_own() == is_own and is_member(side.member, terms, subject, wanted)
   }
 }
 
@@ -223,7 +233,7 @@ spec fn has_members_of(
   roles: [Role],
 ) -> Bool {
   every subject: Subject {
-    has_side(sides, terms.types, is_own, subject, instance.member(terms, roles, subject))
+    has_side(sides, terms, is_own, subject, instance.member(terms, roles, subject))
   }
 }
 
@@ -245,10 +255,16 @@ pub spec fn are_all_sides(sides: [Side], family: Family, terms: Terms, roles: [R
     and has_members(sides, family, family.ancestors.size, terms, roles)
 }
 
-spec fn has_arguments(members: [MemberTerm], owner: Definition, count: Int, roles: [Role]) -> Bool {
+spec fn has_arguments(
+  members: [MemberTerm],
+  scope: Scope,
+  owner: Definition,
+  count: Int,
+  roles: [Role],
+) -> Bool {
   every index, parameter in owner.parameters {
     if index < count and variance_in(roles, owner.name, parameter.name) == :both {
-      has_subject(members, :parameter(owner.name, parameter.name))
+      has_subject(members, scope, :parameter(owner.name, parameter.name))
     }
   }
 }
@@ -307,6 +323,7 @@ proof fn one_more_ancestor(
 // A side is like the member that's at the end of its way.
 internal proof fn side_is_real(
   side: Side,
+  subject: Subject,
   sides: [Side],
   family: Family,
   terms: Terms,
@@ -314,14 +331,16 @@ internal proof fn side_is_real(
   definition: Str,
 ) {
   spec definitions = terms.scope.types
-  spec (way, subject) = (family.way_of(side.ancestor), side.member.key.subject())
+  spec way = family.way_of(side.ancestor)
 
   require is_valid(definitions), family.is_whole(definitions, terms.types, definition)
   require are_all_sides(sides, family, terms, roles), sides.has(side)
+  require subject_for(side.member.key, terms.scope) == subject
 
   claim family.get(side.ancestor) is not none and way.is_empty() == side.is_own()
-  claim side.member.is_like(
-    terms.types,
+  claim is_member(
+    side.member,
+    terms,
     subject,
     member_at(definitions, roles, definition, way, subject),
   )
@@ -329,24 +348,26 @@ internal proof fn side_is_real(
   way_is_real(family, definitions, terms.types, definition, side.ancestor)
   if family.get(side.ancestor) is some(instance)
       and ancestor_at(definitions, definition, way) is some(reached) {
-    member_stays_alike(side.member, instance, reached, terms, roles)
+    member_stays_alike(side.member, subject, instance, reached, terms, roles)
   }
 }
 
 proof fn member_stays_alike(
   member: MemberTerm,
+  subject: Subject,
   instance: Instance,
   reached: Type,
   terms: Terms,
   roles: [Role],
 ) {
-  spec (definitions, subject) = (terms.scope.types, member.key.subject())
+  spec definitions = terms.scope.types
 
   require is_valid(definitions),
     instance.is_like(terms.types, reached),
     instance.has(member, terms, roles)
+  require subject_for(member.key, terms.scope) == subject
 
-  claim member.is_like(terms.types, subject, member_of(definitions, roles, reached, subject))
+  claim is_member(member, terms, subject, member_of(definitions, roles, reached, subject))
 
   contradicting.members_are_alike(
     definitions,
@@ -378,7 +399,7 @@ internal proof fn member_is_listed(
 
   claim has_side(
     sides,
-    types,
+    terms,
     way.is_empty(),
     subject,
     member_at(definitions, roles, definition, way, subject),
@@ -410,11 +431,13 @@ proof fn alike_member_is_listed(
   require is_valid(definitions), instance.is_like(types, reached)
   require has_members_of(sides, instance, is_own, terms, roles)
 
-  claim has_side(sides, types, is_own, subject, wanted)
+  claim has_side(sides, terms, is_own, subject, wanted)
 
   contradicting.members_are_alike(definitions, roles, types[instance.number], reached, subject)
   listed = instance.member(terms, roles, subject)
   prove every side in sides {
-    if side.member.is_like(types, subject, listed) { side.member.is_like(types, subject, wanted) }
+    if is_member(side.member, terms, subject, listed) {
+      is_member(side.member, terms, subject, wanted)
+    }
   }
 }

@@ -7,6 +7,21 @@ spec fn Comparison.is_like(self, pair: Pair, actual: Type, expected: Type) -> Bo
     and is_alike(@terms.types[pair.expected], expected)
 }
 
+pub spec fn holding_of(member: MemberTerm, types: [Type]) -> Holding? {
+  Holding { holds: try types.get(member.holds), is_writable: member.is_writable }
+}
+
+pub spec fn terms_fit(
+  world: World,
+  types: [Type],
+  actual: MemberTerm,
+  expected: MemberTerm,
+) -> Bool {
+  holding_of(actual, types) is some(x)
+    and holding_of(expected, types) is some(y)
+    and member_fits(world, x, y)
+}
+
 pub spec fn Comparison.vouches_for(self, search: Search) -> Bool {
   every pair: Pair {
     if search.demand(pair) is some(demand) { @vouches_for_demand(pair, demand) }

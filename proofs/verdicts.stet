@@ -1,12 +1,6 @@
 // Why comparing the listed members finds a contradiction exactly if there is one.
 part of contradiction_check
 
-spec fn terms_fit(world: World, types: [Type], actual: MemberTerm, expected: MemberTerm) -> Bool {
-  actual.holding(types) is some(x)
-    and expected.holding(types) is some(y)
-    and member_fits(world, x, y)
-}
-
 spec fn has_to_fit(actual: Side, expected: Side) -> Bool {
   (actual.is_own() or actual.member.is_writable)
     and not expected.is_own()
@@ -34,17 +28,18 @@ spec fn are_listings(
 proof fn misfit_is_a_contradiction(
   actual: Side,
   expected: Side,
+  subject: Subject,
   family: Family,
   sides: [Side],
   terms: Terms,
   roles: [Role],
   definition: Str,
 ) {
-  spec subject = actual.member.key.subject()
   spec (first, second) = (family.way_of(actual.ancestor), family.way_of(expected.ancestor))
 
   require are_listings(family, sides, terms, roles, definition)
   require sides.has(actual), sides.has(expected), has_to_fit(actual, expected)
+  require subject_for(actual.member.key, terms.scope) == subject
 
   claim every world: World {
     if world.types == terms.scope.types
@@ -54,10 +49,10 @@ proof fn misfit_is_a_contradiction(
     }
   }
 
-  members.side_is_real(actual, sides, family, terms, roles, definition)
-  members.side_is_real(expected, sides, family, terms, roles, definition)
-  if actual.member.holding(terms.types) is some(x)
-      and expected.member.holding(terms.types) is some(y)
+  members.side_is_real(actual, subject, sides, family, terms, roles, definition)
+  members.side_is_real(expected, subject, sides, family, terms, roles, definition)
+  if holding_of(actual.member, terms.types) is some(x)
+      and holding_of(expected.member, terms.types) is some(y)
       and member_at(terms.scope.types, roles, definition, first, subject) is some(a)
       and member_at(terms.scope.types, roles, definition, second, subject) is some(b) {
     prove every world: World {
@@ -129,13 +124,13 @@ proof fn pair_is_not_missed(
   if member_at(world.types, roles, definition, first, subject) is some(a)
       and member_at(world.types, roles, definition, second, subject) is some(b)
       and sides.first_where(
-        side => side.is_own() == first.is_empty() and side.member.is_like(types, subject, a)
+        side => side.is_own() == first.is_empty() and is_member(side.member, terms, subject, a)
       ) is some(actual)
       and sides.first_where(
-        side => side.is_own() == second.is_empty() and side.member.is_like(types, subject, b)
+        side => side.is_own() == second.is_empty() and is_member(side.member, terms, subject, b)
       ) is some(expected)
-      and actual.member.holding(types) is some(x)
-      and expected.member.holding(types) is some(y) {
+      and holding_of(actual.member, types) is some(x)
+      and holding_of(expected.member, types) is some(y) {
     fitting.valid_world_is_like_itself(world)
     contradicting.alike_members_fit_alike(world, world, x, y, a, b)
   }
