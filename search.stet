@@ -49,7 +49,7 @@ pub fn Search.next(edit self, root: Pair) -> Pair? {
   }
 
   if not @questions.has(root) { return root }
-  while not @is_refuted(root) and @pending.last() is some(dependency) {
+  while @pending.last() is some(dependency) and not @is_refuted(root) {
     decreases (@standing_count(), @moves_left())
 
     need = @questions[dependency.asker].demand.needs[dependency.position]
