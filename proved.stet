@@ -1,5 +1,8 @@
-// What the solver guarantees in terms of variances alone, and the rules that take more than one
-// call or a subtype test to state. This file is only here for its proofs.
+// The main claims that take more than one call or a subtype test to state. The rest are on the
+// functions in variance.stet. This file is only here for its proofs.
+//
+// A function here that's named after a method of `Analysis` calls that method, and its claims are
+// about that call. The user's test is then any relation at all, given as the pairs that pass it.
 import ./contradictions { Subject }
 import ./definitions { Definition, Type }
 import ./directions { Variance }
@@ -13,83 +16,9 @@ import ./meaning/inference {
   extends_itself, follow, grows_forever, is_chain, is_complete, is_lineage, is_real, is_valid,
   is_valid_throughout, variance_in,
 }
-import ./solver { Rule, Solution, covers, solve }
 import ./variance { Analysis, Contradiction, Mismatch, infer }
 
 part proofs/order, proofs/unmarking
-
-// The variance of something that's used as `inner`, within something that's used as `outer`. It's
-// written as the usual table, and shares nothing with the solver's way of composing directions.
-spec fn product(outer: Variance, inner: Variance) -> Variance {
-  if outer == :unused or inner == :unused { return :unused }
-  if outer == :both or inner == :both { return :both }
-  if outer == inner { :produced } else { :consumed }
-}
-
-// Whether these variances leave out nothing that's given, and nothing that a rule calls for.
-pub spec fn is_safe(variances: [Variance], given: [Variance], rules: [Rule]) -> Bool {
-  variances.size == given.size
-    and (every variable, start in given { covers(variances[variable], start) })
-    and every rule in rules {
-      rule.fits(given.size)
-        and covers(variances[rule.target], product(variances[rule.outer], variances[rule.inner]))
-    }
-}
-
-pub fn solved(given: [Variance], rules: [Rule]) -> List<Variance> {
-  require rules.all(rule => rule.fits(given.size))
-
-  // No use is missed.
-  claim is_safe(result, given, rules)
-
-  // No safe answer is more permissive, for any variable.
-  claim every other: List<Variance> {
-    if is_safe(other, given, rules) {
-      every variable, variance in result { covers(other[variable], variance) }
-    }
-  }
-
-  solution = solve(given, rules)
-  prove every other: List<Variance> {
-    if is_safe(other, given, rules) { has_findings(other, solution, solution.findings.size) }
-  } by {
-    findings_are_needed(other, solution, given, rules, solution.findings.size)
-  }
-
-  List.filled_by(given.size, variable => solution.variance(variable))
-}
-
-pub proof fn order_is_ignored(given: [Variance], rules: [Rule], reordered: [Rule]) {
-  require rules.all(rule => rule.fits(given.size))
-  require is_permutation(rules, reordered)
-
-  claim solved(given, rules) == solved(given, reordered)
-}
-
-spec fn has_findings(variances: [Variance], solution: Solution, count: Int) -> Bool {
-  every at, finding in solution.findings {
-    at >= count
-      or (finding.variable < variances.size and variances[finding.variable].has(finding.direction))
-  }
-}
-
-// Each finding rests on earlier ones, so by induction every safe answer has it too.
-proof fn findings_are_needed(
-  other: [Variance],
-  solution: Solution,
-  given: [Variance],
-  rules: [Rule],
-  count: Int,
-) {
-  require is_safe(other, given, rules), solution.is_justified(given, rules)
-  require 0 <= count <= solution.findings.size
-
-  claim has_findings(other, solution, count)
-
-  if count > 0 {
-    findings_are_needed(other, solution, given, rules, count - 1)
-  }
-}
 
 // The order of the definitions changes neither whether they're accepted, nor any variance.
 pub proof fn definition_order_is_ignored(
@@ -157,8 +86,8 @@ pub proof fn only_marks_add_directions(types: [Definition], role: Role) {
   }
 }
 
-// The subtype test here is any relation at all between some numbered types.
-pub fn compare(
+// `Analysis.can_replace`, with numbers for the arguments.
+pub fn can_replace(
   analysis: Analysis,
   name: Str,
   actual: [Int],
@@ -193,7 +122,8 @@ pub fn compare(
   analysis.can_replace(name, actual, expected, (a, b) => subtypes.has((a, b)))
 }
 
-pub fn first_mismatch(
+// `Analysis.find_mismatch`, with numbers for the arguments.
+pub fn find_mismatch(
   analysis: Analysis,
   name: Str,
   actual: [Int],
@@ -209,7 +139,7 @@ pub fn first_mismatch(
       and expected.size == owner.parameters.size)
 
   // There's a mismatch exactly if the replacement is refused.
-  claim if compare(analysis, name, actual, expected, subtypes) returns is_allowed {
+  claim if can_replace(analysis, name, actual, expected, subtypes) returns is_allowed {
     succeeds and (result is none) == is_allowed
   }
 
@@ -257,7 +187,7 @@ spec fn is_replaceable(
   }
 }
 
-// The user's test here is any relation at all between the names of bases.
+// `Analysis.fits`, which is true just when `Analysis.find_misfit` returns none.
 pub fn fits(analysis: Analysis, actual: Type, expected: Type, subtypes: Set<(Text, Text)>) -> Bool {
   spec types = analysis.types()
 
@@ -366,7 +296,12 @@ pub proof fn fits_ignores_order(
   }
 }
 
-pub fn check(analysis: Analysis, name: Str, subtypes: Set<(Text, Text)>) -> Contradiction? {
+// `Analysis.find_contradiction`.
+pub fn find_contradiction(
+  analysis: Analysis,
+  name: Str,
+  subtypes: Set<(Text, Text)>,
+) -> Contradiction? {
   spec world = World { types: analysis.types(), roles: analysis.compared_roles(), subtypes }
 
   claim succeeds == (definition_named(analysis.types(), name) is not none)
@@ -385,7 +320,7 @@ pub fn check(analysis: Analysis, name: Str, subtypes: Set<(Text, Text)>) -> Cont
 
 // Whether a definition is reported doesn't depend on the order of definitions, supertypes, fields
 // or cases.
-pub proof fn check_ignores_order(
+pub proof fn contradictions_ignore_order(
   types: [Definition],
   other_types: [Definition],
   name: Str,
@@ -395,8 +330,8 @@ pub proof fn check_ignores_order(
 
   claim if infer(types) returns first
       and infer(other_types) returns second
-      and check(first, name, subtypes) returns found
-      and check(second, name, subtypes) returns other_found {
+      and find_contradiction(first, name, subtypes) returns found
+      and find_contradiction(second, name, subtypes) returns other_found {
     (found is none) == (other_found is none)
   }
 
@@ -427,7 +362,7 @@ pub proof fn checked_value_is_safe(
   require is_transitive(subtypes)
 
   claim if value is :instance(name, _)
-      and check(analysis, name, subtypes) returns none
+      and find_contradiction(analysis, name, subtypes) returns none
       and fits(analysis, value, first, subtypes) returns true
       and fits(analysis, value, second, subtypes) returns true
       and member_of(types, roles, first, subject) is some(given)

@@ -236,7 +236,7 @@ pub fn Analysis.find_mismatch<T, E>(
     number = signature.number_at(index)
     ways = compared.variance(number)
 
-    // Without this step, the proof of `compare` in proved.stet needs the prover's longer search.
+    // Without this step, the proof of `can_replace` in proved.stet needs a longer search.
     prove definition_named(@types(), definition) is some(owner)
       and ways == variance_in(@compared_roles(), definition, owner.parameters[index].name)
 
