@@ -4,8 +4,8 @@ import ./contradictions { Contradiction, Subject }
 import ./definitions { Problem, Type }
 import ./evidence { Role, Step }
 import ./meaning/contradicting { contradicts, is_consistent, member_at, member_fits }
-import ./meaning/fitting { Route, World }
-import ./meaning/inference { definition_named, is_valid }
+import ./meaning/fitting { World }
+import ./meaning/inference { Route, definition_named, is_valid }
 import ./members { Family, Side, are_all_sides, is_member, subject_for }
 import ./misfits { Misfit }
 import ./scope { Scope }

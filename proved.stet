@@ -13,8 +13,8 @@ import ./meaning/fitting {
 }
 import ./meaning/inference {
   Chain, Declaration, Lineage, Slot, declarations, declarations_in, definition_named,
-  extends_itself, follow, grows_forever, is_chain, is_complete, is_lineage, is_real, is_valid,
-  is_valid_throughout, variance_in,
+  differ_only_in_marks, extends_itself, follow, grows_forever, is_chain, is_complete, is_lineage,
+  is_real, is_same_but_for_marks, is_valid, is_valid_throughout, variance_in,
 }
 import ./variance { Analysis, Contradiction, Mismatch, infer }
 

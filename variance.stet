@@ -14,10 +14,10 @@ import ./definitions
 import ./directions
 import ./evidence
 import ./growth
-import ./meaning/fitting { Route, misses_no_route }
+import ./meaning/fitting { misses_no_route }
 import ./meaning/inference {
-  Declaration, are_compared_roles, declarations, definition_named, direction_of, flips, follow,
-  honors_marks, is_complete, is_concise, is_explanation, is_needed, is_real, is_valid,
+  Declaration, Route, are_compared_roles, declarations, definition_named, direction_of, flips,
+  follow, honors_marks, is_complete, is_concise, is_explanation, is_needed, is_real, is_valid,
   is_valid_throughout, parameter_named, rests_on, step_into, supertype_of, variance_in,
 }
 import ./misfits

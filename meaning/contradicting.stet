@@ -5,16 +5,19 @@ import ../contradictions { Subject }
 import ../definitions { Definition, Type }
 import ../evidence { Role, Step }
 import ./fitting {
-  Route, World, are_arguments, descends_from, field_named, generic_instance, have_one_definition,
-  is_alike, is_comparable, is_reordering, is_transitive, misses_no_route, nobody, parts, substitute,
+  World, are_arguments, descends_from, field_named, generic_instance, have_one_definition, is_alike,
+  is_comparable, is_reordering, is_transitive, misses_no_route, nobody, parts, substitute,
 }
-import ./inference { definition_named, is_valid, is_valid_throughout, supertype_of, variance_in }
+import ./inference {
+  Route, definition_named, is_valid, is_valid_throughout, supertype_of, variance_in,
+}
 
 part proofs/kinship, proofs/twins, proofs/views
 
 // What a member holds, with the arguments put in.
 pub spec data Holding { holds: Type, is_writable: Bool }
 
+// Whether no two ways through a definition's supertypes lead to a contradiction.
 pub spec fn is_consistent(world: World, definition: Str) -> Bool {
   every subject: Subject {
     every actual: Route {

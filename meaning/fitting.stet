@@ -5,9 +5,9 @@ import ../definitions { Case, Definition, Field, Parameter, Type }
 import ../directions { Direction }
 import ../evidence { Role, Step, Use }
 import ./inference {
-  Lineage, definition_named, direction_of, extends_directly, flips, follow, has_distinct_cases,
-  has_distinct_fields, has_distinct_names, honors_marks, is_complete, is_lineage, is_real, is_valid,
-  is_valid_at_top, is_valid_throughout, rests_on, step_into,
+  Lineage, Route, definition_named, direction_of, extends_directly, flips, follow,
+  has_distinct_cases, has_distinct_fields, has_distinct_names, honors_marks, is_complete,
+  is_lineage, is_real, is_valid, is_valid_at_top, is_valid_throughout, rests_on, step_into,
 }
 
 part proofs/depths, proofs/instances, proofs/likeness, proofs/marks
@@ -17,6 +17,18 @@ part proofs/reordering, proofs/transitivity
 // pass the user's test.
 pub spec data World { types: List<Definition>, roles: List<Role>, subtypes: Set<(Text, Text)> }
 
+// Whether the user's test passes a and c wherever it passes a and b, and b and c. A base fits
+// itself whatever the test says.
+pub spec fn is_transitive(subtypes: Set<(Text, Text)>) -> Bool {
+  every first in subtypes {
+    every second in subtypes {
+      if first.1 == second.0 and first.0 != second.1 { subtypes.has((first.0, second.1)) }
+    }
+  }
+}
+
+// A number of steps. `every depth: Int` would stop at 64 bits, but a `spec data`'s Int has no
+// limit.
 pub spec data Depth { steps: Int }
 
 // A type fits if nothing stands in its way at any depth. So a loop alone doesn't.
@@ -149,6 +161,43 @@ pub spec fn is_alike(first: Type, second: Type) -> Bool {
     (:function(xs, x), :function(ys, y)) => xs.size == ys.size
       and is_alike(x, y)
       and every i, part in xs { is_alike(part, ys[i]) }
+    else => false
+  }
+}
+
+// Whether the same names are defined in the same ways, but for the order of the definitions and of
+// their supertypes, fields and cases.
+pub spec fn is_reordering(types: [Definition], others: [Definition]) -> Bool {
+  every name: Text {
+    match (definition_named(types, name), definition_named(others, name)) {
+      (some(first), some(second)) =>
+        has_same_heading(first, second) and has_same_body(first, second)
+      (none, none) => true
+      else => false
+    }
+  }
+}
+
+// Whether two definitions have the same parameters, and alike supertypes in any order.
+pub spec fn has_same_heading(first: Definition, second: Definition) -> Bool {
+  first.parameters == second.parameters
+    and (every x in first.supertypes {
+      any y in second.supertypes { is_alike(x, y) }
+    })
+    and every y in second.supertypes {
+      any x in first.supertypes { is_alike(x, y) }
+    }
+}
+
+spec fn has_same_body(first: Definition, second: Definition) -> Bool {
+  correspond(first.body, second.body)
+}
+
+// Whether both are missing, or they're alike.
+pub spec fn correspond(first: Type?, second: Type?) -> Bool {
+  match (first, second) {
+    (some(x), some(y)) => is_alike(x, y)
+    (none, none) => true
     else => false
   }
 }

@@ -40,6 +40,23 @@ pub spec fn are_compared_roles(types: [Definition], roles: [Role]) -> Bool {
   }
 }
 
+// Whether two lists of definitions are the same, but for which parameters are exact.
+pub spec fn differ_only_in_marks(types: [Definition], others: [Definition]) -> Bool {
+  types.size == others.size
+    and every at, owner in types { is_same_but_for_marks(owner, others[at]) }
+}
+
+pub spec fn is_same_but_for_marks(first: Definition, second: Definition) -> Bool {
+  first.name == second.name
+    and first.supertypes == second.supertypes
+    and first.body == second.body
+    and first.parameters.size == second.parameters.size
+    and every at, parameter in first.parameters {
+      parameter.name == second.parameters[at].name
+        and parameter.declared == second.parameters[at].declared
+    }
+}
+
 // The variance that some roles give a parameter.
 pub spec fn variance_in(roles: [Role], definition: Str, parameter: Str) -> Variance {
   is_produced = roles.has(Role { definition, parameter, direction: :produced })
@@ -118,6 +135,10 @@ pub spec fn follow(types: [Definition], owner: Definition, path: [Step]) -> Type
   if path.size == 1 and last is :supertype(name, index) { return supertype_of(owner, name, index) }
   step_into(types, try follow(types, owner, path[..path.size - 1]), last)
 }
+
+// A path of any length. `every path: List<Step>` would cover only the lists that code can hold, so
+// a proof couldn't make one a step longer. The list in a `spec data` has no limit.
+pub spec data Route { steps: List<Step> }
 
 pub spec fn supertype_of(owner: Definition, name: Str, index: Int) -> Type? {
   supertype = try owner.supertypes.get(index)
@@ -240,6 +261,7 @@ pub spec fn extends_itself(types: [Definition], name: Str) -> Bool {
   any line: Lineage { is_lineage(types, line, name, name) }
 }
 
+// The names along a line of supertypes. As with a `Route`, wrapping the list lets it be any length.
 pub spec data Lineage { names: List<Text> }
 
 // Whether two or more names lead from a type to an ancestor, with each extending the next.
@@ -276,6 +298,7 @@ pub spec fn is_flow(types: [Definition], flow: Flow) -> Bool {
     and contains(flow.argument, :parameter(flow.source.parameter))
 }
 
+// Some flows in a row. As with a `Route`, wrapping the list lets it be any length.
 pub spec data Chain { flows: List<Flow> }
 
 pub spec fn Chain.grows(self) -> Bool {

@@ -1,22 +1,6 @@
 // Why marks make no difference to what counts as a use.
 part of proved
 
-spec fn differ_only_in_marks(types: [Definition], others: [Definition]) -> Bool {
-  types.size == others.size
-    and every at, owner in types { is_same_but_for_marks(owner, others[at]) }
-}
-
-spec fn is_same_but_for_marks(first: Definition, second: Definition) -> Bool {
-  first.name == second.name
-    and first.supertypes == second.supertypes
-    and first.body == second.body
-    and first.parameters.size == second.parameters.size
-    and every at, parameter in first.parameters {
-      parameter.name == second.parameters[at].name
-        and parameter.declared == second.parameters[at].declared
-    }
-}
-
 proof fn names_ignore_marks(types: [Definition], others: [Definition], name: Str, parameter: Str) {
   require differ_only_in_marks(types, others)
 

@@ -5,17 +5,6 @@ pub spec fn are_alike(xs: [Type], ys: [Type]) -> Bool {
   xs.size == ys.size and every i, x in xs { is_alike(x, ys[i]) }
 }
 
-// Whether two definitions have the same parameters, and alike supertypes in any order.
-pub spec fn has_same_heading(first: Definition, second: Definition) -> Bool {
-  first.parameters == second.parameters
-    and (every x in first.supertypes {
-      any y in second.supertypes { is_alike(x, y) }
-    })
-    and every y in second.supertypes {
-      any x in first.supertypes { is_alike(x, y) }
-    }
-}
-
 pub spec fn World.is_like(self, other: World) -> Bool {
   identical(@subtypes, other.subtypes)
     and (every role: Role { @roles.has(role) == other.roles.has(role) })

@@ -1,31 +1,6 @@
 // Why no order of definitions, supertypes, fields or cases changes a parameter's roles.
 part of fitting
 
-// Whether the same names are defined in the same ways, but for the order of the definitions and of
-// their supertypes, fields and cases.
-pub spec fn is_reordering(types: [Definition], others: [Definition]) -> Bool {
-  every name: Text {
-    match (definition_named(types, name), definition_named(others, name)) {
-      (some(first), some(second)) =>
-        has_same_heading(first, second) and has_same_body(first, second)
-      (none, none) => true
-      else => false
-    }
-  }
-}
-
-spec fn has_same_body(first: Definition, second: Definition) -> Bool {
-  correspond(first.body, second.body)
-}
-
-pub spec fn correspond(first: Type?, second: Type?) -> Bool {
-  match (first, second) {
-    (some(x), some(y)) => is_alike(x, y)
-    (none, none) => true
-    else => false
-  }
-}
-
 proof fn likeness_is_mutual(first: Type, second: Type) {
   require is_alike(first, second)
   decreases weight(first)

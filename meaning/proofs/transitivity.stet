@@ -1,16 +1,6 @@
 // Why, if A fits B and B fits C, then A fits C.
 part of fitting
 
-pub spec fn is_transitive(subtypes: Set<(Text, Text)>) -> Bool {
-  every first in subtypes {
-    every second in subtypes {
-      if first.1 == second.0 and first.0 != second.1 { subtypes.has((first.0, second.1)) }
-    }
-  }
-}
-
-pub spec data Route { steps: List<Step> }
-
 // Like `is_complete`, but for paths of any length, and not only those that a `Use` can hold.
 pub spec fn misses_no_route(types: [Definition], roles: [Role]) -> Bool {
   every owner in types {
