@@ -439,5 +439,9 @@ proof fn alike_member_is_listed(
     if is_member(side.member, terms, subject, listed) {
       is_member(side.member, terms, subject, wanted)
     }
+  } by {
+    if is_member(side.member, terms, subject, listed) {
+      member_stays_alike(side.member, subject, instance, reached, terms, roles)
+    }
   }
 }
