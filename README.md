@@ -1,5 +1,5 @@
 # variance
-A Stet package for type checkers. Give it type definitions, which may refer to each other in any order, and it infers whether each parameter is produced, consumed, both or unused. It checks declared variances, decides when one instance of a type can replace another under your own subtype test, compares whole types, following their supertypes, and finds the types that contradict what they inherit.
+This Stet package is for people who write type checkers. Whether a box of cats can serve as a box of animals depends on whether the box hands its contents out or takes them in. That direction is called *variance*. You give the package your type definitions, which may refer to each other in any order, and it infers the variance of every parameter. It then tells you when one instance of a type can replace another.
 
 | Variance | Also called | `Box<A>` can replace `Box<B>` |
 |-|-|-|
@@ -8,67 +8,138 @@ A Stet package for type checkers. Give it type definitions, which may refer to e
 | `:both` | invariant | if each is a subtype of the other |
 | `:unused` | bivariant, phantom | always |
 
-Whatever its variance, a parameter that's marked *exact* is compared as if it were `:both` (see "Exact parameters").
+The package also checks declared variances, compares whole types, and finds the types that contradict what they inherit. Its main answers are proved right for definitions of any size, and the rest is tested (see "What's proved, and what's only tested").
 
-## Using it
-Add it to your program with `stet add DIR local/variance`, where DIR is this folder.
+## Getting started
+Add the package to your program with `stet add DIR local/variance`, where DIR is this folder. Put this example in src/main.stet, and run it with `stet run`.
 
 ```stet
 import local/variance { Definition, Field, Parameter, Type }
 
+// The package knows nothing of your own types, so it asks you which is a subtype of which.
 fn is_subtype(a: Str, b: Str) -> Bool { a == b or b == "Animal" }
 
+// A definition with one parameter, T, whose body is a record with one field.
+fn define(name: Str, field: Field) -> Definition {
+  Definition { name, parameters: [Parameter { name: "T" }], body: :record([field]) }
+}
+
 fn main() {
-  // Box<produced T> = { writable item: T }
-  box = Definition {
-    name: "Box",
-    parameters: [Parameter { name: "T", declared: :produced }],
-    body: :record([Field { name: "item", holds: :parameter("T"), is_writable: true }]),
+  t = Type.parameter("T")
+  types = [
+    // Box<T> = { item: T } only hands a T out.
+    define("Box", Field { name: "item", holds: t }),
+    // Sink<T> = { put: (T) -> Unit } only takes one in.
+    define("Sink", Field { name: "put", holds: :function([t], :base("Unit")) }),
+    // Cell<T> = { writable item: T } does both.
+    define("Cell", Field { name: "item", holds: t, is_writable: true }),
+  ]
+
+  analysis = variance.infer(types)
+  for definition in types {
+    name = definition.name
+    Console.print("The variance of T in {name} is :{analysis.variance(name, "T").name}.")
+    for (actual, expected) in [("Cat", "Animal"), ("Animal", "Cat")] {
+      is_safe = analysis.can_replace(name, [actual], [expected], is_subtype)
+      verb = if is_safe { "can" } else { "can't" }
+      Console.print("  {name}<{actual}> {verb} replace {name}<{expected}>.")
+    }
   }
-
-  // Basket extends Box<Cat> = {}
-  cats: Type = :instance("Box", [:base("Cat")])
-  basket = Definition { name: "Basket", supertypes: [cats], body: :record([]) }
-  analysis = variance.infer([box, basket])
-
-  Console.print(analysis.variance("Box", "T").name)
-  Console.print("{analysis.can_replace("Box", ["Cat"], ["Animal"], is_subtype)}")
-  for violation in analysis.violations() { Console.print("{violation}") }
-
-  actual: Type = :instance("Basket", [])
-  Console.print("{analysis.fits(actual, cats, is_subtype)}")
-  found = analysis.find_misfit(actual, :instance("Box", [:base("Animal")]), is_subtype)
-  if found is some(misfit) { Console.print("{misfit}") }
 }
 ```
 ```
-both
-false
-T is declared produced, but Box consumes T: write to field item
-true
-supertype 1 (Box) > Box's T (consumed): Animal doesn't fit Cat
+The variance of T in Box is :produced.
+  Box<Cat> can replace Box<Animal>.
+  Box<Animal> can't replace Box<Cat>.
+The variance of T in Sink is :consumed.
+  Sink<Cat> can't replace Sink<Animal>.
+  Sink<Animal> can replace Sink<Cat>.
+The variance of T in Cell is :both.
+  Cell<Cat> can't replace Cell<Animal>.
+  Cell<Animal> can't replace Cell<Cat>.
 ```
-demo/main.stet is a longer program, with recursive types.
+demo/main.stet is a longer program, with recursive types. You can run it here with `stet run demo/main.stet`.
 
+## Using it
+### Definitions
 A body is built from `:base(name)`, `:parameter(name)`, `:instance(name, arguments)`, `:record(fields)`, `:variant(cases)`, `:function(arguments, result)`, `:top` and `:bottom` (definitions.stet). Write `body: none` for a built-in or abstract type. Its declarations are trusted, even one that's rejected, and a parameter without one counts as `:both`.
 
 Each of a definition's `supertypes` is an `:instance`, and may mention its parameters. Their members are inherited, so their uses count as the body's do, and add to the declarations of a type that has no body. `infer` accepts a type that contradicts what it inherits, so **check every definition with `find_contradiction` before you rely on what fits** (see "Contradictions").
 
+### Calls
+You begin with `infer`. Every other call is a method of the `Analysis` that it returns.
+
 | Call | What it does |
 |-|-|
-| `infer(definitions)` | Returns an `Analysis`. It fails on an unknown or duplicate name, the wrong number of arguments, a supertype that isn't an instance, or one of the two loops below. A wrong declaration doesn't make it fail. On a type with a body, it affects no answer but `violations`. |
-| `variance(name, parameter)`, `variances(name)` | Return one parameter's variance, or those of all a type's parameters. |
-| `violations()` | Lists the declarations that are more permissive than their uses allow, each with a path to one offending use. |
-| `explain(role)` | Shows why a parameter is produced or consumed: a path in its own definition, and then one for each parameter that the paths go through. |
-| `can_replace(name, actual, expected, is_subtype)` | Compares two instances. The arguments can be of any type of yours, and your test may fail or call `can_replace` itself. |
-| `find_mismatch(…)` | The same, but says which argument is in the way, with a role that you can `explain`, unless only a mark calls for it. |
-| `fits(actual, expected, is_subtype)` | Compares two whole `Type`s. Your test is given the names of two different bases, at most once for each ordered pair, and may fail. The call fails if either type contains a parameter or a mistake. |
-| `find_misfit(…)` | The same, but returns a path from the outside of the two types, and the `Clash` at its end (misfits.stet). |
-| `find_contradiction(name, is_subtype)` | Checks one definition against all that it inherits, and returns one `Contradiction` or none. Your test is asked as it is by `fits`, and may fail. The call fails on an unknown name. |
+| `infer(definitions)` | It returns an `Analysis`, and fails on an unknown or duplicate name, the wrong number of arguments, a supertype that isn't an instance, or one of the two loops under "What fits". A wrong declaration doesn't make it fail. On a type with a body, it affects no answer but `violations`. |
+| `variance(name, parameter)`, `variances(name)` | These return one parameter's variance, or those of all a type's parameters. |
+| `violations()` | It lists the declarations that are more permissive than their uses allow, each with a path to one offending use. |
+| `explain(role)` | It shows why a parameter is produced or consumed: a path in its own definition, and then one for each parameter that the paths go through. |
+| `can_replace(name, actual, expected, is_subtype)` | It compares two instances. The arguments can be of any type of yours, and your test may fail or call `can_replace` itself. |
+| `find_mismatch(…)` | It does the same, but says which argument is in the way, with a role that you can `explain`, unless only a mark calls for it. |
+| `fits(actual, expected, is_subtype)` | It compares two whole `Type`s. Your test is given the names of two different bases, at most once for each ordered pair, and may fail. The call fails if either type contains a parameter or a mistake. |
+| `find_misfit(…)` | It does the same, but returns a path from the outside of the two types, and the `Clash` at its end (misfits.stet). |
+| `find_contradiction(name, is_subtype)` | It checks one definition against all that it inherits, and returns one `Contradiction` or none. Your test is asked as it is by `fits`, and may fail. The call fails on an unknown name. |
 
-A path is a list of `Step`s (evidence.stet), which you can print or follow through your own syntax tree. In a misfit's path, a step that flips swaps which type is the actual one.
+A *role* is a parameter and a direction, such as "Box consumes T". A *path* is a list of `Step`s (evidence.stet), which you can print or follow through your own syntax tree. In a misfit's path, a step that flips swaps which type is the actual one.
+
+### Declarations
+A parameter may declare its variance. `violations` lists the declarations that a use goes against, and says where that use is.
+
+```stet
+import local/variance { Definition, Field, Parameter }
+
+fn main() {
+  // Cell<produced T> = { writable item: T }
+  cell = Definition {
+    name: "Cell",
+    parameters: [Parameter { name: "T", declared: :produced }],
+    body: :record([Field { name: "item", holds: :parameter("T"), is_writable: true }]),
+  }
+
+  for violation in variance.infer([cell]).violations() { Console.print("{violation}") }
+}
+```
+```
+T is declared produced, but Cell consumes T: write to field item
+```
 
 ### What fits
+`fits` compares two whole types, and follows their supertypes. Where they don't fit, `find_misfit` says why.
+
+```stet
+import local/variance { Definition, Field, Parameter, Type }
+
+fn is_subtype(a: Str, b: Str) -> Bool { a == "Cat" and b == "Animal" }
+
+fn box_of(name: Str) -> Type { :instance("Box", [:base(name)]) }
+
+fn main() {
+  // Box<T> = { item: T }
+  box = Definition {
+    name: "Box",
+    parameters: [Parameter { name: "T" }],
+    body: :record([Field { name: "item", holds: :parameter("T") }]),
+  }
+
+  // Basket extends Box<Cat> = {}
+  basket = Definition { name: "Basket", supertypes: [box_of("Cat")], body: :record([]) }
+  analysis = variance.infer([box, basket])
+
+  actual: Type = :instance("Basket", [])
+  if analysis.fits(actual, box_of("Animal"), is_subtype) {
+    Console.print("Basket fits Box<Animal>.")
+  }
+
+  if analysis.find_misfit(actual, box_of("Dog"), is_subtype) is some(misfit) {
+    Console.print("Basket doesn't fit Box<Dog>: {misfit}")
+  }
+}
+```
+```
+Basket fits Box<Animal>.
+Basket doesn't fit Box<Dog>: supertype 1 (Box) > Box's T (produced): Cat doesn't fit Dog
+```
 Everything fits top, and bottom fits everything. Otherwise only types of the same form fit, and a question that leads back to itself fits unless something else stands in its way.
 
 | Form | The actual type fits if |
@@ -99,18 +170,20 @@ fn main() {
   }
 
   analysis = variance.infer([id])
-  Console.print(analysis.variance("Id", "T").name)
-  Console.print("{analysis.can_replace("Id", ["User"], ["Order"], is_subtype)}")
+  Console.print("The variance of T in Id is :{analysis.variance("Id", "T").name}.")
+  if not analysis.can_replace("Id", ["User"], ["Order"], is_subtype) {
+    Console.print("Yet Id<User> can't replace Id<Order>.")
+  }
 
   user_id: Type = :instance("Id", [:base("User")])
   found = analysis.find_misfit(user_id, :instance("Id", [:base("Order")]), is_subtype)
-  if found is some(misfit) { Console.print("{misfit}") }
+  if found is some(misfit) { Console.print("Nor does it fit: {misfit}") }
 }
 ```
 ```
-unused
-false
-Id's T (produced): User doesn't fit Order
+The variance of T in Id is :unused.
+Yet Id<User> can't replace Id<Order>.
+Nor does it fit: Id's T (produced): User doesn't fit Order
 ```
 - **A mark isn't a use.** It changes no variance, explanation or violation. A mismatch or a step on a path names the parameter and the direction that failed, but that role may have no use to explain, and then `explain` returns an empty list.
 - **A mark reaches the types that are built on it.** With `Ref<T> = { id: Id<T> }` or `Ref<T> extends Id<T>`, a `Ref<User>` neither fits nor can replace `Ref<Order>`, though Ref's T is unused too. In general, a parameter is *compared* in the directions that it would be used in if every exact parameter were also used both ways.
@@ -164,7 +237,6 @@ The check has two limits:
 - **A hidden body is trusted.** It has no members, so only the arguments of such an ancestor are checked.
 
 ### Speed
-
 `infer` takes linear time and memory, and doesn't recurse, so a type can be of any depth. A chain of a million definitions takes about a second. The `Analysis` keeps a copy of their supertypes and bodies. If there's any mark, `infer` solves them a second time. `violations` and `explain` write each path out in full, so their answers can be far larger than the definitions: 4,000 rejected parameters that are all used 4,000 levels down take 1 GB. `can_replace` asks your test twice about a parameter that's compared both ways, so use `fits` for nested types.
 
 `fits` and `find_contradiction` don't recurse either. Two types that are 100,000 deep take about 50 ms, and inferring a chain of 100,000 definitions and checking the last takes about 150 ms.
@@ -225,58 +297,42 @@ Your test can't change what it captures there, each stop is logged, and the limi
 
 This works only in a native program, whether it's a development build or a release. It doesn't compile as JavaScript, as Wasm, or in a library for another language. There the host has to stop the call, by its own limits (`stet doc BIND.limiting`) or by ending the worker or process that runs it.
 
-## What's proved
-These hold for definitions of any shape and size. A *role* is a parameter and a direction, such as "Box consumes T". A *use* is a path from the top of a body or a supertype to a parameter. A path through another type counts only if that type's parameter has the role that the path needs.
+## What's proved, and what's only tested
+**It's proved,** for definitions of any shape and size, that each parameter gets the most permissive variance that misses no use, and that just the wrong declarations are rejected, each with a real path. It's also proved that `can_replace`, `fits` and `find_contradiction` follow this page's rules for what can replace, what fits and what contradicts, and that the order of the definitions changes neither a variance, nor what fits, nor which definitions are reported.
 
-**Inference**
-- `infer` succeeds exactly if the definitions have none of the mistakes listed under "Using it". The checks for the two loops name a definition that's on the loop.
-- `variance` and `variances` give each parameter the most permissive variance that misses no use. So one that's only passed around a loop is unused.
-- The order of the definitions changes no variance, nor whether they're accepted.
-- `violations` lists exactly the declarations that some use goes against, once each and in order. Each has the right parameter and variances, and a real path to a forbidden use. That's a produced use if both directions offend, and it's the one that `explain` begins with.
-- `explain` has an answer for just the roles that were inferred, and begins with the one that you asked about. Its paths are real. Each role that a path goes through is shown later in the list, so the reasons never go round in a circle. No other role is shown, and none twice.
-- `infer`, `variance`, `variances`, `violations` and `explain` never panic. `infer`, `violations` and `explain` always end.
+**It's only tested** that `fits` and `find_contradiction` always end and never panic, that the path to a clash is right, and that the proofs' own definitions of a use, a fit and a contradiction say the right thing. Messages and speed are only tested too.
 
-**Replacing an instance**
-- `can_replace` follows the first table above, with the directions that marks add.
-- `find_mismatch` agrees with it, and names the first argument that's in the way and a direction that it failed in. That's the produced one if it failed in both.
-- Both fail exactly on an unknown type or the wrong number of arguments, and neither panics.
+The rest of this section gives the details.
 
-**Comparing whole types**
-- `fits` follows "What fits" above, and fails exactly if either type contains a parameter or a mistake.
-- If A fits B and B fits C, then A fits C, provided that your test is transitive.
-- No order of definitions, supertypes, fields or cases changes what fits.
-- If one instance fits another of the same definition, so do their bodies, with the arguments put in. So putting an id in another type's body doesn't get round its mark.
+### Proved
+- **Inference.** `infer` succeeds exactly if the definitions have none of the mistakes listed under "Calls", whatever their order. Its checks for the two loops name a definition that's on the loop. `explain` answers for just the roles that were inferred, with real paths whose reasons never go round in a circle. `infer`, `violations` and `explain` always end, and neither they nor `variance` and `variances` ever panic.
+- **Replacing an instance.** `can_replace` follows the first table on this page, with the directions that marks add. `find_mismatch` agrees with it, and names the first argument that's in the way and a direction that it failed in. Both fail exactly on an unknown type or the wrong number of arguments, and neither panics.
+- **Comparing whole types.** `fits` fails exactly if either type contains a parameter or a mistake. It's transitive if your test is, and no order of supertypes, fields or cases changes its answer. If one instance fits another of the same definition, so do their bodies, so putting an id in a body doesn't get round its mark.
+- **Marks.** Neither `can_replace` nor `fits` accepts one instance for another of the same definition unless their exact arguments fit both ways. Marks add just the directions that "Exact parameters" describes. They change no variance, nor which declarations are rejected.
+- **Contradictions.** `find_contradiction` finds one exactly if there is one, in any order and whether or not your test is transitive. Both ways of the one that it shows are real, and it fails exactly on an unknown name. If a definition isn't reported and your test is transitive, any instance of it is safe to use as all the instances that it fits: what it holds, or is given as one of them, fits what's read as any other.
 
-**Marks**
-- Neither `can_replace` nor `fits` accepts one instance for another of the same definition unless their arguments for each exact parameter fit both ways.
-- Arguments are compared in just the directions that "Exact parameters" describes. With no mark anywhere, those are the variances.
-- Marks change no variance, nor which declarations are rejected.
-
-**Contradictions**
-- `find_contradiction` finds one exactly if "Contradictions" above says that there is one, whether or not your test is transitive. It fails exactly on an unknown name.
-- Both ways of the one that it shows are real, and lead to its subject, which has to fit there and doesn't. The path from there to the clash is only tested.
-- No order of definitions, supertypes, fields or cases changes whether a definition is reported.
-- If a definition isn't reported and your test is transitive, any instance of it is safe to use as all the instances that it fits. What one of its own members holds, or what's written to a field as one of them, fits that member of any other. And if it fits two instances of one definition, their arguments for an exact parameter fit both ways.
-
-**Where the proofs stop**
-- The rules about `fits` and `find_contradiction` hold whenever they return or fail. That they always end, and never panic, is only tested.
-- Your subtype test is taken to give fixed answers, and never to fail or panic.
-- `can_replace` and `find_mismatch` are proved for Int arguments.
-- The declarations of a type with no body are trusted. Only `find_contradiction` looks at whether a type agrees with what it inherits, and it doesn't unfold a body that's an instance.
-- Running out of memory isn't covered.
-
-The claims are in variance.stet and proved.stet, with those for the two loops in self_extension.stet and growth.stet, and their lemmas are in proofs/. They're stated in terms of meaning/inference.stet, which defines a use, meaning/fitting.stet, which defines what fits, and meaning/contradicting.stet, which defines a contradiction.
-
-## What's only tested
-- That meaning/inference.stet says the right thing. On random definitions, the same answers are compared with a slow model, a separate checker of paths, and a search that unfolds both instances and knows no variances. So it's that search, and no proof, which shows that a replacement which `can_replace` allows can't go wrong, through a body or an inherited member.
-- That meaning/fitting.stet says the right thing. On random hierarchies, `fits` is compared with a slow model, and with a search that unfolds each instance into its own and inherited members.
-- That meaning/contradicting.stet says the right thing. On random families of definitions, `find_contradiction` is compared with a slow model, and the same search looks for a field or an id that goes wrong in a type that isn't reported.
-- That `fits`, `find_misfit` and `find_contradiction` always end, and never panic. They end because refusing the two loops leaves only so many types to meet, but that step isn't proved.
-- A misfit's path and clash, in a comparison or a contradiction. A separate checker follows each one, and sees that every pair along it fails to fit, that none comes twice, and that it enters only supertypes that lead to the expected definition.
-- That marks don't change which path an explanation or a violation shows, nor whether and why `infer` refuses.
-- Which mistake `infer` reports when it refuses, in which definition, and the wording of every message.
-- `can_replace` on other types than Int, how often your subtype test is asked, and that its failure reaches you.
-- Speed, on inputs of 200,000 definitions, parameters, fields, cases or levels of each kind (test/large.stet), on deep, wide and diamond-shaped comparisons, supertypes, marks and contradictions (test/hierarchies.stet), and the memory that `infer` takes for long names in large lists (tests/memory.tests).
-- That another program can add the package and release the examples above, without proving any of this again, and that the last one stops at each of its limits (test/importer.sh).
+The proofs take your subtype test to give fixed answers, and never to fail or panic. They cover `can_replace` and `find_mismatch` for Int arguments, and they don't cover running out of memory. They trust a hidden body's declarations, and the check for contradictions has the two limits given above.
 
 The built code still checks its indexes at run time, but no rule depends on that. It does mean that code under `must not panic` can't call the package, since an importer doesn't use these proofs. Code under `must only panic explicitly` can.
+
+### Only tested
+- **The definitions that the proofs rest on** are tested on random inputs. Slow models have to give the same answers as the package. Searches that know no variances unfold the types, and look for a member or an id that goes wrong. It's those searches, and no proof, which show that a replacement that `can_replace` allows can't go wrong.
+- **A comparison or a check ends** because refusing the two loops leaves only so many types to meet, but that step isn't proved.
+- **The path to a clash** is followed by a separate judge. It sees that every pair along the path fails to fit, that none comes twice, and that it enters only supertypes that lead to the expected definition.
+- **Smaller things** have tests too. They cover which mistake `infer` reports, the wording of messages, and that marks change no path in an explanation or a violation, nor any refusal. They also cover arguments other than Ints, how often your test is asked, and that its failure reaches you.
+- **Speed** is timed on inputs of up to 200,000 definitions, parameters, fields, cases or levels, and the memory that `infer` takes is held to a limit.
+- **Every example on this page** is released in a new program, which proves none of this again, and has to print what's shown.
+
+## Finding your way around
+| To find | Look in |
+|-|-|
+| The calls, and the types that they take and return | variance.stet has the calls. The types are in definitions.stet, directions.stet, evidence.stet, misfits.stet and contradictions.stet. |
+| The code that infers | scope.stet numbers the parameters, constraints.stet turns the definitions into rules, solver.stet solves those, and evidence.stet reads the paths back. self_extension.stet and growth.stet refuse the two loops, which loops.stet finds. |
+| The code that compares | comparison.stet says what each pair of types needs, and search.stet settles it. They use terms.stet and descent_cache.stet. |
+| The code that finds contradictions | members.stet lists what a definition has and inherits, and contradiction_check.stet compares that. |
+| The main claims | They're in variance.stet and proved.stet. Those for the two loops are in self_extension.stet and growth.stet. |
+| What the claims mean | In meaning/, inference.stet defines a use and a valid definition, fitting.stet defines what fits, and contradicting.stet defines a contradiction. None of it runs. |
+| The proofs | The lemmas about the code are in proofs/, and those about the meaning alone are in meaning/proofs/. You needn't read either to judge the main claims. |
+| The tests | In tests/, examples/ has worked cases, models/ has slow versions of the package, judges/ checks its answers in other ways, generators/ makes random inputs, and helpers/ has what they share. A small module's own tests are beside it. The scripts in test/ time large inputs and run this page's examples. |
+
+NOTES.md lists the rules that must always hold. To check a change, run `stet prove --thorough`, and then `stet test --thorough --scripts`.

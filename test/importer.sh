@@ -28,7 +28,8 @@ fi
 
 # The block after each example is what it prints. The last stops a comparison that would run for
 # ages, at a limit on time and then at one on memory.
-for example in 1 3 5 7; do
+fences=$(grep -c '^```' "$package/README.md")
+for example in $(seq 1 2 $((fences / 2))); do
   block "$example" >src/main.stet
   stet release
   out/main >"$work/printed"
