@@ -3,15 +3,13 @@
 //
 // Only supertypes make new terms. `infer` has refused those that could make ever deeper ones, so
 // there are only so many pairs, and a comparison ends.
-import ./definitions { Case, Definition, Field, Problem, Type, name_of }
+import ./definitions { Definition, Problem, Type, name_of }
 import ./descent_cache { DescentCache }
 import ./directions { Direction, Variance }
 import ./evidence { Role, Step }
 import ./meaning/contradicting { Holding, member_fits }
-import ./meaning/fitting {
-  Depth, World, case_named, descends_from, field_named, is_alike, is_comparable, substitute,
-}
-import ./meaning/inference { definition_named, extends_directly, is_valid, variance_in }
+import ./meaning/fitting { Depth, World, case_named, descends_from, is_alike, substitute }
+import ./meaning/inference { definition_named, is_valid, variance_in }
 import ./misfits { Clash, Form, Misfit }
 import ./scope { Scope }
 import ./search { Demand, Pair, Search, refutation_is_forced, standing_is_supported }

@@ -7,8 +7,7 @@ import ./definitions { Case, Definition, Field, InvalidDefinition, Problem, Type
 import ./directions { Variance }
 import ./meaning/inference {
   contains, definition_named, has_distinct_cases, has_distinct_fields, has_valid_body,
-  has_valid_supertypes, is_inherited, is_valid_at_top, is_valid_supertype, is_valid_throughout,
-  supertype_of,
+  has_valid_supertypes, is_inherited, is_valid_at_top, is_valid_throughout, supertype_of,
 }
 import ./scope { Scope, ScopedParameter, Signature }
 import ./solver { Rule }

@@ -7,9 +7,8 @@ import ./meaning/contradicting { contradicts, is_consistent, member_at, member_f
 import ./meaning/fitting { World }
 import ./meaning/inference { Route, definition_named, is_valid }
 import ./members { Family, Side, are_all_sides, is_member, subject_for }
-import ./misfits { Misfit }
 import ./scope { Scope }
-import ./search { Pair, Search }
+import ./search { Search }
 import ./solver { Solution }
 import ./terms { Key, Terms }
 

@@ -7,7 +7,7 @@
 import ./constraints {
   Constraints, Node, Site, first_compound, is_atom, is_known, parts_of, root_of, weight,
 }
-import ./definitions { Definition, InvalidDefinition, Type }
+import ./definitions { InvalidDefinition, Type }
 import ./loops { Edge, Ranking, Walk, closes_growing_loop, find_growing_loop, is_walk }
 import ./meaning/inference {
   Chain, Flow, Slot, argument_for, contains, definition_named, grows_forever, is_argument, is_chain,

@@ -8,7 +8,7 @@ import ./meaning/contradicting {
   Holding, ancestor_at, are_alike_members, member_at, member_of, parent_of,
 }
 import ./meaning/fitting { is_alike }
-import ./meaning/inference { Route, definition_named, is_valid, variance_in }
+import ./meaning/inference { definition_named, is_valid, variance_in }
 import ./scope { Scope }
 import ./solver { Solution }
 import ./terms { Key, MemberTerm, Terms }

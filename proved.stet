@@ -12,9 +12,9 @@ import ./meaning/fitting {
   World, body_of, have_one_definition, is_alike, is_comparable, is_reordering, is_transitive,
 }
 import ./meaning/inference {
-  Chain, Declaration, Lineage, Slot, declarations, declarations_in, definition_named,
-  differ_only_in_marks, extends_itself, follow, grows_forever, is_chain, is_complete, is_lineage,
-  is_real, is_same_but_for_marks, is_valid, is_valid_throughout, variance_in,
+  Chain, Declaration, Slot, declarations, definition_named, differ_only_in_marks, extends_itself,
+  follow, grows_forever, is_chain, is_complete, is_real, is_same_but_for_marks, is_valid,
+  is_valid_throughout, variance_in,
 }
 import ./variance { Analysis, Contradiction, Mismatch, infer }
 

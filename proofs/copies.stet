@@ -105,7 +105,7 @@ pub spec fn Terms.can_fill(self, whole: Type, within: Size?) -> Bool {
   @is_context(within) and is_allowed(whole, within is not none, @scope.types, @owner(within))
 }
 
-// The names of a supertype's parameters aren't checked again, so it has to be valid already.
+// The parameters in a supertype or a body aren't checked again, so it has to be valid already.
 spec fn is_allowed(
   whole: Type,
   has_parameters: Bool,
