@@ -128,18 +128,16 @@ internal fn Family.list_sides(
   proof members_are_listed(sides, own, @own, true, terms, roles)
   for at, ancestor in @ancestors {
     invariant terms.extends(old terms) and are_sides(sides, self, terms, roles)
-    invariant has_members(sides, self, at, terms, roles)
     invariant every member in seen { is_listed(sides, member, false) }
+
+    // No member of the definition, or of an ancestor so far, is missing.
+    invariant has_members(sides, self, at, terms, roles)
 
     spec before = terms
     members = members_of(edit terms, ancestor.instance, compared, roles)
     proof sides_stay(sides, self, at, before, terms, roles)
     spec earlier = sides
-    for index, member in members {
-      invariant are_sides(sides, self, terms, roles) and earlier.is_prefix_of(sides)
-      invariant every done in seen { is_listed(sides, done, false) }
-      invariant every done in members[..index] { is_listed(sides, done, false) }
-
+    for member in members {
       if seen.add(member) { sides.push(Side { member, ancestor: at }) }
     }
 

@@ -433,7 +433,6 @@ proof fn alike_member_is_listed(
 
   claim has_side(sides, terms, is_own, subject, wanted)
 
-  contradicting.members_are_alike(definitions, roles, types[instance.number], reached, subject)
   listed = instance.member(terms, roles, subject)
   prove every side in sides {
     if is_member(side.member, terms, subject, listed) {

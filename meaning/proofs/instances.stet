@@ -23,7 +23,6 @@ pub proof fn substitution_keeps_validity(
 
   claim is_valid_throughout(types, user, substitute(whole, owner.parameters, values))
 
-  substitution_keeps_names(whole, owner.parameters, values)
   prove every part in parts(whole) {
     is_valid_throughout(types, user, substitute(part, owner.parameters, values))
   } by {

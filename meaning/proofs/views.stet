@@ -155,8 +155,9 @@ proof fn member_is_safe_to_read(
       and member_at(types, roles, owner.name, second.steps, subject) is some(other) {
     // Whichever is inherited has been checked against the other. If neither is, they're the same.
     prove not contradicts(world, owner.name, subject, first.steps, second.steps)
+
+    // Where only the first is inherited, they were checked the other way round.
     prove not contradicts(world, owner.name, subject, second.steps, first.steps)
-    fitting.fits_itself(world, owner, held.holds)
     fitting.substitution_keeps_fitting(world, owner, values, held.holds, other.holds)
     fitting.fitting_is_transitive(
       world,
