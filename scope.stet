@@ -108,16 +108,16 @@ pub fn Scope.position(self, name: Str) -> Size {
   @signatures[name].position
 }
 
-pub fn Scope.supertypes_of(self, name: Str) -> [Type] {
+pub fn Scope.supertypes_of(self, name: Str) -> [Type] fails Problem {
   from self
 
-  @supertypes[@position(name)]
+  @supertypes[@signature(name).position]
 }
 
-pub fn Scope.body_of(self, name: Str) -> read Type? {
+pub fn Scope.body_of(self, name: Str) -> read Type? fails Problem {
   from self
 
-  @bodies[@position(name)]
+  @bodies[@signature(name).position]
 }
 
 // Returns the positions of the definitions that the one at `position` extends directly.

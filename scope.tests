@@ -49,5 +49,7 @@ test "a definition's supertypes and body are found by its name, and its parents 
   scope = Scope([hidden("Any", []), low, hidden("Unit", [])])
   expect scope.supertypes_of("Low") == supertypes and scope.supertypes_of("Any").is_empty()
   expect scope.body_of("Low") is some(:top) and scope.body_of("Unit") is none
+  expect scope.supertypes_of("") fails :unknown_type("")
+  expect scope.body_of("") fails :unknown_type("")
   expect scope.parents(scope.position("Low")) == [2, 0]
 }
